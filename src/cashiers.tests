@@ -1,0 +1,22 @@
+import ./goods { Item }
+
+fn basket_of(good: Good, has_coupon: Bool = false) -> Basket {
+  Basket { items: [Item { good, serial: 0 }, Item { good, serial: 1 }], has_coupon }
+}
+
+test "a basket takes the time of its items, its coupon and the payment" {
+  expect Cashier.kevin.seconds_for(basket_of(:milk)) == 7 + 7 + 20
+  expect Cashier.kevin.seconds_for(basket_of(:onion)) == 30 + 30 + 20
+  expect Cashier.kevin.seconds_for(basket_of(:milk, has_coupon: true)) == 7 + 7 + 30 + 20
+}
+
+test "no cashier is as quick as another at everything" {
+  for a in Cashier.all {
+    for b in Cashier.all.filter(other => other != a) {
+      expect a.packaged > b.packaged
+        or a.produce > b.produce
+        or a.coupon > b.coupon
+        or a.check > b.check
+    }
+  }
+}
