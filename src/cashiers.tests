@@ -1,13 +1,9 @@
-import ./goods { Item }
-
-fn basket_of(good: Good, has_coupon: Bool = false) -> Basket {
-  Basket { items: [Item { good, serial: 0 }, Item { good, serial: 1 }], has_coupon }
-}
+import ./helpers { basket_of }
 
 test "a basket takes the time of its items, its coupon and the payment" {
-  expect Cashier.kevin.seconds_for(basket_of(:milk)) == 7 + 7 + 20
-  expect Cashier.kevin.seconds_for(basket_of(:onion)) == 30 + 30 + 20
-  expect Cashier.kevin.seconds_for(basket_of(:milk, has_coupon: true)) == 7 + 7 + 30 + 20
+  expect Cashier.kevin.seconds_for(basket_of([:milk, :eggs])) == 7 + 7 + 20
+  expect Cashier.kevin.seconds_for(basket_of([:onion, :apple])) == 30 + 30 + 20
+  expect Cashier.kevin.seconds_for(basket_of([:milk, :eggs], has_coupon: true)) == 7 + 7 + 30 + 20
 }
 
 test "no cashier is as quick as another at everything" {

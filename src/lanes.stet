@@ -1,0 +1,143 @@
+// One checkout lane: a cashier, a line, and the wait that can be estimated from them.
+//
+// A Lane holds only what a shopper can see. It never knows which items have a bad price tag, so no
+// estimate can depend on that.
+import ./cashiers { Cashier }
+import ./goods { Basket, Item, basket_capacity }
+import ./people { Person }
+
+pub const line_capacity = 6
+pub const express_limit = 3
+
+// A lane numbers its tickets in the order that people join it.
+pub data Shopper { person: Person, basket: Basket, ticket: Int }
+
+// Proof of payment. Only a register can make one, and it can't be copied.
+pub unique type Receipt { pub readonly shopper: Shopper }
+
+// What came of one second at a register.
+pub unique type Work = nothing | scanned(Shopper, Item) | paid(Receipt)
+
+pub type Line = List<Shopper> where it.size <= line_capacity
+
+pub type Lane {
+  pub readonly cashier: Cashier,
+  pub readonly is_express: Bool,
+  pub readonly line: Line = [],
+  // The seconds spent on the front basket so far, apart from price checks.
+  pub readonly progress: Size = 0,
+  // The seconds left of a price check that has been called.
+  pub readonly check_left: Size = 0,
+  pub readonly next_ticket: Int = 0,
+}
+  // The line is always in the order that people joined it.
+  claim every i in 0..@line.size, j in 0..i { @line[j].ticket < @line[i].ticket }
+  claim every shopper in @line { shopper.ticket < @next_ticket }
+  claim if @is_express {
+    every shopper in @line { shopper.basket.items.size <= express_limit }
+  }
+  claim if @line.is_empty() {
+    @progress == 0
+  } else {
+    @progress < @cashier.seconds_for(@line[0].basket)
+  }
+  claim if @check_left > 0 { @progress > 0 }
+
+pub fn Lane.new(cashier: Cashier, is_express: Bool = false) -> Lane { Lane { cashier, is_express } }
+
+pub fn Lane.item_limit(self) -> Size {
+  if @is_express { express_limit } else { basket_capacity }
+}
+
+pub fn Lane.is_full(self) -> Bool { @line.size == line_capacity }
+
+// Whether the cashier has begun on the basket in this place.
+pub fn Lane.is_serving(self, place: Size) -> Bool { place == 0 and @progress > 0 }
+
+// Estimates the seconds until the first `count` shoppers have paid.
+pub fn Lane.wait_for(self, count: Size) -> Int {
+  require count <= @line.size
+
+  if count == 0 { return 0 }
+  @line[..count].sum(shopper => @cashier.seconds_for(shopper.basket)) - @progress + @check_left
+}
+
+// Estimates the seconds until this basket would be paid for, if it joined the line now.
+pub fn Lane.wait_with(self, basket: Basket) -> Int {
+  @wait_for(@line.size) + @cashier.seconds_for(basket)
+}
+
+// How many items of the front basket have been scanned.
+pub fn Lane.scanned_count(self) -> Size {
+  front = @line.first() else return 0
+  var seconds = 0
+  for at, item in front.basket.items {
+    seconds += @cashier.seconds_to_scan(item.good)
+    if seconds > @progress { return at }
+  }
+
+  front.basket.items.size
+}
+
+pub fn Lane.join(edit self, person: Person, take basket: Basket) {
+  require not @is_full() and basket.items.size <= @item_limit()
+  claim @line == old @line + [Shopper { person, basket: old basket, ticket: old @next_ticket }]
+
+  // Nobody who was already in the line has to wait any longer.
+  claim every count in 0..@line.size { @wait_for(count) == (old self).wait_for(count) }
+  claim @wait_for(@line.size) == (old self).wait_with(old basket)
+
+  @line.push(Shopper { person, basket, ticket: @next_ticket })
+  @next_ticket += 1
+}
+
+// Steps out of the line. Everyone else keeps their order.
+pub fn Lane.leave(edit self, place: Size) -> Shopper {
+  require place < @line.size and not @is_serving(place)
+  claim result == (old @line)[place]
+  claim @line == (old @line)[..place] + (old @line)[place + 1..]
+
+  @line.remove(place)
+}
+
+// Runs the register for one second.
+pub fn Lane.work(edit self) -> Work {
+  // Only the shopper at the front is served, and nobody else moves.
+  claim match result {
+    :paid(receipt) => old @line == [receipt.shopper] + @line
+    :scanned(shopper, _) => @line == old @line and @line.first() == shopper and @progress > 0
+    :nothing => @line == old @line
+  }
+
+  // Everyone's estimate counts down with the clock, and a shopper pays just as theirs runs out.
+  claim every count in 1..=(old @line).size {
+    @wait_for(if result is :paid(_) { count - 1 } else { count }) == (old self).wait_for(count) - 1
+  }
+
+  if @line.is_empty() { return :nothing }
+  if @check_left > 0 {
+    @check_left -= 1
+    return :nothing
+  }
+
+  if @progress + 1 == @cashier.seconds_for(@line[0].basket) {
+    @progress = 0
+    return :paid(Receipt { shopper: @line.remove(0) })
+  }
+
+  next_item = @scanned_count()
+  @progress += 1
+  if @scanned_count() == next_item { return :nothing }
+  :scanned(@line[0], @line[0].basket.items[next_item])
+}
+
+// Stops the register while someone goes to look at the shelf.
+pub fn Lane.call_price_check(edit self) {
+  require @is_serving(0)
+  claim @line == old @line
+  claim every count in 1..=@line.size {
+    @wait_for(count) == (old self).wait_for(count) + @cashier.check
+  }
+
+  @check_left += @cashier.check
+}
