@@ -1,0 +1,164 @@
+// The shop floor: the shelves, the lanes, and the moves that a family can make there.
+import ./cashiers { Cashier }
+import ./goods { Basket, Good, Item }
+import ./lanes { Lane, Shopper, Work }
+import ./people { Family, Person }
+
+pub const lane_count = 4
+pub const express_lane = lane_count - 1
+
+// How many items one relative can take from the shelves.
+pub const armful = 4
+const shelf_capacity = 3
+const coupons_per_family = 3
+
+pub type LaneIndex = Int where 0 <= it < lane_count
+
+// Place 0 is at the register.
+pub data Spot { lane: LaneIndex, place: Size }
+
+pub table Refusal | message: Str {
+  already_in_line | "They're already in a line."
+  not_in_line     | "They aren't in a line."
+  being_served    | "Too late: the cashier has started on their basket."
+  same_line       | "They're in that line already."
+  line_full       | "That line is full."
+  over_limit      | "That's too many items for the express lane."
+  no_items        | "Choose at least one item."
+  over_armful     | "Nobody can take more from the shelves in one trip."
+  sold_out        | "There's no more of that on the shelf."
+  no_coupons      | "You have no coupon left."
+}
+
+// Everything here is in plain view of every family.
+pub type Store {
+  pub readonly lanes: [Lane; lane_count],
+  shelves: List<Good>,
+  // A family is listed once for each of its coupons that's in a basket or has been redeemed.
+  coupons_taken: List<Family> = [],
+  next_serial: Int = 0,
+}
+
+pub fn Store.new(on_duty: [Cashier]) -> Store {
+  require on_duty.size == lane_count
+
+  lanes = [
+    Lane.new(on_duty[0]),
+    Lane.new(on_duty[1]),
+    Lane.new(on_duty[2]),
+    Lane.new(on_duty[express_lane], is_express: true),
+  ]
+  var store = Store { lanes, shelves: [] }
+  for _ in 0..shelf_capacity { store.restock(Good.all) }
+  store
+}
+
+pub fn Store.stock(self, good: Good) -> Size { @shelves.count(each => each == good) }
+
+// Puts out one more of each of these goods, where there's room.
+pub fn Store.restock(edit self, delivery: [Good]) {
+  for good in delivery {
+    if @stock(good) < shelf_capacity { @shelves.push(good) }
+  }
+}
+
+pub fn Store.coupons_left(self, family: Family) -> Int {
+  coupons_per_family - @coupons_taken.count(each => each == family)
+}
+
+pub fn Store.find(self, person: Person) -> Spot? {
+  claim if result is some(spot) {
+    spot.place < @lanes[spot.lane].line.size and @shopper_at(spot).person == person
+  }
+
+  for lane in 0..lane_count {
+    if @lanes[lane].line.find_where(shopper => shopper.person == person) is some(place) {
+      return Spot { lane, place }
+    }
+  }
+
+  none
+}
+
+pub fn Store.shopper_at(self, spot: Spot) -> read Shopper { @lanes[spot.lane].line[spot.place] }
+
+// Estimates the seconds until the shopper at this spot has paid.
+pub fn Store.wait_at(self, spot: Spot) -> Int { @lanes[spot.lane].wait_for(spot.place + 1) }
+
+pub fn Store.refusal_to_join(self, lane: LaneIndex, item_count: Size) -> Refusal? {
+  if @lanes[lane].is_full() { return :line_full }
+  if item_count > @lanes[lane].item_limit() { :over_limit } else { none }
+}
+
+pub fn Store.refusal_to_pick(self, goods: [Good]) -> Refusal? {
+  if goods.is_empty() { return :no_items }
+  if goods.size > armful { return :over_armful }
+  is_short = goods.any(good => goods.count(each => each == good) > @stock(good))
+  if is_short { :sold_out } else { none }
+}
+
+// Returns where this person stands, if they're free to step away or give up items.
+pub fn Store.waiting_spot(self, person: Person) -> Spot {
+  spot = @find(person) else fail Refusal.not_in_line
+  if @lanes[spot.lane].is_serving(spot.place) { fail Refusal.being_served }
+  spot
+}
+
+// Sends someone to the back of a line with a new basket. A relative fills it from the shelves,
+// while a stranger has done their shopping already.
+pub fn Store.send(edit self, person: Person, goods: [Good], has_coupon: Bool, lane: LaneIndex) {
+  claim if fails { self == old self }
+  claim if succeeds { @has_joined(old self, lane, person) }
+  claim every other in 0..lane_count { other == lane or @lanes[other] == (old self).lanes[other] }
+
+  if @find(person) is not none { fail Refusal.already_in_line }
+  if @refusal_to_join(lane, goods.size) is some(refusal) { fail refusal }
+  if person.family() is some(family) {
+    if @refusal_to_pick(goods) is some(refusal) { fail refusal }
+    if has_coupon and @coupons_left(family) == 0 { fail Refusal.no_coupons }
+    if has_coupon { @coupons_taken.push(family) }
+    for good in goods {
+      _ = @shelves.remove(@shelves.find(good) else panic("it's in stock"))
+    }
+  }
+
+  items = List.filled_by(goods.size, at => Item { good: goods[at], serial: @next_serial + at })
+  @next_serial += items.size
+  @lanes[lane].join(person, Basket { items, has_coupon })
+}
+
+// Moves someone to the back of another line, and returns the spot that they gave up.
+pub fn Store.switch(edit self, person: Person, lane: LaneIndex) -> Spot {
+  claim if fails { self == old self }
+  claim if succeeds {
+    left = (old self).lanes[result.lane].line
+    @has_joined(old self, lane, person)
+      and left[result.place].person == person
+      and @lanes[lane].line.last()?.basket == left[result.place].basket
+      and @lanes[result.lane].line == left[..result.place] + left[result.place + 1..]
+      and every other in 0..lane_count {
+        other == lane or other == result.lane or @lanes[other] == (old self).lanes[other]
+      }
+  }
+
+  from = @waiting_spot(person)
+  if from.lane == lane { fail Refusal.same_line }
+  if @refusal_to_join(lane, @shopper_at(from).basket.items.size) is some(refusal) { fail refusal }
+  shopper = @lanes[from.lane].leave(from.place)
+  @lanes[lane].join(person, shopper.basket)
+  from
+}
+
+// This lane's line is as it was before, with this person added at the back.
+spec fn Store.has_joined(self, before: Store, lane: LaneIndex, person: Person) -> Bool {
+  @lanes[lane].line.last() is some(last)
+    and last.person == person
+    and @lanes[lane].line == before.lanes[lane].line + [last]
+}
+
+// Runs one register for one second. `has_bad_tag` is asked about an item only once it's scanned.
+pub fn Store.work(edit self, lane: LaneIndex, has_bad_tag: fn(Item) -> Bool) -> Work {
+  work = @lanes[lane].work()
+  if work is :scanned(_, item) and has_bad_tag(item) { @lanes[lane].call_price_check() }
+  work
+}

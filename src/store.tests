@@ -1,0 +1,86 @@
+import ./helpers { dad, gran, kit, monk }
+
+fn empty_store() -> Store { Store.new([:marge, :kevin, :dolly, :walt]) }
+
+fn Store.people(self, lane: LaneIndex) -> List<Person> {
+  @lanes[lane].line.map(shopper => shopper.person)
+}
+
+fn Store.run(edit self, lane: LaneIndex, seconds: Int) {
+  for _ in 0..seconds { _ = @work(lane, _ => false) }
+}
+
+test "a relative takes goods from the shelves, and a stranger doesn't" {
+  var store = empty_store()
+  store.send(gran, [:milk, :milk, :apple], false, 0)
+  store.send(monk, [:milk, :milk], false, 0)
+  expect store.stock(:milk) == 1 and store.stock(:apple) == 2
+  expect store.people(0) == [gran, monk]
+  expect store.send(dad, [:milk, :milk], false, 1) fails :sold_out
+}
+
+test "a delivery fills a shelf only as far as it has room" {
+  var store = empty_store()
+  store.send(gran, [:milk, :milk], false, 0)
+  store.restock([:milk, :eggs])
+  expect store.stock(:milk) == 2 and store.stock(:eggs) == 3
+}
+
+test "a basket has to fit the relative and the lane" {
+  var store = empty_store()
+  expect store.send(gran, [], false, 0) fails :no_items
+  expect store.send(gran, Good.all[..5], false, 0) fails :over_armful
+  expect store.send(gran, Good.all[..4], false, express_lane) fails :over_limit
+  store.send(gran, Good.all[..3], false, express_lane)
+  store.send(dad, Good.all[..4], false, 0)
+  expect store.send(gran, [:milk], false, 0) fails :already_in_line
+  expect store.switch(dad, express_lane) fails :over_limit
+}
+
+test "a full line takes nobody else" {
+  var store = empty_store()
+  for stranger in people.Stranger.all { store.send(:stranger(stranger), [:milk], false, 0) }
+  expect store.send(gran, [:milk], false, 0) fails :line_full
+  store.send(gran, [:milk], false, 1)
+  expect store.switch(gran, 0) fails :line_full
+}
+
+test "each family has three coupons" {
+  var store = empty_store()
+  for person in [gran, dad, kit] { store.send(person, [:milk], true, 0) }
+  store.run(0, 45)
+  expect store.send(gran, [:eggs], true, 0) fails :no_coupons
+  expect store.coupons_left(:yours) == 0 and store.coupons_left(:parks) == 3
+}
+
+test "anyone who switches joins the back, even on coming back" {
+  var store = empty_store()
+  for person in [gran, dad, kit] { store.send(person, [:milk], false, 0) }
+  store.send(monk, [:eggs], false, 1)
+  expect store.switch(dad, 1) == Spot { lane: 0, place: 1 }
+  expect store.people(0) == [gran, kit] and store.people(1) == [monk, dad]
+  _ = store.switch(dad, 0)
+  expect store.people(0) == [gran, kit, dad]
+}
+
+test "a shopper can switch until the cashier starts" {
+  var store = empty_store()
+  expect store.switch(gran, 1) fails :not_in_line
+  store.send(gran, [:milk], false, 0)
+  expect store.switch(gran, 0) fails :same_line
+  _ = store.switch(gran, 1)
+  store.run(1, 1)
+  expect store.switch(gran, 0) fails :being_served
+}
+
+test "a bad tag doesn't show in the estimate until it's scanned" {
+  var store = empty_store()
+  store.send(gran, [:milk], false, 0)
+  spot = Spot { lane: 0, place: 0 }
+  for second in 0..15 {
+    expect store.wait_at(spot) == 35 - second
+    _ = store.work(0, _ => true)
+  }
+
+  expect store.wait_at(spot) == 20 + 50
+}
