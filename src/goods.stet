@@ -22,3 +22,23 @@ pub data Item { good: Good, serial: Int }
 pub type Items = List<Item> where it.size <= basket_capacity
 
 pub data Basket { items: Items, has_coupon: Bool = false }
+
+pub fn Basket.goods(self) -> List<Good> { @items.map(item => item.good) }
+
+// Splits the items into one for each of these goods, and the rest. Returns none if one is missing.
+pub fn Basket.split(self, goods: [Good]) -> (Items, Items)? {
+  claim if result is some((chosen, rest)) {
+    chosen.size == goods.size and chosen.size + rest.size == @items.size and every item: Item {
+      copies(chosen, item) + copies(rest, item) == copies(@items, item)
+    }
+  }
+
+  var chosen: Items = [], rest = @items
+  for good in goods {
+    chosen.push(rest.remove(try rest.find_where(item => item.good == good)))
+  }
+
+  (chosen, rest)
+}
+
+pub spec fn copies(items: [Item], item: Item) -> Int { items.count(each => each == item) }

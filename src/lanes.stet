@@ -3,7 +3,7 @@
 // A Lane holds only what a shopper can see. It never knows which items have a bad price tag, so no
 // estimate can depend on that.
 import ./cashiers { Cashier }
-import ./goods { Basket, Item, basket_capacity }
+import ./goods { Basket, Item, Items, basket_capacity, copies }
 import ./people { Person }
 
 pub const line_capacity = 6
@@ -96,8 +96,37 @@ pub fn Lane.leave(edit self, place: Size) -> Shopper {
   require place < @line.size and not @is_serving(place)
   claim result == (old @line)[place]
   claim @line == (old @line)[..place] + (old @line)[place + 1..]
+  claim every item: Item {
+    @copies_of(item) + copies(result.basket.items, item) == (old self).copies_of(item)
+  }
 
   @line.remove(place)
+}
+
+// Whether more items can go into this basket, which they can until its last one is scanned.
+pub fn Lane.is_open(self, place: Size) -> Bool {
+  not @is_serving(place) or @scanned_count() < @line[0].basket.items.size
+}
+
+// Puts these items behind those that are in the basket already.
+pub fn Lane.add_items(edit self, place: Size, items: Items) {
+  require place < @line.size and @line[place].basket.items.size + items.size <= @item_limit()
+  claim every item: Item {
+    @copies_of(item) == (old self).copies_of(item) + copies(items, item)
+  }
+
+  @line[place].basket.items.extend(items)
+}
+
+// Leaves only these items in a basket that the cashier hasn't started on.
+pub fn Lane.keep_items(edit self, place: Size, take items: Items) {
+  require place < @line.size and not @is_serving(place) and items.size <= @item_limit()
+  claim every item: Item {
+    @copies_of(item) + copies((old @line)[place].basket.items, item)
+      == (old self).copies_of(item) + copies(old items, item)
+  }
+
+  @line[place].basket.items = items
 }
 
 // Runs the register for one second.
@@ -140,4 +169,8 @@ pub fn Lane.call_price_check(edit self) {
   }
 
   @check_left += @cashier.check
+}
+
+pub spec fn Lane.copies_of(self, item: Item) -> Int {
+  @line.sum(shopper => copies(shopper.basket.items, item))
 }

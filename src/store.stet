@@ -2,7 +2,7 @@
 import ./cashiers { Cashier }
 import ./goods { Basket, Good, Item }
 import ./lanes { Lane, Shopper, Work }
-import ./people { Family, Person }
+import ./people { Family, Person, Relative }
 
 pub const lane_count = 4
 pub const express_lane = lane_count - 1
@@ -17,6 +17,11 @@ pub type LaneIndex = Int where 0 <= it < lane_count
 // Place 0 is at the register.
 pub data Spot { lane: LaneIndex, place: Size }
 
+// Ahead, behind, across the aisle or diagonally.
+pub fn Spot.is_next_to(self, other: Spot) -> Bool {
+  self != other and (@lane - other.lane).abs() <= 1 and (@place - other.place).abs() <= 1
+}
+
 pub table Refusal | message: Str {
   already_in_line | "They're already in a line."
   not_in_line     | "They aren't in a line."
@@ -28,6 +33,10 @@ pub table Refusal | message: Str {
   over_armful     | "Nobody can take more from the shelves in one trip."
   sold_out        | "There's no more of that on the shelf."
   no_coupons      | "You have no coupon left."
+  not_neighbors   | "They aren't standing next to each other."
+  not_in_basket   | "There's no more of that in the basket."
+  basket_full     | "That's more than the other basket can take."
+  already_paying  | "Too late: the last item has been scanned."
 }
 
 // Everything here is in plain view of every family.
@@ -155,6 +164,41 @@ spec fn Store.has_joined(self, before: Store, lane: LaneIndex, person: Person) -
     and last.person == person
     and @lanes[lane].line == before.lanes[lane].line + [last]
 }
+
+// Returns where two people stand, if the first could hand the second an item.
+pub fn Store.hand_spots(self, giver: Person, taker: Person) -> (Spot, Spot) {
+  from = @waiting_spot(giver)
+  to = @find(taker) else fail Refusal.not_in_line
+  if not from.is_next_to(to) { fail Refusal.not_neighbors }
+  if not @lanes[to.lane].is_open(to.place) { fail Refusal.already_paying }
+  if @room_at(to) == 0 { fail Refusal.basket_full }
+  (from, to)
+}
+
+// How many more items the shopper at this spot can take.
+pub fn Store.room_at(self, spot: Spot) -> Int {
+  @lanes[spot.lane].item_limit() - @shopper_at(spot).basket.items.size
+}
+
+// Passes items to a neighbor. A giver who has nothing left steps out of the line, and their coupon
+// can be used again.
+pub fn Store.hand(edit self, family: Family, giver: Relative, taker: Relative, goods: [Good]) {
+  claim if fails { self == old self }
+  claim every item: Item { @copies_in_line(item) == (old self).copies_in_line(item) }
+
+  (from, to) = @hand_spots(:relative(family, giver), :relative(family, taker))
+  if goods.is_empty() { fail Refusal.no_items }
+  (given, kept) = @shopper_at(from).basket.split(goods) else fail Refusal.not_in_basket
+  if given.size > @room_at(to) { fail Refusal.basket_full }
+
+  @lanes[to.lane].add_items(to.place, given)
+  if not kept.is_empty() { return @lanes[from.lane].keep_items(from.place, kept) }
+  if @lanes[from.lane].leave(from.place).basket.has_coupon {
+    _ = @coupons_taken.remove(@coupons_taken.find(family) else panic("its coupon was taken"))
+  }
+}
+
+spec fn Store.copies_in_line(self, item: Item) -> Int { @lanes.sum(lane => lane.copies_of(item)) }
 
 // Runs one register for one second. `has_bad_tag` is asked about an item only once it's scanned.
 pub fn Store.work(edit self, lane: LaneIndex, has_bad_tag: fn(Item) -> Bool) -> Work {

@@ -84,3 +84,67 @@ test "a bad tag doesn't show in the estimate until it's scanned" {
 
   expect store.wait_at(spot) == 20 + 50
 }
+
+fn Store.goods_of(self, person: Person) -> List<Good> {
+  @shopper_at(@find(person) else panic("they're in line")).basket.goods()
+}
+
+test "handing over some items leaves both relatives in their places" {
+  var store = empty_store()
+  store.send(gran, [:milk, :apple, :milk], false, 0)
+  store.send(dad, [:eggs], false, 1)
+  expect store.hand(:yours, :elder, :parent, []) fails :no_items
+  expect store.hand(:yours, :elder, :parent, [:apple, :apple]) fails :not_in_basket
+  store.hand(:yours, :elder, :parent, [:apple, :milk])
+  expect store.goods_of(gran) == [:milk] and store.goods_of(dad) == [:eggs, :apple, :milk]
+  expect store.people(0) == [gran] and store.people(1) == [dad]
+}
+
+test "handing over everything frees the giver and their coupon" {
+  var store = empty_store()
+  store.send(gran, [:milk], false, 0)
+  store.send(dad, [:eggs], true, 0)
+  store.send(monk, [:eggs], false, 0)
+  store.hand(:yours, :parent, :elder, [:eggs])
+  expect store.people(0) == [gran, monk] and store.coupons_left(:yours) == 3
+}
+
+test "neighbors are at most one lane and one place apart" {
+  lane = each(0..3)
+  place = each(0..3)
+  var store = empty_store()
+  store.send(gran, [:milk], false, 0)
+  for stranger in people.Stranger.all[..place] {
+    store.send(:stranger(stranger), [:milk], false, lane)
+  }
+
+  store.send(dad, [:eggs], false, lane)
+  if [(0, 0), (1, 0), (1, 1)].has((lane, place)) {
+    store.hand(:yours, :parent, :elder, [:eggs])
+  } else {
+    expect store.hand(:yours, :parent, :elder, [:eggs]) fails :not_neighbors
+  }
+
+  expect store.hand(:yours, :elder, :elder, [:milk]) fails :not_neighbors
+}
+
+test "a shopper at the register takes items until the last is scanned, and gives none" {
+  var store = empty_store()
+  store.send(gran, [:milk], false, 0)
+  store.send(dad, [:eggs, :apple], false, 0)
+  store.run(0, 14)
+  expect store.hand(:yours, :elder, :parent, [:milk]) fails :being_served
+  store.hand(:yours, :parent, :elder, [:eggs])
+  store.run(0, 16)
+  expect store.hand(:yours, :parent, :elder, [:apple]) fails :already_paying
+}
+
+test "handing over can't get around the express limit or overfill a basket" {
+  var store = empty_store()
+  store.send(gran, Good.all[..2], false, express_lane)
+  store.send(dad, Good.all[..4], false, 2)
+  store.send(kit, Good.all[..4], false, 2)
+  expect store.hand(:yours, :parent, :elder, Good.all[..2]) fails :basket_full
+  store.hand(:yours, :child, :parent, Good.all[..4])
+  expect store.hand(:yours, :elder, :parent, [:apple]) fails :basket_full
+}
