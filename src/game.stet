@@ -1,0 +1,167 @@
+// One evening at the store. Each minute, every family takes a turn and then the registers run.
+import random
+import ./cashiers { Cashier }
+import ./goods { Good, Item }
+import ./kitchens { Kitchen }
+import ./lanes { Receipt }
+import ./people { Family, Person, Relative, Stranger }
+import ./recipes { Recipe }
+import ./store { LaneIndex, Store, armful, lane_count }
+
+const family_count = 3
+
+// This is a multiple of `family_count`, so that each family goes first equally often.
+pub const rounds = 18
+pub const closing_time = rounds * 60
+
+// One item in this many needs a price check.
+pub const price_check_odds = 9
+const goods_per_delivery = 7
+const strangers_at_opening = 5
+
+pub data Trip { goods: List<Good>, has_coupon: Bool = false, lane: LaneIndex }
+
+pub type Action =
+  | send(Relative, Trip)
+  | switch(Relative, LaneIndex)
+  | hand(Relative, Relative, List<Good>)
+  | wait
+
+pub type Event =
+  | acted(Family, Action)
+  | price_check(LaneIndex, Good)
+  | paid(Person)
+  | cooked(Family, Recipe)
+
+pub type Game {
+  pub readonly seed: u32,
+  pub readonly store: Store,
+  pub readonly kitchens: [Kitchen; family_count],
+  // The seconds since the game began.
+  pub readonly time: Size = 0,
+  pub readonly turns_taken: Size = 0,
+  pub readonly events: List<Event> = [],
+  // The first is the one on offer.
+  specials: List<Recipe>,
+  rng: random.Rng,
+}
+  claim not @specials.is_empty()
+  // The clock stops at closing, and it runs through a minute only after every family's turn.
+  claim @time <= closing_time and @turns_taken <= rounds * family_count
+  claim @time <= @turns_taken / family_count * 60
+
+pub fn Game.new(seed: u32) -> Game {
+  var rng = random.new(seed)
+  store = Store.new(rng.sample(Cashier.all, lane_count))
+  kitchens = [new_kitchen(edit rng), new_kitchen(edit rng), new_kitchen(edit rng)]
+  var specials = Recipe.all.filter(recipe => recipe.is_special)
+  rng.shuffle(edit specials)
+  if specials.is_empty() { panic("some recipes are specials") }
+
+  var game = Game { seed, store, kitchens, specials, rng }
+  for _ in 0..strangers_at_opening { game.admit_stranger() }
+  game
+}
+
+fn new_kitchen(edit rng: random.Rng) -> Kitchen {
+  var deck = Recipe.all.filter(recipe => not recipe.is_special)
+  rng.shuffle(edit deck)
+  Kitchen.new(deck)
+}
+
+pub fn Game.kitchen(self, family: Family) -> read Kitchen { @kitchens[Int(family)] }
+
+pub fn Game.special(self) -> Recipe { @specials[0] }
+
+pub fn Game.is_closed(self) -> Bool { @time == closing_time }
+
+pub fn Game.seconds_left(self) -> Size { closing_time - @time }
+
+// Returns the family that has to act, or none while the registers run and after closing.
+pub fn Game.turn(self) -> Family? {
+  round = @turns_taken / family_count
+  if @is_closed() or @time < round * 60 { return none }
+  Family.all[(round + @turns_taken % family_count) % family_count]
+}
+
+// Takes the current family's turn. If the store refuses the action, it's still their turn.
+pub fn Game.play(edit self, action: Action) {
+  require @turn() is not none
+  claim if fails { identical(self, old self) } else { @turns_taken == old @turns_taken + 1 }
+
+  // No action puts anything in a pantry, or completes a recipe.
+  claim @kitchens == old @kitchens and @time == old @time
+
+  family = @turn() else panic("it's someone's turn")
+  match action {
+    :send(who, trip) => @store.send(:relative(family, who), trip.goods, trip.has_coupon, trip.lane)
+    :switch(who, lane) => _ = @store.switch(:relative(family, who), lane)
+    :hand(giver, taker, goods) => @store.hand(family, giver, taker, goods)
+    :wait => {}
+  }
+
+  @events.push(:acted(family, action))
+  @turns_taken += 1
+}
+
+// Runs every register for one second.
+pub fn Game.tick(edit self) {
+  require @turn() is none and not @is_closed()
+  claim @time == old @time + 1 and @turns_taken == old @turns_taken
+
+  seed = @seed
+  for lane in 0..lane_count {
+    match take @store.work(lane, item => has_bad_tag(seed, item)) {
+      :scanned(_, item) => if has_bad_tag(seed, item) {
+        @events.push(:price_check(lane, item.good))
+      }
+      :paid(receipt) => @take_home(receipt)
+      :nothing => {}
+    }
+  }
+
+  @time += 1
+  if @turn() is not none {
+    @store.restock(@rng.sample(Good.all, goods_per_delivery))
+    @admit_stranger()
+  }
+}
+
+// This is the evening's one secret, and it doesn't depend on where or when the item is scanned.
+fn has_bad_tag(seed: u32, item: Item) -> Bool {
+  var rng = random.stream(seed, item.serial)
+  rng.below(price_check_odds) == 0
+}
+
+// Adds a purchase to its family's pantry, and completes what it allows, beginning with the special.
+fn Game.take_home(edit self, take receipt: Receipt) {
+  person = receipt.shopper.person
+  @events.push(:paid(person))
+  family = person.family() else return
+  @kitchens[Int(family)].unpack(receipt)
+
+  while @kitchens[Int(family)].cook(@special()) {
+    @events.push(:cooked(family, @special()))
+    @specials.push(@specials.remove(0))
+  }
+
+  while @kitchens[Int(family)].cook_from_hand() is some(recipe) {
+    @events.push(:cooked(family, recipe))
+  }
+}
+
+// A stranger joins whichever line has the fewest people, if there's one that will take them.
+fn Game.admit_stranger(edit self) {
+  // These are drawn even if nobody comes in, so that play doesn't change the later deliveries.
+  goods = @rng.sample(Good.all, @rng.between(1, armful + 2))
+  has_coupon = @rng.below(4) == 0
+  strangers = @rng.sample(Stranger.all, Stranger.all.size)
+  lanes = @rng.sample(List.filled_by(lane_count, lane => lane), lane_count)
+
+  stranger = strangers.first_where(each => @store.find(:stranger(each)) is none) else return
+  open = lanes.filter(lane => @store.refusal_to_join(lane, goods.size) is none)
+  shortest = open.min_by(lane => @store.lanes[lane].line.size) else return
+  @store.send(:stranger(stranger), goods, has_coupon, shortest) catch _ {
+    panic("the line has room for them")
+  }
+}
