@@ -6,6 +6,7 @@ import ./kitchens { Kitchen }
 import ./lanes { Receipt }
 import ./people { Family, Person, Relative, Stranger }
 import ./recipes { Recipe }
+import ./shopping { Outlook }
 import ./store { LaneIndex, Store, armful, lane_count }
 
 const family_count = 3
@@ -76,6 +77,16 @@ pub fn Game.special(self) -> Recipe { @specials[0] }
 pub fn Game.is_closed(self) -> Bool { @time == closing_time }
 
 pub fn Game.seconds_left(self) -> Size { closing_time - @time }
+
+pub fn Game.outlook(self, family: Family) -> Outlook {
+  Outlook {
+    family,
+    store: @store,
+    kitchen: @kitchen(family),
+    special: @special(),
+    seconds_left: @seconds_left(),
+  }
+}
 
 // Returns the family that has to act, or none while the registers run and after closing.
 pub fn Game.turn(self) -> Family? {
