@@ -18,6 +18,10 @@ pub fn Cashier.seconds_to_scan(self, good: Good) -> Delay {
   if good.is_produce { @produce } else { @packaged }
 }
 
+pub fn Cashier.seconds_to_scan_all(self, goods: [Good]) -> Int {
+  goods.sum(good => Int(@seconds_to_scan(good)))
+}
+
 // The time from the first item to the receipt, if there's no price check.
 pub fn Cashier.seconds_for(self, basket: Basket) -> Int {
   scanning = basket.items.sum(item => Int(@seconds_to_scan(item.good)))

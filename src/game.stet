@@ -1,7 +1,7 @@
 // One evening at the store. Each minute, every family takes a turn and then the registers run.
 import random
 import ./cashiers { Cashier }
-import ./goods { Good, Item }
+import ./goods { Basket, Good, Item }
 import ./kitchens { Kitchen }
 import ./lanes { Receipt }
 import ./people { Family, Person, Relative, Stranger }
@@ -21,6 +21,12 @@ const goods_per_delivery = 7
 const strangers_at_opening = 5
 
 pub data Trip { goods: List<Good>, has_coupon: Bool = false, lane: LaneIndex }
+
+// Estimates the seconds until this trip would be paid for.
+pub fn Trip.wait(self, store: Store) -> Int {
+  items = @goods.map(good => Item { good, serial: 0 })
+  store.lanes[@lane].wait_with(Basket { items, has_coupon: @has_coupon })
+}
 
 pub type Action =
   | send(Relative, Trip)

@@ -165,10 +165,10 @@ spec fn Store.has_joined(self, before: Store, lane: LaneIndex, person: Person) -
     and @lanes[lane].line == before.lanes[lane].line + [last]
 }
 
-// Returns where two people stand, if the first could hand the second an item.
-pub fn Store.hand_spots(self, giver: Person, taker: Person) -> (Spot, Spot) {
-  from = @waiting_spot(giver)
-  to = @find(taker) else fail Refusal.not_in_line
+// Returns where two relatives stand, if the first could hand the second an item.
+pub fn Store.hand_spots(self, family: Family, giver: Relative, taker: Relative) -> (Spot, Spot) {
+  from = @waiting_spot(:relative(family, giver))
+  to = @find(:relative(family, taker)) else fail Refusal.not_in_line
   if not from.is_next_to(to) { fail Refusal.not_neighbors }
   if not @lanes[to.lane].is_open(to.place) { fail Refusal.already_paying }
   if @room_at(to) == 0 { fail Refusal.basket_full }
@@ -186,7 +186,7 @@ pub fn Store.hand(edit self, family: Family, giver: Relative, taker: Relative, g
   claim if fails { self == old self }
   claim every item: Item { @copies_in_line(item) == (old self).copies_in_line(item) }
 
-  (from, to) = @hand_spots(:relative(family, giver), :relative(family, taker))
+  (from, to) = @hand_spots(family, giver, taker)
   if goods.is_empty() { fail Refusal.no_items }
   (given, kept) = @shopper_at(from).basket.split(goods) else fail Refusal.not_in_basket
   if given.size > @room_at(to) { fail Refusal.basket_full }

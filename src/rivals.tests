@@ -1,0 +1,71 @@
+import ./game { Game }
+import ./goods { Good }
+import ./helpers { monk }
+import ./kitchens { Kitchen }
+import ./store { Spot, Store }
+
+// Three of the family's relatives stand in the first line, behind a monk.
+fn crowded_store(family: Family) -> Store {
+  var store = Store.new([:marge, :kevin, :dolly, :walt])
+  store.send(monk, [:milk, :eggs, :flour, :bread], false, 0)
+  for who in Relative.all { store.send(:relative(family, who), [:pasta], false, 0) }
+  store
+}
+
+fn choice(family: Family, store: Store, seconds_left: Size = 900) -> Action {
+  kitchen = Kitchen.new([:custard, :slaw, :pizza, :juice])
+  choose(Outlook { family, store, kitchen, special: :quiche, seconds_left })
+}
+
+test "a free relative is sent for the special, to the quickest lane that will take it" {
+  expect choice(:okafors, Store.new([:walt, :zed, :marge, :kevin]))
+    == :send(:elder, Trip { goods: [:eggs, :flour, :milk, :onion], lane: 1 })
+}
+
+test "nobody is sent who couldn't pay before closing" {
+  expect choice(:parks, Store.new([:marge, :kevin, :dolly, :walt]), seconds_left: 20) == :wait
+}
+
+test "with nobody free, the relative who gains most switches to the quickest line" {
+  expect choice(:okafors, crowded_store(:okafors)) == :switch(:child, 1)
+}
+
+test "a small saving gives way to a new trip, unless it beats closing time" {
+  var store = Store.new([:marge, :kevin, :dolly, :walt])
+  store.send(monk, [:milk], false, 0)
+  store.send(:relative(:parks, :parent), [:pasta], false, 0)
+  wait = store.wait_at(Spot { lane: 0, place: 1 })
+  expect choice(:parks, store, seconds_left: wait) is :send(:elder, _)
+  expect choice(:parks, store, seconds_left: wait - 1) == :switch(:parent, 1)
+}
+
+test "a basket is handed to a neighbor who will get it through sooner" {
+  var store = Store.new([:walt, :kevin, :dolly, :marge])
+  store.send(:relative(:parks, :elder), [:milk], false, 1)
+  store.send(:stranger(:clown), [:apple, :onion, :lemon], true, 1)
+  store.send(monk, [:apple, :onion, :lemon, :carrot], true, 2)
+  store.send(:stranger(:judge), [:apple, :onion, :lemon], true, 3)
+  store.send(:stranger(:coach), Good.all[..8], true, 0)
+  store.send(:relative(:parks, :child), [:pasta, :eggs], false, 0)
+  expect choice(:parks, store) == :hand(:child, :elder, [:pasta, :eggs])
+}
+
+// Plays a whole evening, in which your family's choices go through `filter_yours` first.
+fn play_out(seed: u32, filter_yours: fn(Action) -> Action) -> Game {
+  var game = Game.new(seed)
+  while not game.is_closed() {
+    family = game.turn() else {
+      game.tick()
+      continue
+    }
+
+    action = choose(game.outlook(family))
+    game.play(if family == :yours { filter_yours(action) } else { action })
+  }
+
+  game
+}
+
+test "the store never refuses a computer family" (seed: u32) {
+  expect play_out(seed, action => action) succeeds
+}
