@@ -1,18 +1,18 @@
 // The cashiers, and how long each takes over a basket. All times are in seconds.
 import ./goods { Basket, Good }
 
-pub type Delay = Int where 1 <= it <= 120
+pub type Delay = Int where 1 <= it <= 240
 
 pub table Cashier | label: Str | packaged: Delay | produce: Delay | coupon: Delay | check: Delay {
-  marge           | "Marge"    | 15              | 15             | 10            | 50
-  kevin           | "Kevin"    | 7               | 30             | 30            | 90
-  dolly           | "Dolly"    | 20              | 10             | 45            | 60
-  zed             | "Zed"      | 9               | 14             | 60            | 120
-  walt            | "Walt"     | 20              | 24             | 15            | 30
-  inez            | "Inez"     | 11              | 21             | 35            | 70
+  marge           | "Marge"    | 8               | 8              | 10            | 120
+  kevin           | "Kevin"    | 3               | 18             | 30            | 200
+  dolly           | "Dolly"    | 12              | 4              | 45            | 150
+  zed             | "Zed"      | 4               | 7              | 60            | 240
+  walt            | "Walt"     | 11              | 14             | 15            | 75
+  inez            | "Inez"     | 6               | 11             | 35            | 180
 }
 
-pub const seconds_to_pay = 20
+pub const seconds_to_pay = 10
 
 pub fn Cashier.seconds_to_scan(self, good: Good) -> Delay {
   if good.is_produce { @produce } else { @packaged }

@@ -1,9 +1,9 @@
 import ./helpers { basket_of }
 
 test "a basket takes the time of its items, its coupon and the payment" {
-  expect Cashier.kevin.seconds_for(basket_of([:milk, :eggs])) == 7 + 7 + 20
-  expect Cashier.kevin.seconds_for(basket_of([:onion, :apple])) == 30 + 30 + 20
-  expect Cashier.kevin.seconds_for(basket_of([:milk, :eggs], has_coupon: true)) == 7 + 7 + 30 + 20
+  expect Cashier.kevin.seconds_for(basket_of([:milk, :eggs])) == 3 + 3 + 10
+  expect Cashier.kevin.seconds_for(basket_of([:onion, :apple])) == 18 + 18 + 10
+  expect Cashier.kevin.seconds_for(basket_of([:milk, :eggs], has_coupon: true)) == 3 + 3 + 30 + 10
 }
 
 test "no cashier is as quick as another at everything" {

@@ -15,7 +15,7 @@ test "a small basket waits behind a large one" {
   var lane = Lane.new(:kevin)
   lane.join(gran, basket_of([:apple, :onion], has_coupon: true))
   lane.join(dad, basket_of([:milk]))
-  expect lane.drain() == [(gran, 110), (dad, 137)]
+  expect lane.drain() == [(gran, 76), (dad, 89)]
 }
 
 test "leaving and coming back loses the place" {
@@ -23,28 +23,28 @@ test "leaving and coming back loses the place" {
   for person in [gran, dad, kit] { lane.join(person, basket_of([:milk])) }
   shopper = lane.leave(1)
   lane.join(shopper.person, shopper.basket)
-  expect lane.drain() == [(gran, 35), (kit, 70), (dad, 105)]
+  expect lane.drain() == [(gran, 18), (kit, 36), (dad, 54)]
 }
 
 test "each item is scanned once, in order, when its time is up" {
   var lane = Lane.new(:kevin), scans = List<(Int, Int)>()
   lane.join(gran, basket_of([:milk, :apple, :eggs]))
-  for second in 1..=64 {
+  for second in 1..=34 {
     if lane.work() is :scanned(_, item) { scans.push((item.serial, second)) }
   }
 
-  expect scans == [(0, 7), (1, 37), (2, 44)] and lane.line.is_empty()
+  expect scans == [(0, 3), (1, 21), (2, 24)] and lane.line.is_empty()
 }
 
 test "a price check holds up the whole line, and counts once it's called" {
   var lane = Lane.new(:kevin)
   lane.join(gran, basket_of([:milk]))
   lane.join(dad, basket_of([:eggs]))
-  for _ in 0..7 { _ = lane.work() }
-  expect lane.wait_for(2) == 47
+  for _ in 0..3 { _ = lane.work() }
+  expect lane.wait_for(2) == 23
   lane.call_price_check()
-  expect lane.wait_for(2) == 137
-  expect lane.drain() == [(gran, 110), (dad, 137)]
+  expect lane.wait_for(2) == 223
+  expect lane.drain() == [(gran, 210), (dad, 223)]
 }
 
 test "with no price check, every estimate is exact" (

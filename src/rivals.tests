@@ -23,7 +23,7 @@ test "a free relative is sent for the special, to the quickest lane that will ta
 }
 
 test "nobody is sent who couldn't pay before closing" {
-  expect choice(:parks, Store.new([:marge, :kevin, :dolly, :walt]), seconds_left: 20) == :wait
+  expect choice(:parks, Store.new([:marge, :kevin, :dolly, :walt]), seconds_left: 12) == :wait
 }
 
 test "with nobody free, the relative who gains most switches to the quickest line" {
@@ -68,4 +68,17 @@ fn play_out(seed: u32, filter_yours: fn(Action) -> Action) -> Game {
 
 test "the store never refuses a computer family" (seed: u32) {
   expect play_out(seed, action => action) succeeds
+}
+
+// This guards the balance: if a change makes switching pointless, the game has lost its subject.
+test "over many evenings, switching and handing over beat standing still" {
+  var restless = 0, still = 0
+  for seed in 0..100 {
+    restless += play_out(u32(seed), action => action).kitchen(:yours).score()
+    still += play_out(u32(seed), action => if action is :send(_, _) { action } else { :wait })
+      .kitchen(:yours)
+      .score()
+  }
+
+  expect restless * 100 > still * 105
 }

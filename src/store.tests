@@ -48,7 +48,7 @@ test "a full line takes nobody else" {
 test "each family has three coupons" {
   var store = empty_store()
   for person in [gran, dad, kit] { store.send(person, [:milk], true, 0) }
-  store.run(0, 45)
+  store.run(0, 28)
   expect store.send(gran, [:eggs], true, 0) fails :no_coupons
   expect store.coupons_left(:yours) == 0 and store.coupons_left(:parks) == 3
 }
@@ -77,12 +77,12 @@ test "a bad tag doesn't show in the estimate until it's scanned" {
   var store = empty_store()
   store.send(gran, [:milk], false, 0)
   spot = Spot { lane: 0, place: 0 }
-  for second in 0..15 {
-    expect store.wait_at(spot) == 35 - second
+  for second in 0..8 {
+    expect store.wait_at(spot) == 18 - second
     _ = store.work(0, _ => true)
   }
 
-  expect store.wait_at(spot) == 20 + 50
+  expect store.wait_at(spot) == 10 + 120
 }
 
 fn Store.goods_of(self, person: Person) -> List<Good> {
@@ -132,10 +132,10 @@ test "a shopper at the register takes items until the last is scanned, and gives
   var store = empty_store()
   store.send(gran, [:milk], false, 0)
   store.send(dad, [:eggs, :apple], false, 0)
-  store.run(0, 14)
+  store.run(0, 7)
   expect store.hand(:yours, :elder, :parent, [:milk]) fails :being_served
   store.hand(:yours, :parent, :elder, [:eggs])
-  store.run(0, 16)
+  store.run(0, 9)
   expect store.hand(:yours, :parent, :elder, [:apple]) fails :already_paying
 }
 
