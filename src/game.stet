@@ -2,6 +2,7 @@
 import random
 import ./cashiers { Cashier }
 import ./goods { Basket, Good, Item }
+import ./hindsight { LineChange, Review }
 import ./kitchens { Kitchen }
 import ./lanes { Receipt }
 import ./people { Family, Person, Relative, Stranger }
@@ -50,6 +51,7 @@ pub type Game {
   pub readonly events: List<Event> = [],
   // The first is the one on offer.
   specials: List<Recipe>,
+  line_changes: List<LineChange> = [],
   rng: random.Rng,
 }
   claim not @specials.is_empty()
@@ -112,7 +114,11 @@ pub fn Game.play(edit self, action: Action) {
   family = @turn() else panic("it's someone's turn")
   match action {
     :send(who, trip) => @store.send(:relative(family, who), trip.goods, trip.has_coupon, trip.lane)
-    :switch(who, lane) => _ = @store.switch(:relative(family, who), lane)
+    :switch(who, lane) => {
+      before = @store
+      from = @store.switch(:relative(family, who), lane)
+      @line_changes.push(LineChange.new(before, from, @store, @time))
+    }
     :hand(giver, taker, goods) => @store.hand(family, giver, taker, goods)
     :wait => {}
   }
@@ -125,6 +131,8 @@ pub fn Game.play(edit self, action: Action) {
 pub fn Game.tick(edit self) {
   require @turn() is none and not @is_closed()
   claim @time == old @time + 1 and @turns_taken == old @turns_taken
+
+  for edit change in @line_changes { change.follow(@store, @time) }
 
   seed = @seed
   for lane in 0..lane_count {
@@ -142,6 +150,14 @@ pub fn Game.tick(edit self) {
     @store.restock(@rng.sample(Good.all, goods_per_delivery))
     @admit_stranger()
   }
+}
+
+// Judges every line change, in the order that they were made. This would give away bad tags, so it
+// has to wait for closing.
+pub fn Game.reviews(self) -> List<Review> {
+  require @is_closed()
+
+  @line_changes.map(change => change.review(@store, closing_time, item => has_bad_tag(@seed, item)))
 }
 
 // This is the evening's one secret, and it doesn't depend on where or when the item is scanned.

@@ -1,0 +1,89 @@
+// These check the reviews against what happens when the evening is really played both ways.
+import ./game { Game }
+import ./people { Relative }
+import ./rivals
+import ./store { lane_count }
+
+// Plays on to closing, with every family waiting, and returns when this person next paid.
+fn wait_out(edit game: Game, person: Person) -> Int? {
+  var paid_at: Int? = none
+  while not game.is_closed() {
+    if game.turn() is none { game.tick() } else { game.play(:wait) }
+    if paid_at is none and game.store.find(person) is none { paid_at = game.time }
+  }
+
+  paid_at
+}
+
+fn play_computer_step(edit game: Game) {
+  if game.turn() is some(family) {
+    game.play(rivals.choose(game.outlook(family)))
+  } else {
+    game.tick()
+  }
+}
+
+test "a review agrees with playing the evening both ways" (seed: u32, turn: u8) {
+  var game = Game.new(seed)
+  while game.turns_taken < turn % 54 or game.turn() is none { play_computer_step(edit game) }
+  family = game.turn() else panic("the loop ends on a turn")
+
+  for who in Relative.all {
+    for lane in 0..lane_count {
+      var stayed = copy game, moved = copy game
+      moved.play(:switch(who, lane)) catch _ { continue }
+      paid_if_stayed = wait_out(edit stayed, :relative(family, who))
+      paid_after_moving = wait_out(edit moved, :relative(family, who))
+      review = moved.reviews().last() else panic("the switch was recorded")
+      expect review.paid_if_stayed == paid_if_stayed
+        and review.paid_after_moving == paid_after_moving
+      expect review.person == :relative(family, who) and review.to == lane
+    }
+  }
+}
+
+test "a place that was given up moves forward when those ahead of it leave" {
+  var before = Store.new([:marge, :kevin, :dolly, :walt])
+  before.send(:relative(:parks, :elder), [:milk], true, 0)
+  before.send(:relative(:yours, :elder), [:eggs], false, 0)
+  var after = copy before
+  from = after.switch(:relative(:yours, :elder), 2)
+  var change = LineChange.new(before, from, after, 60)
+  _ = after.switch(:relative(:parks, :elder), 1)
+  change.follow(after, 60)
+
+  review = change.review(after, 600, _ => false)
+  expect review.expected_saving == 24 and review.verdict() == :lost(4)
+
+  // The same bad tag would have held up either cashier.
+  expect change.review(after, 600, _ => true).verdict() == :lost(34)
+  expect change.review(after, 78, _ => false).verdict() == :missed_closing
+  expect change.review(after, 77, _ => false).verdict() == :too_late
+}
+
+fn verdict_for(paid_if_stayed: Int?, paid_after_moving: Int?) -> Verdict {
+  person = Person.relative(:yours, :elder)
+  Review {
+    person,
+    time: 0,
+    from: 0,
+    to: 1,
+    expected_saving: 0,
+    paid_if_stayed,
+    paid_after_moving,
+  }.verdict()
+}
+
+test "only a change that got the basket through sooner has paid off" {
+  expect verdict_for(90, 60) == :saved(30) and verdict_for(90, 60).paid_off()
+  expect verdict_for(none, 60) == :beat_closing and verdict_for(none, 60).paid_off()
+  expect verdict_for(60, 60) == :no_difference
+  for verdict in [
+    verdict_for(60, 60),
+    verdict_for(60, 90),
+    verdict_for(60, none),
+    verdict_for(none, none),
+  ] {
+    expect not verdict.paid_off()
+  }
+}
