@@ -25,9 +25,11 @@ const time_to_stop = 5s
 // Takes over the terminal, runs the view until it ends, and then puts the terminal back.
 fn run_on_screen(edit app: App) -> ui.Ending {
   (ending, received) = terminal.full_screen(time_to_stop, screen => with ScreenIo = screen.io() {
-    ui.run(edit app, (edit draft, edit provider) => with ui.View = edit provider {
-      view.show(edit draft)
-    })
+    ui.run(
+      edit app,
+      ui.Options { uses_mouse: false, uses_alt: false },
+      (edit draft, edit provider) => with ui.View = edit provider { view.show(edit draft) },
+    )
   })
 
   // If a signal stopped the program, it exits by that signal once main has returned.
@@ -37,7 +39,7 @@ fn run_on_screen(edit app: App) -> ui.Ending {
 
 fn main() -> u8 {
   options = cli.read<Options>("other-line") catch e { return cli.report(e) }
-  var app = App.new(if options.seed is some(seed) { seed } else { Random.below(fresh_seeds) })
+  var app = App.new(if options.seed is some(seed) { seed } else { u32(Random.below(fresh_seeds)) })
   ending = run_on_screen(edit app) catch e {
     return io.report(1, "other-line: can't use the terminal: {e}")
   }

@@ -51,7 +51,7 @@ pub fn Outlook.suggestion(self, count: Size) -> List<Good> {
   var cards = @cards().filter(card => not card.missing().is_empty()), goods = List<Good>()
   while cards.find_max_by(card => @promise(card, goods, count)) is some(best) {
     for good in cards.remove(best).missing() {
-      if @can_pick(goods + [good], count) { goods.push(good) }
+      if @can_pick(copy goods + [good], count) { goods.push(good) }
     }
   }
 

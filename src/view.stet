@@ -1,15 +1,46 @@
-// What the screen shows, and what each key does.
+// Connects the app to the terminal's keys, timers and screen.
 import extra/term_ui as ui
+import extra/tui { Frame }
 import ./app { App }
+import ./floor_view
+import ./ink
+
+// A minute at the registers takes a little over a second to watch.
+const time_per_second = 20ms
+const time_per_rival = 400ms
 
 pub fn show(edit app: App) {
-  for cashier in app.on_duty {
-    ui.panel(cashier.label, () => {
-      ui.label("item {cashier.packaged} produce {cashier.produce}")
-      ui.label("coupon {cashier.coupon} check {cashier.check}")
-    })
+  ui.intercept_keys(event => {
+    :key(key, :plain) = event else return false
+    app.press(key)
+    if app.has_quit { ui.quit() }
+    true
+  })
+
+  if app.is_busy() {
+    is_due = if app.game.turn() is none {
+      ui.every("registers", time_per_second)
+    } else {
+      ui.every("rivals", time_per_rival)
+    }
+
+    if is_due { app.advance() }
   }
 
-  if ui.is_pressed(:char('q'), help: "quit") { ui.quit() }
-  ui.key_help()
+  ui.with_size((columns, rows) => {
+    if columns < ink.columns or rows < ink.rows {
+      ui.text("Please make the terminal at least {ink.columns} by {ink.rows}.")
+    } else {
+      left = (columns - ink.columns) / 2
+      top = (rows - ink.rows) / 2
+      ui.canvas((edit frame) => frame.put_frame(left, top, screen(app)))
+    }
+  })
+}
+
+fn screen(app: App) -> Frame {
+  var frame = Frame.new((ink.columns, ink.rows))
+  floor_view.draw(edit frame, app.game)
+  frame.put_row(1, ink.rows - 1, ink.key_hints([("w", "wait"), ("q", "quit")]))
+  frame
 }
