@@ -2,6 +2,7 @@
 import extra/term_ui as ui
 import extra/tui { Frame }
 import ./app { App }
+import ./family_view
 import ./floor_view
 import ./ink
 
@@ -41,6 +42,7 @@ pub fn show(edit app: App) {
 fn screen(app: App) -> Frame {
   var frame = Frame.new((ink.columns, ink.rows))
   floor_view.draw(edit frame, app.game)
+  family_view.draw(edit frame, app.game)
   frame.put_row(1, ink.rows - 1, ink.key_hints([("w", "wait"), ("q", "quit")]))
   frame
 }

@@ -47,3 +47,17 @@ test "a small terminal asks for more room" {
   var player = Player.new(size: (79, 24))
   expect player.look().contains("at least 80 by 24")
 }
+
+test "the screen shows your cards, the shelves and your list" {
+  var player = Player.new()
+  screen = player.look()
+  expect screen.contains("★Carrot cake 12   carrot  Flour   Eggs    lemon")
+  expect player.app.game.kitchen(:yours).hand().all(recipe => screen.contains(recipe.label))
+  expect screen.contains("Shelves   aaa ccc lll ooo ttt BBB EEE FFF MMM PPP")
+  expect screen.contains("Gran is free")
+}
+
+test "the news tells what the other families did" {
+  var player = Player.new()
+  expect player.press("w ").contains("Obi joined line")
+}
