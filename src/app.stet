@@ -1,9 +1,27 @@
 // The state of the interface, and what each key does to it.
 import extra/tui { Key }
-import ./game { Action, Game }
+import ./game { Action, Game, Trip }
+import ./goods { Good }
+import ./people { Person, Relative }
 import ./rivals
+import ./store { LaneIndex, Refusal, armful }
 
-pub type App { pub readonly game: Game, pub readonly has_quit: Bool = false }
+pub data Errand { who: Relative, goods: List<Good> = [], has_coupon: Bool = false }
+
+pub fn Errand.trip_to(self, lane: LaneIndex) -> Trip {
+  Trip { goods: @goods, has_coupon: @has_coupon, lane }
+}
+
+// How far the player has got with choosing an action. Nothing is spent until the last key.
+pub type Mode = choosing_action | filling(Errand) | choosing_mover | choosing_line(Relative)
+
+pub type App {
+  pub readonly game: Game,
+  pub readonly mode: Mode = :choosing_action,
+  // Why the last key did nothing.
+  pub readonly refusal: Refusal? = none,
+  pub readonly has_quit: Bool = false,
+}
 
 pub fn App.new(seed: u32) -> App { App { game: Game.new(seed) } }
 
@@ -22,13 +40,82 @@ pub fn App.advance(edit self) {
 // Any key skips to the player's turn first, so typing ahead plays just as typing slowly does.
 pub fn App.press(edit self, key: Key) {
   while @is_busy() { @advance() }
+  @refusal = none
+  @respond(key) catch refusal { @refusal = refusal }
+}
+
+fn App.respond(edit self, key: Key) {
+  match @mode {
+    _ if key is :escape => @mode = :choosing_action
+    :choosing_action => @choose_action(key)
+    :filling(errand) => @fill(errand, key)
+    :choosing_mover => if relative_for(key) is some(who) {
+      _ = @game.store.waiting_spot(:relative(:yours, who))
+      @mode = :choosing_line(who)
+    }
+    :choosing_line(who) => if lane_for(key) is some(lane) { @play(:switch(who, lane)) }
+  }
+}
+
+fn App.choose_action(edit self, key: Key) {
   match key {
     :char('q') => @has_quit = true
-    :char('w') if not @game.is_closed() => @play(:wait)
+    _ if @game.is_closed() => {}
+    :char('s') => {
+      who = @game.outlook(:yours).free_relative() else fail Refusal.nobody_free
+      @mode = :filling(Errand { who })
+    }
+    :char('m') => @mode = :choosing_mover
+    :char('w') => @play(:wait)
     else => {}
   }
 }
 
+fn App.fill(edit self, take errand: Errand, key: Key) {
+  if lane_for(key) is some(lane) { return @play(:send(errand.who, errand.trip_to(lane))) }
+
+  if good_for(key) is some(good) {
+    errand.goods.push(good)
+    if @game.store.refusal_to_pick(errand.goods) is some(refusal) { fail refusal }
+  } else if key is :backspace {
+    _ = errand.goods.pop()
+  } else if key is :tab {
+    errand.goods = @next_suggestion(errand.goods)
+  } else if key is :char('$') {
+    if @game.store.coupons_left(:yours) == 0 { fail Refusal.no_coupons }
+    errand.has_coupon = not errand.has_coupon
+  }
+
+  @mode = :filling(errand)
+}
+
+// The first Tab suggests a full armful, and each one after it a smaller basket.
+fn App.next_suggestion(self, current: [Good]) -> List<Good> {
+  outlook = @game.outlook(:yours)
+  was_suggested =
+    current == outlook.suggestion(armful) or current == outlook.suggestion(current.size)
+  goods =
+    outlook.suggestion(if was_suggested and current.size > 1 { current.size - 1 } else { armful })
+  if goods.is_empty() { fail Refusal.nothing_listed }
+  goods
+}
+
 fn App.play(edit self, action: Action) {
-  @game.play(action) catch _ { panic("waiting is always allowed") }
+  @game.play(action)
+  @mode = :choosing_action
+}
+
+fn lane_for(key: Key) -> LaneIndex? {
+  :char(char) = key else return none
+  LaneIndex.of(Int(try char.to_digit(10)) - 1)
+}
+
+fn good_for(key: Key) -> Good? { Good.all.first_where(good => is_initial(key, good.label)) }
+
+fn relative_for(key: Key) -> Relative? {
+  Relative.all.first_where(who => is_initial(key, Person.relative(:yours, who).label()))
+}
+
+fn is_initial(key: Key, name: Str) -> Bool {
+  key is :char(char) and char.lower_ascii() == Char(name[0].lower_ascii())
 }

@@ -12,15 +12,19 @@ const relatives_row = goods_row + 4
 const news_column = 51
 const news_rows = relatives_row - cards_row - 1
 
-pub fn draw(edit frame: Frame, game: Game) {
+// `picked` is the basket that the player is filling, which is shown as if it had been sent.
+pub fn draw(edit frame: Frame, game: Game, picked: [Good]) {
   outlook = game.outlook(:yours)
-  cards = outlook.cards()
   heading(edit frame, 1, cards_row, "Recipe cards", "✓ paid  ~ in line  ★ a race")
-  for at, card in cards { frame.put_row(0, cards_row + 1 + at, card_row(card)) }
+  for at, card in outlook.cards(picked) { frame.put_row(0, cards_row + 1 + at, card_row(card)) }
 
   heading(edit frame, 1, goods_row, "Goods", "coupons left: {outlook.store.coupons_left(:yours)}")
-  list = cards.flat_map(card => card.missing())
-  frame.put_row(1, goods_row + 1, tally("Shelves", good => outlook.store.stock(good)))
+  list = outlook.shopping_list(picked)
+  frame.put_row(
+    1,
+    goods_row + 1,
+    tally("Shelves", good => outlook.store.stock(good) - picked.count(each => each == good)),
+  )
   frame.put_row(1, goods_row + 2, tally("Your list", good => list.count(each => each == good)))
   frame.put_row(
     1,

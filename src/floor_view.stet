@@ -1,5 +1,6 @@
 // The top half of the screen: the clock, the scores and the four lanes.
 import extra/tui { Frame, Run, Style }
+import ./app { Mode }
 import ./game { Game }
 import ./ink { bad_news, bold, faint, minutes, run }
 import ./lanes { Lane, express_limit, line_capacity }
@@ -13,9 +14,13 @@ const line_row = top_row + 4
 const bottom_row = line_row + line_capacity
 const final_minutes = 3 * 60
 
-pub fn draw(edit frame: Frame, game: Game) {
+pub fn draw(edit frame: Frame, game: Game, mode: Mode) {
   draw_header(edit frame, game)
-  for lane in 0..lane_count { draw_lane(edit frame, game.store.lanes[lane], lane) }
+  for lane in 0..lane_count {
+    draw_lane(edit frame, game.store.lanes[lane], lane)
+    footer = estimate(game, mode, lane)
+    frame.put(lane * lane_width + 1, bottom_row, footer.text, footer.style)
+  }
 }
 
 fn draw_header(edit frame: Frame, game: Game) {
@@ -55,8 +60,35 @@ fn draw_lane(edit frame: Frame, lane: Lane, index: LaneIndex) {
   for place in 0..lane.line.size {
     frame.put_row(left + 1, line_row + place, shopper(lane, place))
   }
+}
 
-  frame.put(left + 1, bottom_row, " wait ~{minutes(lane.wait_for(lane.line.size))} ", Style {})
+// While the player chooses a line, this says when their basket would be paid for there. Otherwise
+// it's the time until the line is empty.
+fn estimate(game: Game, mode: Mode, index: LaneIndex) -> Run {
+  lane = game.store.lanes[index]
+  match mode {
+    :filling(errand) if not errand.goods.is_empty() => {
+      offer(game, index, errand.goods.size, errand.trip_to(index).wait(game.store))
+    }
+    :choosing_line(who) if game.store.find(:relative(:yours, who)) is some(spot) => {
+      if spot.lane == index {
+        return run(" stay: ~{minutes(game.store.wait_at(spot))} ", bold)
+      }
+
+      basket = game.store.shopper_at(spot).basket
+      offer(game, index, basket.items.size, lane.wait_with(basket))
+    }
+    else => run(" wait ~{minutes(lane.wait_for(lane.line.size))} ")
+  }
+}
+
+fn offer(game: Game, lane: LaneIndex, item_count: Size, wait: Int) -> Run {
+  match game.store.refusal_to_join(lane, item_count) {
+    some(:line_full) => run(" full ", bad_news)
+    some(_) => run(" too many items ", bad_news)
+    none if wait > game.seconds_left() => run(" too late: ~{minutes(wait)} ", bad_news)
+    none => run(" pay in ~{minutes(wait)} ", ink.family_style(:yours))
+  }
 }
 
 fn speed(label: Str, seconds: Int, width: Size) -> List<Run> {

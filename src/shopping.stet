@@ -27,9 +27,9 @@ pub fn Outlook.free_relative(self) -> Relative? {
 }
 
 // The special and then the hand. No item is shown on two cards: the one that's nearest to complete
-// has first call on it.
-pub fn Outlook.cards(self) -> List<Card> {
-  var spare = Spare { paid: @kitchen.pantry, in_line: @goods_in_line() }
+// has first call on it. `picked` is a basket that's still being filled.
+pub fn Outlook.cards(self, picked: [Good] = []) -> List<Card> {
+  var spare = Spare { paid: @kitchen.pantry, in_line: @goods_in_line() + picked }
   var cards = List<Card>()
   for recipe in [@special] + @kitchen.hand() {
     var all = copy spare
@@ -43,7 +43,9 @@ pub fn Outlook.cards(self) -> List<Card> {
   cards
 }
 
-pub fn Outlook.shopping_list(self) -> List<Good> { @cards().flat_map(card => card.missing()) }
+pub fn Outlook.shopping_list(self, picked: [Good] = []) -> List<Good> {
+  @cards(picked).flat_map(card => card.missing())
+}
 
 // Chooses up to `count` goods from the list that are in stock. It begins with the cards that one
 // trip could complete, and among those, with the most points for each item.

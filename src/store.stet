@@ -24,6 +24,8 @@ pub fn Spot.is_next_to(self, other: Spot) -> Bool {
 
 pub table Refusal | message: Str {
   already_in_line | "They're already in a line."
+  nobody_free     | "All three are in line. Move one, hand items over or wait."
+  nothing_listed  | "Nothing on your list is on the shelves."
   not_in_line     | "They aren't in a line."
   being_served    | "Too late: the cashier has started on their basket."
   same_line       | "They're in that line already."

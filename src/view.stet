@@ -5,6 +5,7 @@ import ./app { App }
 import ./family_view
 import ./floor_view
 import ./ink
+import ./prompt_view
 
 // A minute at the registers takes a little over a second to watch.
 const time_per_second = 20ms
@@ -41,8 +42,12 @@ pub fn show(edit app: App) {
 
 fn screen(app: App) -> Frame {
   var frame = Frame.new((ink.columns, ink.rows))
-  floor_view.draw(edit frame, app.game)
-  family_view.draw(edit frame, app.game)
-  frame.put_row(1, ink.rows - 1, ink.key_hints([("w", "wait"), ("q", "quit")]))
+  floor_view.draw(edit frame, app.game, app.mode)
+  family_view.draw(
+    edit frame,
+    app.game,
+    if app.mode is :filling(errand) { errand.goods } else { [] },
+  )
+  prompt_view.draw(edit frame, app)
   frame
 }

@@ -1,4 +1,7 @@
 // A Session runs the view with no terminal.
+import ./goods { Good }
+import ./helpers { gran }
+import ./people { Person }
 
 type Player { app: App, session: ui.Session }
 
@@ -60,4 +63,57 @@ test "the screen shows your cards, the shelves and your list" {
 test "the news tells what the other families did" {
   var player = Player.new()
   expect player.press("w ").contains("Obi joined line")
+}
+
+fn Player.goods_of(self, person: Person) -> List<Good> {
+  spot = @app.game.store.find(person) else panic("they're in line")
+  @app.game.store.shopper_at(spot).basket.goods()
+}
+
+test "letters fill a basket, and a number sends it to that line" {
+  var player = Player.new()
+  screen = player.press("saMe\x7ft$")
+  expect screen.contains("Gran takes aMt_$") and screen.contains("Shelves   aa  ccc")
+  expect player.press("2").contains("▸Gran  aMt $")
+  expect player.app.game.store.find(gran)?.lane == 1
+}
+
+test "the estimate that's offered is the one that the relative then has" {
+  var player = Player.new()
+  screen = player.press("sao$")
+  _ = player.press("1")
+  wait = player.app.game.store.wait_at(player.app.game.store.find(gran) else panic("she was sent"))
+  expect screen.lines()[11].starts_with("╰ pay in ~{ink.minutes(wait)} ")
+}
+
+test "Tab suggests a basket from the list, and then smaller ones" {
+  var player = Player.new()
+  expect player.press("s\t").contains("Gran takes cFEl ")
+  expect player.look().contains("too many items")
+  expect player.press("\t").contains("Gran takes aaF_ ")
+}
+
+test "a refused key says why, and costs neither the turn nor the basket" {
+  var player = Player.new()
+  expect player.press("saaaa").contains("no more of that on the shelf")
+  expect player.press("m4").contains("too many items for the express lane")
+  expect player.app.game.turns_taken == 0
+  _ = player.press("1")
+  expect player.goods_of(gran) == [:apple, :apple, :apple, :milk]
+}
+
+test "Esc takes back an action that isn't finished" {
+  var player = Player.new()
+  _ = player.press("sa")
+  player.session.send_event(:key(:escape, :plain))
+  expect player.look().contains("Your turn.") and player.app.game.store.stock(:apple) == 3
+}
+
+test "m moves a relative to the back of another line" {
+  var player = Player.new()
+  expect player.press("mg").contains("They aren't in a line.")
+  player = Player.new()
+  expect player.press("sa2mg").contains("stay: ~")
+  _ = player.press("1")
+  expect player.app.game.store.lanes[0].line.last()?.person == gran
 }

@@ -1,0 +1,79 @@
+// The last two rows of the screen: what the game is asking, and the keys that answer.
+import extra/tui { Frame, Run, Style }
+import ./app { App }
+import ./goods { Good }
+import ./ink { bad_news, bold, faint, key_hints, run }
+import ./people { Person, Relative }
+import ./store { armful }
+
+pub fn draw(edit frame: Frame, app: App) {
+  (question, keys) = prompt(app)
+  frame.put_row(
+    1,
+    ink.rows - 2,
+    if app.refusal is some(refusal) { [run(refusal.message, bad_news)] } else { question },
+  )
+  frame.put_row(1, ink.rows - 1, keys)
+}
+
+fn prompt(app: App) -> (List<Run>, List<Run>) {
+  if app.is_busy() {
+    status = if app.game.turn() is some(family) {
+      "The {family.label} are deciding…"
+    } else {
+      "Beep… beep… beep…"
+    }
+
+    return ([run(status, faint)], key_hints([("Space", "skip ahead")]))
+  }
+
+  match app.mode {
+    :choosing_action if app.game.is_closed() =>
+      (ask("The store has closed."), key_hints([("q", "quit")]))
+    :choosing_action =>
+      (ask("Your turn."), key_hints([("s", "send"), ("m", "move"), ("w", "wait"), ("q", "quit")]))
+    :filling(errand) => (
+      ask("{name(errand.who)} takes")
+        + basket(errand.goods, armful, errand.has_coupon)
+        + good_keys(Good.all),
+      key_hints([
+        ("Tab", "suggest"),
+        ("Backspace", "put back"),
+        ("$", "coupon"),
+        ("1-4", "join a line"),
+        cancel,
+      ]),
+    )
+    :choosing_mover => (ask("Who switches lines?"), relative_keys())
+    :choosing_line(who) =>
+      (ask("{name(who)} goes to the back of which line?"), key_hints([("1-4", "line"), cancel]))
+  }
+}
+
+const cancel: (Str, Str) = ("Esc", "cancel")
+
+fn ask(question: Str) -> List<Run> { [run(question, ink.family_style(:yours))] }
+
+fn name(who: Relative) -> Text { Person.relative(:yours, who).label() }
+
+fn basket(goods: [Good], room: Int, has_coupon: Bool) -> List<Run> {
+  letters = goods.map(good => run(ink.letter(good), ink.good_style(good)))
+  [run(" ")]
+    + letters
+    + [run("_".repeat(room - goods.size), faint), run(if has_coupon { "$ " } else { "  " }, bold)]
+}
+
+// The name of each good, with the letter that picks it underlined.
+fn good_keys(goods: [Good]) -> List<Run> {
+  goods.flat_map(good => [
+    run(" "),
+    run(ink.letter(good), Style { ..ink.good_style(good), bold: true, underline: true }),
+    run(good.label[1..], ink.good_style(good)),
+  ])
+}
+
+fn relative_keys() -> List<Run> {
+  keys =
+    Relative.all.flat_map(who => key_hints([(name(who).first_bytes(1).lower_ascii(), name(who))]))
+  keys + key_hints([cancel])
+}
