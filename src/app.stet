@@ -1,10 +1,10 @@
 // The state of the interface, and what each key does to it.
 import extra/tui { Key }
 import ./game { Action, Game, Trip }
-import ./goods { Good }
+import ./goods { Basket, Good }
 import ./people { Person, Relative }
 import ./rivals
-import ./store { LaneIndex, Refusal, armful }
+import ./store { LaneIndex, Refusal, Store, armful }
 
 pub data Errand { who: Relative, goods: List<Good> = [], has_coupon: Bool = false }
 
@@ -12,8 +12,27 @@ pub fn Errand.trip_to(self, lane: LaneIndex) -> Trip {
   Trip { goods: @goods, has_coupon: @has_coupon, lane }
 }
 
+pub data Handover { giver: Relative, taker: Relative, goods: List<Good> = [] }
+
+// Returns the giver's basket, and how many of its items the taker has room for.
+pub fn Handover.limits(self, store: Store) -> (Basket, Int) {
+  (from, to) = store.hand_spots(:yours, @giver, @taker) catch _ {
+    panic("nobody moves while the player chooses")
+  }
+
+  basket = store.shopper_at(from).basket
+  (basket, min(basket.items.size, store.room_at(to)))
+}
+
 // How far the player has got with choosing an action. Nothing is spent until the last key.
-pub type Mode = choosing_action | filling(Errand) | choosing_mover | choosing_line(Relative)
+pub type Mode =
+  | choosing_action
+  | filling(Errand)
+  | choosing_mover
+  | choosing_line(Relative)
+  | choosing_giver
+  | choosing_taker(Relative)
+  | handing(Handover)
 
 pub type App {
   pub readonly game: Game,
@@ -54,6 +73,15 @@ fn App.respond(edit self, key: Key) {
       @mode = :choosing_line(who)
     }
     :choosing_line(who) => if lane_for(key) is some(lane) { @play(:switch(who, lane)) }
+    :choosing_giver => if relative_for(key) is some(giver) {
+      _ = @game.store.waiting_spot(:relative(:yours, giver))
+      @mode = :choosing_taker(giver)
+    }
+    :choosing_taker(giver) => if relative_for(key) is some(taker) {
+      _ = @game.store.hand_spots(:yours, giver, taker)
+      @mode = :handing(Handover { giver, taker })
+    }
+    :handing(handover) => @choose_items(handover, key)
   }
 }
 
@@ -66,6 +94,7 @@ fn App.choose_action(edit self, key: Key) {
       @mode = :filling(Errand { who })
     }
     :char('m') => @mode = :choosing_mover
+    :char('h') => @mode = :choosing_giver
     :char('w') => @play(:wait)
     else => {}
   }
@@ -98,6 +127,25 @@ fn App.next_suggestion(self, current: [Good]) -> List<Good> {
     outlook.suggestion(if was_suggested and current.size > 1 { current.size - 1 } else { armful })
   if goods.is_empty() { fail Refusal.nothing_listed }
   goods
+}
+
+fn App.choose_items(edit self, take handover: Handover, key: Key) {
+  if key is :enter {
+    return @play(:hand(handover.giver, handover.taker, handover.goods))
+  }
+
+  (basket, room) = handover.limits(@game.store)
+  if good_for(key) is some(good) {
+    handover.goods.push(good)
+    if basket.split(handover.goods) is none { fail Refusal.not_in_basket }
+    if handover.goods.size > room { fail Refusal.basket_full }
+  } else if key is :backspace {
+    _ = handover.goods.pop()
+  } else if key is :tab {
+    handover.goods = basket.goods().first_items(room)
+  }
+
+  @mode = :handing(handover)
 }
 
 fn App.play(edit self, action: Action) {

@@ -1,10 +1,10 @@
 // The last two rows of the screen: what the game is asking, and the keys that answer.
 import extra/tui { Frame, Run, Style }
-import ./app { App }
+import ./app { App, Handover }
 import ./goods { Good }
 import ./ink { bad_news, bold, faint, key_hints, run }
 import ./people { Person, Relative }
-import ./store { armful }
+import ./store { Store, armful }
 
 pub fn draw(edit frame: Frame, app: App) {
   (question, keys) = prompt(app)
@@ -30,8 +30,10 @@ fn prompt(app: App) -> (List<Run>, List<Run>) {
   match app.mode {
     :choosing_action if app.game.is_closed() =>
       (ask("The store has closed."), key_hints([("q", "quit")]))
-    :choosing_action =>
-      (ask("Your turn."), key_hints([("s", "send"), ("m", "move"), ("w", "wait"), ("q", "quit")]))
+    :choosing_action => (
+      ask("Your turn."),
+      key_hints([("s", "send"), ("m", "move"), ("h", "hand over"), ("w", "wait"), ("q", "quit")]),
+    )
     :filling(errand) => (
       ask("{name(errand.who)} takes")
         + basket(errand.goods, armful, errand.has_coupon)
@@ -44,10 +46,26 @@ fn prompt(app: App) -> (List<Run>, List<Run>) {
         cancel,
       ]),
     )
-    :choosing_mover => (ask("Who switches lines?"), relative_keys())
+    :choosing_mover => (ask("Who switches lines?"), relative_keys(Relative.all))
     :choosing_line(who) =>
       (ask("{name(who)} goes to the back of which line?"), key_hints([("1-4", "line"), cancel]))
+    :choosing_giver => (ask("Who hands items over?"), relative_keys(Relative.all))
+    :choosing_taker(giver) => (
+      ask("Which neighbor takes them from {name(giver)}?"),
+      relative_keys(Relative.all.filter(who => who != giver)),
+    )
+    :handing(handover) => (
+      handover_question(handover, app.game.store),
+      key_hints([("Tab", "all"), ("Backspace", "take back"), ("Enter", "hand over"), cancel]),
+    )
   }
+}
+
+fn handover_question(handover: Handover, store: Store) -> List<Run> {
+  (held, room) = handover.limits(store)
+  ask("{name(handover.giver)} to {name(handover.taker)}:")
+    + basket(handover.goods, room, has_coupon: false)
+    + good_keys(Good.all.filter(good => held.goods().has(good)))
 }
 
 const cancel: (Str, Str) = ("Esc", "cancel")
@@ -72,8 +90,7 @@ fn good_keys(goods: [Good]) -> List<Run> {
   ])
 }
 
-fn relative_keys() -> List<Run> {
-  keys =
-    Relative.all.flat_map(who => key_hints([(name(who).first_bytes(1).lower_ascii(), name(who))]))
+fn relative_keys(choices: [Relative]) -> List<Run> {
+  keys = choices.flat_map(who => key_hints([(name(who).first_bytes(1).lower_ascii(), name(who))]))
   keys + key_hints([cancel])
 }

@@ -1,6 +1,6 @@
 // A Session runs the view with no terminal.
 import ./goods { Good }
-import ./helpers { gran }
+import ./helpers { dad, gran }
 import ./people { Person }
 
 type Player { app: App, session: ui.Session }
@@ -116,4 +116,30 @@ test "m moves a relative to the back of another line" {
   expect player.press("sa2mg").contains("stay: ~")
   _ = player.press("1")
   expect player.app.game.store.lanes[0].line.last()?.person == gran
+}
+
+// Gran and Dad stand side by side in the second and third lines, behind two price checks.
+fn player_with_neighbors() -> Player {
+  var player = Player.new()
+  _ = player.press("sa2sbec3 ")
+  player
+}
+
+test "h hands the chosen items to a neighbor" {
+  var player = player_with_neighbors()
+  expect player.press("hdgcb").contains("Dad to Gran: cB_   carrot Bread Eggs")
+  expect player.press("c").contains("no more of that in the basket")
+  _ = player.press("\r")
+  expect player.goods_of(gran) == [:apple, :carrot, :bread] and player.goods_of(dad) == [:eggs]
+}
+
+test "handing over everything frees the giver" {
+  var player = player_with_neighbors()
+  expect player.press("hdg\t\r").contains("Dad is free")
+}
+
+test "a relative who isn't in line can't take part" {
+  var player = player_with_neighbors()
+  expect player.press("hk").contains("They aren't in a line.")
+  expect player.press("dk").contains("They aren't in a line.")
 }
