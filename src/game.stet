@@ -17,7 +17,7 @@ pub const rounds = 18
 pub const closing_time = rounds * 60
 
 // One item in this many needs a price check.
-pub const price_check_odds = 12
+pub const price_check_odds = 15
 const goods_per_delivery = 7
 const strangers_at_opening = 5
 

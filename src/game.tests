@@ -68,9 +68,9 @@ test "a basket that's still in line at closing counts for nothing" {
   expect game.store.find(gran) is not none and game.kitchen(:yours).score() == 0
 }
 
-test "about one item in twelve needs a price check" {
+test "about one item in fifteen needs a price check" {
   bad = List
-    .filled_by(12_000, serial => Item { good: :milk, serial })
+    .filled_by(15_000, serial => Item { good: :milk, serial })
     .count(item => has_bad_tag(7, item))
   expect 900 < bad < 1100
 }

@@ -73,7 +73,7 @@ test "the store never refuses a computer family" (seed: u32) {
 // This guards the balance: if a change makes switching pointless, the game has lost its subject.
 test "over many evenings, switching and handing over beat standing still" {
   var restless = 0, still = 0
-  for seed in 0..100 {
+  for seed in 0..400 {
     restless += play_out(u32(seed), action => action).kitchen(:yours).score()
     still += play_out(u32(seed), action => if action is :send(_, _) { action } else { :wait })
       .kitchen(:yours)
