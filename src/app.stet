@@ -33,6 +33,7 @@ pub type Mode =
   | choosing_giver
   | choosing_taker(Relative)
   | handing(Handover)
+  | reading_report
 
 pub type App {
   pub readonly game: Game,
@@ -82,12 +83,19 @@ fn App.respond(edit self, key: Key) {
       @mode = :handing(Handover { giver, taker })
     }
     :handing(handover) => @choose_items(handover, key)
+    :reading_report => match key {
+      :char('r') => self = App.new(@game.seed)
+      :char('n') => self = App.new(@game.seed +% 1)  // After the last evening comes the first.
+      :char('q') => @has_quit = true
+      else => {}
+    }
   }
 }
 
 fn App.choose_action(edit self, key: Key) {
   match key {
     :char('q') => @has_quit = true
+    :enter if @game.is_closed() => @mode = :reading_report
     _ if @game.is_closed() => {}
     :char('s') => {
       who = @game.outlook(:yours).free_relative() else fail Refusal.nobody_free

@@ -152,6 +152,11 @@ pub fn Game.tick(edit self) {
   }
 }
 
+// The families with the highest score.
+pub fn Game.winners(self) -> List<Family> {
+  Family.all.filter(family => @kitchens.all(other => other.score() <= @kitchen(family).score()))
+}
+
 // Judges every line change, in the order that they were made. This would give away bad tags, so it
 // has to wait for closing.
 pub fn Game.reviews(self) -> List<Review> {

@@ -1,4 +1,5 @@
 // The styles and small pieces of text that all the screens share.
+import extra/term_ui as ui
 import extra/tui { Color, Run, Style }
 import ./goods { Good }
 import ./people { Family, Person }
@@ -13,6 +14,8 @@ pub const good_news = Style { color: :green, bold: true }
 pub const bad_news = Style { color: :red, bold: true }
 
 pub fn run(text: Str, style: Style = Style {}) -> Run { Run { text, style } }
+
+pub fn line(take runs: List<Run>) { ui.styled_text(runs, wraps: false) }
 
 table family_color(family: Family) -> Color {
   :yours   => :cyan

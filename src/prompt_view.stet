@@ -1,19 +1,15 @@
 // The last two rows of the screen: what the game is asking, and the keys that answer.
-import extra/tui { Frame, Run, Style }
+import extra/tui { Run, Style }
 import ./app { App, Handover }
 import ./goods { Good }
 import ./ink { bad_news, bold, faint, key_hints, run }
 import ./people { Person, Relative }
 import ./store { Store, armful }
 
-pub fn draw(edit frame: Frame, app: App) {
+pub fn show(app: App) {
   (question, keys) = prompt(app)
-  frame.put_row(
-    1,
-    ink.rows - 2,
-    if app.refusal is some(refusal) { [run(refusal.message, bad_news)] } else { question },
-  )
-  frame.put_row(1, ink.rows - 1, keys)
+  ink.line(if app.refusal is some(refusal) { [run(refusal.message, bad_news)] } else { question })
+  ink.line(keys)
 }
 
 fn prompt(app: App) -> (List<Run>, List<Run>) {
@@ -29,7 +25,7 @@ fn prompt(app: App) -> (List<Run>, List<Run>) {
 
   match app.mode {
     :choosing_action if app.game.is_closed() =>
-      (ask("The store has closed."), key_hints([("q", "quit")]))
+      (ask("The store has closed."), key_hints([("Enter", "closing report"), ("q", "quit")]))
     :choosing_action => (
       ask("Your turn."),
       key_hints([("s", "send"), ("m", "move"), ("h", "hand over"), ("w", "wait"), ("q", "quit")]),
@@ -57,6 +53,10 @@ fn prompt(app: App) -> (List<Run>, List<Run>) {
     :handing(handover) => (
       handover_question(handover, app.game.store),
       key_hints([("Tab", "all"), ("Backspace", "take back"), ("Enter", "hand over"), cancel]),
+    )
+    :reading_report => (
+      [run("Both times are for the same basket, with the price checks that really came.", faint)],
+      key_hints([("↑↓", "scroll"), ("n", "next evening"), ("r", "replay this one"), ("q", "quit")]),
     )
   }
 }

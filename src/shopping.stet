@@ -69,7 +69,7 @@ fn Outlook.can_pick(self, goods: [Good], count: Size) -> Bool {
   goods.size <= count and @store.refusal_to_pick(goods) is none
 }
 
-fn Outlook.goods_in_line(self) -> List<Good> {
+pub fn Outlook.goods_in_line(self) -> List<Good> {
   spots = Relative.all.filter_map(who => @store.find(:relative(@family, who)))
   spots.flat_map(spot => @store.shopper_at(spot).basket.goods())
 }

@@ -1,11 +1,11 @@
 // Connects the app to the terminal's keys, timers and screen.
 import extra/term_ui as ui
-import extra/tui { Frame }
 import ./app { App }
 import ./family_view
 import ./floor_view
 import ./ink
 import ./prompt_view
+import ./report_view
 
 // A minute at the registers takes a little over a second to watch.
 const time_per_second = 20ms
@@ -14,6 +14,7 @@ const time_per_rival = 400ms
 pub fn show(edit app: App) {
   ui.intercept_keys(event => {
     :key(key, :plain) = event else return false
+    if app.mode is :reading_report and key is :up | :down | :page_up | :page_down { return false }
     app.press(key)
     if app.has_quit { ui.quit() }
     true
@@ -33,21 +34,25 @@ pub fn show(edit app: App) {
     if columns < ink.columns or rows < ink.rows {
       ui.text("Please make the terminal at least {ink.columns} by {ink.rows}.")
     } else {
-      left = (columns - ink.columns) / 2
-      top = (rows - ink.rows) / 2
-      ui.canvas((edit frame) => frame.put_frame(left, top, screen(app)))
+      margins = ((columns - ink.columns) / 2, (rows - ink.rows) / 2)
+      ui.column(height: :fill, padding: margins, () => page(app))
     }
   })
 }
 
-fn screen(app: App) -> Frame {
-  var frame = Frame.new((ink.columns, ink.rows))
-  floor_view.draw(edit frame, app.game, app.mode)
-  family_view.draw(
-    edit frame,
-    app.game,
-    if app.mode is :filling(errand) { errand.goods } else { [] },
-  )
-  prompt_view.draw(edit frame, app)
-  frame
+fn page(app: App) {
+  if app.mode is :reading_report {
+    ui.column(height: :fixed(ink.rows - 2), padding: (1, 0), () => report_view.show(app.game))
+  } else {
+    ui.canvas(height: :fixed(ink.rows - 2), (edit frame) => {
+      floor_view.draw(edit frame, app.game, app.mode)
+      family_view.draw(
+        edit frame,
+        app.game,
+        if app.mode is :filling(errand) { errand.goods } else { [] },
+      )
+    })
+  }
+
+  ui.column(padding: (1, 0), () => prompt_view.show(app))
 }

@@ -143,3 +143,44 @@ test "a relative who isn't in line can't take part" {
   expect player.press("hk").contains("They aren't in a line.")
   expect player.press("dk").contains("They aren't in a line.")
 }
+
+// Gran gives up her place for a worse one, and then the player waits for closing.
+fn player_at_report(seed: u32 = 4) -> Player {
+  var player = Player.new(seed)
+  _ = player.press("sa2mg1{"w".repeat(16)}\r")
+  player
+}
+
+test "the closing report names the winner, and lists your line changes first" {
+  var player = player_at_report()
+  screen = player.look()
+  expect screen.contains("The Parks win.")
+  expect screen.lines()[5].words().list() == ["Parks", "115", "15", "3", "0", "0", "1", "of", "1"]
+  expect screen.lines()[10].trim()
+    == "2  Gran   2 → 1   0:28 faster         8:47       3:27  ✗ lost 5:20"
+  expect screen.contains("✓ saved 5:41")
+}
+
+test "a long report scrolls" {
+  var player = Player.new()
+  _ = player.press("sa2sb3")
+  while not player.app.game.is_closed() {
+    // These try each move in turn, and send off anyone who has paid.
+    for keys in ["mg1", "mg2", "md1", "md2", "mk1", "mk2", "s\t2", "w"] {
+      turns = player.app.game.turns_taken
+      _ = player.press("{keys}\x1b ")
+      if player.app.game.turns_taken > turns { break }
+    }
+  }
+
+  top = player.press("\r")
+  expect player.app.game.reviews().size > 12
+  expect player.press("\x1b[B") != top and player.press("\x1b[A") == top
+}
+
+test "after the report, an evening can be replayed or the next one begun" {
+  var player = player_at_report(), fresh = Player.new()
+  expect player.press("r") == fresh.look()
+  player = player_at_report(u32.max_value())
+  expect player.press("n").contains("Closes in 18:00") and player.app.game.seed == 0
+}
