@@ -35,15 +35,21 @@ pub type Mode =
   | handing(Handover)
   | reading_report
 
+// Something that has come up over the mode, and that the next key dismisses.
+pub type Interruption = rules | quit_question
+
 pub type App {
   pub readonly game: Game,
   pub readonly mode: Mode = :choosing_action,
+  pub readonly interruption: Interruption? = none,
   // Why the last key did nothing.
   pub readonly refusal: Refusal? = none,
   pub readonly has_quit: Bool = false,
 }
 
 pub fn App.new(seed: u32) -> App { App { game: Game.new(seed) } }
+
+pub fn App.show_rules(edit self) { @interruption = :rules }
 
 // Whether a computer family or the registers have to move before the player can.
 pub fn App.is_busy(self) -> Bool { not @game.is_closed() and @game.turn() != :yours }
@@ -61,7 +67,14 @@ pub fn App.advance(edit self) {
 pub fn App.press(edit self, key: Key) {
   while @is_busy() { @advance() }
   @refusal = none
-  @respond(key) catch refusal { @refusal = refusal }
+  match (@interruption.take(), key) {
+    (some(:quit_question), _) => @has_quit = key is :char('y' | 'Y')
+    (_, :char('q')) if @game.is_closed() or @game.turns_taken == 0 => @has_quit = true
+    (_, :char('q')) => @interruption = :quit_question  // It's next to w, so it's easy to hit.
+    (some(:rules), _) => {}
+    (none, :char('?')) => @show_rules()
+    (none, _) => @respond(key) catch refusal { @refusal = refusal }
+  }
 }
 
 fn App.respond(edit self, key: Key) {
@@ -86,7 +99,6 @@ fn App.respond(edit self, key: Key) {
     :reading_report => match key {
       :char('r') => self = App.new(@game.seed)
       :char('n') => self = App.new(@game.seed +% 1)  // After the last evening comes the first.
-      :char('q') => @has_quit = true
       else => {}
     }
   }
@@ -94,7 +106,6 @@ fn App.respond(edit self, key: Key) {
 
 fn App.choose_action(edit self, key: Key) {
   match key {
-    :char('q') => @has_quit = true
     :enter if @game.is_closed() => @mode = :reading_report
     _ if @game.is_closed() => {}
     :char('s') => {

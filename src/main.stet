@@ -40,6 +40,7 @@ fn run_on_screen(edit app: App) -> ui.Ending {
 fn main() -> u8 {
   options = cli.read<Options>("other-line") catch e { return cli.report(e) }
   var app = App.new(if options.seed is some(seed) { seed } else { u32(Random.below(fresh_seeds)) })
+  app.show_rules()
   ending = run_on_screen(edit app) catch e {
     return io.report(1, "other-line: can't use the terminal: {e}")
   }

@@ -35,3 +35,16 @@ test "it says so if there's no terminal" {
   Terminal.attached = false
   expect main() == 1 and Log.lines.any(line => line.contains("can't use the terminal"))
 }
+
+test "--seed chooses the evening" {
+  run_as_written()
+  Env.arguments = ["--seed", "4242"]
+  Stdin.after(1s, " {"w".repeat(18)}\r")
+  Stdin.after(2s, "q")
+  expect main() == 0 and Stdout.out.contains("4242")
+}
+
+test "a seed that's out of range is refused" {
+  Env.arguments = ["--seed", each("-1", "4294967296", "soon")]
+  expect main() == 2
+}

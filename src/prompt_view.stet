@@ -24,11 +24,21 @@ fn prompt(app: App) -> (List<Run>, List<Run>) {
   }
 
   match app.mode {
+    _ if app.interruption == :rules => ([], key_hints([("Space", "play"), ("q", "quit")]))
+    _ if app.interruption == :quit_question =>
+      (ask("Abandon your baskets and go home?"), key_hints([("y", "quit"), ("n", "keep playing")]))
     :choosing_action if app.game.is_closed() =>
       (ask("The store has closed."), key_hints([("Enter", "closing report"), ("q", "quit")]))
     :choosing_action => (
       ask("Your turn."),
-      key_hints([("s", "send"), ("m", "move"), ("h", "hand over"), ("w", "wait"), ("q", "quit")]),
+      key_hints([
+        ("s", "send"),
+        ("m", "move"),
+        ("h", "hand over"),
+        ("w", "wait"),
+        ("?", "rules"),
+        ("q", "quit"),
+      ]),
     )
     :filling(errand) => (
       ask("{name(errand.who)} takes")

@@ -6,6 +6,7 @@ import ./floor_view
 import ./ink
 import ./prompt_view
 import ./report_view
+import ./rules_view
 
 // A minute at the registers takes a little over a second to watch.
 const time_per_second = 20ms
@@ -14,7 +15,8 @@ const time_per_rival = 400ms
 pub fn show(edit app: App) {
   ui.intercept_keys(event => {
     :key(key, :plain) = event else return false
-    if app.mode is :reading_report and key is :up | :down | :page_up | :page_down { return false }
+    is_scrolling = key is :up | :down | :page_up | :page_down
+    if is_scrolling and app.mode is :reading_report and app.interruption is none { return false }
     app.press(key)
     if app.has_quit { ui.quit() }
     true
@@ -41,7 +43,9 @@ pub fn show(edit app: App) {
 }
 
 fn page(app: App) {
-  if app.mode is :reading_report {
+  if app.interruption == :rules {
+    ui.column(height: :fixed(ink.rows - 2), padding: (1, 0), () => rules_view.show())
+  } else if app.mode is :reading_report {
     ui.column(height: :fixed(ink.rows - 2), padding: (1, 0), () => report_view.show(app.game))
   } else {
     ui.canvas(height: :fixed(ink.rows - 2), (edit frame) => {

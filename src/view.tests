@@ -184,3 +184,19 @@ test "after the report, an evening can be replayed or the next one begun" {
   player = player_at_report(u32.max_value())
   expect player.press("n").contains("Closes in 18:00") and player.app.game.seed == 0
 }
+
+test "the rules fit on the screen, and leave a half-filled basket as it was" {
+  var player = Player.new()
+  filling = player.press("sa")
+  rules = player.press("?")
+  expect rules.contains("never foresee a check") and not rules.contains("…")
+  expect player.press("a") == filling
+}
+
+test "quitting in the middle of an evening asks first" {
+  var player = Player.new()
+  expect player.press("wq").contains("go home?")
+  expect player.press("w").contains("Closes in 17:00") and not player.session.has_quit()
+  _ = player.press("qy")
+  expect player.session.has_quit()
+}

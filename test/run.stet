@@ -1,6 +1,4 @@
-// Types into the built program, PROGRAM, on a terminal of its own, and checks what it draws.
-//
-// Keep this to starting, a key or two and quitting. Test whole screens with a ui.Session.
+// Plays a whole evening in the built program, PROGRAM, on a terminal of its own.
 import exec
 import net
 import settings
@@ -25,11 +23,16 @@ fn main() {
     input_permit: exec.any_input(),
   }
 
-  // To pass arguments, write "{program} ARG" in place of `program`.
   :started(child) = exec.start(program, options) else panic("it didn't start")
   terminal = Exec.stream(child, :input) else panic("it has no terminal")
   var screen = tui.Pane.new(80, 24, 0)
-  wait_for(terminal, edit screen, "Closes in")
+  wait_for(terminal, edit screen, "Space play")
+  terminal.add(" s\t1".bytes)
+
+  // The minute plays out on the real clock, and the rest are skipped.
+  wait_for(terminal, edit screen, "Closes in 17:00")
+  terminal.add("{"w".repeat(17)}\r".bytes)
+  wait_for(terminal, edit screen, "CLOSING REPORT")
   terminal.add("q".bytes)
 
   // Read to the end, since it can't end while the terminal's buffer is full.
