@@ -1,4 +1,5 @@
 import ./helpers { gran }
+import ./rivals
 
 fn Game.pass_time(edit self) {
   if @turn() is none {
@@ -73,4 +74,115 @@ test "about one item in fifteen needs a price check" {
     .filled_by(15_000, serial => Item { good: :milk, serial })
     .count(item => has_bad_tag(7, item))
   expect 900 < bad < 1100
+}
+
+// A plain model of the lines, written from the rules. It's told which actions were allowed, and it
+// copies each new basket, but it works out for itself who stands where and when they pay.
+type Model {
+  lines: List<List<(Person, Basket)>> = [[], [], [], []],
+  seconds_on_front: List<Int> = [0, 0, 0, 0],
+  bought: List<List<Good>> = [[], [], []],
+}
+
+fn Model.find(self, person: Person) -> (Size, Size)? {
+  for lane, line in @lines {
+    if line.find_where(entry => entry.0 == person) is some(place) { return (lane, place) }
+  }
+
+  none
+}
+
+fn Model.admit_newcomers(edit self, game: Game) {
+  for index, lane in game.store.lanes {
+    for shopper in lane.line {
+      if @find(shopper.person) is none { @lines[index].push((shopper.person, shopper.basket)) }
+    }
+  }
+}
+
+fn Model.apply(edit self, family: Family, action: Action) {
+  match action {
+    :send(who, _) => expect @find(:relative(family, who)) is none
+    :switch(who, to) => {
+      (lane, place) = @find(:relative(family, who)) else panic("the mover is in line")
+      expect lane != to and (place > 0 or @seconds_on_front[lane] == 0)
+      @lines[to].push(@lines[lane].remove(place))
+    }
+    :hand(giver, taker, goods) => {
+      (lane, place) = @find(:relative(family, giver)) else panic("the giver is in line")
+      (to_lane, to_place) = @find(:relative(family, taker)) else panic("the taker is in line")
+      expect max((lane - to_lane).abs(), (place - to_place).abs()) == 1
+      for good in goods {
+        at = @lines[lane][place].1.items.find_where(item => item.good == good)
+        item = @lines[lane][place].1.items.remove(at else panic("the giver has it"))
+        @lines[to_lane][to_place].1.items.push(item)
+      }
+
+      if @lines[lane][place].1.items.is_empty() { _ = @lines[lane].remove(place) }
+    }
+    :wait => {}
+  }
+}
+
+fn Model.tick(edit self, game: Game) {
+  for lane in 0..4 {
+    if @lines[lane].is_empty() { continue }
+    (person, basket) = copy @lines[lane][0]
+    cashier = game.store.lanes[lane].cashier
+    var needed = if basket.has_coupon { 10 + cashier.coupon } else { 10 }
+    for item in basket.items {
+      needed += if item.good.is_produce { cashier.produce } else { cashier.packaged }
+      if has_bad_tag(game.seed, item) { needed += cashier.check }
+    }
+
+    @seconds_on_front[lane] += 1
+    if @seconds_on_front[lane] < needed { continue }
+    @seconds_on_front[lane] = 0
+    _ = @lines[lane].remove(0)
+    if person is :relative(family, _) {
+      for item in basket.items { @bought[Int(family)].push(item.good) }
+    }
+  }
+}
+
+// Draws any action at all, most of which the store will refuse.
+fn wild_action(edit rng: random.Rng) -> Action {
+  who = Relative.all[rng.below(3)]
+  lane = rng.below(4)
+  goods = List.filled_by(rng.below(6), _ => Good.all[rng.below(10)])
+  match rng.below(40) {
+    0..=2 => :send(who, Trip { goods, has_coupon: rng.chance(0.3), lane })
+    3 => :switch(who, lane)
+    else => :hand(who, Relative.all[rng.below(3)], goods)
+  }
+}
+
+test "a whole evening of wild and sensible play agrees with a plain model" (seed: u32) {
+  var game = Game.new(seed), model = Model {}, rng = random.new(seed)
+  while not game.is_closed() {
+    model.admit_newcomers(game)
+    if game.turn() is some(family) {
+      action = if rng.chance(0.98) {
+        wild_action(edit rng)
+      } else {
+        rivals.choose(game.outlook(family))
+      }
+
+      game.play(action) catch _ { continue }
+      model.apply(family, action)
+      model.admit_newcomers(game)
+    } else {
+      model.tick(game)
+      game.tick()
+    }
+
+    for index, lane in game.store.lanes {
+      // A stranger may have come in at the back as the minute ended.
+      line = lane.line.map(shopper => (shopper.person, shopper.basket))
+      expect line.first_items(model.lines[index].size) == model.lines[index]
+      expect line.size == model.lines[index].size or game.turn() is not none
+    }
+
+    for index, kitchen in game.kitchens { expect kitchen.bought == model.bought[index] }
+  }
 }

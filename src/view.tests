@@ -1,4 +1,5 @@
 // A Session runs the view with no terminal.
+import random
 import ./goods { Good }
 import ./helpers { dad, gran }
 import ./people { Person }
@@ -199,4 +200,20 @@ test "quitting in the middle of an evening asks first" {
   expect player.press("w").contains("Closes in 17:00") and not player.session.has_quit()
   _ = player.press("qy")
   expect player.session.has_quit()
+}
+
+const common_keys = [
+  "s\t1", "s\t2", "s\t\t3", "s\t\t4", "s", "mg", "md", "mk", "hgd", "hdg", "hkd", "hdk", "hgk",
+  "hkg", "\t", "\r", "\x7f", "\x1b ", "$", "1", "2", "3", "4", "5", "0", "a", "m", "E", "é", "w",
+  "wwww", "?", "q", "n", "r", "\x1b[B",
+]
+
+test "any keys leave a whole screen, with nothing cut off" (seed: u32) {
+  var player = Player.new(seed), rng = random.new(seed)
+  for _ in 0..120 {
+    screen = player.press(common_keys[rng.below(common_keys.size)])
+    if player.session.has_quit() { return }
+    expect screen.lines().size == 24
+    expect player.app.is_busy() or not screen.contains("…")
+  }
 }
