@@ -178,14 +178,25 @@ fn Game.take_home(edit self, take receipt: Receipt) {
   family = person.family() else return
   @kitchens[Int(family)].unpack(receipt)
 
-  while @kitchens[Int(family)].cook(@special()) {
-    @events.push(:cooked(family, @special()))
-    @specials.push(@specials.remove(0))
-  }
+  // Another family may already have all that the next special needs.
+  while @award_special([family] + Family.all) {}
 
   while @kitchens[Int(family)].cook_from_hand() is some(recipe) {
     @events.push(:cooked(family, recipe))
   }
+}
+
+// Gives the special to the first of these families that can make it, and turns up the next one.
+fn Game.award_special(edit self, families: [Family]) -> Bool {
+  for family in families {
+    if @kitchens[Int(family)].cook(@special()) {
+      @events.push(:cooked(family, @special()))
+      @specials.push(@specials.remove(0))
+      return true
+    }
+  }
+
+  false
 }
 
 // A stranger joins whichever line has the fewest people, if there's one that will take them.

@@ -186,3 +186,27 @@ test "a whole evening of wild and sensible play agrees with a plain model" (seed
     for index, kitchen in game.kitchens { expect kitchen.bought == model.bought[index] }
   }
 }
+
+test "no family is left holding a card that its pantry completes" (seed: u32) {
+  expect_cards_are_cooked(seed)
+}
+
+fn expect_cards_are_cooked(seed: u32) {
+  var game = Game.new(seed)
+  while not game.is_closed() {
+    family = game.turn() else {
+      game.tick()
+      continue
+    }
+
+    for card in game.outlook(family).cards() {
+      expect card.ingredients.any(ingredient => ingredient.1 != :paid)
+    }
+
+    game.play(rivals.choose(game.outlook(family)))
+  }
+}
+
+test "a new special goes at once to a family that has it in the pantry" {
+  expect_cards_are_cooked(60)
+}
