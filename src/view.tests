@@ -134,6 +134,11 @@ test "h hands the chosen items to a neighbor" {
   expect player.goods_of(gran) == [:apple, :carrot, :bread] and player.goods_of(dad) == [:eggs]
 }
 
+test "Backspace takes back an item, and Enter needs at least one" {
+  var player = player_with_neighbors()
+  expect player.press("hdgc\x7f\r").contains("Choose at least one item.")
+}
+
 test "handing over everything frees the giver" {
   var player = player_with_neighbors()
   expect player.press("hdg\t\r").contains("Dad is free")
