@@ -15,3 +15,17 @@ SPEC.md is a short brief, so these are decisions that the owner may want to chan
 5. Moving and handing over never lose or copy an item, and a move that's refused costs me nothing.
 6. The closing report tells the truth about what would have happened if I had stayed.
 7. Every family gets the same number of turns, and nothing is sold after closing.
+
+## Other rules
+- The family that goes first changes each minute.
+- A line holds 6 people. The fourth lane is the express lane, and its limit applies to switching and handing over too.
+- Once the cashier has started on a basket, its owner can't switch or give items away. They can still take items, until their last one is scanned.
+- A giver who is left with nothing leaves the line, and the family gets their coupon back. Each family has 3 coupons.
+- The shelves are shared, and hold up to 3 of each good. Each minute, 7 of the 10 goods get one more.
+- Five strangers are in line at the start, and one more may come in each minute, with never more than 6 in the store. They join the line that has the fewest people, never switch, and take nothing from the shelves.
+- A bad price tag belongs to its item, so it causes a check at whichever register scans it.
+- Cards are completed automatically at payment: the special first, and then the most valuable in the hand. So one card can use an item that the screen had ticked on another.
+- If two families pay in the same second, the lower lane number is first. A new special goes at once to a family that has its ingredients: the payer, or else you, the Okafors and the Parks, in that order.
+- A completed card goes to the bottom of its deck. Unused items and unpaid baskets score nothing, and a tie is a shared win.
+- The report judges each line change by itself, with the basket as it was at that moment, even if the relative later moved again or handed items over.
+- The same seed and the same keys give the same evening. Nothing is saved.
