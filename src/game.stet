@@ -167,7 +167,8 @@ pub fn Game.reviews(self) -> List<Review> {
 
 // This is the evening's one secret, and it doesn't depend on where or when the item is scanned.
 fn has_bad_tag(seed: u32, item: Item) -> Bool {
-  var rng = random.stream(seed, item.serial)
+  // Stream 0 is the one that picks the cashiers, who would give the first item's tag away.
+  var rng = random.stream(seed, if item.serial == 0 { -1 } else { item.serial })
   rng.below(price_check_odds) == 0
 }
 

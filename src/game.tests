@@ -76,6 +76,17 @@ test "about one item in fifteen needs a price check" {
   expect 900 < bad < 1100
 }
 
+test "the cashiers on duty don't give away the first items' tags" {
+  first_cashiers = List.filled_by(6000, seed => Game.new(u32(seed)).store.lanes[0].cashier)
+  for cashier in Cashier.all {
+    seeds = List.filled_by(6000, seed => u32(seed)).filter(seed => first_cashiers[seed] == cashier)
+    for serial in 0..4 {
+      // That's about 1,000 evenings, so the tag should be bad in about 67.
+      expect 35 < seeds.count(seed => has_bad_tag(seed, Item { good: :milk, serial })) < 100
+    }
+  }
+}
+
 // A plain model of the lines, written from the rules. It's told which actions were allowed, and it
 // copies each new basket, but it works out for itself who stands where and when they pay.
 type Model {
