@@ -97,8 +97,8 @@ fn App.respond(edit self, key: Key) {
     }
     :handing(handover) => @choose_items(handover, key)
     :reading_report => match key {
-      :char('r') => self = App.new(@game.seed)
-      :char('n') => self = App.new(@game.seed +% 1)  // After the last evening comes the first.
+      :char('r') => self = App.new(@game.number())
+      :char('n') => self = App.new(@game.number() +% 1)  // After the last evening comes the first.
       else => {}
     }
   }

@@ -1,6 +1,6 @@
 // The bottom half of the screen: your cards, your list, your relatives and the news.
 import extra/tui { Frame, Run, Style }
-import ./game { Action, Event, Game }
+import ./game { Action, Event }
 import ./goods { Good }
 import ./ink { bad_news, bold, faint, good_news, minutes, run }
 import ./people { Family, Person, Relative }
@@ -13,8 +13,7 @@ const news_column = 51
 const news_rows = relatives_row - cards_row - 1
 
 // `picked` is the basket that the player is filling, which is shown as if it had been sent.
-pub fn draw(edit frame: Frame, game: Game, picked: [Good]) {
-  outlook = game.outlook(:yours)
+pub fn draw(edit frame: Frame, outlook: Outlook, events: [Event], picked: [Good]) {
   heading(edit frame, 1, cards_row, "Recipe cards", "✓ paid  ~ in line  ★ a race")
   for at, card in outlook.cards(picked) { frame.put_row(0, cards_row + 1 + at, card_row(card)) }
 
@@ -36,7 +35,7 @@ pub fn draw(edit frame: Frame, game: Game, picked: [Good]) {
     frame.put_row(1 + at * 26, relatives_row, whereabouts(outlook, who))
   }
 
-  draw_news(edit frame, game.events)
+  draw_news(edit frame, events)
 }
 
 fn heading(edit frame: Frame, column: Int, row: Int, title: Str, note: Str) {

@@ -1,10 +1,11 @@
-// The top half of the screen: the clock, the scores and the four lanes.
+// The top half of the screen: the clock, the scores and the four lanes. It's drawn from an
+// Outlook and not from the Game, so that no estimate can use more than the player knows.
 import extra/tui { Frame, Run, Style }
 import ./app { Mode }
-import ./game { Game }
 import ./ink { bad_news, bold, faint, minutes, run }
 import ./lanes { Lane, express_limit, line_capacity }
 import ./people { Family }
+import ./shopping { Outlook }
 import ./store { LaneIndex, lane_count }
 
 const lane_width = ink.columns / lane_count
@@ -14,23 +15,21 @@ const line_row = top_row + 4
 const bottom_row = line_row + line_capacity
 const final_minutes = 3 * 60
 
-pub fn draw(edit frame: Frame, game: Game, mode: Mode) {
-  draw_header(edit frame, game)
+pub fn draw_lanes(edit frame: Frame, outlook: Outlook, mode: Mode) {
   for lane in 0..lane_count {
-    draw_lane(edit frame, game.store.lanes[lane], lane)
-    footer = estimate(game, mode, lane)
+    draw_lane(edit frame, outlook.store.lanes[lane], lane)
+    footer = estimate(outlook, mode, lane)
     frame.put(lane * lane_width + 1, bottom_row, footer.text, footer.style)
   }
 }
 
-fn draw_header(edit frame: Frame, game: Game) {
+pub fn draw_header(edit frame: Frame, seconds_left: Size, score: fn(Family) -> Int) {
   frame.put(1, 0, "THE OTHER LINE MOVES FASTER", bold)
-  clock = if game.is_closed() { "Closed" } else { "Closes in {minutes(game.seconds_left())}" }
-  frame.put(31, 0, clock, if game.seconds_left() <= final_minutes { bad_news } else { Style {} })
+  clock = if seconds_left == 0 { "Closed" } else { "Closes in {minutes(seconds_left)}" }
+  frame.put(31, 0, clock, if seconds_left <= final_minutes { bad_news } else { Style {} })
 
-  scores = Family.all.map(
-    family => run("  {family.label} {game.kitchen(family).score()}", ink.family_style(family))
-  )
+  scores =
+    Family.all.map(family => run("  {family.label} {score(family)}", ink.family_style(family)))
   frame.put_row(ink.columns - 1 - tui.row_width(scores), 0, scores)
 }
 
@@ -64,29 +63,29 @@ fn draw_lane(edit frame: Frame, lane: Lane, index: LaneIndex) {
 
 // While the player chooses a line, this says when their basket would be paid for there. Otherwise
 // it's the time until the line is empty.
-fn estimate(game: Game, mode: Mode, index: LaneIndex) -> Run {
-  lane = game.store.lanes[index]
+fn estimate(outlook: Outlook, mode: Mode, index: LaneIndex) -> Run {
+  lane = outlook.store.lanes[index]
   match mode {
     :filling(errand) if not errand.goods.is_empty() => {
-      offer(game, index, errand.goods.size, errand.trip_to(index).wait(game.store))
+      offer(outlook, index, errand.goods.size, errand.trip_to(index).wait(outlook.store))
     }
-    :choosing_line(who) if game.store.find(:relative(:yours, who)) is some(spot) => {
+    :choosing_line(who) if outlook.store.find(:relative(:yours, who)) is some(spot) => {
       if spot.lane == index {
-        return run(" stay: ~{minutes(game.store.wait_at(spot))} ", bold)
+        return run(" stay: ~{minutes(outlook.store.wait_at(spot))} ", bold)
       }
 
-      basket = game.store.shopper_at(spot).basket
-      offer(game, index, basket.items.size, lane.wait_with(basket))
+      basket = outlook.store.shopper_at(spot).basket
+      offer(outlook, index, basket.items.size, lane.wait_with(basket))
     }
     else => run(" wait ~{minutes(lane.wait_for(lane.line.size))} ")
   }
 }
 
-fn offer(game: Game, lane: LaneIndex, item_count: Size, wait: Int) -> Run {
-  match game.store.refusal_to_join(lane, item_count) {
+fn offer(outlook: Outlook, lane: LaneIndex, item_count: Size, wait: Int) -> Run {
+  match outlook.store.refusal_to_join(lane, item_count) {
     some(:line_full) => run(" full ", bad_news)
     some(_) => run(" too many items ", bad_news)
-    none if wait > game.seconds_left() => run(" too late: ~{minutes(wait)} ", bad_news)
+    none if wait > outlook.seconds_left => run(" too late: ~{minutes(wait)} ", bad_news)
     none => run(" pay in ~{minutes(wait)} ", ink.family_style(:yours))
   }
 }

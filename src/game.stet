@@ -42,7 +42,8 @@ pub type Event =
   | cooked(Family, Recipe)
 
 pub type Game {
-  pub readonly seed: u32,
+  // This decides which items have a bad price tag, so no other module may see it before closing.
+  seed: u32,
   pub readonly store: Store,
   pub readonly kitchens: [Kitchen; family_count],
   // The seconds since the game began.
@@ -94,6 +95,11 @@ pub fn Game.outlook(self, family: Family) -> Outlook {
     special: @special(),
     seconds_left: @seconds_left(),
   }
+}
+
+// What a family knows is the same whichever tags are bad, and whatever will be delivered later.
+pub proof fn outlook_keeps_secrets(game: Game, family: Family, seed: u32, rng: random.Rng) {
+  claim identical(game.outlook(family), Game { ..game, seed, rng }.outlook(family))
 }
 
 // Returns the family that has to act, or none while the registers run and after closing.
@@ -163,6 +169,13 @@ pub fn Game.reviews(self) -> List<Review> {
   require @is_closed()
 
   @line_changes.map(change => change.review(@store, closing_time, item => has_bad_tag(@seed, item)))
+}
+
+// The seed that plays this evening again. This has to wait for closing too.
+pub fn Game.number(self) -> u32 {
+  require @is_closed()
+
+  @seed
 }
 
 // This is the evening's one secret, and it doesn't depend on where or when the item is scanned.

@@ -8,7 +8,7 @@ import ./people { Family }
 
 pub fn show(game: Game) {
   reviews = game.reviews()
-  line([run("CLOSING REPORT", bold), run("   evening {game.seed}", faint)])
+  line([run("CLOSING REPORT", bold), run("   evening {game.number()}", faint)])
   ui.label("")
   ui.label(outcome(game.winners()), style: bold)
   ui.label("")

@@ -3,6 +3,7 @@ import extra/term_ui as ui
 import ./app { App }
 import ./family_view
 import ./floor_view
+import ./goods { Good }
 import ./ink
 import ./prompt_view
 import ./report_view
@@ -49,12 +50,16 @@ fn page(app: App) {
     ui.column(height: :fixed(ink.rows - 2), padding: (1, 0), () => report_view.show(app.game))
   } else {
     ui.canvas(height: :fixed(ink.rows - 2), (edit frame) => {
-      floor_view.draw(edit frame, app.game, app.mode)
-      family_view.draw(
+      game = app.game
+      outlook = game.outlook(:yours)
+      picked: [Good] = if app.mode is :filling(errand) { errand.goods } else { [] }
+      floor_view.draw_header(
         edit frame,
-        app.game,
-        if app.mode is :filling(errand) { errand.goods } else { [] },
+        game.seconds_left(),
+        family => game.kitchen(family).score(),
       )
+      floor_view.draw_lanes(edit frame, outlook, app.mode)
+      family_view.draw(edit frame, outlook, game.events, picked)
     })
   }
 

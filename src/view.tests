@@ -1,6 +1,5 @@
 // A Session runs the view with no terminal.
 import random
-import ./goods { Good }
 import ./helpers { dad, gran }
 import ./people { Person }
 
@@ -188,7 +187,8 @@ test "after the report, an evening can be replayed or the next one begun" {
   var player = player_at_report(), fresh = Player.new()
   expect player.press("r") == fresh.look()
   player = player_at_report(u32.max_value())
-  expect player.press("n").contains("Closes in 18:00") and player.app.game.seed == 0
+  expect player.press("n").contains("Closes in 18:00")
+  expect player.press("{"w".repeat(18)}\r").lines()[0].trim() == "CLOSING REPORT   evening 0"
 }
 
 test "the rules fit on the screen, and leave a half-filled basket as it was" {
