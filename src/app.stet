@@ -47,7 +47,7 @@ pub type App {
   pub readonly has_quit: Bool = false,
 }
 
-pub fn App.new(seed: u32) -> App { App { game: Game.new(seed) } }
+pub fn App.new(take game: Game) -> App { App { game } }
 
 pub fn App.show_rules(edit self) { @interruption = :rules }
 
@@ -97,8 +97,9 @@ fn App.respond(edit self, key: Key) {
     }
     :handing(handover) => @choose_items(handover, key)
     :reading_report => match key {
-      :char('r') => self = App.new(@game.number())
-      :char('n') => self = App.new(@game.number() +% 1)  // After the last evening comes the first.
+      :char('r') => self = App.new(Game.new(@game.number()))
+      // After the last evening comes the first.
+      :char('n') => self = App.new(Game.new(@game.number() +% 1))
       else => {}
     }
   }

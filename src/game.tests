@@ -1,5 +1,10 @@
+import extra/term_ui as ui
+import extra/tui { Run }
+import ./app { App }
+import ./evenings { draw_action, play_step }
 import ./helpers { gran }
 import ./rivals
+import ./view
 
 fn Game.pass_time(edit self) {
   if @turn() is none {
@@ -87,6 +92,54 @@ test "the cashiers on duty don't give away the first items' tags" {
   }
 }
 
+// The same evening so far, but with other bad tags, deliveries, strangers and specials to come.
+fn Game.with_other_secrets(self, seed: u32) -> Game {
+  specials = [@special()] + @specials[1..].reversed()
+  Game { ..self, seed, rng: random.new(seed), specials }
+}
+
+// Every cell of the screen, with its style, after these keys are typed.
+fn screen_after(game: Game, keys: Str) -> List<List<Run>> {
+  var app = App.new(game), session = ui.Session.new((80, 24))
+  session.send_keys(keys, uses_alt: false)
+  session.render((edit provider) => with ui.View = edit provider { view.show(edit app) }).runs()
+}
+
+// These reach each screen that a turn can show. None goes on after the key that ends the turn.
+const keys_of_a_turn = ["", "s\t", "s\t\t$", "s\t1", "mg", "md", "mk", "hgd\t", "hdk\t", "hkg\t"]
+
+test "the screen is the same whichever unscanned items have bad tags" (seed: u32) {
+  var game = Game.new(seed), rng = random.new(seed)
+  while not game.is_closed() {
+    is_your_turn = game.turn() == :yours
+    if is_your_turn or rng.below(100) == 0 {
+      keys = if is_your_turn { keys_of_a_turn[rng.below(keys_of_a_turn.size)] } else { "" }
+      twin = game.with_other_secrets(u32(rng.below(1 << 32)))
+      expect screen_after(game, keys) == screen_after(twin, keys)
+    }
+
+    play_step(edit game, edit rng)
+  }
+}
+
+fn rivals_move(game: Game) -> Event? {
+  var app = App.new(game)
+  app.advance()
+  app.game.events.get(game.events.size)
+}
+
+test "a computer family acts the same whichever unscanned items have bad tags" (seed: u32) {
+  var game = Game.new(seed), rng = random.new(seed)
+  while not game.is_closed() {
+    if game.turn() is some(family) and family != :yours {
+      expect rivals_move(game) is some(:acted(_, _))
+      expect rivals_move(game) == rivals_move(game.with_other_secrets(u32(rng.below(1 << 32))))
+    }
+
+    play_step(edit game, edit rng)
+  }
+}
+
 // A plain model of the lines, written from the rules. It's told which actions were allowed, and it
 // copies each new basket, but it works out for itself who stands where and when they pay.
 type Model {
@@ -156,29 +209,12 @@ fn Model.tick(edit self, game: Game) {
   }
 }
 
-// Draws any action at all, most of which the store will refuse.
-fn wild_action(edit rng: random.Rng) -> Action {
-  who = Relative.all[rng.below(3)]
-  lane = rng.below(4)
-  goods = List.filled_by(rng.below(6), _ => Good.all[rng.below(10)])
-  match rng.below(40) {
-    0..=2 => :send(who, Trip { goods, has_coupon: rng.chance(0.3), lane })
-    3 => :switch(who, lane)
-    else => :hand(who, Relative.all[rng.below(3)], goods)
-  }
-}
-
 test "a whole evening of wild and sensible play agrees with a plain model" (seed: u32) {
   var game = Game.new(seed), model = Model {}, rng = random.new(seed)
   while not game.is_closed() {
     model.admit_newcomers(game)
     if game.turn() is some(family) {
-      action = if rng.chance(0.98) {
-        wild_action(edit rng)
-      } else {
-        rivals.choose(game.outlook(family))
-      }
-
+      action = draw_action(game, family, edit rng)
       game.play(action) catch _ { continue }
       model.apply(family, action)
       model.admit_newcomers(game)

@@ -7,6 +7,7 @@ import screen_io { ScreenIo }
 import terminal
 import extra/term_ui as ui
 import ./app { App }
+import ./game { Game }
 import ./view
 
 // The Other Line Moves Faster: a game of checkout lines.
@@ -39,7 +40,8 @@ fn run_on_screen(edit app: App) -> ui.Ending {
 
 fn main() -> u8 {
   options = cli.read<Options>("other-line") catch e { return cli.report(e) }
-  var app = App.new(if options.seed is some(seed) { seed } else { u32(Random.below(fresh_seeds)) })
+  seed = options.seed else u32(Random.below(fresh_seeds))
+  var app = App.new(Game.new(seed))
   app.show_rules()
   ending = run_on_screen(edit app) catch e {
     return io.report(1, "other-line: can't use the terminal: {e}")

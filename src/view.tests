@@ -1,12 +1,13 @@
 // A Session runs the view with no terminal.
 import random
+import ./game { Game }
 import ./helpers { dad, gran }
 import ./people { Person }
 
 type Player { app: App, session: ui.Session }
 
 fn Player.new(seed: u32 = 4, size: (Int, Int) = (80, 24)) -> Player {
-  Player { app: App.new(seed), session: ui.Session.new(size) }
+  Player { app: App.new(Game.new(seed)), session: ui.Session.new(size) }
 }
 
 fn Player.look(edit self) -> Text {

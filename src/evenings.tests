@@ -1,0 +1,31 @@
+// Plays evenings with far more switching and handing over than a sensible family would do.
+import random
+import ./game { Action, Game, Trip }
+import ./goods { Good }
+import ./people { Family, Relative }
+import ./rivals
+
+// Draws any action at all, most of which the store will refuse.
+fn wild_action(edit rng: random.Rng) -> Action {
+  who = Relative.all[rng.below(3)]
+  lane = rng.below(4)
+  goods = List.filled_by(rng.below(6), _ => Good.all[rng.below(10)])
+  match rng.below(40) {
+    0..=2 => :send(who, Trip { goods, has_coupon: rng.chance(0.3), lane })
+    3 => :switch(who, lane)
+    else => :hand(who, Relative.all[rng.below(3)], goods)
+  }
+}
+
+// So few wild actions are allowed that about one in three of those played is a sensible one.
+pub fn draw_action(game: Game, family: Family, edit rng: random.Rng) -> Action {
+  if rng.chance(0.98) { wild_action(edit rng) } else { rivals.choose(game.outlook(family)) }
+}
+
+// Plays one family's turn, or one second at the registers.
+pub fn play_step(edit game: Game, edit rng: random.Rng) {
+  family = game.turn() else return game.tick()
+  loop {
+    return game.play(draw_action(game, family, edit rng)) catch _ { continue }
+  }
+}
