@@ -29,3 +29,10 @@ pub fn play_step(edit game: Game, edit rng: random.Rng) {
     return game.play(draw_action(game, family, edit rng)) catch _ { continue }
   }
 }
+
+// A wild evening, stopped at the given turn.
+pub fn evening_until(seed: u32, turn: Size) -> Game {
+  var game = Game.new(seed), rng = random.new(seed)
+  while game.turns_taken < turn or game.turn() is none { play_step(edit game, edit rng) }
+  game
+}

@@ -1,8 +1,10 @@
 // What the tests of several modules share.
+import extra/tui { Run }
 import ./goods { Basket, Good, Item }
 import ./kitchens { Kitchen }
 import ./lanes { Lane }
 import ./people { Person }
+import ./store { Store }
 
 pub const gran: Person = :relative(:yours, :elder)
 pub const dad: Person = :relative(:yours, :parent)
@@ -23,3 +25,17 @@ pub fn buy(edit kitchen: Kitchen, goods: [Good], has_coupon: Bool = false) {
     if take lane.work() is :paid(receipt) { return kitchen.unpack(receipt) }
   }
 }
+
+// Runs this person's register, with no more price checks, and counts the seconds until they pay.
+pub fn seconds_until_paid(take store: Store, person: Person) -> Size {
+  var seconds = 0
+  while store.find(person) is some(spot) {
+    _ = store.work(spot.lane, _ => false)
+    seconds += 1
+  }
+
+  seconds
+}
+
+// Returns the words of a row on the screen, with one space between them.
+pub fn words_of(runs: [Run]) -> Text { runs.map(run => run.text).join("").words().list().join(" ") }

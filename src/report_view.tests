@@ -1,3 +1,5 @@
+import ./helpers { words_of }
+
 test "the outcome names the winner, or everyone who tied" {
   expect outcome([:yours]).starts_with("You win!")
   expect outcome([:okafors]).starts_with("The Okafors win.")
@@ -15,7 +17,7 @@ fn words_for(expected_saving: Int, paid_if_stayed: Int?, paid_after_moving: Int?
     paid_after_moving,
   }
 
-  change(review).map(each => each.text).join("").words().list().join(" ")
+  words_of(change(review))
 }
 
 test "a row gives the estimate, both real times and the verdict" {

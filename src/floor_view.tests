@@ -1,0 +1,101 @@
+import ./app { Errand }
+import ./evenings { evening_until }
+import ./helpers { gran, monk, seconds_until_paid, words_of }
+import ./kitchens { Kitchen }
+import ./people { Person, Relative, Stranger }
+import ./store { Refusal, Store }
+
+fn footer(store: Store, seconds_left: Size, mode: Mode, lane: LaneIndex) -> Text {
+  kitchen = Kitchen.new([:custard, :slaw, :pizza, :juice])
+  outlook = Outlook { family: :yours, store, kitchen, special: :quiche, seconds_left }
+  words_of([estimate(outlook, mode, lane)])
+}
+
+// Gran stands behind a monk in the first line, with an apple, milk and a coupon.
+fn store_with_gran() -> Store {
+  var store = Store.new([:marge, :kevin, :dolly, :walt])
+  store.send(monk, [:eggs], false, 0)
+  store.send(gran, [:apple, :milk], true, 0)
+  store
+}
+
+test "the wait that's offered for a switch counts the mover's items and coupon" {
+  footers = List.filled_by(4, lane => footer(store_with_gran(), 600, :choosing_line(:elder), lane))
+  expect footers == ["stay: ~0:54", "pay in ~1:01", "pay in ~1:11", "pay in ~0:50"]
+}
+
+test "a switch is too late only if the basket would be paid for after closing" {
+  expect footer(store_with_gran(), 61, :choosing_line(:elder), 1) == "pay in ~1:01"
+  expect footer(store_with_gran(), 60, :choosing_line(:elder), 1) == "too late: ~1:01"
+}
+
+test "a full line says so, and offers no wait" {
+  var store = Store.new([:marge, :kevin, :dolly, :walt])
+  for stranger in Stranger.all { store.send(:stranger(stranger), [:milk], false, 1) }
+  store.send(gran, [:milk], false, 0)
+  expect footer(store, 600, :choosing_line(:elder), 1) == "full"
+  expect footer(store, 600, :filling(Errand { who: :parent, goods: [:eggs] }), 1) == "full"
+}
+
+// Makes the move, and expects that the lane's footer had told what would come of it.
+fn expect_true_offer(
+  store: Store,
+  mode: Mode,
+  lane: LaneIndex,
+  person: Person,
+  move: fn(edit Store) fails Refusal,
+) {
+  var moved = copy store
+  move(edit moved) catch refusal {
+    if refusal is :line_full { expect footer(store, 600, mode, lane) == "full" }
+    if refusal is :over_limit { expect footer(store, 600, mode, lane) == "too many items" }
+    return
+  }
+
+  wait = seconds_until_paid(moved, person)
+  expect footer(store, wait, mode, lane) == "pay in ~{minutes(wait)}"
+  expect footer(store, wait - 1, mode, lane) == "too late: ~{minutes(wait)}"
+}
+
+test "each offer for a switch is what the register would then take" (seed: u32, turn: u8) {
+  store = evening_until(seed, turn % 54).store
+  for who in Relative.all {
+    person = Person.relative(:yours, who)
+    spot = store.waiting_spot(person) catch _ { continue }
+    stay = minutes(seconds_until_paid(store, person))
+    expect footer(store, 600, :choosing_line(who), spot.lane) == "stay: ~{stay}"
+    for lane in 0..lane_count {
+      expect_true_offer(store, :choosing_line(who), lane, person, (edit moved) => {
+        _ = moved.switch(person, lane)
+      })
+    }
+  }
+}
+
+test "each offer for a trip is what the register would then take" (
+  seed: u32,
+  turn: u8,
+  has_coupon: Bool,
+) {
+  game = evening_until(seed, turn % 54)
+  who = game.outlook(:yours).free_relative() else return
+  person = Person.relative(:yours, who)
+  for count in 1..=4 {
+    goods = game.outlook(:yours).suggestion(count)
+    if goods.is_empty() { continue }
+    for lane in 0..lane_count {
+      mode = Mode.filling(Errand { who, goods, has_coupon })
+      expect_true_offer(game.store, mode, lane, person, (edit moved) => {
+        moved.send(person, goods, has_coupon, lane)
+      })
+    }
+  }
+}
+
+test "a line's wait is the time until its last shopper has paid" (seed: u32, turn: u8) {
+  store = evening_until(seed, turn % 54).store
+  for index, lane in store.lanes {
+    wait = if lane.line.last() is some(last) { seconds_until_paid(store, last.person) } else { 0 }
+    expect footer(store, 600, :choosing_action, index) == "wait ~{minutes(wait)}"
+  }
+}
