@@ -36,3 +36,9 @@ pub fn evening_until(seed: u32, turn: Size) -> Game {
   while game.turns_taken < turn or game.turn() is none { play_step(edit game, edit rng) }
   game
 }
+
+pub fn whole_evening(seed: u32) -> Game {
+  var game = Game.new(seed), rng = random.new(seed)
+  while not game.is_closed() { play_step(edit game, edit rng) }
+  game
+}

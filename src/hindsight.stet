@@ -83,6 +83,13 @@ fn Place.paid_at(self, store: Store, basket: Basket, checks: Size, closing_time:
 }
 
 pub fn Review.verdict(self) -> Verdict {
+  // A change paid off just if it got the basket through sooner, however it looked at the time.
+  claim result.paid_off() == match (@paid_if_stayed, @paid_after_moving) {
+    (_, none) => false
+    (none, some(_)) => true
+    (some(stayed), some(moved)) => moved < stayed
+  }
+
   match (@paid_if_stayed, @paid_after_moving) {
     (some(stayed), some(moved)) if moved < stayed => :saved(stayed - moved)
     (some(stayed), some(moved)) if moved > stayed => :lost(moved - stayed)

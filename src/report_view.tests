@@ -1,4 +1,6 @@
+import ./evenings { whole_evening }
 import ./helpers { words_of }
+import ./recipes { Recipe }
 
 test "the outcome names the winner, or everyone who tied" {
   expect outcome([:yours]).starts_with("You win!")
@@ -27,4 +29,71 @@ test "a row gives the estimate, both real times and the verdict" {
   expect words_for(5, 135, none).ends_with("closed 0:15 ✗ missed closing")
   expect words_for(5, 135, 135).ends_with("= no difference")
   expect words_for(5, none, none).ends_with("= too late anyway")
+}
+
+// The report's rows, on a screen that's tall enough for every line change.
+fn rows_of(game: Game) -> List<Text> {
+  var session = ui.Session.new((80, 80))
+  frame = session.render((edit provider) => with ui.View = edit provider { show(game) })
+  frame.runs().map(row => words_of(row))
+}
+
+fn recipes_in_news(game: Game, family: Family) -> List<Recipe> {
+  game.events.filter_map(event => match event {
+    :cooked(cook, recipe) if cook == family => recipe
+    else => none
+  })
+}
+
+fn points_of(game: Game, family: Family) -> Int {
+  recipes_in_news(game, family).sum(recipe => Int(recipe.points))
+    + 2 * game.kitchen(family).coupons_redeemed
+}
+
+// Works out a family's row from the news, the lines and the times in the reviews.
+fn expected_row(game: Game, family: Family) -> Text {
+  recipes = recipes_in_news(game, family)
+  coupons = game.kitchen(family).coupons_redeemed
+  unused = game.kitchen(family).bought.size - recipes.sum(recipe => recipe.needs.size)
+  shoppers = game.store.lanes.flat_map(lane => lane.line)
+  left = shoppers.filter(each => each.person.family() == family).sum(each => each.basket.items.size)
+  changes = game.events.count(event => event is :acted(actor, :switch(_, _)) and actor == family)
+
+  after_closing = 18 * 60 + 1
+  paid_off = game.reviews().count(review => {
+    review.person.family() == family
+      and (review.paid_after_moving else after_closing) < (review.paid_if_stayed else after_closing)
+  })
+
+  counts = "{recipes.size} {coupons} {unused} {left} {paid_off} of {changes}"
+  "{family.label} {points_of(game, family)} {counts}"
+}
+
+test "the standings tell each family's evening, with the highest score first" (seed: u32) {
+  game = whole_evening(seed)
+  ranking = Family.all.sorted_by(family => -points_of(game, family))
+  winners = ranking.filter(family => points_of(game, family) == points_of(game, ranking[0]))
+  rows = rows_of(game)
+  expect rows[2] == outcome(winners)
+  expect rows[4] == "Score Recipes Coupons Unused Left in line Changes that paid"
+  expect rows[5..8] == ranking.map(family => expected_row(game, family))
+}
+
+test "every line change has a row, and yours come first" (seed: u32) {
+  game = whole_evening(seed)
+  yours = game.reviews().filter(review => review.person.family() == :yours)
+  theirs = game.reviews().filter(review => review.person.family() != :yours)
+  expect rows_of(game)[10..].filter(row => not row.is_empty())
+    == (yours + theirs).map(review => words_of(change(review)))
+}
+
+test "an evening in which everybody waits is a tie, with no changes to judge" {
+  var game = Game.new(1)
+  while not game.is_closed() {
+    if game.turn() is none { game.tick() } else { game.play(:wait) }
+  }
+
+  rows = rows_of(game)
+  expect rows[2] == "It's a tie: You and Okafors and Parks share the win."
+  expect rows[5] == "You 0 0 0 0 0 0 of 0" and rows[9] == "Nobody changed lines all evening."
 }
