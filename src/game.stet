@@ -193,16 +193,27 @@ fn Game.take_home(edit self, take receipt: Receipt) {
   @kitchens[Int(family)].unpack(receipt)
 
   // Another family may already have all that the next special needs.
-  while @award_special([family] + Family.all) {}
+  while @award_special(payer: family) {}
 
   while @kitchens[Int(family)].cook_from_hand() is some(recipe) {
     @events.push(:cooked(family, recipe))
   }
 }
 
-// Gives the special to the first of these families that can make it, and turns up the next one.
-fn Game.award_special(edit self, families: [Family]) -> Bool {
-  for family in families {
+// Gives the special away if a family can make it, and turns up the next one.
+fn Game.award_special(edit self, payer: Family) -> Bool {
+  claim result == any family: Family { (old self).can_make_special(family) }
+  claim every family: Family {
+    won: [Recipe] = if (old self).has_first_call(family, payer) {
+      [(old self).special()]
+    } else {
+      []
+    }
+
+    @kitchen(family).cooked == (old self).kitchen(family).cooked + won
+  }
+
+  for family in [payer, :yours, :okafors, :parks] {
     if @kitchens[Int(family)].cook(@special()) {
       @events.push(:cooked(family, @special()))
       @specials.push(@specials.remove(0))
@@ -211,6 +222,19 @@ fn Game.award_special(edit self, families: [Family]) -> Bool {
   }
 
   false
+}
+
+spec fn Game.can_make_special(self, family: Family) -> Bool {
+  @kitchen(family).can_make(@special())
+}
+
+// The payer comes first, and then you, the Okafors and the Parks.
+spec fn Game.has_first_call(self, family: Family, payer: Family) -> Bool {
+  is_outranked = any other: Family {
+    (other == payer or Int(other) < Int(family)) and @can_make_special(other)
+  }
+
+  @can_make_special(family) and (family == payer or not is_outranked)
 }
 
 // A stranger joins whichever line has the fewest people, if there's one that will take them.

@@ -2,7 +2,7 @@ import extra/term_ui as ui
 import extra/tui { Run }
 import ./app { App }
 import ./evenings { draw_action, play_step }
-import ./helpers { gran }
+import ./helpers { buy, gran }
 import ./rivals
 import ./view
 
@@ -64,6 +64,58 @@ test "the special goes to the family that pays first, and another takes its plac
   expect game.kitchen(:yours).cooked == [special] and game.special() != special
   expect game.kitchen(:okafors).bought == special.needs
   expect not game.kitchen(:okafors).cooked.has(special)
+}
+
+// Nobody is in line, quiche is the special, and none of the first four items has a bad tag.
+fn quiet_game() -> Game {
+  for serial in 0..4 { expect not has_bad_tag(2, Item { good: :milk, serial }) }
+  store = Store.new([:marge, :walt, :kevin, :dolly])
+  Game { ..Game.new(2), store, specials: [:quiche, :strudel, :lasagna] }
+}
+
+fn Game.pass_minute(edit self) {
+  until = @time + 60
+  while @time < until { @pass_time() }
+}
+
+fn Game.makers_of(self, recipe: Recipe) -> List<Family> {
+  Family.all.filter(family => @kitchen(family).cooked.has(recipe))
+}
+
+test "the payer has first call on a new special, and then you, the Okafors and the Parks" {
+  payer = each(Family.all)
+  has_strudel = [each(false, true), each(false, true), each(false, true)]
+  holders = Family.all.filter(family => has_strudel[Int(family)])
+  var game = quiet_game()
+  for family in holders { buy(edit game.kitchens[Int(family)], Recipe.strudel.needs) }
+  game.store.send(:relative(payer, :elder), Recipe.quiche.needs, false, 0)
+  game.pass_minute()
+
+  expect game.makers_of(:quiche) == [payer]
+  expect game.makers_of(:strudel)
+    == if holders.has(payer) { [payer] } else { holders.first_items(1) }
+  expect game.special() == if holders.is_empty() { :strudel } else { :lasagna }
+}
+
+test "if two families pay for the special in the same second, the lower lane wins it" {
+  first = each(Family.all)
+  second = each(Family.all.filter(family => family != first))
+  var game = quiet_game()
+  for family in [first, second] { buy(edit game.kitchens[Int(family)], [:eggs, :flour]) }
+  game.store.send(:relative(second, :elder), [:milk, :onion], false, 1)
+  for _ in 0..9 { _ = game.store.work(1, _ => false) }
+  game.store.send(:relative(first, :elder), [:milk, :onion], false, 0)
+  expect game.store.lanes[0].wait_for(1) == game.store.lanes[1].wait_for(1)
+  game.pass_minute()
+  expect game.makers_of(:quiche) == [first] and game.kitchen(second).bought.size == 4
+}
+
+test "the special is completed before a card in hand that wants the same items" {
+  var game = quiet_game()
+  game.kitchens[0] = Kitchen.new([:pancakes, :slaw, :juice, :pizza])
+  game.store.send(gran, Recipe.quiche.needs, false, 0)
+  game.pass_minute()
+  expect game.kitchen(:yours).cooked == [:quiche]
 }
 
 test "a basket that's still in line at closing counts for nothing" {

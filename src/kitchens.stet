@@ -47,9 +47,13 @@ pub fn Kitchen.unpack(edit self, take receipt: Receipt) {
   if receipt.shopper.basket.has_coupon { @coupons_redeemed += 1 }
 }
 
+pub spec fn Kitchen.can_make(self, recipe: Recipe) -> Bool {
+  every good: Good { amount(recipe.needs, good) <= amount(@pantry, good) }
+}
+
 // Completes the recipe if the pantry has all that it needs, and returns whether it did.
 pub fn Kitchen.cook(edit self, recipe: Recipe) -> Bool {
-  claim result == every good: Good { amount(recipe.needs, good) <= amount(old @pantry, good) }
+  claim result == (old self).can_make(recipe)
   claim if result { @cooked == old @cooked + [recipe] } else { self == old self }
   claim @bought == old @bought
 
@@ -61,6 +65,14 @@ pub fn Kitchen.cook(edit self, recipe: Recipe) -> Bool {
 // Completes the most valuable card in hand that the pantry allows, and draws another in its place.
 pub fn Kitchen.cook_from_hand(edit self) -> Recipe? {
   claim @bought == old @bought
+  claim match result {
+    some(recipe) => (old self).hand().has(recipe)
+      and @cooked == old @cooked + [recipe]
+      and every card in (old self).hand() {
+        if (old self).can_make(card) { card.points <= recipe.points }
+      }
+    none => self == old self and every card in @hand() { not @can_make(card) }
+  }
 
   for slot in List.filled_by(hand_size, at => at).sorted_by(at => -Int(@deck[at].points)) {
     recipe = @deck[slot]
