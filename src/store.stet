@@ -1,7 +1,7 @@
 // The shop floor: the shelves, the lanes, and the moves that a family can make there.
 import ./cashiers { Cashier }
-import ./goods { Basket, Good, Item }
-import ./lanes { Lane, Shopper, Work }
+import ./goods { Basket, Good, Item, basket_capacity }
+import ./lanes { Lane, Shopper, Work, express_limit, line_capacity }
 import ./people { Family, Person, Relative }
 
 pub const lane_count = 4
@@ -49,6 +49,10 @@ pub type Store {
   coupons_taken: List<Family> = [],
   next_serial: Int = 0,
 }
+  claim every lane in 0..lane_count { @lanes[lane].is_express == (lane == express_lane) }
+  claim every family: Family {
+    @coupons_taken.count(each => each == family) <= coupons_per_family
+  }
 
 pub fn Store.new(on_duty: [Cashier]) -> Store {
   require on_duty.size == lane_count
@@ -80,6 +84,10 @@ pub fn Store.coupons_left(self, family: Family) -> Int {
 pub fn Store.find(self, person: Person) -> Spot? {
   claim if result is some(spot) {
     spot.place < @lanes[spot.lane].line.size and @shopper_at(spot).person == person
+  } else {
+    every lane in @lanes {
+      every shopper in lane.line { shopper.person != person }
+    }
   }
 
   for lane in 0..lane_count {
@@ -118,9 +126,31 @@ pub fn Store.waiting_spot(self, person: Person) -> Spot {
 // Sends someone to the back of a line with a new basket. A relative fills it from the shelves,
 // while a stranger has done their shopping already.
 pub fn Store.send(edit self, person: Person, goods: [Good], has_coupon: Bool, lane: LaneIndex) {
+  claim succeeds == (old self).may_send(person, goods, has_coupon, lane)
   claim if fails { self == old self }
   claim if succeeds { @has_joined(old self, lane, person) }
   claim every other in 0..lane_count { other == lane or @lanes[other] == (old self).lanes[other] }
+
+  // The basket holds just what was asked for, and a relative takes just that from the shelves.
+  claim if succeeds {
+    @lanes[lane].line.last() is some(last)
+      and last.basket.goods() == goods
+      and last.basket.has_coupon == has_coupon
+  }
+
+  claim if succeeds {
+    every good: Good {
+      taken = if person is :relative(_, _) { goods.count(each => each == good) } else { 0 }
+      @stock(good) == (old self).stock(good) - taken
+    }
+  }
+
+  claim if succeeds {
+    every family: Family {
+      used = if has_coupon and person.family() == family { 1 } else { 0 }
+      @coupons_left(family) == (old self).coupons_left(family) - used
+    }
+  }
 
   if @find(person) is not none { fail Refusal.already_in_line }
   if @refusal_to_join(lane, goods.size) is some(refusal) { fail refusal }
@@ -128,7 +158,12 @@ pub fn Store.send(edit self, person: Person, goods: [Good], has_coupon: Bool, la
     if @refusal_to_pick(goods) is some(refusal) { fail refusal }
     if has_coupon and @coupons_left(family) == 0 { fail Refusal.no_coupons }
     if has_coupon { @coupons_taken.push(family) }
-    for good in goods {
+    for at, good in goods {
+      invariant every other: Good {
+        @shelves.count(each => each == other) + goods[..at].count(each => each == other)
+          == (old self).stock(other)
+      }
+
       _ = @shelves.remove(@shelves.find(good) else panic("it's in stock"))
     }
   }
@@ -138,8 +173,31 @@ pub fn Store.send(edit self, person: Person, goods: [Good], has_coupon: Bool, la
   @lanes[lane].join(person, Basket { items, has_coupon })
 }
 
+spec fn Store.may_send(
+  self,
+  person: Person,
+  goods: [Good],
+  has_coupon: Bool,
+  lane: LaneIndex,
+) -> Bool {
+  may_shop = match person {
+    :relative(family, _) => 1 <= goods.size <= armful
+      and (not has_coupon or @coupons_left(family) > 0)
+      and every good in goods { goods.count(each => each == good) <= @stock(good) }
+    :stranger(_) => true
+  }
+
+  @find(person) is none and may_shop and @has_room(lane, goods.size)
+}
+
+spec fn Store.has_room(self, lane: LaneIndex, item_count: Int) -> Bool {
+  limit = if lane == express_lane { express_limit } else { basket_capacity }
+  @lanes[lane].line.size < line_capacity and item_count <= limit
+}
+
 // Moves someone to the back of another line, and returns the spot that they gave up.
 pub fn Store.switch(edit self, person: Person, lane: LaneIndex) -> Spot {
+  claim succeeds == (old self).may_switch(person, lane)
   claim if fails { self == old self }
   claim if succeeds {
     left = (old self).lanes[result.lane].line
@@ -158,6 +216,13 @@ pub fn Store.switch(edit self, person: Person, lane: LaneIndex) -> Spot {
   shopper = @lanes[from.lane].leave(from.place)
   @lanes[lane].join(person, shopper.basket)
   from
+}
+
+spec fn Store.may_switch(self, person: Person, lane: LaneIndex) -> Bool {
+  @find(person) is some(from)
+    and from.lane != lane
+    and (from.place > 0 or @lanes[from.lane].progress == 0)
+    and @has_room(lane, @shopper_at(from).basket.items.size)
 }
 
 // This lane's line is as it was before, with this person added at the back.
