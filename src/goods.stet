@@ -33,12 +33,27 @@ pub fn Basket.split(self, goods: [Good]) -> (Items, Items)? {
     }
   }
 
+  claim if result is some((chosen, _)) { chosen.map(item => item.good) == goods }
+  claim (result is not none) == @holds(goods)
+
   var chosen: Items = [], rest = @items
-  for good in goods {
+  for at, good in goods {
+    invariant chosen.map(item => item.good) == goods[..at]
+    invariant every other: Good {
+      rest.count(item => item.good == other) + goods[..at].count(each => each == other)
+        == @items.count(item => item.good == other)
+    }
+
     chosen.push(rest.remove(try rest.find_where(item => item.good == good)))
   }
 
   (chosen, rest)
+}
+
+pub spec fn Basket.holds(self, goods: [Good]) -> Bool {
+  every good: Good {
+    goods.count(each => each == good) <= @items.count(item => item.good == good)
+  }
 }
 
 pub spec fn copies(items: [Item], item: Item) -> Int { items.count(each => each == item) }

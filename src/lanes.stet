@@ -12,6 +12,14 @@ pub const express_limit = 3
 // A lane numbers its tickets in the order that people join it.
 pub data Shopper { person: Person, basket: Basket, ticket: Int }
 
+// The same shopper as before, with the same ticket and coupon, now has these items.
+pub spec fn Shopper.is_refilled(self, before: Shopper, items: [Item]) -> Bool {
+  @person == before.person
+    and @ticket == before.ticket
+    and @basket.has_coupon == before.basket.has_coupon
+    and @basket.items == items
+}
+
 // Proof of payment. Only a register can make one, and it can't be copied.
 pub unique type Receipt { pub readonly shopper: Shopper }
 
@@ -111,6 +119,8 @@ pub fn Lane.is_open(self, place: Size) -> Bool {
 // Puts these items behind those that are in the basket already.
 pub fn Lane.add_items(edit self, place: Size, items: Items) {
   require place < @line.size and @line[place].basket.items.size + items.size <= @item_limit()
+  claim @line == (old @line).with_item_at(place, @line[place])
+  claim @line[place].is_refilled((old @line)[place], (old @line)[place].basket.items + items)
   claim every item: Item {
     @copies_of(item) == (old self).copies_of(item) + copies(items, item)
   }
@@ -121,6 +131,8 @@ pub fn Lane.add_items(edit self, place: Size, items: Items) {
 // Leaves only these items in a basket that the cashier hasn't started on.
 pub fn Lane.keep_items(edit self, place: Size, take items: Items) {
   require place < @line.size and not @is_serving(place) and items.size <= @item_limit()
+  claim @line == (old @line).with_item_at(place, @line[place])
+  claim @line[place].is_refilled((old @line)[place], old items)
   claim every item: Item {
     @copies_of(item) + copies((old @line)[place].basket.items, item)
       == (old self).copies_of(item) + copies(old items, item)

@@ -191,8 +191,11 @@ spec fn Store.may_send(
 }
 
 spec fn Store.has_room(self, lane: LaneIndex, item_count: Int) -> Bool {
-  limit = if lane == express_lane { express_limit } else { basket_capacity }
-  @lanes[lane].line.size < line_capacity and item_count <= limit
+  @lanes[lane].line.size < line_capacity and item_count <= item_limit(lane)
+}
+
+spec fn item_limit(lane: LaneIndex) -> Int {
+  if lane == express_lane { express_limit } else { basket_capacity }
 }
 
 // Moves someone to the back of another line, and returns the spot that they gave up.
@@ -250,7 +253,9 @@ pub fn Store.room_at(self, spot: Spot) -> Int {
 // Passes items to a neighbor. A giver who has nothing left steps out of the line, and their coupon
 // can be used again.
 pub fn Store.hand(edit self, family: Family, giver: Relative, taker: Relative, goods: [Good]) {
+  claim succeeds == (old self).may_hand(family, giver, taker, goods)
   claim if fails { self == old self }
+  claim if succeeds { @has_handed(old self, family, giver, taker, goods) }
   claim every item: Item { @copies_in_line(item) == (old self).copies_in_line(item) }
 
   (from, to) = @hand_spots(family, giver, taker)
@@ -262,6 +267,54 @@ pub fn Store.hand(edit self, family: Family, giver: Relative, taker: Relative, g
   if not kept.is_empty() { return @lanes[from.lane].keep_items(from.place, kept) }
   if @lanes[from.lane].leave(from.place).basket.has_coupon {
     _ = @coupons_taken.remove(@coupons_taken.find(family) else panic("its coupon was taken"))
+  }
+}
+
+spec fn Store.may_hand(
+  self,
+  family: Family,
+  giver: Relative,
+  taker: Relative,
+  goods: [Good],
+) -> Bool {
+  from = @find(:relative(family, giver)) else return false
+  to = @find(:relative(family, taker)) else return false
+  max((from.lane - to.lane).abs(), (from.place - to.place).abs()) == 1
+    and (from.place > 0 or @lanes[from.lane].progress == 0)
+    and @lanes[to.lane].is_open(to.place)
+    and not goods.is_empty()
+    and @shopper_at(from).basket.holds(goods)
+    and @shopper_at(to).basket.items.size + goods.size <= item_limit(to.lane)
+}
+
+// The named items have gone from the giver's basket to the end of the taker's. Every other basket
+// is as it was, and everyone has kept their place, except that a giver with nothing left has gone.
+spec fn Store.has_handed(
+  self,
+  before: Store,
+  family: Family,
+  giver: Relative,
+  taker: Relative,
+  goods: [Good],
+) -> Bool {
+  from = before.find(:relative(family, giver)) else return false
+  to = before.find(:relative(family, taker)) else return false
+  (given, kept) = before.shopper_at(from).basket.split(goods) else return false
+  given.map(item => item.good) == goods and every lane in 0..lane_count {
+    was = before.lanes[lane].line
+    now = @lanes[lane].line
+    has_gap = lane == from.lane and kept.is_empty()
+    now.size == was.size - (if has_gap { 1 } else { 0 }) and every place in 0..now.size {
+      old_place = if has_gap and place >= from.place { place + 1 } else { place }
+      shopper = was[old_place]
+      if lane == to.lane and old_place == to.place {
+        now[place].is_refilled(shopper, shopper.basket.items + given)
+      } else if lane == from.lane and old_place == from.place {
+        now[place].is_refilled(shopper, kept)
+      } else {
+        now[place] == shopper
+      }
+    }
   }
 }
 
