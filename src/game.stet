@@ -4,7 +4,7 @@ import ./cashiers { Cashier }
 import ./goods { Basket, Good, Item }
 import ./hindsight { LineChange, Review }
 import ./kitchens { Kitchen }
-import ./lanes { Receipt }
+import ./lanes { Lane, Receipt, Shopper }
 import ./people { Family, Person, Relative, Stranger }
 import ./recipes { Recipe }
 import ./shopping { Outlook }
@@ -138,10 +138,31 @@ pub fn Game.tick(edit self) {
   require @turn() is none and not @is_closed()
   claim @time == old @time + 1 and @turns_taken == old @turns_taken
 
+  // A kitchen gains just what its own relatives paid for in this second.
+  claim every family: Family {
+    @kitchen(family).bought == (old self).kitchen(family).bought + sales((old @store).lanes, family)
+  }
+
+  // Those who paid have gone. Nobody else has moved, though a stranger may have joined at the back.
+  claim every lane in 0..lane_count {
+    is_same_but_for_stranger(@store.lanes[lane].line, (old @store).lanes[lane].after_payment())
+  }
+
   for edit change in @line_changes { change.follow(@store, @time) }
 
   seed = @seed
   for lane in 0..lane_count {
+    invariant every family: Family {
+      @kitchen(family).bought
+        == (old self).kitchen(family).bought + sales((old @store).lanes[..lane], family)
+    }
+
+    invariant every done in 0..lane {
+      @store.lanes[done].line == (old @store).lanes[done].after_payment()
+    }
+
+    invariant every later in lane..lane_count { @store.lanes[later] == (old @store).lanes[later] }
+
     match take @store.work(lane, item => has_bad_tag(seed, item)) {
       :scanned(_, item) => if has_bad_tag(seed, item) {
         @events.push(:price_check(lane, item.good))
@@ -156,6 +177,24 @@ pub fn Game.tick(edit self) {
     @store.restock(@rng.sample(Good.all, goods_per_delivery))
     @admit_stranger()
   }
+}
+
+// What these lanes sell to this family in the coming second.
+spec fn sales(lanes: [Lane], family: Family) -> [Good] {
+  lanes.flat_map(lane => if lane.payer() is some(payer) { goods_for(payer, family) } else { [] })
+}
+
+spec fn goods_for(payer: Shopper, family: Family) -> [Good] {
+  if payer.person is :relative(own, _) and own == family {
+    payer.basket.items.map(item => item.good)
+  } else {
+    []
+  }
+}
+
+spec fn is_same_but_for_stranger(line: [Shopper], before: [Shopper]) -> Bool {
+  line == before
+    or (line.last() is some(last) and last.person is :stranger(_) and line == before + [last])
 }
 
 // The families with the highest score.
@@ -187,6 +226,11 @@ fn has_bad_tag(seed: u32, item: Item) -> Bool {
 
 // Adds a purchase to its family's pantry, and completes what it allows, beginning with the special.
 fn Game.take_home(edit self, take receipt: Receipt) {
+  claim every family: Family {
+    @kitchen(family).bought
+      == (old self).kitchen(family).bought + goods_for(old receipt.shopper, family)
+  }
+
   person = receipt.shopper.person
   @events.push(:paid(person))
   family = person.family() else return
@@ -202,6 +246,7 @@ fn Game.take_home(edit self, take receipt: Receipt) {
 
 // Gives the special away if a family can make it, and turns up the next one.
 fn Game.award_special(edit self, payer: Family) -> Bool {
+  claim every family: Family { @kitchen(family).bought == (old self).kitchen(family).bought }
   claim result == any family: Family { (old self).can_make_special(family) }
   claim every family: Family {
     won: [Recipe] = if (old self).has_first_call(family, payer) {
@@ -239,6 +284,10 @@ spec fn Game.has_first_call(self, family: Family, payer: Family) -> Bool {
 
 // A stranger joins whichever line has the fewest people, if there's one that will take them.
 fn Game.admit_stranger(edit self) {
+  claim every lane in 0..lane_count {
+    is_same_but_for_stranger(@store.lanes[lane].line, (old @store).lanes[lane].line)
+  }
+
   // These are drawn even if nobody comes in, so that play doesn't change the later deliveries.
   goods = @rng.sample(Good.all, @rng.between(1, armful + 2))
   has_coupon = @rng.below(4) == 0

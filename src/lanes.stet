@@ -141,8 +141,25 @@ pub fn Lane.keep_items(edit self, place: Size, take items: Items) {
   @line[place].basket.items = items
 }
 
+// The shopper who pays in the coming second, if anyone does.
+pub spec fn Lane.payer(self) -> Shopper? {
+  front = try @line.first()
+  if @check_left == 0 and @progress + 1 == @cashier.seconds_for(front.basket) {
+    front
+  } else {
+    none
+  }
+}
+
+// The line as it will be after that second.
+pub spec fn Lane.after_payment(self) -> [Shopper] {
+  if @payer() is none { @line } else { @line[1..] }
+}
+
 // Runs the register for one second.
 pub fn Lane.work(edit self) -> Work {
+  claim (old self).payer() == if result is :paid(receipt) { receipt.shopper } else { none }
+
   // Only the shopper at the front is served, and nobody else moves.
   claim match result {
     :paid(receipt) => old @line == [receipt.shopper] + @line

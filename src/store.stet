@@ -322,6 +322,11 @@ spec fn Store.copies_in_line(self, item: Item) -> Int { @lanes.sum(lane => lane.
 
 // Runs one register for one second. `has_bad_tag` is asked about an item only once it's scanned.
 pub fn Store.work(edit self, lane: LaneIndex, has_bad_tag: fn(Item) -> Bool) -> Work {
+  claim (old self).lanes[lane].payer()
+    == if result is :paid(receipt) { receipt.shopper } else { none }
+  claim @lanes[lane].line == (old self).lanes[lane].after_payment()
+  claim every other in 0..lane_count { other == lane or @lanes[other] == (old self).lanes[other] }
+
   work = @lanes[lane].work()
   if work is :scanned(_, item) and has_bad_tag(item) { @lanes[lane].call_price_check() }
   work
