@@ -35,6 +35,26 @@ pub type Action =
   | hand(Relative, Relative, List<Good>)
   | wait
 
+spec fn Action.is_allowed(self, store: Store, family: Family) -> Bool {
+  match self {
+    :send(who, trip) =>
+      store.may_send(:relative(family, who), trip.goods, trip.has_coupon, trip.lane)
+    :switch(who, lane) => store.may_switch(:relative(family, who), lane)
+    :hand(giver, taker, goods) => store.may_hand(family, giver, taker, goods)
+    :wait => true
+  }
+}
+
+spec fn Action.is_carried_out(self, before: Store, after: Store, family: Family) -> Bool {
+  match self {
+    :send(who, trip) =>
+      after.has_sent(before, :relative(family, who), trip.goods, trip.has_coupon, trip.lane)
+    :switch(who, lane) => after.has_switched(before, :relative(family, who), lane)
+    :hand(giver, taker, goods) => after.has_handed(before, family, giver, taker, goods)
+    :wait => after == before
+  }
+}
+
 pub type Event =
   | acted(Family, Action)
   | price_check(LaneIndex, Good)
@@ -59,6 +79,22 @@ pub type Game {
   // The clock stops at closing, and it runs through a minute only after every family's turn.
   claim @time <= closing_time and @turns_taken <= rounds * family_count
   claim @time <= @turns_taken / family_count * 60
+  // Each family acts once a minute, so by closing they have all had the same number of turns.
+  claim every family: Family { turns_of(@events, family) == turns_due(@turns_taken, family) }
+  claim if @time == closing_time {
+    every family: Family { turns_of(@events, family) == rounds }
+  }
+
+spec fn turns_of(events: [Event], family: Family) -> Int {
+  events.count(event => event is :acted(actor, _) and actor == family)
+}
+
+// One for each minute whose turns are over, and one more if the family has acted in this minute.
+spec fn turns_due(turns_taken: Size, family: Family) -> Int {
+  round = turns_taken / family_count
+  position = (Int(family) + family_count - round % family_count) % family_count
+  if position < turns_taken % family_count { round + 1 } else { round }
+}
 
 pub fn Game.new(seed: u32) -> Game {
   var rng = random.new(seed)
@@ -116,6 +152,12 @@ pub fn Game.play(edit self, action: Action) {
 
   // No action puts anything in a pantry, or completes a recipe.
   claim @kitchens == old @kitchens and @time == old @time
+
+  // The action is carried out if the rules allow it, by the family whose turn it is.
+  claim (old self).turn() is some(mover) and succeeds == action.is_allowed(old @store, mover)
+  claim if succeeds and (old self).turn() is some(mover) {
+    action.is_carried_out(old @store, @store, mover)
+  }
 
   family = @turn() else panic("it's someone's turn")
   match action {

@@ -128,16 +128,9 @@ pub fn Store.waiting_spot(self, person: Person) -> Spot {
 pub fn Store.send(edit self, person: Person, goods: [Good], has_coupon: Bool, lane: LaneIndex) {
   claim succeeds == (old self).may_send(person, goods, has_coupon, lane)
   claim if fails { self == old self }
-  claim if succeeds { @has_joined(old self, lane, person) }
-  claim every other in 0..lane_count { other == lane or @lanes[other] == (old self).lanes[other] }
+  claim if succeeds { @has_sent(old self, person, goods, has_coupon, lane) }
 
-  // The basket holds just what was asked for, and a relative takes just that from the shelves.
-  claim if succeeds {
-    @lanes[lane].line.last() is some(last)
-      and last.basket.goods() == goods
-      and last.basket.has_coupon == has_coupon
-  }
-
+  // A relative takes just those goods from the shelves, and just that coupon from the family's.
   claim if succeeds {
     every good: Good {
       taken = if person is :relative(_, _) { goods.count(each => each == good) } else { 0 }
@@ -173,7 +166,7 @@ pub fn Store.send(edit self, person: Person, goods: [Good], has_coupon: Bool, la
   @lanes[lane].join(person, Basket { items, has_coupon })
 }
 
-spec fn Store.may_send(
+pub spec fn Store.may_send(
   self,
   person: Person,
   goods: [Good],
@@ -190,6 +183,22 @@ spec fn Store.may_send(
   @find(person) is none and may_shop and @has_room(lane, goods.size)
 }
 
+// This person is at the back of the line with just what was asked for, and nobody else has moved.
+pub spec fn Store.has_sent(
+  self,
+  before: Store,
+  person: Person,
+  goods: [Good],
+  has_coupon: Bool,
+  lane: LaneIndex,
+) -> Bool {
+  last = @lanes[lane].line.last() else return false
+  @has_joined(before, lane, person)
+    and last.basket.items.map(item => item.good) == goods
+    and last.basket.has_coupon == has_coupon
+    and every other in 0..lane_count { other == lane or @lanes[other] == before.lanes[other] }
+}
+
 spec fn Store.has_room(self, lane: LaneIndex, item_count: Int) -> Bool {
   @lanes[lane].line.size < line_capacity and item_count <= item_limit(lane)
 }
@@ -203,14 +212,7 @@ pub fn Store.switch(edit self, person: Person, lane: LaneIndex) -> Spot {
   claim succeeds == (old self).may_switch(person, lane)
   claim if fails { self == old self }
   claim if succeeds {
-    left = (old self).lanes[result.lane].line
-    @has_joined(old self, lane, person)
-      and left[result.place].person == person
-      and @lanes[lane].line.last()?.basket == left[result.place].basket
-      and @lanes[result.lane].line == left[..result.place] + left[result.place + 1..]
-      and every other in 0..lane_count {
-        other == lane or other == result.lane or @lanes[other] == (old self).lanes[other]
-      }
+    @has_switched(old self, person, lane) and (old self).find(person) == result
   }
 
   from = @waiting_spot(person)
@@ -221,11 +223,23 @@ pub fn Store.switch(edit self, person: Person, lane: LaneIndex) -> Spot {
   from
 }
 
-spec fn Store.may_switch(self, person: Person, lane: LaneIndex) -> Bool {
+pub spec fn Store.may_switch(self, person: Person, lane: LaneIndex) -> Bool {
   @find(person) is some(from)
     and from.lane != lane
     and (from.place > 0 or @lanes[from.lane].progress == 0)
     and @has_room(lane, @shopper_at(from).basket.items.size)
+}
+
+// This person is at the back of the line with the same basket, and everyone else is still in order.
+pub spec fn Store.has_switched(self, before: Store, person: Person, lane: LaneIndex) -> Bool {
+  from = before.find(person) else return false
+  left = before.lanes[from.lane].line
+  @has_joined(before, lane, person)
+    and @lanes[lane].line.last()?.basket == left[from.place].basket
+    and @lanes[from.lane].line == left[..from.place] + left[from.place + 1..]
+    and every other in 0..lane_count {
+      other == lane or other == from.lane or @lanes[other] == before.lanes[other]
+    }
 }
 
 // This lane's line is as it was before, with this person added at the back.
@@ -270,7 +284,7 @@ pub fn Store.hand(edit self, family: Family, giver: Relative, taker: Relative, g
   }
 }
 
-spec fn Store.may_hand(
+pub spec fn Store.may_hand(
   self,
   family: Family,
   giver: Relative,
@@ -289,7 +303,7 @@ spec fn Store.may_hand(
 
 // The named items have gone from the giver's basket to the end of the taker's. Every other basket
 // is as it was, and everyone has kept their place, except that a giver with nothing left has gone.
-spec fn Store.has_handed(
+pub spec fn Store.has_handed(
   self,
   before: Store,
   family: Family,
