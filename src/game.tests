@@ -3,6 +3,7 @@ import extra/tui { Run }
 import ./app { App }
 import ./evenings { draw_action, play_step }
 import ./helpers { buy, gran }
+import ./model { Model, Twist }
 import ./rivals
 import ./view
 
@@ -192,98 +193,59 @@ test "a computer family acts the same whichever unscanned items have bad tags" (
   }
 }
 
-// A plain model of the lines, written from the rules. It's told which actions were allowed, and it
-// copies each new basket, but it works out for itself who stands where and when they pay.
-type Model {
-  lines: List<List<(Person, Basket)>> = [[], [], [], []],
-  seconds_on_front: List<Int> = [0, 0, 0, 0],
-  bought: List<List<Good>> = [[], [], []],
-}
-
-fn Model.find(self, person: Person) -> (Size, Size)? {
-  for lane, line in @lines {
-    if line.find_where(entry => entry.0 == person) is some(place) { return (lane, place) }
-  }
-
-  none
-}
-
-fn Model.admit_newcomers(edit self, game: Game) {
-  for index, lane in game.store.lanes {
-    for shopper in lane.line {
-      if @find(shopper.person) is none { @lines[index].push((shopper.person, shopper.basket)) }
-    }
-  }
-}
-
-fn Model.apply(edit self, family: Family, action: Action) {
-  match action {
-    :send(who, _) => expect @find(:relative(family, who)) is none
-    :switch(who, to) => {
-      (lane, place) = @find(:relative(family, who)) else panic("the mover is in line")
-      expect lane != to and (place > 0 or @seconds_on_front[lane] == 0)
-      @lines[to].push(@lines[lane].remove(place))
-    }
-    :hand(giver, taker, goods) => {
-      (lane, place) = @find(:relative(family, giver)) else panic("the giver is in line")
-      (to_lane, to_place) = @find(:relative(family, taker)) else panic("the taker is in line")
-      expect max((lane - to_lane).abs(), (place - to_place).abs()) == 1
-      for good in goods {
-        at = @lines[lane][place].1.items.find_where(item => item.good == good)
-        item = @lines[lane][place].1.items.remove(at else panic("the giver has it"))
-        @lines[to_lane][to_place].1.items.push(item)
-      }
-
-      if @lines[lane][place].1.items.is_empty() { _ = @lines[lane].remove(place) }
-    }
-    :wait => {}
-  }
-}
-
-fn Model.tick(edit self, game: Game) {
-  for lane in 0..4 {
-    if @lines[lane].is_empty() { continue }
-    (person, basket) = copy @lines[lane][0]
-    cashier = game.store.lanes[lane].cashier
-    var needed = if basket.has_coupon { 10 + cashier.coupon } else { 10 }
-    for item in basket.items {
-      needed += if item.good.is_produce { cashier.produce } else { cashier.packaged }
-      if has_bad_tag(game.seed, item) { needed += cashier.check }
-    }
-
-    @seconds_on_front[lane] += 1
-    if @seconds_on_front[lane] < needed { continue }
-    @seconds_on_front[lane] = 0
-    _ = @lines[lane].remove(0)
-    if person is :relative(family, _) {
-      for item in basket.items { @bought[Int(family)].push(item.good) }
-    }
-  }
-}
-
 test "a whole evening of wild and sensible play agrees with a plain model" (seed: u32) {
-  var game = Game.new(seed), model = Model {}, rng = random.new(seed)
+  _ = compare_with_model(seed)
+}
+
+test "the reviews stay true when those ahead leave, give or take, and when the mover moves again" {
+  var if_stayed = Set<Twist>(), after_moving = Set<Twist>()
+  for seed in 0..40 {
+    for change in compare_with_model(u32(seed)).changes {
+      if change.stayed.paid_at is not none { if_stayed.add_all(change.stayed.twists) }
+      if change.moved.paid_at is not none { after_moving.add_all(change.moved.twists) }
+    }
+  }
+
+  expect if_stayed == Set.of(Twist.all) and after_moving == Set.of(Twist.all)
+}
+
+fn compare_with_model(seed: u32) -> Model {
+  var game = Game.new(seed), rng = random.new(seed)
+  var model = Model.new(game.store)
   while not game.is_closed() {
-    model.admit_newcomers(game)
+    model.admit_newcomers(game.store)
     if game.turn() is some(family) {
       action = draw_action(game, family, edit rng)
       game.play(action) catch _ { continue }
       model.apply(family, action)
-      model.admit_newcomers(game)
+      model.admit_newcomers(game.store)
     } else {
-      model.tick(game)
+      model.tick(item => has_bad_tag(seed, item))
       game.tick()
     }
 
     for index, lane in game.store.lanes {
       // A stranger may have come in at the back as the minute ended.
       line = lane.line.map(shopper => (shopper.person, shopper.basket))
-      expect line.first_items(model.lines[index].size) == model.lines[index]
-      expect line.size == model.lines[index].size or game.turn() is not none
+      expected = model.queues[index].line
+      expect line.first_items(expected.size) == expected
+      expect line.size == expected.size or game.turn() is not none
     }
 
     for index, kitchen in game.kitchens { expect kitchen.bought == model.bought[index] }
   }
+
+  reviews = game.reviews()
+  expect reviews.size == model.changes.size
+  for at, change in model.changes {
+    review = reviews[at]
+    expect (review.person, review.from, review.to) == (change.person, change.from, change.to)
+    expect review.time == change.time
+    expect review.paid_if_stayed == change.stayed.paid_at
+    expect review.paid_after_moving == change.moved.paid_at
+  }
+
+  model
 }
 
 test "no family is left holding a card that its pantry completes" (seed: u32) {

@@ -1,5 +1,6 @@
 // These check the reviews against what happens when the evening is really played both ways.
 import ./game { Game }
+import ./helpers { seconds_until_paid }
 import ./people { Relative }
 import ./rivals
 import ./store { lane_count }
@@ -32,12 +33,15 @@ test "a review agrees with playing the evening both ways" (seed: u32, turn: u8) 
     for lane in 0..lane_count {
       var stayed = copy game, moved = copy game
       moved.play(:switch(who, lane)) catch _ { continue }
+      expected_saving = seconds_until_paid(stayed.store, :relative(family, who))
+        - seconds_until_paid(moved.store, :relative(family, who))
       paid_if_stayed = wait_out(edit stayed, :relative(family, who))
       paid_after_moving = wait_out(edit moved, :relative(family, who))
       review = moved.reviews().last() else panic("the switch was recorded")
       expect review.paid_if_stayed == paid_if_stayed
         and review.paid_after_moving == paid_after_moving
       expect review.person == :relative(family, who) and review.to == lane
+      expect review.expected_saving == expected_saving
     }
   }
 }
