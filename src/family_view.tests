@@ -28,3 +28,8 @@ test "a relative's wait is what the register would take" (seed: u32, turn: u8) {
     expect status(store, wait - 1, who) == "{person.label()} won't make it"
   }
 }
+
+test "the news says who switched to which line, and who handed what to whom" {
+  expect describe(:parks, :switch(:child, 0)) == "Pip switched to line 1"
+  expect describe(:yours, :hand(:elder, :parent, [:milk, :eggs])) == "Gran handed Dad 2 items"
+}

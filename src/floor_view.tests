@@ -99,3 +99,11 @@ test "a line's wait is the time until its last shopper has paid" (seed: u32, tur
     expect footer(store, 600, :choosing_action, index) == "wait ~{minutes(wait)}"
   }
 }
+
+test "only the items that have been scanned are struck out" {
+  var store = store_with_gran()
+  for _ in 0..18 + 8 { _ = store.work(0, _ => false) }
+  store.send(monk, [:eggs], false, 0)
+  expect words_of(shopper(store.lanes[0], 0).filter(each => each.style.strike)) == "a"
+  expect not shopper(store.lanes[0], 1).any(each => each.style.strike)
+}

@@ -147,4 +147,5 @@ test "handing over can't get around the express limit or overfill a basket" {
   expect store.hand(:yours, :parent, :elder, Good.all[..2]) fails :basket_full
   store.hand(:yours, :child, :parent, Good.all[..4])
   expect store.hand(:yours, :elder, :parent, [:apple]) fails :basket_full
+  expect store.hand_spots(:yours, :elder, :parent) fails :basket_full
 }

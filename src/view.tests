@@ -31,6 +31,37 @@ test "the screen shows each lane's cashier, line and estimate" {
   }
 }
 
+// Each wait here can be worked out from the posted speeds and the baskets.
+test "the whole screen, in the middle of an evening" {
+  var player = Player.new()
+  expect player.press("saMt$2sbec3s\t1mk3ww ") == """
+     THE OTHER LINE MOVES FASTER   Closes in 12:00        You 8  Okafors 8  Parks 7
+    ╭ 1 Kevin ─────────╮╭ 2 Inez ──────────╮╭ 3 Zed ───────────╮╭ 4 Marge ─ MAX 3 ─╮
+    │ item  3s  veg 18s││ item  6s  veg 11s││ item  4s  veg  7s││ item  8s  veg  8s│
+    │ $ 30s  check 200s││ $ 35s  check 180s││ $ 60s  check 240s││ $ 10s  check 120s│
+    │━┄┄┄┄┄┄┄┄┄┄┄┄┄┄┄┄┄││━━━━━━━━━━━━━━┄┄┄┄││━━━━━━━━━━┄┄┄┄┄┄┄┄││ PRICE CHECK 0:38 │
+    │ Obi   cFEl       ││ Ozzy  PPMB       ││▸Kit   aaFF       ││ Pearl acl        │
+    │ monk  PlEaB $    ││ Paul  FElP $     ││ Pip   PPMB       ││                  │
+    │ judge PlFcM $    ││                  ││ nurse aMFlot     ││                  │
+    │                  ││                  ││                  ││                  │
+    │                  ││                  ││                  ││                  │
+    │                  ││                  ││                  ││                  │
+    ╰ wait ~3:41 ──────╯╰ wait ~1:23 ──────╯╰ wait ~1:27 ──────╯╰ wait ~1:04 ──────╯
+     Recipe cards  ✓ paid  ~ in line  ★ a race          News
+    ★Carrot cake 12   carrot ~Flour  ✓Eggs    lemon     Pearl joined line 4
+     Pasta bake   7   Pasta   Pasta  ✓Milk    Bread     Price check on 4: apple!
+     Apple tart   5  ~apple  ~apple  ~Flour             Pip joined line 3
+     Lemon curd   5   lemon   lemon   Eggs              Dad paid
+     Goods  coupons left: 2                             Gran paid
+     Shelves   aa  c   l   ooo ttt BB  EEE FF  MMM P    You made Slaw +3
+     Your list ·   c   lll ·   ·   B   E   ·   ·   PP   You made Bruschetta +3
+     Pantry    ·   ·   ·   ·   ·   ·   E   ·   M   ·    Okafors made Gazpacho +8
+     Gran is free              Dad is free               Kit pays in ~0:15
+     Your turn.
+     s send   m move   h hand over   w wait   ? rules   q quit
+    """
+}
+
 test "the minute plays out by itself, and then the game waits for the player" {
   var player = Player.new()
   expect player.press("w").contains("Closes in 18:00")
@@ -94,6 +125,31 @@ test "Tab suggests a basket from the list, and then smaller ones" {
   expect player.press("\t").contains("Gran takes aaF_ ")
 }
 
+test "Tab starts again from a full armful after one item, or after a basket of your own" {
+  var player = Player.new()
+  expect player.press(each("s\t\t\t\t\t", "sbb\t")).contains("Gran takes cFEl ")
+}
+
+test "a refusal is shown only until the next key" {
+  var player = Player.new()
+  expect player.press("saaaa").contains("no more of that on the shelf")
+  expect player.press("b").contains("Gran takes aaaB")
+}
+
+test "a fourth coupon is refused" {
+  var player = Player.new()
+  expect player.press("sa$1sb$2se$3 ").contains("coupons left: 0")
+  while player.app.game.outlook(:yours).free_relative() is none { _ = player.press("w ") }
+  expect player.press("sm$").contains("You have no coupon left.")
+}
+
+test "another family's coupons don't count against yours" {
+  var player = Player.new()
+  expect player.press("{"w".repeat(17)} ").contains("coupons left: 3")
+  expect player.app.game.store.coupons_left(:parks) == 0
+  expect player.press("s$").contains("Gran takes ____$")
+}
+
 test "a refused key says why, and costs neither the turn nor the basket" {
   var player = Player.new()
   expect player.press("saaaa").contains("no more of that on the shelf")
@@ -137,6 +193,13 @@ test "h hands the chosen items to a neighbor" {
 test "Backspace takes back an item, and Enter needs at least one" {
   var player = player_with_neighbors()
   expect player.press("hdgc\x7f\r").contains("Choose at least one item.")
+}
+
+test "no more items can be chosen than the taker has room for" {
+  var player = Player.new()
+  _ = player.press("sbec3sao4 ")
+  expect player.press("hgdb").contains("Gran to Dad: B ")
+  expect player.press("e").contains("more than the other basket can take")
 }
 
 test "handing over everything frees the giver" {
