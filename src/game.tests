@@ -248,6 +248,89 @@ fn compare_with_model(seed: u32) -> Model {
   model
 }
 
+// Plays a wild evening, and shows `inspect` the game before and after each turn and each second.
+fn for_each_step(seed: u32, inspect: fn(Game, Game)) {
+  var game = Game.new(seed), rng = random.new(seed)
+  while not game.is_closed() {
+    before = copy game
+    play_step(edit game, edit rng)
+    inspect(before, game)
+  }
+}
+
+fn Game.shoppers(self) -> List<Shopper> { @store.lanes.flat_map(lane => lane.line) }
+
+fn Game.items_in_line(self) -> List<Item> { @shoppers().flat_map(shopper => shopper.basket.items) }
+
+test "nobody is in two places, and no item is in two baskets or comes back" (seed: u32) {
+  var gone = Set<Int>()
+  for_each_step(seed, (before, after) => {
+    expect Set.of(after.shoppers().map(shopper => shopper.person)).size == after.shoppers().size
+    serials = Set.of(after.items_in_line().map(item => item.serial))
+    expect serials.size == after.items_in_line().size and not serials.has_any(gone)
+    for item in before.items_in_line() {
+      if not serials.has(item.serial) { gone.add(item.serial) }
+    }
+  })
+}
+
+test "each of a family's three coupons is unused, in a basket or redeemed" (seed: u32) {
+  for_each_step(seed, (_, game) => {
+    for family in Family.all {
+      held =
+        game.shoppers().count(each => each.person.family() == family and each.basket.has_coupon)
+      expect game.store.coupons_left(family) + held + game.kitchen(family).coupons_redeemed == 3
+    }
+  })
+}
+
+test "seven goods are delivered as each minute begins, and at no other time" (seed: u32) {
+  for_each_step(seed, (before, after) => {
+    if after.time == before.time { return }
+    changed = Good.all.filter(good => after.store.stock(good) != before.store.stock(good))
+    if after.time % 60 == 0 and not after.is_closed() {
+      full = Good.all.count(good => before.store.stock(good) == 3)
+      expect changed.size <= 7 <= changed.size + full
+      expect changed.all(good => after.store.stock(good) == before.store.stock(good) + 1 <= 3)
+    } else {
+      expect changed.is_empty()
+    }
+  })
+}
+
+test "a stranger comes in only as a minute begins, to the shortest line that takes them" (
+  seed: u32,
+) {
+  expect Game.new(seed).shoppers().size == 5
+  for_each_step(seed, (before, after) => {
+    if after.time == before.time { return }
+    arrivals = List.filled_by(4, lane => lane).filter(lane => {
+      after.store.lanes[lane].next_ticket > before.store.lanes[lane].next_ticket
+    })
+
+    expect arrivals.size <= if after.time % 60 == 0 and not after.is_closed() { 1 } else { 0 }
+    joined = after.store.lanes[arrivals.first() else return].line
+    stranger = joined.last() else panic("they've just joined")
+    choices = after.store.lanes.first_items(if stranger.basket.items.size > 3 { 3 } else { 4 })
+    expect choices.all(lane => lane.line.size >= joined.size - 1)
+  })
+}
+
+test "the news reports each price check as it's called, and no other" (seed: u32) {
+  for_each_step(seed, (before, after) => {
+    var called = List<Event>()
+    for index in 0..lane_count {
+      lane = after.store.lanes[index]
+      if lane.check_left <= before.store.lanes[index].check_left { continue }
+      item = lane.line[0].basket.items[lane.scanned_count() - 1]
+      expect has_bad_tag(seed, item)
+      called.push(:price_check(index, item.good))
+    }
+
+    expect after.events[before.events.size..].filter(event => event is :price_check(_, _)) == called
+  })
+}
+
 test "no family is left holding a card that its pantry completes" (seed: u32) {
   expect_cards_are_cooked(seed)
 }
