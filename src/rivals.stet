@@ -81,8 +81,14 @@ fn shortcuts(outlook: Outlook) -> List<Shortcut> {
     for taker in Relative.all {
       (_, to) = store.hand_spots(outlook.family, who, taker) catch _ { continue }
       if basket.items.size > store.room_at(to) { continue }
-      wait_after =
-        store.wait_at(to) + store.lanes[to.lane].cashier.seconds_to_scan_all(basket.goods())
+      cashier = store.lanes[to.lane].cashier
+      var wait_after = store.wait_at(to) + cashier.seconds_to_scan_all(basket.goods())
+
+      // A giver who stood ahead of the taker leaves the line.
+      if from.lane == to.lane and from.place < to.place {
+        wait_after -= cashier.seconds_for(basket)
+      }
+
       found.push(Shortcut { action: :hand(who, taker, basket.goods()), wait_before, wait_after })
     }
   }

@@ -1,6 +1,7 @@
+import ./evenings { evening_until }
 import ./game { Game }
 import ./goods { Good }
-import ./helpers { monk }
+import ./helpers { monk, seconds_until_paid }
 import ./kitchens { Kitchen }
 import ./store { Spot, Store }
 
@@ -48,6 +49,33 @@ test "a basket is handed to a neighbor who will get it through sooner" {
   store.send(:stranger(:coach), Good.all[..8], true, 0)
   store.send(:relative(:parks, :child), [:pasta, :eggs], false, 0)
   expect choice(:parks, store) == :hand(:child, :elder, [:pasta, :eggs])
+}
+
+test "a shortcut's waits are what the registers would take" (seed: u32, turn: u8) {
+  game = evening_until(seed, turn % 54)
+  family = game.turn() else panic("it stopped at a turn")
+  for shortcut in shortcuts(game.outlook(family)) {
+    (who, carrier) = match shortcut.action {
+      :switch(mover, _) => (mover, mover)
+      :hand(giver, taker, _) => (giver, taker)
+      else => panic("a shortcut is a switch or a handover")
+    }
+
+    var after = copy game
+    after.play(shortcut.action)
+    expect shortcut.wait_before == seconds_until_paid(game.store, :relative(family, who))
+    expect shortcut.wait_after == seconds_until_paid(after.store, :relative(family, carrier))
+  }
+}
+
+test "a basket that's handed back along the line is counted once" {
+  var store = Store.new([:marge, :kevin, :dolly, :walt])
+  store.send(:relative(:parks, :elder), [:milk], false, 0)
+  store.send(:relative(:parks, :child), [:eggs], false, 0)
+  kitchen = Kitchen.new([:custard, :slaw, :pizza, :juice])
+  found = shortcuts(Outlook { family: :parks, store, kitchen, special: :quiche, seconds_left: 900 })
+  expect found.first_where(each => each.action is :hand(:elder, :child, _))?.wait_after
+    == 8 + 8 + 10
 }
 
 // Plays a whole evening, in which your family's choices go through `filter_yours` first.
