@@ -4,7 +4,7 @@
 SPEC.md is a short brief, so these are decisions that the owner may want to change.
 - **Who are neighbors?** Two relatives of one family who stand next to each other: ahead, behind, across the aisle or diagonally. Families don't trade.
 - **What does "an item counts toward one recipe only after it has been paid for" mean?** Both readings hold: not before it's paid for, and never toward two.
-- **When has a line change paid off?** When the basket gets through the new register sooner than it would have got through the old one, given what really happened in both lines afterward.
+- **When has a line change paid off?** When the basket gets through the new register sooner than it would have got through the old one, given what really happened in both lines afterward. So items that the mover later hands to someone ahead of either place hold that place up twice: in that person's basket, and in the one being judged.
 - **What can't a shopper see?** Which items will need a price check. A check counts in the estimates from the moment that it's called.
 
 ## Rules that must always hold
@@ -22,7 +22,7 @@ SPEC.md is a short brief, so these are decisions that the owner may want to chan
 - Once the cashier has started on a basket, its owner can't switch or give items away. They can still take items, until their last one is scanned.
 - A giver who is left with nothing leaves the line, and the family gets their coupon back. Each family has 3 coupons.
 - The shelves are shared, and hold up to 3 of each good. Each minute, 7 of the 10 goods get one more.
-- Five strangers are in line at the start, and one more may come in each minute, with never more than 6 in the store. They join the line that has the fewest people, never switch, and take nothing from the shelves.
+- Five strangers are in line at the start, and one more may come in each minute, with never more than 6 in the store. They join the line that has the fewest people among those that will take their basket, never switch, and take nothing from the shelves.
 - A bad price tag belongs to its item, so it causes a check at whichever register scans it.
 - Cards are completed automatically at payment: the special first, and then the most valuable in the hand. So one card can use an item that the screen had ticked on another.
 - If two families pay in the same second, the lower lane number is first. A new special goes at once to a family that has its ingredients: the payer, or else you, the Okafors and the Parks, in that order.
