@@ -2,7 +2,7 @@ import extra/term_ui as ui
 import extra/tui { Run }
 import ./app { App }
 import ./evenings { draw_action, play_step }
-import ./helpers { buy, gran }
+import ./helpers { buy, dad, gran, monk }
 import ./model { Model, Twist }
 import ./rivals
 import ./view
@@ -125,6 +125,34 @@ test "a basket that's still in line at closing counts for nothing" {
   game.play(:send(:elder, Trip { goods: game.special().needs, has_coupon: true, lane: 0 }))
   while not game.is_closed() { game.pass_time() }
   expect game.store.find(gran) is not none and game.kitchen(:yours).score() == 0
+}
+
+// Gran has switched to stand right behind Dad, and a minute later both are still waiting.
+fn game_with_gran_behind_dad() -> Game {
+  var game = quiet_game()
+  game.store.send(monk, [:milk], false, 0)
+  for _ in 0..8 { _ = game.store.work(0, _ => true) }
+  game.store.send(dad, [:eggs, :flour], false, 0)
+  game.store.send(gran, [:apple, :bread], false, 2)
+  game.play(:switch(:elder, 0)) catch _ { panic("she's free to switch") }
+  while game.turn() != :yours { game.pass_time() }
+  game
+}
+
+test "a mover who trades with the relative ahead is reported to pay when she really does" {
+  var game = game_with_gran_behind_dad()
+  game.play(
+    each(
+      Action.hand(:elder, :parent, [:apple]),
+      Action.hand(:parent, :elder, [:eggs]),
+      Action.hand(:parent, :elder, [:eggs, :flour]),
+    )
+  )
+
+  while not game.has_paid(gran) { game.pass_time() }
+  paid_at = game.time
+  while not game.is_closed() { game.pass_time() }
+  expect game.reviews()[0].paid_after_moving == Int(paid_at)
 }
 
 test "about one item in fifteen needs a price check" {
