@@ -3,7 +3,7 @@ import extra/tui { Run }
 import ./app { App }
 import ./evenings { draw_action, play_step }
 import ./helpers { buy, dad, gran, monk }
-import ./model { Model, Twist }
+import ./model { Model, Twist, cart_of }
 import ./rivals
 import ./view
 
@@ -254,7 +254,7 @@ fn compare_with_model(seed: u32) -> Model {
 
     for index, lane in game.store.lanes {
       // A stranger may have come in at the back as the minute ended.
-      line = lane.line.map(shopper => (shopper.person, shopper.basket))
+      line = lane.line.map(shopper => (shopper.person, cart_of(shopper.basket)))
       expected = model.queues[index].line
       expect line.first_items(expected.size) == expected
       expect line.size == expected.size or game.turn() is not none

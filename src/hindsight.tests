@@ -1,7 +1,8 @@
 // These check the reviews against what happens when the evening is really played both ways.
-import ./game { Game }
+import ./evenings { evening_until }
+import ./game { Action, Game }
 import ./helpers { seconds_until_paid }
-import ./people { Relative }
+import ./people { Family, Relative }
 import ./rivals
 import ./store { lane_count }
 
@@ -44,6 +45,56 @@ test "a review agrees with playing the evening both ways" (seed: u32, turn: u8) 
       expect review.expected_saving == expected_saving
     }
   }
+}
+
+fn pass_to_next_turn(edit game: Game, family: Family) {
+  while not game.is_closed() and game.turn() != family {
+    if game.turn() is none { game.tick() } else { game.play(:wait) }
+  }
+}
+
+// The mover gives any number of their items, or takes any number but all. A giver who leaves the
+// line really does save those behind a payment, so that case is left to the model.
+fn trades(store: Store, family: Family, mover: Relative) -> List<Action> {
+  var found = List<Action>()
+  for other in Relative.all {
+    for (giver, taker) in [(mover, other), (other, mover)] {
+      (from, _) = store.hand_spots(family, giver, taker) catch _ { continue }
+      goods = store.shopper_at(from).basket.goods()
+      for count in 1..=(if giver == mover { goods.size } else { goods.size - 1 }) {
+        found.push(:hand(giver, taker, goods[..count]))
+      }
+    }
+  }
+
+  found
+}
+
+// A trade makes no more work for a cashier and no less, so it says nothing about the line change.
+test "a mover's later trade doesn't change the review of their switch" (seed: u32, turn: u8) {
+  game = evening_until(seed, turn % 54)
+  family = game.turn() else panic("it stopped at a turn")
+  for who in Relative.all {
+    mover = Person.relative(family, who)
+    for lane in 0..lane_count {
+      var moved = copy game
+      moved.play(:switch(who, lane)) catch _ { continue }
+      pass_to_next_turn(edit moved, family)
+      if moved.is_closed() { continue }
+      for trade in trades(moved.store, family, who) {
+        var traded = copy moved
+        traded.play(trade) catch _ { continue }
+        expect last_times(traded, mover) == last_times(moved, mover)
+      }
+    }
+  }
+}
+
+// Both times of the latest switch, if everyone waits from now on.
+fn last_times(take game: Game, mover: Person) -> (Int?, Int?) {
+  _ = wait_out(edit game, mover)
+  review = game.reviews().last() else panic("the switch was recorded")
+  (review.paid_if_stayed, review.paid_after_moving)
 }
 
 test "a place that was given up moves forward when those ahead of it leave" {

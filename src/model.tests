@@ -6,10 +6,17 @@ import ./goods { Basket, Good, Item }
 import ./people { Family, Person }
 import ./store { Store }
 
-pub data Queue { cashier: Cashier, line: List<(Person, Basket)> = [], seconds_on_front: Int = 0 }
+// A basket with no limit on its size.
+pub data Cart { items: List<Item>, has_coupon: Bool }
+
+pub fn cart_of(basket: Basket) -> Cart {
+  Cart { items: basket.items, has_coupon: basket.has_coupon }
+}
+
+pub data Queue { cashier: Cashier, line: List<(Person, Cart)> = [], seconds_on_front: Int = 0 }
 
 // Runs the register for one second, and returns who paid for what.
-fn Queue.tick(edit self, has_bad_tag: fn(Item) -> Bool) -> (Person, Basket)? {
+fn Queue.tick(edit self, has_bad_tag: fn(Item) -> Bool) -> (Person, Cart)? {
   (_, basket) = try @line.first()
   var needed = if basket.has_coupon { 10 + @cashier.coupon } else { 10 }
   for item in basket.items {
@@ -24,10 +31,17 @@ fn Queue.tick(edit self, has_bad_tag: fn(Item) -> Bool) -> (Person, Basket)? {
 }
 
 // What can happen between a switch and the payment that's being worked out.
-pub type Twist = one_ahead_leaves | one_ahead_gives | one_ahead_takes | mover_leaves | mover_trades
+pub type Twist =
+  | one_ahead_leaves
+  | one_ahead_gives
+  | one_ahead_takes
+  | mover_leaves
+  | mover_trades
+  | mover_takes_from_ahead
+  | movers_item_is_sold_ahead
 
 // A copy of a line, with a register of its own, that ends with a mover who never stirs again. Those
-// ahead of them do whatever they do in the real evening.
+// ahead of them do whatever they do in the real evening. The register sells each item once.
 pub data WhatIf { queue: Queue, paid_at: Int? = none, twists: Set<Twist> = Set() }
 
 fn WhatIf.new(take queue: Queue, place: Size) -> WhatIf {
@@ -36,7 +50,7 @@ fn WhatIf.new(take queue: Queue, place: Size) -> WhatIf {
 }
 
 // Gives someone who is ahead of the mover this basket, or with none, takes them out of the line.
-fn WhatIf.follow(edit self, person: Person, basket: Basket?) {
+fn WhatIf.follow(edit self, person: Person, basket: Cart?) {
   place = @queue.line.find_where(entry => entry.0 == person) else return
   if place == @queue.line.size - 1 {
     @twists.add(if basket is none { :mover_leaves } else { :mover_trades })
@@ -50,8 +64,22 @@ fn WhatIf.follow(edit self, person: Person, basket: Basket?) {
   }
 }
 
+// An item that someone ahead passes back to the mover is still in this line.
+fn WhatIf.pass_back(edit self, giver: Person, taker: Person, item: Item) {
+  place = @queue.line.find_where(entry => entry.0 == giver) else return
+  last = @queue.line.size - 1
+  if place == last or @queue.line[last].0 != taker { return }
+  @twists.add(:mover_takes_from_ahead)
+  _ = @queue.line[last].1.items.push_unique(item)
+}
+
 fn WhatIf.tick(edit self, time_after: Int, has_bad_tag: fn(Item) -> Bool) {
-  if @queue.tick(has_bad_tag) is not none and @queue.line.is_empty() { @paid_at = time_after }
+  (_, sold) = @queue.tick(has_bad_tag) else return
+  if @queue.line.is_empty() { @paid_at = time_after }
+  for edit entry in @queue.line {
+    if entry.1.items.any(item => sold.items.has(item)) { @twists.add(:movers_item_is_sold_ahead) }
+    entry.1.items.retain(item => not sold.items.has(item))
+  }
 }
 
 pub data Change { person: Person, time: Int, from: Int, to: Int, stayed: WhatIf, moved: WhatIf }
@@ -79,7 +107,7 @@ pub fn Model.admit_newcomers(edit self, store: Store) {
   for index, lane in store.lanes {
     for shopper in lane.line {
       if @find(shopper.person) is none {
-        @queues[index].line.push((shopper.person, shopper.basket))
+        @queues[index].line.push((shopper.person, cart_of(shopper.basket)))
       }
     }
   }
@@ -112,7 +140,12 @@ fn Model.hand(edit self, giver: Person, taker: Person, goods: [Good]) {
   var kept = @queues[lane].line[place].1, taken = @queues[to_lane].line[to_place].1
   for good in goods {
     at = kept.items.find_where(item => item.good == good) else panic("the giver has it")
-    taken.items.push(kept.items.remove(at))
+    item = kept.items.remove(at)
+    taken.items.push(item)
+    for edit change in @changes {
+      change.stayed.pass_back(giver, taker, item)
+      change.moved.pass_back(giver, taker, item)
+    }
   }
 
   @queues[to_lane].line[to_place].1 = taken
@@ -126,7 +159,7 @@ fn Model.hand(edit self, giver: Person, taker: Person, goods: [Good]) {
   }
 }
 
-fn Model.tell_what_ifs(edit self, person: Person, basket: Basket?) {
+fn Model.tell_what_ifs(edit self, person: Person, basket: Cart?) {
   for edit change in @changes {
     change.stayed.follow(person, basket)
     change.moved.follow(person, basket)
