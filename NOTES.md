@@ -4,7 +4,7 @@
 SPEC.md is a short brief, so these are decisions that the owner may want to change.
 - **Who are neighbors?** Two relatives of one family who stand next to each other: ahead, behind, across the aisle or diagonally. Families don't trade.
 - **What does "an item counts toward one recipe only after it has been paid for" mean?** Both readings hold: not before it's paid for, and never toward two.
-- **When has a line change paid off?** When the basket gets through the new register sooner than it would have got through the old one, given what really happened in both lines afterward. So items that the mover later hands to someone ahead of either place hold that place up twice: in that person's basket, and in the one being judged.
+- **When has a line change paid off?** When the basket gets through the new register sooner than it would have got through the old one, given what really happened in both lines afterward.
 - **What can't a shopper see?** Which items will need a price check. A check counts in the estimates from the moment that it's called.
 
 ## Rules that must always hold
@@ -27,5 +27,5 @@ SPEC.md is a short brief, so these are decisions that the owner may want to chan
 - Cards are completed automatically at payment: the special first, and then the most valuable in the hand. So one card can use an item that the screen had ticked on another.
 - If two families pay in the same second, the lower lane number is first. A new special goes at once to a family that has its ingredients: the payer, or else you, the Okafors and the Parks, in that order.
 - A completed card goes to the bottom of its deck. Unused items and unpaid baskets score nothing, and a tie is a shared win.
-- The report judges each line change by itself, with the basket as it was at that moment, even if the relative later moved again or handed items over.
+- The report judges each line change by itself, with the basket as it was at that moment, even if the relative later moved again or handed items over. An item that later passes between the mover and someone ahead of either place counts once in that line.
 - The same seed and the same keys give the same evening. Nothing is saved.

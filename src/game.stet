@@ -160,10 +160,10 @@ pub fn Game.play(edit self, action: Action) {
   }
 
   family = @turn() else panic("it's someone's turn")
+  before = @store
   match action {
     :send(who, trip) => @store.send(:relative(family, who), trip.goods, trip.has_coupon, trip.lane)
     :switch(who, lane) => {
-      before = @store
       from = @store.switch(:relative(family, who), lane)
       @line_changes.push(LineChange.new(before, from, @store, @time))
     }
@@ -171,6 +171,7 @@ pub fn Game.play(edit self, action: Action) {
     :wait => {}
   }
 
+  for edit change in @line_changes { change.follow_turn(before, @store) }
   @events.push(:acted(family, action))
   @turns_taken += 1
 }

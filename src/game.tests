@@ -227,7 +227,7 @@ test "a whole evening of wild and sensible play agrees with a plain model" (seed
 
 test "the reviews stay true when those ahead leave, give or take, and when the mover moves again" {
   var if_stayed = Set<Twist>(), after_moving = Set<Twist>()
-  for seed in 0..40 {
+  for seed in 0..120 {
     for change in compare_with_model(u32(seed)).changes {
       if change.stayed.paid_at is not none { if_stayed.add_all(change.stayed.twists) }
       if change.moved.paid_at is not none { after_moving.add_all(change.moved.twists) }

@@ -2,19 +2,26 @@
 //
 // A change has two places: the one given up and the one taken. Both are followed until everyone who
 // stood ahead of them has gone, whether or not anyone is still standing there. So each change is
-// judged by itself, even if the relative moved again, and always with the basket that they had
-// then.
+// judged by itself, even if the relative moved again, and with the basket that they had then. An
+// item that later passes between them and someone ahead of a place counts once in that line.
 import ./goods { Basket, Item }
+import ./lanes { Shopper }
 import ./people { Person }
 import ./store { LaneIndex, Spot, Store }
 
-// `reached_front` is the time at which the cashier was free to start on this place.
-type Place { lane: LaneIndex, ticket: Int, reached_front: Size? = none }
+type Place {
+  lane: LaneIndex,
+  ticket: Int,
+  // What the cashier has to scan once those ahead have gone.
+  items: List<Item>,
+  // The time at which the cashier was free to start on this place.
+  reached_front: Size? = none,
+}
 
 pub type LineChange {
   person: Person,
   time: Size,
-  basket: Basket,
+  has_coupon: Bool,
   expected_saving: Int,
   given_up: Place,
   taken: Place,
@@ -37,14 +44,29 @@ pub type Verdict = saved(Int) | lost(Int) | no_difference | beat_closing | misse
 pub fn LineChange.new(before: Store, from: Spot, after: Store, time: Size) -> LineChange {
   shopper = before.shopper_at(from)
   to = after.find(shopper.person) else panic("they've joined another line")
+  items = shopper.basket.items
   LineChange {
     person: shopper.person,
     time,
-    basket: shopper.basket,
+    has_coupon: shopper.basket.has_coupon,
     expected_saving: before.wait_at(from) - after.wait_at(to),
-    given_up: Place { lane: from.lane, ticket: shopper.ticket },
-    taken: Place { lane: to.lane, ticket: after.shopper_at(to).ticket },
+    given_up: Place { lane: from.lane, ticket: shopper.ticket, items },
+    taken: Place { lane: to.lane, ticket: after.shopper_at(to).ticket, items },
   }
+}
+
+// Call this for each turn, with the store just before and just after it.
+pub fn LineChange.follow_turn(edit self, before: Store, after: Store) {
+  spot = after.find(@person) else return
+  for item in after.shopper_at(spot).basket.items {
+    @given_up.keep_if_ahead(item, before)
+    @taken.keep_if_ahead(item, before)
+  }
+}
+
+// An item that the mover takes from someone ahead of this place would still have held it up.
+fn Place.keep_if_ahead(edit self, item: Item, store: Store) {
+  if @ahead(store).any(shopper => shopper.basket.items.has(item)) { _ = @items.push_unique(item) }
 }
 
 // Call this before each second that the registers run.
@@ -54,8 +76,18 @@ pub fn LineChange.follow(edit self, store: Store, time: Size) {
 }
 
 fn Place.follow(edit self, store: Store, time: Size) {
-  is_anyone_ahead = store.lanes[@lane].line.any(shopper => shopper.ticket < @ticket)
-  if @reached_front is none and not is_anyone_ahead { @reached_front = time }
+  if @reached_front is not none { return }
+  ahead = @ahead(store)
+  if ahead.is_empty() {
+    @reached_front = time
+  } else if store.lanes[@lane].is_serving(0) {
+    // Nothing can leave that basket now, so what the mover gave to it needn't be scanned again.
+    @items.retain(item => not ahead[0].basket.items.has(item))
+  }
+}
+
+fn Place.ahead(self, store: Store) -> List<Shopper> {
+  store.lanes[@lane].line.filter(shopper => shopper.ticket < @ticket)
 }
 
 pub fn LineChange.review(
@@ -64,21 +96,29 @@ pub fn LineChange.review(
   closing_time: Int,
   has_bad_tag: fn(Item) -> Bool,
 ) -> Review {
-  checks = @basket.items.count(item => has_bad_tag(item))
   Review {
     person: @person,
     time: @time,
     from: @given_up.lane,
     to: @taken.lane,
     expected_saving: @expected_saving,
-    paid_if_stayed: @given_up.paid_at(store, @basket, checks, closing_time),
-    paid_after_moving: @taken.paid_at(store, @basket, checks, closing_time),
+    paid_if_stayed: @given_up.paid_at(store, @has_coupon, closing_time, has_bad_tag),
+    paid_after_moving: @taken.paid_at(store, @has_coupon, closing_time, has_bad_tag),
   }
 }
 
-fn Place.paid_at(self, store: Store, basket: Basket, checks: Size, closing_time: Int) -> Int? {
+fn Place.paid_at(
+  self,
+  store: Store,
+  has_coupon: Bool,
+  closing_time: Int,
+  has_bad_tag: fn(Item) -> Bool,
+) -> Int? {
   cashier = store.lanes[@lane].cashier
-  time = (try @reached_front) + cashier.seconds_for(basket) + checks * cashier.check
+  scanning = cashier.seconds_to_scan_all(@items.map(item => item.good))
+  checks = @items.count(item => has_bad_tag(item)) * cashier.check
+  paying = cashier.seconds_for(Basket { items: [], has_coupon })
+  time = (try @reached_front) + scanning + checks + paying
   if time <= closing_time { time } else { none }
 }
 
