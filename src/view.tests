@@ -230,6 +230,16 @@ test "the closing report names the winner, and lists your line changes first" {
   expect screen.contains("✓ saved 5:41")
 }
 
+test "the report doesn't pass off a payment that never happened as a fact" {
+  // Gran leaves the first line again a minute later, so she never pays there.
+  var player = Player.new()
+  screen = player.press("sa2mg1mg3{"w".repeat(15)}\r")
+  rows = screen.lines()[10..12].map(row => row.words().list())
+  expect rows[0][..5] == ["2", "Gran", "2", "→", "1"] and rows[0][7].ends_with("*")
+  expect rows[1][..5] == ["3", "Gran", "1", "→", "3"] and not rows[1][7].ends_with("*")
+  expect screen.contains("* Moved again or traded")
+}
+
 test "a long report scrolls" {
   var player = Player.new()
   _ = player.press("sa2sb3")
