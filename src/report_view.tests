@@ -1,5 +1,8 @@
-import ./evenings { whole_evening }
+import random
+import ./evenings { play_step, whole_evening }
+import ./game { Event }
 import ./helpers { words_of }
+import ./people { Person }
 import ./recipes { Recipe }
 
 test "the outcome names the winner, or everyone who tied" {
@@ -85,6 +88,39 @@ test "every line change has a row, and yours come first" (seed: u32) {
   theirs = game.reviews().filter(review => review.person.family() != :yours)
   expect rows_of(game)[10..].filter(row => not row.is_empty())
     == (yours + theirs).map(review => words_of(change(review)))
+}
+
+fn involves(event: Event, person: Person) -> Bool {
+  match event {
+    :acted(family, :switch(who, _)) => person == :relative(family, who)
+    :acted(family, :hand(giver, taker, _)) =>
+      person == :relative(family, giver) or person == :relative(family, taker)
+    else => event == :paid(person)
+  }
+}
+
+test "a row says when the mover really paid, or is starred if they moved or traded first" (
+  seed: u32,
+) {
+  var game = Game.new(seed), rng = random.new(seed), times = List<Int>()
+  while not game.is_closed() {
+    play_step(edit game, edit rng)
+    times.grow_to(game.events.size, game.time)
+  }
+
+  switches =
+    List.filled_by(times.size, at => at).filter(at => game.events[at] is :acted(_, :switch(_, _)))
+  for index, review in game.reviews() {
+    start = switches[index] + 1
+    next = game.events[start..].find_where(event => involves(event, review.person))
+    shown = words_of(change(review)).words().list()[7]
+    match next {
+      none => expect shown == "closed"
+      some(at) if game.events[start + at] is :paid(_) =>
+        expect shown == minutes(times[start + at] - times[start - 1])
+      some(_) => expect shown.ends_with("*")
+    }
+  }
 }
 
 test "an evening in which everybody waits is a tie, with no changes to judge" {
