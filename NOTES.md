@@ -27,5 +27,5 @@ SPEC.md is a short brief, so these are decisions that the owner may want to chan
 - Cards are completed automatically at payment: the special first, and then the most valuable in the hand. So one card can use an item that the screen had ticked on another.
 - If two families pay in the same second, the lower lane number is first. A new special goes at once to a family that has its ingredients: the payer, or else you, the Okafors and the Parks, in that order.
 - A completed card goes to the bottom of its deck. Unused items and unpaid baskets score nothing, and a tie is a shared win.
-- The report judges each line change by itself, with the basket as it was at that moment, even if the relative later moved again or handed items over. An item that later passes between the mover and someone ahead of either place counts once in that line.
+- The report judges each line change by itself, with the basket as it was at that moment, even if the relative later moved again or handed items over. An item that later passes between the mover and someone ahead of either place counts once in that line. The row is starred if the mover moved again or traded before paying. Otherwise "Paid after" is when they really paid.
 - The same seed and the same keys give the same evening. Nothing is saved.

@@ -25,6 +25,7 @@ pub type LineChange {
   expected_saving: Int,
   given_up: Place,
   taken: Place,
+  is_supposed: Bool = false,
 }
 
 // A change as the closing report shows it. A time is none if it would have been after closing.
@@ -36,6 +37,8 @@ pub data Review {
   expected_saving: Int,
   paid_if_stayed: Int?,
   paid_after_moving: Int?,
+  // The mover moved again or traded before paying, so that time needn't be when they really paid.
+  is_supposed: Bool = false,
 }
 
 pub type Verdict = saved(Int) | lost(Int) | no_difference | beat_closing | missed_closing | too_late
@@ -57,6 +60,8 @@ pub fn LineChange.new(before: Store, from: Spot, after: Store, time: Size) -> Li
 
 // Call this for each turn, with the store just before and just after it.
 pub fn LineChange.follow_turn(edit self, before: Store, after: Store) {
+  if @taken.holder(before) is some(mover) and @taken.holder(after) != mover { @is_supposed = true }
+
   spot = after.find(@person) else return
   for item in after.shopper_at(spot).basket.items {
     @given_up.keep_if_ahead(item, before)
@@ -86,6 +91,10 @@ fn Place.follow(edit self, store: Store, time: Size) {
   }
 }
 
+fn Place.holder(self, store: Store) -> Shopper? {
+  store.lanes[@lane].line.first_where(shopper => shopper.ticket == @ticket)
+}
+
 fn Place.ahead(self, store: Store) -> List<Shopper> {
   store.lanes[@lane].line.filter(shopper => shopper.ticket < @ticket)
 }
@@ -104,6 +113,7 @@ pub fn LineChange.review(
     expected_saving: @expected_saving,
     paid_if_stayed: @given_up.paid_at(store, @has_coupon, closing_time, has_bad_tag),
     paid_after_moving: @taken.paid_at(store, @has_coupon, closing_time, has_bad_tag),
+    is_supposed: @is_supposed,
   }
 }
 

@@ -4,6 +4,7 @@ import ./app { App, Handover }
 import ./goods { Good }
 import ./ink { bad_news, bold, faint, key_hints, run }
 import ./people { Person, Relative }
+import ./report_view
 import ./store { Store, armful }
 
 pub fn show(app: App) {
@@ -65,7 +66,7 @@ fn prompt(app: App) -> (List<Run>, List<Run>) {
       key_hints([("Tab", "all"), ("Backspace", "take back"), ("Enter", "hand over"), cancel]),
     )
     :reading_report => (
-      [run("Both times are for the same basket, with the price checks that really came.", faint)],
+      [run(report_view.footnote(app.game), faint)],
       key_hints([("↑↓", "scroll"), ("n", "next evening"), ("r", "replay this one"), ("q", "quit")]),
     )
   }

@@ -33,6 +33,15 @@ pub fn show(game: Game) {
   })
 }
 
+// How to read the rows of line changes.
+pub fn footnote(game: Game) -> Str {
+  if game.reviews().any(review => review.is_supposed) {
+    "* Moved again or traded before paying. The row supposes that they stood still."
+  } else {
+    "Both times are for the same basket, with the price checks that really came."
+  }
+}
+
 fn outcome(winners: [Family]) -> Text {
   match winners {
     [:yours] => "You win! For once, yours was the line that moved faster."
@@ -64,7 +73,8 @@ fn change(review: Review) -> List<Run> {
     run("{review.from + 1} → {review.to + 1}  "),
     run(looked_like.pad_start(12)),
     run(time_taken(review, review.paid_after_moving).pad_start(13)),
-    run(time_taken(review, review.paid_if_stayed).pad_start(11)),
+    run(if review.is_supposed { "*" } else { " " }),
+    run(time_taken(review, review.paid_if_stayed).pad_start(10)),
     run("  "),
     verdict(review.verdict()),
   ]
