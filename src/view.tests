@@ -83,6 +83,12 @@ test "a small terminal asks for more room" {
   expect player.look().contains("at least 80 by 24")
 }
 
+test "no turn is spent while the terminal is too small to show it" {
+  var player = Player.new(size: (79, 24))
+  _ = player.press("w")
+  expect player.app.game.turns_taken == 0
+}
+
 test "the screen shows your cards, the shelves and your list" {
   var player = Player.new()
   screen = player.look()
