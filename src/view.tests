@@ -302,3 +302,22 @@ test "any keys leave a whole screen, with nothing cut off" (seed: u32) {
     expect player.app.is_busy() or not screen.contains("…")
   }
 }
+
+test "no keys change the evening while the terminal is too small, and q still asks" (seed: u32) {
+  var player = Player.new(seed), rng = random.new(seed)
+  screen = player.press("w {each("", "s\t", "m", "h", "?")}")
+  player.session.resize(each((79, 24), (80, 23), (40, 10)))
+  _ = player.look()
+  for _ in 0..30 {
+    _ = player.press(common_keys[rng.below(common_keys.size)].replace("q", ""))
+  }
+
+  player.session.resize((80, 24))
+  expect player.look() == screen
+
+  player.session.resize((40, 10))
+  _ = player.look()
+  expect player.press("q").contains("go home?") and not player.press("n").contains("go home?")
+  _ = player.press("qy")
+  expect player.session.has_quit()
+}
