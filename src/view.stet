@@ -14,15 +14,6 @@ const time_per_second = 20ms
 const time_per_rival = 400ms
 
 pub fn show(edit app: App) {
-  ui.intercept_keys(event => {
-    :key(key, :plain) = event else return false
-    is_scrolling = key is :up | :down | :page_up | :page_down
-    if is_scrolling and app.mode is :reading_report and app.interruption is none { return false }
-    app.press(key)
-    if app.has_quit { ui.quit() }
-    true
-  })
-
   if app.is_busy() {
     is_due = if app.game.turn() is none {
       ui.every("registers", time_per_second)
@@ -34,12 +25,29 @@ pub fn show(edit app: App) {
   }
 
   ui.with_size((columns, rows) => {
-    if columns < ink.columns or rows < ink.rows {
-      ui.text("Please make the terminal at least {ink.columns} by {ink.rows}.")
-    } else {
+    has_room = columns >= ink.columns and rows >= ink.rows
+    take_keys(edit app, has_room)
+    if has_room {
       margins = ((columns - ink.columns) / 2, (rows - ink.rows) / 2)
       ui.column(height: :fill, padding: margins, () => page(app))
+    } else if app.interruption == :quit_question {
+      prompt_view.show(app)
+    } else {
+      ui.text("Please make the terminal at least {ink.columns} by {ink.rows}.")
     }
+  })
+}
+
+// While there's no room to show the game, the player can only quit.
+fn take_keys(edit app: App, has_room: Bool) {
+  ui.intercept_keys(event => {
+    :key(key, :plain) = event else return false
+    if not has_room and key != :char('q') and app.interruption != :quit_question { return true }
+    is_scrolling = key is :up | :down | :page_up | :page_down
+    if is_scrolling and app.mode is :reading_report and app.interruption is none { return false }
+    app.press(key)
+    if app.has_quit { ui.quit() }
+    true
   })
 }
 
