@@ -201,6 +201,11 @@ test "Backspace takes back an item, and Enter needs at least one" {
   expect player.press("hdgc\x7f\r").contains("Choose at least one item.")
 }
 
+test "Backspace works on a terminal that sends it as Ctrl-H" {
+  var player = Player.new()
+  expect player.press("sab\x08").contains("Gran takes a___")
+}
+
 test "no more items can be chosen than the taker has room for" {
   var player = Player.new()
   _ = player.press("sbec3sao4 ")
