@@ -326,3 +326,14 @@ test "no keys change the evening while the terminal is too small, and q still as
   _ = player.press("qy")
   expect player.session.has_quit()
 }
+
+test "both codes for Backspace do the same, wherever they're pressed" (seed: u32) {
+  var with_del = player_with_neighbors(), with_ctrl_h = player_with_neighbors()
+  var rng = random.new(seed)
+  keys = each("sab", "hdg\t")
+  expect with_del.press("{keys}\x7f") == with_ctrl_h.press("{keys}\x08")
+  for _ in 0..20 {
+    more = common_keys[rng.below(common_keys.size)]
+    expect with_del.press("{more}\x7f") == with_ctrl_h.press("{more}\x08")
+  }
+}
