@@ -1,5 +1,6 @@
 // Connects the app to the terminal's keys, timers and screen.
 import extra/term_ui as ui
+import extra/tui { Key }
 import ./app { App }
 import ./family_view
 import ./floor_view
@@ -41,7 +42,12 @@ pub fn show(edit app: App) {
 // While there's no room to show the game, the player can only quit.
 fn take_keys(edit app: App, has_room: Bool) {
   ui.intercept_keys(event => {
-    :key(key, :plain) = event else return false
+    key: Key = match event {
+      :key(plain, :plain) => plain
+      :key(:char('h'), :ctrl) => :backspace  // Some terminals send it this way.
+      else => return false
+    }
+
     if not has_room and key != :char('q') and app.interruption != :quit_question { return true }
     is_scrolling = key is :up | :down | :page_up | :page_down
     if is_scrolling and app.mode is :reading_report and app.interruption is none { return false }
