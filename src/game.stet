@@ -191,6 +191,11 @@ pub fn Game.tick(edit self) {
     is_same_but_for_stranger(@store.lanes[lane].line, (old @store).lanes[lane].after_payment())
   }
 
+  // No register stalls, runs ahead or loses its work, so the estimates count down with the clock.
+  claim every lane in 0..lane_count {
+    @store.lanes[lane].has_run_a_second((old @store).lanes[lane])
+  }
+
   for edit change in @line_changes { change.follow(@store, @time) }
 
   seed = @seed
@@ -202,6 +207,7 @@ pub fn Game.tick(edit self) {
 
     invariant every done in 0..lane {
       @store.lanes[done].line == (old @store).lanes[done].after_payment()
+        and @store.lanes[done].has_run_a_second((old @store).lanes[done])
     }
 
     invariant every later in lane..lane_count { @store.lanes[later] == (old @store).lanes[later] }

@@ -156,9 +156,22 @@ pub spec fn Lane.after_payment(self) -> [Shopper] {
   if @payer() is none { @line } else { @line[1..] }
 }
 
+// The register has run for just one second, and a price check may have been called in it.
+pub spec fn Lane.has_run_a_second(self, before: Lane) -> Bool {
+  @cashier == before.cashier
+    and if before.line.is_empty() or before.payer() is not none {
+      @progress == 0 and @check_left == 0
+    } else if before.check_left > 0 {
+      @progress == before.progress and @check_left == before.check_left - 1
+    } else {
+      @progress == before.progress + 1 and (@check_left == 0 or @check_left == @cashier.check)
+    }
+}
+
 // Runs the register for one second.
 pub fn Lane.work(edit self) -> Work {
   claim (old self).payer() == if result is :paid(receipt) { receipt.shopper } else { none }
+  claim @has_run_a_second(old self)
 
   // Only the shopper at the front is served, and nobody else moves.
   claim match result {

@@ -339,6 +339,7 @@ pub fn Store.work(edit self, lane: LaneIndex, has_bad_tag: fn(Item) -> Bool) -> 
   claim (old self).lanes[lane].payer()
     == if result is :paid(receipt) { receipt.shopper } else { none }
   claim @lanes[lane].line == (old self).lanes[lane].after_payment()
+  claim @lanes[lane].has_run_a_second((old self).lanes[lane])
   claim every other in 0..lane_count { other == lane or @lanes[other] == (old self).lanes[other] }
 
   work = @lanes[lane].work()
