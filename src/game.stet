@@ -153,6 +153,10 @@ pub fn Game.play(edit self, action: Action) {
   // No action puts anything in a pantry, or completes a recipe.
   claim @kitchens == old @kitchens and @time == old @time
 
+  // No action undoes a cashier's work or ends a price check, and only a trip touches the shelves.
+  claim @store.has_same_registers(old @store)
+  claim action is :send(_, _) or every good: Good { @store.stock(good) == (old @store).stock(good) }
+
   // The action is carried out if the rules allow it, by the family whose turn it is.
   claim (old self).turn() is some(mover) and succeeds == action.is_allowed(old @store, mover)
   claim if succeeds and (old self).turn() is some(mover) {

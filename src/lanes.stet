@@ -87,6 +87,10 @@ pub fn Lane.scanned_count(self) -> Size {
   front.basket.items.size
 }
 
+pub spec fn Lane.has_same_register(self, before: Lane) -> Bool {
+  @cashier == before.cashier and @progress == before.progress and @check_left == before.check_left
+}
+
 pub fn Lane.join(edit self, person: Person, take basket: Basket) {
   require not @is_full() and basket.items.size <= @item_limit()
   claim @line == old @line + [Shopper { person, basket: old basket, ticket: old @next_ticket }]

@@ -129,6 +129,7 @@ pub fn Store.send(edit self, person: Person, goods: [Good], has_coupon: Bool, la
   claim succeeds == (old self).may_send(person, goods, has_coupon, lane)
   claim if fails { self == old self }
   claim if succeeds { @has_sent(old self, person, goods, has_coupon, lane) }
+  claim @has_same_registers(old self)
 
   // A relative takes just those goods from the shelves, and just that coupon from the family's.
   claim if succeeds {
@@ -199,6 +200,10 @@ pub spec fn Store.has_sent(
     and every other in 0..lane_count { other == lane or @lanes[other] == before.lanes[other] }
 }
 
+pub spec fn Store.has_same_registers(self, before: Store) -> Bool {
+  every lane in 0..lane_count { @lanes[lane].has_same_register(before.lanes[lane]) }
+}
+
 spec fn Store.has_room(self, lane: LaneIndex, item_count: Int) -> Bool {
   @lanes[lane].line.size < line_capacity and item_count <= item_limit(lane)
 }
@@ -214,6 +219,8 @@ pub fn Store.switch(edit self, person: Person, lane: LaneIndex) -> Spot {
   claim if succeeds {
     @has_switched(old self, person, lane) and (old self).find(person) == result
   }
+
+  claim @has_same_registers(old self) and @shelves == old @shelves
 
   from = @waiting_spot(person)
   if from.lane == lane { fail Refusal.same_line }
@@ -271,6 +278,7 @@ pub fn Store.hand(edit self, family: Family, giver: Relative, taker: Relative, g
   claim if fails { self == old self }
   claim if succeeds { @has_handed(old self, family, giver, taker, goods) }
   claim every item: Item { @copies_in_line(item) == (old self).copies_in_line(item) }
+  claim @has_same_registers(old self) and @shelves == old @shelves
 
   (from, to) = @hand_spots(family, giver, taker)
   if goods.is_empty() { fail Refusal.no_items }
