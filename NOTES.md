@@ -5,6 +5,8 @@ SPEC.md is a short brief, so these are decisions that the owner may want to chan
 - **Who are neighbors?** Two relatives of one family who stand next to each other: ahead, behind, across the aisle or diagonally. Families don't trade.
 - **What does "an item counts toward one recipe only after it has been paid for" mean?** Both readings hold: not before it's paid for, and never toward two.
 - **When has a line change paid off?** When the basket gets through the new register sooner than it would have got through the old one, given what really happened in both lines afterward.
+- **And if the mover then moves again or trades?** The row is starred, and judges the choice of line as if they had stood still. The alternative is to go by when the items were really paid for, which credits or blames a change for what came after it. In computer play that would reverse about 1 verdict in 16. Today a switch that's made just to hand a basket over can read "missed closing" although its items were paid for, and a starred ✓ can go to a basket that never was.
+- **Should the ticks foretell which card is completed?** They go to the card that's nearest to complete, while payment completes the most valuable. So with eggs, milk and flour in line, the screen may mark Custard and the kitchen make Pancakes. The alternative is to mark the cards in the order that payment completes them.
 - **What can't a shopper see?** Which items will need a price check. A check counts in the estimates from the moment that it's called.
 
 ## Rules that must always hold
