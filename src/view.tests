@@ -98,6 +98,39 @@ test "the screen shows your cards, the shelves and your list" {
   expect screen.contains("Gran is free")
 }
 
+// The four cards on the screen, with one space between their words.
+fn Player.cards(edit self) -> List<Text> {
+  @look().lines()[13..17].map(row => {
+    row.char_list().first_items(51).map(char => "{char}").join("").words().list().join(" ")
+  })
+}
+
+test "the marks don't promise a card whose items an earlier basket gives to another" {
+  var player = Player.new(144)
+  expect player.press("spto1sm").contains("Your list aa  ·   ·   o   t   ·   E   F   M   P\n")
+  expect player.cards() == [
+    "★Lasagna 12 Pasta tomato Milk onion",
+    "Spaghetti 5 ~Pasta ~tomato ~onion",
+    "Custard 3 Eggs ~Milk",
+    "Apple tart 5 apple apple Flour",
+  ]
+}
+
+test "a basket that completes two cards is marked on the one that the kitchen then makes" {
+  var player = Player.new(23)
+  _ = player.press("sefm")
+  expect player.cards() == [
+    "★Charlotte 12 apple Bread lemon Milk",
+    "Pudding 7 Bread Milk Eggs apple",
+    "Custard 3 Eggs Milk",
+    "Pancakes 5 ~Eggs ~Flour ~Milk",
+  ]
+
+  _ = player.press("4 ")
+  while player.app.game.store.find(gran) is not none { _ = player.press("w ") }
+  expect player.app.game.kitchen(:yours).cooked == [:pancakes]
+}
+
 test "the news tells what the other families did" {
   var player = Player.new()
   expect player.press("w ").contains("Obi joined line")
