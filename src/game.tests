@@ -2,7 +2,7 @@ import extra/term_ui as ui
 import extra/tui { Run }
 import ./app { App }
 import ./evenings { draw_action, play_step }
-import ./helpers { buy, dad, gran, monk }
+import ./helpers { buy, dad, gran, monk, seconds_until_paid }
 import ./model { Model, Twist, cart_of }
 import ./rivals
 import ./view
@@ -357,6 +357,66 @@ test "the news reports each price check as it's called, and no other" (seed: u32
 
     expect after.events[before.events.size..].filter(event => event is :price_check(_, _)) == called
   })
+}
+
+// Lets everyone wait until this family has paid, and returns the face-up cards that it made.
+// Returns none if the marks needn't have foreseen that: a basket was paid for out of turn or not at
+// all, or a new card or a rival stepped in.
+fn cards_made_by_waiting(game: Game, family: Family) -> Set<Recipe>? {
+  due = game.shoppers().map(each => each.person).filter(person => person.family() == family)
+  var later = copy game
+  while due.any(person => later.store.find(person) is not none) {
+    if later.is_closed() { return none }
+    later.pass_time()
+  }
+
+  face_up = [game.special()] + game.kitchen(family).hand()
+  var payers = List<Person>(), made = Set<Recipe>()
+  for event in later.events[game.events.size..] {
+    match event {
+      :paid(person) if due.has(person) => payers.push(person)
+      :cooked(cook, recipe) if cook == family => if face_up.has(recipe) {
+        made.add(recipe)
+      } else {
+        return none
+      }
+      :cooked(_, recipe) if recipe == game.special() => return none
+      else => {}
+    }
+  }
+
+  // The shoppers are listed lane by lane, so the lower lane stays first in a tie.
+  if payers == due.sorted_by(person => seconds_until_paid(game.store, person)) {
+    made
+  } else {
+    none
+  }
+}
+
+// Checks each family's marks at each of its turns, and returns how many cards they foretold.
+fn expect_marks_come_true(seed: u32) -> Int {
+  var game = Game.new(seed), rng = random.new(seed), foretold = 0
+  while not game.is_closed() {
+    if game.turn() is some(family) and cards_made_by_waiting(game, family) is some(made) {
+      marked = game.outlook(family).cards().filter(card => card.missing().is_empty())
+      expect Set.of(marked.map(card => card.recipe)) == made
+      foretold += made.size
+    }
+
+    play_step(edit game, edit rng)
+  }
+
+  foretold
+}
+
+test "the cards that are fully marked are just the ones that get made" (seed: u32) {
+  _ = expect_marks_come_true(seed)
+}
+
+test "the marks foretell hundreds of cards over forty evenings" {
+  var foretold = 0
+  for seed in 0..40 { foretold += expect_marks_come_true(u32(seed)) }
+  expect foretold > 300
 }
 
 test "no family is left holding a card that its pantry completes" (seed: u32) {
