@@ -6,7 +6,6 @@ SPEC.md is a short brief, so these are decisions that the owner may want to chan
 - **What does "an item counts toward one recipe only after it has been paid for" mean?** Both readings hold: not before it's paid for, and never toward two.
 - **When has a line change paid off?** When the basket gets through the new register sooner than it would have got through the old one, given what really happened in both lines afterward.
 - **And if the mover then moves again or trades?** The row is starred, and judges the choice of line as if they had stood still. The alternative is to go by when the items were really paid for, which credits or blames a change for what came after it. In computer play that would reverse about 1 verdict in 16. Today a switch that's made just to hand a basket over can read "missed closing" although its items were paid for, and a starred ✓ can go to a basket that never was.
-- **Should the ticks foretell which card is completed?** They go to the card that's nearest to complete, while payment completes the most valuable. So with eggs, milk and flour in line, the screen may mark Custard and the kitchen make Pancakes. The alternative is to mark the cards in the order that payment completes them.
 - **What can't a shopper see?** Which items will need a price check. A check counts in the estimates from the moment that it's called.
 
 ## Rules that must always hold
@@ -17,6 +16,8 @@ SPEC.md is a short brief, so these are decisions that the owner may want to chan
 5. Moving and handing over never lose or copy an item, and a move that's refused costs me nothing.
 6. The closing report tells the truth about what would have happened if I had stayed.
 7. Every family gets the same number of turns, and nothing is sold after closing.
+8. If my baskets are paid for in the order of their estimates, and no new card or rival steps in, the cards that are fully marked are just the ones that get made. No item is marked on two cards.
+9. The marks give away nothing that I can't see: no bad tag, and no card that's still in a deck.
 
 ## Other rules
 - The family that goes first changes each minute.
@@ -26,7 +27,9 @@ SPEC.md is a short brief, so these are decisions that the owner may want to chan
 - The shelves are shared, and hold up to 3 of each good. Each minute, 7 of the 10 goods get one more.
 - Five strangers are in line at the start, and one more may come in each minute, with never more than 6 in the store. They join the line that has the fewest people among those that will take their basket, never switch, and take nothing from the shelves.
 - A bad price tag belongs to its item, so it causes a check at whichever register scans it.
-- Cards are completed automatically at payment: the special first, and then the most valuable in the hand. So one card can use an item that the screen had ticked on another.
+- Cards are completed automatically at payment: the special first, and then the most valuable in the hand, or the one that's listed first in a tie.
+- The marks take a family's baskets in the order of their estimates, with the lower lane first in a tie. One that won't make it still counts, and one that's being filled comes last. After each basket, the face-up cards are completed as at payment, and each takes paid items first.
+- What's left is shared among the other cards. The one that it brings nearest to complete has first call, or the one that's listed first in a tie. The shopping list, Tab and the computer families all go by the marks.
 - If two families pay in the same second, the lower lane number is first. A new special goes at once to a family that has its ingredients: the payer, or else you, the Okafors and the Parks, in that order.
 - A completed card goes to the bottom of its deck. Unused items and unpaid baskets score nothing, and a tie is a shared win.
 - The report judges each line change by itself, with the basket as it was at that moment, even if the relative later moved again or handed items over. An item that later passes between the mover and someone ahead of either place counts once in that line. The row is starred if the mover moved again or traded before paying. Otherwise "Paid after" is when they really paid.

@@ -32,6 +32,11 @@ pub fn Kitchen.new(take deck: List<Recipe>) -> Kitchen {
 
 pub fn Kitchen.hand(self) -> [Recipe] { @deck[..hand_size] }
 
+// The hand's slots in the order that they're tried: the most valuable card, or the first in a tie.
+pub fn Kitchen.slots_by_value(self) -> List<Int> {
+  List.filled_by(hand_size, at => at).sorted_by(at => -Int(@deck[at].points))
+}
+
 pub fn Kitchen.score(self) -> Int {
   @cooked.sum(recipe => Int(recipe.points)) + coupon_points * @coupons_redeemed
 }
@@ -74,7 +79,7 @@ pub fn Kitchen.cook_from_hand(edit self) -> Recipe? {
     none => self == old self and every card in @hand() { not @can_make(card) }
   }
 
-  for slot in List.filled_by(hand_size, at => at).sorted_by(at => -Int(@deck[at].points)) {
+  for slot in @slots_by_value() {
     recipe = @deck[slot]
     if @cook(recipe) {
       @deck.swap(slot, hand_size)

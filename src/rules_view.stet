@@ -29,6 +29,7 @@ pub fn show() {
   speed("check", "A price check. One item in {price_check_odds} needs one, and nobody knows which.")
   ui.label("")
   ui.label("Estimates (~) count only what you can see, so they never foresee a check.")
+  ui.label("Card marks can't foresee a price check, a new card or a rival taking the ★.")
 }
 
 fn action(key: Str, text: Str) {

@@ -9,6 +9,10 @@ pub type Supply = paid | in_line | missing
 
 pub data Card { recipe: Recipe, ingredients: List<(Good, Supply)> }
 
+fn Card.unmarked(recipe: Recipe) -> Card {
+  Card { recipe, ingredients: recipe.needs.map(good => (good, :missing)) }
+}
+
 pub fn Card.missing(self) -> List<Good> {
   @ingredients.filter(ingredient => ingredient.1 is :missing).map(ingredient => ingredient.0)
 }
@@ -26,17 +30,24 @@ pub fn Outlook.free_relative(self) -> Relative? {
   Relative.all.first_where(who => @store.find(:relative(@family, who)) is none)
 }
 
-// The special and then the hand. No item is shown on two cards: the one that's nearest to complete
-// has first call on it. `picked` is a basket that's still being filled.
+// The special and then the hand, marked as payment would complete them. What's left is shared among
+// the others, and the nearest to complete has first call. `picked` is a basket that's still being
+// filled, so it's paid for last.
 pub fn Outlook.cards(self, picked: [Good] = []) -> List<Card> {
-  var spare = Spare { paid: @kitchen.pantry, in_line: @goods_in_line() + picked }
-  var cards = List<Card>()
-  for recipe in [@special] + @kitchen.hand() {
-    var all = copy spare
-    cards.push(all.set_aside(recipe))
+  var cards = ([@special] + @kitchen.hand()).map(recipe => Card.unmarked(recipe))
+  var spare = Spare { paid: @kitchen.pantry, in_line: [] }
+
+  // The cards that aren't complete, in the order that the kitchen tries them.
+  var open = [0] + @kitchen.slots_by_value().map(slot => slot + 1)
+  for basket in @baskets_in_line() + [picked] {
+    spare.in_line.extend(basket)
+    while open.find_where(at => spare.shortfall(cards[at].recipe) == 0) is some(next) {
+      at = open.remove(next)
+      cards[at] = spare.set_aside(cards[at].recipe)
+    }
   }
 
-  for at in List.filled_by(cards.size, at => at).sorted_by(at => cards[at].missing().size) {
+  for at in open.sorted_by(at => (spare.shortfall(cards[at].recipe), at)) {
     cards[at] = spare.set_aside(cards[at].recipe)
   }
 
@@ -69,13 +80,23 @@ fn Outlook.can_pick(self, goods: [Good], count: Size) -> Bool {
   goods.size <= count and @store.refusal_to_pick(goods) is none
 }
 
-pub fn Outlook.goods_in_line(self) -> List<Good> {
+pub fn Outlook.goods_in_line(self) -> List<Good> { @baskets_in_line().flat_map(basket => basket) }
+
+// The family's baskets, in the order that they should be paid for.
+fn Outlook.baskets_in_line(self) -> List<List<Good>> {
   spots = Relative.all.filter_map(who => @store.find(:relative(@family, who)))
-  spots.flat_map(spot => @store.shopper_at(spot).basket.goods())
+  in_order = spots.sorted_by(spot => (@store.wait_at(spot), spot.lane))
+  in_order.map(spot => @store.shopper_at(spot).basket.goods())
 }
 
 // The goods that no card has been given yet.
 type Spare { paid: List<Good>, in_line: List<Good> }
+
+// How many items the recipe would still be missing, if it had first call.
+fn Spare.shortfall(self, recipe: Recipe) -> Size {
+  var all = copy self
+  all.set_aside(recipe).missing().size
+}
 
 fn Spare.set_aside(edit self, recipe: Recipe) -> Card {
   Card { recipe, ingredients: recipe.needs.map(good => (good, @use_one(good))) }

@@ -1,6 +1,6 @@
-import ./helpers { buy, gran }
+import ./helpers { buy, dad, gran }
 
-type Scene { store: Store, kitchen: Kitchen }
+type Scene { store: Store, kitchen: Kitchen, special: Recipe = :quiche, seconds_left: Size = 600 }
 
 fn Scene.new() -> Scene {
   Scene {
@@ -10,7 +10,13 @@ fn Scene.new() -> Scene {
 }
 
 fn Scene.outlook(self) -> Outlook {
-  Outlook { family: :yours, store: @store, kitchen: @kitchen, special: :quiche, seconds_left: 600 }
+  Outlook {
+    family: :yours,
+    store: @store,
+    kitchen: @kitchen,
+    special: @special,
+    seconds_left: @seconds_left,
+  }
 }
 
 test "the list leaves out what's paid for and what's in your own baskets" {
@@ -18,7 +24,7 @@ test "the list leaves out what's paid for and what's in your own baskets" {
   buy(edit scene.kitchen, [:apple, :flour])
   scene.store.send(gran, [:eggs, :milk], false, 0)
   scene.store.send(:relative(:parks, :child), [:carrot], false, 0)
-  expect scene.outlook().shopping_list() == [:eggs, :milk, :onion, :carrot, :flour, :tomato, :onion]
+  expect scene.outlook().shopping_list() == [:eggs, :flour, :milk, :onion, :carrot, :tomato, :onion]
 }
 
 test "an item appears on one card only" {
@@ -38,4 +44,92 @@ test "the suggestion completes the best card that it can" {
   scene.store.send(:relative(:parks, :child), [:flour, :flour, :flour], false, 0)
   expect scene.outlook().suggestion(4).sorted_by(good => Int(good))
     == [:apple, :carrot, :eggs, :milk]
+}
+
+// The cards of evening 144, and cashiers who all take 8 seconds an item.
+fn lasagna_scene() -> Scene {
+  Scene {
+    store: Store.new([:marge, :marge, :marge, :marge]),
+    kitchen: Kitchen.new([:spaghetti, :custard, :apple_tart, :slaw]),
+    special: :lasagna,
+  }
+}
+
+// Each card's marks, with a dot for an item that's missing.
+fn Scene.marks(self, picked: [Good] = []) -> Text {
+  cards = @outlook().cards(picked)
+  cards.map(card => card.ingredients.map(each => mark(each.1)).join("")).join(" ")
+}
+
+table mark(supply: Supply) -> Str {
+  :paid    => "✓"
+  :in_line => "~"
+  :missing => "."
+}
+
+const lasagna_marked = "~~~~ ... .. ..."
+const spaghetti_marked = ".... ~~~ .~ ..."
+
+test "the marks follow the estimates, and change in the second that a price check is called" {
+  var scene = lasagna_scene()
+  scene.store.send(gran, [:pasta, :tomato, :onion], false, 0)
+  scene.store.send(dad, [:milk], false, 1)
+  while scene.store.lanes[1].check_left == 0 {
+    expect scene.marks() == lasagna_marked
+    _ = scene.store.work(1, _ => true)
+  }
+
+  expect scene.marks() == spaghetti_marked
+}
+
+test "with equal estimates, the basket in the lower lane counts as first" {
+  (grans_lane, dads_lane, expected) = each((0, 1, spaghetti_marked), (1, 0, lasagna_marked))
+  var scene = lasagna_scene()
+  scene.store.send(gran, [:pasta, :tomato, :onion], false, grans_lane)
+  scene.store.send(dad, [:milk], false, dads_lane)
+  for _ in 0..16 { _ = scene.store.work(grans_lane, _ => false) }
+  expect scene.store.lanes[0].wait_for(1) == scene.store.lanes[1].wait_for(1)
+  expect scene.marks() == expected
+}
+
+test "a basket that won't make it still counts, and one that's being filled comes after it" {
+  var scene = Scene { ..lasagna_scene(), seconds_left: 1 }
+  scene.store.send(gran, [:pasta, :tomato, :onion], false, 0)
+  expect scene.marks(picked: [:milk]) == spaghetti_marked
+}
+
+test "the special comes first, and uses the pantry as well as the basket" {
+  var scene = lasagna_scene()
+  buy(edit scene.kitchen, [:tomato, :onion])
+  scene.store.send(gran, [:pasta, :milk], false, 0)
+  expect scene.marks() == "~✓~✓ ... .. ..."
+}
+
+test "the card that's completed first takes the paid items" {
+  var scene = lasagna_scene()
+  buy(edit scene.kitchen, [:milk])
+  scene.store.send(gran, [:milk, :eggs], false, 0)
+  expect scene.marks(picked: [:pasta, :tomato, :onion]) == "~~~~ ... ~✓ ..."
+}
+
+test "of two cards that are worth the same, the marks go to the one that the kitchen makes" {
+  deck: List<Recipe> = each([:custard, :eggy_bread], [:eggy_bread, :custard])
+  var scene = Scene { ..lasagna_scene(), kitchen: Kitchen.new(deck + [:slaw, :juice]) }
+  expect scene.outlook().cards([:bread, :eggs, :milk])[1].missing().is_empty()
+  buy(edit scene.kitchen, [:bread, :eggs, :milk])
+  expect scene.kitchen.cook_from_hand() == deck[0]
+}
+
+test "what's left goes to the card that's nearest to complete, or the first in a tie" {
+  var scene = Scene { ..lasagna_scene(), kitchen: Kitchen.new([:slaw, :juice, :pudding, :pizza]) }
+  expect scene.marks(picked: [:apple]) == ".... ~. ... ...."
+  expect scene.marks(picked: [:apple, :lemon]) == ".... ~. ..~ ...."
+  expect scene.marks(picked: [:milk]) == "..~. .. ... ...."
+}
+
+test "a card that isn't turned up yet plays no part" {
+  // The kitchen would turn up Slaw after the Custard, and make it with Gran's apple.
+  var scene = lasagna_scene()
+  scene.store.send(gran, [:eggs, :milk, :apple, :carrot], false, 0)
+  expect scene.marks(picked: [:apple, :flour]) == ".... ... ~~ ~~~"
 }

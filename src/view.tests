@@ -314,6 +314,7 @@ test "the rules fit on the screen, and leave a half-filled basket as it was" {
   filling = player.press("sa")
   rules = player.press("?")
   expect rules.contains("never foresee a check") and not rules.contains("…")
+  expect rules.contains("marks can't foresee a price check, a new card or a rival taking the ★.")
   expect player.press("a") == filling
 }
 
