@@ -138,6 +138,12 @@ pub proof fn outlook_keeps_secrets(game: Game, family: Family, seed: u32, rng: r
   claim identical(game.outlook(family), Game { ..game, seed, rng }.outlook(family))
 }
 
+// Nor does it depend on which specials are still to be turned up.
+pub proof fn outlook_hides_specials(game: Game, family: Family, specials: List<Recipe>) {
+  require specials.first() == game.special()
+  claim identical(game.outlook(family), Game { ..game, specials }.outlook(family))
+}
+
 // Returns the family that has to act, or none while the registers run and after closing.
 pub fn Game.turn(self) -> Family? {
   round = @turns_taken / family_count

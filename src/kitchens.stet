@@ -21,7 +21,7 @@ pub type Kitchen {
       == amount(@pantry, good) + @cooked.sum(recipe => amount(recipe.needs, good))
   }
 
-spec fn amount(goods: [Good], good: Good) -> Int { goods.count(each => each == good) }
+pub spec fn amount(goods: [Good], good: Good) -> Int { goods.count(each => each == good) }
 
 pub fn Kitchen.new(take deck: List<Recipe>) -> Kitchen {
   require deck.size > hand_size
@@ -32,9 +32,9 @@ pub fn Kitchen.new(take deck: List<Recipe>) -> Kitchen {
 
 pub fn Kitchen.hand(self) -> [Recipe] { @deck[..hand_size] }
 
-// The hand's slots in the order that they're tried: the most valuable card, or the first in a tie.
-pub fn Kitchen.slots_by_value(self) -> List<Int> {
-  List.filled_by(hand_size, at => at).sorted_by(at => -Int(@deck[at].points))
+// A hand's slots in the order that they're tried: the most valuable card, or the first in a tie.
+pub fn slots_by_value(hand: [Recipe]) -> List<Int> {
+  List.filled_by(hand_size, at => at).sorted_by(at => -Int(hand[at].points))
 }
 
 pub fn Kitchen.score(self) -> Int {
@@ -79,7 +79,7 @@ pub fn Kitchen.cook_from_hand(edit self) -> Recipe? {
     none => self == old self and every card in @hand() { not @can_make(card) }
   }
 
-  for slot in @slots_by_value() {
+  for slot in slots_by_value(@hand()) {
     recipe = @deck[slot]
     if @cook(recipe) {
       @deck.swap(slot, hand_size)

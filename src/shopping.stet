@@ -1,15 +1,19 @@
 // The shopping list: what a family's cards still need, after its pantry and its baskets.
 import ./goods { Good }
-import ./kitchens { Kitchen }
+import ./kitchens { Kitchen, amount, slots_by_value }
 import ./people { Family, Relative }
 import ./recipes { Recipe }
-import ./store { Store }
+import ./store { Spot, Store }
 
 pub type Supply = paid | in_line | missing
 
 pub data Card { recipe: Recipe, ingredients: List<(Good, Supply)> }
 
 fn Card.unmarked(recipe: Recipe) -> Card {
+  claim every good: Good {
+    result.marks(good, :paid) == 0 and result.marks(good, :in_line) == 0
+  }
+
   Card { recipe, ingredients: recipe.needs.map(good => (good, :missing)) }
 }
 
@@ -30,28 +34,90 @@ pub fn Outlook.free_relative(self) -> Relative? {
   Relative.all.first_where(who => @store.find(:relative(@family, who)) is none)
 }
 
-// The special and then the hand, marked as payment would complete them. What's left is shared among
-// the others, and the nearest to complete has first call. `picked` is a basket that's still being
-// filled, so it's paid for last.
+// The special and then the hand, marked as payment would complete them. `picked` is a basket that's
+// still being filled, so it's paid for last.
 pub fn Outlook.cards(self, picked: [Good] = []) -> List<Card> {
-  var cards = ([@special] + @kitchen.hand()).map(recipe => Card.unmarked(recipe))
-  var spare = Spare { paid: @kitchen.pantry, in_line: [] }
+  // No item is marked on two cards, and none is marked as paid for before it is.
+  claim every good: Good { marks(result, good, :paid) <= amount(@kitchen.pantry, good) }
+  claim every good: Good {
+    marks(result, good, :in_line) <= @amount_in_line(good) + amount(picked, good)
+  }
+
+  mark_cards(@special, @kitchen.hand(), @kitchen.pantry, @baskets_in_line() + [picked])
+}
+
+// The marks are the same whichever cards are still in the family's deck.
+pub proof fn cards_keep_secrets(outlook: Outlook, other: Kitchen, picked: [Good]) {
+  require other.hand() == outlook.kitchen.hand() and other.pantry == outlook.kitchen.pantry
+  claim outlook.cards(picked) == Outlook { ..outlook, kitchen: other }.cards(picked)
+}
+
+// Completes what it can after each basket, as the kitchen would. What's left is shared among the
+// other cards, and the one that's nearest to complete has first call.
+fn mark_cards(
+  special: Recipe,
+  hand: [Recipe],
+  pantry: [Good],
+  baskets: [List<Good>],
+) -> List<Card> {
+  claim every good: Good {
+    marks(result, good, :paid) <= amount(pantry, good)
+      and marks(result, good, :in_line) <= baskets.sum(basket => amount(basket, good))
+  }
+
+  var cards = ([special] + hand).map(recipe => Card.unmarked(recipe))
+  var spare = Spare { paid: pantry, in_line: [] }
 
   // The cards that aren't complete, in the order that the kitchen tries them.
-  var open = [0] + @kitchen.slots_by_value().map(slot => slot + 1)
-  for basket in @baskets_in_line() + [picked] {
+  var open = [0] + slots_by_value(hand).map(slot => slot + 1)
+  for done, basket in baskets {
+    invariant is_within(cards, spare, pantry, baskets[..done])
+
     spare.in_line.extend(basket)
     while open.find_where(at => spare.shortfall(cards[at].recipe) == 0) is some(next) {
+      invariant is_within(cards, spare, pantry, baskets[..done + 1])
+
       at = open.remove(next)
       cards[at] = spare.set_aside(cards[at].recipe)
     }
   }
 
   for at in open.sorted_by(at => (spare.shortfall(cards[at].recipe), at)) {
+    invariant is_within(cards, spare, pantry, baskets)
+
     cards[at] = spare.set_aside(cards[at].recipe)
   }
 
   cards
+}
+
+spec fn marks(cards: [Card], good: Good, supply: Supply) -> Int {
+  cards.sum(card => card.marks(good, supply))
+}
+
+spec fn Card.marks(self, good: Good, supply: Supply) -> Int {
+  @ingredients.count(each => each == (good, supply))
+}
+
+spec fn Outlook.amount_in_line(self, good: Good) -> Int {
+  Relative.all.sum(who => match @store.find(:relative(@family, who)) {
+    some(spot) => @amount_at(spot, good)
+    none => 0
+  })
+}
+
+spec fn Outlook.amount_at(self, spot: Spot, good: Good) -> Int {
+  shopper = @store.lanes[spot.lane].line.get(spot.place) else return 0
+  amount(shopper.basket.items.map(item => item.good), good)
+}
+
+// What's marked and what's spare come to no more than the pantry and these baskets hold.
+spec fn is_within(cards: [Card], spare: Spare, pantry: [Good], baskets: [List<Good>]) -> Bool {
+  every good: Good {
+    marks(cards, good, :paid) + amount(spare.paid, good) <= amount(pantry, good)
+      and marks(cards, good, :in_line) + amount(spare.in_line, good)
+        <= baskets.sum(basket => amount(basket, good))
+  }
 }
 
 pub fn Outlook.shopping_list(self, picked: [Good] = []) -> List<Good> {
@@ -84,9 +150,26 @@ pub fn Outlook.goods_in_line(self) -> List<Good> { @baskets_in_line().flat_map(b
 
 // The family's baskets, in the order that they should be paid for.
 fn Outlook.baskets_in_line(self) -> List<List<Good>> {
+  claim every good: Good {
+    result.sum(basket => amount(basket, good)) == @amount_in_line(good)
+  }
+
   spots = Relative.all.filter_map(who => @store.find(:relative(@family, who)))
+  prove every good: Good {
+    spots.sum(spot => @amount_at(spot, good)) == @amount_in_line(good)
+  }
+
   in_order = spots.sorted_by(spot => (@store.wait_at(spot), spot.lane))
-  in_order.map(spot => @store.shopper_at(spot).basket.goods())
+  prove every good: Good {
+    in_order.sum(spot => @amount_at(spot, good)) == @amount_in_line(good)
+  }
+
+  baskets = in_order.map(spot => @store.shopper_at(spot).basket.goods())
+  prove every good: Good {
+    every at in 0..baskets.size { amount(baskets[at], good) == @amount_at(in_order[at], good) }
+  }
+
+  baskets
 }
 
 // The goods that no card has been given yet.
@@ -99,6 +182,11 @@ fn Spare.shortfall(self, recipe: Recipe) -> Size {
 }
 
 fn Spare.set_aside(edit self, recipe: Recipe) -> Card {
+  claim every good: Good {
+    result.marks(good, :paid) + amount(@paid, good) == amount(old @paid, good)
+      and result.marks(good, :in_line) + amount(@in_line, good) == amount(old @in_line, good)
+  }
+
   Card { recipe, ingredients: recipe.needs.map(good => (good, @use_one(good))) }
 }
 
