@@ -326,6 +326,17 @@ test "quitting in the middle of an evening asks first" {
   expect player.session.has_quit()
 }
 
+test "q asks in the last minute and after closing, and quits at once in the report" {
+  var player = Player.new()
+  (skip, status) = each(("", "The Okafors are deciding"), (" ", "The store has closed."))
+  expect player.press("{"w".repeat(18)}{skip}").contains(status)
+  expect player.press("q").contains("Go home without the closing report?")
+  expect player.press("n").contains("The store has closed.")
+  expect player.press("\r").contains("CLOSING REPORT") and not player.session.has_quit()
+  _ = player.press("q")
+  expect player.session.has_quit()
+}
+
 const common_keys = [
   "s\t1", "s\t2", "s\t\t3", "s\t\t4", "s", "mg", "md", "mk", "hgd", "hdg", "hkd", "hdk", "hgk",
   "hkg", "\t", "\r", "\x7f", "\x1b ", "$", "1", "2", "3", "4", "5", "0", "a", "m", "E", "é", "w",
