@@ -65,6 +65,12 @@ pub fn App.advance(edit self) {
 
 // Any key skips to the player's turn first, so typing ahead plays just as typing slowly does.
 pub fn App.press(edit self, key: Key) {
+  // From the first turn until the report, q asks, and nothing quits but a yes to that question.
+  spec has_stake = old @game.turns_taken > 0 and old @mode is not :reading_report
+  spec was_asked = old @interruption == :quit_question
+  claim if has_stake and not was_asked and key == :char('q') { @interruption == :quit_question }
+  claim if has_stake and not old @has_quit { @has_quit == (was_asked and key is :char('y' | 'Y')) }
+
   while @is_busy() { @advance() }
   @refusal = none
   match (@interruption.take(), key) {

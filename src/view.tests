@@ -372,6 +372,35 @@ test "no keys change the evening while the terminal is too small, and q still as
   expect player.session.has_quit()
 }
 
+// Presses q in a copy of the app, and expects it to quit at once only if there's nothing to lose.
+fn expect_q_loses_nothing(app: App, size: (Int, Int)) {
+  var player = Player { app, session: ui.Session.new(size) }
+  has_played = app.game.events.any(event => event is :acted(:yours, _))
+  screen = player.press("q")
+  expect player.session.has_quit() == (app.mode is :reading_report or not has_played)
+  if player.session.has_quit() { return }
+
+  is_closed = player.app.game.is_closed()
+  expect screen.contains(if is_closed { "without the closing report?" } else { "and go home?" })
+  _ = player.press("y")
+  expect player.session.has_quit()
+}
+
+test "from the first turn until the report, q asks after any keys, on any terminal" (seed: u32) {
+  var player = Player.new(seed), rng = random.new(seed)
+  size = each((80, 24), (40, 10))
+  other_keys = common_keys.filter(keys => keys != "q")
+  while player.app.mode is not :reading_report {
+    // Whatever the random keys began, the rest move on to the next minute or the report.
+    for keys in [other_keys[rng.below(other_keys.size)], "\x1b \x1b w", " ", "?", " \r"] {
+      expect_q_loses_nothing(player.app, size)
+      _ = player.press(keys)
+    }
+  }
+
+  expect_q_loses_nothing(player.app, size)
+}
+
 test "both codes for Backspace do the same, wherever they're pressed" (seed: u32) {
   var with_del = player_with_neighbors(), with_ctrl_h = player_with_neighbors()
   var rng = random.new(seed)
