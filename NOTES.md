@@ -33,5 +33,6 @@ SPEC.md is a short brief, so these are decisions that the owner may want to chan
 - If two families pay in the same second, the lower lane number is first. A new special goes at once to a family that has its ingredients: the payer, or else you, the Okafors and the Parks, in that order.
 - A completed card goes to the bottom of its deck. Unused items and unpaid baskets score nothing, and a tie is a shared win.
 - The report judges each line change by itself, with the basket as it was at that moment, even if the relative later moved again or handed items over. An item that later passes between the mover and someone ahead of either place counts once in that line. The row is starred if the mover moved again or traded before paying. Otherwise "Paid after" is when they really paid.
+- q quits at once until my first turn has been played, and in the report, even with the rules open over it. Everywhere else it asks, including after Esc has left the report. After closing, the question is "Go home without the closing report?" Any key but y is a no.
 - While the terminal is too small to show the game, the only thing that the keys can do is quit.
 - The same seed and the same keys give the same evening. Nothing is saved.

@@ -75,7 +75,7 @@ pub fn App.press(edit self, key: Key) {
   @refusal = none
   match (@interruption.take(), key) {
     (some(:quit_question), _) => @has_quit = key is :char('y' | 'Y')
-    (_, :char('q')) if @game.is_closed() or @game.turns_taken == 0 => @has_quit = true
+    (_, :char('q')) if @game.turns_taken == 0 or @mode is :reading_report => @has_quit = true
     (_, :char('q')) => @interruption = :quit_question  // It's next to w, so it's easy to hit.
     (some(:rules), _) => {}
     (none, :char('?')) => @show_rules()

@@ -26,6 +26,8 @@ fn prompt(app: App) -> (List<Run>, List<Run>) {
 
   match app.mode {
     _ if app.interruption == :rules => ([], key_hints([("Space", "play"), ("q", "quit")]))
+    _ if app.interruption == :quit_question and app.game.is_closed() =>
+      (ask("Go home without the closing report?"), key_hints([("y", "quit"), ("n", "stay")]))
     _ if app.interruption == :quit_question =>
       (ask("Abandon your baskets and go home?"), key_hints([("y", "quit"), ("n", "keep playing")]))
     :choosing_action if app.game.is_closed() =>
