@@ -337,6 +337,26 @@ test "q asks in the last minute and after closing, and quits at once in the repo
   expect player.session.has_quit()
 }
 
+test "capitals send, wait, ask to quit and keep playing" {
+  var player = Player.new(23), in_lower_case = Player.new(23)
+  expect player.press("SEFM4") == in_lower_case.press("sefm4")
+  expect player.press("W") == in_lower_case.press("w")
+  expect player.press("Q").contains("go home?")
+  expect player.press("N").contains("Your turn.") and not player.session.has_quit()
+}
+
+test "in the report, R replays the evening and N starts the next" {
+  (key, seed) = each(("R", u32(4)), ("N", u32(5)))
+  var player = player_at_report(4), fresh = Player.new(seed)
+  expect player.press(key) == fresh.look()
+}
+
+test "Q quits on a terminal that's too small" {
+  var player = Player.new(size: (79, 24))
+  _ = player.press("Q")
+  expect player.session.has_quit()
+}
+
 const common_keys = [
   "s\t1", "s\t2", "s\t\t3", "s\t\t4", "s", "mg", "md", "mk", "hgd", "hdg", "hkd", "hdk", "hgk",
   "hkg", "\t", "\r", "\x7f", "\x1b ", "$", "1", "2", "3", "4", "5", "0", "a", "m", "E", "é", "w",
