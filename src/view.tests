@@ -421,6 +421,26 @@ test "from the first turn until the report, q asks after any keys, on any termin
   expect_q_loses_nothing(player.app, size)
 }
 
+// What a key leaves on the screen and behind it.
+fn outcome_of(app: App, size: (Int, Int), key: Str) -> (Text, Text, Bool) {
+  var player = Player { app, session: ui.Session.new(size) }
+  screen = player.press(key)
+  (screen, "{player.app.mode} {player.app.game.events}", player.session.has_quit())
+}
+
+test "every letter does the same in either case, on every screen and any terminal" {
+  var player = player_with_neighbors()
+  closing = "w".repeat(16)
+  _ = player.press(
+    each("", "w", "s", "m", "mg", "h", "hd", "hdg", "?", "q", closing, "{closing}\r")
+  )
+  size = each((80, 24), (40, 10))
+  for letter in "abcdefghijklmnopqrstuvwxyz".chars {
+    key = "{letter}"
+    expect outcome_of(player.app, size, key.upper_ascii()) == outcome_of(player.app, size, key)
+  }
+}
+
 test "both codes for Backspace do the same, wherever they're pressed" (seed: u32) {
   var with_del = player_with_neighbors(), with_ctrl_h = player_with_neighbors()
   var rng = random.new(seed)
