@@ -64,17 +64,18 @@ pub fn App.advance(edit self) {
 }
 
 // Any key skips to the player's turn first, so typing ahead plays just as typing slowly does.
+// The view gives letters in lower case.
 pub fn App.press(edit self, key: Key) {
   // From the first turn until the report, q asks, and nothing quits but a yes to that question.
   spec has_stake = old @game.turns_taken > 0 and old @mode is not :reading_report
   spec was_asked = old @interruption == :quit_question
   claim if has_stake and not was_asked and key == :char('q') { @interruption == :quit_question }
-  claim if has_stake and not old @has_quit { @has_quit == (was_asked and key is :char('y' | 'Y')) }
+  claim if has_stake and not old @has_quit { @has_quit == (was_asked and key == :char('y')) }
 
   while @is_busy() { @advance() }
   @refusal = none
   match (@interruption.take(), key) {
-    (some(:quit_question), _) => @has_quit = key is :char('y' | 'Y')
+    (some(:quit_question), _) => @has_quit = key == :char('y')
     (_, :char('q')) if @game.turns_taken == 0 or @mode is :reading_report => @has_quit = true
     (_, :char('q')) => @interruption = :quit_question  // It's next to w, so it's easy to hit.
     (some(:rules), _) => {}
@@ -190,6 +191,4 @@ fn relative_for(key: Key) -> Relative? {
   Relative.all.first_where(who => is_initial(key, Person.relative(:yours, who).label()))
 }
 
-fn is_initial(key: Key, name: Str) -> Bool {
-  key is :char(char) and char.lower_ascii() == Char(name[0].lower_ascii())
-}
+fn is_initial(key: Key, name: Str) -> Bool { key == :char(Char(name[0].lower_ascii())) }

@@ -43,6 +43,7 @@ pub fn show(edit app: App) {
 fn take_keys(edit app: App, has_room: Bool) {
   ui.intercept_keys(event => {
     key: Key = match event {
+      :key(:char(char), :plain) => :char(char.lower_ascii())  // Caps Lock makes no difference.
       :key(plain, :plain) => plain
       :key(:char('h'), :ctrl) => :backspace  // Some terminals send it this way.
       else => return false
