@@ -1,6 +1,6 @@
 import random
 import ./evenings { play_step, whole_evening }
-import ./game { Event }
+import ./game { Action, Event, Trip }
 import ./helpers { words_of }
 import ./people { Person }
 import ./recipes { Recipe }
@@ -123,13 +123,49 @@ test "a row says when the mover really paid, or is starred if they moved or trad
   }
 }
 
-test "an evening in which everybody waits is a tie, with no changes to judge" {
-  var game = Game.new(1)
+// You take these turns first, and otherwise everybody waits.
+fn evening_of(seed: u32, actions: [Action]) -> Game {
+  var game = Game.new(seed), played = 0
   while not game.is_closed() {
-    if game.turn() is none { game.tick() } else { game.play(:wait) }
+    match game.turn() {
+      none => game.tick()
+      some(:yours) if played < actions.size => {
+        game.play(actions[played])
+        played += 1
+      }
+      some(_) => game.play(:wait)
+    }
   }
 
-  rows = rows_of(game)
+  game
+}
+
+// In evening 4, Gran is still waiting next to Dad on the turn after these.
+const gran_switches: List<Action> = [
+  :send(:elder, Trip { goods: [:apple], lane: 1 }),
+  :send(:parent, Trip { goods: [:bread], lane: 2 }),
+  :switch(:elder, 2),
+]
+
+test "the footnote explains the star, when the only change has one" {
+  game = evening_of(4, gran_switches + [:hand(:elder, :parent, [:apple])])
+  expect game.reviews().size == 1 and rows_of(game)[10].contains("*")
+  expect footnote(game).starts_with("* Moved again or traded before paying.")
+}
+
+test "the footnote explains the times, when the only change has no star" {
+  game = evening_of(4, gran_switches)
+  expect game.reviews().size == 1 and not rows_of(game)[10].contains("*")
+  expect footnote(game).starts_with("Both times")
+}
+
+test "the footnote explains the star just when some row has one" (seed: u32) {
+  game = whole_evening(seed)
+  expect footnote(game).starts_with("*") == rows_of(game).any(row => row.contains("*"))
+}
+
+test "an evening in which everybody waits is a tie, with no changes to judge" {
+  rows = rows_of(evening_of(1, []))
   expect rows[2] == "It's a tie: You and Okafors and Parks share the win."
   expect rows[5] == "You 0 0 0 0 0 0 of 0" and rows[9] == "Nobody changed lines all evening."
 }
