@@ -1,8 +1,8 @@
 import extra/term_ui as ui
-import extra/tui { Run }
+import extra/tui { Key, Run }
 import ./app { App }
 import ./evenings { draw_action, play_step }
-import ./helpers { buy, dad, gran, monk, seconds_until_paid }
+import ./helpers { buy, dad, gran, monk, seconds_until_paid, words_of }
 import ./model { Model, Twist, cart_of }
 import ./rivals
 import ./view
@@ -441,4 +441,19 @@ fn expect_cards_are_cooked(seed: u32) {
 
 test "a new special goes at once to a family that has it in the pantry" {
   expect_cards_are_cooked(60)
+}
+
+test "Tab says so when everything on the list is sold out, and keeps what's been picked" {
+  // These cards need only what the quiche does, and the Parks have taken all of that.
+  var game = quiet_game()
+  game.kitchens[0] = Kitchen.new([:custard, :pancakes, :onion_rings, :slaw])
+  for who in Relative.all {
+    game.store.send(:relative(:parks, who), Recipe.quiche.needs, false, 0)
+  }
+
+  expect words_of(screen_after(game, "sc\t")[22]) == "Nothing on your list is on the shelves."
+  var app = App.new(game)
+  for key in [Key.char('s'), :char('c'), :tab] { app.press(key) }
+  expect app.mode is :filling(errand) and errand.goods == [:carrot]
+  expect app.game.turn() == :yours and app.game.turns_taken == 0
 }
