@@ -1,12 +1,7 @@
 # Notes
 
 ## Open questions
-SPEC.md is a short brief, so these are decisions that the owner may want to change.
-- **Who are neighbors?** Two relatives of one family who stand next to each other: ahead, behind, across the aisle or diagonally. Families don't trade.
-- **What does "an item counts toward one recipe only after it has been paid for" mean?** Both readings hold: not before it's paid for, and never toward two.
-- **When has a line change paid off?** When the basket gets through the new register sooner than it would have got through the old one, given what really happened in both lines afterward.
-- **And if the mover then moves again or trades?** The row is starred, and judges the choice of line as if they had stood still. The alternative is to go by when the items were really paid for, which credits or blames a change for what came after it. In computer play that would reverse about 1 verdict in 16. Today a switch that's made just to hand a basket over can read "missed closing" although its items were paid for, and a starred ✓ can go to a basket that never was.
-- **What can't a shopper see?** Which items will need a price check. A check counts in the estimates from the moment that it's called.
+None.
 
 ## Rules that must always hold
 1. Nobody is served before someone who is ahead of them in the line.
@@ -20,6 +15,15 @@ SPEC.md is a short brief, so these are decisions that the owner may want to chan
 9. The marks give away nothing that I can't see: no bad tag, and no card that's still in a deck.
 
 ## Other rules
+The owner has settled these:
+- Neighbors are two relatives of one family who stand next to each other: ahead, behind, across the aisle or diagonally. Families don't trade.
+- "An item counts toward one recipe only after it has been paid for" means both that it doesn't count before it's paid for, and that it never counts toward two.
+- A line change has paid off when the basket gets through the new register sooner than it would have got through the old one, given what really happened in both lines afterward.
+- If the mover then moves again or trades, the row is starred, and judges the choice of line as if they had stood still. So a starred row can read "missed closing" although its items were paid for, or give a ✓ to a basket that never was.
+- The marks foretell which card is completed.
+- A shopper can't see which items will need a price check. A check counts in the estimates from the moment that it's called.
+
+The rest:
 - The family that goes first changes each minute.
 - A line holds 6 people. The fourth lane is the express lane, and its limit applies to switching and handing over too.
 - Once the cashier has started on a basket, its owner can't switch or give items away. They can still take items, until their last one is scanned.
