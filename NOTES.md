@@ -1,7 +1,7 @@
 # Notes
 
 ## Open questions
-None.
+- When a computer family has several ways to rescue a basket from closing, and one of them also takes the lead, should it choose that one? It does now, since it then gives up neither.
 
 ## Rules that must always hold
 1. Nobody is served before someone who is ahead of them in the line.
@@ -13,6 +13,9 @@ None.
 7. Every family gets the same number of turns, and nothing is sold after closing.
 8. If my baskets are paid for in the order of their estimates, and no new card or rival steps in, the cards that are fully marked are just the ones that get made. No item is marked on two cards.
 9. The marks give away nothing that I can't see: no bad tag, and no card that's still in a deck.
+10. If everyone waits, and no price check or newly drawn card steps in, the leader takes the ★ in just the second shown. If nobody leads, nobody takes it.
+11. What I'm shown before I commit is what the race shows just afterward.
+12. Neither the race nor looking gives away a bad tag or a card that's still in a deck, to me or to a computer family.
 
 ## Other rules
 The owner has settled these:
@@ -22,6 +25,13 @@ The owner has settled these:
 - If the mover then moves again or trades, the row is starred, and judges the choice of line as if they had stood still. So a starred row can read "missed closing" although its items were paid for, or give a ✓ to a basket that never was.
 - The marks foretell which card is completed.
 - A shopper can't see which items will need a price check. A check counts in the estimates from the moment that it's called.
+- Face-up cards and pantries are public, to all three families alike.
+- A family's time in the race is the estimate of the basket after which its own marks complete the ★. A basket that's still being filled doesn't count. A family with no time needs the items that the ★ would lack, given first call on whatever its fully marked cards leave.
+- The race lists times first, soonest first, with the lower lane first in a tie. Then come the fewest items needed, and then You, Okafors, Parks. The first family leads, unless it's too late or has no time.
+- A trip for the ★ has just the items that the family needs, and no coupon. A family that has a time needs none.
+- If another family leads, and no allowed trip for the ★ would take the lead, Tab and the computer families serve the ★ after all their other cards.
+- A computer family takes the lead from another family whenever a trip for the ★, a switch or handing over a whole basket would do it, and chooses one that gives the soonest time. Only rescuing a basket from closing comes before this.
+- In the report, a line change gets a ★ when its family wasn't leading just before it, was leading just after it, and went on to win that race. The report explains that mark just when some row has it.
 
 The rest:
 - The family that goes first changes each minute.
@@ -37,6 +47,11 @@ The rest:
 - If two families pay in the same second, the lower lane number is first. A new special goes at once to a family that has its ingredients: the payer, or else you, the Okafors and the Parks, in that order.
 - A completed card goes to the bottom of its deck. Unused items and unpaid baskets score nothing, and a tie is a shared win.
 - The report judges each line change by itself, with the basket as it was at that moment, even if the relative later moved again or handed items over. An item that later passes between the mover and someone ahead of either place counts once in that line. The row is starred if the mover moved again or traded before paying. Otherwise "Paid after" is when they really paid.
+- The race is also shown under the rules, until the store closes.
+- An estimate gets its ★ whenever I'd be leading after that move, even if another basket holds the lead and this one would be too late.
+- While I pick items to hand over, only the race and my relatives' estimates look ahead. The lines, the marks and the coupons stay as they are until Enter.
+- Of the moves that take the lead equally soon, a computer family prefers a trip, in the lowest lane. While nobody leads, it makes no special effort to.
+- A race lasts until its ★ is made, so a card that comes round again is a new race.
 - q quits at once until my first turn has been played, and in the report, even with the rules open over it. Everywhere else it asks, including after Esc has left the report. After closing, the question is "Go home without the closing report?" Any key but y is a no.
 - While the terminal is too small to show the game, the only thing that the keys can do is quit.
 - The same seed and the same keys give the same evening. Nothing is saved.
