@@ -28,7 +28,7 @@ pub fn draw(edit frame: Frame, outlook: Outlook, events: [Event], picked: [Good]
   frame.put_row(
     1,
     goods_row + 3,
-    tally("Pantry", good => outlook.kitchen.pantry.count(each => each == good)),
+    tally("Pantry", good => outlook.kitchen().pantry.count(each => each == good)),
   )
 
   for at, who in Relative.all {

@@ -1,12 +1,9 @@
 import ./evenings { evening_until }
-import ./helpers { gran, monk, seconds_until_paid, words_of }
-import ./kitchens { Kitchen }
+import ./helpers { gran, monk, outlook_on, seconds_until_paid, words_of }
 import ./store { Store }
 
 fn status(store: Store, seconds_left: Size, who: Relative) -> Text {
-  kitchen = Kitchen.new([:custard, :slaw, :pizza, :juice])
-  outlook = Outlook { family: :yours, store, kitchen, special: :quiche, seconds_left }
-  words_of(whereabouts(outlook, who))
+  words_of(whereabouts(outlook_on(store, seconds_left), who))
 }
 
 test "a relative won't make it only if they would pay after closing" {

@@ -1,14 +1,11 @@
 import ./app { Errand }
 import ./evenings { evening_until }
-import ./helpers { gran, monk, seconds_until_paid, words_of }
-import ./kitchens { Kitchen }
+import ./helpers { gran, monk, outlook_on, seconds_until_paid, words_of }
 import ./people { Person, Relative, Stranger }
 import ./store { Refusal, Store }
 
 fn footer(store: Store, seconds_left: Size, mode: Mode, lane: LaneIndex) -> Text {
-  kitchen = Kitchen.new([:custard, :slaw, :pizza, :juice])
-  outlook = Outlook { family: :yours, store, kitchen, special: :quiche, seconds_left }
-  words_of([estimate(outlook, mode, lane)])
+  words_of([estimate(outlook_on(store, seconds_left), mode, lane)])
 }
 
 // Gran stands behind a monk in the first line, with an apple, milk and a coupon.

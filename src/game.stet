@@ -5,12 +5,10 @@ import ./goods { Basket, Good, Item }
 import ./hindsight { LineChange, Review }
 import ./kitchens { Kitchen }
 import ./lanes { Lane, Receipt, Shopper }
-import ./people { Family, Person, Relative, Stranger }
+import ./people { Family, Person, Relative, Stranger, family_count }
 import ./recipes { Recipe }
 import ./shopping { Outlook }
 import ./store { LaneIndex, Store, armful, lane_count }
-
-const family_count = 3
 
 // This is a multiple of `family_count`, so that each family goes first equally often.
 pub const rounds = 18
@@ -127,7 +125,7 @@ pub fn Game.outlook(self, family: Family) -> Outlook {
   Outlook {
     family,
     store: @store,
-    kitchen: @kitchen(family),
+    kitchens: [@kitchens[0].face_up(), @kitchens[1].face_up(), @kitchens[2].face_up()],
     special: @special(),
     seconds_left: @seconds_left(),
   }
@@ -142,6 +140,16 @@ pub proof fn outlook_keeps_secrets(game: Game, family: Family, seed: u32, rng: r
 pub proof fn outlook_hides_specials(game: Game, family: Family, specials: List<Recipe>) {
   require specials.first() == game.special()
   claim identical(game.outlook(family), Game { ..game, specials }.outlook(family))
+}
+
+// Nor on which cards are still in anyone's deck.
+pub proof fn outlook_hides_decks(game: Game, family: Family, kitchens: [Kitchen; family_count]) {
+  require every at in 0..family_count {
+    kitchens[at].hand() == game.kitchens[at].hand()
+      and kitchens[at].pantry == game.kitchens[at].pantry
+  }
+
+  claim identical(game.outlook(family), Game { ..game, kitchens }.outlook(family))
 }
 
 // Returns the family that has to act, or none while the registers run and after closing.

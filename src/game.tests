@@ -173,10 +173,23 @@ test "the cashiers on duty don't give away the first items' tags" {
   }
 }
 
-// The same evening so far, but with other bad tags, deliveries, strangers and specials to come.
+// The same evening so far, but with other bad tags, deliveries, strangers and cards to come.
 fn Game.with_other_secrets(self, seed: u32) -> Game {
+  var rng = random.new(seed)
   specials = [@special()] + @specials[1..].reversed()
-  Game { ..self, seed, rng: random.new(seed), specials }
+  var kitchens = copy @kitchens
+  for edit kitchen in kitchens { kitchen = with_other_deck(kitchen, edit rng) }
+  Game { ..self, seed, rng, specials, kitchens }
+}
+
+fn with_other_deck(kitchen: Kitchen, edit rng: random.Rng) -> Kitchen {
+  var hidden = Recipe.all.filter(recipe => not recipe.is_special and not kitchen.hand().has(recipe))
+  rng.shuffle(edit hidden)
+  var twin = Kitchen.new(copy kitchen.hand() + hidden)
+  for goods in kitchen.bought.chunks(8) { buy(edit twin, goods) }
+  for _ in 0..kitchen.coupons_redeemed { buy(edit twin, [], has_coupon: true) }
+  for recipe in kitchen.cooked { expect twin.cook(recipe) }
+  twin
 }
 
 // Every cell of the screen, with its style, after these keys are typed.
@@ -189,7 +202,7 @@ fn screen_after(game: Game, keys: Str) -> List<List<Run>> {
 // These reach each screen that a turn can show. None goes on after the key that ends the turn.
 const keys_of_a_turn = ["", "s\t", "s\t\t$", "s\t1", "mg", "md", "mk", "hgd\t", "hdk\t", "hkg\t"]
 
-test "the screen is the same whichever unscanned items have bad tags" (seed: u32) {
+test "the screen is the same whichever tags are bad and cards are to come" (seed: u32) {
   var game = Game.new(seed), rng = random.new(seed)
   while not game.is_closed() {
     is_your_turn = game.turn() == :yours
@@ -209,7 +222,7 @@ fn rivals_move(game: Game) -> Event? {
   app.game.events.get(game.events.size)
 }
 
-test "a computer family acts the same whichever unscanned items have bad tags" (seed: u32) {
+test "a computer family acts the same whichever tags are bad and cards are to come" (seed: u32) {
   var game = Game.new(seed), rng = random.new(seed)
   while not game.is_closed() {
     if game.turn() is some(family) and family != :yours {

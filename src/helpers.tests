@@ -1,9 +1,10 @@
 // What the tests of several modules share.
 import extra/tui { Run }
 import ./goods { Basket, Good, Item }
-import ./kitchens { Kitchen }
+import ./kitchens { FaceUp, Kitchen }
 import ./lanes { Lane }
-import ./people { Person }
+import ./people { Family, Person }
+import ./shopping { Outlook }
 import ./store { Store }
 
 pub const gran: Person = :relative(:yours, :elder)
@@ -39,3 +40,10 @@ pub fn seconds_until_paid(take store: Store, person: Person) -> Size {
 
 // Returns the words of a row on the screen, with one space between them.
 pub fn words_of(runs: [Run]) -> Text { runs.map(run => run.text).join("").words().list().join(" ") }
+
+const plain_kitchen = FaceUp { hand: [:custard, :slaw, :pizza], pantry: [] }
+
+// Quiche is the special, and every family has the same cards and an empty pantry.
+pub fn outlook_on(store: Store, seconds_left: Size, family: Family = :yours) -> Outlook {
+  Outlook { family, store, kitchens: [plain_kitchen; 3], special: :quiche, seconds_left }
+}

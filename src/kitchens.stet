@@ -32,6 +32,11 @@ pub fn Kitchen.new(take deck: List<Recipe>) -> Kitchen {
 
 pub fn Kitchen.hand(self) -> [Recipe] { @deck[..hand_size] }
 
+// What everyone can see of a kitchen. It leaves out the cards that are still in the deck.
+pub data FaceUp { hand: [Recipe], pantry: [Good] }
+
+pub fn Kitchen.face_up(self) -> FaceUp { FaceUp { hand: @hand(), pantry: @pantry } }
+
 // A hand's slots in the order that they're tried: the most valuable card, or the first in a tie.
 pub fn slots_by_value(hand: [Recipe]) -> List<Int> {
   List.filled_by(hand_size, at => at).sorted_by(at => -Int(hand[at].points))

@@ -6,6 +6,8 @@ pub table Family | label: Str {
   parks          | "Parks"
 }
 
+pub const family_count = 3
+
 pub type Relative = elder | parent | child
 
 pub type Stranger = nurse | monk | clown | coach | judge | pilot

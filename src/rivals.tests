@@ -1,8 +1,7 @@
 import ./evenings { evening_until }
 import ./game { Game }
 import ./goods { Good }
-import ./helpers { monk, seconds_until_paid }
-import ./kitchens { Kitchen }
+import ./helpers { monk, outlook_on, seconds_until_paid }
 import ./store { Spot, Store }
 
 // Three of the family's relatives stand in the first line, behind a monk.
@@ -14,8 +13,7 @@ fn crowded_store(family: Family) -> Store {
 }
 
 fn choice(family: Family, store: Store, seconds_left: Size = 900) -> Action {
-  kitchen = Kitchen.new([:custard, :slaw, :pizza, :juice])
-  choose(Outlook { family, store, kitchen, special: :quiche, seconds_left })
+  choose(outlook_on(store, seconds_left, family))
 }
 
 test "a free relative is sent for the special, to the quickest lane that will take it" {
@@ -72,8 +70,7 @@ test "a basket that's handed back along the line is counted once" {
   var store = Store.new([:marge, :kevin, :dolly, :walt])
   store.send(:relative(:parks, :elder), [:milk], false, 0)
   store.send(:relative(:parks, :child), [:eggs], false, 0)
-  kitchen = Kitchen.new([:custard, :slaw, :pizza, :juice])
-  found = shortcuts(Outlook { family: :parks, store, kitchen, special: :quiche, seconds_left: 900 })
+  found = shortcuts(outlook_on(store, 900, :parks))
   expect found.first_where(each => each.action is :hand(:elder, :child, _))?.wait_after
     == 8 + 8 + 10
 }

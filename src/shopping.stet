@@ -1,7 +1,7 @@
 // The shopping list: what a family's cards still need, after its pantry and its baskets.
 import ./goods { Good }
-import ./kitchens { Kitchen, amount, slots_by_value }
-import ./people { Family, Relative }
+import ./kitchens { FaceUp, amount, slots_by_value }
+import ./people { Family, Relative, family_count }
 import ./recipes { Recipe }
 import ./store { Spot, Store }
 
@@ -21,14 +21,16 @@ pub fn Card.missing(self) -> List<Good> {
   @ingredients.filter(ingredient => ingredient.1 is :missing).map(ingredient => ingredient.0)
 }
 
-// All that one family knows. It leaves out the seed and the other kitchens.
+// All that one family knows. It leaves out the seed and the decks.
 pub data Outlook {
   family: Family,
   store: read Store,
-  kitchen: read Kitchen,
+  kitchens: [FaceUp; family_count],
   special: Recipe,
   seconds_left: Size,
 }
+
+pub fn Outlook.kitchen(self) -> FaceUp { @kitchens[Int(@family)] }
 
 pub fn Outlook.free_relative(self) -> Relative? {
   Relative.all.first_where(who => @store.find(:relative(@family, who)) is none)
@@ -38,18 +40,15 @@ pub fn Outlook.free_relative(self) -> Relative? {
 // still being filled, so it's paid for last.
 pub fn Outlook.cards(self, picked: [Good] = []) -> List<Card> {
   // No item is marked on two cards, and none is marked as paid for before it is.
-  claim every good: Good { marks(result, good, :paid) <= amount(@kitchen.pantry, good) }
+  claim every good: Good {
+    marks(result, good, :paid) <= amount(@kitchen().pantry, good)
+  }
+
   claim every good: Good {
     marks(result, good, :in_line) <= @amount_in_line(good) + amount(picked, good)
   }
 
-  mark_cards(@special, @kitchen.hand(), @kitchen.pantry, @baskets_in_line() + [picked])
-}
-
-// The marks are the same whichever cards are still in the family's deck.
-pub proof fn cards_keep_secrets(outlook: Outlook, other: Kitchen, picked: [Good]) {
-  require other.hand() == outlook.kitchen.hand() and other.pantry == outlook.kitchen.pantry
-  claim outlook.cards(picked) == Outlook { ..outlook, kitchen: other }.cards(picked)
+  mark_cards(@special, @kitchen().hand, @kitchen().pantry, @baskets_in_line() + [picked])
 }
 
 // Completes what it can after each basket, as the kitchen would. What's left is shared among the

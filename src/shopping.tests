@@ -1,4 +1,5 @@
 import ./helpers { buy, dad, gran }
+import ./kitchens { Kitchen }
 
 type Scene { store: Store, kitchen: Kitchen, special: Recipe = :quiche, seconds_left: Size = 600 }
 
@@ -13,7 +14,7 @@ fn Scene.outlook(self) -> Outlook {
   Outlook {
     family: :yours,
     store: @store,
-    kitchen: @kitchen,
+    kitchens: [@kitchen.face_up(); 3],
     special: @special,
     seconds_left: @seconds_left,
   }
