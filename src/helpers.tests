@@ -10,6 +10,9 @@ import ./store { Store }
 pub const gran: Person = :relative(:yours, :elder)
 pub const dad: Person = :relative(:yours, :parent)
 pub const kit: Person = :relative(:yours, :child)
+pub const obi: Person = :relative(:okafors, :elder)
+pub const pearl: Person = :relative(:parks, :elder)
+pub const paul: Person = :relative(:parks, :parent)
 pub const monk: Person = :stranger(:monk)
 
 pub fn basket_of(goods: [Good], has_coupon: Bool = false) -> Basket {

@@ -3,7 +3,7 @@ import ./goods { Good }
 import ./kitchens { FaceUp, amount, slots_by_value }
 import ./people { Family, Relative, family_count }
 import ./recipes { Recipe }
-import ./store { Spot, Store }
+import ./store { LaneIndex, Spot, Store }
 
 pub type Supply = paid | in_line | missing
 
@@ -32,6 +32,9 @@ pub data Outlook {
 
 pub fn Outlook.kitchen(self) -> FaceUp { @kitchens[Int(@family)] }
 
+// Every family knows the same, so each can see things from another's side.
+pub fn Outlook.of(self, family: Family) -> Outlook { Outlook { ..self, family } }
+
 pub fn Outlook.free_relative(self) -> Relative? {
   Relative.all.first_where(who => @store.find(:relative(@family, who)) is none)
 }
@@ -48,20 +51,33 @@ pub fn Outlook.cards(self, picked: [Good] = []) -> List<Card> {
     marks(result, good, :in_line) <= @amount_in_line(good) + amount(picked, good)
   }
 
-  mark_cards(@special, @kitchen().hand, @kitchen().pantry, @baskets_in_line() + [picked])
+  mark_cards(@special, @kitchen().hand, @kitchen().pantry, @baskets_in_line() + [picked]).cards
+}
+
+// How near a family is to the special.
+pub type Prospect = due(wait: Int, lane: LaneIndex) | needs(List<Good>)
+
+pub fn Outlook.prospect(self) -> Prospect {
+  marking = mark_cards(@special, @kitchen().hand, @kitchen().pantry, @baskets_in_line())
+  basket = marking.special_basket else return :needs(marking.special_needs)
+  spot = @spots_in_line()[basket]
+  :due(@store.wait_at(spot), spot.lane)
+}
+
+data Marking {
+  cards: List<Card>,
+  // The basket after which the special is complete.
+  special_basket: Size?,
+  // What a special that isn't complete would lack, with first call on what complete cards leave.
+  special_needs: List<Good>,
 }
 
 // Completes what it can after each basket, as the kitchen would. What's left is shared among the
 // other cards, and the one that's nearest to complete has first call.
-fn mark_cards(
-  special: Recipe,
-  hand: [Recipe],
-  pantry: [Good],
-  baskets: [List<Good>],
-) -> List<Card> {
+fn mark_cards(special: Recipe, hand: [Recipe], pantry: [Good], baskets: [List<Good>]) -> Marking {
   claim every good: Good {
-    marks(result, good, :paid) <= amount(pantry, good)
-      and marks(result, good, :in_line) <= baskets.sum(basket => amount(basket, good))
+    marks(result.cards, good, :paid) <= amount(pantry, good)
+      and marks(result.cards, good, :in_line) <= baskets.sum(basket => amount(basket, good))
   }
 
   var cards = ([special] + hand).map(recipe => Card.unmarked(recipe))
@@ -69,25 +85,28 @@ fn mark_cards(
 
   // The cards that aren't complete, in the order that the kitchen tries them.
   var open = [0] + slots_by_value(hand).map(slot => slot + 1)
+  var special_basket: Size? = none
   for done, basket in baskets {
     invariant is_within(cards, spare, pantry, baskets[..done])
 
     spare.in_line.extend(basket)
-    while open.find_where(at => spare.shortfall(cards[at].recipe) == 0) is some(next) {
+    while open.find_where(at => spare.shortfall(cards[at].recipe).is_empty()) is some(next) {
       invariant is_within(cards, spare, pantry, baskets[..done + 1])
 
       at = open.remove(next)
       cards[at] = spare.set_aside(cards[at].recipe)
+      if at == 0 { special_basket = done }
     }
   }
 
-  for at in open.sorted_by(at => (spare.shortfall(cards[at].recipe), at)) {
+  special_needs = spare.shortfall(special)
+  for at in open.sorted_by(at => (spare.shortfall(cards[at].recipe).size, at)) {
     invariant is_within(cards, spare, pantry, baskets)
 
     cards[at] = spare.set_aside(cards[at].recipe)
   }
 
-  cards
+  Marking { cards, special_basket, special_needs }
 }
 
 spec fn marks(cards: [Card], good: Good, supply: Supply) -> Int {
@@ -147,10 +166,10 @@ fn Outlook.can_pick(self, goods: [Good], count: Size) -> Bool {
 
 pub fn Outlook.goods_in_line(self) -> List<Good> { @baskets_in_line().flat_map(basket => basket) }
 
-// The family's baskets, in the order that they should be paid for.
-fn Outlook.baskets_in_line(self) -> List<List<Good>> {
+// Where the family's relatives stand, in the order that they should pay.
+fn Outlook.spots_in_line(self) -> List<Spot> {
   claim every good: Good {
-    result.sum(basket => amount(basket, good)) == @amount_in_line(good)
+    result.sum(spot => @amount_at(spot, good)) == @amount_in_line(good)
   }
 
   spots = Relative.all.filter_map(who => @store.find(:relative(@family, who)))
@@ -158,14 +177,19 @@ fn Outlook.baskets_in_line(self) -> List<List<Good>> {
     spots.sum(spot => @amount_at(spot, good)) == @amount_in_line(good)
   }
 
-  in_order = spots.sorted_by(spot => (@store.wait_at(spot), spot.lane))
-  prove every good: Good {
-    in_order.sum(spot => @amount_at(spot, good)) == @amount_in_line(good)
+  spots.sorted_by(spot => (@store.wait_at(spot), spot.lane))
+}
+
+// The family's baskets, in that order.
+fn Outlook.baskets_in_line(self) -> List<List<Good>> {
+  claim every good: Good {
+    result.sum(basket => amount(basket, good)) == @amount_in_line(good)
   }
 
-  baskets = in_order.map(spot => @store.shopper_at(spot).basket.goods())
+  spots = @spots_in_line()
+  baskets = spots.map(spot => @store.shopper_at(spot).basket.goods())
   prove every good: Good {
-    every at in 0..baskets.size { amount(baskets[at], good) == @amount_at(in_order[at], good) }
+    every at in 0..baskets.size { amount(baskets[at], good) == @amount_at(spots[at], good) }
   }
 
   baskets
@@ -174,10 +198,10 @@ fn Outlook.baskets_in_line(self) -> List<List<Good>> {
 // The goods that no card has been given yet.
 type Spare { paid: List<Good>, in_line: List<Good> }
 
-// How many items the recipe would still be missing, if it had first call.
-fn Spare.shortfall(self, recipe: Recipe) -> Size {
+// What the recipe would still be missing, if it had first call.
+fn Spare.shortfall(self, recipe: Recipe) -> List<Good> {
   var all = copy self
-  all.set_aside(recipe).missing().size
+  all.set_aside(recipe).missing()
 }
 
 fn Spare.set_aside(edit self, recipe: Recipe) -> Card {

@@ -1,0 +1,130 @@
+import random
+import ./evenings { play_step }
+import ./game { Game }
+import ./goods { Good }
+import ./helpers { gran, obi, paul, pearl }
+import ./kitchens { FaceUp }
+import ./lanes { Lane }
+import ./store { Store }
+
+// Lasagna is the special. Everyone holds Spaghetti, Bruschetta and Juice.
+fn race_in(store: Store, pantry: [Good] = [], seconds_left: Size = 600) -> Race {
+  kitchen = FaceUp { hand: [:spaghetti, :bruschetta, :juice], pantry }
+  Race(Outlook { family: :yours, store, kitchens: [kitchen; 3], special: :lasagna, seconds_left })
+}
+
+// Every item takes 8 seconds, in any lane.
+fn even_store() -> Store { Store.new([:marge, :marge, :marge, :marge]) }
+
+fn Race.order(self) -> List<Family> { @entrants.map(entrant => entrant.family) }
+
+const lasagna: List<Good> = [:pasta, :tomato, :milk, :onion]
+
+test "with nobody in line, everyone needs it all and nobody leads" {
+  race = race_in(even_store())
+  expect race.entrants == Family.all.map(family => Entrant { family, prospect: :needs(lasagna) })
+  expect race.leader is none
+}
+
+test "times come first, and then the fewest items needed" {
+  var store = even_store()
+  store.send(pearl, [:milk], false, 0)
+  expect race_in(store).order() == [:parks, :yours, :okafors] and race_in(store).leader is none
+  store.send(obi, lasagna, false, 0)
+  expect race_in(store).order() == [:okafors, :parks, :yours]
+  store.send(gran, lasagna, false, 2)
+  expect race_in(store).order() == [:yours, :okafors, :parks] and race_in(store).leader == :yours
+}
+
+test "of two equal times, the lower lane leads" {
+  (grans_lane, obis_lane, leader) = each((0, 1, Family.yours), (2, 1, Family.okafors))
+  var store = even_store()
+  store.send(gran, lasagna, false, grans_lane)
+  store.send(obi, lasagna, false, obis_lane)
+  expect race_in(store).leader == leader
+}
+
+test "a time after closing still comes first, but doesn't lead" {
+  var store = even_store()
+  store.send(pearl, lasagna, false, 0)
+  expect race_in(store, seconds_left: 42).leader == :parks
+  expect race_in(store, seconds_left: 41).leader is none
+  expect race_in(store, seconds_left: 41).order() == [:parks, :yours, :okafors]
+}
+
+test "a family's time is that of the basket that completes the special, and not of its last" {
+  var store = even_store()
+  store.send(paul, [:milk], false, 0)
+  store.send(pearl, [:pasta, :tomato, :onion], false, 1)
+  store.send(:relative(:parks, :child), [:eggs], false, 1)
+  expect race_in(store).entrants[0] == Entrant { family: :parks, prospect: :due(34, 1) }
+}
+
+test "the special can't call on the items of a card that's fully marked" {
+  var store = even_store()
+  store.send(pearl, [:pasta, :tomato, :onion], false, 0)
+  store.send(paul, [:milk], false, 0)
+  expect race_in(store).entrants[0]
+    == Entrant { family: :parks, prospect: :needs([:pasta, :tomato, :onion]) }
+}
+
+test "the special has first call on an item that's marked on an unfinished card" {
+  expect race_in(even_store(), pantry: [:tomato]).entrants[0].prospect
+    == :needs([:pasta, :milk, :onion])
+}
+
+// Lets everyone wait until the special is taken, and returns who took it after how many seconds.
+// Returns the seconds left, and nobody, if it isn't. Returns none if a price check or a newly drawn
+// card stepped in first.
+fn result_of_waiting(game: Game) -> (Family?, Int)? {
+  var later = copy game
+  while not later.is_closed() {
+    seen = later.events.size
+    if later.turn() is none { later.tick() } else { later.play(:wait) }
+    for event in later.events[seen..] {
+      match event {
+        :price_check(lane, _) if has_a_relative(later.store.lanes[lane]) => return none
+        :cooked(family, recipe) if recipe.is_special => return (family, later.time - game.time)
+        :cooked(family, recipe) if not game.kitchen(family).hand().has(recipe) => return none
+        else => {}
+      }
+    }
+  }
+
+  (none, game.seconds_left())
+}
+
+fn has_a_relative(lane: Lane) -> Bool { lane.line.any(each => each.person.family() is not none) }
+
+// Checks the race at each turn and at some other moments, and returns the leaders that came true.
+fn expect_races_come_true(seed: u32) -> List<Family?> {
+  var game = Game.new(seed), rng = random.new(seed), leaders = List<Family?>()
+  while not game.is_closed() {
+    is_sampled = game.turn() is not none or rng.below(60) == 0
+    if is_sampled and result_of_waiting(game) is some((taker, seconds)) {
+      race = Race(game.outlook(:yours))
+      expect Family.all.all(family => Race(game.outlook(family)) == race)
+      expect race.leader == taker
+      if taker is not none {
+        expect race.entrants[0].prospect is :due(wait, _) and wait == seconds
+      }
+
+      leaders.push(taker)
+    }
+
+    play_step(edit game, edit rng)
+  }
+
+  leaders
+}
+
+test "if everyone waits, just the leader takes the special, in the second shown" (seed: u32) {
+  _ = expect_races_come_true(seed)
+}
+
+test "over twenty evenings, the race foretells a win for each family, and for nobody" {
+  leaders = List.filled_by(20, seed => u32(seed)).flat_map(seed => expect_races_come_true(seed))
+  for leader in [some(Family.yours), some(Family.okafors), some(Family.parks), none] {
+    expect leaders.count(each => each == leader) > 20
+  }
+}
