@@ -1,40 +1,45 @@
-// The bottom half of the screen: your cards, your list, your relatives and the news.
+// The bottom half of the screen: the race, your cards, your list, your relatives and the news.
 import extra/tui { Frame, Run, Style }
 import ./game { Action, Event }
 import ./goods { Good }
 import ./ink { bad_news, bold, faint, good_news, minutes, run }
 import ./people { Family, Person, Relative }
+import ./race_view
 import ./shopping { Card, Outlook, Supply }
 
-const cards_row = 12
+const race_row = 12
+const cards_row = race_row + 1
 const goods_row = cards_row + 5
-const relatives_row = goods_row + 4
+const relatives_row = goods_row + 3
+const relative_width = 21
 const news_column = 51
-const news_rows = relatives_row - cards_row - 1
+const news_rows = relatives_row - race_row - 1
 
 // `picked` is the basket that the player is filling, which is shown as if it had been sent.
 pub fn draw(edit frame: Frame, outlook: Outlook, events: [Event], picked: [Good]) {
+  frame.put_row(0, race_row, race_view.row(outlook))
   heading(edit frame, 1, cards_row, "Recipe cards", "✓ paid  ~ in line  ★ a race")
   for at, card in outlook.cards(picked) { frame.put_row(0, cards_row + 1 + at, card_row(card)) }
 
-  heading(edit frame, 1, goods_row, "Goods", "coupons left: {outlook.store.coupons_left(:yours)}")
   list = outlook.shopping_list(picked)
   frame.put_row(
     1,
-    goods_row + 1,
+    goods_row,
     tally("Shelves", good => outlook.store.stock(good) - picked.count(each => each == good)),
   )
-  frame.put_row(1, goods_row + 2, tally("Your list", good => list.count(each => each == good)))
+  frame.put_row(1, goods_row + 1, tally("Your list", good => list.count(each => each == good)))
   frame.put_row(
     1,
-    goods_row + 3,
+    goods_row + 2,
     tally("Pantry", good => outlook.kitchen().pantry.count(each => each == good)),
   )
 
   for at, who in Relative.all {
-    frame.put_row(1 + at * 26, relatives_row, whereabouts(outlook, who))
+    frame.put_row(1 + at * relative_width, relatives_row, whereabouts(outlook, who))
   }
 
+  coupons = "coupons left: {outlook.store.coupons_left(:yours)}"
+  frame.put(1 + Relative.all.size * relative_width, relatives_row, coupons, faint)
   draw_news(edit frame, events)
 }
 
@@ -48,7 +53,7 @@ fn heading(edit frame: Frame, column: Int, row: Int, title: Str, note: Str) {
 fn card_row(card: Card) -> List<Run> {
   recipe = card.recipe
   var runs: List<Run> = [
-    run(if recipe.is_special { "★" } else { " " }, Style { color: :yellow }),
+    if recipe.is_special { ink.star() } else { run(" ") },
     run(recipe.label.pad_end(11)),
     run("{recipe.points} ".pad_start(4), bold),
   ]
@@ -96,7 +101,7 @@ fn whereabouts(outlook: Outlook, who: Relative) -> List<Run> {
 
 // What happened before your latest turn is faint.
 fn draw_news(edit frame: Frame, events: [Event]) {
-  heading(edit frame, news_column + 1, cards_row, "News", "")
+  heading(edit frame, news_column + 1, race_row, "News", "")
   latest_turn = events.find_last_where(event => event is :acted(:yours, _)) else 0
   var news = List<Run>()
   for at, event in events {
@@ -105,7 +110,7 @@ fn draw_news(edit frame: Frame, events: [Event]) {
   }
 
   for at, line in news.last_items(news_rows) {
-    frame.put_row(news_column + 1, cards_row + 1 + at, [line])
+    frame.put_row(news_column + 1, race_row + 1 + at, [line])
   }
 }
 

@@ -2,7 +2,7 @@ import extra/term_ui as ui
 import extra/tui { Key, Run }
 import ./app { App }
 import ./evenings { draw_action, play_step }
-import ./helpers { buy, dad, gran, monk, seconds_until_paid, words_of }
+import ./helpers { buy, dad, gran, monk, obi, paul, pearl, seconds_until_paid, words_of }
 import ./model { Model, Twist, cart_of }
 import ./rivals
 import ./view
@@ -74,10 +74,12 @@ fn quiet_game() -> Game {
   Game { ..Game.new(2), store, specials: [:quiche, :strudel, :lasagna] }
 }
 
-fn Game.pass_minute(edit self) {
-  until = @time + 60
+fn Game.pass_seconds(edit self, seconds: Int) {
+  until = @time + seconds
   while @time < until { @pass_time() }
 }
+
+fn Game.pass_minute(edit self) { @pass_seconds(60) }
 
 fn Game.makers_of(self, recipe: Recipe) -> List<Family> {
   Family.all.filter(family => @kitchen(family).cooked.has(recipe))
@@ -469,4 +471,114 @@ test "Tab says so when everything on the list is sold out, and keeps what's been
   for key in [Key.char('s'), :char('c'), :tab] { app.press(key) }
   expect app.mode is :filling(errand) and errand.goods == [:carrot]
   expect app.game.turn() == :yours and app.game.turns_taken == 0
+}
+
+// The race for the special, in scenes that are set up by hand.
+
+fn goods_of(initials: Str) -> List<Good> {
+  initials.bytes.map(initial => {
+    Good.all.first_where(good => good.label[0] == initial) else panic("it's a good's initial")
+  })
+}
+
+// Lasagna is the special, and Dolly, Inez, Kevin and Walt have yet to begin. The shoppers join the
+// lines, which count from 1, in this order. Of the first 40 items, only `bad_item` has a bad tag.
+fn race_scene(
+  shoppers: [(Person, Int, Str)],
+  minutes_left: Int = 10,
+  turn: Family = :yours,
+  bad_item: Int? = none,
+) -> Game {
+  var game = Game.new(seed_with_bad_item(bad_item))
+  while game.seconds_left() > minutes_left * 60 or game.turn() != turn { game.pass_time() }
+  game.specials = [:lasagna, :quiche]
+  for edit kitchen in game.kitchens {
+    kitchen = Kitchen.new([:juice, :lemon_curd, :eggy_bread, :slaw])
+  }
+
+  game.store = Store.new([:dolly, :inez, :kevin, :walt])
+  for (person, line, initials) in shoppers {
+    game.store.send(person, goods_of(initials), false, line - 1)
+    game.store.restock(goods_of(initials))
+  }
+
+  game
+}
+
+fn seed_with_bad_item(bad_item: Int?) -> u32 {
+  var seed: u32 = 0
+  serials = List.filled_by(40, serial => serial)
+  while serials.any(
+    serial => has_bad_tag(seed, Item { good: :milk, serial }) != (bad_item == serial)
+  ) {
+    seed += 1
+  }
+
+  seed
+}
+
+fn race_after(game: Game, keys: Str = "") -> Text {
+  words_of(screen_after(game, keys)[12]).trim_prefix("★ ").trim_suffix(" News")
+}
+
+// What stands out in the race line.
+fn leader_shown(game: Game) -> Text {
+  words_of(screen_after(game, "")[12].filter(each => each.style.reverse))
+}
+
+const close_race: List<(Person, Int, Str)> = [(obi, 1, "PtMo"), (gran, 2, "PtMo"), (pearl, 3, "Pt")]
+
+test "the leader stands out, and makes the Lasagna in the second shown" {
+  var game = race_scene(close_race)
+  expect race_after(game) == "Okafors ~0:42 You ~0:44 Parks need 2"
+  expect leader_shown(game) == "Okafors ~0:42"
+  game.pass_seconds(41)
+  expect game.makers_of(:lasagna).is_empty()
+  game.pass_seconds(1)
+  expect game.makers_of(:lasagna) == [:okafors]
+}
+
+test "a price check changes the race once it's called" {
+  var game = race_scene(close_race, bad_item: 0)
+  game.pass_seconds(11)
+  expect race_after(game) == "Okafors ~0:31 You ~0:33 Parks need 2"
+  game.pass_seconds(1)
+  expect race_after(game) == "You ~0:32 Okafors ~3:00 Parks need 2"
+  expect leader_shown(game) == "You ~0:32"
+}
+
+test "a rival's own cards count in the race" {
+  (shoppers, pantry, race) = each(
+    ([(pearl, 1, "Pto"), (paul, 1, "M")][..], "", "Parks need 3"),
+    ([(paul, 1, "M"), (pearl, 1, "Pto")][..], "", "Parks ~0:52"),
+    (close_race[..0], "t", "Parks need 3"),
+  )
+
+  var game = race_scene(shoppers)
+  game.kitchens[2] = Kitchen.new([:spaghetti, :bruschetta, :juice, :slaw])
+  buy(edit game.kitchens[2], goods_of(pantry))
+  expect race_after(game) == "{race} You need 4 Okafors need 4"
+}
+
+fn last_minute(strangers_basket: Str) -> Game {
+  var game = race_scene([(monk, 2, strangers_basket), (obi, 2, "PtM")], minutes_left: 1)
+  buy(edit game.kitchens[1], [:onion])
+  game
+}
+
+test "a family leads if it would make the special in the last second" {
+  var game = last_minute("Ba")
+  expect leader_shown(game) == "Okafors ~1:00"
+  game.pass_seconds(59)
+  expect game.makers_of(:lasagna).is_empty()
+  game.pass_seconds(1)
+  expect game.makers_of(:lasagna) == [:okafors] and game.is_closed()
+}
+
+test "a family that's a second later is too late, and nobody leads" {
+  var game = last_minute("BEF")
+  expect race_after(game) == "Okafors too late You need 4 Parks need 4"
+  expect leader_shown(game) == ""
+  game.pass_minute()
+  expect game.makers_of(:lasagna).is_empty()
 }

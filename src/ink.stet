@@ -17,6 +17,8 @@ pub fn run(text: Str, style: Style = Style {}) -> Run { Run { text, style } }
 
 pub fn line(take runs: List<Run>) { ui.styled_text(runs, wraps: false) }
 
+pub fn star() -> Run { run("★", Style { color: :yellow }) }
+
 table family_color(family: Family) -> Color {
   :yours   => :cyan
   :okafors => :magenta

@@ -4,6 +4,7 @@ import ./app { App, Handover }
 import ./goods { Good }
 import ./ink { bad_news, bold, faint, key_hints, run }
 import ./people { Person, Relative }
+import ./race_view
 import ./report_view
 import ./store { Store, armful }
 
@@ -25,7 +26,8 @@ fn prompt(app: App) -> (List<Run>, List<Run>) {
   }
 
   match app.mode {
-    _ if app.interruption == :rules => ([], key_hints([("Space", "play"), ("q", "quit")]))
+    _ if app.interruption == :rules =>
+      (race_view.row(app.game.outlook(:yours)), key_hints([("Space", "play"), ("q", "quit")]))
     _ if app.interruption == :quit_question and app.game.is_closed() =>
       (ask("Go home without the closing report?"), key_hints([("y", "quit"), ("n", "stay")]))
     _ if app.interruption == :quit_question =>

@@ -47,16 +47,16 @@ test "the whole screen, in the middle of an evening" {
     │                  ││                  ││                  ││                  │
     │                  ││                  ││                  ││                  │
     ╰ wait ~3:41 ──────╯╰ wait ~1:23 ──────╯╰ wait ~1:27 ──────╯╰ wait ~1:04 ──────╯
-     Recipe cards  ✓ paid  ~ in line  ★ a race          News
-    ★Carrot cake 12   carrot ~Flour  ✓Eggs    lemon     Pearl joined line 4
-     Pasta bake   7   Pasta   Pasta  ✓Milk    Bread     Price check on 4: apple!
-     Apple tart   5  ~apple  ~apple  ~Flour             Pip joined line 3
-     Lemon curd   5   lemon   lemon   Eggs              Dad paid
-     Goods  coupons left: 2                             Gran paid
+    ★ Okafors ~0:51  Parks ~1:23  You need 2            News
+     Recipe cards  ✓ paid  ~ in line  ★ a race          Pearl joined line 4
+    ★Carrot cake 12   carrot ~Flour  ✓Eggs    lemon     Price check on 4: apple!
+     Pasta bake   7   Pasta   Pasta  ✓Milk    Bread     Pip joined line 3
+     Apple tart   5  ~apple  ~apple  ~Flour             Dad paid
+     Lemon curd   5   lemon   lemon   Eggs              Gran paid
      Shelves   aa  c   l   ooo ttt BB  EEE FF  MMM P    You made Slaw +3
      Your list ·   c   lll ·   ·   B   E   ·   ·   PP   You made Bruschetta +3
      Pantry    ·   ·   ·   ·   ·   ·   E   ·   M   ·    Okafors made Gazpacho +8
-     Gran is free              Dad is free               Kit pays in ~0:15
+     Gran is free         Dad is free          Kit pays in ~0:15    coupons left: 2
      Your turn.
      s send   m move   h hand over   w wait   ? rules   q quit
     """
@@ -100,7 +100,7 @@ test "the screen shows your cards, the shelves and your list" {
 
 // The four cards on the screen, with one space between their words.
 fn Player.cards(edit self) -> List<Text> {
-  @look().lines()[13..17].map(row => {
+  @look().lines()[14..18].map(row => {
     row.char_list().first_items(51).map(char => "{char}").join("").words().list().join(" ")
   })
 }
@@ -129,6 +129,18 @@ test "a basket that completes two cards is marked on the one that the kitchen th
   _ = player.press("4 ")
   while player.app.game.store.find(gran) is not none { _ = player.press("w ") }
   expect player.app.game.kitchen(:yours).cooked == [:pancakes]
+}
+
+// The race, without the heading of the news that's beside it.
+fn Player.race(edit self) -> Text { @look().lines()[12].trim_suffix("News").trim() }
+
+test "a basket joins the race when it's sent, and not while it's being filled" {
+  var player = Player.new(144)
+  expect player.race() == "★ You need 4  Okafors need 4  Parks need 4"
+  _ = player.press("sptmo")
+  expect player.race() == "★ You need 4  Okafors need 4  Parks need 4"
+  _ = player.press("1")
+  expect player.race().starts_with("★ You ~1:32  ") and player.app.game.turn() == :okafors
 }
 
 test "the news tells what the other families did" {
@@ -370,6 +382,10 @@ test "any keys leave a whole screen, with nothing cut off" (seed: u32) {
     if player.session.has_quit() { return }
     expect screen.lines().size == 24
     expect player.app.is_busy() or not screen.contains("…")
+
+    // The race is there just while the store is open, even under the rules.
+    race = screen.lines().filter(row => row.trim().starts_with("★ ") and row.contains("Okafors"))
+    expect race.size == if player.app.game.is_closed() { 0 } else { 1 }
   }
 }
 
