@@ -2,7 +2,7 @@
 import extra/tui { Key }
 import ./game { Action, Game, Trip }
 import ./goods { Basket, Good }
-import ./people { Person, Relative }
+import ./people { Family, Person, Relative }
 import ./rivals
 import ./store { LaneIndex, Refusal, Store, armful }
 
@@ -42,6 +42,8 @@ pub type App {
   pub readonly game: Game,
   pub readonly mode: Mode = :choosing_action,
   pub readonly interruption: Interruption? = none,
+  // The family whose cards are on the screen.
+  pub readonly looking_at: Family = :yours,
   // Why the last key did nothing.
   pub readonly refusal: Refusal? = none,
   pub readonly has_quit: Bool = false,
@@ -74,14 +76,22 @@ pub fn App.press(edit self, key: Key) {
 
   while @is_busy() { @advance() }
   @refusal = none
+  looked_at = replace(edit @looking_at, :yours)
   match (@interruption.take(), key) {
     (some(:quit_question), _) => @has_quit = key == :char('y')
     (_, :char('q')) if @game.turns_taken == 0 or @mode is :reading_report => @has_quit = true
     (_, :char('q')) => @interruption = :quit_question  // It's next to w, so it's easy to hit.
     (some(:rules), _) => {}
     (none, :char('?')) => @show_rules()
+    (none, :char('o')) if @mode is :choosing_action => @looking_at = next_to_look_at(looked_at)
     (none, _) => @respond(key) catch refusal { @refusal = refusal }
   }
+}
+
+table next_to_look_at(family: Family) -> Family {
+  :yours   => :okafors
+  :okafors => :parks
+  :parks   => :yours
 }
 
 fn App.respond(edit self, key: Key) {

@@ -1,4 +1,4 @@
-// The bottom half of the screen: the race, your cards, your list, your relatives and the news.
+// The bottom half of the screen: the race, the news, and one family's cards, list and relatives.
 import extra/tui { Frame, Run, Style }
 import ./game { Action, Event }
 import ./goods { Good }
@@ -18,7 +18,14 @@ const news_rows = relatives_row - race_row - 1
 // `picked` is the basket that the player is filling, which is shown as if it had been sent.
 pub fn draw(edit frame: Frame, outlook: Outlook, events: [Event], picked: [Good]) {
   frame.put_row(0, race_row, race_view.row(outlook))
-  heading(edit frame, 1, cards_row, "Recipe cards", "✓ paid  ~ in line  ★ a race")
+  is_yours = outlook.family == :yours
+  title = if is_yours {
+    run("Recipe cards")
+  } else {
+    run("{outlook.family.label}' cards", ink.family_style(outlook.family))
+  }
+
+  heading(edit frame, 1, cards_row, title, "✓ paid  ~ in line  ★ a race")
   for at, card in outlook.cards(picked) { frame.put_row(0, cards_row + 1 + at, card_row(card)) }
 
   list = outlook.shopping_list(picked)
@@ -27,7 +34,11 @@ pub fn draw(edit frame: Frame, outlook: Outlook, events: [Event], picked: [Good]
     goods_row,
     tally("Shelves", good => outlook.store.stock(good) - picked.count(each => each == good)),
   )
-  frame.put_row(1, goods_row + 1, tally("Your list", good => list.count(each => each == good)))
+  frame.put_row(
+    1,
+    goods_row + 1,
+    tally(if is_yours { "Your list" } else { "List" }, good => list.count(each => each == good)),
+  )
   frame.put_row(
     1,
     goods_row + 2,
@@ -38,14 +49,14 @@ pub fn draw(edit frame: Frame, outlook: Outlook, events: [Event], picked: [Good]
     frame.put_row(1 + at * relative_width, relatives_row, whereabouts(outlook, who))
   }
 
-  coupons = "coupons left: {outlook.store.coupons_left(:yours)}"
+  coupons = "coupons left: {outlook.store.coupons_left(outlook.family)}"
   frame.put(1 + Relative.all.size * relative_width, relatives_row, coupons, faint)
   draw_news(edit frame, events)
 }
 
-fn heading(edit frame: Frame, column: Int, row: Int, title: Str, note: Str) {
+fn heading(edit frame: Frame, column: Int, row: Int, title: Run, note: Str) {
   frame.put_row(column, row, [
-    run(title, Style { bold: true, underline: true }),
+    run(title.text, Style { ..title.style, bold: true, underline: true }),
     run("  {note}", faint),
   ])
 }
@@ -91,7 +102,7 @@ fn tally(title: Str, amount: fn(Good) -> Size) -> List<Run> {
 }
 
 fn whereabouts(outlook: Outlook, who: Relative) -> List<Run> {
-  person = Person.relative(:yours, who)
+  person = Person.relative(outlook.family, who)
   name = run("{person.label()} ", ink.person_style(person))
   spot = outlook.store.find(person) else return [name, run("is free", good_news)]
   wait = outlook.store.wait_at(spot)
@@ -101,7 +112,7 @@ fn whereabouts(outlook: Outlook, who: Relative) -> List<Run> {
 
 // What happened before your latest turn is faint.
 fn draw_news(edit frame: Frame, events: [Event]) {
-  heading(edit frame, news_column + 1, race_row, "News", "")
+  heading(edit frame, news_column + 1, race_row, run("News"), "")
   latest_turn = events.find_last_where(event => event is :acted(:yours, _)) else 0
   var news = List<Run>()
   for at, event in events {

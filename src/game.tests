@@ -202,7 +202,9 @@ fn screen_after(game: Game, keys: Str) -> List<List<Run>> {
 }
 
 // These reach each screen that a turn can show. None goes on after the key that ends the turn.
-const keys_of_a_turn = ["", "s\t", "s\t\t$", "s\t1", "mg", "md", "mk", "hgd\t", "hdk\t", "hkg\t"]
+const keys_of_a_turn = [
+  "", "o", "oo", "s\t", "s\t\t$", "s\t1", "mg", "md", "mk", "hgd\t", "hdk\t", "hkg\t",
+]
 
 test "the screen is the same whichever tags are bad and cards are to come" (seed: u32) {
   var game = Game.new(seed), rng = random.new(seed)

@@ -32,8 +32,10 @@ fn prompt(app: App) -> (List<Run>, List<Run>) {
       (ask("Go home without the closing report?"), key_hints([("y", "quit"), ("n", "stay")]))
     _ if app.interruption == :quit_question =>
       (ask("Abandon your baskets and go home?"), key_hints([("y", "quit"), ("n", "keep playing")]))
-    :choosing_action if app.game.is_closed() =>
-      (ask("The store has closed."), key_hints([("Enter", "closing report"), ("q", "quit")]))
+    :choosing_action if app.game.is_closed() => (
+      ask("The store has closed."),
+      key_hints([("Enter", "closing report"), ("o", "others"), ("q", "quit")]),
+    )
     :choosing_action => (
       ask("Your turn."),
       key_hints([
@@ -41,6 +43,7 @@ fn prompt(app: App) -> (List<Run>, List<Run>) {
         ("m", "move"),
         ("h", "hand over"),
         ("w", "wait"),
+        ("o", "others"),
         ("?", "rules"),
         ("q", "quit"),
       ]),

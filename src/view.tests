@@ -58,7 +58,7 @@ test "the whole screen, in the middle of an evening" {
      Pantry    ·   ·   ·   ·   ·   ·   E   ·   M   ·    Okafors made Gazpacho +8
      Gran is free         Dad is free          Kit pays in ~0:15    coupons left: 2
      Your turn.
-     s send   m move   h hand over   w wait   ? rules   q quit
+     s send   m move   h hand over   w wait   o others   ? rules   q quit
     """
 }
 
@@ -141,6 +141,72 @@ test "a basket joins the race when it's sent, and not while it's being filled" {
   expect player.race() == "★ You need 4  Okafors need 4  Parks need 4"
   _ = player.press("1")
   expect player.race().starts_with("★ You ~1:32  ") and player.app.game.turn() == :okafors
+}
+
+test "o shows the Okafors' cards and then the Parks', and s brings mine back" {
+  var player = Player.new(144)
+  expect player.press("o").contains("Okafors' cards")
+  expect player.look().contains("List      a   c   l   o   tt  BB  ·   ·   MM  PPP")
+  expect player.cards()[1..] == [
+    "Juice 6 apple carrot lemon",
+    "Pasta bake 7 Pasta Pasta Milk Bread",
+    "Bruschetta 3 Bread tomato",
+  ]
+  expect player.press("o").contains("Parks' cards")
+  expect player.cards()[1..]
+    == ["Carrot soup 6 carrot carrot onion", "Pancakes 5 Eggs Flour Milk", "Custard 3 Eggs Milk"]
+  screen = player.press("sptmo")
+  expect screen.contains("Recipe cards") and screen.contains("Gran takes PtMo")
+  expect player.cards()[..2]
+    == ["★Lasagna 12 ~Pasta ~tomato ~Milk ~onion", "Spaghetti 5 Pasta tomato onion"]
+}
+
+test "looking shows a family's marks, list, pantry, coupons and relatives" {
+  var player = Player.new()
+  expect player.press("saMt$2sbec3s\t1mk3wwoo").lines()[13..22].join("\n") == """
+     Parks' cards  ✓ paid  ~ in line  ★ a race          Pearl joined line 4
+    ★Carrot cake 12  ~carrot ~Flour  ~Eggs   ~lemon     Price check on 4: apple!
+     Juice        6  ~apple  ✓carrot ~lemon             Pip joined line 3
+     Pasta salad  8  ~Pasta  ✓tomato ✓carrot ✓lemon     Dad paid
+     Pasta bake   7  ~Pasta  ~Pasta  ~Milk   ~Bread     Gran paid
+     Shelves   aa  c   l   ooo ttt BB  EEE FF  MMM P    You made Slaw +3
+     List      ·   ·   ·   ·   ·   ·   ·   ·   ·   ·    You made Bruschetta +3
+     Pantry    ·   cc  l   ·   t   ·   ·   ·   ·   ·    Okafors made Gazpacho +8
+     Pearl pays in ~1:04  Paul pays in ~1:23   Pip pays in ~0:41    coupons left: 0
+    """
+}
+
+test "a third o or Esc brings my cards back, and looking costs no turn" {
+  var player = Player.new()
+  own = player.press("{"w".repeat(each(0, 5, 18))} ")
+  game = copy player.app.game
+  expect player.press("o") != own
+  match each(0..3) {
+    0 => _ = player.press("oo")
+    1 => player.session.send_event(:key(:escape, :plain))
+    else => {
+      _ = player.press("o")
+      player.session.send_event(:key(:escape, :plain))
+    }
+  }
+
+  expect player.look() == own and player.app.game.events == game.events
+}
+
+test "any other key brings my cards back, and then acts as usual" {
+  var player = Player.new()
+  _ = player.press("{"w".repeat(each(0, 5, 18))} ")
+  var looker = Player { app: player.app, session: ui.Session.new((80, 24)) }
+  _ = looker.press(each("o", "oo"))
+  for key in common_keys.filter(keys => keys != "o") {
+    expect outcome_of(looker.app, (80, 24), key) == outcome_of(player.app, (80, 24), key)
+  }
+}
+
+test "o doesn't look while an action is being chosen, in the report, or as it answers" {
+  var player = player_with_neighbors()
+  _ = player.press(each("s", "m", "mg", "h", "hd", "hdg", "?", "q", "{"w".repeat(16)}\r"))
+  expect not player.press("o").contains("Okafors' cards") and player.app.looking_at == :yours
 }
 
 test "the news tells what the other families did" {
@@ -372,7 +438,7 @@ test "Q quits on a terminal that's too small" {
 const common_keys = [
   "s\t1", "s\t2", "s\t\t3", "s\t\t4", "s", "mg", "md", "mk", "hgd", "hdg", "hkd", "hdk", "hgk",
   "hkg", "\t", "\r", "\x7f", "\x1b ", "$", "1", "2", "3", "4", "5", "0", "a", "m", "E", "é", "w",
-  "wwww", "?", "q", "n", "r", "\x1b[B",
+  "wwww", "o", "?", "q", "n", "r", "\x1b[B",
 ]
 
 test "any keys leave a whole screen, with nothing cut off" (seed: u32) {
@@ -391,7 +457,7 @@ test "any keys leave a whole screen, with nothing cut off" (seed: u32) {
 
 test "no keys change the evening while the terminal is too small, and q still asks" (seed: u32) {
   var player = Player.new(seed), rng = random.new(seed)
-  screen = player.press("w {each("", "s\t", "m", "h", "?")}")
+  screen = player.press("w {each("", "s\t", "m", "h", "o", "?")}")
   player.session.resize(each((79, 24), (80, 23), (40, 10)))
   _ = player.look()
   for _ in 0..30 {
@@ -448,7 +514,7 @@ test "every letter does the same in either case, on every screen and any termina
   var player = player_with_neighbors()
   closing = "w".repeat(16)
   _ = player.press(
-    each("", "w", "s", "m", "mg", "h", "hd", "hdg", "?", "q", closing, "{closing}\r")
+    each("", "w", "s", "m", "mg", "h", "hd", "hdg", "o", "?", "q", closing, "{closing}\r")
   )
   size = each((80, 24), (40, 10))
   for letter in "abcdefghijklmnopqrstuvwxyz".chars {
