@@ -1,6 +1,7 @@
 // The state of the interface, and what each key does to it.
 import extra/tui { Key }
-import ./game { Action, Game, Trip }
+import ./actions { Action, Trip }
+import ./game { Game }
 import ./goods { Basket, Good }
 import ./people { Family, Person, Relative }
 import ./rivals

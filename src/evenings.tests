@@ -1,6 +1,7 @@
 // Plays evenings with far more switching and handing over than a sensible family would do.
 import random
-import ./game { Action, Game, Trip }
+import ./actions { Action, Trip }
+import ./game { Game }
 import ./goods { Good }
 import ./people { Family, Relative }
 import ./rivals

@@ -1,6 +1,7 @@
 // The bottom half of the screen: the race, the news, and one family's cards, list and relatives.
 import extra/tui { Frame, Run, Style }
-import ./game { Action, Event }
+import ./actions { Action }
+import ./game { Event }
 import ./goods { Good }
 import ./ink { bad_news, bold, faint, good_news, minutes, run }
 import ./people { Family, Person, Relative }

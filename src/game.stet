@@ -1,11 +1,12 @@
 // One evening at the store. Each minute, every family takes a turn and then the registers run.
 import random
+import ./actions { Action }
 import ./cashiers { Cashier }
-import ./goods { Basket, Good, Item }
+import ./goods { Good, Item }
 import ./hindsight { LineChange, Review }
 import ./kitchens { Kitchen }
 import ./lanes { Lane, Receipt, Shopper }
-import ./people { Family, Person, Relative, Stranger, family_count }
+import ./people { Family, Person, Stranger, family_count }
 import ./recipes { Recipe }
 import ./shopping { Outlook }
 import ./store { LaneIndex, Store, armful, lane_count }
@@ -18,40 +19,6 @@ pub const closing_time = rounds * 60
 pub const price_check_odds = 15
 const goods_per_delivery = 7
 const strangers_at_opening = 5
-
-pub data Trip { goods: List<Good>, has_coupon: Bool = false, lane: LaneIndex }
-
-// Estimates the seconds until this trip would be paid for.
-pub fn Trip.wait(self, store: Store) -> Int {
-  items = @goods.map(good => Item { good, serial: 0 })
-  store.lanes[@lane].wait_with(Basket { items, has_coupon: @has_coupon })
-}
-
-pub type Action =
-  | send(Relative, Trip)
-  | switch(Relative, LaneIndex)
-  | hand(Relative, Relative, List<Good>)
-  | wait
-
-spec fn Action.is_allowed(self, store: Store, family: Family) -> Bool {
-  match self {
-    :send(who, trip) =>
-      store.may_send(:relative(family, who), trip.goods, trip.has_coupon, trip.lane)
-    :switch(who, lane) => store.may_switch(:relative(family, who), lane)
-    :hand(giver, taker, goods) => store.may_hand(family, giver, taker, goods)
-    :wait => true
-  }
-}
-
-spec fn Action.is_carried_out(self, before: Store, after: Store, family: Family) -> Bool {
-  match self {
-    :send(who, trip) =>
-      after.has_sent(before, :relative(family, who), trip.goods, trip.has_coupon, trip.lane)
-    :switch(who, lane) => after.has_switched(before, :relative(family, who), lane)
-    :hand(giver, taker, goods) => after.has_handed(before, family, giver, taker, goods)
-    :wait => after == before
-  }
-}
 
 pub type Event =
   | acted(Family, Action)
@@ -179,14 +146,8 @@ pub fn Game.play(edit self, action: Action) {
 
   family = @turn() else panic("it's someone's turn")
   before = @store
-  match action {
-    :send(who, trip) => @store.send(:relative(family, who), trip.goods, trip.has_coupon, trip.lane)
-    :switch(who, lane) => {
-      from = @store.switch(:relative(family, who), lane)
-      @line_changes.push(LineChange.new(before, from, @store, @time))
-    }
-    :hand(giver, taker, goods) => @store.hand(family, giver, taker, goods)
-    :wait => {}
+  if action.carry_out(edit @store, family) is some(from) {
+    @line_changes.push(LineChange.new(before, from, @store, @time))
   }
 
   for edit change in @line_changes { change.follow_turn(before, @store) }

@@ -1,9 +1,11 @@
 import extra/term_ui as ui
 import extra/tui { Key, Run }
+import ./actions { Action, Trip }
 import ./app { App }
 import ./evenings { draw_action, play_step }
 import ./helpers { buy, dad, gran, monk, obi, paul, pearl, seconds_until_paid, words_of }
 import ./model { Model, Twist, cart_of }
+import ./people { Relative }
 import ./rivals
 import ./view
 

@@ -1,6 +1,7 @@
 // These check the reviews against what happens when the evening is really played both ways.
+import ./actions { Action }
 import ./evenings { evening_until }
-import ./game { Action, Game }
+import ./game { Game }
 import ./helpers { seconds_until_paid }
 import ./people { Family, Relative }
 import ./rivals

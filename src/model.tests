@@ -1,7 +1,7 @@
 // A plain model of the lines, written from the rules. It's told which actions were allowed, and it
 // copies each new basket, but it works out for itself who stands where and when they pay.
+import ./actions { Action }
 import ./cashiers { Cashier }
-import ./game { Action }
 import ./goods { Basket, Good, Item }
 import ./people { Family, Person }
 import ./store { Store }

@@ -1,6 +1,7 @@
 import random
+import ./actions { Action, Trip }
 import ./evenings { play_step, whole_evening }
-import ./game { Action, Event, Trip }
+import ./game { Event }
 import ./helpers { words_of }
 import ./people { Person }
 import ./recipes { Recipe }

@@ -1,5 +1,5 @@
 // How a computer family chooses its action. It sees only an Outlook, as the player does.
-import ./game { Action, Trip }
+import ./actions { Action, Trip }
 import ./people { Family, Relative }
 import ./shopping { Outlook }
 import ./store { LaneIndex, armful, lane_count }

@@ -1,3 +1,4 @@
+import ./actions { Action, Trip }
 import ./evenings { evening_until }
 import ./game { Game }
 import ./goods { Good }
