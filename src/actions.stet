@@ -29,6 +29,13 @@ pub fn Action.carry_out(self, edit store: Store, family: Family) -> Spot? {
   none
 }
 
+// The store as this action would leave it, or none if it would be refused.
+pub fn Action.outcome(self, store: Store, family: Family) -> Store? {
+  var after = copy store
+  _ = @carry_out(edit after, family) catch _ { return none }
+  after
+}
+
 pub spec fn Action.is_allowed(self, store: Store, family: Family) -> Bool {
   match self {
     :send(who, trip) =>

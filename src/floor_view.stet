@@ -1,10 +1,12 @@
 // The top half of the screen: the clock, the scores and the four lanes. It's drawn from an
 // Outlook and not from the Game, so that no estimate can use more than the player knows.
 import extra/tui { Frame, Run, Style }
+import ./actions { Action }
 import ./app { Mode }
 import ./ink { bad_news, bold, faint, minutes, run }
 import ./lanes { Lane, express_limit, line_capacity }
 import ./people { Family }
+import ./race
 import ./shopping { Outlook }
 import ./store { LaneIndex, lane_count }
 
@@ -67,15 +69,19 @@ fn estimate(outlook: Outlook, mode: Mode, index: LaneIndex) -> Run {
   lane = outlook.store.lanes[index]
   match mode {
     :filling(errand) if not errand.goods.is_empty() => {
-      offer(outlook, index, errand.goods.size, errand.trip_to(index).wait(outlook.store))
+      trip = errand.trip_to(index)
+      footer = offer(outlook, index, errand.goods.size, trip.wait(outlook.store))
+      star_if_leading(footer, outlook, :send(errand.who, trip))
     }
     :choosing_line(who) if outlook.store.find(:relative(:yours, who)) is some(spot) => {
       if spot.lane == index {
-        return run(" stay: ~{minutes(outlook.store.wait_at(spot))} ", bold)
+        footer = run(" stay: ~{minutes(outlook.store.wait_at(spot))} ", bold)
+        return star_if_leading(footer, outlook, :wait)
       }
 
       basket = outlook.store.shopper_at(spot).basket
-      offer(outlook, index, basket.items.size, lane.wait_with(basket))
+      footer = offer(outlook, index, basket.items.size, lane.wait_with(basket))
+      star_if_leading(footer, outlook, :switch(who, index))
     }
     else => run(" wait ~{minutes(lane.wait_for(lane.line.size))} ")
   }
@@ -88,6 +94,13 @@ fn offer(outlook: Outlook, lane: LaneIndex, item_count: Size, wait: Int) -> Run 
     none if wait > outlook.seconds_left => run(" too late: ~{minutes(wait)} ", bad_news)
     none => run(" pay in ~{minutes(wait)} ", ink.family_style(:yours))
   }
+}
+
+// The longest estimates give up their margins to make room.
+fn star_if_leading(footer: Run, outlook: Outlook, action: Action) -> Run {
+  if race.lead_after(outlook, action) is none { return footer }
+  text = "{footer.text}★ "
+  run(if text.char_count() > inner_width { text.trim() } else { text }, footer.style)
 }
 
 fn speed(label: Str, seconds: Int, width: Size) -> List<Run> {

@@ -1,5 +1,6 @@
 import ./app { Errand }
 import ./evenings { evening_until }
+import ./goods { Good }
 import ./helpers { gran, monk, outlook_on, seconds_until_paid, words_of }
 import ./people { Person, Relative, Stranger }
 import ./store { Refusal, Store }
@@ -34,6 +35,10 @@ test "a full line says so, and offers no wait" {
   expect footer(store, 600, :filling(Errand { who: :parent, goods: [:eggs] }), 1) == "full"
 }
 
+fn star(store: Store, seconds_left: Size) -> Str {
+  if race.Race(outlook_on(store, seconds_left)).leader == :yours { " ★" } else { "" }
+}
+
 // Makes the move, and expects that the lane's footer had told what would come of it.
 fn expect_true_offer(
   store: Store,
@@ -50,8 +55,8 @@ fn expect_true_offer(
   }
 
   wait = seconds_until_paid(moved, person)
-  expect footer(store, wait, mode, lane) == "pay in ~{minutes(wait)}"
-  expect footer(store, wait - 1, mode, lane) == "too late: ~{minutes(wait)}"
+  expect footer(store, wait, mode, lane) == "pay in ~{minutes(wait)}{star(moved, wait)}"
+  expect footer(store, wait - 1, mode, lane) == "too late: ~{minutes(wait)}{star(moved, wait - 1)}"
 }
 
 test "each offer for a switch is what the register would then take" (seed: u32, turn: u8) {
@@ -60,7 +65,7 @@ test "each offer for a switch is what the register would then take" (seed: u32, 
     person = Person.relative(:yours, who)
     spot = store.waiting_spot(person) catch _ { continue }
     stay = minutes(seconds_until_paid(store, person))
-    expect footer(store, 600, :choosing_line(who), spot.lane) == "stay: ~{stay}"
+    expect footer(store, 600, :choosing_line(who), spot.lane) == "stay: ~{stay}{star(store, 600)}"
     for lane in 0..lane_count {
       expect_true_offer(store, :choosing_line(who), lane, person, (edit moved) => {
         _ = moved.switch(person, lane)
@@ -103,4 +108,13 @@ test "only the items that have been scanned are struck out" {
   store.send(monk, [:eggs], false, 0)
   expect words_of(shopper(store.lanes[0], 0).filter(each => each.style.strike)) == "a"
   expect not shopper(store.lanes[0], 1).any(each => each.style.strike)
+}
+
+test "an estimate that's too late has its star if another basket leads, and the longest fits" {
+  var store = Store.new([:marge, :zed, :dolly, :walt])
+  store.send(gran, [:eggs, :flour, :milk, :onion], false, 0)
+  for stranger in Stranger.all[..5] { store.send(:stranger(stranger), Good.all[..8], true, 1) }
+  mode = Mode.filling(Errand { who: :parent, goods: [:eggs, :eggs, :apple] })
+  expect estimate(outlook_on(store, 42), mode, 1).text == "too late: ~10:10 ★"
+  expect estimate(outlook_on(store, 41), mode, 1).text == " too late: ~10:10 "
 }

@@ -586,3 +586,77 @@ test "a family that's a second later is too late, and nobody leads" {
   game.pass_minute()
   expect game.makers_of(:lasagna).is_empty()
 }
+
+fn footers_after(game: Game, keys: Str) -> List<Text> {
+  row = words_of(screen_after(game, keys)[11])
+  row.split_text("╯").first_items(4).map(footer => footer.replace("╰", "").replace("─", "").trim())
+}
+
+const gran_ahead_of_obi: List<(Person, Int, Str)> = [
+  (monk, 1, "BE"),
+  (gran, 1, "PtMo"),
+  (obi, 1, "PtMo"),
+  (:stranger(:nurse), 2, "BEF"),
+  (:stranger(:clown), 3, "a"),
+]
+
+test "the star for a switch allows for the rival who would move up" {
+  game = race_scene(gran_ahead_of_obi)
+  expect race_after(game).starts_with("You ~1:16 Okafors ~1:58")
+  expect footers_after(game, "mg")
+    == ["stay: ~1:16 ★", "pay in ~1:12 ★", "pay in ~1:20", "too many items"]
+  expect race_after(game, "mg3").starts_with("Okafors ~1:16 You ~1:20")
+}
+
+test "the stars for a trip allow for its coupon, and for a card that would take its items" {
+  var game = race_scene([(monk, 1, "a"), (obi, 1, "PtMo")])
+  expect footers_after(game, "sptmo")[1..3] == ["pay in ~0:44 ★", "pay in ~0:52 ★"]
+  expect footers_after(game, "sptmo$")[1..3] == ["pay in ~1:19", "pay in ~1:22"]
+
+  // If Dad's Eggs come before Gran's basket, Custard takes the Milk that the Lasagna needs.
+  game = race_scene([(gran, 1, "Pto")])
+  game.kitchens[0] = Kitchen.new([:custard, :slaw, :juice, :pizza])
+  buy(edit game.kitchens[0], [:milk])
+  expect footers_after(game, "se")[..2] == ["pay in ~0:52 ★", "pay in ~0:16"]
+}
+
+// Expects a star beside each estimate just if its key leaves you leading, and counts the stars.
+fn expect_true_stars(game: Game, keys: Str) -> Int {
+  footers = footers_after(game, keys)
+  for lane, footer in footers {
+    if footer.starts_with("wait") { return 0 }
+    var app = App.new(game)
+    for char in "{keys}{lane + 1}".chars {
+      app.press(if char == '\t' { :tab } else { :char(char) })
+    }
+
+    // To stay is to leave things as they are, and a move that's refused has no estimate.
+    is_leading = leader_shown(app.game).starts_with("You")
+    expect footer.ends_with("★") == (footer.contains("~") and is_leading)
+  }
+
+  footers.count(footer => footer.ends_with("★"))
+}
+
+fn expect_true_stars_all_evening(seed: u32) -> Int {
+  var game = Game.new(seed), rng = random.new(seed), stars = 0
+  while not game.is_closed() {
+    if game.turn() == :yours {
+      for keys in ["s\t", "s\t\t$", "sa", "mg", "md", "mk"] {
+        stars += expect_true_stars(game, keys)
+      }
+    }
+
+    play_step(edit game, edit rng)
+  }
+
+  stars
+}
+
+test "an estimate has a star just when choosing it leaves you leading" (seed: u32) {
+  _ = expect_true_stars_all_evening(seed)
+}
+
+test "five evenings show many such stars" {
+  expect List.filled_by(5, seed => u32(seed)).sum(seed => expect_true_stars_all_evening(seed)) > 50
+}

@@ -1,4 +1,5 @@
 // The race for the special. It's worked out from an Outlook, and is the same for every family.
+import ./actions { Action }
 import ./people { Family }
 import ./shopping { Outlook, Prospect }
 
@@ -21,5 +22,17 @@ fn rank(prospect: Prospect) -> (Int, Int, Int) {
   match prospect {
     :due(wait, lane) => (0, wait, lane)
     :needs(goods) => (1, goods.size, 0)
+  }
+}
+
+// The time with which the family would lead just after this action. Returns none if it wouldn't
+// lead, or if the action would be refused.
+pub fn lead_after(outlook: Outlook, action: Action) -> Int? {
+  store = try action.outcome(outlook.store, outlook.family)
+  race = Race(Outlook { ..outlook, store })
+  if race.leader == outlook.family and race.entrants[0].prospect is :due(wait, _) {
+    wait
+  } else {
+    none
   }
 }

@@ -137,7 +137,8 @@ fn Player.race(edit self) -> Text { @look().lines()[12].trim_suffix("News").trim
 test "a basket joins the race when it's sent, and not while it's being filled" {
   var player = Player.new(144)
   expect player.race() == "★ You need 4  Okafors need 4  Parks need 4"
-  _ = player.press("sptmo")
+  expect player.press("sptmo").lines()[11]
+    == "╰ pay in ~1:32 ★ ──╯╰ pay in ~1:33 ★ ──╯╰ pay in ~1:50 ★ ──╯╰ too many items ──╯"
   expect player.race() == "★ You need 4  Okafors need 4  Parks need 4"
   _ = player.press("1")
   expect player.race().starts_with("★ You ~1:32  ") and player.app.game.turn() == :okafors
