@@ -15,6 +15,8 @@ pub fn Errand.trip_to(self, lane: LaneIndex) -> Trip {
 
 pub data Handover { giver: Relative, taker: Relative, goods: List<Good> = [] }
 
+fn Handover.action(self) -> Action { :hand(@giver, @taker, @goods) }
+
 // Returns the giver's basket, and how many of its items the taker has room for.
 pub fn Handover.limits(self, store: Store) -> (Basket, Int) {
   (from, to) = store.hand_spots(:yours, @giver, @taker) catch _ {
@@ -53,6 +55,15 @@ pub type App {
 pub fn App.new(take game: Game) -> App { App { game } }
 
 pub fn App.show_rules(edit self) { @interruption = :rules }
+
+// The store as it will be if the items that have been picked are handed over.
+pub fn App.planned_store(self) -> Store {
+  if @mode is :handing(handover) and not handover.goods.is_empty() {
+    handover.action().outcome(@game.store, :yours) else panic("each item was allowed")
+  } else {
+    @game.store
+  }
+}
 
 // Whether a computer family or the registers have to move before the player can.
 pub fn App.is_busy(self) -> Bool { not @game.is_closed() and @game.turn() != :yours }
@@ -168,9 +179,7 @@ fn App.next_suggestion(self, current: [Good]) -> List<Good> {
 }
 
 fn App.choose_items(edit self, take handover: Handover, key: Key) {
-  if key is :enter {
-    return @play(:hand(handover.giver, handover.taker, handover.goods))
-  }
+  if key is :enter { return @play(handover.action()) }
 
   (basket, room) = handover.limits(@game.store)
   if good_for(key) is some(good) {

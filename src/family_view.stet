@@ -7,6 +7,7 @@ import ./ink { bad_news, bold, faint, good_news, minutes, run }
 import ./people { Family, Person, Relative }
 import ./race_view
 import ./shopping { Card, Outlook, Supply }
+import ./store { Store }
 
 const race_row = 12
 const cards_row = race_row + 1
@@ -16,9 +17,12 @@ const relative_width = 21
 const news_column = 51
 const news_rows = relatives_row - race_row - 1
 
-// `picked` is the basket that the player is filling, which is shown as if it had been sent.
-pub fn draw(edit frame: Frame, outlook: Outlook, events: [Event], picked: [Good]) {
-  frame.put_row(0, race_row, race_view.row(outlook))
+// `picked` is the basket that the player is filling, which is shown as if it had been sent. The
+// race and the relatives' estimates are those of `planned`, which looks ahead to a handover.
+pub fn draw(edit frame: Frame, outlook: Outlook, events: [Event], picked: [Good], planned: Store) {
+  preview = Outlook { ..outlook, store: planned }
+  frame.put_row(0, race_row, race_view.row(preview))
+
   is_yours = outlook.family == :yours
   title = if is_yours {
     run("Recipe cards")
@@ -47,7 +51,7 @@ pub fn draw(edit frame: Frame, outlook: Outlook, events: [Event], picked: [Good]
   )
 
   for at, who in Relative.all {
-    frame.put_row(1 + at * relative_width, relatives_row, whereabouts(outlook, who))
+    frame.put_row(1 + at * relative_width, relatives_row, whereabouts(preview, who))
   }
 
   coupons = "coupons left: {outlook.store.coupons_left(outlook.family)}"

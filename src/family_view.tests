@@ -1,6 +1,5 @@
 import ./evenings { evening_until }
 import ./helpers { gran, monk, outlook_on, seconds_until_paid, words_of }
-import ./store { Store }
 
 fn status(store: Store, seconds_left: Size, who: Relative) -> Text {
   words_of(whereabouts(outlook_on(store, seconds_left), who))

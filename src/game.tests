@@ -197,8 +197,10 @@ fn with_other_deck(kitchen: Kitchen, edit rng: random.Rng) -> Kitchen {
 }
 
 // Every cell of the screen, with its style, after these keys are typed.
-fn screen_after(game: Game, keys: Str) -> List<List<Run>> {
-  var app = App.new(game), session = ui.Session.new((80, 24))
+fn screen_after(game: Game, keys: Str) -> List<List<Run>> { screen_of(App.new(game), keys) }
+
+fn screen_of(take app: App, keys: Str = "") -> List<List<Run>> {
+  var session = ui.Session.new((80, 24))
   session.send_keys(keys, uses_alt: false)
   session.render((edit provider) => with ui.View = edit provider { view.show(edit app) }).runs()
 }
@@ -659,4 +661,58 @@ test "an estimate has a star just when choosing it leaves you leading" (seed: u3
 
 test "five evenings show many such stars" {
   expect List.filled_by(5, seed => u32(seed)).sum(seed => expect_true_stars_all_evening(seed)) > 50
+}
+
+fn relatives_after(game: Game, keys: Str) -> Text {
+  words_of(screen_after(game, keys)[21]).cut_text(" coupons").0
+}
+
+fn handover_scene() -> Game {
+  nurse = Person.stranger(:nurse)
+  race_scene([(monk, 1, "a"), (obi, 1, "PtMo"), (gran, 2, "Pto"), (nurse, 3, "aac"), (dad, 3, "M")])
+}
+
+test "the race and the estimates show what a handover would give, and Enter makes it so" {
+  expect race_after(handover_scene(), each("", "hdg")).starts_with("Okafors ~0:56 You ~1:17")
+  keys = each("hdgm", "hdgm\r")
+  expect race_after(handover_scene(), keys).starts_with("You ~0:44 Okafors ~0:56")
+  expect relatives_after(handover_scene(), keys) == "Gran pays in ~0:44 Dad is free Kit is free"
+}
+
+test "Esc or Backspace takes back what a handover would give" {
+  game = handover_scene()
+  expect screen_after(game, "hdgm\x7f") == screen_after(game, "hdg")
+
+  var app = App.new(game)
+  for key in [Key.char('h'), :char('d'), :char('g'), :char('m'), :escape] { app.press(key) }
+  expect screen_of(app) == screen_after(game, "") and app.game.turn() == :yours
+}
+
+// Tries each handover of all that fits, and of an item less, and counts those that are allowed.
+fn expect_true_handovers(seed: u32) -> Int {
+  var game = Game.new(seed), rng = random.new(seed), allowed = 0
+  while not game.is_closed() {
+    for pair in if game.turn() == :yours { ["gd", "gk", "dg", "dk", "kg", "kd"][..] } else { [] } {
+      for keys in ["h{pair}\t", "h{pair}\t\x7f"] {
+        (before, after) = (screen_after(game, keys), screen_after(game, "{keys}\r"))
+        is_refused = not words_of(after[23]).starts_with("Space skip")
+        if is_refused { continue }
+        expect before[12] == after[12]
+        expect relatives_after(game, keys) == relatives_after(game, "{keys}\r")
+        allowed += 1
+      }
+    }
+
+    play_step(edit game, edit rng)
+  }
+
+  allowed
+}
+
+test "what's shown before any handover is what's shown just after it" (seed: u32) {
+  _ = expect_true_handovers(seed)
+}
+
+test "five evenings allow many such handovers" {
+  expect List.filled_by(5, seed => u32(seed)).sum(seed => expect_true_handovers(seed)) > 20
 }

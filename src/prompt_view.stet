@@ -6,6 +6,7 @@ import ./ink { bad_news, bold, faint, key_hints, run }
 import ./people { Person, Relative }
 import ./race_view
 import ./report_view
+import ./shopping { Outlook }
 import ./store { Store, armful }
 
 pub fn show(app: App) {
@@ -26,8 +27,10 @@ fn prompt(app: App) -> (List<Run>, List<Run>) {
   }
 
   match app.mode {
-    _ if app.interruption == :rules =>
-      (race_view.row(app.game.outlook(:yours)), key_hints([("Space", "play"), ("q", "quit")]))
+    _ if app.interruption == :rules => (
+      race_view.row(Outlook { ..app.game.outlook(:yours), store: app.planned_store() }),
+      key_hints([("Space", "play"), ("q", "quit")]),
+    )
     _ if app.interruption == :quit_question and app.game.is_closed() =>
       (ask("Go home without the closing report?"), key_hints([("y", "quit"), ("n", "stay")]))
     _ if app.interruption == :quit_question =>

@@ -74,7 +74,13 @@ fn page(app: App) {
         family => game.kitchen(family).score(),
       )
       floor_view.draw_lanes(edit frame, outlook, app.mode)
-      family_view.draw(edit frame, outlook.of(app.looking_at), game.events, picked)
+      family_view.draw(
+        edit frame,
+        outlook.of(app.looking_at),
+        game.events,
+        picked,
+        app.planned_store(),
+      )
     })
   }
 
