@@ -6,6 +6,7 @@ import ./evenings { draw_action, play_step }
 import ./helpers { buy, dad, gran, monk, obi, paul, pearl, seconds_until_paid, words_of }
 import ./model { Model, Twist, cart_of }
 import ./people { Relative }
+import ./race
 import ./rivals
 import ./view
 
@@ -715,4 +716,51 @@ test "what's shown before any handover is what's shown just after it" (seed: u32
 
 test "five evenings allow many such handovers" {
   expect List.filled_by(5, seed => u32(seed)).sum(seed => expect_true_handovers(seed)) > 20
+}
+
+// What Gran takes after these keys.
+fn basket_after(game: Game, keys: Str) -> Text {
+  words_of(screen_after(game, keys)[22]).words().list()[2]
+}
+
+test "Tab serves the special last if no trip would take the lead" {
+  expect basket_after(race_scene([(obi, 1, "PtMo")]), "s\t") == "acll"
+}
+
+test "Tab serves the special if some trip would take the lead" {
+  game = race_scene([(monk, 1, "a"), (obi, 1, "PtMo")])
+  expect basket_after(game, "s\t") == "PtMo"
+  expect footers_after(game, "s\t").map(footer => footer.ends_with("★"))
+    == [false, true, true, false]
+}
+
+test "a trip for the special has to be allowed" {
+  var game = race_scene([(monk, 1, "a"), (obi, 1, "PtMo")])
+  game.store.send(pearl, [:milk, :milk, :milk], false, 3)
+  expect basket_after(game, "s\t") == "acll"
+}
+
+test "a trip for the special counts on items that are marked on other cards" {
+  // With the tomato, three items take 0:33. All four would take 0:44, and Obi takes 0:42.
+  var game = race_scene([(obi, 1, "PtMo")])
+  game.kitchens[0] = Kitchen.new([:bruschetta, :juice, :lemon_curd, :slaw])
+  buy(edit game.kitchens[0], [:tomato])
+  expect not race.is_out_of_reach(game.outlook(:yours))
+}
+
+test "Tab serves the special as usual while nobody leads" {
+  expect basket_after(last_minute("BEF"), "s\t") == "PtMo"
+}
+
+test "a special that's served last still fills the room that's left" {
+  var game = race_scene([(obi, 1, "PtMo")])
+  game.kitchens[0] = Kitchen.new([:slaw, :eggy_bread, :juice, :pizza])
+  game.store.send(pearl, goods_of("aaa"), false, 3)
+  game.store.send(paul, goods_of("ccc"), false, 3)
+  expect basket_after(game, "s\t") == "BElP"
+}
+
+test "a computer family picks its items as Tab does" {
+  game = race_scene([(gran, 1, "PtMo")], turn: :okafors)
+  expect rivals.choose(game.outlook(:okafors)) is :send(_, trip) and trip.goods == goods_of("acll")
 }

@@ -1,7 +1,8 @@
 // The race for the special. It's worked out from an Outlook, and is the same for every family.
-import ./actions { Action }
+import ./actions { Action, Trip }
 import ./people { Family }
 import ./shopping { Outlook, Prospect }
+import ./store { lane_count }
 
 pub data Entrant { family: Family, prospect: Prospect }
 
@@ -35,4 +36,21 @@ pub fn lead_after(outlook: Outlook, action: Action) -> Int? {
   } else {
     none
   }
+}
+
+pub fn is_led_by_another(outlook: Outlook) -> Bool {
+  Race(outlook).leader is some(leader) and leader != outlook.family
+}
+
+// A trip to each lane with just what the family needs. The store may refuse any of them.
+pub fn trips_for_special(outlook: Outlook) -> List<Action> {
+  who = outlook.free_relative() else return []
+  :needs(goods) = outlook.prospect() else return []
+  List.filled_by(lane_count, lane => Action.send(who, Trip { goods, lane }))
+}
+
+// Whether another family leads, and no trip for the special would change that.
+pub fn is_out_of_reach(outlook: Outlook) -> Bool {
+  is_led_by_another(outlook)
+    and trips_for_special(outlook).all(trip => lead_after(outlook, trip) is none)
 }

@@ -2,6 +2,7 @@
 import ./goods { Good }
 import ./kitchens { FaceUp, amount, slots_by_value }
 import ./people { Family, Relative, family_count }
+import ./race
 import ./recipes { Recipe }
 import ./store { LaneIndex, Spot, Store }
 
@@ -143,10 +144,12 @@ pub fn Outlook.shopping_list(self, picked: [Good] = []) -> List<Good> {
 }
 
 // Chooses up to `count` goods from the list that are in stock. It begins with the cards that one
-// trip could complete, and among those, with the most points for each item.
+// trip could complete, and among those, with the most points for each item. A special that's out of
+// reach comes last.
 pub fn Outlook.suggestion(self, count: Size) -> List<Good> {
   var cards = @cards().filter(card => not card.missing().is_empty()), goods = List<Good>()
-  while cards.find_max_by(card => @promise(card, goods, count)) is some(best) {
+  is_put_off = race.is_out_of_reach(self)
+  while cards.find_max_by(card => @promise(card, goods, count, is_put_off)) is some(best) {
     for good in cards.remove(best).missing() {
       if @can_pick(copy goods + [good], count) { goods.push(good) }
     }
@@ -155,9 +158,16 @@ pub fn Outlook.suggestion(self, count: Size) -> List<Good> {
   goods
 }
 
-fn Outlook.promise(self, card: Card, picked: [Good], count: Size) -> (Bool, F64) {
+fn Outlook.promise(
+  self,
+  card: Card,
+  picked: [Good],
+  count: Size,
+  is_special_put_off: Bool,
+) -> (Bool, Bool, F64) {
   missing = card.missing()
-  (@can_pick(picked + missing, count), F64(card.recipe.points) / F64(missing.size))
+  comes_last = is_special_put_off and card.recipe.is_special
+  (not comes_last, @can_pick(picked + missing, count), F64(card.recipe.points) / F64(missing.size))
 }
 
 fn Outlook.can_pick(self, goods: [Good], count: Size) -> Bool {

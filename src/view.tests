@@ -35,28 +35,28 @@ test "the screen shows each lane's cashier, line and estimate" {
 test "the whole screen, in the middle of an evening" {
   var player = Player.new()
   expect player.press("saMt$2sbec3s\t1mk3ww ") == """
-     THE OTHER LINE MOVES FASTER   Closes in 12:00        You 8  Okafors 8  Parks 7
+     THE OTHER LINE MOVES FASTER   Closes in 12:00       You 8  Okafors 8  Parks 15
     ╭ 1 Kevin ─────────╮╭ 2 Inez ──────────╮╭ 3 Zed ───────────╮╭ 4 Marge ─ MAX 3 ─╮
     │ item  3s  veg 18s││ item  6s  veg 11s││ item  4s  veg  7s││ item  8s  veg  8s│
     │ $ 30s  check 200s││ $ 35s  check 180s││ $ 60s  check 240s││ $ 10s  check 120s│
-    │━┄┄┄┄┄┄┄┄┄┄┄┄┄┄┄┄┄││━━━━━━━━━━━━━━┄┄┄┄││━━━━━━━━━━┄┄┄┄┄┄┄┄││ PRICE CHECK 0:38 │
-    │ Obi   cFEl       ││ Ozzy  PPMB       ││▸Kit   aaFF       ││ Pearl acl        │
-    │ monk  PlEaB $    ││ Paul  FElP $     ││ Pip   PPMB       ││                  │
-    │ judge PlFcM $    ││                  ││ nurse aMFlot     ││                  │
+    │━┄┄┄┄┄┄┄┄┄┄┄┄┄┄┄┄┄││━━━━━━━━━━━━━━┄┄┄┄││━━━━━━━━━┄┄┄┄┄┄┄┄┄││ PRICE CHECK 0:38 │
+    │ Obi   cFEl       ││ Ozzy  PPMB       ││▸Kit   aaFc       ││ Pearl acl        │
+    │ coach PlEaB $    ││ Pip   PPMB $     ││ Paul  EFMF       ││                  │
+    │ judge PlFcM $    ││                  ││ monk  aMFlot     ││                  │
     │                  ││                  ││                  ││                  │
     │                  ││                  ││                  ││                  │
     │                  ││                  ││                  ││                  │
-    ╰ wait ~3:41 ──────╯╰ wait ~1:23 ──────╯╰ wait ~1:27 ──────╯╰ wait ~1:04 ──────╯
-    ★ Okafors ~0:51  Parks ~1:23  You need 2            News
+    ╰ wait ~3:41 ──────╯╰ wait ~1:18 ──────╯╰ wait ~1:30 ──────╯╰ wait ~1:04 ──────╯
+    ★ Okafors ~0:51  You need 2  Parks need 3           News
      Recipe cards  ✓ paid  ~ in line  ★ a race          Pearl joined line 4
-    ★Carrot cake 12   carrot ~Flour  ✓Eggs    lemon     Price check on 4: apple!
-     Pasta bake   7   Pasta   Pasta  ✓Milk    Bread     Pip joined line 3
+    ★Carrot cake 12  ~carrot  Flour  ✓Eggs    lemon     Price check on 4: apple!
+     Pasta bake   7   Pasta   Pasta  ✓Milk    Bread     Paul joined line 3
      Apple tart   5  ~apple  ~apple  ~Flour             Dad paid
      Lemon curd   5   lemon   lemon   Eggs              Gran paid
-     Shelves   aa  c   l   ooo ttt BB  EEE FF  MMM P    You made Slaw +3
-     Your list ·   c   lll ·   ·   B   E   ·   ·   PP   You made Bruschetta +3
+     Shelves   aa  c   ll  ooo ttt BB  EEE F   MMM PP   You made Slaw +3
+     Your list ·   ·   lll ·   ·   B   E   F   ·   PP   You made Bruschetta +3
      Pantry    ·   ·   ·   ·   ·   ·   E   ·   M   ·    Okafors made Gazpacho +8
-     Gran is free         Dad is free          Kit pays in ~0:15    coupons left: 2
+     Gran is free         Dad is free          Kit pays in ~0:18    coupons left: 2
      Your turn.
      s send   m move   h hand over   w wait   o others   ? rules   q quit
     """
@@ -166,14 +166,14 @@ test "looking shows a family's marks, list, pantry, coupons and relatives" {
   var player = Player.new()
   expect player.press("saMt$2sbec3s\t1mk3wwoo").lines()[13..22].join("\n") == """
      Parks' cards  ✓ paid  ~ in line  ★ a race          Pearl joined line 4
-    ★Carrot cake 12  ~carrot ~Flour  ~Eggs   ~lemon     Price check on 4: apple!
-     Juice        6  ~apple  ✓carrot ~lemon             Pip joined line 3
-     Pasta salad  8  ~Pasta  ✓tomato ✓carrot ✓lemon     Dad paid
+    ★Carrot cake 12   carrot ~Flour   Eggs    lemon     Price check on 4: apple!
+     Juice        6  ~apple  ~carrot ~lemon             Paul joined line 3
+     Pancakes     5  ~Eggs   ~Flour  ~Milk              Dad paid
      Pasta bake   7  ~Pasta  ~Pasta  ~Milk   ~Bread     Gran paid
-     Shelves   aa  c   l   ooo ttt BB  EEE FF  MMM P    You made Slaw +3
-     List      ·   ·   ·   ·   ·   ·   ·   ·   ·   ·    You made Bruschetta +3
-     Pantry    ·   cc  l   ·   t   ·   ·   ·   ·   ·    Okafors made Gazpacho +8
-     Pearl pays in ~1:04  Paul pays in ~1:23   Pip pays in ~0:41    coupons left: 0
+     Shelves   aa  c   ll  ooo ttt BB  EEE F   MMM PP   You made Slaw +3
+     List      ·   c   l   ·   ·   ·   E   ·   ·   ·    You made Bruschetta +3
+     Pantry    ·   ·   ·   ·   ·   ·   ·   ·   ·   ·    Okafors made Gazpacho +8
+     Pearl pays in ~1:04  Paul pays in ~0:44   Pip pays in ~1:18    coupons left: 0
     """
 }
 
@@ -346,8 +346,8 @@ fn player_at_report(seed: u32 = 4) -> Player {
 test "the closing report names the winner, and lists your line changes first" {
   var player = player_at_report()
   screen = player.look()
-  expect screen.contains("The Parks win.")
-  expect screen.lines()[5].words().list() == ["Parks", "115", "15", "3", "0", "0", "1", "of", "1"]
+  expect screen.contains("The Okafors win.")
+  expect screen.lines()[5].words().list() == ["Okafors", "108", "14", "3", "4", "4", "1", "of", "2"]
   expect screen.lines()[10].trim()
     == "2  Gran   2 → 1   0:28 faster         8:47       3:27  ✗ lost 5:20"
   expect screen.contains("✓ saved 5:41")
