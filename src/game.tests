@@ -3,7 +3,7 @@ import extra/tui { Key, Run }
 import ./actions { Action, Trip }
 import ./app { App }
 import ./evenings { draw_action, play_step }
-import ./helpers { buy, dad, gran, monk, obi, paul, pearl, seconds_until_paid, words_of }
+import ./helpers { buy, dad, gran, monk, obi, oma, paul, pearl, seconds_until_paid, words_of }
 import ./model { Model, Twist, cart_of }
 import ./people { Relative }
 import ./race
@@ -763,4 +763,44 @@ test "a special that's served last still fills the room that's left" {
 test "a computer family picks its items as Tab does" {
   game = race_scene([(gran, 1, "PtMo")], turn: :okafors)
   expect rivals.choose(game.outlook(:okafors)) is :send(_, trip) and trip.goods == goods_of("acll")
+}
+
+fn okafors_choice(game: Game) -> Action { rivals.choose(game.outlook(:okafors)) }
+
+test "a computer family switches to take the lead, though a relative is free" {
+  var game = race_scene(gran_ahead_of_obi, turn: :okafors)
+  expect rivals_move(game) == :acted(:okafors, :switch(:elder, 1))
+  game.play(okafors_choice(game))
+  expect race_after(game).starts_with("Okafors ~1:12 You ~1:16")
+}
+
+test "a computer family takes the lead by the soonest trip, with just what it needs" {
+  var game = race_scene([(monk, 1, "aaa"), (gran, 1, "PtMo")], turn: :okafors)
+  buy(edit game.kitchens[1], goods_of("to"))
+  expect okafors_choice(game) == :send(:elder, Trip { goods: [:pasta, :milk], lane: 2 })
+}
+
+test "a computer family takes the lead by handing over a basket, if that gives the soonest time" {
+  nurse = Person.stranger(:nurse)
+  shoppers = [(monk, 1, "a"), (gran, 1, "PtMo"), (obi, 2, "Pto"), (nurse, 3, "aac"), (oma, 3, "M")]
+
+  // With the fourth line empty, a switch gives 0:38, which beats the handover's 0:44.
+  var game = race_scene(shoppers, turn: :okafors)
+  expect okafors_choice(game) == :switch(:parent, 3)
+  game.store.send(:stranger(:clown), goods_of("aaa"), false, 3)
+  expect okafors_choice(game) == :hand(:parent, :elder, [:milk])
+}
+
+test "rescuing a basket from closing comes before taking the lead" {
+  shoppers = [(monk, 1, "a"), (gran, 1, "PtMo"), (pearl, 4, "aaa"), (obi, 4, "B")]
+  expect okafors_choice(race_scene(shoppers, 2, :okafors)) is :send(:parent, trip)
+    and trip == Trip { goods: Recipe.lasagna.needs, lane: 1 }
+  expect okafors_choice(race_scene(shoppers, 1, :okafors)) == :switch(:elder, 1)
+}
+
+test "of two rescues, a computer family chooses the one that takes the lead" {
+  // Obi would pay in 1:00 in the second line, and in 0:52 in the third. Gran takes 0:56.
+  var game = race_scene([(monk, 1, "a"), (gran, 1, "PtMo"), (obi, 1, "PtMo")], 1, :okafors)
+  game.store.send(pearl, [:bread], false, 1)
+  expect okafors_choice(game) == :switch(:elder, 2)
 }

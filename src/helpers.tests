@@ -11,6 +11,7 @@ pub const gran: Person = :relative(:yours, :elder)
 pub const dad: Person = :relative(:yours, :parent)
 pub const kit: Person = :relative(:yours, :child)
 pub const obi: Person = :relative(:okafors, :elder)
+pub const oma: Person = :relative(:okafors, :parent)
 pub const pearl: Person = :relative(:parks, :elder)
 pub const paul: Person = :relative(:parks, :parent)
 pub const monk: Person = :stranger(:monk)

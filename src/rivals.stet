@@ -1,6 +1,7 @@
 // How a computer family chooses its action. It sees only an Outlook, as the player does.
 import ./actions { Action, Trip }
 import ./people { Family, Relative }
+import ./race
 import ./shopping { Outlook }
 import ./store { LaneIndex, armful, lane_count }
 
@@ -19,13 +20,18 @@ data Shortcut { action: Action, wait_before: Int, wait_after: Int }
 
 fn Shortcut.saving(self) -> Int { @wait_before - @wait_after }
 
-// Sending a free relative can be put off for a minute, so it gives way to a shortcut that saves
-// more than that, or that rescues a basket from closing time.
+// Rescuing a basket from closing time comes first, and then taking the lead. Sending a free
+// relative can be put off for a minute, so it also gives way to a shortcut that saves more than
+// that.
 pub fn choose(outlook: Outlook) -> Action {
-  useful = shortcuts(outlook).filter(each => each.wait_after <= outlook.seconds_left)
-  if useful.first_where(each => each.wait_before > outlook.seconds_left) is some(rescue) {
-    return rescue.action
-  }
+  allowed = shortcuts(outlook)
+  useful = allowed.filter(each => each.wait_after <= outlook.seconds_left)
+  rescues = useful.filter(each => each.wait_before > outlook.seconds_left).map(each => each.action)
+  if not rescues.is_empty() { return best_overtaking(outlook, rescues) else rescues[0] }
+
+  // Even a move that holds one basket up can bring the special forward.
+  moves = race.trips_for_special(outlook) + allowed.map(each => each.action)
+  if best_overtaking(outlook, moves) is some(action) { return action }
 
   best = useful.max_by(each => each.saving())
   if best is some(shortcut) and shortcut.saving() > 60 { return shortcut.action }
@@ -38,6 +44,13 @@ pub fn choose(outlook: Outlook) -> Action {
   }
 
   :wait
+}
+
+// Of the moves that would take the lead from another family, finds one with the soonest time.
+fn best_overtaking(outlook: Outlook, moves: [Action]) -> Action? {
+  if not race.is_led_by_another(outlook) { return none }
+  leads = moves.filter_map(move => race.lead_after(outlook, move).map(wait => (move, wait)))
+  leads.min_by(lead => lead.1).map(lead => lead.0)
 }
 
 // Finds the trip that gets the most items for each second, among those that should beat closing.

@@ -1,8 +1,10 @@
+import random
 import ./actions { Action, Trip }
-import ./evenings { evening_until }
+import ./evenings { evening_until, play_step }
 import ./game { Game }
 import ./goods { Good }
 import ./helpers { monk, outlook_on, seconds_until_paid }
+import ./race { Race }
 import ./store { Spot, Store }
 
 // Three of the family's relatives stand in the first line, behind a monk.
@@ -74,6 +76,84 @@ test "a basket that's handed back along the line is counted once" {
   found = shortcuts(outlook_on(store, 900, :parks))
   expect found.first_where(each => each.action is :hand(:elder, :child, _))?.wait_after
     == 8 + 8 + 10
+}
+
+// The time with which the family leads once this has really been played.
+fn lead_by_playing(take game: Game, family: Family, action: Action) -> Int? {
+  game.play(action) catch _ { return none }
+  race = Race(game.outlook(family))
+  :due(wait, _) = race.entrants[0].prospect else return none
+  if race.leader == family { wait } else { none }
+}
+
+// Every trip for the special, switch and handover of a whole basket, whether it's allowed or not.
+fn racing_moves(game: Game, family: Family) -> List<Action> {
+  var moves = List<Action>()
+  for who in Relative.all {
+    for lane in 0..4 {
+      moves.push(:switch(who, lane))
+      if game.outlook(family).prospect() is :needs(goods) {
+        moves.push(:send(who, Trip { goods, lane }))
+      }
+    }
+
+    spot = game.store.find(:relative(family, who)) else continue
+    for taker in Relative.all {
+      moves.push(:hand(who, taker, game.store.shopper_at(spot).basket.goods()))
+    }
+  }
+
+  moves
+}
+
+fn is_rescue(game: Game, family: Family, action: Action) -> Bool {
+  (who, carrier) = match action {
+    :switch(mover, _) => (mover, mover)
+    :hand(giver, taker, _) => (giver, taker)
+    else => return false
+  }
+
+  var after = copy game
+  after.play(action) catch _ { return false }
+  seconds_until_paid(after.store, :relative(family, carrier))
+    <= game.seconds_left()
+    < seconds_until_paid(game.store, :relative(family, who))
+}
+
+// Checks the choice at each turn on which another family leads, and returns those that overtook it.
+fn expect_leads_are_taken(seed: u32) -> List<Action> {
+  var game = Game.new(seed), rng = random.new(seed), taken = List<Action>()
+  while not game.is_closed() {
+    if game.turn() is some(family)
+        and Race(game.outlook(family)).leader is some(leader)
+        and leader != family {
+      chosen = choose(game.outlook(family))
+      var moves = racing_moves(game, family)
+      if moves.any(move => is_rescue(game, family, move)) {
+        moves.retain(move => is_rescue(game, family, move))
+        expect moves.has(chosen)
+      }
+
+      if moves.filter_map(move => lead_by_playing(game, family, move)).min() is some(soonest) {
+        expect moves.has(chosen) and lead_by_playing(game, family, chosen) == soonest
+        taken.push(chosen)
+      }
+    }
+
+    play_step(edit game, edit rng)
+  }
+
+  taken
+}
+
+test "the lead is taken whenever a move can do it, as soon as any could" (seed: u32) {
+  _ = expect_leads_are_taken(seed)
+}
+
+test "over sixty evenings, the lead is taken by each kind of move" {
+  taken = List.filled_by(60, seed => u32(seed)).flat_map(seed => expect_leads_are_taken(seed))
+  expect taken.any(move => move is :send(_, _)) and taken.any(move => move is :switch(_, _))
+  expect taken.any(move => move is :hand(_, _, _))
 }
 
 // Plays a whole evening, in which your family's choices go through `filter_yours` first.

@@ -39,22 +39,22 @@ test "the whole screen, in the middle of an evening" {
     ╭ 1 Kevin ─────────╮╭ 2 Inez ──────────╮╭ 3 Zed ───────────╮╭ 4 Marge ─ MAX 3 ─╮
     │ item  3s  veg 18s││ item  6s  veg 11s││ item  4s  veg  7s││ item  8s  veg  8s│
     │ $ 30s  check 200s││ $ 35s  check 180s││ $ 60s  check 240s││ $ 10s  check 120s│
-    │━┄┄┄┄┄┄┄┄┄┄┄┄┄┄┄┄┄││━━━━━━━━━━━━━━┄┄┄┄││━━━━━━━━━┄┄┄┄┄┄┄┄┄││ PRICE CHECK 0:38 │
-    │ Obi   cFEl       ││ Ozzy  PPMB       ││▸Kit   aaFc       ││ Pearl acl        │
-    │ coach PlEaB $    ││ Pip   PPMB $     ││ Paul  EFMF       ││                  │
-    │ judge PlFcM $    ││                  ││ monk  aMFlot     ││                  │
+    │━┄┄┄┄┄┄┄┄┄┄┄┄┄┄┄┄┄││━━━━━━━┄┄┄┄┄┄┄┄┄┄┄││━━━━━━━━━┄┄┄┄┄┄┄┄┄││ PRICE CHECK 1:24 │
+    │ coach PlEaB $    ││ Ozzy  PPMBcFEl   ││▸Kit   aaFc       ││ Paul  EFM        │
+    │ judge PlFcM $    ││ Pip   PPMB $     ││ Pearl cFEl       ││                  │
+    │ monk  aMFlot     ││                  ││                  ││                  │
     │                  ││                  ││                  ││                  │
     │                  ││                  ││                  ││                  │
     │                  ││                  ││                  ││                  │
-    ╰ wait ~3:41 ──────╯╰ wait ~1:18 ──────╯╰ wait ~1:30 ──────╯╰ wait ~1:04 ──────╯
-    ★ Okafors ~0:51  You need 2  Parks need 3           News
-     Recipe cards  ✓ paid  ~ in line  ★ a race          Pearl joined line 4
-    ★Carrot cake 12  ~carrot  Flour  ✓Eggs    lemon     Price check on 4: apple!
-     Pasta bake   7   Pasta   Pasta  ✓Milk    Bread     Paul joined line 3
-     Apple tart   5  ~apple  ~apple  ~Flour             Dad paid
-     Lemon curd   5   lemon   lemon   Eggs              Gran paid
-     Shelves   aa  c   ll  ooo ttt BB  EEE F   MMM PP   You made Slaw +3
-     Your list ·   ·   lll ·   ·   B   E   F   ·   PP   You made Bruschetta +3
+    ╰ wait ~4:17 ──────╯╰ wait ~1:52 ──────╯╰ wait ~0:50 ──────╯╰ wait ~1:34 ──────╯
+    ★ Okafors ~0:43  Parks ~0:50  You need 2            News
+     Recipe cards  ✓ paid  ~ in line  ★ a race          Paul joined line 4
+    ★Carrot cake 12  ~carrot  Flour  ✓Eggs    lemon     Obi handed Ozzy 4 items
+     Pasta bake   7   Pasta   Pasta  ✓Milk    Bread     Dad paid
+     Apple tart   5  ~apple  ~apple  ~Flour             Gran paid
+     Lemon curd   5   lemon   lemon   Eggs              You made Slaw +3
+     Shelves   aaa c   ll  ooo ttt BB  EEE FF  MMM PP   You made Bruschetta +3
+     Your list ·   ·   lll ·   ·   B   E   F   ·   PP   Price check on 4: Milk!
      Pantry    ·   ·   ·   ·   ·   ·   E   ·   M   ·    Okafors made Gazpacho +8
      Gran is free         Dad is free          Kit pays in ~0:18    coupons left: 2
      Your turn.
@@ -165,15 +165,15 @@ test "o shows the Okafors' cards and then the Parks', and s brings mine back" {
 test "looking shows a family's marks, list, pantry, coupons and relatives" {
   var player = Player.new()
   expect player.press("saMt$2sbec3s\t1mk3wwoo").lines()[13..22].join("\n") == """
-     Parks' cards  ✓ paid  ~ in line  ★ a race          Pearl joined line 4
-    ★Carrot cake 12   carrot ~Flour   Eggs    lemon     Price check on 4: apple!
-     Juice        6  ~apple  ~carrot ~lemon             Paul joined line 3
-     Pancakes     5  ~Eggs   ~Flour  ~Milk              Dad paid
-     Pasta bake   7  ~Pasta  ~Pasta  ~Milk   ~Bread     Gran paid
-     Shelves   aa  c   ll  ooo ttt BB  EEE F   MMM PP   You made Slaw +3
-     List      ·   c   l   ·   ·   ·   E   ·   ·   ·    You made Bruschetta +3
+     Parks' cards  ✓ paid  ~ in line  ★ a race          Paul joined line 4
+    ★Carrot cake 12  ~carrot ~Flour  ~Eggs   ~lemon     Obi handed Ozzy 4 items
+     Juice        6   apple   carrot  lemon             Dad paid
+     Pancakes     5  ~Eggs   ~Flour  ~Milk              Gran paid
+     Pasta bake   7  ~Pasta  ~Pasta  ~Milk   ~Bread     You made Slaw +3
+     Shelves   aaa c   ll  ooo ttt BB  EEE FF  MMM PP   You made Bruschetta +3
+     List      a   c   l   ·   ·   ·   ·   ·   ·   ·    Price check on 4: Milk!
      Pantry    ·   ·   ·   ·   ·   ·   ·   ·   ·   ·    Okafors made Gazpacho +8
-     Pearl pays in ~1:04  Paul pays in ~0:44   Pip pays in ~1:18    coupons left: 0
+     Pearl pays in ~0:50  Paul pays in ~1:34   Pip pays in ~1:52    coupons left: 0
     """
 }
 
@@ -347,10 +347,10 @@ test "the closing report names the winner, and lists your line changes first" {
   var player = player_at_report()
   screen = player.look()
   expect screen.contains("The Okafors win.")
-  expect screen.lines()[5].words().list() == ["Okafors", "108", "14", "3", "4", "4", "1", "of", "2"]
+  expect screen.lines()[5].words().list() == ["Okafors", "108", "14", "3", "0", "0", "2", "of", "3"]
   expect screen.lines()[10].trim()
     == "2  Gran   2 → 1   0:28 faster         8:47       3:27  ✗ lost 5:20"
-  expect screen.contains("✓ saved 5:41")
+  expect screen.contains("✓ saved 4:16")
 }
 
 test "the report doesn't pass off a payment that never happened as a fact" {
