@@ -7,6 +7,7 @@ import ./hindsight { LineChange, Review }
 import ./kitchens { Kitchen }
 import ./lanes { Lane, Receipt, Shopper }
 import ./people { Family, Person, Stranger, family_count }
+import ./race { Race }
 import ./recipes { Recipe }
 import ./shopping { Outlook }
 import ./store { LaneIndex, Store, armful, lane_count }
@@ -147,12 +148,26 @@ pub fn Game.play(edit self, action: Action) {
   family = @turn() else panic("it's someone's turn")
   before = @store
   if action.carry_out(edit @store, family) is some(from) {
-    @line_changes.push(LineChange.new(before, from, @store, @time))
+    took_lead = @leader_in(before) != family and @leader_in(@store) == family
+    took_lead_in: Size? = if took_lead { @race_winners().size } else { none }
+    @line_changes.push(LineChange.new(before, from, @store, @time, took_lead_in))
   }
 
   for edit change in @line_changes { change.follow_turn(before, @store) }
   @events.push(:acted(family, action))
   @turns_taken += 1
+}
+
+fn Game.leader_in(self, store: Store) -> Family? {
+  Race(Outlook { ..@outlook(:yours), store }).leader
+}
+
+// The family that made each special, in the order that they were made.
+pub fn Game.race_winners(self) -> List<Family> {
+  @events.filter_map(event => match event {
+    :cooked(family, recipe) if recipe.is_special => family
+    else => none
+  })
 }
 
 // Runs every register for one second.
@@ -235,7 +250,10 @@ pub fn Game.winners(self) -> List<Family> {
 pub fn Game.reviews(self) -> List<Review> {
   require @is_closed()
 
-  @line_changes.map(change => change.review(@store, closing_time, item => has_bad_tag(@seed, item)))
+  winners = @race_winners()
+  @line_changes.map(change => {
+    change.review(@store, closing_time, winners, item => has_bad_tag(@seed, item))
+  })
 }
 
 // The seed that plays this evening again. This has to wait for closing too.

@@ -804,3 +804,26 @@ test "of two rescues, a computer family chooses the one that takes the lead" {
   game.store.send(pearl, [:bread], false, 1)
   expect okafors_choice(game) == :switch(:elder, 2)
 }
+
+// Obi switches to the second line, and then everyone waits. Returns the closing report's rows.
+fn report_after_obi_switches(bad_item: Int?, maker: Family) -> List<Text> {
+  var game = race_scene(gran_ahead_of_obi, turn: :okafors, bad_item: bad_item)
+  game.play(okafors_choice(game))
+  while not game.is_closed() { game.pass_time() }
+  expect game.makers_of(:lasagna) == [maker]
+  screen_after(game, "\r").map(row => words_of(row))
+}
+
+test "a switch that took the lead and won the race has a ★, which the report explains" {
+  rows = report_after_obi_switches(none, maker: :okafors)
+  expect rows[5] == "Okafors 12 1 1 0 0 0 1 of 1"
+  expect rows[10] == "9 Obi 1 → 2 0:46 faster 1:12 1:58 ✓ saved 0:46 ★"
+  expect rows[21] == "★ Took the lead in a race for the ★ card, and the family went on to win it."
+}
+
+test "it has none if a price check lets Gran win" {
+  obis_pasta = 6
+  rows = report_after_obi_switches(obis_pasta, maker: :yours)
+  expect rows[5] == "You 12 1 1 0 0 0 0 of 0" and rows[10].starts_with("9 Obi 1 → 2")
+  expect not rows[10..].any(row => row.contains("★"))
+}

@@ -6,7 +6,7 @@
 // item that later passes between them and someone ahead of a place counts once in that line.
 import ./goods { Basket, Item }
 import ./lanes { Shopper }
-import ./people { Person }
+import ./people { Family, Person }
 import ./store { LaneIndex, Spot, Store }
 
 type Place {
@@ -25,6 +25,8 @@ pub type LineChange {
   expected_saving: Int,
   given_up: Place,
   taken: Place,
+  // The race in which this change took the lead, if it did. The evening's first race is 0.
+  took_lead_in: Size?,
   is_supposed: Bool = false,
 }
 
@@ -39,12 +41,20 @@ pub data Review {
   paid_after_moving: Int?,
   // The mover moved again or traded before paying, so that time needn't be when they really paid.
   is_supposed: Bool = false,
+  // The change took the lead in a race for a special, and the family went on to win that race.
+  won_race: Bool = false,
 }
 
 pub type Verdict = saved(Int) | lost(Int) | no_difference | beat_closing | missed_closing | too_late
 
 // Records a switch, given the store just before and just after it.
-pub fn LineChange.new(before: Store, from: Spot, after: Store, time: Size) -> LineChange {
+pub fn LineChange.new(
+  before: Store,
+  from: Spot,
+  after: Store,
+  time: Size,
+  took_lead_in: Size?,
+) -> LineChange {
   shopper = before.shopper_at(from)
   to = after.find(shopper.person) else panic("they've joined another line")
   items = shopper.basket.items
@@ -55,6 +65,7 @@ pub fn LineChange.new(before: Store, from: Spot, after: Store, time: Size) -> Li
     expected_saving: before.wait_at(from) - after.wait_at(to),
     given_up: Place { lane: from.lane, ticket: shopper.ticket, items },
     taken: Place { lane: to.lane, ticket: after.shopper_at(to).ticket, items },
+    took_lead_in,
   }
 }
 
@@ -103,6 +114,7 @@ pub fn LineChange.review(
   self,
   store: Store,
   closing_time: Int,
+  race_winners: [Family],
   has_bad_tag: fn(Item) -> Bool,
 ) -> Review {
   Review {
@@ -114,6 +126,9 @@ pub fn LineChange.review(
     paid_if_stayed: @given_up.paid_at(store, @has_coupon, closing_time, has_bad_tag),
     paid_after_moving: @taken.paid_at(store, @has_coupon, closing_time, has_bad_tag),
     is_supposed: @is_supposed,
+    won_race: @took_lead_in is some(race)
+      and race_winners.get(race) is some(winner)
+      and @person.family() == winner,
   }
 }
 

@@ -104,17 +104,17 @@ test "a place that was given up moves forward when those ahead of it leave" {
   before.send(:relative(:yours, :elder), [:eggs], false, 0)
   var after = copy before
   from = after.switch(:relative(:yours, :elder), 2)
-  var change = LineChange.new(before, from, after, 60)
+  var change = LineChange.new(before, from, after, 60, took_lead_in: none)
   _ = after.switch(:relative(:parks, :elder), 1)
   change.follow(after, 60)
 
-  review = change.review(after, 600, _ => false)
+  review = change.review(after, 600, [], _ => false)
   expect review.expected_saving == 24 and review.verdict() == :lost(4)
 
   // The same bad tag would have held up either cashier.
-  expect change.review(after, 600, _ => true).verdict() == :lost(34)
-  expect change.review(after, 78, _ => false).verdict() == :missed_closing
-  expect change.review(after, 77, _ => false).verdict() == :too_late
+  expect change.review(after, 600, [], _ => true).verdict() == :lost(34)
+  expect change.review(after, 78, [], _ => false).verdict() == :missed_closing
+  expect change.review(after, 77, [], _ => false).verdict() == :too_late
 }
 
 fn verdict_for(paid_if_stayed: Int?, paid_after_moving: Int?) -> Verdict {

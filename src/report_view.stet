@@ -13,7 +13,7 @@ pub fn show(game: Game) {
   ui.label(outcome(game.winners()), style: bold)
   ui.label("")
   ui.label(
-    "          Score  Recipes  Coupons  Unused  Left in line  Changes that paid",
+    "          Score  Recipes   ★  Coupons  Unused  Left in line  Changes that paid",
     style: faint,
   )
   for family in Family.all.sorted_by(each => -game.kitchen(each).score()) {
@@ -31,6 +31,13 @@ pub fn show(game: Game) {
   ui.scroll("changes", () => {
     for review in reviews.sorted_by(each => each.person.family() != :yours) { line(change(review)) }
   })
+
+  if reviews.any(review => review.won_race) {
+    line([
+      ink.star(),
+      run(" Took the lead in a race for the ★ card, and the family went on to win it.", faint),
+    ])
+  }
 }
 
 // How to read the rows of line changes.
@@ -57,6 +64,7 @@ fn standing(game: Game, family: Family, reviews: [Review]) -> List<Run> {
     run(family.label.pad_end(8), ink.family_style(family)),
     run("{kitchen.score()}".pad_start(7), bold),
     run("{kitchen.cooked.size}".pad_start(9)),
+    run("{game.race_winners().count(winner => winner == family)}".pad_start(4)),
     run("{kitchen.coupons_redeemed}".pad_start(9)),
     run("{kitchen.pantry.size}".pad_start(8)),
     run("{game.outlook(family).goods_in_line().size}".pad_start(14)),
@@ -77,6 +85,8 @@ fn change(review: Review) -> List<Run> {
     run(time_taken(review, review.paid_if_stayed).pad_start(10)),
     run("  "),
     verdict(review.verdict()),
+    run(" "),
+    if review.won_race { ink.star() } else { run("") },
   ]
 }
 

@@ -4,6 +4,7 @@ import ./evenings { play_step, whole_evening }
 import ./game { Event }
 import ./helpers { words_of }
 import ./people { Person }
+import ./race { Race }
 import ./recipes { Recipe }
 
 test "the outcome names the winner, or everyone who tied" {
@@ -69,7 +70,8 @@ fn expected_row(game: Game, family: Family) -> Text {
       and (review.paid_after_moving else after_closing) < (review.paid_if_stayed else after_closing)
   })
 
-  counts = "{recipes.size} {coupons} {unused} {left} {paid_off} of {changes}"
+  specials = game.kitchen(family).cooked.count(recipe => recipe.points == 12)
+  counts = "{recipes.size} {specials} {coupons} {unused} {left} {paid_off} of {changes}"
   "{family.label} {points_of(game, family)} {counts}"
 }
 
@@ -79,15 +81,17 @@ test "the standings tell each family's evening, with the highest score first" (s
   winners = ranking.filter(family => points_of(game, family) == points_of(game, ranking[0]))
   rows = rows_of(game)
   expect rows[2] == outcome(winners)
-  expect rows[4] == "Score Recipes Coupons Unused Left in line Changes that paid"
+  expect rows[4] == "Score Recipes ★ Coupons Unused Left in line Changes that paid"
   expect rows[5..8] == ranking.map(family => expected_row(game, family))
 }
+
+fn is_key_to_race_mark(row: Str) -> Bool { row.starts_with("★ Took the lead") }
 
 test "every line change has a row, and yours come first" (seed: u32) {
   game = whole_evening(seed)
   yours = game.reviews().filter(review => review.person.family() == :yours)
   theirs = game.reviews().filter(review => review.person.family() != :yours)
-  expect rows_of(game)[10..].filter(row => not row.is_empty())
+  expect rows_of(game)[10..].filter(row => not row.is_empty() and not is_key_to_race_mark(row))
     == (yours + theirs).map(review => words_of(change(review)))
 }
 
@@ -168,5 +172,69 @@ test "the footnote explains the star just when some row has one" (seed: u32) {
 test "an evening in which everybody waits is a tie, with no changes to judge" {
   rows = rows_of(evening_of(1, []))
   expect rows[2] == "It's a tie: You and Okafors and Parks share the win."
-  expect rows[5] == "You 0 0 0 0 0 0 of 0" and rows[9] == "Nobody changed lines all evening."
+  expect rows[5] == "You 0 0 0 0 0 0 0 of 0" and rows[9] == "Nobody changed lines all evening."
+}
+
+// Watches a wild evening, and checks the report against what the race showed. Returns, for each
+// switch that took the lead, whether its family won that race.
+fn expect_true_race_marks(seed: u32) -> List<Bool> {
+  var game = Game.new(seed), rng = random.new(seed), marks = List<Bool>()
+  var overtakings = List<(Size, Family)>(), outcomes = List<Bool>()
+  while not game.is_closed() {
+    leader = Race(game.outlook(:yours)).leader
+    seen = game.events.size
+    play_step(edit game, edit rng)
+    for event in game.events[seen..] {
+      if event is :acted(family, :switch(_, _)) {
+        if leader != family and Race(game.outlook(:yours)).leader == family {
+          overtakings.push((marks.size, family))
+        }
+
+        marks.push(false)
+      } else if event is :cooked(winner, recipe) and recipe.is_special {
+        for (at, family) in overtakings {
+          marks[at] = family == winner
+          outcomes.push(marks[at])
+        }
+
+        overtakings.clear()
+      }
+    }
+  }
+
+  expect game.reviews().map(review => words_of(change(review)).ends_with("★")) == marks
+  expect rows_of(game).any(row => is_key_to_race_mark(row)) == marks.has(true)
+  outcomes
+}
+
+test "a row has a ★ just if the change took the lead in a race that the family won" (seed: u32) {
+  _ = expect_true_race_marks(seed)
+}
+
+test "over thirty evenings, some changes that take the lead win, and some don't" {
+  outcomes = List.filled_by(30, seed => u32(seed)).flat_map(seed => expect_true_race_marks(seed))
+  expect outcomes.has(true) and outcomes.has(false)
+}
+
+test "the longest row keeps its ★, even beside a scroll bar" {
+  review = Review {
+    person: :relative(:parks, :elder),
+    time: 1020,
+    from: 3,
+    to: 0,
+    expected_saving: -600,
+    paid_if_stayed: none,
+    paid_after_moving: none,
+    is_supposed: true,
+    won_race: true,
+  }
+
+  var session = ui.Session.new((ink.columns - 2, 2))
+  frame = session.render((edit provider) => with ui.View = edit provider {
+    ui.scroll("changes", () => {
+      for _ in 0..5 { line(change(review)) }
+    })
+  })
+
+  expect frame.text().contains("= too late anyway ★")
 }

@@ -347,7 +347,8 @@ test "the closing report names the winner, and lists your line changes first" {
   var player = player_at_report()
   screen = player.look()
   expect screen.contains("The Okafors win.")
-  expect screen.lines()[5].words().list() == ["Okafors", "108", "14", "3", "0", "0", "2", "of", "3"]
+  expect screen.lines()[5].words().list()
+    == ["Okafors", "108", "14", "4", "3", "0", "0", "2", "of", "3"]
   expect screen.lines()[10].trim()
     == "2  Gran   2 → 1   0:28 faster         8:47       3:27  ✗ lost 5:20"
   expect screen.contains("✓ saved 4:16")
