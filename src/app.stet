@@ -86,6 +86,13 @@ pub fn App.press(edit self, key: Key) {
   claim if has_stake and not was_asked and key == :char('q') { @interruption == :quit_question }
   claim if has_stake and not old @has_quit { @has_quit == (was_asked and key == :char('y')) }
 
+  // Looking costs no turn, and any other key brings your own cards back.
+  claim if key == :char('o') and old @mode is :choosing_action and not (old self).is_busy() {
+    identical(@game, old @game) and @mode is :choosing_action
+  }
+
+  claim if key != :char('o') { @looking_at == :yours }
+
   while @is_busy() { @advance() }
   @refusal = none
   looked_at = replace(edit @looking_at, :yours)

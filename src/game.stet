@@ -145,6 +145,13 @@ pub fn Game.play(edit self, action: Action) {
     action.is_carried_out(old @store, @store, mover)
   }
 
+  // Trying an action beforehand gives just what the family sees once it has been played.
+  claim (old self).turn() is some(mover) and match action.outcome(old @store, mover) {
+    some(store) =>
+      succeeds and identical(@outlook(mover), Outlook { ..(old self).outlook(mover), store })
+    none => fails
+  }
+
   family = @turn() else panic("it's someone's turn")
   before = @store
   if action.carry_out(edit @store, family) is some(from) {

@@ -10,12 +10,37 @@ pub data Entrant { family: Family, prospect: Prospect }
 pub data Race { entrants: List<Entrant>, leader: Family? }
 
 pub fn Race.new(outlook: Outlook) -> Race {
-  entrants = Family.all
-    .map(family => Entrant { family, prospect: outlook.of(family).prospect() })
-    .sorted_by(entrant => rank(entrant.prospect))
+  // Someone leads just if some family would complete the special by closing, and nobody would
+  // complete it before the leader does.
+  claim match result.leader {
+    some(leader) => outlook.of(leader).prospect() is :due(wait, lane)
+      and wait <= outlook.seconds_left
+      and every family: Family { not is_before(outlook.of(family).prospect(), wait, lane) }
+    none => every family: Family {
+      not is_before(outlook.of(family).prospect(), outlook.seconds_left, lane_count)
+    }
+  }
+
+  unsorted = Family.all.map(family => Entrant { family, prospect: outlook.of(family).prospect() })
+  prove every family: Family {
+    unsorted[Int(family)].prospect == outlook.of(family).prospect()
+  }
+
+  spec by_family = unsorted
+
+  entrants = unsorted.sorted_by(entrant => rank(entrant.prospect))
   first = entrants[0]
+  prove every entrant in entrants { rank(first.prospect) <= rank(entrant.prospect) }
+  prove every entrant in by_family { rank(first.prospect) <= rank(entrant.prospect) }
+
   has_leader = first.prospect is :due(wait, _) and wait <= outlook.seconds_left
   Race { entrants, leader: if has_leader { first.family } else { none } }
+}
+
+// Registers take their turns in each second from the lowest lane up.
+spec fn is_before(prospect: Prospect, wait: Int, lane: Int) -> Bool {
+  prospect is :due(own_wait, own_lane)
+    and (own_wait < wait or (own_wait == wait and own_lane < lane))
 }
 
 // Times come first. The sort is stable, so equal needs stay in the families' order.

@@ -48,6 +48,16 @@ pub fn choose(outlook: Outlook) -> Action {
 
 // Of the moves that would take the lead from another family, finds one with the soonest time.
 fn best_overtaking(outlook: Outlook, moves: [Action]) -> Action? {
+  claim if race.is_led_by_another(outlook) {
+    every move in moves {
+      if race.lead_after(outlook, move) is some(wait) {
+        result is some(chosen)
+          and race.lead_after(outlook, chosen) is some(soonest)
+          and soonest <= wait
+      }
+    }
+  }
+
   if not race.is_led_by_another(outlook) { return none }
   leads = moves.filter_map(move => race.lead_after(outlook, move).map(wait => (move, wait)))
   leads.min_by(lead => lead.1).map(lead => lead.0)

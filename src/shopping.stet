@@ -59,6 +59,15 @@ pub fn Outlook.cards(self, picked: [Good] = []) -> List<Card> {
 pub type Prospect = due(wait: Int, lane: LaneIndex) | needs(List<Good>)
 
 pub fn Outlook.prospect(self) -> Prospect {
+  // A time is always the estimate of one of the family's own relatives.
+  claim if result is :due(wait, lane) {
+    any who: Relative {
+      @store.find(:relative(@family, who)) is some(spot)
+        and spot.lane == lane
+        and @store.wait_at(spot) == wait
+    }
+  }
+
   marking = mark_cards(@special, @kitchen().hand, @kitchen().pantry, @baskets_in_line())
   basket = marking.special_basket else return :needs(marking.special_needs)
   spot = @spots_in_line()[basket]
