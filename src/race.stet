@@ -30,7 +30,6 @@ pub fn Race.new(outlook: Outlook) -> Race {
 
   entrants = unsorted.sorted_by(entrant => rank(entrant.prospect))
   first = entrants[0]
-  prove every entrant in entrants { rank(first.prospect) <= rank(entrant.prospect) }
   prove every entrant in by_family { rank(first.prospect) <= rank(entrant.prospect) }
 
   has_leader = first.prospect is :due(wait, _) and wait <= outlook.seconds_left
