@@ -567,6 +567,14 @@ test "a rival's own cards count in the race" {
   expect race_after(game) == "{race} You need 4 Okafors need 4"
 }
 
+test "looking shows what's in a rival's pantry, and the card that it's marked on" {
+  var game = race_scene([])
+  game.kitchens[2] = Kitchen.new([:spaghetti, :bruschetta, :juice, :slaw])
+  buy(edit game.kitchens[2], [:tomato])
+  rows = screen_after(game, "oo").map(row => words_of(row))
+  expect rows[16] == "Bruschetta 3 Bread ✓tomato" and rows[20] == "Pantry · · · · t · · · · ·"
+}
+
 fn last_minute(strangers_basket: Str) -> Game {
   var game = race_scene([(monk, 2, strangers_basket), (obi, 2, "PtM")], minutes_left: 1)
   buy(edit game.kitchens[1], [:onion])
