@@ -631,18 +631,29 @@ test "the stars for a trip allow for its coupon, and for a card that would take 
   expect footers_after(game, "se")[..2] == ["pay in ~0:52 ★", "pay in ~0:16"]
 }
 
+// This is quicker than typing the keys at a screen.
+fn game_after(game: Game, keys: Str) -> Game {
+  var app = App.new(game)
+  for char in keys.chars {
+    app.press(match char {
+      '\t' => :tab
+      '\r' => :enter
+      '\x7f' => :backspace
+      else => :char(char)
+    })
+  }
+
+  app.game
+}
+
 // Expects a star beside each estimate just if its key leaves you leading, and counts the stars.
 fn expect_true_stars(game: Game, keys: Str) -> Int {
   footers = footers_after(game, keys)
   for lane, footer in footers {
     if footer.starts_with("wait") { return 0 }
-    var app = App.new(game)
-    for char in "{keys}{lane + 1}".chars {
-      app.press(if char == '\t' { :tab } else { :char(char) })
-    }
 
     // To stay is to leave things as they are, and a move that's refused has no estimate.
-    is_leading = leader_shown(app.game).starts_with("You")
+    is_leading = Race(game_after(game, "{keys}{lane + 1}").outlook(:yours)).leader == :yours
     expect footer.ends_with("★") == (footer.contains("~") and is_leading)
   }
 
@@ -672,9 +683,7 @@ test "five evenings show many such stars" {
   expect List.filled_by(5, seed => u32(seed)).sum(seed => expect_true_stars_all_evening(seed)) > 50
 }
 
-fn relatives_after(game: Game, keys: Str) -> Text {
-  words_of(screen_after(game, keys)[21]).cut_text(" coupons").0
-}
+fn relatives_on(screen: [List<Run>]) -> Text { words_of(screen[21]).cut_text(" coupons").0 }
 
 fn handover_scene() -> Game {
   nurse = Person.stranger(:nurse)
@@ -685,7 +694,8 @@ test "the race and the estimates show what a handover would give, and Enter make
   expect race_after(handover_scene(), each("", "hdg")).starts_with("Okafors ~0:56 You ~1:17")
   keys = each("hdgm", "hdgm\r")
   expect race_after(handover_scene(), keys).starts_with("You ~0:44 Okafors ~0:56")
-  expect relatives_after(handover_scene(), keys) == "Gran pays in ~0:44 Dad is free Kit is free"
+  expect relatives_on(screen_after(handover_scene(), keys))
+    == "Gran pays in ~0:44 Dad is free Kit is free"
 }
 
 test "Esc or Backspace takes back what a handover would give" {
@@ -703,11 +713,10 @@ fn expect_true_handovers(seed: u32) -> Int {
   while not game.is_closed() {
     for pair in if game.turn() == :yours { ["gd", "gk", "dg", "dk", "kg", "kd"][..] } else { [] } {
       for keys in ["h{pair}\t", "h{pair}\t\x7f"] {
-        (before, after) = (screen_after(game, keys), screen_after(game, "{keys}\r"))
-        is_refused = not words_of(after[23]).starts_with("Space skip")
-        if is_refused { continue }
-        expect before[12] == after[12]
-        expect relatives_after(game, keys) == relatives_after(game, "{keys}\r")
+        handed = game_after(game, "{keys}\r")
+        if handed.turns_taken == game.turns_taken { continue }
+        (before, after) = (screen_after(game, keys), screen_after(handed, ""))
+        expect before[12] == after[12] and relatives_on(before) == relatives_on(after)
         allowed += 1
       }
     }
