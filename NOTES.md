@@ -48,6 +48,7 @@ The rest:
 - A completed card goes to the bottom of its deck. Unused items and unpaid baskets score nothing, and a tie is a shared win.
 - The report judges each line change by itself, with the basket as it was at that moment, even if the relative later moved again or handed items over. An item that later passes between the mover and someone ahead of either place counts once in that line. The row is starred if the mover moved again or traded before paying. Otherwise "Paid after" is when they really paid.
 - The race is also shown under the rules, until the store closes.
+- A key with Ctrl held doesn't end a look at another family, just as it doesn't skip the animation. Ctrl-H is Backspace, and does.
 - An estimate gets its ★ whenever I'd be leading after that move, even if another basket holds the lead and this one would be too late.
 - While I pick items to hand over, only the race and my relatives' estimates look ahead. The lines, the marks and the coupons stay as they are until Enter.
 - Of the moves that take the lead equally soon, a computer family prefers a trip, in the lowest lane. While nobody leads, it makes no special effort to.
