@@ -1,7 +1,7 @@
 # Notes
 
 ## Open questions
-- When a computer family has several ways to rescue a basket from closing, and one of them also takes the lead, should it choose that one? It does now, since it then gives up neither.
+- In a split, may the free relative cut in ahead of those who already stand behind the giver? The ticket says "right behind the giver", but it doesn't lift rule 2, and the giver is last in all its cases. So the taker joins the back of the giver's line, which is right behind the giver only if the giver is last.
 
 ## Rules that must always hold
 1. Nobody is served before someone who is ahead of them in the line.
@@ -16,6 +16,8 @@
 10. If everyone waits, and no price check or newly drawn card steps in, the leader takes the ★ in just the second shown. If nobody leads, nobody takes it.
 11. What I'm shown before I commit is what the race shows just afterward.
 12. Neither the race nor looking gives away a bad tag or a card that's still in a deck, to me or to a computer family.
+13. After a split, the two baskets together hold just the items that the one did.
+14. A split that's refused or canceled changes nothing, and it's still my turn.
 
 ## Other rules
 The owner has settled these:
@@ -30,14 +32,18 @@ The owner has settled these:
 - The race lists times first, soonest first, with the lower lane first in a tie. Then come the fewest items needed, and then You, Okafors, Parks. The first family leads, unless it's too late or has no time.
 - A trip for the ★ has just the items that the family needs, and no coupon. A family that has a time needs none.
 - If another family leads, and no allowed trip for the ★ would take the lead, Tab and the computer families serve the ★ after all their other cards.
-- A computer family takes the lead from another family whenever a trip for the ★, a switch or handing over a whole basket would do it, and chooses one that gives the soonest time. Only rescuing a basket from closing comes before this.
+- A computer family takes the lead from another family whenever a trip for the ★, a switch or handing over a whole basket would do it, and chooses one that gives the soonest time. Only rescuing a basket from closing comes before this, and of several rescues it chooses one that takes the lead.
 - In the report, a line change gets a ★ when its family wasn't leading just before it, was leading just after it, and went on to win that race. The report explains that mark just when some row has it.
+- A split is a handover to a free relative, who joins the giver's line with just those items, in the order that they were picked. The giver keeps at least one item, and any coupon. Nothing comes off the shelves, and the computer families never split.
+- In the report, a split is a trade for the giver. It isn't a line change, and has no row.
 
 The rest:
 - The family that goes first changes each minute.
 - A line holds 6 people. The fourth lane is the express lane, and its limit applies to switching and handing over too.
 - Once the cashier has started on a basket, its owner can't switch or give items away. They can still take items, until their last one is scanned.
 - A giver who is left with nothing leaves the line, and the family gets their coupon back. Each family has 3 coupons.
+- Of like items in a basket, the first is handed over first. But a split of just what Tab picks leaves the giver's very first item, with its tag.
+- A split leaves the rows of the taker's earlier line changes as they were, since the items still count once in that line.
 - The shelves are shared, and hold up to 3 of each good. Each minute, 7 of the 10 goods get one more.
 - Five strangers are in line at the start, and one more may come in each minute, with never more than 6 in the store. They join the line that has the fewest people among those that will take their basket, never switch, and take nothing from the shelves.
 - A bad price tag belongs to its item, so it causes a check at whichever register scans it.
