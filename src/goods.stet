@@ -50,6 +50,14 @@ pub fn Basket.split(self, goods: [Good]) -> (Items, Items)? {
   (chosen, rest)
 }
 
+// Like `split`, but asking for all that follows the first item leaves that very item, and not a
+// later one of the same good.
+pub fn Basket.share(self, goods: [Good]) -> (Items, Items)? {
+  require not @items.is_empty()
+
+  if goods == @goods()[1..] { (@items[1..], @items[..1]) } else { @split(goods) }
+}
+
 pub spec fn Basket.holds(self, goods: [Good]) -> Bool {
   every good: Good {
     goods.count(each => each == good) <= @items.count(item => item.good == good)

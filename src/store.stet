@@ -39,6 +39,8 @@ pub table Refusal | message: Str {
   not_in_basket   | "There's no more of that in the basket."
   basket_full     | "That's more than the other basket can take."
   already_paying  | "Too late: the last item has been scanned."
+  only_one_item   | "A basket with just one item can't be split."
+  nothing_kept    | "The giver has to keep at least one item."
 }
 
 // Everything here is in plain view of every family.
@@ -338,6 +340,27 @@ pub spec fn Store.has_handed(
       }
     }
   }
+}
+
+// Returns where this relative stands, if a free one could take part of their basket.
+pub fn Store.split_spot(self, family: Family, giver: Relative) -> Spot {
+  from = @waiting_spot(:relative(family, giver))
+  if @shopper_at(from).basket.items.size < 2 { fail Refusal.only_one_item }
+  if @lanes[from.lane].is_full() { fail Refusal.line_full }
+  from
+}
+
+// Passes part of a basket to a free relative, who joins the giver's line. Like anyone who joins,
+// they stand at the back, so they're right behind the giver only if nobody else is.
+pub fn Store.split(edit self, family: Family, giver: Relative, taker: Relative, goods: [Good]) {
+  if @find(:relative(family, taker)) is not none { fail Refusal.already_in_line }
+  from = @split_spot(family, giver)
+  if goods.is_empty() { fail Refusal.no_items }
+  (given, kept) = @shopper_at(from).basket.share(goods) else fail Refusal.not_in_basket
+  if kept.is_empty() { fail Refusal.nothing_kept }
+
+  @lanes[from.lane].keep_items(from.place, kept)
+  @lanes[from.lane].join(:relative(family, taker), Basket { items: given })
 }
 
 spec fn Store.copies_in_line(self, item: Item) -> Int { @lanes.sum(lane => lane.copies_of(item)) }

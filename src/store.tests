@@ -85,9 +85,11 @@ test "a bad tag doesn't show in the estimate until it's scanned" {
   expect store.wait_at(spot) == 10 + 120
 }
 
-fn Store.goods_of(self, person: Person) -> List<Good> {
-  @shopper_at(@find(person) else panic("they're in line")).basket.goods()
+fn Store.basket_of(self, person: Person) -> Basket {
+  @shopper_at(@find(person) else panic("they're in line")).basket
 }
+
+fn Store.goods_of(self, person: Person) -> List<Good> { @basket_of(person).goods() }
 
 test "handing over some items leaves both relatives in their places" {
   var store = empty_store()
@@ -148,4 +150,59 @@ test "handing over can't get around the express limit or overfill a basket" {
   store.hand(:yours, :child, :parent, Good.all[..4])
   expect store.hand(:yours, :elder, :parent, [:apple]) fails :basket_full
   expect store.hand_spots(:yours, :elder, :parent) fails :basket_full
+}
+
+test "a split gives a free relative the items in the order picked, and leaves the coupon" {
+  lane = each(0, express_lane)
+  var store = empty_store()
+  store.send(gran, [:milk, :apple, :eggs], true, lane)
+  items = store.basket_of(gran).items
+  store.split(:yours, :elder, :child, [:eggs, :milk])
+  expect store.people(lane) == [gran, kit]
+  expect store.basket_of(gran) == Basket { items: [items[1]], has_coupon: true }
+  expect store.basket_of(kit) == Basket { items: [items[2], items[0]] }
+  expect store.stock(:milk) == 2 and store.coupons_left(:yours) == 2
+}
+
+test "a split doesn't let the taker cut in ahead of anyone" {
+  var store = empty_store()
+  store.send(gran, [:milk, :eggs], false, 0)
+  store.send(monk, [:eggs], false, 0)
+  store.split(:yours, :elder, :parent, [:eggs])
+  expect store.people(0) == [gran, monk, dad]
+}
+
+test "a split of all but the first item leaves that one, though another is like it" {
+  var store = empty_store()
+  store.send(gran, [:apple, :milk, :apple], false, 0)
+  items = store.basket_of(gran).items
+  store.split(:yours, :elder, :parent, [:milk, :apple])
+  expect store.basket_of(gran).items == items[..1] and store.basket_of(dad).items == items[1..]
+}
+
+test "a split has to leave something in both baskets" {
+  var store = empty_store()
+  store.send(gran, [:milk, :eggs], false, 0)
+  expect store.split(:yours, :elder, :parent, []) fails :no_items
+  expect store.split(:yours, :elder, :parent, [:apple]) fails :not_in_basket
+  expect store.split(:yours, :elder, :parent, [:eggs, :milk]) fails :nothing_kept
+  store.split(:yours, :elder, :parent, [:milk])
+  expect store.split(:yours, :elder, :child, [:eggs]) fails :only_one_item
+}
+
+test "a split needs a giver who is waiting, and a taker who is free" {
+  var store = empty_store()
+  expect store.split(:yours, :elder, :parent, [:milk]) fails :not_in_line
+  store.send(gran, [:milk, :eggs], false, 0)
+  expect store.split(:yours, :elder, :elder, [:milk]) fails :already_in_line
+  store.run(0, 1)
+  expect store.split(:yours, :elder, :parent, [:milk]) fails :being_served
+}
+
+test "a split can bring a sixth person into a line, but not a seventh" {
+  var store = empty_store()
+  store.send(gran, [:milk, :eggs, :apple], false, 0)
+  for stranger in people.Stranger.all[..4] { store.send(:stranger(stranger), [:milk], false, 0) }
+  store.split(:yours, :elder, :parent, [:milk])
+  expect store.split(:yours, :elder, :child, [:eggs]) fails :line_full
 }
