@@ -14,7 +14,7 @@ pub fn Trip.wait(self, store: Store) -> Int {
 pub type Action =
   | send(Relative, Trip)
   | switch(Relative, LaneIndex)
-  | hand(Relative, Relative, List<Good>)
+  | hand(Relative, Relative, List<Good>)  // This is a split if the taker is free.
   | wait
 
 // Makes the move, unless the store refuses it. Returns the spot that a switch gave up.
@@ -22,6 +22,8 @@ pub fn Action.carry_out(self, edit store: Store, family: Family) -> Spot? {
   match self {
     :send(who, trip) => store.send(:relative(family, who), trip.goods, trip.has_coupon, trip.lane)
     :switch(who, lane) => return store.switch(:relative(family, who), lane)
+    :hand(giver, taker, goods) if store.is_free(family, taker) =>
+      store.split(family, giver, taker, goods)
     :hand(giver, taker, goods) => store.hand(family, giver, taker, goods)
     :wait => {}
   }

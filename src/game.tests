@@ -160,6 +160,23 @@ test "a mover who trades with the relative ahead is reported to pay when she rea
   expect game.reviews()[0].paid_after_moving == Int(paid_at)
 }
 
+test "a mover who has paid, and then takes part of a basket, keeps the row that they had" {
+  var game = quiet_game()
+  game.store.send(monk, [:milk], false, 0)
+  for _ in 0..8 { _ = game.store.work(0, _ => true) }
+  game.store.send(gran, [:eggs, :flour], false, 0)
+  game.store.send(dad, [:bread], false, 0)
+  game.play(:switch(:parent, 2))
+  while game.turn() != :yours { game.pass_time() }
+  expect game.has_paid(dad)
+
+  var split = copy game
+  split.play(:hand(:elder, :parent, [:flour]))
+  game.pass_seconds(game.seconds_left())
+  split.pass_seconds(split.seconds_left())
+  expect split.reviews() == game.reviews() and game.reviews().size == 1
+}
+
 test "about one item in fifteen needs a price check" {
   bad = List
     .filled_by(15_000, serial => Item { good: :milk, serial })
@@ -322,6 +339,29 @@ test "nobody is in two places, and no item is in two baskets or comes back" (see
       if not serials.has(item.serial) { gone.add(item.serial) }
     }
   })
+}
+
+test "over twenty evenings, no split changes the items in line, or holds anyone up" {
+  var at_the_back = 0, further_up = 0
+  for seed in 0..20 {
+    for_each_step(u32(seed), (before, after) => {
+      some(:acted(family, :hand(giver, taker, _))) =
+        after.events.get(before.events.size) else return
+      if not before.store.is_free(family, taker) { return }
+      expect Set.of(after.items_in_line()) == Set.of(before.items_in_line())
+      for shopper in before.shoppers() {
+        person = shopper.person
+        expect after.store.find(person) == before.store.find(person)
+        expect seconds_until_paid(after.store, person) <= seconds_until_paid(before.store, person)
+      }
+
+      from = before.store.find(:relative(family, giver)) else panic("the giver is in line")
+      is_last = from.place == before.store.lanes[from.lane].line.size - 1
+      if is_last { at_the_back += 1 } else { further_up += 1 }
+    })
+  }
+
+  expect at_the_back > 10 and further_up > 10
 }
 
 test "each of a family's three coupons is unused, in a basket or redeemed" (seed: u32) {

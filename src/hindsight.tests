@@ -54,13 +54,14 @@ fn pass_to_next_turn(edit game: Game, family: Family) {
   }
 }
 
-// The mover gives any number of their items, or takes any number but all. A giver who leaves the
-// line really does save those behind a payment, so that case is left to the model.
+// The mover gives any number of their items, or takes any number but all, and either taker may be
+// free. A giver who leaves the line really does save those behind a payment, so that case is left
+// to the model. The store may refuse any of these.
 fn trades(store: Store, family: Family, mover: Relative) -> List<Action> {
   var found = List<Action>()
   for other in Relative.all {
     for (giver, taker) in [(mover, other), (other, mover)] {
-      (from, _) = store.hand_spots(family, giver, taker) catch _ { continue }
+      from = store.find(:relative(family, giver)) else continue
       goods = store.shopper_at(from).basket.goods()
       for count in 1..=(if giver == mover { goods.size } else { goods.size - 1 }) {
         found.push(:hand(giver, taker, goods[..count]))

@@ -135,12 +135,19 @@ fn Model.switch(edit self, person: Person, to: Size) {
 
 fn Model.hand(edit self, giver: Person, taker: Person, goods: [Good]) {
   (lane, place) = @find(giver) else panic("the giver is in line")
+  is_split = @find(taker) is none
+  if is_split {
+    expect @queues[lane].line.size < 6 and goods.size < @queues[lane].line[place].1.items.size
+    @queues[lane].line.push((taker, Cart { items: [], has_coupon: false }))
+  }
+
   (to_lane, to_place) = @find(taker) else panic("the taker is in line")
-  expect max((lane - to_lane).abs(), (place - to_place).abs()) == 1
+  expect is_split or max((lane - to_lane).abs(), (place - to_place).abs()) == 1
   var kept = @queues[lane].line[place].1, taken = @queues[to_lane].line[to_place].1
+  is_all_but_first = is_split and kept.items[1..].map(item => item.good) == goods
   for good in goods {
     at = kept.items.find_where(item => item.good == good) else panic("the giver has it")
-    item = kept.items.remove(at)
+    item = kept.items.remove(if is_all_but_first { 1 } else { at })
     taken.items.push(item)
     for edit change in @changes {
       change.stayed.pass_back(giver, taker, item)

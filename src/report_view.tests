@@ -211,8 +211,8 @@ test "a row has a ★ just if the change took the lead in a race that the family
   _ = expect_true_race_marks(seed)
 }
 
-test "over thirty evenings, some changes that take the lead win, and some don't" {
-  outcomes = List.filled_by(30, seed => u32(seed)).flat_map(seed => expect_true_race_marks(seed))
+test "over sixty evenings, some changes that take the lead win, and some don't" {
+  outcomes = List.filled_by(60, seed => u32(seed)).flat_map(seed => expect_true_race_marks(seed))
   expect outcomes.has(true) and outcomes.has(false)
 }
 

@@ -176,6 +176,17 @@ test "the store never refuses a computer family" (seed: u32) {
   expect play_out(seed, action => action) succeeds
 }
 
+test "a computer family never splits a basket" (seed: u32) {
+  var game = Game.new(seed), rng = random.new(seed)
+  while not game.is_closed() {
+    if game.turn() is some(family) and choose(game.outlook(family)) is :hand(_, taker, _) {
+      expect game.store.find(:relative(family, taker)) is not none
+    }
+
+    play_step(edit game, edit rng)
+  }
+}
+
 // This guards the balance: if a change makes switching pointless, the game has lost its subject.
 test "over many evenings, switching and handing over beat standing still" {
   var restless = 0, still = 0

@@ -101,6 +101,10 @@ pub fn Store.find(self, person: Person) -> Spot? {
   none
 }
 
+pub fn Store.is_free(self, family: Family, who: Relative) -> Bool {
+  @find(:relative(family, who)) is none
+}
+
 pub fn Store.shopper_at(self, spot: Spot) -> read Shopper { @lanes[spot.lane].line[spot.place] }
 
 // Estimates the seconds until the shopper at this spot has paid.
@@ -353,7 +357,7 @@ pub fn Store.split_spot(self, family: Family, giver: Relative) -> Spot {
 // Passes part of a basket to a free relative, who joins the giver's line. Like anyone who joins,
 // they stand at the back, so they're right behind the giver only if nobody else is.
 pub fn Store.split(edit self, family: Family, giver: Relative, taker: Relative, goods: [Good]) {
-  if @find(:relative(family, taker)) is not none { fail Refusal.already_in_line }
+  if not @is_free(family, taker) { fail Refusal.already_in_line }
   from = @split_spot(family, giver)
   if goods.is_empty() { fail Refusal.no_items }
   (given, kept) = @shopper_at(from).basket.share(goods) else fail Refusal.not_in_basket
