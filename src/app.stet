@@ -17,12 +17,20 @@ pub data Handover { giver: Relative, taker: Relative, goods: List<Good> = [] }
 
 fn Handover.action(self) -> Action { :hand(@giver, @taker, @goods) }
 
-// Returns the giver's basket, and how many of its items the taker has room for.
+pub fn Handover.is_split(self, store: Store) -> Bool { store.is_free(:yours, @taker) }
+
+// Returns the giver's basket, and how many of its items the taker may have.
 pub fn Handover.limits(self, store: Store) -> (Basket, Int) {
-  (from, to) = store.hand_spots(:yours, @giver, @taker) catch _ {
-    panic("nobody moves while the player chooses")
+  @limits_or_refuse(store) catch _ { panic("nobody moves while the player chooses") }
+}
+
+fn Handover.limits_or_refuse(self, store: Store) -> (Basket, Int) {
+  if @is_split(store) {
+    basket = store.shopper_at(store.split_spot(:yours, @giver)).basket
+    return (basket, basket.items.size - 1)
   }
 
+  (from, to) = store.hand_spots(:yours, @giver, @taker)
   basket = store.shopper_at(from).basket
   (basket, min(basket.items.size, store.room_at(to)))
 }
@@ -128,8 +136,9 @@ fn App.respond(edit self, key: Key) {
       @mode = :choosing_taker(giver)
     }
     :choosing_taker(giver) => if relative_for(key) is some(taker) {
-      _ = @game.store.hand_spots(:yours, giver, taker)
-      @mode = :handing(Handover { giver, taker })
+      handover = Handover { giver, taker }
+      _ = handover.limits_or_refuse(@game.store)
+      @mode = :handing(handover)
     }
     :handing(handover) => @choose_items(handover, key)
     :reading_report => match key {
@@ -189,14 +198,18 @@ fn App.choose_items(edit self, take handover: Handover, key: Key) {
   if key is :enter { return @play(handover.action()) }
 
   (basket, room) = handover.limits(@game.store)
+  is_split = handover.is_split(@game.store)
   if good_for(key) is some(good) {
     handover.goods.push(good)
     if basket.split(handover.goods) is none { fail Refusal.not_in_basket }
-    if handover.goods.size > room { fail Refusal.basket_full }
+    if handover.goods.size > room {
+      fail if is_split { Refusal.nothing_kept } else { Refusal.basket_full }
+    }
   } else if key is :backspace {
     _ = handover.goods.pop()
   } else if key is :tab {
-    handover.goods = basket.goods().first_items(room)
+    goods = basket.goods()
+    handover.goods = if is_split { goods[1..] } else { goods.first_items(room) }
   }
 
   @mode = :handing(handover)

@@ -672,19 +672,22 @@ test "the stars for a trip allow for its coupon, and for a card that would take 
 }
 
 // This is quicker than typing the keys at a screen.
-fn game_after(game: Game, keys: Str) -> Game {
+fn app_after(game: Game, keys: Str) -> App {
   var app = App.new(game)
   for char in keys.chars {
     app.press(match char {
       '\t' => :tab
       '\r' => :enter
       '\x7f' => :backspace
+      '\x1b' => :escape
       else => :char(char)
     })
   }
 
-  app.game
+  app
 }
+
+fn game_after(game: Game, keys: Str) -> Game { app_after(game, keys).game }
 
 // Expects a star beside each estimate just if its key leaves you leading, and counts the stars.
 fn expect_true_stars(game: Game, keys: Str) -> Int {
@@ -742,8 +745,7 @@ test "Esc or Backspace takes back what a handover would give" {
   game = handover_scene()
   expect screen_after(game, "hdgm\x7f") == screen_after(game, "hdg")
 
-  var app = App.new(game)
-  for key in [Key.char('h'), :char('d'), :char('g'), :char('m'), :escape] { app.press(key) }
+  app = app_after(game, "hdgm\x1b")
   expect screen_of(app) == screen_after(game, "") and app.game.turn() == :yours
 }
 
@@ -883,4 +885,140 @@ test "it has none if a price check lets Gran win" {
   rows = report_after_obi_switches(obis_pasta, maker: :yours)
   expect rows[5] == "You 12 1 1 0 0 0 0 of 0" and rows[10].starts_with("9 Obi 1 → 2")
   expect not rows[10..].any(row => row.contains("★"))
+}
+
+// Splitting a basket with a free relative.
+
+fn split_scene(
+  shoppers: [(Person, Int, Str)],
+  minutes_left: Int = 10,
+  bad_item: Int? = none,
+) -> Game {
+  var game = race_scene(shoppers, minutes_left, bad_item: bad_item)
+  game.kitchens[0] = Kitchen.new([:spaghetti, :custard, :apple_tart, :juice])
+  game
+}
+
+// Who stands in this line, which counts from 1, as the screen shows them.
+fn line_shown(game: Game, line: Int) -> List<Text> {
+  places = screen_after(game, "")[5..11]
+    .map(row => Text(words_of(row).split_text("│")[2 * line - 1].trim()))
+  places.filter(place => not place.is_empty())
+}
+
+fn Game.seconds_until(self, event: Event) -> Int {
+  var later = copy self
+  while not later.events[@events.size..].has(event) { later.pass_time() }
+  later.time - @time
+}
+
+fn expect_no_change(game: Game, keys: Str) {
+  after = game_after(game, keys)
+  expect after.store == game.store and after.events == game.events and after.turn() == :yours
+}
+
+fn expect_refusal(game: Game, keys: Str, message: Str) {
+  expect words_of(screen_after(game, keys)[22]) == message
+  expect_no_change(game, keys)
+}
+
+fn scene_behind_obi() -> Game {
+  nurse = Person.stranger(:nurse)
+  var game = split_scene([(monk, 1, "a"), (gran, 1, "tMBE"), (nurse, 2, "B"), (obi, 2, "PtMo")])
+  buy(edit game.kitchens[0], goods_of("Po"))
+  game
+}
+
+test "the race and the estimates show what a split would give, and Enter makes it so" {
+  game = scene_behind_obi()
+  expect race_after(game).starts_with("Okafors ~1:00 You ~1:04")
+  for keys in ["hgdbe", "hgdbe\r"] {
+    expect race_after(game, keys).starts_with("You ~0:40 Okafors ~1:00")
+    expect relatives_on(screen_after(game, keys))
+      == "Gran pays in ~0:40 Dad pays in ~1:14 Kit is free"
+  }
+
+  split = game_after(game, "hgdbe\r")
+  expect line_shown(split, 1) == ["monk a", "▸Gran tM", "▸Dad BE"]
+  expect Good.all.all(good => split.store.stock(good) == game.store.stock(good))
+  expect split.turns_taken == game.turns_taken + 1
+}
+
+test "Esc takes back what a split would give" {
+  game = scene_behind_obi()
+  expect screen_of(app_after(game, "hgdbe\x1b")) == screen_after(game, "")
+  expect_no_change(game, "hgdbe\x1b")
+}
+
+test "a split gets part of a basket through before closing" {
+  game = split_scene([(monk, 3, "B"), (gran, 3, "EMaa")], minutes_left: 1)
+  expect relatives_on(screen_after(game, "")).starts_with("Gran won't make it")
+
+  var split = game_after(game, "hgkaa\r")
+  expect relatives_on(screen_after(split, "")) == "Gran pays in ~0:29 Dad is free Kit won't make it"
+  expect split.seconds_until(:cooked(:yours, :custard)) == 29
+  split.pass_minute()
+  expect words_of(screen_after(split, "\r")[5]) == "You 3 1 0 0 0 2 0 of 0"
+}
+
+fn scene_with_coupon() -> Game {
+  var game = split_scene([])
+  game.store.send(gran, goods_of("PtMo"), true, 1)
+  game
+}
+
+test "in a split, Tab picks all but the first item, and the giver keeps the coupon" {
+  expect words_of(screen_after(scene_with_coupon(), "hgd\t")[22]).starts_with("Gran to Dad: tMo ")
+  split = game_after(scene_with_coupon(), "hgd\t\r")
+  expect line_shown(split, 2) == ["▸Gran P $", "▸Dad tMo"]
+  expect relatives_on(screen_after(split, "")).starts_with("Gran pays in ~0:51")
+  expect race_after(split).starts_with("You ~1:29")
+}
+
+test "in a split, the only item that's left is refused, and the others stay picked" {
+  game = scene_with_coupon()
+  expect_refusal(game, "hgdptmo", "The giver has to keep at least one item.")
+  expect line_shown(game_after(game, "hgdptmo\r"), 2) == ["▸Gran o $", "▸Dad PtM"]
+}
+
+test "a split is refused for a single item, a full line or a basket that has been begun" {
+  expect_refusal(
+    split_scene([(gran, 1, "a")]),
+    "hgd",
+    "A basket with just one item can't be split.",
+  )
+
+  strangers = Stranger.all[..5].map(stranger => (Person.stranger(stranger), 1, "a"[..]))
+  expect_refusal(split_scene(strangers + [(gran, 1, "PtMo")]), "hgd", "That line is full.")
+
+  var begun = split_scene([(gran, 1, "PtMo")])
+  _ = begun.store.work(0, _ => false)
+  expect_refusal(begun, "hg", "Too late: the cashier has started on their basket.")
+}
+
+test "a bad tag goes with its item in a split" {
+  split = game_after(split_scene([(gran, 4, "EM")], bad_item: 1), "hgdm\r")
+  expect relatives_on(screen_after(split, "")) == "Gran pays in ~0:21 Dad pays in ~0:42 Kit is free"
+  expect split.seconds_until(:paid(gran)) == 21
+  expect split.seconds_until(:price_check(3, :milk)) == 32
+  expect split.seconds_until(:paid(dad)) == 117
+}
+
+test "a split stars the giver's switch in the report, and has no row of its own" {
+  var game = game_after(split_scene([(gran, 1, "PtMo"), (monk, 3, "aacc")]), "mg3")
+  while game.turn() != :yours { game.pass_time() }
+  game = game_after(game, "hgdo\r")
+  expect line_shown(game, 3) == ["monk aacc", "▸Gran PtM", "▸Dad o"]
+
+  game.pass_seconds(game.seconds_left())
+  rows = screen_after(game, "\r").map(row => words_of(row))
+  expect rows[10].starts_with("9 Gran 1 → 3") and rows[10].contains("*") and rows[11].is_empty()
+}
+
+test "a split can't push in ahead of a rival, and the preview allows for that" {
+  game = split_scene([(gran, 1, "EM"), (obi, 1, "PtMo")])
+  expect race_after(game, "hgdm").starts_with("Okafors ~1:04")
+  expect relatives_on(screen_after(game, "hgdm"))
+    == "Gran pays in ~0:22 Dad pays in ~1:26 Kit is free"
+  expect line_shown(game_after(game, "hgdm\r"), 1) == ["▸Gran E", "Obi PtMo", "▸Dad M"]
 }

@@ -68,12 +68,17 @@ fn prompt(app: App) -> (List<Run>, List<Run>) {
       (ask("{name(who)} goes to the back of which line?"), key_hints([("1-4", "line"), cancel]))
     :choosing_giver => (ask("Who hands items over?"), relative_keys(Relative.all))
     :choosing_taker(giver) => (
-      ask("Which neighbor takes them from {name(giver)}?"),
+      ask("Which neighbor or free relative takes them from {name(giver)}?"),
       relative_keys(Relative.all.filter(who => who != giver)),
     )
     :handing(handover) => (
       handover_question(handover, app.game.store),
-      key_hints([("Tab", "all"), ("Backspace", "take back"), ("Enter", "hand over"), cancel]),
+      key_hints([
+        ("Tab", if handover.is_split(app.game.store) { "all but the first" } else { "all" }),
+        ("Backspace", "take back"),
+        ("Enter", "hand over"),
+        cancel,
+      ]),
     )
     :reading_report => (
       [run(report_view.footnote(app.game), faint)],

@@ -330,10 +330,14 @@ test "handing over everything frees the giver" {
   expect player.press("hdg\t\r").contains("Dad is free")
 }
 
-test "a relative who isn't in line can't take part" {
+test "a relative who isn't in line can't give, but can take" {
   var player = player_with_neighbors()
   expect player.press("hk").contains("They aren't in a line.")
-  expect player.press("dk").contains("They aren't in a line.")
+  expect player.press("d").contains("Which neighbor or free relative takes them from Dad?")
+  expect player.press("k").lines()[22..] == [
+    " Dad to Kit: __   carrot Bread Eggs",
+    " Tab all but the first   Backspace take back   Enter hand over   Esc cancel",
+  ]
 }
 
 // Gran gives up her place for a worse one, and then the player waits for closing.
