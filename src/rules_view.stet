@@ -16,6 +16,7 @@ pub fn show() {
   action("m Move", "Switch to the back of another line, unless scanning has begun.")
   action("h Hand", "Pass items to a relative who's ahead, behind, alongside or diagonal.")
   action("", "A basket holds {basket_capacity}. Give everything away, and you're free at once.")
+  action("", "Or pass some to a free relative, who joins the back of that line.")
   action("w Wait", "Stare at the other line.")
   action("o Look", "See the other families' cards and pantries. This costs no turn.")
   ui.label("A basket is drawn as initials, so aaM is two apples and Milk. Each cashier")
@@ -24,7 +25,6 @@ pub fn show() {
   speed("veg", "Each piece of produce. These are in lower case.")
   speed("$", "A coupon. It scores {coupon_points} points, and delays everyone behind you.")
   speed("check", "A price check. One item in {price_check_odds} needs one, and nobody knows which.")
-  ui.label("")
   ui.label("Estimates (~) count only what you can see, so they never foresee a check.")
   ui.label("Card marks can't foresee a price check, a new card or a rival taking the ★.")
   ui.label("The first family to pay for all of the ★ card gets it. The race shows each")

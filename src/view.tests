@@ -400,6 +400,7 @@ test "the rules fit on the screen, and leave a half-filled basket as it was" {
   expect rules.contains("never foresee a check") and not rules.contains("…")
   expect rules.contains("marks can't foresee a price check, a new card or a rival taking the ★.")
   expect rules.contains("can't foresee a price check, a newly drawn card or anyone's next move.")
+  expect rules.contains("Or pass some to a free relative, who joins the back of that line.")
   expect rules.contains("o Look") and rules.contains("★ You need 4  Okafors need 4  Parks need 4")
   expect player.press("a") == filling
 }
