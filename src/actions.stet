@@ -43,6 +43,8 @@ pub spec fn Action.is_allowed(self, store: Store, family: Family) -> Bool {
     :send(who, trip) =>
       store.may_send(:relative(family, who), trip.goods, trip.has_coupon, trip.lane)
     :switch(who, lane) => store.may_switch(:relative(family, who), lane)
+    :hand(giver, taker, goods) if store.is_free(family, taker) =>
+      store.may_split(family, giver, taker, goods)
     :hand(giver, taker, goods) => store.may_hand(family, giver, taker, goods)
     :wait => true
   }
@@ -53,6 +55,8 @@ pub spec fn Action.is_carried_out(self, before: Store, after: Store, family: Fam
     :send(who, trip) =>
       after.has_sent(before, :relative(family, who), trip.goods, trip.has_coupon, trip.lane)
     :switch(who, lane) => after.has_switched(before, :relative(family, who), lane)
+    :hand(giver, taker, goods) if before.is_free(family, taker) =>
+      after.has_split(before, family, giver, taker, goods)
     :hand(giver, taker, goods) => after.has_handed(before, family, giver, taker, goods)
     :wait => after == before
   }

@@ -142,7 +142,16 @@ pub fn Lane.keep_items(edit self, place: Size, take items: Items) {
       == (old self).copies_of(item) + copies(old items, item)
   }
 
+  // If these take no longer to scan, nobody has to wait any longer.
+  claim if @scanning_time(old items) <= @scanning_time((old @line)[place].basket.items) {
+    every count in 0..=@line.size { @wait_for(count) <= (old self).wait_for(count) }
+  }
+
   @line[place].basket.items = items
+}
+
+pub spec fn Lane.scanning_time(self, items: [Item]) -> Int {
+  items.sum(item => Int(@cashier.seconds_to_scan(item.good)))
 }
 
 // The shopper who pays in the coming second, if anyone does.

@@ -1,6 +1,6 @@
 // The shop floor: the shelves, the lanes, and the moves that a family can make there.
 import ./cashiers { Cashier }
-import ./goods { Basket, Good, Item, basket_capacity }
+import ./goods { Basket, Good, Item, basket_capacity, copies }
 import ./lanes { Lane, Shopper, Work, express_limit, line_capacity }
 import ./people { Family, Person, Relative }
 
@@ -357,14 +357,74 @@ pub fn Store.split_spot(self, family: Family, giver: Relative) -> Spot {
 // Passes part of a basket to a free relative, who joins the giver's line. Like anyone who joins,
 // they stand at the back, so they're right behind the giver only if nobody else is.
 pub fn Store.split(edit self, family: Family, giver: Relative, taker: Relative, goods: [Good]) {
+  claim succeeds == (old self).may_split(family, giver, taker, goods)
+  claim if fails { self == old self }
+  claim if succeeds { @has_split(old self, family, giver, taker, goods) }
+  claim every item: Item { @copies_in_line(item) == (old self).copies_in_line(item) }
+  claim @has_same_registers(old self) and @shelves == old @shelves
+  claim @coupons_taken == old @coupons_taken
+
+  // Nobody who was already in a line has to wait any longer.
+  claim every lane in 0..lane_count, count in 0..=(old @lanes)[lane].line.size {
+    @lanes[lane].wait_for(count) <= (old @lanes)[lane].wait_for(count)
+  }
+
   if not @is_free(family, taker) { fail Refusal.already_in_line }
   from = @split_spot(family, giver)
   if goods.is_empty() { fail Refusal.no_items }
   (given, kept) = @shopper_at(from).basket.share(goods) else fail Refusal.not_in_basket
   if kept.is_empty() { fail Refusal.nothing_kept }
 
+  spec held = @shopper_at(from).basket.items
+  prove is_permutation(kept + given, held)
+  prove @lanes[from.lane].scanning_time(kept + given) == @lanes[from.lane].scanning_time(held)
+  prove @lanes[from.lane].scanning_time(kept) <= @lanes[from.lane].scanning_time(held)
+
   @lanes[from.lane].keep_items(from.place, kept)
   @lanes[from.lane].join(:relative(family, taker), Basket { items: given })
+}
+
+pub spec fn Store.may_split(
+  self,
+  family: Family,
+  giver: Relative,
+  taker: Relative,
+  goods: [Good],
+) -> Bool {
+  from = @find(:relative(family, giver)) else return false
+  @find(:relative(family, taker)) is none
+    and (from.place > 0 or @lanes[from.lane].progress == 0)
+    and @lanes[from.lane].line.size < line_capacity
+    and @shopper_at(from).basket.holds(goods)
+    and 1 <= goods.size < @shopper_at(from).basket.items.size
+}
+
+// The taker is at the back of the giver's line, with just the named items and no coupon. The giver
+// has the rest, and any coupon. Every other basket is as it was, and everyone has kept their place.
+pub spec fn Store.has_split(
+  self,
+  before: Store,
+  family: Family,
+  giver: Relative,
+  taker: Relative,
+  goods: [Good],
+) -> Bool {
+  from = before.find(:relative(family, giver)) else return false
+  was = before.lanes[from.lane].line
+  now = @lanes[from.lane].line
+  if now.size != was.size + 1 { return false }
+  kept = now[from.place].basket.items
+  last = now[was.size]
+  last.person == :relative(family, taker)
+    and last.basket.items.map(item => item.good) == goods
+    and not last.basket.has_coupon
+    and now[from.place].is_refilled(was[from.place], kept)
+    and every item: Item {
+      copies(kept, item) + copies(last.basket.items, item)
+        == copies(was[from.place].basket.items, item)
+    }
+    and every place in 0..was.size { place == from.place or now[place] == was[place] }
+    and every other in 0..lane_count { other == from.lane or @lanes[other] == before.lanes[other] }
 }
 
 spec fn Store.copies_in_line(self, item: Item) -> Int { @lanes.sum(lane => lane.copies_of(item)) }
