@@ -23,3 +23,16 @@ These are gaps that README.md or NOTES.md names, and that can cost a player some
 1. **Should a split's taker stand right behind the giver?** The ticket says so, but the taker joins the back, which is the open question in NOTES.md. With seed 4 and `saMt$2` `sbec3` `w` `hgkt` Enter, the clown stands between Gran and Kit. Kit pays in ~2:45, where right behind Gran it would be ~2:29. The preview does show the longer time.
 2. **Should taking a whole basket change the verdict on an earlier switch?** With seed 22 and `sptmo$1` `se1` `md2` `hgd` Tab Enter, Dad's row says "if stayed 3:26, ✗ lost 0:22". With `w` in place of the handover, it says "4:11, ✓ saved 0:23". The row is said to suppose that he stood still, yet it counts Gran's items and drops her payment and coupon.
 3. **Should a basket that won't make it still mark the cards?** With seed 4, sixteen `w`s and `sbt3`, Gran "won't make it", but the Bruschetta is fully marked. So Bread and tomato are off the list, and Tab suggests a basket that no line can sell in time. Both are on the shelves, and the empty express lane would sell them in 26 seconds.
+
+## 2027-01-07, at bcfe560
+I looked where the review above didn't, and found no new bug. Its bug and its three questions are still open.
+
+- **The screen, against a second program.** I wrote a checker that reads only the built program's screen, and played 120 whole evenings with it, by Tab, switches, handovers and splits. It worked out all three families' fully marked cards, lists and estimates, the race, the offers with their ★, which handovers are allowed, the race's previews, and the report's unused and unpaid items. They all agreed.
+- **Colors.** In those evenings, the colors of the shoppers and their produce, the struck-out items and the leader's highlight were right. The leader still stands out with `NO_COLOR`.
+- **The terminal.** I tried Ctrl-Z and `fg` with a half-filled basket, a hangup, a paste, mouse and focus reports, stray Ctrl keys, letters outside ASCII, other values of `TERM` and `LANG`, and sizes from 0 by 0 to 1000 by 24. None lost a turn or panicked, and the game uses no CPU while it waits for a key.
+- **The computer families and Tab.** I followed the lead through 3,000 evenings in which I only waited, and 1,000 in which I sent Tab's basket to the quickest line. That raised the two questions below.
+
+### For the owner to decide
+NOTES.md names both gaps. The keys are typed after Space has closed the rules.
+1. **While nobody leads, should a computer family choose the rescue that takes the lead?** The ticket says that it should, "as it does now", but it does so only while another family leads. NOTES.md allows that ("While nobody leads, it makes no special effort to"), though the question that the owner answered didn't mention it. With seed 761 and fourteen `w`s, Paul is rescued to line 1, where he pays in ~3:53, and the Parks still "need 1". Line 2 would have had him pay in ~1:41, and the Parks lead at ~2:20. If I go on waiting, they score 77, where line 2 gives them 92. A rescue that would have led was passed over in 10 of the 3,000 evenings.
+2. **Should the game warn that a trip will cost me the lead?** A basket that's being filled is marked as if it were paid for last. With seed 299, type `s` Tab `2`, `s` Tab `3`, `s` Tab `3`, and `s` Tab. The Lasagna is fully marked, the race says "You ~2:08", and the Gazpacho still lacks a tomato. Press `3`, the quickest line, and the race says "You need 2", since the Gazpacho now comes first and takes the Lasagna's tomato. The only sign beforehand was that line 3 had no ★. Tab and the quickest line gave up my lead in 21 of the 1,000 evenings. The computer families don't guard against it either: a trip, a switch or a handover gave up their own lead in 207 of the 3,000.
