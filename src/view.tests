@@ -542,3 +542,21 @@ test "both codes for Backspace do the same, wherever they're pressed" (seed: u32
     expect with_del.press("{more}\x7f") == with_ctrl_h.press("{more}\x08")
   }
 }
+
+// The closing report's rows, after these keys and then waiting until closing.
+fn report_after(seed: u32, keys: Str) -> List<Text> {
+  var player = Player.new(seed)
+  player.press("{keys}{"w".repeat(18)}\r").lines().map(row => row.words().list().join(" "))
+}
+
+test "items that a mover took from a relative ahead count in that line only if she stays" {
+  rows = report_after(21, "sptmo2se2md3hgdtmo\rmg1")
+  expect rows[10].starts_with("3 Dad 2 → 3") and rows[10].ends_with("2:43* 2:22 ✗ lost 0:21")
+  expect rows.any(row => row.starts_with("You ") and row.ends_with(" 0 of 2"))
+  expect report_after(21, "sptmo2se2md3hgdtmo\rw")[10].ends_with("2:43* 6:06 ✓ saved 3:23")
+}
+
+test "items that a mover took in a split leave with the giver, though the row has no star" {
+  row = report_after(1239, "sptmo2se2md4whgd\t\rmg1")[10]
+  expect row.starts_with("3 Dad 2 → 4") and row.ends_with("1:28 10:24 ✓ saved 8:56")
+}
