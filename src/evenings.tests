@@ -23,6 +23,21 @@ pub fn draw_action(game: Game, family: Family, edit rng: random.Rng) -> Action {
   if rng.chance(0.98) { wild_action(edit rng) } else { rivals.choose(game.outlook(family)) }
 }
 
+// Draws a trip, a switch or a trade, mostly within two lines, so that relatives often stand ahead
+// of each other. The store may refuse it.
+pub fn draw_crowded_action(game: Game, family: Family, edit rng: random.Rng) -> Action {
+  who = Relative.all[rng.below(3)]
+  lane = rng.below(if rng.chance(0.9) { 2 } else { 4 })
+  spot = game.store.find(:relative(family, who)) else {
+    goods = rng.sample(Good.all, rng.between(1, 4))
+    return :send(who, Trip { goods, has_coupon: rng.chance(0.3), lane })
+  }
+
+  if rng.chance(0.5) { return :switch(who, lane) }
+  held = game.store.shopper_at(spot).basket.goods()
+  :hand(who, Relative.all[rng.below(3)], rng.sample(held, rng.between(1, held.size)))
+}
+
 // Plays one family's turn, or one second at the registers.
 pub fn play_step(edit game: Game, edit rng: random.Rng) {
   family = game.turn() else return game.tick()

@@ -2,7 +2,7 @@ import extra/term_ui as ui
 import extra/tui { Key, Run }
 import ./actions { Action, Trip }
 import ./app { App }
-import ./evenings { draw_action, play_step }
+import ./evenings { draw_action, draw_crowded_action, play_step }
 import ./helpers { buy, dad, gran, monk, obi, oma, paul, pearl, seconds_until_paid, words_of }
 import ./model { Model, Twist, cart_of }
 import ./people { Relative }
@@ -264,10 +264,15 @@ test "a whole evening of wild and sensible play agrees with a plain model" (seed
   _ = compare_with_model(seed)
 }
 
+test "so does an evening in which the families crowd into two lines" (seed: u32) {
+  _ = compare_with_model(seed, is_crowded: true)
+}
+
 test "the reviews stay true when those ahead leave, give or take, and when the mover moves again" {
   var if_stayed = Set<Twist>(), after_moving = Set<Twist>()
   for seed in 0..120 {
-    for change in compare_with_model(u32(seed)).changes {
+    wild = compare_with_model(u32(seed))
+    for change in wild.changes + compare_with_model(u32(seed), is_crowded: true).changes {
       if change.stayed.paid_at is not none { if_stayed.add_all(change.stayed.twists) }
       if change.moved.paid_at is not none { after_moving.add_all(change.moved.twists) }
     }
@@ -276,13 +281,18 @@ test "the reviews stay true when those ahead leave, give or take, and when the m
   expect if_stayed == Set.of(Twist.all) and after_moving == Set.of(Twist.all)
 }
 
-fn compare_with_model(seed: u32) -> Model {
+fn compare_with_model(seed: u32, is_crowded: Bool = false) -> Model {
   var game = Game.new(seed), rng = random.new(seed)
   var model = Model.new(game.store)
   while not game.is_closed() {
     model.admit_newcomers(game.store)
     if game.turn() is some(family) {
-      action = draw_action(game, family, edit rng)
+      action = if is_crowded and rng.chance(0.95) {
+        draw_crowded_action(game, family, edit rng)
+      } else {
+        draw_action(game, family, edit rng)
+      }
+
       game.play(action) catch _ { continue }
       model.apply(family, action)
       model.admit_newcomers(game.store)

@@ -1,6 +1,7 @@
 // These check the reviews against what happens when the evening is really played both ways.
+import random
 import ./actions { Action }
-import ./evenings { evening_until }
+import ./evenings { draw_crowded_action, evening_until }
 import ./game { Game }
 import ./helpers { seconds_until_paid }
 import ./people { Family, Relative }
@@ -97,6 +98,71 @@ fn last_times(take game: Game, mover: Person) -> (Int?, Int?) {
   _ = wait_out(edit game, mover)
   review = game.reviews().last() else panic("the switch was recorded")
   (review.paid_if_stayed, review.paid_after_moving)
+}
+
+// Plays a second in each of these evenings, or the same trip or switch, if they all allow one.
+fn play_alike(edit games: [Game], edit rng: random.Rng) {
+  family = games[0].turn() else {
+    for edit game in games { game.tick() }
+    return
+  }
+
+  moves = List.filled_by(12, _ => draw_crowded_action(games[0], family, edit rng))
+  move = moves.first_where(each => {
+    each is not :hand(_, _, _) and games.all(game => each.outcome(game.store, family) is not none)
+  })
+
+  for edit game in games { game.play(move else :wait) }
+}
+
+// Both times of each switch that this person made before the given time.
+fn times_before(game: Game, mover: Person, time: Size) -> List<(Int?, Int?)> {
+  rows = game.reviews().filter(review => review.person == mover and review.time < time)
+  rows.map(review => (review.paid_if_stayed, review.paid_after_moving))
+}
+
+// Plays the rest of the evening with and without this action, if it's a trade that a mover takes.
+// Returns how many rows it compared.
+fn expect_same_rows(game: Game, family: Family, action: Action, edit rng: random.Rng) -> Int {
+  :hand(giver, taker, _) = action else return 0
+  has_moved = game.events.any(event => {
+    event is :acted(actor, :switch(who, _)) and actor == family and who == taker
+  })
+
+  if not has_moved { return 0 }
+  var twins = [game, game]
+  twins[0].play(:wait)
+  twins[1].play(action) catch _ { return 0 }
+  if twins[1].store.is_free(family, giver) { return 0 }
+  while not twins[0].is_closed() { play_alike(edit twins, edit rng) }
+  rows = times_before(twins[0], :relative(family, taker), game.time)
+  expect times_before(twins[1], :relative(family, taker), game.time) == rows
+  rows.size
+}
+
+// Plays an evening with no trades, and tries a few at each turn.
+fn expect_taking_changes_no_row(seed: u32) -> Int {
+  var evening = [Game.new(seed)], rng = random.new(seed), compared = 0
+  while not evening[0].is_closed() {
+    if evening[0].turn() is some(family) {
+      for _ in 0..4 {
+        action = draw_crowded_action(evening[0], family, edit rng)
+        compared += expect_same_rows(evening[0], family, action, edit rng)
+      }
+    }
+
+    play_alike(edit evening, edit rng)
+  }
+
+  compared
+}
+
+test "what a mover takes changes neither time in their rows, whoever moves afterward" (seed: u32) {
+  _ = expect_taking_changes_no_row(seed)
+}
+
+test "over twenty evenings, hundreds of rows are compared with and without such a trade" {
+  expect List.filled_by(20, seed => u32(seed)).sum(seed => expect_taking_changes_no_row(seed)) > 300
 }
 
 test "a place that was given up moves forward when those ahead of it leave" {

@@ -38,11 +38,21 @@ pub type Twist =
   | mover_leaves
   | mover_trades
   | mover_takes_from_ahead
+  | giver_to_mover_leaves
   | movers_item_is_sold_ahead
 
 // A copy of a line, with a register of its own, that ends with a mover who never stirs again. Those
-// ahead of them do whatever they do in the real evening. The register sells each item once.
-pub data WhatIf { queue: Queue, paid_at: Int? = none, twists: Set<Twist> = Set() }
+// ahead of them do whatever they do in the real evening, but keep what the mover takes. The
+// register sells each item once.
+pub data WhatIf {
+  queue: Queue,
+  kept: List<(Person, Item)> = [],
+  sold: Set<Item> = Set(),
+  // This register can lag behind the real one, so these may be here after they've really gone.
+  staying: Set<Person> = Set(),
+  paid_at: Int? = none,
+  twists: Set<Twist> = Set(),
+}
 
 fn WhatIf.new(take queue: Queue, place: Size) -> WhatIf {
   queue.line.truncate(place + 1)
@@ -51,34 +61,49 @@ fn WhatIf.new(take queue: Queue, place: Size) -> WhatIf {
 
 // Gives someone who is ahead of the mover this basket, or with none, takes them out of the line.
 fn WhatIf.follow(edit self, person: Person, basket: Cart?) {
-  place = @queue.line.find_where(entry => entry.0 == person) else return
+  place = @place_of(person) else return
+  kept = @kept.filter(each => each.0 == person).map(each => each.1)
   if place == @queue.line.size - 1 {
     @twists.add(if basket is none { :mover_leaves } else { :mover_trades })
   } else if basket is some(now) {
-    has_grown = now.items.size > @queue.line[place].1.items.size
-    @twists.add(if has_grown { :one_ahead_takes } else { :one_ahead_gives })
-    @queue.line[place].1 = now
+    items = Set.of(now.items + kept).keys().filter(item => not @sold.has(item))
+    growth = items.size - @queue.line[place].1.items.size
+    if growth != 0 {
+      @twists.add(if growth > 0 { :one_ahead_takes } else { :one_ahead_gives })
+    }
+
+    @queue.line[place].1.items = items
   } else {
-    @twists.add(:one_ahead_leaves)
+    @twists.add(if kept.is_empty() { :one_ahead_leaves } else { :giver_to_mover_leaves })
     _ = @queue.line.remove(place)
   }
 }
 
-// An item that someone ahead passes back to the mover is still in this line.
-fn WhatIf.pass_back(edit self, giver: Person, taker: Person, item: Item) {
-  place = @queue.line.find_where(entry => entry.0 == giver) else return
+fn WhatIf.place_of(self, person: Person) -> Size? {
+  if @staying.has(person) { return none }
+  @queue.line.find_where(entry => entry.0 == person)
+}
+
+// Someone ahead keeps an item that they really pass to the mover.
+fn WhatIf.keep(edit self, giver: Person, taker: Person, item: Item, is_last: Bool) {
+  place = @place_of(giver) else return
   last = @queue.line.size - 1
   if place == last or @queue.line[last].0 != taker { return }
   @twists.add(:mover_takes_from_ahead)
-  _ = @queue.line[last].1.items.push_unique(item)
+  @kept.push((giver, item))
+  if not is_last { return }
+  for (keeper, each) in @kept {
+    if keeper == giver and not @sold.has(each) { _ = @queue.line[last].1.items.push_unique(each) }
+  }
 }
 
 fn WhatIf.tick(edit self, time_after: Int, has_bad_tag: fn(Item) -> Bool) {
-  (_, sold) = @queue.tick(has_bad_tag) else return
+  (_, basket) = @queue.tick(has_bad_tag) else return
   if @queue.line.is_empty() { @paid_at = time_after }
+  @sold.extend(basket.items)
   for edit entry in @queue.line {
-    if entry.1.items.any(item => sold.items.has(item)) { @twists.add(:movers_item_is_sold_ahead) }
-    entry.1.items.retain(item => not sold.items.has(item))
+    if entry.1.items.any(item => basket.items.has(item)) { @twists.add(:movers_item_is_sold_ahead) }
+    entry.1.items.retain(item => not basket.items.has(item))
   }
 }
 
@@ -150,8 +175,8 @@ fn Model.hand(edit self, giver: Person, taker: Person, goods: [Good]) {
     item = kept.items.remove(if is_all_but_first { 1 } else { at })
     taken.items.push(item)
     for edit change in @changes {
-      change.stayed.pass_back(giver, taker, item)
-      change.moved.pass_back(giver, taker, item)
+      change.stayed.keep(giver, taker, item, is_last: kept.items.is_empty())
+      change.moved.keep(giver, taker, item, is_last: kept.items.is_empty())
     }
   }
 
@@ -176,8 +201,13 @@ fn Model.tell_what_ifs(edit self, person: Person, basket: Cart?) {
 pub fn Model.tick(edit self, has_bad_tag: fn(Item) -> Bool) {
   @time += 1
   for lane in 0..4 {
-    (:relative(family, _), basket) = @queues[lane].tick(has_bad_tag) else continue
+    (payer, basket) = @queues[lane].tick(has_bad_tag) else continue
+    family = payer.family() else continue
     for item in basket.items { @bought[Int(family)].push(item.good) }
+    for edit change in @changes {
+      change.stayed.staying.add(payer)
+      change.moved.staying.add(payer)
+    }
   }
 
   for edit change in @changes {
