@@ -18,6 +18,7 @@
 12. Neither the race nor looking gives away a bad tag or a card that's still in a deck, to me or to a computer family.
 13. After a split, the two baskets together hold just the items that the one did.
 14. A split that's refused or canceled changes nothing, and it's still my turn.
+15. What a mover later takes from a relative changes neither time in their row, if everyone makes the same moves and there's no other trade.
 
 ## Other rules
 The owner has settled these:
@@ -25,6 +26,7 @@ The owner has settled these:
 - "An item counts toward one recipe only after it has been paid for" means both that it doesn't count before it's paid for, and that it never counts toward two.
 - A line change has paid off when the basket gets through the new register sooner than it would have got through the old one, given what really happened in both lines afterward.
 - If the mover then moves again or trades, the row is starred, and judges the choice of line as if they had stood still. So a starred row can read "missed closing" although its items were paid for, or give a ✓ to a basket that never was.
+- The report supposes that a giver who stands ahead of either place kept whatever the mover later takes from them, in a split too. Those items and their price checks count in that line if the giver stays to pay, and leave with a giver who leaves it unpaid.
 - The marks foretell which card is completed.
 - A shopper can't see which items will need a price check. A check counts in the estimates from the moment that it's called.
 - Face-up cards and pantries are public, to all three families alike.
@@ -43,7 +45,6 @@ The rest:
 - Once the cashier has started on a basket, its owner can't switch or give items away. They can still take items, until their last one is scanned.
 - A giver who is left with nothing leaves the line, and the family gets their coupon back. Each family has 3 coupons.
 - Of like items in a basket, the first is handed over first. But a split of just what Tab picks leaves the giver's very first item, with its tag.
-- A split leaves the rows of the taker's earlier line changes as they were, since the items still count once in that line.
 - The shelves are shared, and hold up to 3 of each good. Each minute, 7 of the 10 goods get one more.
 - Five strangers are in line at the start, and one more may come in each minute, with never more than 6 in the store. They join the line that has the fewest people among those that will take their basket, never switch, and take nothing from the shelves.
 - A bad price tag belongs to its item, so it causes a check at whichever register scans it.
@@ -52,7 +53,7 @@ The rest:
 - What's left is shared among the other cards. The one that it brings nearest to complete has first call, or the one that's listed first in a tie. The shopping list, Tab and the computer families all go by the marks.
 - If two families pay in the same second, the lower lane number is first. A new special goes at once to a family that has its ingredients: the payer, or else you, the Okafors and the Parks, in that order.
 - A completed card goes to the bottom of its deck. Unused items and unpaid baskets score nothing, and a tie is a shared win.
-- The report judges each line change by itself, with the basket as it was at that moment, even if the relative later moved again or handed items over. An item that later passes between the mover and someone ahead of either place counts once in that line. The row is starred if the mover moved again or traded before paying. Otherwise "Paid after" is when they really paid.
+- The report judges each line change by itself, with the basket as it was at that moment, even if the relative later moved again or handed items over. No item counts twice in one line. The row is starred if the mover moved again or traded before paying. Otherwise "Paid after" is when they really paid.
 - The race is also shown under the rules, until the store closes.
 - A key with Ctrl held doesn't end a look at another family, just as it doesn't skip the animation. Ctrl-H is Backspace, and does.
 - An estimate gets its ★ whenever I'd be leading after that move, even if another basket holds the lead and this one would be too late.

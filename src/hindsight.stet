@@ -2,20 +2,29 @@
 //
 // A change has two places: the one given up and the one taken. Both are followed until everyone who
 // stood ahead of them has gone, whether or not anyone is still standing there. So each change is
-// judged by itself, even if the relative moved again, and with the basket that they had then. An
-// item that later passes between them and someone ahead of a place counts once in that line.
+// judged by itself, even if the relative moved again, and with the basket that they had then.
+// Someone ahead of a place is supposed to keep whatever the mover later takes from them. No item
+// counts twice in one line.
 import ./goods { Basket, Item }
 import ./lanes { Shopper }
 import ./people { Family, Person }
 import ./store { LaneIndex, Spot, Store }
 
+// An item, and the ticket of the shopper who is supposed to have kept it.
+data Kept { item: Item, ticket: Int }
+
 type Place {
   lane: LaneIndex,
   ticket: Int,
-  // What the cashier has to scan once those ahead have gone.
-  items: List<Item>,
+  // What the cashier would have had to scan, beyond the baskets that are really paid for ahead.
+  unscanned: List<Kept>,
   // The time at which the cashier was free to start on this place.
   reached_front: Size? = none,
+}
+
+fn Place.new(store: Store, spot: Spot) -> Place {
+  Shopper { ticket, basket, .. } = store.shopper_at(spot)
+  Place { lane: spot.lane, ticket, unscanned: basket.items.map(item => Kept { item, ticket }) }
 }
 
 pub type LineChange {
@@ -57,14 +66,13 @@ pub fn LineChange.new(
 ) -> LineChange {
   shopper = before.shopper_at(from)
   to = after.find(shopper.person) else panic("they've joined another line")
-  items = shopper.basket.items
   LineChange {
     person: shopper.person,
     time,
     has_coupon: shopper.basket.has_coupon,
     expected_saving: before.wait_at(from) - after.wait_at(to),
-    given_up: Place { lane: from.lane, ticket: shopper.ticket, items },
-    taken: Place { lane: to.lane, ticket: after.shopper_at(to).ticket, items },
+    given_up: Place.new(before, from),
+    taken: Place.new(after, to),
     took_lead_in,
   }
 }
@@ -73,16 +81,26 @@ pub fn LineChange.new(
 pub fn LineChange.follow_turn(edit self, before: Store, after: Store) {
   if @taken.holder(before) is some(mover) and @taken.holder(after) != mover { @is_supposed = true }
 
-  spot = after.find(@person) else return
-  for item in after.shopper_at(spot).basket.items {
-    @given_up.keep_if_ahead(item, before)
-    @taken.keep_if_ahead(item, before)
+  held: [Item] = if after.find(@person) is some(spot) {
+    after.shopper_at(spot).basket.items
+  } else {
+    []
   }
+
+  @given_up.follow_turn(before, after, held)
+  @taken.follow_turn(before, after, held)
 }
 
-// An item that the mover takes from someone ahead of this place would still have held it up.
-fn Place.keep_if_ahead(edit self, item: Item, store: Store) {
-  if @ahead(store).any(shopper => shopper.basket.items.has(item)) { _ = @items.push_unique(item) }
+// What the mover takes from someone ahead would still have held this place up, unless the giver
+// then leaves the line. `held` is what the mover has after the turn.
+fn Place.follow_turn(edit self, before: Store, after: Store, held: [Item]) {
+  for shopper in @ahead(before) {
+    ticket = shopper.ticket
+    given = shopper.basket.items.filter(item => held.has(item))
+    @unscanned.extend(given.map(item => Kept { item, ticket }))
+    has_left = not after.lanes[@lane].line.any(each => each.ticket == ticket)
+    if has_left and given.is_empty() { @unscanned.retain(kept => kept.ticket != ticket) }
+  }
 }
 
 // Call this before each second that the registers run.
@@ -98,7 +116,7 @@ fn Place.follow(edit self, store: Store, time: Size) {
     @reached_front = time
   } else if store.lanes[@lane].is_serving(0) {
     // Nothing can leave that basket now, so what the mover gave to it needn't be scanned again.
-    @items.retain(item => not ahead[0].basket.items.has(item))
+    @unscanned.retain(kept => not ahead[0].basket.items.has(kept.item))
   }
 }
 
@@ -140,8 +158,9 @@ fn Place.paid_at(
   has_bad_tag: fn(Item) -> Bool,
 ) -> Int? {
   cashier = store.lanes[@lane].cashier
-  scanning = cashier.seconds_to_scan_all(@items.map(item => item.good))
-  checks = @items.count(item => has_bad_tag(item)) * cashier.check
+  items = Set.of(@unscanned.map(kept => kept.item)).keys()
+  scanning = cashier.seconds_to_scan_all(items.map(item => item.good))
+  checks = items.count(item => has_bad_tag(item)) * cashier.check
   paying = cashier.seconds_for(Basket { items: [], has_coupon })
   time = (try @reached_front) + scanning + checks + paying
   if time <= closing_time { time } else { none }

@@ -161,8 +161,8 @@ test "what a mover takes changes neither time in their rows, whoever moves after
   _ = expect_taking_changes_no_row(seed)
 }
 
-test "over twenty evenings, hundreds of rows are compared with and without such a trade" {
-  expect List.filled_by(20, seed => u32(seed)).sum(seed => expect_taking_changes_no_row(seed)) > 300
+test "over sixty evenings, hundreds of rows are compared with and without such a trade" {
+  expect List.filled_by(60, seed => u32(seed)).sum(seed => expect_taking_changes_no_row(seed)) > 300
 }
 
 test "a place that was given up moves forward when those ahead of it leave" {
