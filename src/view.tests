@@ -560,3 +560,8 @@ test "items that a mover took in a split leave with the giver, though the row ha
   row = report_after(1239, "sptmo2se2md4whgd\t\rmg1")[10]
   expect row.starts_with("3 Dad 2 → 4") and row.ends_with("1:28 10:24 ✓ saved 8:56")
 }
+
+test "a switch has the same verdict whether or not the mover then takes a whole basket" {
+  expect report_after(22, "sptmo$1se1md2w")[10].ends_with("3:48 4:11 ✓ saved 0:23")
+  expect report_after(22, "sptmo$1se1md2hgd\t\r")[10].ends_with("3:48* 4:11 ✓ saved 0:23")
+}
