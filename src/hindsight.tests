@@ -55,18 +55,15 @@ fn pass_to_next_turn(edit game: Game, family: Family) {
   }
 }
 
-// The mover gives any number of their items, or takes any number but all, and either taker may be
-// free. A giver who leaves the line really does save those behind a payment, so that case is left
-// to the model. The store may refuse any of these.
+// The mover gives or takes any number of items, and either taker may be free. The store may refuse
+// any of these.
 fn trades(store: Store, family: Family, mover: Relative) -> List<Action> {
   var found = List<Action>()
   for other in Relative.all {
     for (giver, taker) in [(mover, other), (other, mover)] {
       from = store.find(:relative(family, giver)) else continue
       goods = store.shopper_at(from).basket.goods()
-      for count in 1..=(if giver == mover { goods.size } else { goods.size - 1 }) {
-        found.push(:hand(giver, taker, goods[..count]))
-      }
+      for count in 1..=goods.size { found.push(:hand(giver, taker, goods[..count])) }
     }
   }
 
@@ -124,7 +121,7 @@ fn times_before(game: Game, mover: Person, time: Size) -> List<(Int?, Int?)> {
 // Plays the rest of the evening with and without this action, if it's a trade that a mover takes.
 // Returns how many rows it compared.
 fn expect_same_rows(game: Game, family: Family, action: Action, edit rng: random.Rng) -> Int {
-  :hand(giver, taker, _) = action else return 0
+  :hand(_, taker, _) = action else return 0
   has_moved = game.events.any(event => {
     event is :acted(actor, :switch(who, _)) and actor == family and who == taker
   })
@@ -133,7 +130,6 @@ fn expect_same_rows(game: Game, family: Family, action: Action, edit rng: random
   var twins = [game, game]
   twins[0].play(:wait)
   twins[1].play(action) catch _ { return 0 }
-  if twins[1].store.is_free(family, giver) { return 0 }
   while not twins[0].is_closed() { play_alike(edit twins, edit rng) }
   rows = times_before(twins[0], :relative(family, taker), game.time)
   expect times_before(twins[1], :relative(family, taker), game.time) == rows

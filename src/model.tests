@@ -38,6 +38,7 @@ pub type Twist =
   | mover_leaves
   | mover_trades
   | mover_takes_from_ahead
+  | mover_takes_last_item
   | giver_to_mover_leaves
   | movers_item_is_sold_ahead
 
@@ -48,7 +49,7 @@ pub data WhatIf {
   queue: Queue,
   kept: List<(Person, Item)> = [],
   sold: Set<Item> = Set(),
-  // This register can lag behind the real one, so these may be here after they've really gone.
+  // Those who stay here until they pay, though they've really paid already or stepped out.
   staying: Set<Person> = Set(),
   paid_at: Int? = none,
   twists: Set<Twist> = Set(),
@@ -84,16 +85,16 @@ fn WhatIf.place_of(self, person: Person) -> Size? {
   @queue.line.find_where(entry => entry.0 == person)
 }
 
-// Someone ahead keeps an item that they really pass to the mover.
+// Someone ahead keeps an item that they really pass to the mover. If it's their last, they stay.
 fn WhatIf.keep(edit self, giver: Person, taker: Person, item: Item, is_last: Bool) {
   place = @place_of(giver) else return
   last = @queue.line.size - 1
   if place == last or @queue.line[last].0 != taker { return }
   @twists.add(:mover_takes_from_ahead)
   @kept.push((giver, item))
-  if not is_last { return }
-  for (keeper, each) in @kept {
-    if keeper == giver and not @sold.has(each) { _ = @queue.line[last].1.items.push_unique(each) }
+  if is_last {
+    @twists.add(:mover_takes_last_item)
+    @staying.add(giver)
   }
 }
 
