@@ -27,6 +27,7 @@ The owner has settled these:
 - A line change has paid off when the basket gets through the new register sooner than it would have got through the old one, given what really happened in both lines afterward.
 - If the mover then moves again or trades, the row is starred, and judges the choice of line as if they had stood still. So a starred row can read "missed closing" although its items were paid for, or give a ✓ to a basket that never was.
 - The report supposes that a giver who stands ahead of either place kept whatever the mover later takes from them, in a split too. Those items and their price checks count in that line if the giver stays to pay, and leave with a giver who leaves it unpaid.
+- But if such a giver steps out because the mover took their last item, the report supposes that they stayed and paid. Their payment and any coupon count in that line too.
 - The marks foretell which card is completed.
 - A shopper can't see which items will need a price check. A check counts in the estimates from the moment that it's called.
 - Face-up cards and pantries are public, to all three families alike.

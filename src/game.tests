@@ -144,20 +144,19 @@ fn game_with_gran_behind_dad() -> Game {
   game
 }
 
-test "a mover who trades with the relative ahead is reported to pay when she really does" {
+test "a mover who trades with the relative ahead pays as reported, but for a payment that's saved" {
   var game = game_with_gran_behind_dad()
-  game.play(
-    each(
-      Action.hand(:elder, :parent, [:apple]),
-      Action.hand(:parent, :elder, [:eggs]),
-      Action.hand(:parent, :elder, [:eggs, :flour]),
-    )
+  (trade, dads_payment) = each(
+    (Action.hand(:elder, :parent, [:apple]), 0),
+    (Action.hand(:parent, :elder, [:eggs]), 0),
+    (Action.hand(:parent, :elder, [:eggs, :flour]), 10),
   )
 
+  game.play(trade)
   while not game.has_paid(gran) { game.pass_time() }
   paid_at = game.time
   while not game.is_closed() { game.pass_time() }
-  expect game.reviews()[0].paid_after_moving == Int(paid_at)
+  expect game.reviews()[0].paid_after_moving == paid_at + dads_payment
 }
 
 test "a mover who has paid, and then takes part of a basket, keeps the row that they had" {
@@ -270,9 +269,8 @@ test "so does an evening in which the families crowd into two lines" (seed: u32)
 
 test "the reviews stay true when those ahead leave, give or take, and when the mover moves again" {
   var if_stayed = Set<Twist>(), after_moving = Set<Twist>()
-  for seed in 0..120 {
-    wild = compare_with_model(u32(seed))
-    for change in wild.changes + compare_with_model(u32(seed), is_crowded: true).changes {
+  for seed in 0..500 {
+    for change in compare_with_model(u32(seed), is_crowded: seed >= 120).changes {
       if change.stayed.paid_at is not none { if_stayed.add_all(change.stayed.twists) }
       if change.moved.paid_at is not none { after_moving.add_all(change.moved.twists) }
     }

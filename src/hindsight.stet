@@ -3,8 +3,8 @@
 // A change has two places: the one given up and the one taken. Both are followed until everyone who
 // stood ahead of them has gone, whether or not anyone is still standing there. So each change is
 // judged by itself, even if the relative moved again, and with the basket that they had then.
-// Someone ahead of a place is supposed to keep whatever the mover later takes from them. No item
-// counts twice in one line.
+// Someone ahead of a place is supposed to keep whatever the mover later takes from them, and to
+// stay and pay if that was all they had. No item counts twice in one line.
 import ./goods { Basket, Item }
 import ./lanes { Shopper }
 import ./people { Family, Person }
@@ -18,6 +18,8 @@ type Place {
   ticket: Int,
   // What the cashier would have had to scan, beyond the baskets that are really paid for ahead.
   unscanned: List<Kept>,
+  // The seconds for the payments and coupons of those ahead whose last item the mover took.
+  supposed_payments: Int = 0,
   // The time at which the cashier was free to start on this place.
   reached_front: Size? = none,
 }
@@ -92,14 +94,18 @@ pub fn LineChange.follow_turn(edit self, before: Store, after: Store) {
 }
 
 // What the mover takes from someone ahead would still have held this place up, unless the giver
-// then leaves the line. `held` is what the mover has after the turn.
+// then leaves the line for some other reason. `held` is what the mover has after the turn.
 fn Place.follow_turn(edit self, before: Store, after: Store, held: [Item]) {
   for shopper in @ahead(before) {
     ticket = shopper.ticket
     given = shopper.basket.items.filter(item => held.has(item))
     @unscanned.extend(given.map(item => Kept { item, ticket }))
-    has_left = not after.lanes[@lane].line.any(each => each.ticket == ticket)
-    if has_left and given.is_empty() { @unscanned.retain(kept => kept.ticket != ticket) }
+    if after.lanes[@lane].line.any(each => each.ticket == ticket) { continue }
+    if given.is_empty() {
+      @unscanned.retain(kept => kept.ticket != ticket)
+    } else {
+      @supposed_payments += @seconds_to_pay(before, shopper.basket.has_coupon)
+    }
   }
 }
 
@@ -118,6 +124,10 @@ fn Place.follow(edit self, store: Store, time: Size) {
     // Nothing can leave that basket now, so what the mover gave to it needn't be scanned again.
     @unscanned.retain(kept => not ahead[0].basket.items.has(kept.item))
   }
+}
+
+fn Place.seconds_to_pay(self, store: Store, has_coupon: Bool) -> Int {
+  store.lanes[@lane].cashier.seconds_for(Basket { items: [], has_coupon })
 }
 
 fn Place.holder(self, store: Store) -> Shopper? {
@@ -161,7 +171,7 @@ fn Place.paid_at(
   items = Set.of(@unscanned.map(kept => kept.item)).keys()
   scanning = cashier.seconds_to_scan_all(items.map(item => item.good))
   checks = items.count(item => has_bad_tag(item)) * cashier.check
-  paying = cashier.seconds_for(Basket { items: [], has_coupon })
+  paying = @supposed_payments + @seconds_to_pay(store, has_coupon)
   time = (try @reached_front) + scanning + checks + paying
   if time <= closing_time { time } else { none }
 }
