@@ -1030,3 +1030,57 @@ test "a split can't push in ahead of a rival, and the preview allows for that" {
     == "Gran pays in ~0:22 Dad pays in ~1:26 Kit is free"
   expect line_shown(game_after(game, "hgdm\r"), 1) == ["▸Gran E", "Obi PtMo", "▸Dad M"]
 }
+
+// Baskets that won't make it.
+
+// Every family has the cards that it starts with in evening 144.
+fn closing_scene(
+  shoppers: [(Person, Int, Str)],
+  minutes_left: Int = 1,
+  turn: Family = :yours,
+  bad_item: Int? = none,
+) -> Game {
+  Game { ..race_scene(shoppers, minutes_left, turn, bad_item), kitchens: Game.new(144).kitchens }
+}
+
+// The items on the four cards that have a mark.
+fn marks_after(game: Game, keys: Str = "") -> Text {
+  cards = screen_after(game, keys)[14..18].map(row => words_of(row)).join(" ")
+  cards.words().filter(word => word.starts_with("~") or word.starts_with("✓")).join(" ")
+}
+
+const lasagna_marks = "~Pasta ~tomato ~Milk ~onion"
+
+test "a basket that won't make it counts for nothing in the marks, the race and Tab" {
+  game = closing_scene([(monk, 3, "B"), (gran, 3, "PtMo")])
+  expect relatives_on(screen_after(game, "")).starts_with("Gran won't make it")
+  expect marks_after(game) == "" and race_after(game) == "You need 4 Okafors need 4 Parks need 4"
+  expect basket_after(game, "s\t") == "PtMo"
+  expect footers_after(game, "s\t")[..2] == ["pay in ~0:42 ★", "pay in ~0:44 ★"]
+}
+
+test "it counts again as soon as its estimate is no later than closing" {
+  game = closing_scene([(monk, 3, "B"), (gran, 3, "PtMo")])
+  expect marks_after(game, "mg1") == lasagna_marks
+  expect race_after(game, "mg1").starts_with("You ~0:42")
+
+  just_in_time = closing_scene([(monk, 2, "B"), (gran, 2, "PtMo")])
+  expect relatives_on(screen_after(just_in_time, "")).starts_with("Gran pays in ~1:00")
+  expect marks_after(just_in_time) == lasagna_marks
+  expect race_after(just_in_time).starts_with("You ~1:00")
+}
+
+test "a basket stops counting in the second that a price check makes it late" {
+  var game = closing_scene([(gran, 1, "PtMo")], minutes_left: 2, bad_item: 0)
+  game.pass_seconds(11)
+  expect marks_after(game) == lasagna_marks and race_after(game).starts_with("You ~0:31")
+  game.pass_seconds(1)
+  expect marks_after(game) == "" and race_after(game).starts_with("You need 4")
+}
+
+test "a rival's basket that won't make it counts for nothing either" {
+  var game = closing_scene([(monk, 2, "BEF"), (obi, 2, "PtM")])
+  buy(edit game.kitchens[1], [:onion])
+  expect race_after(game) == "Okafors need 3 You need 4 Parks need 4"
+  expect marks_after(game, "o") == "✓onion"
+}

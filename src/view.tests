@@ -565,3 +565,10 @@ test "a switch has the same verdict whether or not the mover then takes a whole 
   expect report_after(22, "sptmo$1se1md2w")[10].ends_with("3:48 4:11 ✓ saved 0:23")
   expect report_after(22, "sptmo$1se1md2hgd\t\r")[10].ends_with("3:48* 4:11 ✓ saved 0:23")
 }
+
+test "what's in a basket that won't make it stays on my list" {
+  var player = Player.new()
+  screen = player.press("{"w".repeat(16)}sbt3")
+  expect screen.contains("Gran won't make it") and player.cards().has("Bruschetta 3 Bread tomato")
+  expect screen.contains("Your list a5  c   l   ·   t   B   ·   FF  ·   ·")
+}
