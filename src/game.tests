@@ -429,14 +429,13 @@ test "the news reports each price check as it's called, and no other" (seed: u32
   })
 }
 
-// Lets everyone wait until this family has paid, and returns the face-up cards that it made.
-// Returns none if the marks needn't have foreseen that: a basket was paid for out of turn or not at
-// all, or a new card or a rival stepped in.
+// Lets everyone wait until this family has paid or the store has closed, and returns the face-up
+// cards that it made. Returns none if the marks needn't have foreseen that: a new card or a rival
+// stepped in, or a price check changed which baskets were paid for, or their order.
 fn cards_made_by_waiting(game: Game, family: Family) -> Set<Recipe>? {
   due = game.shoppers().map(each => each.person).filter(person => person.family() == family)
   var later = copy game
-  while due.any(person => later.store.find(person) is not none) {
-    if later.is_closed() { return none }
+  while not later.is_closed() and due.any(person => later.store.find(person) is not none) {
     later.pass_time()
   }
 
@@ -456,11 +455,10 @@ fn cards_made_by_waiting(game: Game, family: Family) -> Set<Recipe>? {
   }
 
   // The shoppers are listed lane by lane, so the lower lane stays first in a tie.
-  if payers == due.sorted_by(person => seconds_until_paid(game.store, person)) {
-    made
-  } else {
-    none
-  }
+  in_order = due.sorted_by(person => seconds_until_paid(game.store, person))
+  in_time = in_order.filter(person => seconds_until_paid(game.store, person) <= game.seconds_left())
+  had_check = later.events[game.events.size..].any(event => event is :price_check(_, _))
+  if had_check and payers != in_time { none } else { made }
 }
 
 // Checks each family's marks at each of its turns, and returns how many cards they foretold.
@@ -479,7 +477,7 @@ fn expect_marks_come_true(seed: u32) -> Int {
   foretold
 }
 
-test "the cards that are fully marked are just the ones that get made" (seed: u32) {
+test "the cards that are fully marked are just the ones that get made by closing" (seed: u32) {
   _ = expect_marks_come_true(seed)
 }
 

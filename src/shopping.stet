@@ -48,8 +48,9 @@ pub fn Outlook.cards(self, picked: [Good] = []) -> List<Card> {
     marks(result, good, :paid) <= amount(@kitchen().pantry, good)
   }
 
+  // Nothing is marked from a basket that won't be paid for by closing.
   claim every good: Good {
-    marks(result, good, :in_line) <= @amount_in_line(good) + amount(picked, good)
+    marks(result, good, :in_line) <= @amount_in_time(good) + amount(picked, good)
   }
 
   mark_cards(@special, @kitchen().hand, @kitchen().pantry, @baskets_in_line() + [picked]).cards
@@ -59,9 +60,9 @@ pub fn Outlook.cards(self, picked: [Good] = []) -> List<Card> {
 pub type Prospect = due(wait: Int, lane: LaneIndex) | needs(List<Good>)
 
 pub fn Outlook.prospect(self) -> Prospect {
-  // A time is always the estimate of one of the family's own relatives.
+  // A time is always the estimate of one of the family's own relatives, and never after closing.
   claim if result is :due(wait, lane) {
-    any who: Relative {
+    wait <= @seconds_left and any who: Relative {
       @store.find(:relative(@family, who)) is some(spot)
         and spot.lane == lane
         and @store.wait_at(spot) == wait
@@ -131,6 +132,14 @@ spec fn Outlook.amount_in_line(self, good: Good) -> Int {
   Relative.all.sum(who => match @store.find(:relative(@family, who)) {
     some(spot) => @amount_at(spot, good)
     none => 0
+  })
+}
+
+// How many of this good are in the family's baskets whose estimates are no later than closing.
+spec fn Outlook.amount_in_time(self, good: Good) -> Int {
+  Relative.all.sum(who => match @store.find(:relative(@family, who)) {
+    some(spot) if @store.wait_at(spot) <= @seconds_left => @amount_at(spot, good)
+    else => 0
   })
 }
 
