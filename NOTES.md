@@ -11,7 +11,7 @@
 5. Moving and handing over never lose or copy an item, and a move that's refused costs me nothing.
 6. The closing report tells the truth about what would have happened if I had stayed.
 7. Every family gets the same number of turns, and nothing is sold after closing.
-8. If my baskets are paid for in the order of their estimates, and no new card or rival steps in, the cards that are fully marked are just the ones that get made. No item is marked on two cards.
+8. If everyone waits, and no price check, new card or rival steps in, the fully marked cards are just those that get made by closing. No item is marked on two cards.
 9. The marks give away nothing that I can't see: no bad tag, and no card that's still in a deck.
 10. If everyone waits, and no price check or newly drawn card steps in, the leader takes the ★ in just the second shown. If nobody leads, nobody takes it.
 11. What I'm shown before I commit is what the race shows just afterward.
@@ -29,10 +29,11 @@ The owner has settled these:
 - The report supposes that a giver who stands ahead of either place kept whatever the mover later takes from them, in a split too. Those items and their price checks count in that line if the giver stays to pay, and leave with a giver who leaves it unpaid.
 - But if such a giver steps out because the mover took their last item, the report supposes that they stayed and paid. Their payment and any coupon count in that line too.
 - The marks foretell which card is completed.
+- For every family, a basket that won't make it counts for nothing in the marks, the list, Tab and the race, which then says what the family needs. It counts again as soon as its estimate is no later than closing.
 - A shopper can't see which items will need a price check. A check counts in the estimates from the moment that it's called.
 - Face-up cards and pantries are public, to all three families alike.
 - A family's time in the race is the estimate of the basket after which its own marks complete the ★. A basket that's still being filled doesn't count. A family with no time needs the items that the ★ would lack, given first call on whatever its fully marked cards leave.
-- The race lists times first, soonest first, with the lower lane first in a tie. Then come the fewest items needed, and then You, Okafors, Parks. The first family leads, unless it's too late or has no time.
+- The race lists times first, soonest first, with the lower lane first in a tie. Then come the fewest items needed, and then You, Okafors, Parks. The first family leads, unless it has no time.
 - A trip for the ★ has just the items that the family needs, and no coupon. A family that has a time needs none.
 - If another family leads, and no allowed trip for the ★ would take the lead, Tab and the computer families serve the ★ after all their other cards.
 - A computer family takes the lead from another family whenever a trip for the ★, a switch or handing over a whole basket would do it, and chooses one that gives the soonest time. Only rescuing a basket from closing comes before this, and of several rescues it chooses one that takes the lead.
@@ -50,7 +51,7 @@ The rest:
 - Five strangers are in line at the start, and one more may come in each minute, with never more than 6 in the store. They join the line that has the fewest people among those that will take their basket, never switch, and take nothing from the shelves.
 - A bad price tag belongs to its item, so it causes a check at whichever register scans it.
 - Cards are completed automatically at payment: the special first, and then the most valuable in the hand, or the one that's listed first in a tie.
-- The marks take a family's baskets in the order of their estimates, with the lower lane first in a tie. One that won't make it still counts, and one that's being filled comes last. After each basket, the face-up cards are completed as at payment, and each takes paid items first.
+- The marks take a family's baskets in the order of their estimates, with the lower lane first in a tie. One that's being filled comes last, and counts even if no line could sell it in time. After each basket, the face-up cards are completed as at payment, and each takes paid items first.
 - What's left is shared among the other cards. The one that it brings nearest to complete has first call, or the one that's listed first in a tie. The shopping list, Tab and the computer families all go by the marks.
 - If two families pay in the same second, the lower lane number is first. A new special goes at once to a family that has its ingredients: the payer, or else you, the Okafors and the Parks, in that order.
 - A completed card goes to the bottom of its deck. Unused items and unpaid baskets score nothing, and a tie is a shared win.

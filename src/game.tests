@@ -636,9 +636,9 @@ test "a family leads if it would make the special in the last second" {
   expect game.makers_of(:lasagna) == [:okafors] and game.is_closed()
 }
 
-test "a family that's a second later is too late, and nobody leads" {
+test "a family that's a second later still needs those items, and nobody leads" {
   var game = last_minute("BEF")
-  expect race_after(game) == "Okafors too late You need 4 Parks need 4"
+  expect race_after(game) == "Okafors need 3 You need 4 Parks need 4"
   expect leader_shown(game) == ""
   game.pass_minute()
   expect game.makers_of(:lasagna).is_empty()

@@ -32,8 +32,7 @@ pub fn Race.new(outlook: Outlook) -> Race {
   first = entrants[0]
   prove every entrant in by_family { rank(first.prospect) <= rank(entrant.prospect) }
 
-  has_leader = first.prospect is :due(wait, _) and wait <= outlook.seconds_left
-  Race { entrants, leader: if has_leader { first.family } else { none } }
+  Race { entrants, leader: if first.prospect is :due(_, _) { first.family } else { none } }
 }
 
 // Registers take their turns in each second from the lowest lane up.

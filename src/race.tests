@@ -44,12 +44,12 @@ test "of two equal times, the lower lane leads" {
   expect race_in(store).leader == leader
 }
 
-test "a time after closing still comes first, but doesn't lead" {
+test "a basket that's due after closing gives no time, and its items are still needed" {
   var store = even_store()
   store.send(pearl, lasagna, false, 0)
   expect race_in(store, seconds_left: 42).leader == :parks
   expect race_in(store, seconds_left: 41).leader is none
-  expect race_in(store, seconds_left: 41).order() == [:parks, :yours, :okafors]
+  expect race_in(store, seconds_left: 41) == race_in(even_store())
 }
 
 test "a family's time is that of the basket that completes the special, and not of its last" {

@@ -14,7 +14,7 @@ pub fn row(outlook: Outlook) -> List<Run> {
     runs.push(run(if at == 0 { " " } else { "  " }))
     runs.push(
       run(
-        describe(entrant, outlook.seconds_left),
+        describe(entrant),
         if race.leader == entrant.family {
           Style { ..style, bold: true, reverse: true }
         } else {
@@ -27,10 +27,9 @@ pub fn row(outlook: Outlook) -> List<Run> {
   runs
 }
 
-fn describe(entrant: Entrant, seconds_left: Size) -> Text {
+fn describe(entrant: Entrant) -> Text {
   name = entrant.family.label
   match entrant.prospect {
-    :due(wait, _) if wait > seconds_left => "{name} too late"
     :due(wait, _) => "{name} ~{minutes(wait)}"
     :needs(goods) => "{name} need {goods.size}"
   }

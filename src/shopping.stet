@@ -1,4 +1,5 @@
 // The shopping list: what a family's cards still need, after its pantry and its baskets.
+// A basket that won't make it counts for nothing.
 import ./goods { Good }
 import ./kitchens { FaceUp, amount, slots_by_value }
 import ./people { Family, Relative, family_count }
@@ -53,7 +54,7 @@ pub fn Outlook.cards(self, picked: [Good] = []) -> List<Card> {
     marks(result, good, :in_line) <= @amount_in_time(good) + amount(picked, good)
   }
 
-  mark_cards(@special, @kitchen().hand, @kitchen().pantry, @baskets_in_line() + [picked]).cards
+  mark_cards(@special, @kitchen().hand, @kitchen().pantry, @baskets_in_time() + [picked]).cards
 }
 
 // How near a family is to the special.
@@ -69,9 +70,9 @@ pub fn Outlook.prospect(self) -> Prospect {
     }
   }
 
-  marking = mark_cards(@special, @kitchen().hand, @kitchen().pantry, @baskets_in_line())
+  marking = mark_cards(@special, @kitchen().hand, @kitchen().pantry, @baskets_in_time())
   basket = marking.special_basket else return :needs(marking.special_needs)
-  spot = @spots_in_line()[basket]
+  spot = @spots_in_time()[basket]
   :due(@store.wait_at(spot), spot.lane)
 }
 
@@ -126,13 +127,6 @@ spec fn marks(cards: [Card], good: Good, supply: Supply) -> Int {
 
 spec fn Card.marks(self, good: Good, supply: Supply) -> Int {
   @ingredients.count(each => each == (good, supply))
-}
-
-spec fn Outlook.amount_in_line(self, good: Good) -> Int {
-  Relative.all.sum(who => match @store.find(:relative(@family, who)) {
-    some(spot) => @amount_at(spot, good)
-    none => 0
-  })
 }
 
 // How many of this good are in the family's baskets whose estimates are no later than closing.
@@ -192,29 +186,41 @@ fn Outlook.can_pick(self, goods: [Good], count: Size) -> Bool {
   goods.size <= count and @store.refusal_to_pick(goods) is none
 }
 
-pub fn Outlook.goods_in_line(self) -> List<Good> { @baskets_in_line().flat_map(basket => basket) }
+// All that's in the family's baskets, whether or not they'll make it.
+pub fn Outlook.goods_in_line(self) -> List<Good> {
+  @spots_in_line().flat_map(spot => @store.shopper_at(spot).basket.goods())
+}
 
-// Where the family's relatives stand, in the order that they should pay.
 fn Outlook.spots_in_line(self) -> List<Spot> {
-  claim every good: Good {
-    result.sum(spot => @amount_at(spot, good)) == @amount_in_line(good)
+  Relative.all.filter_map(who => @store.find(:relative(@family, who)))
+}
+
+// Where the relatives stand who should pay by closing, in the order that they should pay.
+fn Outlook.spots_in_time(self) -> List<Spot> {
+  claim every spot in result {
+    @store.wait_at(spot) <= @seconds_left
+      and any who: Relative { @store.find(:relative(@family, who)) == spot }
   }
 
-  spots = Relative.all.filter_map(who => @store.find(:relative(@family, who)))
+  claim every good: Good {
+    result.sum(spot => @amount_at(spot, good)) == @amount_in_time(good)
+  }
+
+  spots = @spots_in_line().filter(spot => @store.wait_at(spot) <= @seconds_left)
   prove every good: Good {
-    spots.sum(spot => @amount_at(spot, good)) == @amount_in_line(good)
+    spots.sum(spot => @amount_at(spot, good)) == @amount_in_time(good)
   }
 
   spots.sorted_by(spot => (@store.wait_at(spot), spot.lane))
 }
 
-// The family's baskets, in that order.
-fn Outlook.baskets_in_line(self) -> List<List<Good>> {
+// Their baskets, in that order.
+fn Outlook.baskets_in_time(self) -> List<List<Good>> {
   claim every good: Good {
-    result.sum(basket => amount(basket, good)) == @amount_in_line(good)
+    result.sum(basket => amount(basket, good)) == @amount_in_time(good)
   }
 
-  spots = @spots_in_line()
+  spots = @spots_in_time()
   baskets = spots.map(spot => @store.shopper_at(spot).basket.goods())
   prove every good: Good {
     every at in 0..baskets.size { amount(baskets[at], good) == @amount_at(spots[at], good) }

@@ -93,10 +93,12 @@ test "with equal estimates, the basket in the lower lane counts as first" {
   expect scene.marks() == expected
 }
 
-test "a basket that won't make it still counts, and one that's being filled comes after it" {
-  var scene = Scene { ..lasagna_scene(), seconds_left: 1 }
+test "a basket that's being filled comes after one that's in time, and counts however late it is" {
+  (seconds_left, expected) =
+    each((34, spaghetti_marked), (33, ".... ... .~ ..."), (1, ".... ... .~ ..."))
+  var scene = Scene { ..lasagna_scene(), seconds_left }
   scene.store.send(gran, [:pasta, :tomato, :onion], false, 0)
-  expect scene.marks(picked: [:milk]) == spaghetti_marked
+  expect scene.marks(picked: [:milk]) == expected
 }
 
 test "the special comes first, and uses the pantry as well as the basket" {
