@@ -657,11 +657,11 @@ const gran_ahead_of_obi: List<(Person, Int, Str)> = [
   (:stranger(:clown), 3, "a"),
 ]
 
-test "the star for a switch allows for the rival who would move up" {
-  game = race_scene(gran_ahead_of_obi)
+test "the star or the warning for a switch allows for the rival who would move up" {
+  game = each(race_scene(gran_ahead_of_obi), scene_of_144(gran_ahead_of_obi, minutes_left: 10))
   expect race_after(game).starts_with("You ~1:16 Okafors ~1:58")
   expect footers_after(game, "mg")
-    == ["stay: ~1:16 ★", "pay in ~1:12 ★", "pay in ~1:20", "too many items"]
+    == ["stay: ~1:16 ★", "pay in ~1:12 ★", "~1:20 loses lead", "too many items"]
   expect race_after(game, "mg3").starts_with("Okafors ~1:16 You ~1:20")
 }
 
@@ -674,7 +674,7 @@ test "the stars for a trip allow for its coupon, and for a card that would take 
   game = race_scene([(gran, 1, "Pto")])
   game.kitchens[0] = Kitchen.new([:custard, :slaw, :juice, :pizza])
   buy(edit game.kitchens[0], [:milk])
-  expect footers_after(game, "se")[..2] == ["pay in ~0:52 ★", "pay in ~0:16"]
+  expect footers_after(game, "se")[..2] == ["pay in ~0:52 ★", "~0:16 loses lead"]
 }
 
 // This is quicker than typing the keys at a screen.
@@ -1032,7 +1032,7 @@ test "a split can't push in ahead of a rival, and the preview allows for that" {
 // Baskets that won't make it.
 
 // Every family has the cards that it starts with in evening 144.
-fn closing_scene(
+fn scene_of_144(
   shoppers: [(Person, Int, Str)],
   minutes_left: Int = 1,
   turn: Family = :yours,
@@ -1050,7 +1050,7 @@ fn marks_after(game: Game, keys: Str = "") -> Text {
 const lasagna_marks = "~Pasta ~tomato ~Milk ~onion"
 
 test "a basket that won't make it counts for nothing in the marks, the race and Tab" {
-  game = closing_scene([(monk, 3, "B"), (gran, 3, "PtMo")])
+  game = scene_of_144([(monk, 3, "B"), (gran, 3, "PtMo")])
   expect relatives_on(screen_after(game, "")).starts_with("Gran won't make it")
   expect marks_after(game) == "" and race_after(game) == "You need 4 Okafors need 4 Parks need 4"
   expect basket_after(game, "s\t") == "PtMo"
@@ -1058,18 +1058,18 @@ test "a basket that won't make it counts for nothing in the marks, the race and 
 }
 
 test "it counts again as soon as its estimate is no later than closing" {
-  game = closing_scene([(monk, 3, "B"), (gran, 3, "PtMo")])
+  game = scene_of_144([(monk, 3, "B"), (gran, 3, "PtMo")])
   expect marks_after(game, "mg1") == lasagna_marks
   expect race_after(game, "mg1").starts_with("You ~0:42")
 
-  just_in_time = closing_scene([(monk, 2, "B"), (gran, 2, "PtMo")])
+  just_in_time = scene_of_144([(monk, 2, "B"), (gran, 2, "PtMo")])
   expect relatives_on(screen_after(just_in_time, "")).starts_with("Gran pays in ~1:00")
   expect marks_after(just_in_time) == lasagna_marks
   expect race_after(just_in_time).starts_with("You ~1:00")
 }
 
 test "a basket stops counting in the second that a price check makes it late" {
-  var game = closing_scene([(gran, 1, "PtMo")], minutes_left: 2, bad_item: 0)
+  var game = scene_of_144([(gran, 1, "PtMo")], minutes_left: 2, bad_item: 0)
   game.pass_seconds(11)
   expect marks_after(game) == lasagna_marks and race_after(game).starts_with("You ~0:31")
   game.pass_seconds(1)
@@ -1077,7 +1077,7 @@ test "a basket stops counting in the second that a price check makes it late" {
 }
 
 test "a rival's basket that won't make it counts for nothing either" {
-  var game = closing_scene([(monk, 2, "BEF"), (obi, 2, "PtM")])
+  var game = scene_of_144([(monk, 2, "BEF"), (obi, 2, "PtM")])
   buy(edit game.kitchens[1], [:onion])
   expect race_after(game) == "Okafors need 3 You need 4 Parks need 4"
   expect marks_after(game, "o") == "✓onion"

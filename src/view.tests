@@ -572,3 +572,12 @@ test "what's in a basket that won't make it stays on my list" {
   expect screen.contains("Gran won't make it") and player.cards().has("Bruschetta 3 Bread tomato")
   expect screen.contains("Your list a5  c   l   ·   t   B   ·   FF  ·   ·")
 }
+
+test "a trip that would cost me the lead says so, and is still allowed" {
+  var player = Player.new(299)
+  expect player.press("s\t2s\t3s\t3s\t").lines()[11]
+    == "╰ pay in ~3:14 ★ ──╯╰ pay in ~2:36 ★ ──╯╰ ~1:20 loses lead ╯╰ pay in ~4:02 ★ ──╯"
+  expect player.race().starts_with("★ You ~2:08")
+  _ = player.press("3")
+  expect player.race().contains("You need 2")
+}
