@@ -35,8 +35,12 @@ test "a full line says so, and offers no wait" {
   expect footer(store, 600, :filling(Errand { who: :parent, goods: [:eggs] }), 1) == "full"
 }
 
+fn is_leading(store: Store, seconds_left: Size) -> Bool {
+  race.Race(outlook_on(store, seconds_left)).leader == :yours
+}
+
 fn star(store: Store, seconds_left: Size) -> Str {
-  if race.Race(outlook_on(store, seconds_left)).leader == :yours { " ★" } else { "" }
+  if is_leading(store, seconds_left) { " ★" } else { "" }
 }
 
 // Makes the move, and expects that the lane's footer had told what would come of it.
@@ -55,7 +59,15 @@ fn expect_true_offer(
   }
 
   wait = seconds_until_paid(moved, person)
-  expect footer(store, wait, mode, lane) == "pay in ~{minutes(wait)}{star(moved, wait)}"
+  for left in [wait, wait + 600] {
+    expect footer(store, left, mode, lane)
+      == if is_leading(store, left) and not is_leading(moved, left) {
+        "~{minutes(wait)} loses lead"
+      } else {
+        "pay in ~{minutes(wait)}{star(moved, left)}"
+      }
+  }
+
   expect footer(store, wait - 1, mode, lane) == "too late: ~{minutes(wait)}{star(moved, wait - 1)}"
 }
 

@@ -695,41 +695,47 @@ fn app_after(game: Game, keys: Str) -> App {
 
 fn game_after(game: Game, keys: Str) -> Game { app_after(game, keys).game }
 
-// Expects a star beside each estimate just if its key leaves you leading, and counts the stars.
-fn expect_true_stars(game: Game, keys: Str) -> Int {
+// Expects each estimate to say truly what its key does to your lead, and returns the estimates.
+fn expect_true_footers(game: Game, keys: Str) -> List<Text> {
   footers = footers_after(game, keys)
+  was_leading = Race(game.outlook(:yours)).leader == :yours
   for lane, footer in footers {
-    if footer.starts_with("wait") { return 0 }
+    if footer.starts_with("wait") { return [] }
 
     // To stay is to leave things as they are, and a move that's refused has no estimate.
     is_leading = Race(game_after(game, "{keys}{lane + 1}").outlook(:yours)).leader == :yours
     expect footer.ends_with("★") == (footer.contains("~") and is_leading)
+    if footer.starts_with("pay in") { expect is_leading or not was_leading }
+    if footer.ends_with("loses lead") { expect was_leading and not is_leading }
   }
 
-  footers.count(footer => footer.ends_with("★"))
+  footers
 }
 
-fn expect_true_stars_all_evening(seed: u32) -> Int {
-  var game = Game.new(seed), rng = random.new(seed), stars = 0
+fn expect_true_footers_all_evening(seed: u32) -> List<Text> {
+  var game = Game.new(seed), rng = random.new(seed), footers = List<Text>()
   while not game.is_closed() {
     if game.turn() == :yours {
       for keys in ["s\t", "s\t\t$", "sa", "mg", "md", "mk"] {
-        stars += expect_true_stars(game, keys)
+        footers.append(expect_true_footers(game, keys))
       }
     }
 
     play_step(edit game, edit rng)
   }
 
-  stars
+  footers
 }
 
-test "an estimate has a star just when choosing it leaves you leading" (seed: u32) {
-  _ = expect_true_stars_all_evening(seed)
+test "an estimate has a star just if you'd lead, and \"pay in\" never costs the lead" (seed: u32) {
+  _ = expect_true_footers_all_evening(seed)
 }
 
-test "five evenings show many such stars" {
-  expect List.filled_by(5, seed => u32(seed)).sum(seed => expect_true_stars_all_evening(seed)) > 50
+test "five evenings show many such stars, and some warnings" {
+  seeds = List.filled_by(5, seed => u32(seed))
+  footers = seeds.flat_map(seed => expect_true_footers_all_evening(seed))
+  expect footers.count(footer => footer.ends_with("★")) > 50
+  expect footers.any(footer => footer.ends_with("loses lead"))
 }
 
 fn relatives_on(screen: [List<Run>]) -> Text { words_of(screen[21]).cut_text(" coupons").0 }
