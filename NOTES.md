@@ -19,6 +19,7 @@
 13. After a split, the two baskets together hold just the items that the one did.
 14. A split that's refused or canceled changes nothing, and it's still my turn.
 15. What a mover later takes from a relative changes neither time in their row, if everyone makes the same moves and there's no other trade.
+16. An estimate that shows "pay in" never costs me a lead that I hold.
 
 ## Other rules
 The owner has settled these:
@@ -34,6 +35,7 @@ The owner has settled these:
 - Face-up cards and pantries are public, to all three families alike.
 - A family's time in the race is the estimate of the basket after which its own marks complete the ★. A basket that's still being filled doesn't count. A family with no time needs the items that the ★ would lack, given first call on whatever its fully marked cards leave.
 - The race lists times first, soonest first, with the lower lane first in a tie. Then come the fewest items needed, and then You, Okafors, Parks. The first family leads, unless it has no time.
+- While I lead, a trip or a switch that would leave me not leading reads like "~1:20 loses lead", in the color of "too late", in place of "pay in ~1:20". It's still allowed. "full", "too many items" and "too late" come before it.
 - A trip for the ★ has just the items that the family needs, and no coupon. A family that has a time needs none.
 - If another family leads, and no allowed trip for the ★ would take the lead, Tab and the computer families serve the ★ after all their other cards.
 - A computer family takes the lead from another family whenever a trip for the ★, a switch or handing over a whole basket would do it, and chooses one that gives the soonest time. Only rescuing a basket from closing comes before this, and of several rescues it chooses one that takes the lead.

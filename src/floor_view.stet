@@ -70,8 +70,7 @@ fn estimate(outlook: Outlook, mode: Mode, index: LaneIndex) -> Run {
   match mode {
     :filling(errand) if not errand.goods.is_empty() => {
       trip = errand.trip_to(index)
-      footer = offer(outlook, index, errand.goods.size, trip.wait(outlook.store))
-      star_if_leading(footer, outlook, :send(errand.who, trip))
+      offer(outlook, :send(errand.who, trip), index, errand.goods.size, trip.wait(outlook.store))
     }
     :choosing_line(who) if outlook.store.find(:relative(:yours, who)) is some(spot) => {
       if spot.lane == index {
@@ -80,27 +79,32 @@ fn estimate(outlook: Outlook, mode: Mode, index: LaneIndex) -> Run {
       }
 
       basket = outlook.store.shopper_at(spot).basket
-      footer = offer(outlook, index, basket.items.size, lane.wait_with(basket))
-      star_if_leading(footer, outlook, :switch(who, index))
+      offer(outlook, :switch(who, index), index, basket.items.size, lane.wait_with(basket))
     }
     else => run(" wait ~{minutes(lane.wait_for(lane.line.size))} ")
   }
 }
 
-fn offer(outlook: Outlook, lane: LaneIndex, item_count: Size, wait: Int) -> Run {
-  match outlook.store.refusal_to_join(lane, item_count) {
+fn offer(outlook: Outlook, move: Action, lane: LaneIndex, item_count: Size, wait: Int) -> Run {
+  footer = match outlook.store.refusal_to_join(lane, item_count) {
     some(:line_full) => run(" full ", bad_news)
     some(_) => run(" too many items ", bad_news)
     none if wait > outlook.seconds_left => run(" too late: ~{minutes(wait)} ", bad_news)
+    none if race.loses_lead(outlook, move) => run(fit(" ~{minutes(wait)} loses lead "), bad_news)
     none => run(" pay in ~{minutes(wait)} ", ink.family_style(:yours))
   }
+
+  star_if_leading(footer, outlook, move)
+}
+
+fn star_if_leading(footer: Run, outlook: Outlook, action: Action) -> Run {
+  if race.lead_after(outlook, action) is none { return footer }
+  run(fit("{footer.text}★ "), footer.style)
 }
 
 // The longest estimates give up their margins to make room.
-fn star_if_leading(footer: Run, outlook: Outlook, action: Action) -> Run {
-  if race.lead_after(outlook, action) is none { return footer }
-  text = "{footer.text}★ "
-  run(if text.char_count() > inner_width { text.trim() } else { text }, footer.style)
+fn fit(footer: Str) -> Str {
+  if footer.char_count() > inner_width { footer.trim() } else { footer }
 }
 
 fn speed(label: Str, seconds: Int, width: Size) -> List<Run> {

@@ -1,7 +1,7 @@
 import ./app { Errand }
 import ./evenings { evening_until }
 import ./goods { Good }
-import ./helpers { gran, monk, outlook_on, seconds_until_paid, words_of }
+import ./helpers { gran, monk, obi, outlook_on, seconds_until_paid, words_of }
 import ./people { Person, Relative, Stranger }
 import ./store { Refusal, Store }
 
@@ -129,4 +129,16 @@ test "an estimate that's too late has its star if another basket leads, and the 
   mode = Mode.filling(Errand { who: :parent, goods: [:eggs, :eggs, :apple] })
   expect estimate(outlook_on(store, 42), mode, 1).text == "too late: ~10:10 ★"
   expect estimate(outlook_on(store, 41), mode, 1).text == " too late: ~10:10 "
+}
+
+test "a switch that loses the lead looks like one that's too late, and the longest fits" {
+  var store = Store.new([:marge, :zed, :dolly, :walt])
+  store.send(gran, [:eggs, :flour, :milk, :onion], false, 0)
+  store.send(obi, [:eggs, :flour, :milk, :onion], false, 0)
+  for stranger in Stranger.all[..5] { store.send(:stranger(stranger), Good.all[..8], true, 1) }
+  mode = Mode.choosing_line(:elder)
+  expect estimate(outlook_on(store, 614), mode, 1) == run("~10:14 loses lead", bad_news)
+  expect estimate(outlook_on(store, 613), mode, 1) == run(" too late: ~10:14 ", bad_news)
+  expect estimate(outlook_on(store, 614), mode, 2) == run(" ~0:50 loses lead ", bad_news)
+  expect estimate(outlook_on(store, 614), mode, 3) == run(" too many items ", bad_news)
 }

@@ -61,6 +61,11 @@ pub fn lead_after(outlook: Outlook, action: Action) -> Int? {
   }
 }
 
+// Whether the family leads, and wouldn't just after this action, which the store has to allow.
+pub fn loses_lead(outlook: Outlook, action: Action) -> Bool {
+  Race(outlook).leader == outlook.family and lead_after(outlook, action) is none
+}
+
 pub fn is_led_by_another(outlook: Outlook) -> Bool {
   Race(outlook).leader is some(leader) and leader != outlook.family
 }
