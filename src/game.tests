@@ -876,6 +876,14 @@ test "of two rescues, a computer family chooses the one that takes the lead" {
   expect okafors_choice(game) == :switch(:elder, 2)
 }
 
+test "it chooses the rescue that leads while nobody leads, too" {
+  var game = scene_of_144([(monk, 3, "B"), (paul, 3, "PtMo"), (pearl, 3, "E")], turn: :parks)
+  expect leader_shown(game) == ""
+  expect rivals_move(game) == :acted(:parks, :switch(:parent, 0))
+  game.play(rivals.choose(game.outlook(:parks)))
+  expect race_after(game).starts_with("Parks ~0:42")
+}
+
 // Obi switches to the second line, and then everyone waits. Returns the closing report's rows.
 fn report_after_obi_switches(bad_item: Int?, maker: Family) -> List<Text> {
   var game = race_scene(gran_ahead_of_obi, turn: :okafors, bad_item: bad_item)

@@ -581,3 +581,9 @@ test "a trip that would cost me the lead says so, and is still allowed" {
   _ = player.press("3")
   expect player.race().contains("You need 2")
 }
+
+test "in evening 761, the Parks rescue Paul to the line in which they lead" {
+  var player = Player.new(761)
+  expect player.press("{"w".repeat(14)} ").contains("Paul switched to line 2")
+  expect player.race().starts_with("★ Parks ~2:20")
+}
