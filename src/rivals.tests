@@ -106,18 +106,18 @@ fn racing_moves(game: Game, family: Family) -> List<Action> {
   moves
 }
 
-fn is_rescue(game: Game, family: Family, action: Action) -> Bool {
+fn is_rescue(outlook: Outlook, action: Action) -> Bool {
   (who, carrier) = match action {
     :switch(mover, _) => (mover, mover)
     :hand(giver, taker, _) => (giver, taker)
     else => return false
   }
 
-  var after = copy game
-  after.play(action) catch _ { return false }
-  seconds_until_paid(after.store, :relative(family, carrier))
-    <= game.seconds_left()
-    < seconds_until_paid(game.store, :relative(family, who))
+  family = outlook.family
+  after = action.outcome(outlook.store, family) else return false
+  seconds_until_paid(after, :relative(family, carrier))
+    <= outlook.seconds_left
+    < seconds_until_paid(outlook.store, :relative(family, who))
 }
 
 // Checks the choice at each turn on which another family leads, and returns those that overtook it.
@@ -129,8 +129,8 @@ fn expect_leads_are_taken(seed: u32) -> List<Action> {
         and leader != family {
       chosen = choose(game.outlook(family))
       var moves = racing_moves(game, family)
-      if moves.any(move => is_rescue(game, family, move)) {
-        moves.retain(move => is_rescue(game, family, move))
+      if moves.any(move => is_rescue(game.outlook(family), move)) {
+        moves.retain(move => is_rescue(game.outlook(family), move))
         expect moves.has(chosen)
       }
 
@@ -154,6 +154,59 @@ test "over sixty evenings, the lead is taken by each kind of move" {
   taken = List.filled_by(60, seed => u32(seed)).flat_map(seed => expect_leads_are_taken(seed))
   expect taken.any(move => move is :send(_, _)) and taken.any(move => move is :switch(_, _))
   expect taken.any(move => move is :hand(_, _, _))
+}
+
+// The time with which the family leads, if it does.
+fn lead_in(outlook: Outlook) -> Int? {
+  race = Race(outlook)
+  :due(wait, _) = race.entrants[0].prospect else return none
+  if race.leader == outlook.family { wait } else { none }
+}
+
+// Checks the choice among rescues at each turn, as if closing were a few minutes away. Returns who
+// led beforehand, wherever the first rescue wasn't the one to choose.
+fn expect_best_rescues(seed: u32) -> List<Text> {
+  var game = Game.new(seed), rng = random.new(seed), leaders = List<Text>()
+  while not game.is_closed() {
+    if game.turn() is some(family) {
+      outlook = Outlook { ..game.outlook(family), seconds_left: 60 * rng.between(1, 4) }
+      if expect_best_rescue(outlook, racing_moves(game, family)) {
+        leaders.push(match Race(outlook).leader {
+          none => "nobody"
+          some(leader) => if leader == family { "itself" } else { "another" }
+        })
+      }
+    }
+
+    play_step(edit game, edit rng)
+  }
+
+  leaders
+}
+
+// Returns whether the choice is other than the first rescue.
+fn expect_best_rescue(outlook: Outlook, moves: [Action]) -> Bool {
+  rescues = moves.filter(move => is_rescue(outlook, move))
+  first = rescues.first() else return false
+  leads = rescues.map(move => {
+    store = move.outcome(outlook.store, outlook.family) else panic("a rescue is allowed")
+    lead_in(Outlook { ..outlook, store })
+  })
+
+  soonest = leads.filter_map(lead => lead).min()
+  chosen = choose(outlook)
+  expect rescues.find(chosen) is some(at) and leads[at] == soonest
+  if soonest is none { expect chosen == first }
+  chosen != first
+}
+
+test "of several rescues, the one that leads soonest is chosen, or else the first" (seed: u32) {
+  _ = expect_best_rescues(seed)
+}
+
+test "over sixty evenings, that choice matters whoever leads beforehand, and if nobody does" {
+  leaders = List.filled_by(60, seed => u32(seed)).flat_map(seed => expect_best_rescues(seed))
+  expect leaders.has("nobody") and leaders.has("itself") and leaders.has("another")
 }
 
 // Plays a whole evening, in which your family's choices go through `filter_yours` first.
