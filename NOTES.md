@@ -38,7 +38,8 @@ The owner has settled these:
 - While I lead, a trip or a switch that would leave me not leading reads like "~1:20 loses lead", in the color of "too late", in place of "pay in ~1:20". It's still allowed. "full", "too many items" and "too late" come before it.
 - A trip for the ★ has just the items that the family needs, and no coupon. A family that has a time needs none.
 - If another family leads, and no allowed trip for the ★ would take the lead, Tab and the computer families serve the ★ after all their other cards.
-- A computer family takes the lead from another family whenever a trip for the ★, a switch or handing over a whole basket would do it, and chooses one that gives the soonest time. Only rescuing a basket from closing comes before this, and of several rescues it chooses one that takes the lead.
+- A computer family takes the lead from another family whenever a trip for the ★, a switch or handing over a whole basket would do it, and chooses one that gives the soonest time. Only rescuing a basket from closing comes before this.
+- Of several rescues, a computer family chooses one that leaves it leading, with the soonest time, whoever leads beforehand or if nobody does. Apart from rescues, it needn't guard a lead that it holds.
 - In the report, a line change gets a ★ when its family wasn't leading just before it, was leading just after it, and went on to win that race. The report explains that mark just when some row has it.
 - A split is a handover to a free relative, who joins the giver's line with just those items, in the order that they were picked. The giver keeps at least one item, and any coupon. Nothing comes off the shelves, and the computer families never split.
 - In the report, a split is a trade for the giver. It isn't a line change, and has no row.
@@ -62,7 +63,7 @@ The rest:
 - A key with Ctrl held doesn't end a look at another family, just as it doesn't skip the animation. Ctrl-H is Backspace, and does.
 - An estimate gets its ★ whenever I'd be leading after that move, even if another basket holds the lead and this one would be too late.
 - While I pick items to hand over, only the race and my relatives' estimates look ahead. The lines, the marks and the coupons stay as they are until Enter.
-- Of the moves that take the lead equally soon, a computer family prefers a trip, in the lowest lane. While nobody leads, it makes no special effort to.
+- Of the moves that take the lead equally soon, a computer family prefers a trip, in the lowest lane. While nobody leads, it makes no special effort to, apart from its choice of rescue.
 - A race lasts until its ★ is made, so a card that comes round again is a new race.
 - q quits at once until my first turn has been played, and in the report, even with the rules open over it. Everywhere else it asks, including after Esc has left the report. After closing, the question is "Go home without the closing report?" Any key but y is a no.
 - While the terminal is too small to show the game, the only thing that the keys can do is quit.

@@ -27,11 +27,13 @@ pub fn choose(outlook: Outlook) -> Action {
   allowed = shortcuts(outlook)
   useful = allowed.filter(each => each.wait_after <= outlook.seconds_left)
   rescues = useful.filter(each => each.wait_before > outlook.seconds_left).map(each => each.action)
-  if not rescues.is_empty() { return best_overtaking(outlook, rescues) else rescues[0] }
+  if not rescues.is_empty() { return soonest_lead(outlook, rescues) else rescues[0] }
 
-  // Even a move that holds one basket up can bring the special forward.
-  moves = race.trips_for_special(outlook) + allowed.map(each => each.action)
-  if best_overtaking(outlook, moves) is some(action) { return action }
+  if race.is_led_by_another(outlook) {
+    // Even a move that holds one basket up can bring the special forward.
+    moves = race.trips_for_special(outlook) + allowed.map(each => each.action)
+    if soonest_lead(outlook, moves) is some(action) { return action }
+  }
 
   best = useful.max_by(each => each.saving())
   if best is some(shortcut) and shortcut.saving() > 60 { return shortcut.action }
@@ -46,19 +48,16 @@ pub fn choose(outlook: Outlook) -> Action {
   :wait
 }
 
-// Of the moves that would take the lead from another family, finds one with the soonest time.
-fn best_overtaking(outlook: Outlook, moves: [Action]) -> Action? {
-  claim if race.is_led_by_another(outlook) {
-    every move in moves {
-      if race.lead_after(outlook, move) is some(wait) {
-        result is some(chosen)
-          and race.lead_after(outlook, chosen) is some(soonest)
-          and soonest <= wait
-      }
+// Of the moves that would leave the family leading, finds one with the soonest time.
+fn soonest_lead(outlook: Outlook, moves: [Action]) -> Action? {
+  claim every move in moves {
+    if race.lead_after(outlook, move) is some(wait) {
+      result is some(chosen)
+        and race.lead_after(outlook, chosen) is some(soonest)
+        and soonest <= wait
     }
   }
 
-  if not race.is_led_by_another(outlook) { return none }
   leads = moves.filter_map(move => race.lead_after(outlook, move).map(wait => (move, wait)))
   leads.min_by(lead => lead.1).map(lead => lead.0)
 }
