@@ -1,7 +1,7 @@
 # Notes
 
 ## Open questions
-- In a split, may the free relative cut in ahead of those who already stand behind the giver? The ticket says "right behind the giver", but it doesn't lift rule 2, and the giver is last in all its cases. So the taker joins the back of the giver's line, which is right behind the giver only if the giver is last.
+None.
 
 ## Rules that must always hold
 1. Nobody is served before someone who is ahead of them in the line.
@@ -42,6 +42,7 @@ The owner has settled these:
 - Of several rescues, a computer family chooses one that leaves it leading, with the soonest time, whoever leads beforehand or if nobody does. Apart from rescues, it needn't guard a lead that it holds.
 - In the report, a line change gets a ★ when its family wasn't leading just before it, was leading just after it, and went on to win that race. The report explains that mark just when some row has it.
 - A split is a handover to a free relative, who joins the giver's line with just those items, in the order that they were picked. The giver keeps at least one item, and any coupon. Nothing comes off the shelves, and the computer families never split.
+- Nobody cuts in: a split's taker joins the back of the giver's line.
 - In the report, a split is a trade for the giver. It isn't a line change, and has no row.
 
 The rest:
