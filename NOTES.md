@@ -1,8 +1,5 @@
 # Notes
 
-## Open questions
-- Should Tab suggest only a basket that some line can sell in time? It goes by the list, and not by the clock. In evening 4, after sixteen `w`s and `sbt3`, Bread and tomato are on the list, but the first Tab suggests four items that no line can sell in time. The second suggests three that the express lane can.
-
 ## Rules that must always hold
 1. Nobody is served before someone who is ahead of them in the line.
 2. Anyone who joins a line, or switches to it, stands at the back.
