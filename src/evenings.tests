@@ -1,10 +1,47 @@
-// Plays evenings with far more switching and handing over than a sensible family would do.
+// The three ways that tests play an evening: everyone waits, the computer plays every family, or
+// the play is wild, with far more switching and handing over than a sensible family would do.
+//
+// A step is one family's turn, or one second at the registers.
 import random
 import ./actions { Action, Trip }
 import ./game { Game }
 import ./goods { Good }
-import ./people { Family, Relative }
+import ./people { Family, Person, Relative }
 import ./rivals
+
+pub fn wait_step(edit game: Game) {
+  if game.turn() is none { return game.tick() }
+  game.play(:wait) catch _ { panic("waiting is allowed") }
+}
+
+// This stops at closing, if that comes first.
+pub fn wait_until(edit game: Game, is_done: fn(Game) -> Bool) {
+  while not game.is_closed() and not is_done(game) { wait_step(edit game) }
+}
+
+pub fn wait_seconds(edit game: Game, seconds: Size) {
+  require seconds <= game.seconds_left()
+
+  until = game.time + seconds
+  wait_until(edit game, now => now.time == until)
+}
+
+pub fn wait_for_turn(edit game: Game, family: Family) {
+  wait_until(edit game, now => now.turn() == family)
+}
+
+pub fn wait_for_closing(edit game: Game) { wait_until(edit game, _ => false) }
+
+// Returns the time at which this shopper pays if everyone waits, or none if the store closes first.
+pub fn time_of_payment(take game: Game, person: Person) -> Int? {
+  wait_until(edit game, now => now.store.find(person) is none)
+  if game.store.find(person) is none { game.time } else { none }
+}
+
+pub fn computer_step(edit game: Game) {
+  family = game.turn() else return game.tick()
+  game.play(rivals.choose(game.outlook(family)))
+}
 
 // Draws any action at all, most of which the store will refuse.
 fn wild_action(edit rng: random.Rng) -> Action {

@@ -2,23 +2,16 @@ import extra/term_ui as ui
 import extra/tui { Key, Run }
 import ./actions { Action, Trip }
 import ./app { App }
-import ./evenings { draw_action, draw_crowded_action, play_step }
+import ./evenings {
+  computer_step, draw_action, draw_crowded_action, play_step, time_of_payment, wait_for_closing,
+  wait_for_turn, wait_seconds, wait_step, wait_until,
+}
 import ./helpers { buy, dad, gran, monk, obi, oma, paul, pearl, seconds_until_paid, words_of }
 import ./model { Model, Twist, cart_of }
 import ./people { Relative }
 import ./race
 import ./rivals
 import ./view
-
-fn Game.pass_time(edit self) {
-  if @turn() is none {
-    @tick()
-  } else {
-    @play(:wait) catch _ { panic("waiting is allowed") }
-  }
-}
-
-fn Game.has_paid(self, person: Person) -> Bool { @events.has(:paid(person)) }
 
 test "every family has one turn a minute, and goes first as often as the others" {
   var game = Game.new(1), order = List<Family>()
@@ -28,7 +21,7 @@ test "every family has one turn a minute, and goes first as often as the others"
       order.push(family)
     }
 
-    game.pass_time()
+    wait_step(edit game)
   }
 
   expect order.size == 54 and game.turn() is none
@@ -51,10 +44,10 @@ test "a basket reaches the pantry only when it's paid for" (seed: u32) {
   while game.store.find(gran) is not none {
     expect game.kitchen(:yours).bought.is_empty() and game.kitchen(:yours).score() == 0
     if game.is_closed() { return }
-    game.pass_time()
+    wait_step(edit game)
   }
 
-  expect game.has_paid(gran) and game.kitchen(:yours).bought == recipe.needs
+  expect game.events.has(:paid(gran)) and game.kitchen(:yours).bought == recipe.needs
   expect not game.kitchen(:yours).cooked.is_empty()
 }
 
@@ -64,7 +57,7 @@ test "the special goes to the family that pays first, and another takes its plac
   trip = Trip { goods: special.needs, lane: 0 }
   game.play(:send(:elder, trip))
   game.play(:send(:elder, trip))
-  while not game.is_closed() { game.pass_time() }
+  wait_for_closing(edit game)
   expect game.kitchen(:yours).cooked == [special] and game.special() != special
   expect game.kitchen(:okafors).bought == special.needs
   expect not game.kitchen(:okafors).cooked.has(special)
@@ -77,13 +70,6 @@ fn quiet_game() -> Game {
   Game { ..Game.new(2), store, specials: [:quiche, :strudel, :lasagna] }
 }
 
-fn Game.pass_seconds(edit self, seconds: Int) {
-  until = @time + seconds
-  while @time < until { @pass_time() }
-}
-
-fn Game.pass_minute(edit self) { @pass_seconds(60) }
-
 fn Game.makers_of(self, recipe: Recipe) -> List<Family> {
   Family.all.filter(family => @kitchen(family).cooked.has(recipe))
 }
@@ -95,7 +81,7 @@ test "the payer has first call on a new special, and then you, the Okafors and t
   var game = quiet_game()
   for family in holders { buy(edit game.kitchens[Int(family)], Recipe.strudel.needs) }
   game.store.send(:relative(payer, :elder), Recipe.quiche.needs, false, 0)
-  game.pass_minute()
+  wait_seconds(edit game, 60)
 
   expect game.makers_of(:quiche) == [payer]
   expect game.makers_of(:strudel)
@@ -112,7 +98,7 @@ test "if two families pay for the special in the same second, the lower lane win
   for _ in 0..9 { _ = game.store.work(1, _ => false) }
   game.store.send(:relative(first, :elder), [:milk, :onion], false, 0)
   expect game.store.lanes[0].wait_for(1) == game.store.lanes[1].wait_for(1)
-  game.pass_minute()
+  wait_seconds(edit game, 60)
   expect game.makers_of(:quiche) == [first] and game.kitchen(second).bought.size == 4
 }
 
@@ -120,15 +106,15 @@ test "the special is completed before a card in hand that wants the same items" 
   var game = quiet_game()
   game.kitchens[0] = Kitchen.new([:pancakes, :slaw, :juice, :pizza])
   game.store.send(gran, Recipe.quiche.needs, false, 0)
-  game.pass_minute()
+  wait_seconds(edit game, 60)
   expect game.kitchen(:yours).cooked == [:quiche]
 }
 
 test "a basket that's still in line at closing counts for nothing" {
   var game = Game.new(1)
-  while not (game.seconds_left() == 60 and game.turn() == :yours) { game.pass_time() }
+  wait_until(edit game, now => now.seconds_left() == 60 and now.turn() == :yours)
   game.play(:send(:elder, Trip { goods: game.special().needs, has_coupon: true, lane: 0 }))
-  while not game.is_closed() { game.pass_time() }
+  wait_for_closing(edit game)
   expect game.store.find(gran) is not none and game.kitchen(:yours).score() == 0
 }
 
@@ -140,7 +126,7 @@ fn game_with_gran_behind_dad() -> Game {
   game.store.send(dad, [:eggs, :flour], false, 0)
   game.store.send(gran, [:apple, :bread], false, 2)
   game.play(:switch(:elder, 0)) catch _ { panic("she's free to switch") }
-  while game.turn() != :yours { game.pass_time() }
+  wait_for_turn(edit game, :yours)
   game
 }
 
@@ -153,9 +139,8 @@ test "a mover who trades with the relative ahead pays as reported, but for a pay
   )
 
   game.play(trade)
-  while not game.has_paid(gran) { game.pass_time() }
-  paid_at = game.time
-  while not game.is_closed() { game.pass_time() }
+  paid_at = time_of_payment(game, gran) else panic("she has time to pay")
+  wait_for_closing(edit game)
   expect game.reviews()[0].paid_after_moving == paid_at + dads_payment
 }
 
@@ -166,13 +151,13 @@ test "a mover who has paid, and then takes part of a basket, keeps the row that 
   game.store.send(gran, [:eggs, :flour], false, 0)
   game.store.send(dad, [:bread], false, 0)
   game.play(:switch(:parent, 2))
-  while game.turn() != :yours { game.pass_time() }
-  expect game.has_paid(dad)
+  wait_for_turn(edit game, :yours)
+  expect game.events.has(:paid(dad))
 
   var split = copy game
   split.play(:hand(:elder, :parent, [:flour]))
-  game.pass_seconds(game.seconds_left())
-  split.pass_seconds(split.seconds_left())
+  wait_for_closing(edit game)
+  wait_for_closing(edit split)
   expect split.reviews() == game.reviews() and game.reviews().size == 1
 }
 
@@ -435,9 +420,7 @@ test "the news reports each price check as it's called, and no other" (seed: u32
 fn cards_made_by_waiting(game: Game, family: Family) -> Set<Recipe>? {
   due = game.shoppers().map(each => each.person).filter(person => person.family() == family)
   var later = copy game
-  while not later.is_closed() and due.any(person => later.store.find(person) is not none) {
-    later.pass_time()
-  }
+  wait_until(edit later, now => due.all(person => now.store.find(person) is none))
 
   face_up = [game.special()] + game.kitchen(family).hand()
   var payers = List<Person>(), made = Set<Recipe>()
@@ -494,16 +477,13 @@ test "no family is left holding a card that its pantry completes" (seed: u32) {
 fn expect_cards_are_cooked(seed: u32) {
   var game = Game.new(seed)
   while not game.is_closed() {
-    family = game.turn() else {
-      game.tick()
-      continue
+    if game.turn() is some(family) {
+      for card in game.outlook(family).cards() {
+        expect card.ingredients.any(ingredient => ingredient.1 != :paid)
+      }
     }
 
-    for card in game.outlook(family).cards() {
-      expect card.ingredients.any(ingredient => ingredient.1 != :paid)
-    }
-
-    game.play(rivals.choose(game.outlook(family)))
+    computer_step(edit game)
   }
 }
 
@@ -543,7 +523,7 @@ fn race_scene(
   bad_item: Int? = none,
 ) -> Game {
   var game = Game.new(seed_with_bad_item(bad_item))
-  while game.seconds_left() > minutes_left * 60 or game.turn() != turn { game.pass_time() }
+  wait_until(edit game, now => now.seconds_left() == minutes_left * 60 and now.turn() == turn)
   game.specials = [:lasagna, :quiche]
   for edit kitchen in game.kitchens {
     kitchen = Kitchen.new([:juice, :lemon_curd, :eggy_bread, :slaw])
@@ -585,17 +565,17 @@ test "the leader stands out, and makes the Lasagna in the second shown" {
   var game = race_scene(close_race)
   expect race_after(game) == "Okafors ~0:42 You ~0:44 Parks need 2"
   expect leader_shown(game) == "Okafors ~0:42"
-  game.pass_seconds(41)
+  wait_seconds(edit game, 41)
   expect game.makers_of(:lasagna).is_empty()
-  game.pass_seconds(1)
+  wait_seconds(edit game, 1)
   expect game.makers_of(:lasagna) == [:okafors]
 }
 
 test "a price check changes the race once it's called" {
   var game = race_scene(close_race, bad_item: 0)
-  game.pass_seconds(11)
+  wait_seconds(edit game, 11)
   expect race_after(game) == "Okafors ~0:31 You ~0:33 Parks need 2"
-  game.pass_seconds(1)
+  wait_seconds(edit game, 1)
   expect race_after(game) == "You ~0:32 Okafors ~3:00 Parks need 2"
   expect leader_shown(game) == "You ~0:32"
 }
@@ -630,9 +610,9 @@ fn last_minute(strangers_basket: Str) -> Game {
 test "a family leads if it would make the special in the last second" {
   var game = last_minute("Ba")
   expect leader_shown(game) == "Okafors ~1:00"
-  game.pass_seconds(59)
+  wait_seconds(edit game, 59)
   expect game.makers_of(:lasagna).is_empty()
-  game.pass_seconds(1)
+  wait_seconds(edit game, 1)
   expect game.makers_of(:lasagna) == [:okafors] and game.is_closed()
 }
 
@@ -640,7 +620,7 @@ test "a family that's a second later still needs those items, and nobody leads" 
   var game = last_minute("BEF")
   expect race_after(game) == "Okafors need 3 You need 4 Parks need 4"
   expect leader_shown(game) == ""
-  game.pass_minute()
+  wait_seconds(edit game, 60)
   expect game.makers_of(:lasagna).is_empty()
 }
 
@@ -888,7 +868,7 @@ test "it chooses the rescue that leads while nobody leads, too" {
 fn report_after_obi_switches(bad_item: Int?, maker: Family) -> List<Text> {
   var game = race_scene(gran_ahead_of_obi, turn: :okafors, bad_item: bad_item)
   game.play(okafors_choice(game))
-  while not game.is_closed() { game.pass_time() }
+  wait_for_closing(edit game)
   expect game.makers_of(:lasagna) == [maker]
   screen_after(game, "\r").map(row => words_of(row))
 }
@@ -928,7 +908,7 @@ fn line_shown(game: Game, line: Int) -> List<Text> {
 
 fn Game.seconds_until(self, event: Event) -> Int {
   var later = copy self
-  while not later.events[@events.size..].has(event) { later.pass_time() }
+  while not later.events[@events.size..].has(event) { wait_step(edit later) }
   later.time - @time
 }
 
@@ -977,7 +957,7 @@ test "a split gets part of a basket through before closing" {
   var split = game_after(game, "hgkaa\r")
   expect relatives_on(screen_after(split, "")) == "Gran pays in ~0:29 Dad is free Kit won't make it"
   expect split.seconds_until(:cooked(:yours, :custard)) == 29
-  split.pass_minute()
+  wait_seconds(edit split, 60)
   expect words_of(screen_after(split, "\r")[5]) == "You 3 1 0 0 0 2 0 of 0"
 }
 
@@ -1026,11 +1006,11 @@ test "a bad tag goes with its item in a split" {
 
 test "a split stars the giver's switch in the report, and has no row of its own" {
   var game = game_after(split_scene([(gran, 1, "PtMo"), (monk, 3, "aacc")]), "mg3")
-  while game.turn() != :yours { game.pass_time() }
+  wait_for_turn(edit game, :yours)
   game = game_after(game, "hgdo\r")
   expect line_shown(game, 3) == ["monk aacc", "▸Gran PtM", "▸Dad o"]
 
-  game.pass_seconds(game.seconds_left())
+  wait_for_closing(edit game)
   rows = screen_after(game, "\r").map(row => words_of(row))
   expect rows[10].starts_with("9 Gran 1 → 3") and rows[10].contains("*") and rows[11].is_empty()
 }
@@ -1084,9 +1064,9 @@ test "it counts again as soon as its estimate is no later than closing" {
 
 test "a basket stops counting in the second that a price check makes it late" {
   var game = scene_of_144([(gran, 1, "PtMo")], minutes_left: 2, bad_item: 0)
-  game.pass_seconds(11)
+  wait_seconds(edit game, 11)
   expect marks_after(game) == lasagna_marks and race_after(game).starts_with("You ~0:31")
-  game.pass_seconds(1)
+  wait_seconds(edit game, 1)
   expect marks_after(game) == "" and race_after(game).starts_with("You need 4")
 }
 

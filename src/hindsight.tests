@@ -1,57 +1,40 @@
 // These check the reviews against what happens when the evening is really played both ways.
 import random
 import ./actions { Action }
-import ./evenings { draw_crowded_action, evening_until }
+import ./evenings {
+  computer_step, draw_crowded_action, evening_until, time_of_payment, wait_for_closing,
+  wait_for_turn,
+}
 import ./game { Game }
 import ./helpers { seconds_until_paid }
 import ./people { Family, Relative }
-import ./rivals
 import ./store { lane_count }
 
-// Plays on to closing, with every family waiting, and returns when this person next paid.
-fn wait_out(edit game: Game, person: Person) -> Int? {
-  var paid_at: Int? = none
-  while not game.is_closed() {
-    if game.turn() is none { game.tick() } else { game.play(:wait) }
-    if paid_at is none and game.store.find(person) is none { paid_at = game.time }
-  }
-
-  paid_at
+// The review of the latest switch, if everyone waits from now on.
+fn last_review(take game: Game) -> Review {
+  wait_for_closing(edit game)
+  game.reviews().last() else panic("the switch was recorded")
 }
 
-fn play_computer_step(edit game: Game) {
-  if game.turn() is some(family) {
-    game.play(rivals.choose(game.outlook(family)))
-  } else {
-    game.tick()
-  }
-}
+fn Review.times(self) -> (Int?, Int?) { (@paid_if_stayed, @paid_after_moving) }
 
 test "a review agrees with playing the evening both ways" (seed: u32, turn: u8) {
   var game = Game.new(seed)
-  while game.turns_taken < turn % 54 or game.turn() is none { play_computer_step(edit game) }
+  while game.turns_taken < turn % 54 or game.turn() is none { computer_step(edit game) }
   family = game.turn() else panic("the loop ends on a turn")
 
   for who in Relative.all {
+    mover = Person.relative(family, who)
     for lane in 0..lane_count {
-      var stayed = copy game, moved = copy game
+      var moved = copy game
       moved.play(:switch(who, lane)) catch _ { continue }
-      expected_saving = seconds_until_paid(stayed.store, :relative(family, who))
-        - seconds_until_paid(moved.store, :relative(family, who))
-      paid_if_stayed = wait_out(edit stayed, :relative(family, who))
-      paid_after_moving = wait_out(edit moved, :relative(family, who))
-      review = moved.reviews().last() else panic("the switch was recorded")
-      expect review.paid_if_stayed == paid_if_stayed
-        and review.paid_after_moving == paid_after_moving
-      expect review.person == :relative(family, who) and review.to == lane
-      expect review.expected_saving == expected_saving
+      review = last_review(moved)
+      expect review.paid_if_stayed == time_of_payment(game, mover)
+      expect review.paid_after_moving == time_of_payment(moved, mover)
+      expect review.person == mover and review.to == lane
+      expect review.expected_saving
+        == seconds_until_paid(game.store, mover) - seconds_until_paid(moved.store, mover)
     }
-  }
-}
-
-fn pass_to_next_turn(edit game: Game, family: Family) {
-  while not game.is_closed() and game.turn() != family {
-    if game.turn() is none { game.tick() } else { game.play(:wait) }
   }
 }
 
@@ -75,26 +58,18 @@ test "a mover's later trade doesn't change the review of their switch" (seed: u3
   game = evening_until(seed, turn % 54)
   family = game.turn() else panic("it stopped at a turn")
   for who in Relative.all {
-    mover = Person.relative(family, who)
     for lane in 0..lane_count {
       var moved = copy game
       moved.play(:switch(who, lane)) catch _ { continue }
-      pass_to_next_turn(edit moved, family)
+      wait_for_turn(edit moved, family)
       if moved.is_closed() { continue }
       for trade in trades(moved.store, family, who) {
         var traded = copy moved
         traded.play(trade) catch _ { continue }
-        expect last_times(traded, mover) == last_times(moved, mover)
+        expect last_review(traded).times() == last_review(moved).times()
       }
     }
   }
-}
-
-// Both times of the latest switch, if everyone waits from now on.
-fn last_times(take game: Game, mover: Person) -> (Int?, Int?) {
-  _ = wait_out(edit game, mover)
-  review = game.reviews().last() else panic("the switch was recorded")
-  (review.paid_if_stayed, review.paid_after_moving)
 }
 
 // Plays a second in each of these evenings, or the same trip or switch, if they all allow one.
@@ -115,7 +90,7 @@ fn play_alike(edit games: [Game], edit rng: random.Rng) {
 // Both times of each switch that this person made before the given time.
 fn times_before(game: Game, mover: Person, time: Size) -> List<(Int?, Int?)> {
   rows = game.reviews().filter(review => review.person == mover and review.time < time)
-  rows.map(review => (review.paid_if_stayed, review.paid_after_moving))
+  rows.map(review => review.times())
 }
 
 // Plays the rest of the evening with and without this action, if it's a trade that a mover takes.

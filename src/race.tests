@@ -1,5 +1,5 @@
 import random
-import ./evenings { play_step }
+import ./evenings { play_step, wait_step }
 import ./game { Game }
 import ./goods { Good }
 import ./helpers { gran, obi, paul, pearl }
@@ -80,7 +80,7 @@ fn result_of_waiting(game: Game) -> (Family?, Int)? {
   var later = copy game
   while not later.is_closed() {
     seen = later.events.size
-    if later.turn() is none { later.tick() } else { later.play(:wait) }
+    wait_step(edit later)
     for event in later.events[seen..] {
       match event {
         :price_check(lane, _) if has_a_relative(later.store.lanes[lane]) => return none

@@ -1,6 +1,6 @@
 import random
 import ./actions { Action, Trip }
-import ./evenings { play_step, whole_evening }
+import ./evenings { play_step, wait_for_closing, wait_for_turn, whole_evening }
 import ./game { Event }
 import ./helpers { words_of }
 import ./people { Person }
@@ -130,18 +130,13 @@ test "a row says when the mover really paid, or is starred if they moved or trad
 
 // You take these turns first, and otherwise everybody waits.
 fn evening_of(seed: u32, actions: [Action]) -> Game {
-  var game = Game.new(seed), played = 0
-  while not game.is_closed() {
-    match game.turn() {
-      none => game.tick()
-      some(:yours) if played < actions.size => {
-        game.play(actions[played])
-        played += 1
-      }
-      some(_) => game.play(:wait)
-    }
+  var game = Game.new(seed)
+  for action in actions {
+    wait_for_turn(edit game, :yours)
+    game.play(action)
   }
 
+  wait_for_closing(edit game)
   game
 }
 

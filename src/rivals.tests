@@ -1,6 +1,6 @@
 import random
 import ./actions { Action, Trip }
-import ./evenings { evening_until, play_step }
+import ./evenings { computer_step, evening_until, play_step, wait_step }
 import ./game { Game }
 import ./goods { Good }
 import ./helpers { monk, outlook_on, seconds_until_paid }
@@ -209,25 +209,22 @@ test "over sixty evenings, that choice matters whoever leads beforehand, and if 
   expect leaders.has("nobody") and leaders.has("itself") and leaders.has("another")
 }
 
-// Plays a whole evening, in which your family's choices go through `filter_yours` first.
-fn play_out(seed: u32, filter_yours: fn(Action) -> Action) -> Game {
+// Your score if the computer plays for you. If you stand still, you wait whenever it would do
+// anything but send a relative off.
+fn your_score(seed: u32, stands_still: Bool = false) -> Int {
   var game = Game.new(seed)
   while not game.is_closed() {
-    family = game.turn() else {
-      game.tick()
-      continue
+    if stands_still and game.turn() == :yours and choose(game.outlook(:yours)) is not :send(_, _) {
+      wait_step(edit game)
+    } else {
+      computer_step(edit game)
     }
-
-    action = choose(game.outlook(family))
-    game.play(if family == :yours { filter_yours(action) } else { action })
   }
 
-  game
+  game.kitchen(:yours).score()
 }
 
-test "the store never refuses a computer family" (seed: u32) {
-  expect play_out(seed, action => action) succeeds
-}
+test "the store never refuses a computer family" (seed: u32) { expect your_score(seed) succeeds }
 
 test "a computer family never splits a basket" (seed: u32) {
   var game = Game.new(seed), rng = random.new(seed)
@@ -244,10 +241,8 @@ test "a computer family never splits a basket" (seed: u32) {
 test "over many evenings, switching and handing over beat standing still" {
   var restless = 0, still = 0
   for seed in 0..400 {
-    restless += play_out(u32(seed), action => action).kitchen(:yours).score()
-    still += play_out(u32(seed), action => if action is :send(_, _) { action } else { :wait })
-      .kitchen(:yours)
-      .score()
+    restless += your_score(u32(seed))
+    still += your_score(u32(seed), stands_still: true)
   }
 
   expect restless * 100 > still * 105
