@@ -75,23 +75,48 @@ pub fn draw_crowded_action(game: Game, family: Family, edit rng: random.Rng) -> 
   :hand(who, Relative.all[rng.below(3)], rng.sample(held, rng.between(1, held.size)))
 }
 
-// Plays one family's turn, or one second at the registers.
-pub fn play_step(edit game: Game, edit rng: random.Rng) {
+fn wild_step(edit game: Game, edit rng: random.Rng) {
   family = game.turn() else return game.tick()
   loop {
     return game.play(draw_action(game, family, edit rng)) catch _ { continue }
   }
 }
 
-// A wild evening, stopped at the given turn.
-pub fn evening_until(seed: u32, turn: Size) -> Game {
+// Plays a wild evening until `is_done` or closing. It's asked at the start and after each step.
+fn wild_evening<E>(seed: u32, is_done: fn(Game) -> Bool fails E) -> Game {
   var game = Game.new(seed), rng = random.new(seed)
-  while game.turns_taken < turn or game.turn() is none { play_step(edit game, edit rng) }
+  while not is_done(game) and not game.is_closed() { wild_step(edit game, edit rng) }
   game
 }
 
-pub fn whole_evening(seed: u32) -> Game {
-  var game = Game.new(seed), rng = random.new(seed)
-  while not game.is_closed() { play_step(edit game, edit rng) }
-  game
+// A wild evening, stopped at the given turn.
+pub fn evening_until(seed: u32, turn: Size) -> Game {
+  wild_evening(seed, game => game.turns_taken >= turn and game.turn() is not none)
 }
+
+pub fn whole_evening(seed: u32) -> Game { wild_evening(seed, _ => false) }
+
+// Shows `inspect` a wild evening at the start and after each step.
+pub fn for_each_moment<E>(seed: u32, inspect: fn(Game) fails E) {
+  _ = wild_evening(seed, game => {
+    inspect(game)
+    false
+  })
+}
+
+// Shows `inspect` a wild evening before each turn, with the family whose turn it is.
+pub fn for_each_turn<E>(seed: u32, inspect: fn(Game, Family) fails E) {
+  for_each_moment(seed, game => if game.turn() is some(family) { inspect(game, family) })
+}
+
+// Shows `inspect` a wild evening before and after each step.
+pub fn for_each_step<E>(seed: u32, inspect: fn(Game, Game) fails E) {
+  var previous: Game? = none
+  for_each_moment(seed, game => {
+    if previous is some(before) { inspect(before, game) }
+    previous = game
+  })
+}
+
+// A test of fixed evenings shows that a test of random ones gets to check something.
+pub fn first_seeds(count: Size) -> List<u32> { List.filled_by(count, seed => u32(seed)) }

@@ -3,8 +3,9 @@ import extra/tui { Key, Run }
 import ./actions { Action, Trip }
 import ./app { App }
 import ./evenings {
-  computer_step, draw_action, draw_crowded_action, play_step, time_of_payment, wait_for_closing,
-  wait_for_turn, wait_seconds, wait_step, wait_until,
+  computer_step, draw_action, draw_crowded_action, first_seeds, for_each_moment, for_each_step,
+  for_each_turn, time_of_payment, wait_for_closing, wait_for_turn, wait_seconds, wait_step,
+  wait_until,
 }
 import ./helpers { buy, dad, gran, monk, obi, oma, paul, pearl, seconds_until_paid, words_of }
 import ./model { Model, Twist, cart_of }
@@ -169,9 +170,9 @@ test "about one item in fifteen needs a price check" {
 }
 
 test "the cashiers on duty don't give away the first items' tags" {
-  first_cashiers = List.filled_by(6000, seed => Game.new(u32(seed)).store.lanes[0].cashier)
+  first_cashiers = first_seeds(6000).map(seed => Game.new(seed).store.lanes[0].cashier)
   for cashier in Cashier.all {
-    seeds = List.filled_by(6000, seed => u32(seed)).filter(seed => first_cashiers[seed] == cashier)
+    seeds = first_seeds(6000).filter(seed => first_cashiers[seed] == cashier)
     for serial in 0..4 {
       // That's about 1,000 evenings, so the tag should be bad in about 67.
       expect 35 < seeds.count(seed => has_bad_tag(seed, Item { good: :milk, serial })) < 100
@@ -213,17 +214,15 @@ const keys_of_a_turn = [
 ]
 
 test "the screen is the same whichever tags are bad and cards are to come" (seed: u32) {
-  var game = Game.new(seed), rng = random.new(seed)
-  while not game.is_closed() {
+  var rng = random.new(seed)
+  for_each_moment(seed, game => {
     is_your_turn = game.turn() == :yours
     if is_your_turn or rng.below(100) == 0 {
       keys = if is_your_turn { keys_of_a_turn[rng.below(keys_of_a_turn.size)] } else { "" }
       twin = game.with_other_secrets(u32(rng.below(1 << 32)))
       expect screen_after(game, keys) == screen_after(twin, keys)
     }
-
-    play_step(edit game, edit rng)
-  }
+  })
 }
 
 fn rivals_move(game: Game) -> Event? {
@@ -233,15 +232,12 @@ fn rivals_move(game: Game) -> Event? {
 }
 
 test "a computer family acts the same whichever tags are bad and cards are to come" (seed: u32) {
-  var game = Game.new(seed), rng = random.new(seed)
-  while not game.is_closed() {
-    if game.turn() is some(family) and family != :yours {
-      expect rivals_move(game) is some(:acted(_, _))
-      expect rivals_move(game) == rivals_move(game.with_other_secrets(u32(rng.below(1 << 32))))
-    }
-
-    play_step(edit game, edit rng)
-  }
+  var rng = random.new(seed)
+  for_each_turn(seed, (game, family) => {
+    if family == :yours { return }
+    expect rivals_move(game) is some(:acted(_, _))
+    expect rivals_move(game) == rivals_move(game.with_other_secrets(u32(rng.below(1 << 32))))
+  })
 }
 
 test "a whole evening of wild and sensible play agrees with a plain model" (seed: u32) {
@@ -254,8 +250,8 @@ test "so does an evening in which the families crowd into two lines" (seed: u32)
 
 test "the reviews stay true when those ahead leave, give or take, and when the mover moves again" {
   var if_stayed = Set<Twist>(), after_moving = Set<Twist>()
-  for seed in 0..500 {
-    for change in compare_with_model(u32(seed), is_crowded: seed >= 120).changes {
+  for seed in first_seeds(500) {
+    for change in compare_with_model(seed, is_crowded: seed >= 120).changes {
       if change.stayed.paid_at is not none { if_stayed.add_all(change.stayed.twists) }
       if change.moved.paid_at is not none { after_moving.add_all(change.moved.twists) }
     }
@@ -308,16 +304,6 @@ fn compare_with_model(seed: u32, is_crowded: Bool = false) -> Model {
   model
 }
 
-// Plays a wild evening, and shows `inspect` the game before and after each turn and each second.
-fn for_each_step(seed: u32, inspect: fn(Game, Game)) {
-  var game = Game.new(seed), rng = random.new(seed)
-  while not game.is_closed() {
-    before = copy game
-    play_step(edit game, edit rng)
-    inspect(before, game)
-  }
-}
-
 fn Game.shoppers(self) -> List<Shopper> { @store.lanes.flat_map(lane => lane.line) }
 
 fn Game.items_in_line(self) -> List<Item> { @shoppers().flat_map(shopper => shopper.basket.items) }
@@ -336,8 +322,8 @@ test "nobody is in two places, and no item is in two baskets or comes back" (see
 
 test "over twenty evenings, no split changes the items in line, or holds anyone up" {
   var at_the_back = 0, further_up = 0
-  for seed in 0..20 {
-    for_each_step(u32(seed), (before, after) => {
+  for seed in first_seeds(20) {
+    for_each_step(seed, (before, after) => {
       some(:acted(family, :hand(giver, taker, _))) =
         after.events.get(before.events.size) else return
       if not before.store.is_free(family, taker) { return }
@@ -446,16 +432,13 @@ fn cards_made_by_waiting(game: Game, family: Family) -> Set<Recipe>? {
 
 // Checks each family's marks at each of its turns, and returns how many cards they foretold.
 fn expect_marks_come_true(seed: u32) -> Int {
-  var game = Game.new(seed), rng = random.new(seed), foretold = 0
-  while not game.is_closed() {
-    if game.turn() is some(family) and cards_made_by_waiting(game, family) is some(made) {
-      marked = game.outlook(family).cards().filter(card => card.missing().is_empty())
-      expect Set.of(marked.map(card => card.recipe)) == made
-      foretold += made.size
-    }
-
-    play_step(edit game, edit rng)
-  }
+  var foretold = 0
+  for_each_turn(seed, (game, family) => {
+    made = cards_made_by_waiting(game, family) else return
+    marked = game.outlook(family).cards().filter(card => card.missing().is_empty())
+    expect Set.of(marked.map(card => card.recipe)) == made
+    foretold += made.size
+  })
 
   foretold
 }
@@ -465,9 +448,7 @@ test "the cards that are fully marked are just the ones that get made by closing
 }
 
 test "the marks foretell hundreds of cards over forty evenings" {
-  var foretold = 0
-  for seed in 0..40 { foretold += expect_marks_come_true(u32(seed)) }
-  expect foretold > 300
+  expect first_seeds(40).sum(seed => expect_marks_come_true(seed)) > 300
 }
 
 test "no family is left holding a card that its pantry completes" (seed: u32) {
@@ -693,16 +674,13 @@ fn expect_true_footers(game: Game, keys: Str) -> List<Text> {
 }
 
 fn expect_true_footers_all_evening(seed: u32) -> List<Text> {
-  var game = Game.new(seed), rng = random.new(seed), footers = List<Text>()
-  while not game.is_closed() {
-    if game.turn() == :yours {
-      for keys in ["s\t", "s\t\t$", "sa", "mg", "md", "mk"] {
-        footers.append(expect_true_footers(game, keys))
-      }
+  var footers = List<Text>()
+  for_each_turn(seed, (game, family) => {
+    if family != :yours { return }
+    for keys in ["s\t", "s\t\t$", "sa", "mg", "md", "mk"] {
+      footers.append(expect_true_footers(game, keys))
     }
-
-    play_step(edit game, edit rng)
-  }
+  })
 
   footers
 }
@@ -712,7 +690,7 @@ test "an estimate has a star just if you'd lead, and \"pay in\" never costs the 
 }
 
 test "five evenings show many such stars, and some warnings" {
-  seeds = List.filled_by(5, seed => u32(seed))
+  seeds = first_seeds(5)
   footers = seeds.flat_map(seed => expect_true_footers_all_evening(seed))
   expect footers.count(footer => footer.ends_with("★")) > 50
   expect footers.any(footer => footer.ends_with("loses lead"))
@@ -743,9 +721,10 @@ test "Esc or Backspace takes back what a handover would give" {
 
 // Tries each handover of all that fits, and of an item less, and counts those that are allowed.
 fn expect_true_handovers(seed: u32) -> Int {
-  var game = Game.new(seed), rng = random.new(seed), allowed = 0
-  while not game.is_closed() {
-    for pair in if game.turn() == :yours { ["gd", "gk", "dg", "dk", "kg", "kd"][..] } else { [] } {
+  var allowed = 0
+  for_each_turn(seed, (game, family) => {
+    if family != :yours { return }
+    for pair in ["gd", "gk", "dg", "dk", "kg", "kd"] {
       for keys in ["h{pair}\t", "h{pair}\t\x7f"] {
         handed = game_after(game, "{keys}\r")
         if handed.turns_taken == game.turns_taken { continue }
@@ -754,9 +733,7 @@ fn expect_true_handovers(seed: u32) -> Int {
         allowed += 1
       }
     }
-
-    play_step(edit game, edit rng)
-  }
+  })
 
   allowed
 }
@@ -766,7 +743,7 @@ test "what's shown before any handover is what's shown just after it" (seed: u32
 }
 
 test "five evenings allow many such handovers" {
-  expect List.filled_by(5, seed => u32(seed)).sum(seed => expect_true_handovers(seed)) > 20
+  expect first_seeds(5).sum(seed => expect_true_handovers(seed)) > 20
 }
 
 // What Gran takes after these keys.

@@ -2,7 +2,7 @@
 import random
 import ./actions { Action }
 import ./evenings {
-  computer_step, draw_crowded_action, evening_until, time_of_payment, wait_for_closing,
+  computer_step, draw_crowded_action, evening_until, first_seeds, time_of_payment, wait_for_closing,
   wait_for_turn,
 }
 import ./game { Game }
@@ -133,7 +133,7 @@ test "what a mover takes changes neither time in their rows, whoever moves after
 }
 
 test "over sixty evenings, hundreds of rows are compared with and without such a trade" {
-  expect List.filled_by(60, seed => u32(seed)).sum(seed => expect_taking_changes_no_row(seed)) > 300
+  expect first_seeds(60).sum(seed => expect_taking_changes_no_row(seed)) > 300
 }
 
 test "a place that was given up moves forward when those ahead of it leave" {

@@ -1,5 +1,5 @@
 import random
-import ./evenings { play_step, wait_step }
+import ./evenings { first_seeds, for_each_moment, wait_step }
 import ./game { Game }
 import ./goods { Good }
 import ./helpers { gran, obi, paul, pearl }
@@ -98,22 +98,19 @@ fn has_a_relative(lane: Lane) -> Bool { lane.line.any(each => each.person.family
 
 // Checks the race at each turn and at some other moments, and returns the leaders that came true.
 fn expect_races_come_true(seed: u32) -> List<Family?> {
-  var game = Game.new(seed), rng = random.new(seed), leaders = List<Family?>()
-  while not game.is_closed() {
-    is_sampled = game.turn() is not none or rng.below(60) == 0
-    if is_sampled and result_of_waiting(game) is some((taker, seconds)) {
-      race = Race(game.outlook(:yours))
-      expect Family.all.all(family => Race(game.outlook(family)) == race)
-      expect race.leader == taker
-      if taker is not none {
-        expect race.entrants[0].prospect is :due(wait, _) and wait == seconds
-      }
-
-      leaders.push(taker)
+  var rng = random.new(seed), leaders = List<Family?>()
+  for_each_moment(seed, game => {
+    if game.turn() is none and rng.below(60) > 0 { return }
+    (taker, seconds) = result_of_waiting(game) else return
+    race = Race(game.outlook(:yours))
+    expect Family.all.all(family => Race(game.outlook(family)) == race)
+    expect race.leader == taker
+    if taker is not none {
+      expect race.entrants[0].prospect is :due(wait, _) and wait == seconds
     }
 
-    play_step(edit game, edit rng)
-  }
+    leaders.push(taker)
+  })
 
   leaders
 }
@@ -123,7 +120,7 @@ test "if everyone waits, just the leader takes the special, in the second shown"
 }
 
 test "over twenty evenings, the race foretells a win for each family, and for nobody" {
-  leaders = List.filled_by(20, seed => u32(seed)).flat_map(seed => expect_races_come_true(seed))
+  leaders = first_seeds(20).flat_map(seed => expect_races_come_true(seed))
   for leader in [some(Family.yours), some(Family.okafors), some(Family.parks), none] {
     expect leaders.count(each => each == leader) > 20
   }

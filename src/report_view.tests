@@ -1,6 +1,7 @@
-import random
 import ./actions { Action, Trip }
-import ./evenings { play_step, wait_for_closing, wait_for_turn, whole_evening }
+import ./evenings {
+  first_seeds, for_each_moment, for_each_step, wait_for_closing, wait_for_turn, whole_evening,
+}
 import ./game { Event }
 import ./helpers { words_of }
 import ./people { Person }
@@ -107,12 +108,10 @@ fn involves(event: Event, person: Person) -> Bool {
 test "a row says when the mover really paid, or is starred if they moved or traded first" (
   seed: u32,
 ) {
-  var game = Game.new(seed), rng = random.new(seed), times = List<Int>()
-  while not game.is_closed() {
-    play_step(edit game, edit rng)
-    times.grow_to(game.events.size, game.time)
-  }
+  var times = List<Int>()  // The time of each event.
+  for_each_moment(seed, now => times.grow_to(now.events.size, now.time))
 
+  game = whole_evening(seed)
   switches =
     List.filled_by(times.size, at => at).filter(at => game.events[at] is :acted(_, :switch(_, _)))
   for index, review in game.reviews() {
@@ -173,15 +172,12 @@ test "an evening in which everybody waits is a tie, with no changes to judge" {
 // Watches a wild evening, and checks the report against what the race showed. Returns, for each
 // switch that took the lead, whether its family won that race.
 fn expect_true_race_marks(seed: u32) -> List<Bool> {
-  var game = Game.new(seed), rng = random.new(seed), marks = List<Bool>()
-  var overtakings = List<(Size, Family)>(), outcomes = List<Bool>()
-  while not game.is_closed() {
-    leader = Race(game.outlook(:yours)).leader
-    seen = game.events.size
-    play_step(edit game, edit rng)
-    for event in game.events[seen..] {
+  var marks = List<Bool>(), overtakings = List<(Size, Family)>(), outcomes = List<Bool>()
+  for_each_step(seed, (before, after) => {
+    for event in after.events[before.events.size..] {
       if event is :acted(family, :switch(_, _)) {
-        if leader != family and Race(game.outlook(:yours)).leader == family {
+        was_leading = Race(before.outlook(:yours)).leader == family
+        if not was_leading and Race(after.outlook(:yours)).leader == family {
           overtakings.push((marks.size, family))
         }
 
@@ -195,8 +191,9 @@ fn expect_true_race_marks(seed: u32) -> List<Bool> {
         overtakings.clear()
       }
     }
-  }
+  })
 
+  game = whole_evening(seed)
   expect game.reviews().map(review => words_of(change(review)).ends_with("★")) == marks
   expect rows_of(game).any(row => is_key_to_race_mark(row)) == marks.has(true)
   outcomes
@@ -207,7 +204,7 @@ test "a row has a ★ just if the change took the lead in a race that the family
 }
 
 test "over sixty evenings, some changes that take the lead win, and some don't" {
-  outcomes = List.filled_by(60, seed => u32(seed)).flat_map(seed => expect_true_race_marks(seed))
+  outcomes = first_seeds(60).flat_map(seed => expect_true_race_marks(seed))
   expect outcomes.has(true) and outcomes.has(false)
 }
 

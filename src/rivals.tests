@@ -1,6 +1,5 @@
-import random
 import ./actions { Action, Trip }
-import ./evenings { computer_step, evening_until, play_step, wait_step }
+import ./evenings { computer_step, evening_until, first_seeds, for_each_turn, wait_step }
 import ./game { Game }
 import ./goods { Good }
 import ./helpers { monk, outlook_on, seconds_until_paid }
@@ -78,12 +77,17 @@ test "a basket that's handed back along the line is counted once" {
     == 8 + 8 + 10
 }
 
+// The time with which the family leads, if it does.
+fn lead_in(outlook: Outlook) -> Int? {
+  race = Race(outlook)
+  :due(wait, _) = race.entrants[0].prospect else return none
+  if race.leader == outlook.family { wait } else { none }
+}
+
 // The time with which the family leads once this has really been played.
 fn lead_by_playing(take game: Game, family: Family, action: Action) -> Int? {
   game.play(action) catch _ { return none }
-  race = Race(game.outlook(family))
-  :due(wait, _) = race.entrants[0].prospect else return none
-  if race.leader == family { wait } else { none }
+  lead_in(game.outlook(family))
 }
 
 // Every trip for the special, switch and handover of a whole basket, whether it's allowed or not.
@@ -122,26 +126,23 @@ fn is_rescue(outlook: Outlook, action: Action) -> Bool {
 
 // Checks the choice at each turn on which another family leads, and returns those that overtook it.
 fn expect_leads_are_taken(seed: u32) -> List<Action> {
-  var game = Game.new(seed), rng = random.new(seed), taken = List<Action>()
-  while not game.is_closed() {
-    if game.turn() is some(family)
-        and Race(game.outlook(family)).leader is some(leader)
-        and leader != family {
-      chosen = choose(game.outlook(family))
-      var moves = racing_moves(game, family)
-      if moves.any(move => is_rescue(game.outlook(family), move)) {
-        moves.retain(move => is_rescue(game.outlook(family), move))
-        expect moves.has(chosen)
-      }
-
-      if moves.filter_map(move => lead_by_playing(game, family, move)).min() is some(soonest) {
-        expect moves.has(chosen) and lead_by_playing(game, family, chosen) == soonest
-        taken.push(chosen)
-      }
+  var taken = List<Action>()
+  for_each_turn(seed, (game, family) => {
+    outlook = game.outlook(family)
+    leader = Race(outlook).leader else return
+    if leader == family { return }
+    chosen = choose(outlook)
+    var moves = racing_moves(game, family)
+    if moves.any(move => is_rescue(outlook, move)) {
+      moves.retain(move => is_rescue(outlook, move))
+      expect moves.has(chosen)
     }
 
-    play_step(edit game, edit rng)
-  }
+    if moves.filter_map(move => lead_by_playing(game, family, move)).min() is some(soonest) {
+      expect moves.has(chosen) and lead_by_playing(game, family, chosen) == soonest
+      taken.push(chosen)
+    }
+  })
 
   taken
 }
@@ -151,35 +152,26 @@ test "the lead is taken whenever a move can do it, as soon as any could" (seed: 
 }
 
 test "over sixty evenings, the lead is taken by each kind of move" {
-  taken = List.filled_by(60, seed => u32(seed)).flat_map(seed => expect_leads_are_taken(seed))
+  taken = first_seeds(60).flat_map(seed => expect_leads_are_taken(seed))
   expect taken.any(move => move is :send(_, _)) and taken.any(move => move is :switch(_, _))
   expect taken.any(move => move is :hand(_, _, _))
-}
-
-// The time with which the family leads, if it does.
-fn lead_in(outlook: Outlook) -> Int? {
-  race = Race(outlook)
-  :due(wait, _) = race.entrants[0].prospect else return none
-  if race.leader == outlook.family { wait } else { none }
 }
 
 // Checks the choice among rescues at each turn, as if closing were a few minutes away. Returns who
 // led beforehand, wherever the first rescue wasn't the one to choose.
 fn expect_best_rescues(seed: u32) -> List<Text> {
-  var game = Game.new(seed), rng = random.new(seed), leaders = List<Text>()
-  while not game.is_closed() {
-    if game.turn() is some(family) {
-      outlook = Outlook { ..game.outlook(family), seconds_left: 60 * rng.between(1, 4) }
-      if expect_best_rescue(outlook, racing_moves(game, family)) {
-        leaders.push(match Race(outlook).leader {
-          none => "nobody"
-          some(leader) => if leader == family { "itself" } else { "another" }
-        })
-      }
+  var leaders = List<Text>()
+  for_each_turn(seed, (game, family) => {
+    moves = racing_moves(game, family)
+    for minutes in 1..=4 {
+      outlook = Outlook { ..game.outlook(family), seconds_left: 60 * minutes }
+      if not expect_best_rescue(outlook, moves) { continue }
+      leaders.push(match Race(outlook).leader {
+        none => "nobody"
+        some(leader) => if leader == family { "itself" } else { "another" }
+      })
     }
-
-    play_step(edit game, edit rng)
-  }
+  })
 
   leaders
 }
@@ -205,7 +197,7 @@ test "of several rescues, the one that leads soonest is chosen, or else the firs
 }
 
 test "over sixty evenings, that choice matters whoever leads beforehand, and if nobody does" {
-  leaders = List.filled_by(60, seed => u32(seed)).flat_map(seed => expect_best_rescues(seed))
+  leaders = first_seeds(60).flat_map(seed => expect_best_rescues(seed))
   expect leaders.has("nobody") and leaders.has("itself") and leaders.has("another")
 }
 
@@ -227,23 +219,16 @@ fn your_score(seed: u32, stands_still: Bool = false) -> Int {
 test "the store never refuses a computer family" (seed: u32) { expect your_score(seed) succeeds }
 
 test "a computer family never splits a basket" (seed: u32) {
-  var game = Game.new(seed), rng = random.new(seed)
-  while not game.is_closed() {
-    if game.turn() is some(family) and choose(game.outlook(family)) is :hand(_, taker, _) {
+  for_each_turn(seed, (game, family) => {
+    if choose(game.outlook(family)) is :hand(_, taker, _) {
       expect game.store.find(:relative(family, taker)) is not none
     }
-
-    play_step(edit game, edit rng)
-  }
+  })
 }
 
 // This guards the balance: if a change makes switching pointless, the game has lost its subject.
 test "over many evenings, switching and handing over beat standing still" {
-  var restless = 0, still = 0
-  for seed in 0..400 {
-    restless += your_score(u32(seed))
-    still += your_score(u32(seed), stands_still: true)
-  }
-
+  restless = first_seeds(400).sum(seed => your_score(seed))
+  still = first_seeds(400).sum(seed => your_score(seed, stands_still: true))
   expect restless * 100 > still * 105
 }
