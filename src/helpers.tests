@@ -42,8 +42,10 @@ pub fn seconds_until_paid(take store: Store, person: Person) -> Size {
   seconds
 }
 
+pub fn single_spaced(text: Str) -> Text { text.words().list().join(" ") }
+
 // Returns the words of a row on the screen, with one space between them.
-pub fn words_of(runs: [Run]) -> Text { runs.map(run => run.text).join("").words().list().join(" ") }
+pub fn words_of(runs: [Run]) -> Text { single_spaced(runs.map(run => run.text).join("")) }
 
 const plain_kitchen = FaceUp { hand: [:custard, :slaw, :pizza], pantry: [] }
 

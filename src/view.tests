@@ -1,25 +1,7 @@
-// A Session runs the view with no terminal.
 import random
-import ./game { Game }
-import ./helpers { dad, gran }
+import ./helpers { dad, gran, monk }
 import ./people { Person }
-
-type Player { app: App, session: ui.Session }
-
-fn Player.new(seed: u32 = 4, size: (Int, Int) = (80, 24)) -> Player {
-  Player { app: App.new(Game.new(seed)), session: ui.Session.new(size) }
-}
-
-fn Player.look(edit self) -> Text {
-  edit app = @app
-  @session.render((edit provider) => with ui.View = edit provider { show(edit app) }).text()
-}
-
-// Returns the text on the screen after these keys are typed.
-fn Player.press(edit self, keys: Str) -> Text {
-  @session.send_keys(keys, uses_alt: false)
-  @look()
-}
+import ./player { Player, Report, Screen }
 
 test "the screen shows each lane's cashier, line and estimate" {
   var player = Player.new()
@@ -34,7 +16,7 @@ test "the screen shows each lane's cashier, line and estimate" {
 // Each wait here can be worked out from the posted speeds and the baskets.
 test "the whole screen, in the middle of an evening" {
   var player = Player.new()
-  expect player.press("saMt$2sbec3s\t1mk3ww ") == """
+  expect player.press("saMt$2sbec3s\t1mk3ww ").text() == """
      THE OTHER LINE MOVES FASTER   Closes in 12:00       You 8  Okafors 8  Parks 15
     ╭ 1 Kevin ─────────╮╭ 2 Inez ──────────╮╭ 3 Zed ───────────╮╭ 4 Marge ─ MAX 3 ─╮
     │ item  3s  veg 18s││ item  6s  veg 11s││ item  4s  veg  7s││ item  8s  veg  8s│
@@ -98,17 +80,10 @@ test "the screen shows your cards, the shelves and your list" {
   expect screen.contains("Gran is free")
 }
 
-// The four cards on the screen, with one space between their words.
-fn Player.cards(edit self) -> List<Text> {
-  @look().lines()[14..18].map(row => {
-    row.char_list().first_items(51).map(char => "{char}").join("").words().list().join(" ")
-  })
-}
-
 test "the marks don't promise a card whose items an earlier basket gives to another" {
   var player = Player.new(144)
   expect player.press("spto1sm").contains("Your list aa  ·   ·   o   t   ·   E   F   M   P\n")
-  expect player.cards() == [
+  expect player.look().cards() == [
     "★Lasagna 12 Pasta tomato Milk onion",
     "Spaghetti 5 ~Pasta ~tomato ~onion",
     "Custard 3 Eggs ~Milk",
@@ -119,7 +94,7 @@ test "the marks don't promise a card whose items an earlier basket gives to anot
 test "a basket that completes two cards is marked on the one that the kitchen then makes" {
   var player = Player.new(23)
   _ = player.press("sefm")
-  expect player.cards() == [
+  expect player.look().cards() == [
     "★Charlotte 12 apple Bread lemon Milk",
     "Pudding 7 Bread Milk Eggs apple",
     "Custard 3 Eggs Milk",
@@ -131,40 +106,37 @@ test "a basket that completes two cards is marked on the one that the kitchen th
   expect player.app.game.kitchen(:yours).cooked == [:pancakes]
 }
 
-// The race, without the heading of the news that's beside it.
-fn Player.race(edit self) -> Text { @look().lines()[12].trim_suffix("News").trim() }
-
 test "a basket joins the race when it's sent, and not while it's being filled" {
   var player = Player.new(144)
-  expect player.race() == "★ You need 4  Okafors need 4  Parks need 4"
-  expect player.press("sptmo").lines()[11]
+  expect player.look().race() == "★ You need 4  Okafors need 4  Parks need 4"
+  expect player.press("sptmo").lane_bottoms()
     == "╰ pay in ~1:32 ★ ──╯╰ pay in ~1:33 ★ ──╯╰ pay in ~1:50 ★ ──╯╰ too many items ──╯"
-  expect player.race() == "★ You need 4  Okafors need 4  Parks need 4"
+  expect player.look().race() == "★ You need 4  Okafors need 4  Parks need 4"
   _ = player.press("1")
-  expect player.race().starts_with("★ You ~1:32  ") and player.app.game.turn() == :okafors
+  expect player.look().race().starts_with("★ You ~1:32  ") and player.app.game.turn() == :okafors
 }
 
 test "o shows the Okafors' cards and then the Parks', and s brings mine back" {
   var player = Player.new(144)
   expect player.press("o").contains("Okafors' cards")
   expect player.look().contains("List      a   c   l   o   tt  BB  ·   ·   MM  PPP")
-  expect player.cards()[1..] == [
+  expect player.look().cards()[1..] == [
     "Juice 6 apple carrot lemon",
     "Pasta bake 7 Pasta Pasta Milk Bread",
     "Bruschetta 3 Bread tomato",
   ]
   expect player.press("o").contains("Parks' cards")
-  expect player.cards()[1..]
+  expect player.look().cards()[1..]
     == ["Carrot soup 6 carrot carrot onion", "Pancakes 5 Eggs Flour Milk", "Custard 3 Eggs Milk"]
   screen = player.press("sptmo")
   expect screen.contains("Recipe cards") and screen.contains("Gran takes PtMo")
-  expect player.cards()[..2]
+  expect player.look().cards()[..2]
     == ["★Lasagna 12 ~Pasta ~tomato ~Milk ~onion", "Spaghetti 5 Pasta tomato onion"]
 }
 
 test "looking shows a family's marks, list, pantry, coupons and relatives" {
   var player = Player.new()
-  expect player.press("saMt$2sbec3s\t1mk3wwoo").lines()[13..22].join("\n") == """
+  expect player.press("saMt$2sbec3s\t1mk3wwoo").family_panel() == """
      Parks' cards  ✓ paid  ~ in line  ★ a race          Paul joined line 4
     ★Carrot cake 12  ~carrot ~Flour  ~Eggs   ~lemon     Obi handed Ozzy 4 items
      Juice        6   apple   carrot  lemon             Dad paid
@@ -182,22 +154,13 @@ test "a third o or Esc brings my cards back, and looking costs no turn" {
   own = player.press("{"w".repeat(each(0, 5, 18))} ")
   game = copy player.app.game
   expect player.press("o") != own
-  match each(0..3) {
-    0 => _ = player.press("oo")
-    1 => player.session.send_event(:key(:escape, :plain))
-    else => {
-      _ = player.press("o")
-      player.session.send_event(:key(:escape, :plain))
-    }
-  }
-
-  expect player.look() == own and player.app.game.events == game.events
+  expect player.press(each("oo", "\x1b", "o\x1b")) == own and player.app.game.events == game.events
 }
 
 test "any other key brings my cards back, and then acts as usual" {
   var player = Player.new()
   _ = player.press("{"w".repeat(each(0, 5, 18))} ")
-  var looker = Player { app: player.app, session: ui.Session.new((80, 24)) }
+  var looker = Player.of(player.app)
   _ = looker.press(each("o", "oo"))
   for key in common_keys.filter(keys => keys != "o") {
     expect outcome_of(looker.app, (80, 24), key) == outcome_of(player.app, (80, 24), key)
@@ -233,7 +196,7 @@ test "the estimate that's offered is the one that the relative then has" {
   screen = player.press("sao$")
   _ = player.press("1")
   wait = player.app.game.store.wait_at(player.app.game.store.find(gran) else panic("she was sent"))
-  expect screen.lines()[11].starts_with("╰ pay in ~{ink.minutes(wait)} ")
+  expect screen.lane_bottoms().starts_with("╰ pay in ~{ink.minutes(wait)} ")
 }
 
 test "Tab suggests a basket from the list, and then smaller ones" {
@@ -279,9 +242,7 @@ test "a refused key says why, and costs neither the turn nor the basket" {
 
 test "Esc takes back an action that isn't finished" {
   var player = Player.new()
-  _ = player.press("sa")
-  player.session.send_event(:key(:escape, :plain))
-  expect player.look().contains("Your turn.") and player.app.game.store.stock(:apple) == 3
+  expect player.press("sa\x1b").contains("Your turn.") and player.app.game.store.stock(:apple) == 3
 }
 
 test "m moves a relative to the back of another line" {
@@ -334,10 +295,10 @@ test "a relative who isn't in line can't give, but can take" {
   var player = player_with_neighbors()
   expect player.press("hk").contains("They aren't in a line.")
   expect player.press("d").contains("Which neighbor or free relative takes them from Dad?")
-  expect player.press("k").lines()[22..] == [
-    " Dad to Kit: __   carrot Bread Eggs",
-    " Tab all but the first   Backspace take back   Enter hand over   Esc cancel",
-  ]
+  screen = player.press("k")
+  expect screen.prompt() == "Dad to Kit: __   carrot Bread Eggs"
+  expect screen.key_hints()
+    == "Tab all but the first   Backspace take back   Enter hand over   Esc cancel"
 }
 
 // Gran gives up her place for a worse one, and then the player waits for closing.
@@ -351,10 +312,9 @@ test "the closing report names the winner, and lists your line changes first" {
   var player = player_at_report()
   screen = player.look()
   expect screen.contains("The Okafors win.")
-  expect screen.lines()[5].words().list()
-    == ["Okafors", "108", "14", "4", "3", "0", "0", "2", "of", "3"]
-  expect screen.lines()[10].trim()
-    == "2  Gran   2 → 1   0:28 faster         8:47       3:27  ✗ lost 5:20"
+  expect screen.report().standings[0] == "Okafors 108 14 4 3 0 0 2 of 3"
+  expect screen.report().changes[0].starts_with("2 Gran")
+  expect screen.rows.has("    2  Gran   2 → 1   0:28 faster         8:47       3:27  ✗ lost 5:20")
   expect screen.contains("✓ saved 4:16")
 }
 
@@ -362,7 +322,7 @@ test "the report doesn't pass off a payment that never happened as a fact" {
   // Gran leaves the first line again a minute later, so she never pays there.
   var player = Player.new()
   screen = player.press("sa2mg1mg3{"w".repeat(15)}\r")
-  rows = screen.lines()[10..12].map(row => row.words().list())
+  rows = screen.report().changes.map(row => row.words().list())
   expect rows[0][..5] == ["2", "Gran", "2", "→", "1"] and rows[0][7].ends_with("*")
   expect rows[1][..5] == ["3", "Gran", "1", "→", "3"] and not rows[1][7].ends_with("*")
   expect screen.contains("* Moved again or traded")
@@ -390,7 +350,8 @@ test "after the report, an evening can be replayed or the next one begun" {
   expect player.press("r") == fresh.look()
   player = player_at_report(u32.max_value())
   expect player.press("n").contains("Closes in 18:00")
-  expect player.press("{"w".repeat(18)}\r").lines()[0].trim() == "CLOSING REPORT   evening 0"
+  screen = player.press("{"w".repeat(18)}\r")
+  expect screen.text().starts_with(" CLOSING REPORT   evening 0\n")
 }
 
 test "the rules fit on the screen, and leave a half-filled basket as it was" {
@@ -455,11 +416,11 @@ test "any keys leave a whole screen, with nothing cut off" (seed: u32) {
   for _ in 0..120 {
     screen = player.press(common_keys[rng.below(common_keys.size)])
     if player.session.has_quit() { return }
-    expect screen.lines().size == 24
+    expect screen.rows.size == 24
     expect player.app.is_busy() or not screen.contains("…")
 
     // The race is there just while the store is open, even under the rules.
-    race = screen.lines().filter(row => row.trim().starts_with("★ ") and row.contains("Okafors"))
+    race = screen.rows.filter(row => row.trim().starts_with("★ ") and row.contains("Okafors"))
     expect race.size == if player.app.game.is_closed() { 0 } else { 1 }
   }
 }
@@ -485,7 +446,7 @@ test "no keys change the evening while the terminal is too small, and q still as
 
 // Presses q in a copy of the app, and expects it to quit at once only if there's nothing to lose.
 fn expect_q_loses_nothing(app: App, size: (Int, Int)) {
-  var player = Player { app, session: ui.Session.new(size) }
+  var player = Player.of(app, size)
   has_played = app.game.events.any(event => event is :acted(:yours, _))
   screen = player.press("q")
   expect player.session.has_quit() == (app.mode is :reading_report or not has_played)
@@ -513,8 +474,8 @@ test "from the first turn until the report, q asks after any keys, on any termin
 }
 
 // What a key leaves on the screen and behind it.
-fn outcome_of(app: App, size: (Int, Int), key: Str) -> (Text, Text, Bool) {
-  var player = Player { app, session: ui.Session.new(size) }
+fn outcome_of(app: App, size: (Int, Int), key: Str) -> (Screen, Text, Bool) {
+  var player = Player.of(app, size)
   screen = player.press(key)
   (screen, "{player.app.mode} {player.app.game.events}", player.session.has_quit())
 }
@@ -543,47 +504,49 @@ test "both codes for Backspace do the same, wherever they're pressed" (seed: u32
   }
 }
 
-// The closing report's rows, after these keys and then waiting until closing.
-fn report_after(seed: u32, keys: Str) -> List<Text> {
+// The closing report, after these keys and then waiting until closing.
+fn report_after(seed: u32, keys: Str) -> Report {
   var player = Player.new(seed)
-  player.press("{keys}{"w".repeat(18)}\r").lines().map(row => row.words().list().join(" "))
+  player.press("{keys}{"w".repeat(18)}\r").report()
 }
 
 test "items that a mover took from a relative ahead count in that line only if she stays" {
-  rows = report_after(21, "sptmo2se2md3hgdtmo\rmg1")
-  expect rows[10].starts_with("3 Dad 2 → 3") and rows[10].ends_with("2:43* 2:22 ✗ lost 0:21")
-  expect rows.any(row => row.starts_with("You ") and row.ends_with(" 0 of 2"))
-  expect report_after(21, "sptmo2se2md3hgdtmo\rw")[10].ends_with("2:43* 6:06 ✓ saved 3:23")
+  report = report_after(21, "sptmo2se2md3hgdtmo\rmg1")
+  expect report.changes[0].starts_with("3 Dad 2 → 3")
+    and report.changes[0].ends_with("2:43* 2:22 ✗ lost 0:21")
+  expect report.standings.any(row => row.starts_with("You ") and row.ends_with(" 0 of 2"))
+  expect report_after(21, "sptmo2se2md3hgdtmo\rw").changes[0].ends_with("2:43* 6:06 ✓ saved 3:23")
 }
 
 test "items that a mover took in a split leave with the giver, though the row has no star" {
-  row = report_after(1239, "sptmo2se2md4whgd\t\rmg1")[10]
+  row = report_after(1239, "sptmo2se2md4whgd\t\rmg1").changes[0]
   expect row.starts_with("3 Dad 2 → 4") and row.ends_with("1:28 10:24 ✓ saved 8:56")
 }
 
 test "a switch has the same verdict whether or not the mover then takes a whole basket" {
-  expect report_after(22, "sptmo$1se1md2w")[10].ends_with("3:48 4:11 ✓ saved 0:23")
-  expect report_after(22, "sptmo$1se1md2hgd\t\r")[10].ends_with("3:48* 4:11 ✓ saved 0:23")
+  expect report_after(22, "sptmo$1se1md2w").changes[0].ends_with("3:48 4:11 ✓ saved 0:23")
+  expect report_after(22, "sptmo$1se1md2hgd\t\r").changes[0].ends_with("3:48* 4:11 ✓ saved 0:23")
 }
 
 test "what's in a basket that won't make it stays on my list" {
   var player = Player.new()
   screen = player.press("{"w".repeat(16)}sbt3")
-  expect screen.contains("Gran won't make it") and player.cards().has("Bruschetta 3 Bread tomato")
+  expect screen.contains("Gran won't make it")
+    and player.look().cards().has("Bruschetta 3 Bread tomato")
   expect screen.contains("Your list a5  c   l   ·   t   B   ·   FF  ·   ·")
 }
 
 test "a trip that would cost me the lead says so, and is still allowed" {
   var player = Player.new(299)
-  expect player.press("s\t2s\t3s\t3s\t").lines()[11]
+  expect player.press("s\t2s\t3s\t3s\t").lane_bottoms()
     == "╰ pay in ~3:14 ★ ──╯╰ pay in ~2:36 ★ ──╯╰ ~1:20 loses lead ╯╰ pay in ~4:02 ★ ──╯"
-  expect player.race().starts_with("★ You ~2:08")
+  expect player.look().race().starts_with("★ You ~2:08")
   _ = player.press("3")
-  expect player.race().contains("You need 2")
+  expect player.look().race().contains("You need 2")
 }
 
 test "in evening 761, the Parks rescue Paul to the line in which they lead" {
   var player = Player.new(761)
   expect player.press("{"w".repeat(14)} ").contains("Paul switched to line 2")
-  expect player.race().starts_with("★ Parks ~2:20")
+  expect player.look().race().starts_with("★ Parks ~2:20")
 }

@@ -1,0 +1,97 @@
+// Types keys at the game with no terminal, and reads the screen back. Only this file knows where
+// each part of the screen is.
+import extra/term_ui as ui
+import extra/tui { Run }
+import ./app { App }
+import ./game { Game }
+import ./helpers { single_spaced }
+import ./view
+
+pub data Player { app: App, session: ui.Session }
+
+pub fn Player.new(seed: u32 = 4, size: (Int, Int) = (80, 24)) -> Player {
+  Player.of(App.new(Game.new(seed)), size)
+}
+
+pub fn Player.of(take app: App, size: (Int, Int) = (80, 24)) -> Player {
+  Player { app, session: ui.Session.new(size) }
+}
+
+pub fn Player.look(edit self) -> Screen {
+  edit app = @app
+  frame = @session.render((edit provider) => with ui.View = edit provider { view.show(edit app) })
+  Screen { runs: frame.runs(), rows: frame.text().lines().map(row => Text(row)) }
+}
+
+// Types these keys. Tab is \t, Enter is \r, Backspace is \x7f and Esc is \x1b.
+pub fn Player.press(edit self, keys: Str) -> Screen {
+  // A session would hold a last Esc back, since it may begin a longer code.
+  @session.send_keys(keys.trim_suffix("\x1b"), uses_alt: false)
+  if keys.ends_with("\x1b") { @session.send_event(:key(:escape, :plain)) }
+  @look()
+}
+
+// Each row is here with its styles, and as plain text.
+pub data Screen { runs: List<List<Run>>, rows: List<Text> }
+
+const footer_row = 11
+const race_row = 12
+const cards_row = 14
+const shelves_row = 18
+const prompt_row = 22
+const news_column = 51
+
+pub fn Screen.text(self) -> Text { @rows.join("\n") }
+
+pub fn Screen.contains(self, text: Str) -> Bool { @text().contains(text) }
+
+// The bottom edge of the four lanes, with their estimates.
+pub fn Screen.lane_bottoms(self) -> Text { @rows[footer_row] }
+
+pub fn Screen.race(self) -> Text { @left_of_news(race_row) }
+
+// The four cards, with one space between their words.
+pub fn Screen.cards(self) -> List<Text> {
+  List.filled_by(shelves_row - cards_row, at => single_spaced(@left_of_news(cards_row + at)))
+}
+
+// All that's between the race and the prompt.
+pub fn Screen.family_panel(self) -> Text { @rows[race_row + 1..prompt_row].join("\n") }
+
+// What the game asks, or why it refused the last key.
+pub fn Screen.prompt(self) -> Text { without_margin(@rows[prompt_row]) }
+
+pub fn Screen.key_hints(self) -> Text { without_margin(@rows[prompt_row + 1]) }
+
+pub fn Screen.report(self) -> Report { Report.new(@rows[..prompt_row]) }
+
+fn Screen.left_of_news(self, row: Size) -> Text {
+  @rows[row].char_list().first_items(news_column).map(char => "{char}").join("").trim_end()
+}
+
+fn without_margin(row: Str) -> Text { row.strip_prefix(" ") else panic("it has a margin") }
+
+// The rows of the closing report, with one space between their words.
+pub data Report {
+  outcome: Text,
+  standings_heading: Text,
+  standings: List<Text>,
+  changes_heading: Text,
+  changes: List<Text>,
+  // The last row, if it explains the ★ by a line change.
+  legend: Text?,
+}
+
+pub fn Report.new(page: [Text]) -> Report {
+  var rows = page.map(row => single_spaced(row))
+  legend = if rows[rows.size - 1].starts_with("★") { rows.pop() } else { none }
+  while rows.last() == "" { _ = rows.pop() }
+  Report {
+    outcome: rows[2],
+    standings_heading: rows[4],
+    standings: rows[5..8],
+    changes_heading: rows[9],
+    changes: rows[10..],
+    legend,
+  }
+}
