@@ -1,5 +1,3 @@
-import extra/term_ui as ui
-import extra/tui { Key, Run }
 import ./actions { Action, Trip }
 import ./app { App }
 import ./evenings {
@@ -7,12 +5,14 @@ import ./evenings {
   for_each_turn, time_of_payment, wait_for_closing, wait_for_turn, wait_seconds, wait_step,
   wait_until,
 }
-import ./helpers { buy, dad, gran, monk, obi, oma, paul, pearl, seconds_until_paid, words_of }
+import ./helpers {
+  buy, dad, gran, line_1, line_2, line_3, monk, obi, oma, paul, pearl, seconds_until_paid,
+}
 import ./model { Model, Twist, cart_of }
 import ./people { Relative }
+import ./player { Player, Report, game_after, screen_after, screen_of }
 import ./race
 import ./rivals
-import ./view
 
 test "every family has one turn a minute, and goes first as often as the others" {
   var game = Game.new(1), order = List<Family>()
@@ -197,15 +197,6 @@ fn with_other_deck(kitchen: Kitchen, edit rng: random.Rng) -> Kitchen {
   for _ in 0..kitchen.coupons_redeemed { buy(edit twin, [], has_coupon: true) }
   for recipe in kitchen.cooked { expect twin.cook(recipe) }
   twin
-}
-
-// Every cell of the screen, with its style, after these keys are typed.
-fn screen_after(game: Game, keys: Str) -> List<List<Run>> { screen_of(App.new(game), keys) }
-
-fn screen_of(take app: App, keys: Str = "") -> List<List<Run>> {
-  var session = ui.Session.new((80, 24))
-  session.send_keys(keys, uses_alt: false)
-  session.render((edit provider) => with ui.View = edit provider { view.show(edit app) }).runs()
 }
 
 // These reach each screen that a turn can show. None goes on after the key that ends the turn.
@@ -480,11 +471,10 @@ test "Tab says so when everything on the list is sold out, and keeps what's been
     game.store.send(:relative(:parks, who), Recipe.quiche.needs, false, 0)
   }
 
-  expect words_of(screen_after(game, "sc\t")[22]) == "Nothing on your list is on the shelves."
-  var app = App.new(game)
-  for key in [Key.char('s'), :char('c'), :tab] { app.press(key) }
-  expect app.mode is :filling(errand) and errand.goods == [:carrot]
-  expect app.game.turn() == :yours and app.game.turns_taken == 0
+  var player = Player.of(App.new(game))
+  expect player.press("sc\t").prompt() == "Nothing on your list is on the shelves."
+  expect player.app.mode is :filling(errand) and errand.goods == [:carrot]
+  expect player.app.game.turn() == :yours and player.app.game.turns_taken == game.turns_taken
 }
 
 // The race for the special, in scenes that are set up by hand.
@@ -531,21 +521,12 @@ fn seed_with_bad_item(bad_item: Int?) -> u32 {
   seed
 }
 
-fn race_after(game: Game, keys: Str = "") -> Text {
-  words_of(screen_after(game, keys)[12]).trim_prefix("★ ").trim_suffix(" News")
-}
-
-// What stands out in the race line.
-fn leader_shown(game: Game) -> Text {
-  words_of(screen_after(game, "")[12].filter(each => each.style.reverse))
-}
-
 const close_race: List<(Person, Int, Str)> = [(obi, 1, "PtMo"), (gran, 2, "PtMo"), (pearl, 3, "Pt")]
 
 test "the leader stands out, and makes the Lasagna in the second shown" {
   var game = race_scene(close_race)
-  expect race_after(game) == "Okafors ~0:42 You ~0:44 Parks need 2"
-  expect leader_shown(game) == "Okafors ~0:42"
+  expect screen_of(game).race() == "★ Okafors ~0:42  You ~0:44  Parks need 2"
+  expect screen_of(game).leader() == "Okafors ~0:42"
   wait_seconds(edit game, 41)
   expect game.makers_of(:lasagna).is_empty()
   wait_seconds(edit game, 1)
@@ -555,10 +536,10 @@ test "the leader stands out, and makes the Lasagna in the second shown" {
 test "a price check changes the race once it's called" {
   var game = race_scene(close_race, bad_item: 0)
   wait_seconds(edit game, 11)
-  expect race_after(game) == "Okafors ~0:31 You ~0:33 Parks need 2"
+  expect screen_of(game).race() == "★ Okafors ~0:31  You ~0:33  Parks need 2"
   wait_seconds(edit game, 1)
-  expect race_after(game) == "You ~0:32 Okafors ~3:00 Parks need 2"
-  expect leader_shown(game) == "You ~0:32"
+  expect screen_of(game).race() == "★ You ~0:32  Okafors ~3:00  Parks need 2"
+  expect screen_of(game).leader() == "You ~0:32"
 }
 
 test "a rival's own cards count in the race" {
@@ -571,15 +552,16 @@ test "a rival's own cards count in the race" {
   var game = race_scene(shoppers)
   game.kitchens[2] = Kitchen.new([:spaghetti, :bruschetta, :juice, :slaw])
   buy(edit game.kitchens[2], goods_of(pantry))
-  expect race_after(game) == "{race} You need 4 Okafors need 4"
+  expect screen_of(game).race() == "★ {race}  You need 4  Okafors need 4"
 }
 
 test "looking shows what's in a rival's pantry, and the card that it's marked on" {
   var game = race_scene([])
   game.kitchens[2] = Kitchen.new([:spaghetti, :bruschetta, :juice, :slaw])
   buy(edit game.kitchens[2], [:tomato])
-  rows = screen_after(game, "oo").map(row => words_of(row))
-  expect rows[16] == "Bruschetta 3 Bread ✓tomato" and rows[20] == "Pantry · · · · t · · · · ·"
+  screen = screen_after(game, "oo")
+  expect screen.cards()[2] == "Bruschetta 3 Bread ✓tomato"
+  expect screen.pantry() == "Pantry · · · · t · · · · ·"
 }
 
 fn last_minute(strangers_basket: Str) -> Game {
@@ -590,7 +572,7 @@ fn last_minute(strangers_basket: Str) -> Game {
 
 test "a family leads if it would make the special in the last second" {
   var game = last_minute("Ba")
-  expect leader_shown(game) == "Okafors ~1:00"
+  expect screen_of(game).leader() == "Okafors ~1:00"
   wait_seconds(edit game, 59)
   expect game.makers_of(:lasagna).is_empty()
   wait_seconds(edit game, 1)
@@ -599,15 +581,10 @@ test "a family leads if it would make the special in the last second" {
 
 test "a family that's a second later still needs those items, and nobody leads" {
   var game = last_minute("BEF")
-  expect race_after(game) == "Okafors need 3 You need 4 Parks need 4"
-  expect leader_shown(game) == ""
+  expect screen_of(game).race() == "★ Okafors need 3  You need 4  Parks need 4"
+  expect screen_of(game).leader() == ""
   wait_seconds(edit game, 60)
   expect game.makers_of(:lasagna).is_empty()
-}
-
-fn footers_after(game: Game, keys: Str) -> List<Text> {
-  row = words_of(screen_after(game, keys)[11])
-  row.split_text("╯").first_items(4).map(footer => footer.replace("╰", "").replace("─", "").trim())
 }
 
 const gran_ahead_of_obi: List<(Person, Int, Str)> = [
@@ -620,45 +597,27 @@ const gran_ahead_of_obi: List<(Person, Int, Str)> = [
 
 test "the star or the warning for a switch allows for the rival who would move up" {
   game = each(race_scene(gran_ahead_of_obi), scene_of_144(gran_ahead_of_obi, minutes_left: 10))
-  expect race_after(game).starts_with("You ~1:16 Okafors ~1:58")
-  expect footers_after(game, "mg")
+  expect screen_of(game).race().starts_with("★ You ~1:16  Okafors ~1:58")
+  expect screen_after(game, "mg").footers()
     == ["stay: ~1:16 ★", "pay in ~1:12 ★", "~1:20 loses lead", "too many items"]
-  expect race_after(game, "mg3").starts_with("Okafors ~1:16 You ~1:20")
+  expect screen_after(game, "mg3").race().starts_with("★ Okafors ~1:16  You ~1:20")
 }
 
 test "the stars for a trip allow for its coupon, and for a card that would take its items" {
   var game = race_scene([(monk, 1, "a"), (obi, 1, "PtMo")])
-  expect footers_after(game, "sptmo")[1..3] == ["pay in ~0:44 ★", "pay in ~0:52 ★"]
-  expect footers_after(game, "sptmo$")[1..3] == ["pay in ~1:19", "pay in ~1:22"]
+  expect screen_after(game, "sptmo").footers()[1..3] == ["pay in ~0:44 ★", "pay in ~0:52 ★"]
+  expect screen_after(game, "sptmo$").footers()[1..3] == ["pay in ~1:19", "pay in ~1:22"]
 
   // If Dad's Eggs come before Gran's basket, Custard takes the Milk that the Lasagna needs.
   game = race_scene([(gran, 1, "Pto")])
   game.kitchens[0] = Kitchen.new([:custard, :slaw, :juice, :pizza])
   buy(edit game.kitchens[0], [:milk])
-  expect footers_after(game, "se")[..2] == ["pay in ~0:52 ★", "~0:16 loses lead"]
+  expect screen_after(game, "se").footers()[..2] == ["pay in ~0:52 ★", "~0:16 loses lead"]
 }
-
-// This is quicker than typing the keys at a screen.
-fn app_after(game: Game, keys: Str) -> App {
-  var app = App.new(game)
-  for char in keys.chars {
-    app.press(match char {
-      '\t' => :tab
-      '\r' => :enter
-      '\x7f' => :backspace
-      '\x1b' => :escape
-      else => :char(char)
-    })
-  }
-
-  app
-}
-
-fn game_after(game: Game, keys: Str) -> Game { app_after(game, keys).game }
 
 // Expects each estimate to say truly what its key does to your lead, and returns the estimates.
 fn expect_true_footers(game: Game, keys: Str) -> List<Text> {
-  footers = footers_after(game, keys)
+  footers = screen_after(game, keys).footers()
   was_leading = Race(game.outlook(:yours)).leader == :yours
   for lane, footer in footers {
     if footer.starts_with("wait") { return [] }
@@ -696,18 +655,18 @@ test "five evenings show many such stars, and some warnings" {
   expect footers.any(footer => footer.ends_with("loses lead"))
 }
 
-fn relatives_on(screen: [List<Run>]) -> Text { words_of(screen[21]).cut_text(" coupons").0 }
-
 fn handover_scene() -> Game {
   nurse = Person.stranger(:nurse)
   race_scene([(monk, 1, "a"), (obi, 1, "PtMo"), (gran, 2, "Pto"), (nurse, 3, "aac"), (dad, 3, "M")])
 }
 
 test "the race and the estimates show what a handover would give, and Enter makes it so" {
-  expect race_after(handover_scene(), each("", "hdg")).starts_with("Okafors ~0:56 You ~1:17")
+  expect screen_after(handover_scene(), each("", "hdg"))
+    .race()
+    .starts_with("★ Okafors ~0:56  You ~1:17")
   keys = each("hdgm", "hdgm\r")
-  expect race_after(handover_scene(), keys).starts_with("You ~0:44 Okafors ~0:56")
-  expect relatives_on(screen_after(handover_scene(), keys))
+  expect screen_after(handover_scene(), keys).race().starts_with("★ You ~0:44  Okafors ~0:56")
+  expect screen_after(handover_scene(), keys).relatives()
     == "Gran pays in ~0:44 Dad is free Kit is free"
 }
 
@@ -715,8 +674,8 @@ test "Esc or Backspace takes back what a handover would give" {
   game = handover_scene()
   expect screen_after(game, "hdgm\x7f") == screen_after(game, "hdg")
 
-  app = app_after(game, "hdgm\x1b")
-  expect screen_of(app) == screen_after(game, "") and app.game.turn() == :yours
+  expect screen_after(game, "hdgm\x1b") == screen_of(game)
+  expect_no_change(game, "hdgm\x1b")
 }
 
 // Tries each handover of all that fits, and of an item less, and counts those that are allowed.
@@ -728,8 +687,9 @@ fn expect_true_handovers(seed: u32) -> Int {
       for keys in ["h{pair}\t", "h{pair}\t\x7f"] {
         handed = game_after(game, "{keys}\r")
         if handed.turns_taken == game.turns_taken { continue }
-        (before, after) = (screen_after(game, keys), screen_after(handed, ""))
-        expect before[12] == after[12] and relatives_on(before) == relatives_on(after)
+        (before, after) = (screen_after(game, keys), screen_of(handed))
+        expect before.styled_race() == after.styled_race()
+          and before.relatives() == after.relatives()
         allowed += 1
       }
     }
@@ -746,26 +706,21 @@ test "five evenings allow many such handovers" {
   expect first_seeds(5).sum(seed => expect_true_handovers(seed)) > 20
 }
 
-// What Gran takes after these keys.
-fn basket_after(game: Game, keys: Str) -> Text {
-  words_of(screen_after(game, keys)[22]).words().list()[2]
-}
-
 test "Tab serves the special last if no trip would take the lead" {
-  expect basket_after(race_scene([(obi, 1, "PtMo")]), "s\t") == "acll"
+  expect screen_after(race_scene([(obi, 1, "PtMo")]), "s\t").basket() == "acll"
 }
 
 test "Tab serves the special if some trip would take the lead" {
   game = race_scene([(monk, 1, "a"), (obi, 1, "PtMo")])
-  expect basket_after(game, "s\t") == "PtMo"
-  expect footers_after(game, "s\t").map(footer => footer.ends_with("★"))
+  expect screen_after(game, "s\t").basket() == "PtMo"
+  expect screen_after(game, "s\t").footers().map(footer => footer.ends_with("★"))
     == [false, true, true, false]
 }
 
 test "a trip for the special has to be allowed" {
   var game = race_scene([(monk, 1, "a"), (obi, 1, "PtMo")])
   game.store.send(pearl, [:milk, :milk, :milk], false, 3)
-  expect basket_after(game, "s\t") == "acll"
+  expect screen_after(game, "s\t").basket() == "acll"
 }
 
 test "a trip for the special counts on items that are marked on other cards" {
@@ -777,7 +732,7 @@ test "a trip for the special counts on items that are marked on other cards" {
 }
 
 test "Tab serves the special as usual while nobody leads" {
-  expect basket_after(last_minute("BEF"), "s\t") == "PtMo"
+  expect screen_after(last_minute("BEF"), "s\t").basket() == "PtMo"
 }
 
 test "a special that's served last still fills the room that's left" {
@@ -785,7 +740,7 @@ test "a special that's served last still fills the room that's left" {
   game.kitchens[0] = Kitchen.new([:slaw, :eggy_bread, :juice, :pizza])
   game.store.send(pearl, goods_of("aaa"), false, 3)
   game.store.send(paul, goods_of("ccc"), false, 3)
-  expect basket_after(game, "s\t") == "BElP"
+  expect screen_after(game, "s\t").basket() == "BElP"
 }
 
 test "a computer family picks its items as Tab does" {
@@ -799,7 +754,7 @@ test "a computer family switches to take the lead, though a relative is free" {
   var game = race_scene(gran_ahead_of_obi, turn: :okafors)
   expect rivals_move(game) == :acted(:okafors, :switch(:elder, 1))
   game.play(okafors_choice(game))
-  expect race_after(game).starts_with("Okafors ~1:12 You ~1:16")
+  expect screen_of(game).race().starts_with("★ Okafors ~1:12  You ~1:16")
 }
 
 test "a computer family takes the lead by the soonest trip, with just what it needs" {
@@ -835,33 +790,35 @@ test "of two rescues, a computer family chooses the one that takes the lead" {
 
 test "it chooses the rescue that leads while nobody leads, too" {
   var game = scene_of_144([(monk, 3, "B"), (paul, 3, "PtMo"), (pearl, 3, "E")], turn: :parks)
-  expect leader_shown(game) == ""
+  expect screen_of(game).leader() == ""
   expect rivals_move(game) == :acted(:parks, :switch(:parent, 0))
   game.play(rivals.choose(game.outlook(:parks)))
-  expect race_after(game).starts_with("Parks ~0:42")
+  expect screen_of(game).race().starts_with("★ Parks ~0:42")
 }
 
-// Obi switches to the second line, and then everyone waits. Returns the closing report's rows.
-fn report_after_obi_switches(bad_item: Int?, maker: Family) -> List<Text> {
+// Obi switches to the second line, and then everyone waits. Returns the closing report.
+fn report_after_obi_switches(bad_item: Int?, maker: Family) -> Report {
   var game = race_scene(gran_ahead_of_obi, turn: :okafors, bad_item: bad_item)
   game.play(okafors_choice(game))
   wait_for_closing(edit game)
   expect game.makers_of(:lasagna) == [maker]
-  screen_after(game, "\r").map(row => words_of(row))
+  screen_after(game, "\r").report()
 }
 
 test "a switch that took the lead and won the race has a ★, which the report explains" {
-  rows = report_after_obi_switches(none, maker: :okafors)
-  expect rows[5] == "Okafors 12 1 1 0 0 0 1 of 1"
-  expect rows[10] == "9 Obi 1 → 2 0:46 faster 1:12 1:58 ✓ saved 0:46 ★"
-  expect rows[21] == "★ Took the lead in a race for the ★ card, and the family went on to win it."
+  report = report_after_obi_switches(none, maker: :okafors)
+  expect report.standings[0] == "Okafors 12 1 1 0 0 0 1 of 1"
+  expect report.changes[0] == "9 Obi 1 → 2 0:46 faster 1:12 1:58 ✓ saved 0:46 ★"
+  expect report.legend
+    == "★ Took the lead in a race for the ★ card, and the family went on to win it."
 }
 
 test "it has none if a price check lets Gran win" {
   obis_pasta = 6
-  rows = report_after_obi_switches(obis_pasta, maker: :yours)
-  expect rows[5] == "You 12 1 1 0 0 0 0 of 0" and rows[10].starts_with("9 Obi 1 → 2")
-  expect not rows[10..].any(row => row.contains("★"))
+  report = report_after_obi_switches(obis_pasta, maker: :yours)
+  expect report.standings[0] == "You 12 1 1 0 0 0 0 of 0"
+  expect report.changes[0].starts_with("9 Obi 1 → 2")
+  expect report.legend is none and not report.changes.any(row => row.contains("★"))
 }
 
 // Splitting a basket with a free relative.
@@ -876,13 +833,6 @@ fn split_scene(
   game
 }
 
-// Who stands in this line, which counts from 1, as the screen shows them.
-fn line_shown(game: Game, line: Int) -> List<Text> {
-  places = screen_after(game, "")[5..11]
-    .map(row => Text(words_of(row).split_text("│")[2 * line - 1].trim()))
-  places.filter(place => not place.is_empty())
-}
-
 fn Game.seconds_until(self, event: Event) -> Int {
   var later = copy self
   while not later.events[@events.size..].has(event) { wait_step(edit later) }
@@ -895,7 +845,7 @@ fn expect_no_change(game: Game, keys: Str) {
 }
 
 fn expect_refusal(game: Game, keys: Str, message: Str) {
-  expect words_of(screen_after(game, keys)[22]) == message
+  expect screen_after(game, keys).prompt() == message
   expect_no_change(game, keys)
 }
 
@@ -908,34 +858,34 @@ fn scene_behind_obi() -> Game {
 
 test "the race and the estimates show what a split would give, and Enter makes it so" {
   game = scene_behind_obi()
-  expect race_after(game).starts_with("Okafors ~1:00 You ~1:04")
+  expect screen_of(game).race().starts_with("★ Okafors ~1:00  You ~1:04")
   for keys in ["hgdbe", "hgdbe\r"] {
-    expect race_after(game, keys).starts_with("You ~0:40 Okafors ~1:00")
-    expect relatives_on(screen_after(game, keys))
+    expect screen_after(game, keys).race().starts_with("★ You ~0:40  Okafors ~1:00")
+    expect screen_after(game, keys).relatives()
       == "Gran pays in ~0:40 Dad pays in ~1:14 Kit is free"
   }
 
   split = game_after(game, "hgdbe\r")
-  expect line_shown(split, 1) == ["monk a", "▸Gran tM", "▸Dad BE"]
+  expect screen_of(split).line(line_1) == ["monk a", "▸Gran tM", "▸Dad BE"]
   expect Good.all.all(good => split.store.stock(good) == game.store.stock(good))
   expect split.turns_taken == game.turns_taken + 1
 }
 
 test "Esc takes back what a split would give" {
   game = scene_behind_obi()
-  expect screen_of(app_after(game, "hgdbe\x1b")) == screen_after(game, "")
+  expect screen_after(game, "hgdbe\x1b") == screen_of(game)
   expect_no_change(game, "hgdbe\x1b")
 }
 
 test "a split gets part of a basket through before closing" {
   game = split_scene([(monk, 3, "B"), (gran, 3, "EMaa")], minutes_left: 1)
-  expect relatives_on(screen_after(game, "")).starts_with("Gran won't make it")
+  expect screen_of(game).relatives().starts_with("Gran won't make it")
 
   var split = game_after(game, "hgkaa\r")
-  expect relatives_on(screen_after(split, "")) == "Gran pays in ~0:29 Dad is free Kit won't make it"
+  expect screen_of(split).relatives() == "Gran pays in ~0:29 Dad is free Kit won't make it"
   expect split.seconds_until(:cooked(:yours, :custard)) == 29
   wait_seconds(edit split, 60)
-  expect words_of(screen_after(split, "\r")[5]) == "You 3 1 0 0 0 2 0 of 0"
+  expect screen_after(split, "\r").report().standings[0] == "You 3 1 0 0 0 2 0 of 0"
 }
 
 fn scene_with_coupon() -> Game {
@@ -945,17 +895,17 @@ fn scene_with_coupon() -> Game {
 }
 
 test "in a split, Tab picks all but the first item, and the giver keeps the coupon" {
-  expect words_of(screen_after(scene_with_coupon(), "hgd\t")[22]).starts_with("Gran to Dad: tMo ")
+  expect screen_after(scene_with_coupon(), "hgd\t").prompt().starts_with("Gran to Dad: tMo ")
   split = game_after(scene_with_coupon(), "hgd\t\r")
-  expect line_shown(split, 2) == ["▸Gran P $", "▸Dad tMo"]
-  expect relatives_on(screen_after(split, "")).starts_with("Gran pays in ~0:51")
-  expect race_after(split).starts_with("You ~1:29")
+  expect screen_of(split).line(line_2) == ["▸Gran P $", "▸Dad tMo"]
+  expect screen_of(split).relatives().starts_with("Gran pays in ~0:51")
+  expect screen_of(split).race().starts_with("★ You ~1:29")
 }
 
 test "in a split, the only item that's left is refused, and the others stay picked" {
   game = scene_with_coupon()
   expect_refusal(game, "hgdptmo", "The giver has to keep at least one item.")
-  expect line_shown(game_after(game, "hgdptmo\r"), 2) == ["▸Gran o $", "▸Dad PtM"]
+  expect screen_after(game, "hgdptmo\r").line(line_2) == ["▸Gran o $", "▸Dad PtM"]
 }
 
 test "a split is refused for a single item, a full line or a basket that has been begun" {
@@ -975,7 +925,7 @@ test "a split is refused for a single item, a full line or a basket that has bee
 
 test "a bad tag goes with its item in a split" {
   split = game_after(split_scene([(gran, 4, "EM")], bad_item: 1), "hgdm\r")
-  expect relatives_on(screen_after(split, "")) == "Gran pays in ~0:21 Dad pays in ~0:42 Kit is free"
+  expect screen_of(split).relatives() == "Gran pays in ~0:21 Dad pays in ~0:42 Kit is free"
   expect split.seconds_until(:paid(gran)) == 21
   expect split.seconds_until(:price_check(3, :milk)) == 32
   expect split.seconds_until(:paid(dad)) == 117
@@ -985,19 +935,19 @@ test "a split stars the giver's switch in the report, and has no row of its own"
   var game = game_after(split_scene([(gran, 1, "PtMo"), (monk, 3, "aacc")]), "mg3")
   wait_for_turn(edit game, :yours)
   game = game_after(game, "hgdo\r")
-  expect line_shown(game, 3) == ["monk aacc", "▸Gran PtM", "▸Dad o"]
+  expect screen_of(game).line(line_3) == ["monk aacc", "▸Gran PtM", "▸Dad o"]
 
   wait_for_closing(edit game)
-  rows = screen_after(game, "\r").map(row => words_of(row))
-  expect rows[10].starts_with("9 Gran 1 → 3") and rows[10].contains("*") and rows[11].is_empty()
+  rows = screen_after(game, "\r").report().changes
+  expect rows[0].starts_with("9 Gran 1 → 3") and rows[0].contains("*") and rows.size == 1
 }
 
 test "a split can't push in ahead of a rival, and the preview allows for that" {
   game = split_scene([(gran, 1, "EM"), (obi, 1, "PtMo")])
-  expect race_after(game, "hgdm").starts_with("Okafors ~1:04")
-  expect relatives_on(screen_after(game, "hgdm"))
+  expect screen_after(game, "hgdm").race().starts_with("★ Okafors ~1:04")
+  expect screen_after(game, "hgdm").relatives()
     == "Gran pays in ~0:22 Dad pays in ~1:26 Kit is free"
-  expect line_shown(game_after(game, "hgdm\r"), 1) == ["▸Gran E", "Obi PtMo", "▸Dad M"]
+  expect screen_after(game, "hgdm\r").line(line_1) == ["▸Gran E", "Obi PtMo", "▸Dad M"]
 }
 
 // Baskets that won't make it.
@@ -1012,44 +962,40 @@ fn scene_of_144(
   Game { ..race_scene(shoppers, minutes_left, turn, bad_item), kitchens: Game.new(144).kitchens }
 }
 
-// The items on the four cards that have a mark.
-fn marks_after(game: Game, keys: Str = "") -> Text {
-  cards = screen_after(game, keys)[14..18].map(row => words_of(row)).join(" ")
-  cards.words().filter(word => word.starts_with("~") or word.starts_with("✓")).join(" ")
-}
-
 const lasagna_marks = "~Pasta ~tomato ~Milk ~onion"
 
 test "a basket that won't make it counts for nothing in the marks, the race and Tab" {
   game = scene_of_144([(monk, 3, "B"), (gran, 3, "PtMo")])
-  expect relatives_on(screen_after(game, "")).starts_with("Gran won't make it")
-  expect marks_after(game) == "" and race_after(game) == "You need 4 Okafors need 4 Parks need 4"
-  expect basket_after(game, "s\t") == "PtMo"
-  expect footers_after(game, "s\t")[..2] == ["pay in ~0:42 ★", "pay in ~0:44 ★"]
+  expect screen_of(game).relatives().starts_with("Gran won't make it")
+  expect screen_of(game).marks() == ""
+    and screen_of(game).race() == "★ You need 4  Okafors need 4  Parks need 4"
+  expect screen_after(game, "s\t").basket() == "PtMo"
+  expect screen_after(game, "s\t").footers()[..2] == ["pay in ~0:42 ★", "pay in ~0:44 ★"]
 }
 
 test "it counts again as soon as its estimate is no later than closing" {
   game = scene_of_144([(monk, 3, "B"), (gran, 3, "PtMo")])
-  expect marks_after(game, "mg1") == lasagna_marks
-  expect race_after(game, "mg1").starts_with("You ~0:42")
+  expect screen_after(game, "mg1").marks() == lasagna_marks
+  expect screen_after(game, "mg1").race().starts_with("★ You ~0:42")
 
   just_in_time = scene_of_144([(monk, 2, "B"), (gran, 2, "PtMo")])
-  expect relatives_on(screen_after(just_in_time, "")).starts_with("Gran pays in ~1:00")
-  expect marks_after(just_in_time) == lasagna_marks
-  expect race_after(just_in_time).starts_with("You ~1:00")
+  expect screen_of(just_in_time).relatives().starts_with("Gran pays in ~1:00")
+  expect screen_of(just_in_time).marks() == lasagna_marks
+  expect screen_of(just_in_time).race().starts_with("★ You ~1:00")
 }
 
 test "a basket stops counting in the second that a price check makes it late" {
   var game = scene_of_144([(gran, 1, "PtMo")], minutes_left: 2, bad_item: 0)
   wait_seconds(edit game, 11)
-  expect marks_after(game) == lasagna_marks and race_after(game).starts_with("You ~0:31")
+  expect screen_of(game).marks() == lasagna_marks
+    and screen_of(game).race().starts_with("★ You ~0:31")
   wait_seconds(edit game, 1)
-  expect marks_after(game) == "" and race_after(game).starts_with("You need 4")
+  expect screen_of(game).marks() == "" and screen_of(game).race().starts_with("★ You need 4")
 }
 
 test "a rival's basket that won't make it counts for nothing either" {
   var game = scene_of_144([(monk, 2, "BEF"), (obi, 2, "PtM")])
   buy(edit game.kitchens[1], [:onion])
-  expect race_after(game) == "Okafors need 3 You need 4 Parks need 4"
-  expect marks_after(game, "o") == "✓onion"
+  expect screen_of(game).race() == "★ Okafors need 3  You need 4  Parks need 4"
+  expect screen_after(game, "o").marks() == "✓onion"
 }

@@ -5,7 +5,7 @@ import ./kitchens { FaceUp, Kitchen }
 import ./lanes { Lane }
 import ./people { Family, Person }
 import ./shopping { Outlook }
-import ./store { Store }
+import ./store { LaneIndex, Store }
 
 pub const gran: Person = :relative(:yours, :elder)
 pub const dad: Person = :relative(:yours, :parent)
@@ -15,6 +15,12 @@ pub const oma: Person = :relative(:okafors, :parent)
 pub const pearl: Person = :relative(:parks, :elder)
 pub const paul: Person = :relative(:parks, :parent)
 pub const monk: Person = :stranger(:monk)
+
+// The lanes, by the numbers that the screen and the keys give them.
+pub const line_1: LaneIndex = 0
+pub const line_2: LaneIndex = 1
+pub const line_3: LaneIndex = 2
+pub const line_4: LaneIndex = 3
 
 pub fn basket_of(goods: [Good], has_coupon: Bool = false) -> Basket {
   var items = List<Item>()

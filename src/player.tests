@@ -4,7 +4,8 @@ import extra/term_ui as ui
 import extra/tui { Run }
 import ./app { App }
 import ./game { Game }
-import ./helpers { single_spaced }
+import ./helpers { single_spaced, words_of }
+import ./store { LaneIndex }
 import ./view
 
 pub data Player { app: App, session: ui.Session }
@@ -31,13 +32,29 @@ pub fn Player.press(edit self, keys: Str) -> Screen {
   @look()
 }
 
+pub fn screen_after(game: Game, keys: Str) -> Screen {
+  var player = Player.of(App.new(game))
+  player.press(keys)
+}
+
+pub fn screen_of(game: Game) -> Screen { screen_after(game, "") }
+
+pub fn game_after(game: Game, keys: Str) -> Game {
+  var player = Player.of(App.new(game))
+  _ = player.press(keys)
+  player.app.game
+}
+
 // Each row is here with its styles, and as plain text.
 pub data Screen { runs: List<List<Run>>, rows: List<Text> }
 
+const shoppers_row = 5
 const footer_row = 11
 const race_row = 12
 const cards_row = 14
 const shelves_row = 18
+const pantry_row = 20
+const relatives_row = 21
 const prompt_row = 22
 const news_column = 51
 
@@ -45,21 +62,53 @@ pub fn Screen.text(self) -> Text { @rows.join("\n") }
 
 pub fn Screen.contains(self, text: Str) -> Bool { @text().contains(text) }
 
+// Who stands in this lane, each with their basket.
+pub fn Screen.line(self, lane: LaneIndex) -> List<Text> {
+  rows = @rows[shoppers_row..footer_row]
+  places = rows.map(row => single_spaced(row.split_text("│")[2 * lane + 1]))
+  places.filter(place => not place.is_empty())
+}
+
 // The bottom edge of the four lanes, with their estimates.
 pub fn Screen.lane_bottoms(self) -> Text { @rows[footer_row] }
 
+// The estimate under each lane.
+pub fn Screen.footers(self) -> List<Text> {
+  edges = @rows[footer_row].split_text("╯").first_items(4)
+  edges.map(edge => single_spaced(edge.replace("╰", "").replace("─", "")))
+}
+
 pub fn Screen.race(self) -> Text { @left_of_news(race_row) }
+
+pub fn Screen.styled_race(self) -> [Run] { @runs[race_row] }
+
+// What stands out in the race.
+pub fn Screen.leader(self) -> Text { words_of(@styled_race().filter(run => run.style.reverse)) }
 
 // The four cards, with one space between their words.
 pub fn Screen.cards(self) -> List<Text> {
   List.filled_by(shelves_row - cards_row, at => single_spaced(@left_of_news(cards_row + at)))
 }
 
+// The items on the four cards that have a mark.
+pub fn Screen.marks(self) -> Text {
+  cards = @cards().join(" ")
+  cards.words().filter(word => word.starts_with("~") or word.starts_with("✓")).join(" ")
+}
+
+pub fn Screen.pantry(self) -> Text { single_spaced(@left_of_news(pantry_row)) }
+
+// What each of the three relatives is doing.
+pub fn Screen.relatives(self) -> Text { single_spaced(@rows[relatives_row].cut_text("coupons").0) }
+
 // All that's between the race and the prompt.
 pub fn Screen.family_panel(self) -> Text { @rows[race_row + 1..prompt_row].join("\n") }
 
 // What the game asks, or why it refused the last key.
 pub fn Screen.prompt(self) -> Text { without_margin(@rows[prompt_row]) }
+
+// The basket that's being filled, from a prompt such as "Gran takes PtMo".
+pub fn Screen.basket(self) -> Text { @prompt().words().list()[2] }
 
 pub fn Screen.key_hints(self) -> Text { without_margin(@rows[prompt_row + 1]) }
 

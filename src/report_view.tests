@@ -5,6 +5,7 @@ import ./evenings {
 import ./game { Event }
 import ./helpers { words_of }
 import ./people { Person }
+import ./player { Report }
 import ./race { Race }
 import ./recipes { Recipe }
 
@@ -37,11 +38,11 @@ test "a row gives the estimate, both real times and the verdict" {
   expect words_for(5, none, none).ends_with("= too late anyway")
 }
 
-// The report's rows, on a screen that's tall enough for every line change.
-fn rows_of(game: Game) -> List<Text> {
+// The report, on a screen that's tall enough for every line change.
+fn report_of(game: Game) -> Report {
   var session = ui.Session.new((80, 80))
   frame = session.render((edit provider) => with ui.View = edit provider { show(game) })
-  frame.runs().map(row => words_of(row))
+  Report.new(frame.runs().map(row => words_of(row)))
 }
 
 fn recipes_in_news(game: Game, family: Family) -> List<Recipe> {
@@ -80,20 +81,17 @@ test "the standings tell each family's evening, with the highest score first" (s
   game = whole_evening(seed)
   ranking = Family.all.sorted_by(family => -points_of(game, family))
   winners = ranking.filter(family => points_of(game, family) == points_of(game, ranking[0]))
-  rows = rows_of(game)
-  expect rows[2] == outcome(winners)
-  expect rows[4] == "Score Recipes ★ Coupons Unused Left in line Changes that paid"
-  expect rows[5..8] == ranking.map(family => expected_row(game, family))
+  report = report_of(game)
+  expect report.outcome == outcome(winners)
+  expect report.standings_heading == "Score Recipes ★ Coupons Unused Left in line Changes that paid"
+  expect report.standings == ranking.map(family => expected_row(game, family))
 }
-
-fn is_key_to_race_mark(row: Str) -> Bool { row.starts_with("★ Took the lead") }
 
 test "every line change has a row, and yours come first" (seed: u32) {
   game = whole_evening(seed)
   yours = game.reviews().filter(review => review.person.family() == :yours)
   theirs = game.reviews().filter(review => review.person.family() != :yours)
-  expect rows_of(game)[10..].filter(row => not row.is_empty() and not is_key_to_race_mark(row))
-    == (yours + theirs).map(review => words_of(change(review)))
+  expect report_of(game).changes == (yours + theirs).map(review => words_of(change(review)))
 }
 
 fn involves(event: Event, person: Person) -> Bool {
@@ -148,25 +146,26 @@ const gran_switches: List<Action> = [
 
 test "the footnote explains the star, when the only change has one" {
   game = evening_of(4, gran_switches + [:hand(:elder, :parent, [:apple])])
-  expect game.reviews().size == 1 and rows_of(game)[10].contains("*")
+  expect game.reviews().size == 1 and report_of(game).changes[0].contains("*")
   expect footnote(game).starts_with("* Moved again or traded before paying.")
 }
 
 test "the footnote explains the times, when the only change has no star" {
   game = evening_of(4, gran_switches)
-  expect game.reviews().size == 1 and not rows_of(game)[10].contains("*")
+  expect game.reviews().size == 1 and not report_of(game).changes[0].contains("*")
   expect footnote(game).starts_with("Both times")
 }
 
 test "the footnote explains the star just when some row has one" (seed: u32) {
   game = whole_evening(seed)
-  expect footnote(game).starts_with("*") == rows_of(game).any(row => row.contains("*"))
+  expect footnote(game).starts_with("*") == report_of(game).changes.any(row => row.contains("*"))
 }
 
 test "an evening in which everybody waits is a tie, with no changes to judge" {
-  rows = rows_of(evening_of(1, []))
-  expect rows[2] == "It's a tie: You and Okafors and Parks share the win."
-  expect rows[5] == "You 0 0 0 0 0 0 0 of 0" and rows[9] == "Nobody changed lines all evening."
+  report = report_of(evening_of(1, []))
+  expect report.outcome == "It's a tie: You and Okafors and Parks share the win."
+  expect report.standings[0] == "You 0 0 0 0 0 0 0 of 0"
+  expect report.changes_heading == "Nobody changed lines all evening."
 }
 
 // Watches a wild evening, and checks the report against what the race showed. Returns, for each
@@ -195,7 +194,7 @@ fn expect_true_race_marks(seed: u32) -> List<Bool> {
 
   game = whole_evening(seed)
   expect game.reviews().map(review => words_of(change(review)).ends_with("★")) == marks
-  expect rows_of(game).any(row => is_key_to_race_mark(row)) == marks.has(true)
+  expect (report_of(game).legend is not none) == marks.has(true)
   outcomes
 }
 

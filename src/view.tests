@@ -1,7 +1,8 @@
 import random
 import ./helpers { dad, gran, monk }
 import ./people { Person }
-import ./player { Player, Report, Screen }
+import ./player { Player, Report, Screen, screen_after }
+import ./game
 
 test "the screen shows each lane's cashier, line and estimate" {
   var player = Player.new()
@@ -506,8 +507,7 @@ test "both codes for Backspace do the same, wherever they're pressed" (seed: u32
 
 // The closing report, after these keys and then waiting until closing.
 fn report_after(seed: u32, keys: Str) -> Report {
-  var player = Player.new(seed)
-  player.press("{keys}{"w".repeat(18)}\r").report()
+  screen_after(game.Game.new(seed), "{keys}{"w".repeat(18)}\r").report()
 }
 
 test "items that a mover took from a relative ahead count in that line only if she stays" {
