@@ -6,13 +6,35 @@ import ./evenings {
   wait_until,
 }
 import ./helpers {
-  buy, dad, gran, line_1, line_2, line_3, monk, obi, oma, paul, pearl, seconds_until_paid,
+  buy, clown, dad, goods_of, gran, line_1, line_2, line_3, line_4, monk, nurse, obi, oma, paul,
+  pearl, seconds_until_paid,
 }
 import ./model { Model, Twist, cart_of }
 import ./people { Relative }
 import ./player { Player, Report, game_after, screen_after, screen_of }
 import ./race
 import ./rivals
+import ./scenes { Arrival, gran_ahead_of_obi, scene, unrelated_hands }
+
+// These two let scenes.tests reach what's private to a game.
+pub fn rearrange(
+  edit game: Game,
+  take store: Store,
+  take kitchens: [Kitchen; family_count],
+  specials: [Recipe],
+) {
+  require not specials.is_empty()
+
+  game = Game { ..game, store, kitchens, specials }
+}
+
+// Finds an evening in which, of the first 40 items, just these have bad tags.
+pub fn seed_with_bad_tags(serials: [Int]) -> u32 {
+  items = List.filled_by(40, serial => Item { good: :milk, serial })
+  var seed: u32 = 0
+  while items.any(item => has_bad_tag(seed, item) != serials.has(item.serial)) { seed += 1 }
+  seed
+}
 
 test "every family has one turn a minute, and goes first as often as the others" {
   var game = Game.new(1), order = List<Family>()
@@ -34,14 +56,14 @@ test "every family has one turn a minute, and goes first as often as the others"
 
 test "a refused action doesn't use up the turn" {
   var game = Game.new(1)
-  expect game.play(:switch(:elder, 1)) fails :not_in_line
+  expect game.play(:switch(:elder, line_2)) fails :not_in_line
   expect game.turn() == :yours
 }
 
 test "a basket reaches the pantry only when it's paid for" (seed: u32) {
   var game = Game.new(seed)
   recipe = game.kitchen(:yours).hand()[0]
-  game.play(:send(:elder, Trip { goods: recipe.needs, lane: 0 }))
+  game.play(:send(:elder, Trip { goods: recipe.needs, lane: line_1 }))
   while game.store.find(gran) is not none {
     expect game.kitchen(:yours).bought.is_empty() and game.kitchen(:yours).score() == 0
     if game.is_closed() { return }
@@ -55,7 +77,7 @@ test "a basket reaches the pantry only when it's paid for" (seed: u32) {
 test "the special goes to the family that pays first, and another takes its place" {
   var game = Game.new(4)  // Its special needs one of each good, so there's enough for two.
   special = game.special()
-  trip = Trip { goods: special.needs, lane: 0 }
+  trip = Trip { goods: special.needs, lane: line_1 }
   game.play(:send(:elder, trip))
   game.play(:send(:elder, trip))
   wait_for_closing(edit game)
@@ -98,7 +120,7 @@ test "if two families pay for the special in the same second, the lower lane win
   game.store.send(:relative(second, :elder), [:milk, :onion], false, 1)
   for _ in 0..9 { _ = game.store.work(1, _ => false) }
   game.store.send(:relative(first, :elder), [:milk, :onion], false, 0)
-  expect game.store.lanes[0].wait_for(1) == game.store.lanes[1].wait_for(1)
+  expect game.store.lanes[line_1].wait_for(1) == game.store.lanes[line_2].wait_for(1)
   wait_seconds(edit game, 60)
   expect game.makers_of(:quiche) == [first] and game.kitchen(second).bought.size == 4
 }
@@ -114,7 +136,7 @@ test "the special is completed before a card in hand that wants the same items" 
 test "a basket that's still in line at closing counts for nothing" {
   var game = Game.new(1)
   wait_until(edit game, now => now.seconds_left() == 60 and now.turn() == :yours)
-  game.play(:send(:elder, Trip { goods: game.special().needs, has_coupon: true, lane: 0 }))
+  game.play(:send(:elder, Trip { goods: game.special().needs, has_coupon: true, lane: line_1 }))
   wait_for_closing(edit game)
   expect game.store.find(gran) is not none and game.kitchen(:yours).score() == 0
 }
@@ -126,7 +148,7 @@ fn game_with_gran_behind_dad() -> Game {
   for _ in 0..8 { _ = game.store.work(0, _ => true) }
   game.store.send(dad, [:eggs, :flour], false, 0)
   game.store.send(gran, [:apple, :bread], false, 2)
-  game.play(:switch(:elder, 0)) catch _ { panic("she's free to switch") }
+  game.play(:switch(:elder, line_1)) catch _ { panic("she's free to switch") }
   wait_for_turn(edit game, :yours)
   game
 }
@@ -151,7 +173,7 @@ test "a mover who has paid, and then takes part of a basket, keeps the row that 
   for _ in 0..8 { _ = game.store.work(0, _ => true) }
   game.store.send(gran, [:eggs, :flour], false, 0)
   game.store.send(dad, [:bread], false, 0)
-  game.play(:switch(:parent, 2))
+  game.play(:switch(:parent, line_3))
   wait_for_turn(edit game, :yours)
   expect game.events.has(:paid(dad))
 
@@ -170,7 +192,7 @@ test "about one item in fifteen needs a price check" {
 }
 
 test "the cashiers on duty don't give away the first items' tags" {
-  first_cashiers = first_seeds(6000).map(seed => Game.new(seed).store.lanes[0].cashier)
+  first_cashiers = first_seeds(6000).map(seed => Game.new(seed).store.lanes[line_1].cashier)
   for cashier in Cashier.all {
     seeds = first_seeds(6000).filter(seed => first_cashiers[seed] == cashier)
     for serial in 0..4 {
@@ -479,52 +501,8 @@ test "Tab says so when everything on the list is sold out, and keeps what's been
 
 // The race for the special, in scenes that are set up by hand.
 
-fn goods_of(initials: Str) -> List<Good> {
-  initials.bytes.map(initial => {
-    Good.all.first_where(good => good.label[0] == initial) else panic("it's a good's initial")
-  })
-}
-
-// Lasagna is the special, and Dolly, Inez, Kevin and Walt have yet to begin. The shoppers join the
-// lines, which count from 1, in this order. Of the first 40 items, only `bad_item` has a bad tag.
-fn race_scene(
-  shoppers: [(Person, Int, Str)],
-  minutes_left: Int = 10,
-  turn: Family = :yours,
-  bad_item: Int? = none,
-) -> Game {
-  var game = Game.new(seed_with_bad_item(bad_item))
-  wait_until(edit game, now => now.seconds_left() == minutes_left * 60 and now.turn() == turn)
-  game.specials = [:lasagna, :quiche]
-  for edit kitchen in game.kitchens {
-    kitchen = Kitchen.new([:juice, :lemon_curd, :eggy_bread, :slaw])
-  }
-
-  game.store = Store.new([:dolly, :inez, :kevin, :walt])
-  for (person, line, initials) in shoppers {
-    game.store.send(person, goods_of(initials), false, line - 1)
-    game.store.restock(goods_of(initials))
-  }
-
-  game
-}
-
-fn seed_with_bad_item(bad_item: Int?) -> u32 {
-  var seed: u32 = 0
-  serials = List.filled_by(40, serial => serial)
-  while serials.any(
-    serial => has_bad_tag(seed, Item { good: :milk, serial }) != (bad_item == serial)
-  ) {
-    seed += 1
-  }
-
-  seed
-}
-
-const close_race: List<(Person, Int, Str)> = [(obi, 1, "PtMo"), (gran, 2, "PtMo"), (pearl, 3, "Pt")]
-
 test "the leader stands out, and makes the Lasagna in the second shown" {
-  var game = race_scene(close_race)
+  var game = scene([(obi, line_1, "PtMo"), (gran, line_2, "PtMo"), (pearl, line_3, "Pt")])
   expect screen_of(game).race() == "★ Okafors ~0:42  You ~0:44  Parks need 2"
   expect screen_of(game).leader() == "Okafors ~0:42"
   wait_seconds(edit game, 41)
@@ -534,7 +512,7 @@ test "the leader stands out, and makes the Lasagna in the second shown" {
 }
 
 test "a price check changes the race once it's called" {
-  var game = race_scene(close_race, bad_item: 0)
+  var game = scene([(obi, line_1, "P!tMo"), (gran, line_2, "PtMo"), (pearl, line_3, "Pt")])
   wait_seconds(edit game, 11)
   expect screen_of(game).race() == "★ Okafors ~0:31  You ~0:33  Parks need 2"
   wait_seconds(edit game, 1)
@@ -542,32 +520,30 @@ test "a price check changes the race once it's called" {
   expect screen_of(game).leader() == "You ~0:32"
 }
 
-test "a rival's own cards count in the race" {
-  (shoppers, pantry, race) = each(
-    ([(pearl, 1, "Pto"), (paul, 1, "M")][..], "", "Parks need 3"),
-    ([(paul, 1, "M"), (pearl, 1, "Pto")][..], "", "Parks ~0:52"),
-    (close_race[..0], "t", "Parks need 3"),
-  )
+fn race_with_parks(shoppers: [Arrival], pantry: Str = "") -> Text {
+  hand: List<Recipe> = [:spaghetti, :bruschetta, :juice]
+  screen_of(scene(shoppers, hands: [(:parks, hand)], pantries: [(:parks, pantry)])).race()
+}
 
-  var game = race_scene(shoppers)
-  game.kitchens[2] = Kitchen.new([:spaghetti, :bruschetta, :juice, :slaw])
-  buy(edit game.kitchens[2], goods_of(pantry))
-  expect screen_of(game).race() == "★ {race}  You need 4  Okafors need 4"
+test "a rival's own cards count in the race" {
+  others = "You need 4  Okafors need 4"
+  expect race_with_parks([(pearl, line_1, "Pto"), (paul, line_1, "M")])
+    == "★ Parks need 3  {others}"
+  expect race_with_parks([(paul, line_1, "M"), (pearl, line_1, "Pto")]) == "★ Parks ~0:52  {others}"
+  expect race_with_parks([], pantry: "t") == "★ Parks need 3  {others}"
 }
 
 test "looking shows what's in a rival's pantry, and the card that it's marked on" {
-  var game = race_scene([])
-  game.kitchens[2] = Kitchen.new([:spaghetti, :bruschetta, :juice, :slaw])
-  buy(edit game.kitchens[2], [:tomato])
+  game = scene([], hands: [(:parks, [:spaghetti, :bruschetta, :juice])], pantries: [(:parks, "t")])
   screen = screen_after(game, "oo")
   expect screen.cards()[2] == "Bruschetta 3 Bread ✓tomato"
   expect screen.pantry() == "Pantry · · · · t · · · · ·"
 }
 
 fn last_minute(strangers_basket: Str) -> Game {
-  var game = race_scene([(monk, 2, strangers_basket), (obi, 2, "PtM")], minutes_left: 1)
-  buy(edit game.kitchens[1], [:onion])
-  game
+  scene([(monk, line_2, strangers_basket), (obi, line_2, "PtM")], minutes_left: 1, pantries: [
+    (:okafors, "o"),
+  ])
 }
 
 test "a family leads if it would make the special in the last second" {
@@ -587,16 +563,8 @@ test "a family that's a second later still needs those items, and nobody leads" 
   expect game.makers_of(:lasagna).is_empty()
 }
 
-const gran_ahead_of_obi: List<(Person, Int, Str)> = [
-  (monk, 1, "BE"),
-  (gran, 1, "PtMo"),
-  (obi, 1, "PtMo"),
-  (:stranger(:nurse), 2, "BEF"),
-  (:stranger(:clown), 3, "a"),
-]
-
 test "the star or the warning for a switch allows for the rival who would move up" {
-  game = each(race_scene(gran_ahead_of_obi), scene_of_144(gran_ahead_of_obi, minutes_left: 10))
+  game = scene(gran_ahead_of_obi(), hands: each(unrelated_hands, []))
   expect screen_of(game).race().starts_with("★ You ~1:16  Okafors ~1:58")
   expect screen_after(game, "mg").footers()
     == ["stay: ~1:16 ★", "pay in ~1:12 ★", "~1:20 loses lead", "too many items"]
@@ -604,15 +572,17 @@ test "the star or the warning for a switch allows for the rival who would move u
 }
 
 test "the stars for a trip allow for its coupon, and for a card that would take its items" {
-  var game = race_scene([(monk, 1, "a"), (obi, 1, "PtMo")])
-  expect screen_after(game, "sptmo").footers()[1..3] == ["pay in ~0:44 ★", "pay in ~0:52 ★"]
-  expect screen_after(game, "sptmo$").footers()[1..3] == ["pay in ~1:19", "pay in ~1:22"]
+  var game = scene([(monk, line_1, "a"), (obi, line_1, "PtMo")])
+  expect screen_after(game, "sptmo").footers()[line_2..=line_3]
+    == ["pay in ~0:44 ★", "pay in ~0:52 ★"]
+  expect screen_after(game, "sptmo$").footers()[line_2..=line_3] == ["pay in ~1:19", "pay in ~1:22"]
 
   // If Dad's Eggs come before Gran's basket, Custard takes the Milk that the Lasagna needs.
-  game = race_scene([(gran, 1, "Pto")])
-  game.kitchens[0] = Kitchen.new([:custard, :slaw, :juice, :pizza])
-  buy(edit game.kitchens[0], [:milk])
-  expect screen_after(game, "se").footers()[..2] == ["pay in ~0:52 ★", "~0:16 loses lead"]
+  game = scene([(gran, line_1, "Pto")], hands: [(:yours, [:custard, :slaw, :juice])], pantries: [
+    (:yours, "M"),
+  ])
+  expect screen_after(game, "se").footers()[line_1..=line_2]
+    == ["pay in ~0:52 ★", "~0:16 loses lead"]
 }
 
 // Expects each estimate to say truly what its key does to your lead, and returns the estimates.
@@ -656,8 +626,16 @@ test "five evenings show many such stars, and some warnings" {
 }
 
 fn handover_scene() -> Game {
-  nurse = Person.stranger(:nurse)
-  race_scene([(monk, 1, "a"), (obi, 1, "PtMo"), (gran, 2, "Pto"), (nurse, 3, "aac"), (dad, 3, "M")])
+  scene(
+    [
+      (monk, line_1, "a"),
+      (obi, line_1, "PtMo"),
+      (gran, line_2, "Pto"),
+      (nurse, line_3, "aac"),
+      (dad, line_3, "M"),
+    ],
+    hands: unrelated_hands,
+  )
 }
 
 test "the race and the estimates show what a handover would give, and Enter makes it so" {
@@ -707,98 +685,121 @@ test "five evenings allow many such handovers" {
 }
 
 test "Tab serves the special last if no trip would take the lead" {
-  expect screen_after(race_scene([(obi, 1, "PtMo")]), "s\t").basket() == "acll"
+  expect screen_after(scene([(obi, line_1, "PtMo")], hands: unrelated_hands), "s\t").basket()
+    == "acll"
 }
 
 test "Tab serves the special if some trip would take the lead" {
-  game = race_scene([(monk, 1, "a"), (obi, 1, "PtMo")])
+  game = scene([(monk, line_1, "a"), (obi, line_1, "PtMo")], hands: unrelated_hands)
   expect screen_after(game, "s\t").basket() == "PtMo"
   expect screen_after(game, "s\t").footers().map(footer => footer.ends_with("★"))
     == [false, true, true, false]
 }
 
 test "a trip for the special has to be allowed" {
-  var game = race_scene([(monk, 1, "a"), (obi, 1, "PtMo")])
-  game.store.send(pearl, [:milk, :milk, :milk], false, 3)
+  game = scene([(monk, line_1, "a"), (obi, line_1, "PtMo")], hands: unrelated_hands, sold_out: "M")
   expect screen_after(game, "s\t").basket() == "acll"
 }
 
 test "a trip for the special counts on items that are marked on other cards" {
   // With the tomato, three items take 0:33. All four would take 0:44, and Obi takes 0:42.
-  var game = race_scene([(obi, 1, "PtMo")])
-  game.kitchens[0] = Kitchen.new([:bruschetta, :juice, :lemon_curd, :slaw])
-  buy(edit game.kitchens[0], [:tomato])
+  game = scene(
+    [(obi, line_1, "PtMo")],
+    hands: [(:yours, [:bruschetta, :juice, :lemon_curd])],
+    pantries: [(:yours, "t")],
+  )
   expect not race.is_out_of_reach(game.outlook(:yours))
 }
 
 test "Tab serves the special as usual while nobody leads" {
-  expect screen_after(last_minute("BEF"), "s\t").basket() == "PtMo"
+  game = scene(
+    [(monk, line_2, "BEF"), (obi, line_2, "PtM")],
+    minutes_left: 1,
+    hands: unrelated_hands,
+    pantries: [(:okafors, "o")],
+  )
+  expect screen_after(game, "s\t").basket() == "PtMo"
 }
 
 test "a special that's served last still fills the room that's left" {
-  var game = race_scene([(obi, 1, "PtMo")])
-  game.kitchens[0] = Kitchen.new([:slaw, :eggy_bread, :juice, :pizza])
-  game.store.send(pearl, goods_of("aaa"), false, 3)
-  game.store.send(paul, goods_of("ccc"), false, 3)
+  game =
+    scene([(obi, line_1, "PtMo")], hands: [(:yours, [:slaw, :eggy_bread, :juice])], sold_out: "ac")
   expect screen_after(game, "s\t").basket() == "BElP"
 }
 
 test "a computer family picks its items as Tab does" {
-  game = race_scene([(gran, 1, "PtMo")], turn: :okafors)
+  game = scene([(gran, line_1, "PtMo")], turn: :okafors, hands: unrelated_hands)
   expect rivals.choose(game.outlook(:okafors)) is :send(_, trip) and trip.goods == goods_of("acll")
 }
 
 fn okafors_choice(game: Game) -> Action { rivals.choose(game.outlook(:okafors)) }
 
 test "a computer family switches to take the lead, though a relative is free" {
-  var game = race_scene(gran_ahead_of_obi, turn: :okafors)
-  expect rivals_move(game) == :acted(:okafors, :switch(:elder, 1))
+  var game = scene(gran_ahead_of_obi(), turn: :okafors)
+  expect rivals_move(game) == :acted(:okafors, :switch(:elder, line_2))
   game.play(okafors_choice(game))
   expect screen_of(game).race().starts_with("★ Okafors ~1:12  You ~1:16")
 }
 
 test "a computer family takes the lead by the soonest trip, with just what it needs" {
-  var game = race_scene([(monk, 1, "aaa"), (gran, 1, "PtMo")], turn: :okafors)
-  buy(edit game.kitchens[1], goods_of("to"))
-  expect okafors_choice(game) == :send(:elder, Trip { goods: [:pasta, :milk], lane: 2 })
+  game = scene([(monk, line_1, "aaa"), (gran, line_1, "PtMo")], turn: :okafors, pantries: [
+    (:okafors, "to"),
+  ])
+  expect okafors_choice(game) == :send(:elder, Trip { goods: [:pasta, :milk], lane: line_3 })
 }
 
 test "a computer family takes the lead by handing over a basket, if that gives the soonest time" {
-  nurse = Person.stranger(:nurse)
-  shoppers = [(monk, 1, "a"), (gran, 1, "PtMo"), (obi, 2, "Pto"), (nurse, 3, "aac"), (oma, 3, "M")]
+  shoppers: List<Arrival> = [
+    (monk, line_1, "a"),
+    (gran, line_1, "PtMo"),
+    (obi, line_2, "Pto"),
+    (nurse, line_3, "aac"),
+    (oma, line_3, "M"),
+  ]
 
   // With the fourth line empty, a switch gives 0:38, which beats the handover's 0:44.
-  var game = race_scene(shoppers, turn: :okafors)
-  expect okafors_choice(game) == :switch(:parent, 3)
-  game.store.send(:stranger(:clown), goods_of("aaa"), false, 3)
+  expect okafors_choice(scene(shoppers, turn: :okafors)) == :switch(:parent, line_4)
+  game = scene(shoppers + [(clown, line_4, "aaa")], turn: :okafors)
   expect okafors_choice(game) == :hand(:parent, :elder, [:milk])
 }
 
 test "rescuing a basket from closing comes before taking the lead" {
-  shoppers = [(monk, 1, "a"), (gran, 1, "PtMo"), (pearl, 4, "aaa"), (obi, 4, "B")]
-  expect okafors_choice(race_scene(shoppers, 2, :okafors)) is :send(:parent, trip)
-    and trip == Trip { goods: Recipe.lasagna.needs, lane: 1 }
-  expect okafors_choice(race_scene(shoppers, 1, :okafors)) == :switch(:elder, 1)
+  shoppers = [
+    (monk, line_1, "a"),
+    (gran, line_1, "PtMo"),
+    (pearl, line_4, "aaa"),
+    (obi, line_4, "B"),
+  ]
+  expect okafors_choice(scene(shoppers, turn: :okafors, minutes_left: 2)) is :send(:parent, trip)
+    and trip == Trip { goods: Recipe.lasagna.needs, lane: line_2 }
+  expect okafors_choice(scene(shoppers, turn: :okafors, minutes_left: 1)) == :switch(:elder, line_2)
 }
 
 test "of two rescues, a computer family chooses the one that takes the lead" {
   // Obi would pay in 1:00 in the second line, and in 0:52 in the third. Gran takes 0:56.
-  var game = race_scene([(monk, 1, "a"), (gran, 1, "PtMo"), (obi, 1, "PtMo")], 1, :okafors)
-  game.store.send(pearl, [:bread], false, 1)
-  expect okafors_choice(game) == :switch(:elder, 2)
+  game = scene(
+    [(monk, line_1, "a"), (gran, line_1, "PtMo"), (obi, line_1, "PtMo"), (pearl, line_2, "B")],
+    turn: :okafors,
+    minutes_left: 1,
+  )
+  expect okafors_choice(game) == :switch(:elder, line_3)
 }
 
 test "it chooses the rescue that leads while nobody leads, too" {
-  var game = scene_of_144([(monk, 3, "B"), (paul, 3, "PtMo"), (pearl, 3, "E")], turn: :parks)
+  var game = scene(
+    [(monk, line_3, "B"), (paul, line_3, "PtMo"), (pearl, line_3, "E")],
+    turn: :parks,
+    minutes_left: 1,
+  )
   expect screen_of(game).leader() == ""
-  expect rivals_move(game) == :acted(:parks, :switch(:parent, 0))
+  expect rivals_move(game) == :acted(:parks, :switch(:parent, line_1))
   game.play(rivals.choose(game.outlook(:parks)))
   expect screen_of(game).race().starts_with("★ Parks ~0:42")
 }
 
 // Obi switches to the second line, and then everyone waits. Returns the closing report.
-fn report_after_obi_switches(bad_item: Int?, maker: Family) -> Report {
-  var game = race_scene(gran_ahead_of_obi, turn: :okafors, bad_item: bad_item)
+fn report_after_obi_switches(obis_basket: Str, maker: Family) -> Report {
+  var game = scene(gran_ahead_of_obi(obis_basket), turn: :okafors)
   game.play(okafors_choice(game))
   wait_for_closing(edit game)
   expect game.makers_of(:lasagna) == [maker]
@@ -806,7 +807,7 @@ fn report_after_obi_switches(bad_item: Int?, maker: Family) -> Report {
 }
 
 test "a switch that took the lead and won the race has a ★, which the report explains" {
-  report = report_after_obi_switches(none, maker: :okafors)
+  report = report_after_obi_switches("PtMo", maker: :okafors)
   expect report.standings[0] == "Okafors 12 1 1 0 0 0 1 of 1"
   expect report.changes[0] == "9 Obi 1 → 2 0:46 faster 1:12 1:58 ✓ saved 0:46 ★"
   expect report.legend
@@ -814,24 +815,13 @@ test "a switch that took the lead and won the race has a ★, which the report e
 }
 
 test "it has none if a price check lets Gran win" {
-  obis_pasta = 6
-  report = report_after_obi_switches(obis_pasta, maker: :yours)
+  report = report_after_obi_switches("P!tMo", maker: :yours)
   expect report.standings[0] == "You 12 1 1 0 0 0 0 of 0"
   expect report.changes[0].starts_with("9 Obi 1 → 2")
   expect report.legend is none and not report.changes.any(row => row.contains("★"))
 }
 
 // Splitting a basket with a free relative.
-
-fn split_scene(
-  shoppers: [(Person, Int, Str)],
-  minutes_left: Int = 10,
-  bad_item: Int? = none,
-) -> Game {
-  var game = race_scene(shoppers, minutes_left, bad_item: bad_item)
-  game.kitchens[0] = Kitchen.new([:spaghetti, :custard, :apple_tart, :juice])
-  game
-}
 
 fn Game.seconds_until(self, event: Event) -> Int {
   var later = copy self
@@ -850,8 +840,12 @@ fn expect_refusal(game: Game, keys: Str, message: Str) {
 }
 
 fn scene_behind_obi() -> Game {
-  nurse = Person.stranger(:nurse)
-  var game = split_scene([(monk, 1, "a"), (gran, 1, "tMBE"), (nurse, 2, "B"), (obi, 2, "PtMo")])
+  var game = scene([
+    (monk, line_1, "a"),
+    (gran, line_1, "tMBE"),
+    (nurse, line_2, "B"),
+    (obi, line_2, "PtMo"),
+  ])
   buy(edit game.kitchens[0], goods_of("Po"))
   game
 }
@@ -878,7 +872,7 @@ test "Esc takes back what a split would give" {
 }
 
 test "a split gets part of a basket through before closing" {
-  game = split_scene([(monk, 3, "B"), (gran, 3, "EMaa")], minutes_left: 1)
+  game = scene([(monk, line_3, "B"), (gran, line_3, "EMaa")], minutes_left: 1)
   expect screen_of(game).relatives().starts_with("Gran won't make it")
 
   var split = game_after(game, "hgkaa\r")
@@ -888,51 +882,43 @@ test "a split gets part of a basket through before closing" {
   expect screen_after(split, "\r").report().standings[0] == "You 3 1 0 0 0 2 0 of 0"
 }
 
-fn scene_with_coupon() -> Game {
-  var game = split_scene([])
-  game.store.send(gran, goods_of("PtMo"), true, 1)
-  game
-}
+const gran_with_coupon: List<Arrival> = [(gran, line_2, "PtMo$")]
 
 test "in a split, Tab picks all but the first item, and the giver keeps the coupon" {
-  expect screen_after(scene_with_coupon(), "hgd\t").prompt().starts_with("Gran to Dad: tMo ")
-  split = game_after(scene_with_coupon(), "hgd\t\r")
+  expect screen_after(scene(gran_with_coupon), "hgd\t").prompt().starts_with("Gran to Dad: tMo ")
+  split = game_after(scene(gran_with_coupon), "hgd\t\r")
   expect screen_of(split).line(line_2) == ["▸Gran P $", "▸Dad tMo"]
   expect screen_of(split).relatives().starts_with("Gran pays in ~0:51")
   expect screen_of(split).race().starts_with("★ You ~1:29")
 }
 
 test "in a split, the only item that's left is refused, and the others stay picked" {
-  game = scene_with_coupon()
+  game = scene(gran_with_coupon)
   expect_refusal(game, "hgdptmo", "The giver has to keep at least one item.")
   expect screen_after(game, "hgdptmo\r").line(line_2) == ["▸Gran o $", "▸Dad PtM"]
 }
 
 test "a split is refused for a single item, a full line or a basket that has been begun" {
-  expect_refusal(
-    split_scene([(gran, 1, "a")]),
-    "hgd",
-    "A basket with just one item can't be split.",
-  )
+  expect_refusal(scene([(gran, line_1, "a")]), "hgd", "A basket with just one item can't be split.")
 
-  strangers = Stranger.all[..5].map(stranger => (Person.stranger(stranger), 1, "a"[..]))
-  expect_refusal(split_scene(strangers + [(gran, 1, "PtMo")]), "hgd", "That line is full.")
+  strangers = Stranger.all[..5].map(stranger => (Person.stranger(stranger), line_1, "a"[..]))
+  expect_refusal(scene(strangers + [(gran, line_1, "PtMo")]), "hgd", "That line is full.")
 
-  var begun = split_scene([(gran, 1, "PtMo")])
+  var begun = scene([(gran, line_1, "PtMo")])
   _ = begun.store.work(0, _ => false)
   expect_refusal(begun, "hg", "Too late: the cashier has started on their basket.")
 }
 
 test "a bad tag goes with its item in a split" {
-  split = game_after(split_scene([(gran, 4, "EM")], bad_item: 1), "hgdm\r")
+  split = game_after(scene([(gran, line_4, "EM!")]), "hgdm\r")
   expect screen_of(split).relatives() == "Gran pays in ~0:21 Dad pays in ~0:42 Kit is free"
   expect split.seconds_until(:paid(gran)) == 21
-  expect split.seconds_until(:price_check(3, :milk)) == 32
+  expect split.seconds_until(:price_check(line_4, :milk)) == 32
   expect split.seconds_until(:paid(dad)) == 117
 }
 
 test "a split stars the giver's switch in the report, and has no row of its own" {
-  var game = game_after(split_scene([(gran, 1, "PtMo"), (monk, 3, "aacc")]), "mg3")
+  var game = game_after(scene([(gran, line_1, "PtMo"), (monk, line_3, "aacc")]), "mg3")
   wait_for_turn(edit game, :yours)
   game = game_after(game, "hgdo\r")
   expect screen_of(game).line(line_3) == ["monk aacc", "▸Gran PtM", "▸Dad o"]
@@ -943,7 +929,7 @@ test "a split stars the giver's switch in the report, and has no row of its own"
 }
 
 test "a split can't push in ahead of a rival, and the preview allows for that" {
-  game = split_scene([(gran, 1, "EM"), (obi, 1, "PtMo")])
+  game = scene([(gran, line_1, "EM"), (obi, line_1, "PtMo")])
   expect screen_after(game, "hgdm").race().starts_with("★ Okafors ~1:04")
   expect screen_after(game, "hgdm").relatives()
     == "Gran pays in ~0:22 Dad pays in ~1:26 Kit is free"
@@ -952,20 +938,10 @@ test "a split can't push in ahead of a rival, and the preview allows for that" {
 
 // Baskets that won't make it.
 
-// Every family has the cards that it starts with in evening 144.
-fn scene_of_144(
-  shoppers: [(Person, Int, Str)],
-  minutes_left: Int = 1,
-  turn: Family = :yours,
-  bad_item: Int? = none,
-) -> Game {
-  Game { ..race_scene(shoppers, minutes_left, turn, bad_item), kitchens: Game.new(144).kitchens }
-}
-
 const lasagna_marks = "~Pasta ~tomato ~Milk ~onion"
 
 test "a basket that won't make it counts for nothing in the marks, the race and Tab" {
-  game = scene_of_144([(monk, 3, "B"), (gran, 3, "PtMo")])
+  game = scene([(monk, line_3, "B"), (gran, line_3, "PtMo")], minutes_left: 1)
   expect screen_of(game).relatives().starts_with("Gran won't make it")
   expect screen_of(game).marks() == ""
     and screen_of(game).race() == "★ You need 4  Okafors need 4  Parks need 4"
@@ -974,18 +950,18 @@ test "a basket that won't make it counts for nothing in the marks, the race and 
 }
 
 test "it counts again as soon as its estimate is no later than closing" {
-  game = scene_of_144([(monk, 3, "B"), (gran, 3, "PtMo")])
+  game = scene([(monk, line_3, "B"), (gran, line_3, "PtMo")], minutes_left: 1)
   expect screen_after(game, "mg1").marks() == lasagna_marks
   expect screen_after(game, "mg1").race().starts_with("★ You ~0:42")
 
-  just_in_time = scene_of_144([(monk, 2, "B"), (gran, 2, "PtMo")])
+  just_in_time = scene([(monk, line_2, "B"), (gran, line_2, "PtMo")], minutes_left: 1)
   expect screen_of(just_in_time).relatives().starts_with("Gran pays in ~1:00")
   expect screen_of(just_in_time).marks() == lasagna_marks
   expect screen_of(just_in_time).race().starts_with("★ You ~1:00")
 }
 
 test "a basket stops counting in the second that a price check makes it late" {
-  var game = scene_of_144([(gran, 1, "PtMo")], minutes_left: 2, bad_item: 0)
+  var game = scene([(gran, line_1, "P!tMo")], minutes_left: 2)
   wait_seconds(edit game, 11)
   expect screen_of(game).marks() == lasagna_marks
     and screen_of(game).race().starts_with("★ You ~0:31")
@@ -994,7 +970,7 @@ test "a basket stops counting in the second that a price check makes it late" {
 }
 
 test "a rival's basket that won't make it counts for nothing either" {
-  var game = scene_of_144([(monk, 2, "BEF"), (obi, 2, "PtM")])
+  var game = scene([(monk, line_2, "BEF"), (obi, line_2, "PtM")], minutes_left: 1)
   buy(edit game.kitchens[1], [:onion])
   expect screen_of(game).race() == "★ Okafors need 3  You need 4  Parks need 4"
   expect screen_after(game, "o").marks() == "✓onion"

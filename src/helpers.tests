@@ -15,6 +15,8 @@ pub const oma: Person = :relative(:okafors, :parent)
 pub const pearl: Person = :relative(:parks, :elder)
 pub const paul: Person = :relative(:parks, :parent)
 pub const monk: Person = :stranger(:monk)
+pub const nurse: Person = :stranger(:nurse)
+pub const clown: Person = :stranger(:clown)
 
 // The lanes, by the numbers that the screen and the keys give them.
 pub const line_1: LaneIndex = 0
@@ -26,6 +28,13 @@ pub fn basket_of(goods: [Good], has_coupon: Bool = false) -> Basket {
   var items = List<Item>()
   for serial, good in goods { items.push(Item { good, serial }) }
   Basket { items, has_coupon }
+}
+
+// Reads goods as the screen draws them, as in "PtMo".
+pub fn goods_of(initials: Str) -> List<Good> {
+  initials.bytes.map(initial => {
+    Good.all.first_where(good => good.label[0] == initial) else panic("it's a good's initial")
+  })
 }
 
 // Takes a basket through a register, since nothing else can make a receipt.

@@ -1,5 +1,8 @@
 import ./helpers { dad, gran, kit, monk }
 
+// This lets scenes.tests reach the shelves.
+pub fn sell_out(edit store: Store, good: Good) { store.shelves.retain(each => each != good) }
+
 fn empty_store() -> Store { Store.new([:marge, :kevin, :dolly, :walt]) }
 
 fn Store.people(self, lane: LaneIndex) -> List<Person> {

@@ -1,8 +1,8 @@
 import random
+import ./game { Game }
 import ./helpers { dad, gran, monk }
 import ./people { Person }
 import ./player { Player, Report, Screen, screen_after }
-import ./game
 
 test "the screen shows each lane's cashier, line and estimate" {
   var player = Player.new()
@@ -507,7 +507,7 @@ test "both codes for Backspace do the same, wherever they're pressed" (seed: u32
 
 // The closing report, after these keys and then waiting until closing.
 fn report_after(seed: u32, keys: Str) -> Report {
-  screen_after(game.Game.new(seed), "{keys}{"w".repeat(18)}\r").report()
+  screen_after(Game.new(seed), "{keys}{"w".repeat(18)}\r").report()
 }
 
 test "items that a mover took from a relative ahead count in that line only if she stays" {
