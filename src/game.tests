@@ -10,7 +10,6 @@ import ./helpers {
   pearl, seconds_until_paid,
 }
 import ./model { Model, Twist, cart_of }
-import ./people { Relative }
 import ./player { Player, Report, game_after, screen_after, screen_of }
 import ./race
 import ./rivals
@@ -86,13 +85,6 @@ test "the special goes to the family that pays first, and another takes its plac
   expect not game.kitchen(:okafors).cooked.has(special)
 }
 
-// Nobody is in line, quiche is the special, and none of the first four items has a bad tag.
-fn quiet_game() -> Game {
-  for serial in 0..4 { expect not has_bad_tag(2, Item { good: :milk, serial }) }
-  store = Store.new([:marge, :walt, :kevin, :dolly])
-  Game { ..Game.new(2), store, specials: [:quiche, :strudel, :lasagna] }
-}
-
 fn Game.makers_of(self, recipe: Recipe) -> List<Family> {
   Family.all.filter(family => @kitchen(family).cooked.has(recipe))
 }
@@ -101,36 +93,37 @@ test "the payer has first call on a new special, and then you, the Okafors and t
   payer = each(Family.all)
   has_strudel = [each(false, true), each(false, true), each(false, true)]
   holders = Family.all.filter(family => has_strudel[Int(family)])
-  var game = quiet_game()
-  for family in holders { buy(edit game.kitchens[Int(family)], Recipe.strudel.needs) }
-  game.store.send(:relative(payer, :elder), Recipe.quiche.needs, false, 0)
+  var game = scene(
+    [(:relative(payer, :elder), line_1, "PtMo")],
+    specials: [:lasagna, :strudel, :quiche],
+    pantries: holders.map(family => (family, "aaFl"[..])),
+  )
   wait_seconds(edit game, 60)
 
-  expect game.makers_of(:quiche) == [payer]
+  expect game.makers_of(:lasagna) == [payer]
   expect game.makers_of(:strudel)
     == if holders.has(payer) { [payer] } else { holders.first_items(1) }
-  expect game.special() == if holders.is_empty() { :strudel } else { :lasagna }
+  expect game.special() == if holders.is_empty() { :strudel } else { :quiche }
 }
 
 test "if two families pay for the special in the same second, the lower lane wins it" {
   first = each(Family.all)
   second = each(Family.all.filter(family => family != first))
-  var game = quiet_game()
-  for family in [first, second] { buy(edit game.kitchens[Int(family)], [:eggs, :flour]) }
-  game.store.send(:relative(second, :elder), [:milk, :onion], false, 1)
-  for _ in 0..9 { _ = game.store.work(1, _ => false) }
-  game.store.send(:relative(first, :elder), [:milk, :onion], false, 0)
+  var game = scene(
+    [(:relative(second, :elder), line_2, "Mo"), (:relative(first, :elder), line_1, "Mo")],
+    pantries: [(first, "Pt"), (second, "Pt")],
+    seconds_begun: [(line_2, 1)],
+  )
   expect game.store.lanes[line_1].wait_for(1) == game.store.lanes[line_2].wait_for(1)
   wait_seconds(edit game, 60)
-  expect game.makers_of(:quiche) == [first] and game.kitchen(second).bought.size == 4
+  expect game.makers_of(:lasagna) == [first] and game.kitchen(second).bought.size == 4
 }
 
 test "the special is completed before a card in hand that wants the same items" {
-  var game = quiet_game()
-  game.kitchens[0] = Kitchen.new([:pancakes, :slaw, :juice, :pizza])
-  game.store.send(gran, Recipe.quiche.needs, false, 0)
+  var game = scene([(gran, line_1, "PtMo")])
+  expect game.kitchen(:yours).hand().has(:spaghetti)
   wait_seconds(edit game, 60)
-  expect game.kitchen(:yours).cooked == [:quiche]
+  expect game.kitchen(:yours).cooked == [:lasagna]
 }
 
 test "a basket that's still in line at closing counts for nothing" {
@@ -143,11 +136,7 @@ test "a basket that's still in line at closing counts for nothing" {
 
 // Gran has switched to stand right behind Dad, and a minute later both are still waiting.
 fn game_with_gran_behind_dad() -> Game {
-  var game = quiet_game()
-  game.store.send(monk, [:milk], false, 0)
-  for _ in 0..8 { _ = game.store.work(0, _ => true) }
-  game.store.send(dad, [:eggs, :flour], false, 0)
-  game.store.send(gran, [:apple, :bread], false, 2)
+  var game = scene([(monk, line_1, "M!"), (dad, line_1, "EF"), (gran, line_3, "aB")])
   game.play(:switch(:elder, line_1)) catch _ { panic("she's free to switch") }
   wait_for_turn(edit game, :yours)
   game
@@ -168,11 +157,7 @@ test "a mover who trades with the relative ahead pays as reported, but for a pay
 }
 
 test "a mover who has paid, and then takes part of a basket, keeps the row that they had" {
-  var game = quiet_game()
-  game.store.send(monk, [:milk], false, 0)
-  for _ in 0..8 { _ = game.store.work(0, _ => true) }
-  game.store.send(gran, [:eggs, :flour], false, 0)
-  game.store.send(dad, [:bread], false, 0)
+  var game = scene([(monk, line_1, "M!"), (gran, line_1, "EF"), (dad, line_1, "B")])
   game.play(:switch(:parent, line_3))
   wait_for_turn(edit game, :yours)
   expect game.events.has(:paid(dad))
@@ -465,10 +450,11 @@ test "the marks foretell hundreds of cards over forty evenings" {
 }
 
 test "no family is left holding a card that its pantry completes" (seed: u32) {
-  expect_cards_are_cooked(seed)
+  _ = expect_cards_are_cooked(seed)
 }
 
-fn expect_cards_are_cooked(seed: u32) {
+// Checks each turn of an evening that the computer plays, and returns its events.
+fn expect_cards_are_cooked(seed: u32) -> List<Event> {
   var game = Game.new(seed)
   while not game.is_closed() {
     if game.turn() is some(family) {
@@ -479,20 +465,34 @@ fn expect_cards_are_cooked(seed: u32) {
 
     computer_step(edit game)
   }
+
+  game.events
+}
+
+// Whether a special went to a family at another family's payment, and so from its pantry alone.
+fn has_special_from_pantry(events: [Event]) -> Bool {
+  var payer: Family? = none
+  for event in events {
+    if event is :paid(person) { payer = person.family() }
+    if event is :cooked(family, recipe) and recipe.is_special and payer != family { return true }
+  }
+
+  false
 }
 
 test "a new special goes at once to a family that has it in the pantry" {
-  expect_cards_are_cooked(60)
+  evenings = first_seeds(100).map(seed => expect_cards_are_cooked(seed))
+  expect evenings.any(events => has_special_from_pantry(events))
 }
 
 test "Tab says so when everything on the list is sold out, and keeps what's been picked" {
-  // These cards need only what the quiche does, and the Parks have taken all of that.
-  var game = quiet_game()
-  game.kitchens[0] = Kitchen.new([:custard, :pancakes, :onion_rings, :slaw])
-  for who in Relative.all {
-    game.store.send(:relative(:parks, who), Recipe.quiche.needs, false, 0)
-  }
-
+  // These cards need only what the Quiche does.
+  game = scene(
+    [],
+    specials: [:quiche],
+    hands: [(:yours, [:custard, :pancakes, :onion_rings])],
+    sold_out: "EFMo",
+  )
   var player = Player.of(App.new(game))
   expect player.press("sc\t").prompt() == "Nothing on your list is on the shelves."
   expect player.app.mode is :filling(errand) and errand.goods == [:carrot]
@@ -840,14 +840,10 @@ fn expect_refusal(game: Game, keys: Str, message: Str) {
 }
 
 fn scene_behind_obi() -> Game {
-  var game = scene([
-    (monk, line_1, "a"),
-    (gran, line_1, "tMBE"),
-    (nurse, line_2, "B"),
-    (obi, line_2, "PtMo"),
-  ])
-  buy(edit game.kitchens[0], goods_of("Po"))
-  game
+  scene(
+    [(monk, line_1, "a"), (gran, line_1, "tMBE"), (nurse, line_2, "B"), (obi, line_2, "PtMo")],
+    pantries: [(:yours, "Po")],
+  )
 }
 
 test "the race and the estimates show what a split would give, and Enter makes it so" {
@@ -970,8 +966,9 @@ test "a basket stops counting in the second that a price check makes it late" {
 }
 
 test "a rival's basket that won't make it counts for nothing either" {
-  var game = scene([(monk, line_2, "BEF"), (obi, line_2, "PtM")], minutes_left: 1)
-  buy(edit game.kitchens[1], [:onion])
+  game = scene([(monk, line_2, "BEF"), (obi, line_2, "PtM")], minutes_left: 1, pantries: [
+    (:okafors, "o"),
+  ])
   expect screen_of(game).race() == "★ Okafors need 3  You need 4  Parks need 4"
   expect screen_after(game, "o").marks() == "✓onion"
 }
