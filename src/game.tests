@@ -1,21 +1,20 @@
 import ./actions { Action, Trip }
 import ./app { App }
 import ./evenings {
-  computer_step, draw_action, draw_crowded_action, first_seeds, for_each_moment, for_each_step,
-  for_each_turn, time_of_payment, wait_for_closing, wait_for_turn, wait_seconds, wait_step,
-  wait_until,
+  computer_step, first_seeds, for_each_step, for_each_turn, time_of_payment, wait_for_closing,
+  wait_for_turn, wait_seconds, wait_step, wait_until,
 }
 import ./helpers {
   buy, clown, dad, goods_of, gran, line_1, line_2, line_3, line_4, monk, nurse, obi, oma, paul,
   pearl, seconds_until_paid,
 }
-import ./model { Model, Twist, cart_of }
-import ./player { Player, Report, game_after, screen_after, screen_of }
+import ./player { Player, Report, game_after, rivals_move, screen_after, screen_of }
 import ./race
 import ./rivals
 import ./scenes { Arrival, gran_ahead_of_obi, scene, unrelated_hands }
 
-// These two let scenes.tests reach what's private to a game.
+// These let other tests reach what's private to a game.
+
 pub fn rearrange(
   edit game: Game,
   take store: Store,
@@ -34,6 +33,29 @@ pub fn seed_with_bad_tags(serials: [Int]) -> u32 {
   while items.any(item => has_bad_tag(seed, item) != serials.has(item.serial)) { seed += 1 }
   seed
 }
+
+pub fn is_tag_bad(game: Game, item: Item) -> Bool { has_bad_tag(game.seed, item) }
+
+// The same evening so far, but with other bad tags, deliveries, strangers and cards to come.
+pub fn with_other_secrets(game: Game, seed: u32) -> Game {
+  var rng = random.new(seed)
+  specials = [game.special()] + game.specials[1..].reversed()
+  var kitchens = copy game.kitchens
+  for edit kitchen in kitchens { kitchen = with_other_deck(kitchen, edit rng) }
+  Game { ..game, seed, rng, specials, kitchens }
+}
+
+fn with_other_deck(kitchen: Kitchen, edit rng: random.Rng) -> Kitchen {
+  var hidden = Recipe.all.filter(recipe => not recipe.is_special and not kitchen.hand().has(recipe))
+  rng.shuffle(edit hidden)
+  var twin = Kitchen.new(copy kitchen.hand() + hidden)
+  for goods in kitchen.bought.chunks(8) { buy(edit twin, goods) }
+  for _ in 0..kitchen.coupons_redeemed { buy(edit twin, [], has_coupon: true) }
+  for recipe in kitchen.cooked { expect twin.cook(recipe) }
+  twin
+}
+
+// Turns.
 
 test "every family has one turn a minute, and goes first as often as the others" {
   var game = Game.new(1), order = List<Family>()
@@ -185,121 +207,6 @@ test "the cashiers on duty don't give away the first items' tags" {
       expect 35 < seeds.count(seed => has_bad_tag(seed, Item { good: :milk, serial })) < 100
     }
   }
-}
-
-// The same evening so far, but with other bad tags, deliveries, strangers and cards to come.
-fn Game.with_other_secrets(self, seed: u32) -> Game {
-  var rng = random.new(seed)
-  specials = [@special()] + @specials[1..].reversed()
-  var kitchens = copy @kitchens
-  for edit kitchen in kitchens { kitchen = with_other_deck(kitchen, edit rng) }
-  Game { ..self, seed, rng, specials, kitchens }
-}
-
-fn with_other_deck(kitchen: Kitchen, edit rng: random.Rng) -> Kitchen {
-  var hidden = Recipe.all.filter(recipe => not recipe.is_special and not kitchen.hand().has(recipe))
-  rng.shuffle(edit hidden)
-  var twin = Kitchen.new(copy kitchen.hand() + hidden)
-  for goods in kitchen.bought.chunks(8) { buy(edit twin, goods) }
-  for _ in 0..kitchen.coupons_redeemed { buy(edit twin, [], has_coupon: true) }
-  for recipe in kitchen.cooked { expect twin.cook(recipe) }
-  twin
-}
-
-// These reach each screen that a turn can show. None goes on after the key that ends the turn.
-const keys_of_a_turn = [
-  "", "o", "oo", "s\t", "s\t\t$", "s\t1", "mg", "md", "mk", "hgd\t", "hdk\t", "hkg\t",
-]
-
-test "the screen is the same whichever tags are bad and cards are to come" (seed: u32) {
-  var rng = random.new(seed)
-  for_each_moment(seed, game => {
-    is_your_turn = game.turn() == :yours
-    if is_your_turn or rng.below(100) == 0 {
-      keys = if is_your_turn { keys_of_a_turn[rng.below(keys_of_a_turn.size)] } else { "" }
-      twin = game.with_other_secrets(u32(rng.below(1 << 32)))
-      expect screen_after(game, keys) == screen_after(twin, keys)
-    }
-  })
-}
-
-fn rivals_move(game: Game) -> Event? {
-  var app = App.new(game)
-  app.advance()
-  app.game.events.get(game.events.size)
-}
-
-test "a computer family acts the same whichever tags are bad and cards are to come" (seed: u32) {
-  var rng = random.new(seed)
-  for_each_turn(seed, (game, family) => {
-    if family == :yours { return }
-    expect rivals_move(game) is some(:acted(_, _))
-    expect rivals_move(game) == rivals_move(game.with_other_secrets(u32(rng.below(1 << 32))))
-  })
-}
-
-test "a whole evening of wild and sensible play agrees with a plain model" (seed: u32) {
-  _ = compare_with_model(seed)
-}
-
-test "so does an evening in which the families crowd into two lines" (seed: u32) {
-  _ = compare_with_model(seed, is_crowded: true)
-}
-
-test "the reviews stay true when those ahead leave, give or take, and when the mover moves again" {
-  var if_stayed = Set<Twist>(), after_moving = Set<Twist>()
-  for seed in first_seeds(500) {
-    for change in compare_with_model(seed, is_crowded: seed >= 120).changes {
-      if change.stayed.paid_at is not none { if_stayed.add_all(change.stayed.twists) }
-      if change.moved.paid_at is not none { after_moving.add_all(change.moved.twists) }
-    }
-  }
-
-  expect if_stayed == Set.of(Twist.all) and after_moving == Set.of(Twist.all)
-}
-
-fn compare_with_model(seed: u32, is_crowded: Bool = false) -> Model {
-  var game = Game.new(seed), rng = random.new(seed)
-  var model = Model.new(game.store)
-  while not game.is_closed() {
-    model.admit_newcomers(game.store)
-    if game.turn() is some(family) {
-      action = if is_crowded and rng.chance(0.95) {
-        draw_crowded_action(game, family, edit rng)
-      } else {
-        draw_action(game, family, edit rng)
-      }
-
-      game.play(action) catch _ { continue }
-      model.apply(family, action)
-      model.admit_newcomers(game.store)
-    } else {
-      model.tick(item => has_bad_tag(seed, item))
-      game.tick()
-    }
-
-    for index, lane in game.store.lanes {
-      // A stranger may have come in at the back as the minute ended.
-      line = lane.line.map(shopper => (shopper.person, cart_of(shopper.basket)))
-      expected = model.queues[index].line
-      expect line.first_items(expected.size) == expected
-      expect line.size == expected.size or game.turn() is not none
-    }
-
-    for index, kitchen in game.kitchens { expect kitchen.bought == model.bought[index] }
-  }
-
-  reviews = game.reviews()
-  expect reviews.size == model.changes.size
-  for at, change in model.changes {
-    review = reviews[at]
-    expect (review.person, review.from, review.to) == (change.person, change.from, change.to)
-    expect review.time == change.time
-    expect review.paid_if_stayed == change.stayed.paid_at
-    expect review.paid_after_moving == change.moved.paid_at
-  }
-
-  model
 }
 
 fn Game.shoppers(self) -> List<Shopper> { @store.lanes.flat_map(lane => lane.line) }
@@ -498,8 +405,6 @@ test "Tab says so when everything on the list is sold out, and keeps what's been
   expect player.app.mode is :filling(errand) and errand.goods == [:carrot]
   expect player.app.game.turn() == :yours and player.app.game.turns_taken == game.turns_taken
 }
-
-// The race for the special, in scenes that are set up by hand.
 
 test "the leader stands out, and makes the Lasagna in the second shown" {
   var game = scene([(obi, line_1, "PtMo"), (gran, line_2, "PtMo"), (pearl, line_3, "Pt")])
@@ -821,8 +726,6 @@ test "it has none if a price check lets Gran win" {
   expect report.legend is none and not report.changes.any(row => row.contains("★"))
 }
 
-// Splitting a basket with a free relative.
-
 fn Game.seconds_until(self, event: Event) -> Int {
   var later = copy self
   while not later.events[@events.size..].has(event) { wait_step(edit later) }
@@ -931,8 +834,6 @@ test "a split can't push in ahead of a rival, and the preview allows for that" {
     == "Gran pays in ~0:22 Dad pays in ~1:26 Kit is free"
   expect screen_after(game, "hgdm\r").line(line_1) == ["▸Gran E", "Obi PtMo", "▸Dad M"]
 }
-
-// Baskets that won't make it.
 
 const lasagna_marks = "~Pasta ~tomato ~Milk ~onion"
 

@@ -3,7 +3,7 @@
 import extra/term_ui as ui
 import extra/tui { Run }
 import ./app { App }
-import ./game { Game }
+import ./game { Event, Game }
 import ./helpers { single_spaced, words_of }
 import ./store { LaneIndex }
 import ./view
@@ -43,6 +43,13 @@ pub fn game_after(game: Game, keys: Str) -> Game {
   var player = Player.of(App.new(game))
   _ = player.press(keys)
   player.app.game
+}
+
+// What the app plays for the computer family whose turn it is.
+pub fn rivals_move(game: Game) -> Event? {
+  var app = App.new(game)
+  app.advance()
+  app.game.events.get(game.events.size)
 }
 
 // Each row is here with its styles, and as plain text.
