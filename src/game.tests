@@ -1,14 +1,14 @@
 import ./actions { Action, Trip }
 import ./app { App }
 import ./evenings {
-  computer_step, first_seeds, for_each_step, for_each_turn, time_of_payment, wait_for_closing,
-  wait_for_turn, wait_seconds, wait_step, wait_until,
+  computer_step, first_seeds, for_each_step, for_each_turn, wait_for_closing, wait_seconds,
+  wait_step, wait_until,
 }
 import ./helpers {
-  buy, clown, dad, goods_of, gran, line_1, line_2, line_3, line_4, monk, nurse, obi, oma, paul,
-  pearl, seconds_until_paid,
+  buy, clown, dad, goods_of, gran, line_1, line_2, line_3, line_4, makers_of, monk, nurse, obi, oma,
+  paul, pearl, seconds_until_paid,
 }
-import ./player { Player, Report, game_after, rivals_move, screen_after, screen_of }
+import ./player { Player, game_after, rivals_move, screen_after, screen_of }
 import ./race
 import ./rivals
 import ./scenes { Arrival, gran_ahead_of_obi, scene, unrelated_hands }
@@ -107,10 +107,6 @@ test "the special goes to the family that pays first, and another takes its plac
   expect not game.kitchen(:okafors).cooked.has(special)
 }
 
-fn Game.makers_of(self, recipe: Recipe) -> List<Family> {
-  Family.all.filter(family => @kitchen(family).cooked.has(recipe))
-}
-
 test "the payer has first call on a new special, and then you, the Okafors and the Parks" {
   payer = each(Family.all)
   has_strudel = [each(false, true), each(false, true), each(false, true)]
@@ -122,8 +118,8 @@ test "the payer has first call on a new special, and then you, the Okafors and t
   )
   wait_seconds(edit game, 60)
 
-  expect game.makers_of(:lasagna) == [payer]
-  expect game.makers_of(:strudel)
+  expect makers_of(game, :lasagna) == [payer]
+  expect makers_of(game, :strudel)
     == if holders.has(payer) { [payer] } else { holders.first_items(1) }
   expect game.special() == if holders.is_empty() { :strudel } else { :quiche }
 }
@@ -138,7 +134,7 @@ test "if two families pay for the special in the same second, the lower lane win
   )
   expect game.store.lanes[line_1].wait_for(1) == game.store.lanes[line_2].wait_for(1)
   wait_seconds(edit game, 60)
-  expect game.makers_of(:lasagna) == [first] and game.kitchen(second).bought.size == 4
+  expect makers_of(game, :lasagna) == [first] and game.kitchen(second).bought.size == 4
 }
 
 test "the special is completed before a card in hand that wants the same items" {
@@ -154,41 +150,6 @@ test "a basket that's still in line at closing counts for nothing" {
   game.play(:send(:elder, Trip { goods: game.special().needs, has_coupon: true, lane: line_1 }))
   wait_for_closing(edit game)
   expect game.store.find(gran) is not none and game.kitchen(:yours).score() == 0
-}
-
-// Gran has switched to stand right behind Dad, and a minute later both are still waiting.
-fn game_with_gran_behind_dad() -> Game {
-  var game = scene([(monk, line_1, "M!"), (dad, line_1, "EF"), (gran, line_3, "aB")])
-  game.play(:switch(:elder, line_1)) catch _ { panic("she's free to switch") }
-  wait_for_turn(edit game, :yours)
-  game
-}
-
-test "a mover who trades with the relative ahead pays as reported, but for a payment that's saved" {
-  var game = game_with_gran_behind_dad()
-  (trade, dads_payment) = each(
-    (Action.hand(:elder, :parent, [:apple]), 0),
-    (Action.hand(:parent, :elder, [:eggs]), 0),
-    (Action.hand(:parent, :elder, [:eggs, :flour]), 10),
-  )
-
-  game.play(trade)
-  paid_at = time_of_payment(game, gran) else panic("she has time to pay")
-  wait_for_closing(edit game)
-  expect game.reviews()[0].paid_after_moving == paid_at + dads_payment
-}
-
-test "a mover who has paid, and then takes part of a basket, keeps the row that they had" {
-  var game = scene([(monk, line_1, "M!"), (gran, line_1, "EF"), (dad, line_1, "B")])
-  game.play(:switch(:parent, line_3))
-  wait_for_turn(edit game, :yours)
-  expect game.events.has(:paid(dad))
-
-  var split = copy game
-  split.play(:hand(:elder, :parent, [:flour]))
-  wait_for_closing(edit game)
-  wait_for_closing(edit split)
-  expect split.reviews() == game.reviews() and game.reviews().size == 1
 }
 
 test "about one item in fifteen needs a price check" {
@@ -411,9 +372,9 @@ test "the leader stands out, and makes the Lasagna in the second shown" {
   expect screen_of(game).race() == "★ Okafors ~0:42  You ~0:44  Parks need 2"
   expect screen_of(game).leader() == "Okafors ~0:42"
   wait_seconds(edit game, 41)
-  expect game.makers_of(:lasagna).is_empty()
+  expect makers_of(game, :lasagna).is_empty()
   wait_seconds(edit game, 1)
-  expect game.makers_of(:lasagna) == [:okafors]
+  expect makers_of(game, :lasagna) == [:okafors]
 }
 
 test "a price check changes the race once it's called" {
@@ -455,9 +416,9 @@ test "a family leads if it would make the special in the last second" {
   var game = last_minute("Ba")
   expect screen_of(game).leader() == "Okafors ~1:00"
   wait_seconds(edit game, 59)
-  expect game.makers_of(:lasagna).is_empty()
+  expect makers_of(game, :lasagna).is_empty()
   wait_seconds(edit game, 1)
-  expect game.makers_of(:lasagna) == [:okafors] and game.is_closed()
+  expect makers_of(game, :lasagna) == [:okafors] and game.is_closed()
 }
 
 test "a family that's a second later still needs those items, and nobody leads" {
@@ -465,7 +426,7 @@ test "a family that's a second later still needs those items, and nobody leads" 
   expect screen_of(game).race() == "★ Okafors need 3  You need 4  Parks need 4"
   expect screen_of(game).leader() == ""
   wait_seconds(edit game, 60)
-  expect game.makers_of(:lasagna).is_empty()
+  expect makers_of(game, :lasagna).is_empty()
 }
 
 test "the star or the warning for a switch allows for the rival who would move up" {
@@ -702,30 +663,6 @@ test "it chooses the rescue that leads while nobody leads, too" {
   expect screen_of(game).race().starts_with("★ Parks ~0:42")
 }
 
-// Obi switches to the second line, and then everyone waits. Returns the closing report.
-fn report_after_obi_switches(obis_basket: Str, maker: Family) -> Report {
-  var game = scene(gran_ahead_of_obi(obis_basket), turn: :okafors)
-  game.play(okafors_choice(game))
-  wait_for_closing(edit game)
-  expect game.makers_of(:lasagna) == [maker]
-  screen_after(game, "\r").report()
-}
-
-test "a switch that took the lead and won the race has a ★, which the report explains" {
-  report = report_after_obi_switches("PtMo", maker: :okafors)
-  expect report.standings[0] == "Okafors 12 1 1 0 0 0 1 of 1"
-  expect report.changes[0] == "9 Obi 1 → 2 0:46 faster 1:12 1:58 ✓ saved 0:46 ★"
-  expect report.legend
-    == "★ Took the lead in a race for the ★ card, and the family went on to win it."
-}
-
-test "it has none if a price check lets Gran win" {
-  report = report_after_obi_switches("P!tMo", maker: :yours)
-  expect report.standings[0] == "You 12 1 1 0 0 0 0 of 0"
-  expect report.changes[0].starts_with("9 Obi 1 → 2")
-  expect report.legend is none and not report.changes.any(row => row.contains("★"))
-}
-
 fn Game.seconds_until(self, event: Event) -> Int {
   var later = copy self
   while not later.events[@events.size..].has(event) { wait_step(edit later) }
@@ -814,17 +751,6 @@ test "a bad tag goes with its item in a split" {
   expect split.seconds_until(:paid(gran)) == 21
   expect split.seconds_until(:price_check(line_4, :milk)) == 32
   expect split.seconds_until(:paid(dad)) == 117
-}
-
-test "a split stars the giver's switch in the report, and has no row of its own" {
-  var game = game_after(scene([(gran, line_1, "PtMo"), (monk, line_3, "aacc")]), "mg3")
-  wait_for_turn(edit game, :yours)
-  game = game_after(game, "hgdo\r")
-  expect screen_of(game).line(line_3) == ["monk aacc", "▸Gran PtM", "▸Dad o"]
-
-  wait_for_closing(edit game)
-  rows = screen_after(game, "\r").report().changes
-  expect rows[0].starts_with("9 Gran 1 → 3") and rows[0].contains("*") and rows.size == 1
 }
 
 test "a split can't push in ahead of a rival, and the preview allows for that" {

@@ -1,9 +1,11 @@
 // What the tests of several modules share.
 import extra/tui { Run }
+import ./game { Game }
 import ./goods { Basket, Good, Item }
 import ./kitchens { FaceUp, Kitchen }
 import ./lanes { Lane }
 import ./people { Family, Person }
+import ./recipes { Recipe }
 import ./shopping { Outlook }
 import ./store { LaneIndex, Store }
 
@@ -55,6 +57,10 @@ pub fn seconds_until_paid(take store: Store, person: Person) -> Size {
   }
 
   seconds
+}
+
+pub fn makers_of(game: Game, recipe: Recipe) -> List<Family> {
+  Family.all.filter(family => game.kitchen(family).cooked.has(recipe))
 }
 
 pub fn single_spaced(text: Str) -> Text { text.words().list().join(" ") }

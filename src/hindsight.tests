@@ -6,8 +6,10 @@ import ./evenings {
   wait_for_turn,
 }
 import ./game { Game }
-import ./helpers { seconds_until_paid }
+import ./helpers { dad, gran, line_1, line_3, monk, seconds_until_paid }
 import ./people { Family, Relative }
+import ./player { Report, screen_after }
+import ./scenes { scene }
 import ./store { lane_count }
 
 // The review of the latest switch, if everyone waits from now on.
@@ -180,4 +182,62 @@ test "only a change that got the basket through sooner has paid off" {
   ] {
     expect not verdict.paid_off()
   }
+}
+
+// Gran has switched to stand right behind Dad, and a minute later both are still waiting.
+fn game_with_gran_behind_dad() -> Game {
+  var game = scene([(monk, line_1, "M!"), (dad, line_1, "EF"), (gran, line_3, "aB")])
+  game.play(:switch(:elder, line_1)) catch _ { panic("she's free to switch") }
+  wait_for_turn(edit game, :yours)
+  game
+}
+
+test "a mover who trades with the relative ahead pays as reported, but for a payment that's saved" {
+  var game = game_with_gran_behind_dad()
+  (trade, dads_payment) = each(
+    (Action.hand(:elder, :parent, [:apple]), 0),
+    (Action.hand(:parent, :elder, [:eggs]), 0),
+    (Action.hand(:parent, :elder, [:eggs, :flour]), 10),
+  )
+
+  game.play(trade)
+  paid_at = time_of_payment(game, gran) else panic("she has time to pay")
+  wait_for_closing(edit game)
+  expect game.reviews()[0].paid_after_moving == paid_at + dads_payment
+}
+
+test "a mover who has paid, and then takes part of a basket, keeps the row that they had" {
+  var game = scene([(monk, line_1, "M!"), (gran, line_1, "EF"), (dad, line_1, "B")])
+  game.play(:switch(:parent, line_3))
+  wait_for_turn(edit game, :yours)
+  expect game.events.has(:paid(dad))
+
+  var split = copy game
+  split.play(:hand(:elder, :parent, [:flour]))
+  wait_for_closing(edit game)
+  wait_for_closing(edit split)
+  expect split.reviews() == game.reviews() and game.reviews().size == 1
+}
+
+// The closing report, after these keys and then waiting until closing.
+fn report_after(seed: u32, keys: Str) -> Report {
+  screen_after(Game.new(seed), "{keys}{"w".repeat(18)}\r").report()
+}
+
+test "items that a mover took from a relative ahead count in that line only if she stays" {
+  report = report_after(21, "sptmo2se2md3hgdtmo\rmg1")
+  expect report.changes[0].starts_with("3 Dad 2 → 3")
+    and report.changes[0].ends_with("2:43* 2:22 ✗ lost 0:21")
+  expect report.standings.any(row => row.starts_with("You ") and row.ends_with(" 0 of 2"))
+  expect report_after(21, "sptmo2se2md3hgdtmo\rw").changes[0].ends_with("2:43* 6:06 ✓ saved 3:23")
+}
+
+test "items that a mover took in a split leave with the giver, though the row has no star" {
+  row = report_after(1239, "sptmo2se2md4whgd\t\rmg1").changes[0]
+  expect row.starts_with("3 Dad 2 → 4") and row.ends_with("1:28 10:24 ✓ saved 8:56")
+}
+
+test "a switch has the same verdict whether or not the mover then takes a whole basket" {
+  expect report_after(22, "sptmo$1se1md2w").changes[0].ends_with("3:48 4:11 ✓ saved 0:23")
+  expect report_after(22, "sptmo$1se1md2hgd\t\r").changes[0].ends_with("3:48* 4:11 ✓ saved 0:23")
 }

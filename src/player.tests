@@ -45,6 +45,13 @@ pub fn game_after(game: Game, keys: Str) -> Game {
   player.app.game
 }
 
+// Gran gives up her place for a worse one, and then the player waits for closing.
+pub fn player_at_report(seed: u32 = 4) -> Player {
+  var player = Player.new(seed)
+  _ = player.press("sa2mg1{"w".repeat(16)}\r")
+  player
+}
+
 // What the app plays for the computer family whose turn it is.
 pub fn rivals_move(game: Game) -> Event? {
   var app = App.new(game)

@@ -3,11 +3,12 @@ import ./evenings {
   first_seeds, for_each_moment, for_each_step, wait_for_closing, wait_for_turn, whole_evening,
 }
 import ./game { Event }
-import ./helpers { words_of }
+import ./helpers { gran, line_1, line_2, line_3, makers_of, monk, words_of }
 import ./people { Person }
-import ./player { Report }
+import ./player { Player, Report, game_after, player_at_report, screen_after, screen_of }
 import ./race { Race }
 import ./recipes { Recipe }
+import ./scenes { gran_ahead_of_obi, scene }
 
 test "the outcome names the winner, or everyone who tied" {
   expect outcome([:yours]).starts_with("You win!")
@@ -228,4 +229,76 @@ test "the longest row keeps its ★, even beside a scroll bar" {
   })
 
   expect frame.text().contains("= too late anyway ★")
+}
+
+// Obi switches to the second line, and then everyone waits. Returns the closing report.
+fn report_after_obi_switches(obis_basket: Str, maker: Family) -> Report {
+  var game = scene(gran_ahead_of_obi(obis_basket), turn: :okafors)
+  game.play(:switch(:elder, line_2))
+  wait_for_closing(edit game)
+  expect makers_of(game, :lasagna) == [maker]
+  screen_after(game, "\r").report()
+}
+
+test "a switch that took the lead and won the race has a ★, which the report explains" {
+  report = report_after_obi_switches("PtMo", maker: :okafors)
+  expect report.standings[0] == "Okafors 12 1 1 0 0 0 1 of 1"
+  expect report.changes[0] == "9 Obi 1 → 2 0:46 faster 1:12 1:58 ✓ saved 0:46 ★"
+  expect report.legend
+    == "★ Took the lead in a race for the ★ card, and the family went on to win it."
+}
+
+test "a switch that took the lead has no ★ if a price check lets another family win" {
+  report = report_after_obi_switches("P!tMo", maker: :yours)
+  expect report.standings[0] == "You 12 1 1 0 0 0 0 of 0"
+  expect report.changes[0].starts_with("9 Obi 1 → 2")
+  expect report.legend is none and not report.changes.any(row => row.contains("★"))
+}
+
+test "a split stars the giver's switch in the report, and has no row of its own" {
+  var game = game_after(scene([(gran, line_1, "PtMo"), (monk, line_3, "aacc")]), "mg3")
+  wait_for_turn(edit game, :yours)
+  game = game_after(game, "hgdo\r")
+  expect screen_of(game).line(line_3) == ["monk aacc", "▸Gran PtM", "▸Dad o"]
+
+  wait_for_closing(edit game)
+  rows = screen_after(game, "\r").report().changes
+  expect rows[0].starts_with("9 Gran 1 → 3") and rows[0].contains("*") and rows.size == 1
+}
+
+test "the closing report names the winner, and lists your line changes first" {
+  var player = player_at_report()
+  screen = player.look()
+  expect screen.contains("The Okafors win.")
+  expect screen.report().standings[0] == "Okafors 108 14 4 3 0 0 2 of 3"
+  expect screen.report().changes[0].starts_with("2 Gran")
+  expect screen.rows.has("    2  Gran   2 → 1   0:28 faster         8:47       3:27  ✗ lost 5:20")
+  expect screen.contains("✓ saved 4:16")
+}
+
+test "the report doesn't pass off a payment that never happened as a fact" {
+  // Gran leaves the first line again a minute later, so she never pays there.
+  var player = Player.new()
+  screen = player.press("sa2mg1mg3{"w".repeat(15)}\r")
+  rows = screen.report().changes.map(row => row.words().list())
+  expect rows[0][..5] == ["2", "Gran", "2", "→", "1"] and rows[0][7].ends_with("*")
+  expect rows[1][..5] == ["3", "Gran", "1", "→", "3"] and not rows[1][7].ends_with("*")
+  expect screen.contains("* Moved again or traded")
+}
+
+test "a long report scrolls" {
+  var player = Player.new()
+  _ = player.press("sa2sb3")
+  while not player.app.game.is_closed() {
+    // These try each move in turn, and send off anyone who has paid.
+    for keys in ["mg1", "mg2", "md1", "md2", "mk1", "mk2", "s\t2", "w"] {
+      turns = player.app.game.turns_taken
+      _ = player.press("{keys}\x1b ")
+      if player.app.game.turns_taken > turns { break }
+    }
+  }
+
+  top = player.press("\r")
+  expect player.app.game.reviews().size > 12
+  expect player.press("\x1b[B") != top and player.press("\x1b[A") == top
 }

@@ -1,8 +1,7 @@
 import random
-import ./game { Game }
 import ./helpers { dad, gran, monk }
 import ./people { Person }
-import ./player { Player, Report, Screen, screen_after }
+import ./player { Player, Screen, player_at_report }
 
 test "the screen shows each lane's cashier, line and estimate" {
   var player = Player.new()
@@ -302,50 +301,6 @@ test "a relative who isn't in line can't give, but can take" {
     == "Tab all but the first   Backspace take back   Enter hand over   Esc cancel"
 }
 
-// Gran gives up her place for a worse one, and then the player waits for closing.
-fn player_at_report(seed: u32 = 4) -> Player {
-  var player = Player.new(seed)
-  _ = player.press("sa2mg1{"w".repeat(16)}\r")
-  player
-}
-
-test "the closing report names the winner, and lists your line changes first" {
-  var player = player_at_report()
-  screen = player.look()
-  expect screen.contains("The Okafors win.")
-  expect screen.report().standings[0] == "Okafors 108 14 4 3 0 0 2 of 3"
-  expect screen.report().changes[0].starts_with("2 Gran")
-  expect screen.rows.has("    2  Gran   2 → 1   0:28 faster         8:47       3:27  ✗ lost 5:20")
-  expect screen.contains("✓ saved 4:16")
-}
-
-test "the report doesn't pass off a payment that never happened as a fact" {
-  // Gran leaves the first line again a minute later, so she never pays there.
-  var player = Player.new()
-  screen = player.press("sa2mg1mg3{"w".repeat(15)}\r")
-  rows = screen.report().changes.map(row => row.words().list())
-  expect rows[0][..5] == ["2", "Gran", "2", "→", "1"] and rows[0][7].ends_with("*")
-  expect rows[1][..5] == ["3", "Gran", "1", "→", "3"] and not rows[1][7].ends_with("*")
-  expect screen.contains("* Moved again or traded")
-}
-
-test "a long report scrolls" {
-  var player = Player.new()
-  _ = player.press("sa2sb3")
-  while not player.app.game.is_closed() {
-    // These try each move in turn, and send off anyone who has paid.
-    for keys in ["mg1", "mg2", "md1", "md2", "mk1", "mk2", "s\t2", "w"] {
-      turns = player.app.game.turns_taken
-      _ = player.press("{keys}\x1b ")
-      if player.app.game.turns_taken > turns { break }
-    }
-  }
-
-  top = player.press("\r")
-  expect player.app.game.reviews().size > 12
-  expect player.press("\x1b[B") != top and player.press("\x1b[A") == top
-}
-
 test "after the report, an evening can be replayed or the next one begun" {
   var player = player_at_report(), fresh = Player.new()
   expect player.press("r") == fresh.look()
@@ -503,29 +458,6 @@ test "both codes for Backspace do the same, wherever they're pressed" (seed: u32
     more = common_keys[rng.below(common_keys.size)]
     expect with_del.press("{more}\x7f") == with_ctrl_h.press("{more}\x08")
   }
-}
-
-// The closing report, after these keys and then waiting until closing.
-fn report_after(seed: u32, keys: Str) -> Report {
-  screen_after(Game.new(seed), "{keys}{"w".repeat(18)}\r").report()
-}
-
-test "items that a mover took from a relative ahead count in that line only if she stays" {
-  report = report_after(21, "sptmo2se2md3hgdtmo\rmg1")
-  expect report.changes[0].starts_with("3 Dad 2 → 3")
-    and report.changes[0].ends_with("2:43* 2:22 ✗ lost 0:21")
-  expect report.standings.any(row => row.starts_with("You ") and row.ends_with(" 0 of 2"))
-  expect report_after(21, "sptmo2se2md3hgdtmo\rw").changes[0].ends_with("2:43* 6:06 ✓ saved 3:23")
-}
-
-test "items that a mover took in a split leave with the giver, though the row has no star" {
-  row = report_after(1239, "sptmo2se2md4whgd\t\rmg1").changes[0]
-  expect row.starts_with("3 Dad 2 → 4") and row.ends_with("1:28 10:24 ✓ saved 8:56")
-}
-
-test "a switch has the same verdict whether or not the mover then takes a whole basket" {
-  expect report_after(22, "sptmo$1se1md2w").changes[0].ends_with("3:48 4:11 ✓ saved 0:23")
-  expect report_after(22, "sptmo$1se1md2hgd\t\r").changes[0].ends_with("3:48* 4:11 ✓ saved 0:23")
 }
 
 test "what's in a basket that won't make it stays on my list" {
