@@ -1,8 +1,14 @@
 import ./app { Errand }
-import ./evenings { evening_until }
+import ./evenings { evening_until, first_seeds, for_each_turn }
+import ./game { Game }
 import ./goods { Good }
-import ./helpers { gran, monk, obi, outlook_on, seconds_until_paid, words_of }
+import ./helpers {
+  gran, line_1, line_2, line_3, monk, obi, outlook_on, seconds_until_paid, words_of,
+}
 import ./people { Person, Relative, Stranger }
+import ./player { Player, game_after, screen_after, screen_of }
+import ./race { Race }
+import ./scenes { gran_ahead_of_obi, scene, unrelated_hands }
 import ./store { Refusal, Store }
 
 fn footer(store: Store, seconds_left: Size, mode: Mode, lane: LaneIndex) -> Text {
@@ -141,4 +147,95 @@ test "a switch that loses the lead looks like one that's too late, and the longe
   expect estimate(outlook_on(store, 613), mode, 1) == run(" too late: ~10:14 ", bad_news)
   expect estimate(outlook_on(store, 614), mode, 2) == run(" ~0:50 loses lead ", bad_news)
   expect estimate(outlook_on(store, 614), mode, 3) == run(" too many items ", bad_news)
+}
+
+test "the screen shows each lane's cashier, line and estimate" {
+  var player = Player.new()
+  screen = player.look()
+  for lane in player.app.game.store.lanes {
+    expect screen.contains(lane.cashier.label)
+    expect screen.contains("wait ~{ink.minutes(lane.wait_for(lane.line.size))}")
+    expect lane.line.all(shopper => screen.contains(shopper.person.label()))
+  }
+}
+
+test "the estimate that's offered is the one that the relative then has" {
+  var player = Player.new()
+  screen = player.press("sao$")
+  _ = player.press("1")
+  wait = player.app.game.store.wait_at(player.app.game.store.find(gran) else panic("she was sent"))
+  expect screen.lane_bottoms().starts_with("╰ pay in ~{ink.minutes(wait)} ")
+}
+
+// The ★ and the warning by an estimate.
+
+test "the star or the warning for a switch allows for the rival who would move up" {
+  game = scene(gran_ahead_of_obi(), hands: each(unrelated_hands, []))
+  expect screen_of(game).race().starts_with("★ You ~1:16  Okafors ~1:58")
+  expect screen_after(game, "mg").footers()
+    == ["stay: ~1:16 ★", "pay in ~1:12 ★", "~1:20 loses lead", "too many items"]
+  expect screen_after(game, "mg3").race().starts_with("★ Okafors ~1:16  You ~1:20")
+}
+
+test "the stars for a trip allow for its coupon, and for a card that would take its items" {
+  var game = scene([(monk, line_1, "a"), (obi, line_1, "PtMo")])
+  expect screen_after(game, "sptmo").footers()[line_2..=line_3]
+    == ["pay in ~0:44 ★", "pay in ~0:52 ★"]
+  expect screen_after(game, "sptmo$").footers()[line_2..=line_3] == ["pay in ~1:19", "pay in ~1:22"]
+
+  // If Dad's Eggs come before Gran's basket, Custard takes the Milk that the Lasagna needs.
+  game = scene([(gran, line_1, "Pto")], hands: [(:yours, [:custard, :slaw, :juice])], pantries: [
+    (:yours, "M"),
+  ])
+  expect screen_after(game, "se").footers()[line_1..=line_2]
+    == ["pay in ~0:52 ★", "~0:16 loses lead"]
+}
+
+// Expects each estimate to say truly what its key does to your lead, and returns the estimates.
+fn expect_true_footers(game: Game, keys: Str) -> List<Text> {
+  footers = screen_after(game, keys).footers()
+  was_leading = Race(game.outlook(:yours)).leader == :yours
+  for lane, footer in footers {
+    if footer.starts_with("wait") { return [] }
+
+    // To stay is to leave things as they are, and a move that's refused has no estimate.
+    is_leading = Race(game_after(game, "{keys}{lane + 1}").outlook(:yours)).leader == :yours
+    expect footer.ends_with("★") == (footer.contains("~") and is_leading)
+    if footer.starts_with("pay in") { expect is_leading or not was_leading }
+    if footer.ends_with("loses lead") { expect was_leading and not is_leading }
+  }
+
+  footers
+}
+
+fn expect_true_footers_all_evening(seed: u32) -> List<Text> {
+  var footers = List<Text>()
+  for_each_turn(seed, (game, family) => {
+    if family != :yours { return }
+    for keys in ["s\t", "s\t\t$", "sa", "mg", "md", "mk"] {
+      footers.append(expect_true_footers(game, keys))
+    }
+  })
+
+  footers
+}
+
+test "an estimate has a star just if you'd lead, and \"pay in\" never costs the lead" (seed: u32) {
+  _ = expect_true_footers_all_evening(seed)
+}
+
+test "five evenings show many such stars, and some warnings" {
+  seeds = first_seeds(5)
+  footers = seeds.flat_map(seed => expect_true_footers_all_evening(seed))
+  expect footers.count(footer => footer.ends_with("★")) > 50
+  expect footers.any(footer => footer.ends_with("loses lead"))
+}
+
+test "a trip that would cost me the lead says so, and is still allowed" {
+  var player = Player.new(299)
+  expect player.press("s\t2s\t3s\t3s\t").lane_bottoms()
+    == "╰ pay in ~3:14 ★ ──╯╰ pay in ~2:36 ★ ──╯╰ ~1:20 loses lead ╯╰ pay in ~4:02 ★ ──╯"
+  expect player.look().race().starts_with("★ You ~2:08")
+  _ = player.press("3")
+  expect player.look().race().contains("You need 2")
 }

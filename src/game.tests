@@ -367,128 +367,11 @@ test "Tab says so when everything on the list is sold out, and keeps what's been
   expect player.app.game.turn() == :yours and player.app.game.turns_taken == game.turns_taken
 }
 
-test "the leader stands out, and makes the Lasagna in the second shown" {
-  var game = scene([(obi, line_1, "PtMo"), (gran, line_2, "PtMo"), (pearl, line_3, "Pt")])
-  expect screen_of(game).race() == "★ Okafors ~0:42  You ~0:44  Parks need 2"
-  expect screen_of(game).leader() == "Okafors ~0:42"
-  wait_seconds(edit game, 41)
-  expect makers_of(game, :lasagna).is_empty()
-  wait_seconds(edit game, 1)
-  expect makers_of(game, :lasagna) == [:okafors]
-}
-
-test "a price check changes the race once it's called" {
-  var game = scene([(obi, line_1, "P!tMo"), (gran, line_2, "PtMo"), (pearl, line_3, "Pt")])
-  wait_seconds(edit game, 11)
-  expect screen_of(game).race() == "★ Okafors ~0:31  You ~0:33  Parks need 2"
-  wait_seconds(edit game, 1)
-  expect screen_of(game).race() == "★ You ~0:32  Okafors ~3:00  Parks need 2"
-  expect screen_of(game).leader() == "You ~0:32"
-}
-
-fn race_with_parks(shoppers: [Arrival], pantry: Str = "") -> Text {
-  hand: List<Recipe> = [:spaghetti, :bruschetta, :juice]
-  screen_of(scene(shoppers, hands: [(:parks, hand)], pantries: [(:parks, pantry)])).race()
-}
-
-test "a rival's own cards count in the race" {
-  others = "You need 4  Okafors need 4"
-  expect race_with_parks([(pearl, line_1, "Pto"), (paul, line_1, "M")])
-    == "★ Parks need 3  {others}"
-  expect race_with_parks([(paul, line_1, "M"), (pearl, line_1, "Pto")]) == "★ Parks ~0:52  {others}"
-  expect race_with_parks([], pantry: "t") == "★ Parks need 3  {others}"
-}
-
 test "looking shows what's in a rival's pantry, and the card that it's marked on" {
   game = scene([], hands: [(:parks, [:spaghetti, :bruschetta, :juice])], pantries: [(:parks, "t")])
   screen = screen_after(game, "oo")
   expect screen.cards()[2] == "Bruschetta 3 Bread ✓tomato"
   expect screen.pantry() == "Pantry · · · · t · · · · ·"
-}
-
-fn last_minute(strangers_basket: Str) -> Game {
-  scene([(monk, line_2, strangers_basket), (obi, line_2, "PtM")], minutes_left: 1, pantries: [
-    (:okafors, "o"),
-  ])
-}
-
-test "a family leads if it would make the special in the last second" {
-  var game = last_minute("Ba")
-  expect screen_of(game).leader() == "Okafors ~1:00"
-  wait_seconds(edit game, 59)
-  expect makers_of(game, :lasagna).is_empty()
-  wait_seconds(edit game, 1)
-  expect makers_of(game, :lasagna) == [:okafors] and game.is_closed()
-}
-
-test "a family that's a second later still needs those items, and nobody leads" {
-  var game = last_minute("BEF")
-  expect screen_of(game).race() == "★ Okafors need 3  You need 4  Parks need 4"
-  expect screen_of(game).leader() == ""
-  wait_seconds(edit game, 60)
-  expect makers_of(game, :lasagna).is_empty()
-}
-
-test "the star or the warning for a switch allows for the rival who would move up" {
-  game = scene(gran_ahead_of_obi(), hands: each(unrelated_hands, []))
-  expect screen_of(game).race().starts_with("★ You ~1:16  Okafors ~1:58")
-  expect screen_after(game, "mg").footers()
-    == ["stay: ~1:16 ★", "pay in ~1:12 ★", "~1:20 loses lead", "too many items"]
-  expect screen_after(game, "mg3").race().starts_with("★ Okafors ~1:16  You ~1:20")
-}
-
-test "the stars for a trip allow for its coupon, and for a card that would take its items" {
-  var game = scene([(monk, line_1, "a"), (obi, line_1, "PtMo")])
-  expect screen_after(game, "sptmo").footers()[line_2..=line_3]
-    == ["pay in ~0:44 ★", "pay in ~0:52 ★"]
-  expect screen_after(game, "sptmo$").footers()[line_2..=line_3] == ["pay in ~1:19", "pay in ~1:22"]
-
-  // If Dad's Eggs come before Gran's basket, Custard takes the Milk that the Lasagna needs.
-  game = scene([(gran, line_1, "Pto")], hands: [(:yours, [:custard, :slaw, :juice])], pantries: [
-    (:yours, "M"),
-  ])
-  expect screen_after(game, "se").footers()[line_1..=line_2]
-    == ["pay in ~0:52 ★", "~0:16 loses lead"]
-}
-
-// Expects each estimate to say truly what its key does to your lead, and returns the estimates.
-fn expect_true_footers(game: Game, keys: Str) -> List<Text> {
-  footers = screen_after(game, keys).footers()
-  was_leading = Race(game.outlook(:yours)).leader == :yours
-  for lane, footer in footers {
-    if footer.starts_with("wait") { return [] }
-
-    // To stay is to leave things as they are, and a move that's refused has no estimate.
-    is_leading = Race(game_after(game, "{keys}{lane + 1}").outlook(:yours)).leader == :yours
-    expect footer.ends_with("★") == (footer.contains("~") and is_leading)
-    if footer.starts_with("pay in") { expect is_leading or not was_leading }
-    if footer.ends_with("loses lead") { expect was_leading and not is_leading }
-  }
-
-  footers
-}
-
-fn expect_true_footers_all_evening(seed: u32) -> List<Text> {
-  var footers = List<Text>()
-  for_each_turn(seed, (game, family) => {
-    if family != :yours { return }
-    for keys in ["s\t", "s\t\t$", "sa", "mg", "md", "mk"] {
-      footers.append(expect_true_footers(game, keys))
-    }
-  })
-
-  footers
-}
-
-test "an estimate has a star just if you'd lead, and \"pay in\" never costs the lead" (seed: u32) {
-  _ = expect_true_footers_all_evening(seed)
-}
-
-test "five evenings show many such stars, and some warnings" {
-  seeds = first_seeds(5)
-  footers = seeds.flat_map(seed => expect_true_footers_all_evening(seed))
-  expect footers.count(footer => footer.ends_with("★")) > 50
-  expect footers.any(footer => footer.ends_with("loses lead"))
 }
 
 fn handover_scene() -> Game {

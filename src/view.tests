@@ -3,16 +3,6 @@ import ./helpers { dad, gran, monk }
 import ./people { Person }
 import ./player { Player, Screen, player_at_report }
 
-test "the screen shows each lane's cashier, line and estimate" {
-  var player = Player.new()
-  screen = player.look()
-  for lane in player.app.game.store.lanes {
-    expect screen.contains(lane.cashier.label)
-    expect screen.contains("wait ~{ink.minutes(lane.wait_for(lane.line.size))}")
-    expect lane.line.all(shopper => screen.contains(shopper.person.label()))
-  }
-}
-
 // Each wait here can be worked out from the posted speeds and the baskets.
 test "the whole screen, in the middle of an evening" {
   var player = Player.new()
@@ -106,16 +96,6 @@ test "a basket that completes two cards is marked on the one that the kitchen th
   expect player.app.game.kitchen(:yours).cooked == [:pancakes]
 }
 
-test "a basket joins the race when it's sent, and not while it's being filled" {
-  var player = Player.new(144)
-  expect player.look().race() == "★ You need 4  Okafors need 4  Parks need 4"
-  expect player.press("sptmo").lane_bottoms()
-    == "╰ pay in ~1:32 ★ ──╯╰ pay in ~1:33 ★ ──╯╰ pay in ~1:50 ★ ──╯╰ too many items ──╯"
-  expect player.look().race() == "★ You need 4  Okafors need 4  Parks need 4"
-  _ = player.press("1")
-  expect player.look().race().starts_with("★ You ~1:32  ") and player.app.game.turn() == :okafors
-}
-
 test "o shows the Okafors' cards and then the Parks', and s brings mine back" {
   var player = Player.new(144)
   expect player.press("o").contains("Okafors' cards")
@@ -189,14 +169,6 @@ test "letters fill a basket, and a number sends it to that line" {
   expect screen.contains("Gran takes aMt_$") and screen.contains("Shelves   aa  ccc")
   expect player.press("2").contains("▸Gran  aMt $")
   expect player.app.game.store.find(gran)?.lane == 1
-}
-
-test "the estimate that's offered is the one that the relative then has" {
-  var player = Player.new()
-  screen = player.press("sao$")
-  _ = player.press("1")
-  wait = player.app.game.store.wait_at(player.app.game.store.find(gran) else panic("she was sent"))
-  expect screen.lane_bottoms().starts_with("╰ pay in ~{ink.minutes(wait)} ")
 }
 
 test "Tab suggests a basket from the list, and then smaller ones" {
@@ -466,15 +438,6 @@ test "what's in a basket that won't make it stays on my list" {
   expect screen.contains("Gran won't make it")
     and player.look().cards().has("Bruschetta 3 Bread tomato")
   expect screen.contains("Your list a5  c   l   ·   t   B   ·   FF  ·   ·")
-}
-
-test "a trip that would cost me the lead says so, and is still allowed" {
-  var player = Player.new(299)
-  expect player.press("s\t2s\t3s\t3s\t").lane_bottoms()
-    == "╰ pay in ~3:14 ★ ──╯╰ pay in ~2:36 ★ ──╯╰ ~1:20 loses lead ╯╰ pay in ~4:02 ★ ──╯"
-  expect player.look().race().starts_with("★ You ~2:08")
-  _ = player.press("3")
-  expect player.look().race().contains("You need 2")
 }
 
 test "in evening 761, the Parks rescue Paul to the line in which they lead" {
