@@ -1,17 +1,13 @@
-import ./actions { Action, Trip }
-import ./app { App }
+import ./actions { Trip }
 import ./evenings {
   computer_step, first_seeds, for_each_step, for_each_turn, wait_for_closing, wait_seconds,
   wait_step, wait_until,
 }
 import ./helpers {
-  buy, clown, dad, goods_of, gran, line_1, line_2, line_3, line_4, makers_of, monk, nurse, obi, oma,
-  paul, pearl, seconds_until_paid,
+  buy, dad, gran, line_1, line_2, line_3, line_4, makers_of, monk, nurse, obi, seconds_until_paid,
 }
-import ./player { Player, game_after, rivals_move, screen_after, screen_of }
-import ./race
-import ./rivals
-import ./scenes { Arrival, gran_ahead_of_obi, scene, unrelated_hands }
+import ./player { game_after, screen_after, screen_of }
+import ./scenes { Arrival, scene, unrelated_hands }
 
 // These let other tests reach what's private to a game.
 
@@ -353,20 +349,6 @@ test "a new special goes at once to a family that has it in the pantry" {
   expect evenings.any(events => has_special_from_pantry(events))
 }
 
-test "Tab says so when everything on the list is sold out, and keeps what's been picked" {
-  // These cards need only what the Quiche does.
-  game = scene(
-    [],
-    specials: [:quiche],
-    hands: [(:yours, [:custard, :pancakes, :onion_rings])],
-    sold_out: "EFMo",
-  )
-  var player = Player.of(App.new(game))
-  expect player.press("sc\t").prompt() == "Nothing on your list is on the shelves."
-  expect player.app.mode is :filling(errand) and errand.goods == [:carrot]
-  expect player.app.game.turn() == :yours and player.app.game.turns_taken == game.turns_taken
-}
-
 test "looking shows what's in a rival's pantry, and the card that it's marked on" {
   game = scene([], hands: [(:parks, [:spaghetti, :bruschetta, :juice])], pantries: [(:parks, "t")])
   screen = screen_after(game, "oo")
@@ -431,119 +413,6 @@ test "what's shown before any handover is what's shown just after it" (seed: u32
 
 test "five evenings allow many such handovers" {
   expect first_seeds(5).sum(seed => expect_true_handovers(seed)) > 20
-}
-
-test "Tab serves the special last if no trip would take the lead" {
-  expect screen_after(scene([(obi, line_1, "PtMo")], hands: unrelated_hands), "s\t").basket()
-    == "acll"
-}
-
-test "Tab serves the special if some trip would take the lead" {
-  game = scene([(monk, line_1, "a"), (obi, line_1, "PtMo")], hands: unrelated_hands)
-  expect screen_after(game, "s\t").basket() == "PtMo"
-  expect screen_after(game, "s\t").footers().map(footer => footer.ends_with("★"))
-    == [false, true, true, false]
-}
-
-test "a trip for the special has to be allowed" {
-  game = scene([(monk, line_1, "a"), (obi, line_1, "PtMo")], hands: unrelated_hands, sold_out: "M")
-  expect screen_after(game, "s\t").basket() == "acll"
-}
-
-test "a trip for the special counts on items that are marked on other cards" {
-  // With the tomato, three items take 0:33. All four would take 0:44, and Obi takes 0:42.
-  game = scene(
-    [(obi, line_1, "PtMo")],
-    hands: [(:yours, [:bruschetta, :juice, :lemon_curd])],
-    pantries: [(:yours, "t")],
-  )
-  expect not race.is_out_of_reach(game.outlook(:yours))
-}
-
-test "Tab serves the special as usual while nobody leads" {
-  game = scene(
-    [(monk, line_2, "BEF"), (obi, line_2, "PtM")],
-    minutes_left: 1,
-    hands: unrelated_hands,
-    pantries: [(:okafors, "o")],
-  )
-  expect screen_after(game, "s\t").basket() == "PtMo"
-}
-
-test "a special that's served last still fills the room that's left" {
-  game =
-    scene([(obi, line_1, "PtMo")], hands: [(:yours, [:slaw, :eggy_bread, :juice])], sold_out: "ac")
-  expect screen_after(game, "s\t").basket() == "BElP"
-}
-
-test "a computer family picks its items as Tab does" {
-  game = scene([(gran, line_1, "PtMo")], turn: :okafors, hands: unrelated_hands)
-  expect rivals.choose(game.outlook(:okafors)) is :send(_, trip) and trip.goods == goods_of("acll")
-}
-
-fn okafors_choice(game: Game) -> Action { rivals.choose(game.outlook(:okafors)) }
-
-test "a computer family switches to take the lead, though a relative is free" {
-  var game = scene(gran_ahead_of_obi(), turn: :okafors)
-  expect rivals_move(game) == :acted(:okafors, :switch(:elder, line_2))
-  game.play(okafors_choice(game))
-  expect screen_of(game).race().starts_with("★ Okafors ~1:12  You ~1:16")
-}
-
-test "a computer family takes the lead by the soonest trip, with just what it needs" {
-  game = scene([(monk, line_1, "aaa"), (gran, line_1, "PtMo")], turn: :okafors, pantries: [
-    (:okafors, "to"),
-  ])
-  expect okafors_choice(game) == :send(:elder, Trip { goods: [:pasta, :milk], lane: line_3 })
-}
-
-test "a computer family takes the lead by handing over a basket, if that gives the soonest time" {
-  shoppers: List<Arrival> = [
-    (monk, line_1, "a"),
-    (gran, line_1, "PtMo"),
-    (obi, line_2, "Pto"),
-    (nurse, line_3, "aac"),
-    (oma, line_3, "M"),
-  ]
-
-  // With the fourth line empty, a switch gives 0:38, which beats the handover's 0:44.
-  expect okafors_choice(scene(shoppers, turn: :okafors)) == :switch(:parent, line_4)
-  game = scene(shoppers + [(clown, line_4, "aaa")], turn: :okafors)
-  expect okafors_choice(game) == :hand(:parent, :elder, [:milk])
-}
-
-test "rescuing a basket from closing comes before taking the lead" {
-  shoppers = [
-    (monk, line_1, "a"),
-    (gran, line_1, "PtMo"),
-    (pearl, line_4, "aaa"),
-    (obi, line_4, "B"),
-  ]
-  expect okafors_choice(scene(shoppers, turn: :okafors, minutes_left: 2)) is :send(:parent, trip)
-    and trip == Trip { goods: Recipe.lasagna.needs, lane: line_2 }
-  expect okafors_choice(scene(shoppers, turn: :okafors, minutes_left: 1)) == :switch(:elder, line_2)
-}
-
-test "of two rescues, a computer family chooses the one that takes the lead" {
-  // Obi would pay in 1:00 in the second line, and in 0:52 in the third. Gran takes 0:56.
-  game = scene(
-    [(monk, line_1, "a"), (gran, line_1, "PtMo"), (obi, line_1, "PtMo"), (pearl, line_2, "B")],
-    turn: :okafors,
-    minutes_left: 1,
-  )
-  expect okafors_choice(game) == :switch(:elder, line_3)
-}
-
-test "it chooses the rescue that leads while nobody leads, too" {
-  var game = scene(
-    [(monk, line_3, "B"), (paul, line_3, "PtMo"), (pearl, line_3, "E")],
-    turn: :parks,
-    minutes_left: 1,
-  )
-  expect screen_of(game).leader() == ""
-  expect rivals_move(game) == :acted(:parks, :switch(:parent, line_1))
-  game.play(rivals.choose(game.outlook(:parks)))
-  expect screen_of(game).race().starts_with("★ Parks ~0:42")
 }
 
 fn Game.seconds_until(self, event: Event) -> Int {

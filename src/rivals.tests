@@ -2,8 +2,14 @@ import ./actions { Action, Trip }
 import ./evenings { computer_step, evening_until, first_seeds, for_each_turn, wait_step }
 import ./game { Game }
 import ./goods { Good }
-import ./helpers { monk, outlook_on, seconds_until_paid }
+import ./helpers {
+  clown, goods_of, gran, line_1, line_2, line_3, line_4, monk, nurse, obi, oma, outlook_on, paul,
+  pearl, seconds_until_paid,
+}
+import ./player { rivals_move, screen_of }
 import ./race { Race }
+import ./recipes { Recipe }
+import ./scenes { Arrival, gran_ahead_of_obi, scene, unrelated_hands }
 import ./store { Spot, Store }
 
 // Three of the family's relatives stand in the first line, behind a monk.
@@ -76,6 +82,80 @@ test "a basket that's handed back along the line is counted once" {
   expect found.first_where(each => each.action is :hand(:elder, :child, _))?.wait_after
     == 8 + 8 + 10
 }
+
+// The race and closing time, in scenes that are set up by hand.
+
+test "a computer family picks its items as Tab does" {
+  game = scene([(gran, line_1, "PtMo")], turn: :okafors, hands: unrelated_hands)
+  expect choose(game.outlook(:okafors)) is :send(_, trip) and trip.goods == goods_of("acll")
+}
+
+fn okafors_choice(game: Game) -> Action { choose(game.outlook(:okafors)) }
+
+test "a computer family switches to take the lead, though a relative is free" {
+  var game = scene(gran_ahead_of_obi(), turn: :okafors)
+  expect rivals_move(game) == :acted(:okafors, :switch(:elder, line_2))
+  game.play(okafors_choice(game))
+  expect screen_of(game).race().starts_with("★ Okafors ~1:12  You ~1:16")
+}
+
+test "a computer family takes the lead by the soonest trip, with just what it needs" {
+  game = scene([(monk, line_1, "aaa"), (gran, line_1, "PtMo")], turn: :okafors, pantries: [
+    (:okafors, "to"),
+  ])
+  expect okafors_choice(game) == :send(:elder, Trip { goods: [:pasta, :milk], lane: line_3 })
+}
+
+test "a computer family takes the lead by handing over a basket, if that gives the soonest time" {
+  shoppers: List<Arrival> = [
+    (monk, line_1, "a"),
+    (gran, line_1, "PtMo"),
+    (obi, line_2, "Pto"),
+    (nurse, line_3, "aac"),
+    (oma, line_3, "M"),
+  ]
+
+  // With the fourth line empty, a switch gives 0:38, which beats the handover's 0:44.
+  expect okafors_choice(scene(shoppers, turn: :okafors)) == :switch(:parent, line_4)
+  game = scene(shoppers + [(clown, line_4, "aaa")], turn: :okafors)
+  expect okafors_choice(game) == :hand(:parent, :elder, [:milk])
+}
+
+test "rescuing a basket from closing comes before taking the lead" {
+  shoppers = [
+    (monk, line_1, "a"),
+    (gran, line_1, "PtMo"),
+    (pearl, line_4, "aaa"),
+    (obi, line_4, "B"),
+  ]
+  expect okafors_choice(scene(shoppers, turn: :okafors, minutes_left: 2)) is :send(:parent, trip)
+    and trip == Trip { goods: Recipe.lasagna.needs, lane: line_2 }
+  expect okafors_choice(scene(shoppers, turn: :okafors, minutes_left: 1)) == :switch(:elder, line_2)
+}
+
+test "of two rescues, a computer family chooses the one that takes the lead" {
+  // Obi would pay in 1:00 in the second line, and in 0:52 in the third. Gran takes 0:56.
+  game = scene(
+    [(monk, line_1, "a"), (gran, line_1, "PtMo"), (obi, line_1, "PtMo"), (pearl, line_2, "B")],
+    turn: :okafors,
+    minutes_left: 1,
+  )
+  expect okafors_choice(game) == :switch(:elder, line_3)
+}
+
+test "a computer family chooses the rescue that leads while nobody leads, too" {
+  var game = scene(
+    [(monk, line_3, "B"), (paul, line_3, "PtMo"), (pearl, line_3, "E")],
+    turn: :parks,
+    minutes_left: 1,
+  )
+  expect screen_of(game).leader() == ""
+  expect rivals_move(game) == :acted(:parks, :switch(:parent, line_1))
+  game.play(choose(game.outlook(:parks)))
+  expect screen_of(game).race().starts_with("★ Parks ~0:42")
+}
+
+// The same choices, over wild evenings.
 
 // The time with which the family leads, if it does.
 fn lead_in(outlook: Outlook) -> Int? {
@@ -200,6 +280,8 @@ test "over sixty evenings, that choice matters whoever leads beforehand, and if 
   leaders = first_seeds(60).flat_map(seed => expect_best_rescues(seed))
   expect leaders.has("nobody") and leaders.has("itself") and leaders.has("another")
 }
+
+// Whole evenings.
 
 // Your score if the computer plays for you. If you stand still, you wait whenever it would do
 // anything but send a relative off.

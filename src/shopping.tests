@@ -1,5 +1,8 @@
-import ./helpers { buy, dad, gran }
+import ./app { App }
+import ./helpers { buy, dad, gran, line_1, line_2, monk, obi }
 import ./kitchens { Kitchen }
+import ./player { Player, screen_after }
+import ./scenes { scene, unrelated_hands }
 
 type Scene { store: Store, kitchen: Kitchen, special: Recipe = :quiche, seconds_left: Size = 600 }
 
@@ -135,4 +138,75 @@ test "a card that isn't turned up yet plays no part" {
   var scene = lasagna_scene()
   scene.store.send(gran, [:eggs, :milk, :apple, :carrot], false, 0)
   expect scene.marks(picked: [:apple, :flour]) == ".... ... ~~ ~~~"
+}
+
+// Tab.
+
+test "Tab suggests a basket from the list, and then smaller ones" {
+  var player = Player.new()
+  expect player.press("s\t").contains("Gran takes cFEl ")
+  expect player.look().contains("too many items")
+  expect player.press("\t").contains("Gran takes aaF_ ")
+}
+
+test "Tab starts again from a full armful after one item, or after a basket of your own" {
+  var player = Player.new()
+  expect player.press(each("s\t\t\t\t\t", "sbb\t")).contains("Gran takes cFEl ")
+}
+
+test "Tab says so when everything on the list is sold out, and keeps what's been picked" {
+  // These cards need only what the Quiche does.
+  game = scene(
+    [],
+    specials: [:quiche],
+    hands: [(:yours, [:custard, :pancakes, :onion_rings])],
+    sold_out: "EFMo",
+  )
+  var player = Player.of(App.new(game))
+  expect player.press("sc\t").prompt() == "Nothing on your list is on the shelves."
+  expect player.app.mode is :filling(errand) and errand.goods == [:carrot]
+  expect player.app.game.turn() == :yours and player.app.game.turns_taken == game.turns_taken
+}
+
+test "Tab serves the special last if no trip would take the lead" {
+  expect screen_after(scene([(obi, line_1, "PtMo")], hands: unrelated_hands), "s\t").basket()
+    == "acll"
+}
+
+test "Tab serves the special if some trip would take the lead" {
+  game = scene([(monk, line_1, "a"), (obi, line_1, "PtMo")], hands: unrelated_hands)
+  expect screen_after(game, "s\t").basket() == "PtMo"
+  expect screen_after(game, "s\t").footers().map(footer => footer.ends_with("★"))
+    == [false, true, true, false]
+}
+
+test "a trip for the special has to be allowed" {
+  game = scene([(monk, line_1, "a"), (obi, line_1, "PtMo")], hands: unrelated_hands, sold_out: "M")
+  expect screen_after(game, "s\t").basket() == "acll"
+}
+
+test "a trip for the special counts on items that are marked on other cards" {
+  // With the tomato, three items take 0:33. All four would take 0:44, and Obi takes 0:42.
+  game = scene(
+    [(obi, line_1, "PtMo")],
+    hands: [(:yours, [:bruschetta, :juice, :lemon_curd])],
+    pantries: [(:yours, "t")],
+  )
+  expect not race.is_out_of_reach(game.outlook(:yours))
+}
+
+test "Tab serves the special as usual while nobody leads" {
+  game = scene(
+    [(monk, line_2, "BEF"), (obi, line_2, "PtM")],
+    minutes_left: 1,
+    hands: unrelated_hands,
+    pantries: [(:okafors, "o")],
+  )
+  expect screen_after(game, "s\t").basket() == "PtMo"
+}
+
+test "a special that's served last still fills the room that's left" {
+  game =
+    scene([(obi, line_1, "PtMo")], hands: [(:yours, [:slaw, :eggy_bread, :juice])], sold_out: "ac")
+  expect screen_after(game, "s\t").basket() == "BElP"
 }

@@ -171,18 +171,6 @@ test "letters fill a basket, and a number sends it to that line" {
   expect player.app.game.store.find(gran)?.lane == 1
 }
 
-test "Tab suggests a basket from the list, and then smaller ones" {
-  var player = Player.new()
-  expect player.press("s\t").contains("Gran takes cFEl ")
-  expect player.look().contains("too many items")
-  expect player.press("\t").contains("Gran takes aaF_ ")
-}
-
-test "Tab starts again from a full armful after one item, or after a basket of your own" {
-  var player = Player.new()
-  expect player.press(each("s\t\t\t\t\t", "sbb\t")).contains("Gran takes cFEl ")
-}
-
 test "a refusal is shown only until the next key" {
   var player = Player.new()
   expect player.press("saaaa").contains("no more of that on the shelf")
