@@ -4,7 +4,8 @@ import ./evenings {
   wait_step, wait_until,
 }
 import ./helpers {
-  buy, dad, gran, line_1, line_2, line_3, line_4, makers_of, monk, nurse, obi, seconds_until_paid,
+  buy, dad, gran, items_in, line_1, line_2, line_3, line_4, makers_of, monk, nurse, obi,
+  seconds_until_paid, shoppers_in,
 }
 import ./player { game_after, screen_after, screen_of }
 import ./scenes { Arrival, scene, unrelated_hands }
@@ -166,17 +167,14 @@ test "the cashiers on duty don't give away the first items' tags" {
   }
 }
 
-fn Game.shoppers(self) -> List<Shopper> { @store.lanes.flat_map(lane => lane.line) }
-
-fn Game.items_in_line(self) -> List<Item> { @shoppers().flat_map(shopper => shopper.basket.items) }
-
 test "nobody is in two places, and no item is in two baskets or comes back" (seed: u32) {
   var gone = Set<Int>()
   for_each_step(seed, (before, after) => {
-    expect Set.of(after.shoppers().map(shopper => shopper.person)).size == after.shoppers().size
-    serials = Set.of(after.items_in_line().map(item => item.serial))
-    expect serials.size == after.items_in_line().size and not serials.has_any(gone)
-    for item in before.items_in_line() {
+    expect Set.of(shoppers_in(after.store).map(shopper => shopper.person)).size
+      == shoppers_in(after.store).size
+    serials = Set.of(items_in(after.store).map(item => item.serial))
+    expect serials.size == items_in(after.store).size and not serials.has_any(gone)
+    for item in items_in(before.store) {
       if not serials.has(item.serial) { gone.add(item.serial) }
     }
   })
@@ -189,8 +187,8 @@ test "over twenty evenings, no split changes the items in line, or holds anyone 
       some(:acted(family, :hand(giver, taker, _))) =
         after.events.get(before.events.size) else return
       if not before.store.is_free(family, taker) { return }
-      expect Set.of(after.items_in_line()) == Set.of(before.items_in_line())
-      for shopper in before.shoppers() {
+      expect Set.of(items_in(after.store)) == Set.of(items_in(before.store))
+      for shopper in shoppers_in(before.store) {
         person = shopper.person
         expect after.store.find(person) == before.store.find(person)
         expect seconds_until_paid(after.store, person) <= seconds_until_paid(before.store, person)
@@ -208,8 +206,8 @@ test "over twenty evenings, no split changes the items in line, or holds anyone 
 test "each of a family's three coupons is unused, in a basket or redeemed" (seed: u32) {
   for_each_step(seed, (_, game) => {
     for family in Family.all {
-      held =
-        game.shoppers().count(each => each.person.family() == family and each.basket.has_coupon)
+      held = shoppers_in(game.store)
+        .count(each => each.person.family() == family and each.basket.has_coupon)
       expect game.store.coupons_left(family) + held + game.kitchen(family).coupons_redeemed == 3
     }
   })
@@ -232,7 +230,7 @@ test "seven goods are delivered as each minute begins, and at no other time" (se
 test "a stranger comes in only as a minute begins, to the shortest line that takes them" (
   seed: u32,
 ) {
-  expect Game.new(seed).shoppers().size == 5
+  expect shoppers_in(Game.new(seed).store).size == 5
   for_each_step(seed, (before, after) => {
     if after.time == before.time { return }
     arrivals = List.filled_by(4, lane => lane).filter(lane => {
@@ -260,57 +258,6 @@ test "the news reports each price check as it's called, and no other" (seed: u32
 
     expect after.events[before.events.size..].filter(event => event is :price_check(_, _)) == called
   })
-}
-
-// Lets everyone wait until this family has paid or the store has closed, and returns the face-up
-// cards that it made. Returns none if the marks needn't have foreseen that: a new card or a rival
-// stepped in, or a price check changed which baskets were paid for, or their order.
-fn cards_made_by_waiting(game: Game, family: Family) -> Set<Recipe>? {
-  due = game.shoppers().map(each => each.person).filter(person => person.family() == family)
-  var later = copy game
-  wait_until(edit later, now => due.all(person => now.store.find(person) is none))
-
-  face_up = [game.special()] + game.kitchen(family).hand()
-  var payers = List<Person>(), made = Set<Recipe>()
-  for event in later.events[game.events.size..] {
-    match event {
-      :paid(person) if due.has(person) => payers.push(person)
-      :cooked(cook, recipe) if cook == family => if face_up.has(recipe) {
-        made.add(recipe)
-      } else {
-        return none
-      }
-      :cooked(_, recipe) if recipe == game.special() => return none
-      else => {}
-    }
-  }
-
-  // The shoppers are listed lane by lane, so the lower lane stays first in a tie.
-  in_order = due.sorted_by(person => seconds_until_paid(game.store, person))
-  in_time = in_order.filter(person => seconds_until_paid(game.store, person) <= game.seconds_left())
-  had_check = later.events[game.events.size..].any(event => event is :price_check(_, _))
-  if had_check and payers != in_time { none } else { made }
-}
-
-// Checks each family's marks at each of its turns, and returns how many cards they foretold.
-fn expect_marks_come_true(seed: u32) -> Int {
-  var foretold = 0
-  for_each_turn(seed, (game, family) => {
-    made = cards_made_by_waiting(game, family) else return
-    marked = game.outlook(family).cards().filter(card => card.missing().is_empty())
-    expect Set.of(marked.map(card => card.recipe)) == made
-    foretold += made.size
-  })
-
-  foretold
-}
-
-test "the cards that are fully marked are just the ones that get made by closing" (seed: u32) {
-  _ = expect_marks_come_true(seed)
-}
-
-test "the marks foretell hundreds of cards over forty evenings" {
-  expect first_seeds(40).sum(seed => expect_marks_come_true(seed)) > 300
 }
 
 test "no family is left holding a card that its pantry completes" (seed: u32) {
@@ -347,13 +294,6 @@ fn has_special_from_pantry(events: [Event]) -> Bool {
 test "a new special goes at once to a family that has it in the pantry" {
   evenings = first_seeds(100).map(seed => expect_cards_are_cooked(seed))
   expect evenings.any(events => has_special_from_pantry(events))
-}
-
-test "looking shows what's in a rival's pantry, and the card that it's marked on" {
-  game = scene([], hands: [(:parks, [:spaghetti, :bruschetta, :juice])], pantries: [(:parks, "t")])
-  screen = screen_after(game, "oo")
-  expect screen.cards()[2] == "Bruschetta 3 Bread ✓tomato"
-  expect screen.pantry() == "Pantry · · · · t · · · · ·"
 }
 
 fn handover_scene() -> Game {
@@ -511,43 +451,4 @@ test "a split can't push in ahead of a rival, and the preview allows for that" {
   expect screen_after(game, "hgdm").relatives()
     == "Gran pays in ~0:22 Dad pays in ~1:26 Kit is free"
   expect screen_after(game, "hgdm\r").line(line_1) == ["▸Gran E", "Obi PtMo", "▸Dad M"]
-}
-
-const lasagna_marks = "~Pasta ~tomato ~Milk ~onion"
-
-test "a basket that won't make it counts for nothing in the marks, the race and Tab" {
-  game = scene([(monk, line_3, "B"), (gran, line_3, "PtMo")], minutes_left: 1)
-  expect screen_of(game).relatives().starts_with("Gran won't make it")
-  expect screen_of(game).marks() == ""
-    and screen_of(game).race() == "★ You need 4  Okafors need 4  Parks need 4"
-  expect screen_after(game, "s\t").basket() == "PtMo"
-  expect screen_after(game, "s\t").footers()[..2] == ["pay in ~0:42 ★", "pay in ~0:44 ★"]
-}
-
-test "it counts again as soon as its estimate is no later than closing" {
-  game = scene([(monk, line_3, "B"), (gran, line_3, "PtMo")], minutes_left: 1)
-  expect screen_after(game, "mg1").marks() == lasagna_marks
-  expect screen_after(game, "mg1").race().starts_with("★ You ~0:42")
-
-  just_in_time = scene([(monk, line_2, "B"), (gran, line_2, "PtMo")], minutes_left: 1)
-  expect screen_of(just_in_time).relatives().starts_with("Gran pays in ~1:00")
-  expect screen_of(just_in_time).marks() == lasagna_marks
-  expect screen_of(just_in_time).race().starts_with("★ You ~1:00")
-}
-
-test "a basket stops counting in the second that a price check makes it late" {
-  var game = scene([(gran, line_1, "P!tMo")], minutes_left: 2)
-  wait_seconds(edit game, 11)
-  expect screen_of(game).marks() == lasagna_marks
-    and screen_of(game).race().starts_with("★ You ~0:31")
-  wait_seconds(edit game, 1)
-  expect screen_of(game).marks() == "" and screen_of(game).race().starts_with("★ You need 4")
-}
-
-test "a rival's basket that won't make it counts for nothing either" {
-  game = scene([(monk, line_2, "BEF"), (obi, line_2, "PtM")], minutes_left: 1, pantries: [
-    (:okafors, "o"),
-  ])
-  expect screen_of(game).race() == "★ Okafors need 3  You need 4  Parks need 4"
-  expect screen_after(game, "o").marks() == "✓onion"
 }

@@ -3,7 +3,7 @@ import extra/tui { Run }
 import ./game { Game }
 import ./goods { Basket, Good, Item }
 import ./kitchens { FaceUp, Kitchen }
-import ./lanes { Lane }
+import ./lanes { Lane, Shopper }
 import ./people { Family, Person }
 import ./recipes { Recipe }
 import ./shopping { Outlook }
@@ -57,6 +57,13 @@ pub fn seconds_until_paid(take store: Store, person: Person) -> Size {
   }
 
   seconds
+}
+
+// Everyone who is in line, lane by lane.
+pub fn shoppers_in(store: Store) -> List<Shopper> { store.lanes.flat_map(lane => lane.line) }
+
+pub fn items_in(store: Store) -> List<Item> {
+  shoppers_in(store).flat_map(shopper => shopper.basket.items)
 }
 
 pub fn makers_of(game: Game, recipe: Recipe) -> List<Family> {

@@ -3,7 +3,7 @@ import ./evenings {
   first_seeds, for_each_moment, for_each_step, wait_for_closing, wait_for_turn, whole_evening,
 }
 import ./game { Event }
-import ./helpers { gran, line_1, line_2, line_3, makers_of, monk, words_of }
+import ./helpers { gran, line_1, line_2, line_3, makers_of, monk, shoppers_in, words_of }
 import ./people { Person }
 import ./player { Player, Report, game_after, player_at_report, screen_after, screen_of }
 import ./race { Race }
@@ -63,7 +63,7 @@ fn expected_row(game: Game, family: Family) -> Text {
   recipes = recipes_in_news(game, family)
   coupons = game.kitchen(family).coupons_redeemed
   unused = game.kitchen(family).bought.size - recipes.sum(recipe => recipe.needs.size)
-  shoppers = game.store.lanes.flat_map(lane => lane.line)
+  shoppers = shoppers_in(game.store)
   left = shoppers.filter(each => each.person.family() == family).sum(each => each.basket.items.size)
   changes = game.events.count(event => event is :acted(actor, :switch(_, _)) and actor == family)
 

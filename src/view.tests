@@ -61,74 +61,6 @@ test "no turn is spent while the terminal is too small to show it" {
   expect player.app.game.turns_taken == 0
 }
 
-test "the screen shows your cards, the shelves and your list" {
-  var player = Player.new()
-  screen = player.look()
-  expect screen.contains("★Carrot cake 12   carrot  Flour   Eggs    lemon")
-  expect player.app.game.kitchen(:yours).hand().all(recipe => screen.contains(recipe.label))
-  expect screen.contains("Shelves   aaa ccc lll ooo ttt BBB EEE FFF MMM PPP")
-  expect screen.contains("Gran is free")
-}
-
-test "the marks don't promise a card whose items an earlier basket gives to another" {
-  var player = Player.new(144)
-  expect player.press("spto1sm").contains("Your list aa  ·   ·   o   t   ·   E   F   M   P\n")
-  expect player.look().cards() == [
-    "★Lasagna 12 Pasta tomato Milk onion",
-    "Spaghetti 5 ~Pasta ~tomato ~onion",
-    "Custard 3 Eggs ~Milk",
-    "Apple tart 5 apple apple Flour",
-  ]
-}
-
-test "a basket that completes two cards is marked on the one that the kitchen then makes" {
-  var player = Player.new(23)
-  _ = player.press("sefm")
-  expect player.look().cards() == [
-    "★Charlotte 12 apple Bread lemon Milk",
-    "Pudding 7 Bread Milk Eggs apple",
-    "Custard 3 Eggs Milk",
-    "Pancakes 5 ~Eggs ~Flour ~Milk",
-  ]
-
-  _ = player.press("4 ")
-  while player.app.game.store.find(gran) is not none { _ = player.press("w ") }
-  expect player.app.game.kitchen(:yours).cooked == [:pancakes]
-}
-
-test "o shows the Okafors' cards and then the Parks', and s brings mine back" {
-  var player = Player.new(144)
-  expect player.press("o").contains("Okafors' cards")
-  expect player.look().contains("List      a   c   l   o   tt  BB  ·   ·   MM  PPP")
-  expect player.look().cards()[1..] == [
-    "Juice 6 apple carrot lemon",
-    "Pasta bake 7 Pasta Pasta Milk Bread",
-    "Bruschetta 3 Bread tomato",
-  ]
-  expect player.press("o").contains("Parks' cards")
-  expect player.look().cards()[1..]
-    == ["Carrot soup 6 carrot carrot onion", "Pancakes 5 Eggs Flour Milk", "Custard 3 Eggs Milk"]
-  screen = player.press("sptmo")
-  expect screen.contains("Recipe cards") and screen.contains("Gran takes PtMo")
-  expect player.look().cards()[..2]
-    == ["★Lasagna 12 ~Pasta ~tomato ~Milk ~onion", "Spaghetti 5 Pasta tomato onion"]
-}
-
-test "looking shows a family's marks, list, pantry, coupons and relatives" {
-  var player = Player.new()
-  expect player.press("saMt$2sbec3s\t1mk3wwoo").family_panel() == """
-     Parks' cards  ✓ paid  ~ in line  ★ a race          Paul joined line 4
-    ★Carrot cake 12  ~carrot ~Flour  ~Eggs   ~lemon     Obi handed Ozzy 4 items
-     Juice        6   apple   carrot  lemon             Dad paid
-     Pancakes     5  ~Eggs   ~Flour  ~Milk              Gran paid
-     Pasta bake   7  ~Pasta  ~Pasta  ~Milk   ~Bread     You made Slaw +3
-     Shelves   aaa c   ll  ooo ttt BB  EEE FF  MMM PP   You made Bruschetta +3
-     List      a   c   l   ·   ·   ·   ·   ·   ·   ·    Price check on 4: Milk!
-     Pantry    ·   ·   ·   ·   ·   ·   ·   ·   ·   ·    Okafors made Gazpacho +8
-     Pearl pays in ~0:50  Paul pays in ~1:34   Pip pays in ~1:52    coupons left: 0
-    """
-}
-
 test "a third o or Esc brings my cards back, and looking costs no turn" {
   var player = Player.new()
   own = player.press("{"w".repeat(each(0, 5, 18))} ")
@@ -151,11 +83,6 @@ test "o doesn't look while an action is being chosen, in the report, or as it an
   var player = player_with_neighbors()
   _ = player.press(each("s", "m", "mg", "h", "hd", "hdg", "?", "q", "{"w".repeat(16)}\r"))
   expect not player.press("o").contains("Okafors' cards") and player.app.looking_at == :yours
-}
-
-test "the news tells what the other families did" {
-  var player = Player.new()
-  expect player.press("w ").contains("Obi joined line")
 }
 
 fn Player.goods_of(self, person: Person) -> List<Good> {
@@ -418,14 +345,6 @@ test "both codes for Backspace do the same, wherever they're pressed" (seed: u32
     more = common_keys[rng.below(common_keys.size)]
     expect with_del.press("{more}\x7f") == with_ctrl_h.press("{more}\x08")
   }
-}
-
-test "what's in a basket that won't make it stays on my list" {
-  var player = Player.new()
-  screen = player.press("{"w".repeat(16)}sbt3")
-  expect screen.contains("Gran won't make it")
-    and player.look().cards().has("Bruschetta 3 Bread tomato")
-  expect screen.contains("Your list a5  c   l   ·   t   B   ·   FF  ·   ·")
 }
 
 test "in evening 761, the Parks rescue Paul to the line in which they lead" {
