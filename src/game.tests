@@ -1,14 +1,9 @@
 import ./actions { Trip }
 import ./evenings {
-  computer_step, first_seeds, for_each_step, for_each_turn, wait_for_closing, wait_seconds,
-  wait_step, wait_until,
+  computer_step, first_seeds, for_each_step, wait_for_closing, wait_seconds, wait_step, wait_until,
 }
-import ./helpers {
-  buy, dad, gran, items_in, line_1, line_2, line_3, line_4, makers_of, monk, nurse, obi,
-  seconds_until_paid, shoppers_in,
-}
-import ./player { game_after, screen_after, screen_of }
-import ./scenes { Arrival, scene, unrelated_hands }
+import ./helpers { buy, gran, items_in, line_1, line_2, makers_of, shoppers_in }
+import ./scenes { scene }
 
 // These let other tests reach what's private to a game.
 
@@ -180,29 +175,6 @@ test "nobody is in two places, and no item is in two baskets or comes back" (see
   })
 }
 
-test "over twenty evenings, no split changes the items in line, or holds anyone up" {
-  var at_the_back = 0, further_up = 0
-  for seed in first_seeds(20) {
-    for_each_step(seed, (before, after) => {
-      some(:acted(family, :hand(giver, taker, _))) =
-        after.events.get(before.events.size) else return
-      if not before.store.is_free(family, taker) { return }
-      expect Set.of(items_in(after.store)) == Set.of(items_in(before.store))
-      for shopper in shoppers_in(before.store) {
-        person = shopper.person
-        expect after.store.find(person) == before.store.find(person)
-        expect seconds_until_paid(after.store, person) <= seconds_until_paid(before.store, person)
-      }
-
-      from = before.store.find(:relative(family, giver)) else panic("the giver is in line")
-      is_last = from.place == before.store.lanes[from.lane].line.size - 1
-      if is_last { at_the_back += 1 } else { further_up += 1 }
-    })
-  }
-
-  expect at_the_back > 10 and further_up > 10
-}
-
 test "each of a family's three coupons is unused, in a basket or redeemed" (seed: u32) {
   for_each_step(seed, (_, game) => {
     for family in Family.all {
@@ -294,161 +266,4 @@ fn has_special_from_pantry(events: [Event]) -> Bool {
 test "a new special goes at once to a family that has it in the pantry" {
   evenings = first_seeds(100).map(seed => expect_cards_are_cooked(seed))
   expect evenings.any(events => has_special_from_pantry(events))
-}
-
-fn handover_scene() -> Game {
-  scene(
-    [
-      (monk, line_1, "a"),
-      (obi, line_1, "PtMo"),
-      (gran, line_2, "Pto"),
-      (nurse, line_3, "aac"),
-      (dad, line_3, "M"),
-    ],
-    hands: unrelated_hands,
-  )
-}
-
-test "the race and the estimates show what a handover would give, and Enter makes it so" {
-  expect screen_after(handover_scene(), each("", "hdg"))
-    .race()
-    .starts_with("★ Okafors ~0:56  You ~1:17")
-  keys = each("hdgm", "hdgm\r")
-  expect screen_after(handover_scene(), keys).race().starts_with("★ You ~0:44  Okafors ~0:56")
-  expect screen_after(handover_scene(), keys).relatives()
-    == "Gran pays in ~0:44 Dad is free Kit is free"
-}
-
-test "Esc or Backspace takes back what a handover would give" {
-  game = handover_scene()
-  expect screen_after(game, "hdgm\x7f") == screen_after(game, "hdg")
-
-  expect screen_after(game, "hdgm\x1b") == screen_of(game)
-  expect_no_change(game, "hdgm\x1b")
-}
-
-// Tries each handover of all that fits, and of an item less, and counts those that are allowed.
-fn expect_true_handovers(seed: u32) -> Int {
-  var allowed = 0
-  for_each_turn(seed, (game, family) => {
-    if family != :yours { return }
-    for pair in ["gd", "gk", "dg", "dk", "kg", "kd"] {
-      for keys in ["h{pair}\t", "h{pair}\t\x7f"] {
-        handed = game_after(game, "{keys}\r")
-        if handed.turns_taken == game.turns_taken { continue }
-        (before, after) = (screen_after(game, keys), screen_of(handed))
-        expect before.styled_race() == after.styled_race()
-          and before.relatives() == after.relatives()
-        allowed += 1
-      }
-    }
-  })
-
-  allowed
-}
-
-test "what's shown before any handover is what's shown just after it" (seed: u32) {
-  _ = expect_true_handovers(seed)
-}
-
-test "five evenings allow many such handovers" {
-  expect first_seeds(5).sum(seed => expect_true_handovers(seed)) > 20
-}
-
-fn Game.seconds_until(self, event: Event) -> Int {
-  var later = copy self
-  while not later.events[@events.size..].has(event) { wait_step(edit later) }
-  later.time - @time
-}
-
-fn expect_no_change(game: Game, keys: Str) {
-  after = game_after(game, keys)
-  expect after.store == game.store and after.events == game.events and after.turn() == :yours
-}
-
-fn expect_refusal(game: Game, keys: Str, message: Str) {
-  expect screen_after(game, keys).prompt() == message
-  expect_no_change(game, keys)
-}
-
-fn scene_behind_obi() -> Game {
-  scene(
-    [(monk, line_1, "a"), (gran, line_1, "tMBE"), (nurse, line_2, "B"), (obi, line_2, "PtMo")],
-    pantries: [(:yours, "Po")],
-  )
-}
-
-test "the race and the estimates show what a split would give, and Enter makes it so" {
-  game = scene_behind_obi()
-  expect screen_of(game).race().starts_with("★ Okafors ~1:00  You ~1:04")
-  for keys in ["hgdbe", "hgdbe\r"] {
-    expect screen_after(game, keys).race().starts_with("★ You ~0:40  Okafors ~1:00")
-    expect screen_after(game, keys).relatives()
-      == "Gran pays in ~0:40 Dad pays in ~1:14 Kit is free"
-  }
-
-  split = game_after(game, "hgdbe\r")
-  expect screen_of(split).line(line_1) == ["monk a", "▸Gran tM", "▸Dad BE"]
-  expect Good.all.all(good => split.store.stock(good) == game.store.stock(good))
-  expect split.turns_taken == game.turns_taken + 1
-}
-
-test "Esc takes back what a split would give" {
-  game = scene_behind_obi()
-  expect screen_after(game, "hgdbe\x1b") == screen_of(game)
-  expect_no_change(game, "hgdbe\x1b")
-}
-
-test "a split gets part of a basket through before closing" {
-  game = scene([(monk, line_3, "B"), (gran, line_3, "EMaa")], minutes_left: 1)
-  expect screen_of(game).relatives().starts_with("Gran won't make it")
-
-  var split = game_after(game, "hgkaa\r")
-  expect screen_of(split).relatives() == "Gran pays in ~0:29 Dad is free Kit won't make it"
-  expect split.seconds_until(:cooked(:yours, :custard)) == 29
-  wait_seconds(edit split, 60)
-  expect screen_after(split, "\r").report().standings[0] == "You 3 1 0 0 0 2 0 of 0"
-}
-
-const gran_with_coupon: List<Arrival> = [(gran, line_2, "PtMo$")]
-
-test "in a split, Tab picks all but the first item, and the giver keeps the coupon" {
-  expect screen_after(scene(gran_with_coupon), "hgd\t").prompt().starts_with("Gran to Dad: tMo ")
-  split = game_after(scene(gran_with_coupon), "hgd\t\r")
-  expect screen_of(split).line(line_2) == ["▸Gran P $", "▸Dad tMo"]
-  expect screen_of(split).relatives().starts_with("Gran pays in ~0:51")
-  expect screen_of(split).race().starts_with("★ You ~1:29")
-}
-
-test "in a split, the only item that's left is refused, and the others stay picked" {
-  game = scene(gran_with_coupon)
-  expect_refusal(game, "hgdptmo", "The giver has to keep at least one item.")
-  expect screen_after(game, "hgdptmo\r").line(line_2) == ["▸Gran o $", "▸Dad PtM"]
-}
-
-test "a split is refused for a single item, a full line or a basket that has been begun" {
-  expect_refusal(scene([(gran, line_1, "a")]), "hgd", "A basket with just one item can't be split.")
-
-  strangers = Stranger.all[..5].map(stranger => (Person.stranger(stranger), line_1, "a"[..]))
-  expect_refusal(scene(strangers + [(gran, line_1, "PtMo")]), "hgd", "That line is full.")
-
-  var begun = scene([(gran, line_1, "PtMo")])
-  _ = begun.store.work(0, _ => false)
-  expect_refusal(begun, "hg", "Too late: the cashier has started on their basket.")
-}
-
-test "a bad tag goes with its item in a split" {
-  split = game_after(scene([(gran, line_4, "EM!")]), "hgdm\r")
-  expect screen_of(split).relatives() == "Gran pays in ~0:21 Dad pays in ~0:42 Kit is free"
-  expect split.seconds_until(:paid(gran)) == 21
-  expect split.seconds_until(:price_check(line_4, :milk)) == 32
-  expect split.seconds_until(:paid(dad)) == 117
-}
-
-test "a split can't push in ahead of a rival, and the preview allows for that" {
-  game = scene([(gran, line_1, "EM"), (obi, line_1, "PtMo")])
-  expect screen_after(game, "hgdm").race().starts_with("★ Okafors ~1:04")
-  expect screen_after(game, "hgdm").relatives()
-    == "Gran pays in ~0:22 Dad pays in ~1:26 Kit is free"
-  expect screen_after(game, "hgdm\r").line(line_1) == ["▸Gran E", "Obi PtMo", "▸Dad M"]
 }

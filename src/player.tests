@@ -45,6 +45,13 @@ pub fn game_after(game: Game, keys: Str) -> Game {
   player.app.game
 }
 
+// Gran and Dad stand side by side in the second and third lines, behind two price checks.
+pub fn player_with_neighbors() -> Player {
+  var player = Player.new()
+  _ = player.press("sa2sbec3 ")
+  player
+}
+
 // Gran gives up her place for a worse one, and then the player waits for closing.
 pub fn player_at_report(seed: u32 = 4) -> Player {
   var player = Player.new(seed)

@@ -1,4 +1,5 @@
-import ./helpers { dad, gran, kit, monk }
+import ./evenings { first_seeds, for_each_step }
+import ./helpers { dad, gran, held_by, items_in, kit, monk, seconds_until_paid, shoppers_in }
 
 // This lets scenes.tests reach the shelves.
 pub fn sell_out(edit store: Store, good: Good) { store.shelves.retain(each => each != good) }
@@ -88,12 +89,6 @@ test "a bad tag doesn't show in the estimate until it's scanned" {
   expect store.wait_at(spot) == 10 + 120
 }
 
-fn Store.basket_of(self, person: Person) -> Basket {
-  @shopper_at(@find(person) else panic("they're in line")).basket
-}
-
-fn Store.goods_of(self, person: Person) -> List<Good> { @basket_of(person).goods() }
-
 test "handing over some items leaves both relatives in their places" {
   var store = empty_store()
   store.send(gran, [:milk, :apple, :milk], false, 0)
@@ -101,7 +96,8 @@ test "handing over some items leaves both relatives in their places" {
   expect store.hand(:yours, :elder, :parent, []) fails :no_items
   expect store.hand(:yours, :elder, :parent, [:apple, :apple]) fails :not_in_basket
   store.hand(:yours, :elder, :parent, [:apple, :milk])
-  expect store.goods_of(gran) == [:milk] and store.goods_of(dad) == [:eggs, :apple, :milk]
+  expect held_by(store, gran).goods() == [:milk]
+    and held_by(store, dad).goods() == [:eggs, :apple, :milk]
   expect store.people(0) == [gran] and store.people(1) == [dad]
 }
 
@@ -159,11 +155,11 @@ test "a split gives a free relative the items in the order picked, and leaves th
   lane = each(0, express_lane)
   var store = empty_store()
   store.send(gran, [:milk, :apple, :eggs], true, lane)
-  items = store.basket_of(gran).items
+  items = held_by(store, gran).items
   store.split(:yours, :elder, :child, [:eggs, :milk])
   expect store.people(lane) == [gran, kit]
-  expect store.basket_of(gran) == Basket { items: [items[1]], has_coupon: true }
-  expect store.basket_of(kit) == Basket { items: [items[2], items[0]] }
+  expect held_by(store, gran) == Basket { items: [items[1]], has_coupon: true }
+  expect held_by(store, kit) == Basket { items: [items[2], items[0]] }
   expect store.stock(:milk) == 2 and store.coupons_left(:yours) == 2
 }
 
@@ -178,9 +174,9 @@ test "a split doesn't let the taker cut in ahead of anyone" {
 test "a split of all but the first item leaves that one, though another is like it" {
   var store = empty_store()
   store.send(gran, [:apple, :milk, :apple], false, 0)
-  items = store.basket_of(gran).items
+  items = held_by(store, gran).items
   store.split(:yours, :elder, :parent, [:milk, :apple])
-  expect store.basket_of(gran).items == items[..1] and store.basket_of(dad).items == items[1..]
+  expect held_by(store, gran).items == items[..1] and held_by(store, dad).items == items[1..]
 }
 
 test "a split has to leave something in both baskets" {
@@ -208,4 +204,27 @@ test "a split can bring a sixth person into a line, but not a seventh" {
   for stranger in people.Stranger.all[..4] { store.send(:stranger(stranger), [:milk], false, 0) }
   store.split(:yours, :elder, :parent, [:milk])
   expect store.split(:yours, :elder, :child, [:eggs]) fails :line_full
+}
+
+test "over twenty evenings, no split changes the items in line, or holds anyone up" {
+  var at_the_back = 0, further_up = 0
+  for seed in first_seeds(20) {
+    for_each_step(seed, (before, after) => {
+      some(:acted(family, :hand(giver, taker, _))) =
+        after.events.get(before.events.size) else return
+      if not before.store.is_free(family, taker) { return }
+      expect Set.of(items_in(after.store)) == Set.of(items_in(before.store))
+      for shopper in shoppers_in(before.store) {
+        person = shopper.person
+        expect after.store.find(person) == before.store.find(person)
+        expect seconds_until_paid(after.store, person) <= seconds_until_paid(before.store, person)
+      }
+
+      from = before.store.find(:relative(family, giver)) else panic("the giver is in line")
+      is_last = from.place == before.store.lanes[from.lane].line.size - 1
+      if is_last { at_the_back += 1 } else { further_up += 1 }
+    })
+  }
+
+  expect at_the_back > 10 and further_up > 10
 }

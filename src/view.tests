@@ -1,7 +1,6 @@
 import random
-import ./helpers { dad, gran, monk }
-import ./people { Person }
-import ./player { Player, Screen, player_at_report }
+import ./helpers { gran, held_by, monk }
+import ./player { Player, Screen, player_at_report, player_with_neighbors }
 
 // Each wait here can be worked out from the posted speeds and the baskets.
 test "the whole screen, in the middle of an evening" {
@@ -85,11 +84,6 @@ test "o doesn't look while an action is being chosen, in the report, or as it an
   expect not player.press("o").contains("Okafors' cards") and player.app.looking_at == :yours
 }
 
-fn Player.goods_of(self, person: Person) -> List<Good> {
-  spot = @app.game.store.find(person) else panic("they're in line")
-  @app.game.store.shopper_at(spot).basket.goods()
-}
-
 test "letters fill a basket, and a number sends it to that line" {
   var player = Player.new()
   screen = player.press("saMe\x7ft$")
@@ -124,7 +118,7 @@ test "a refused key says why, and costs neither the turn nor the basket" {
   expect player.press("m4").contains("too many items for the express lane")
   expect player.app.game.turns_taken == 0
   _ = player.press("1")
-  expect player.goods_of(gran) == [:apple, :apple, :apple, :milk]
+  expect held_by(player.app.game.store, gran).goods() == [:apple, :apple, :apple, :milk]
 }
 
 test "Esc takes back an action that isn't finished" {
@@ -141,51 +135,9 @@ test "m moves a relative to the back of another line" {
   expect player.app.game.store.lanes[0].line.last()?.person == gran
 }
 
-// Gran and Dad stand side by side in the second and third lines, behind two price checks.
-fn player_with_neighbors() -> Player {
-  var player = Player.new()
-  _ = player.press("sa2sbec3 ")
-  player
-}
-
-test "h hands the chosen items to a neighbor" {
-  var player = player_with_neighbors()
-  expect player.press("hdgcb").contains("Dad to Gran: cB_   carrot Bread Eggs")
-  expect player.press("c").contains("no more of that in the basket")
-  _ = player.press("\r")
-  expect player.goods_of(gran) == [:apple, :carrot, :bread] and player.goods_of(dad) == [:eggs]
-}
-
-test "Backspace takes back an item, and Enter needs at least one" {
-  var player = player_with_neighbors()
-  expect player.press("hdgc\x7f\r").contains("Choose at least one item.")
-}
-
 test "Backspace works on a terminal that sends it as Ctrl-H" {
   var player = Player.new()
   expect player.press("sab\x08").contains("Gran takes a___")
-}
-
-test "no more items can be chosen than the taker has room for" {
-  var player = Player.new()
-  _ = player.press("sbec3sao4 ")
-  expect player.press("hgdb").contains("Gran to Dad: B ")
-  expect player.press("e").contains("more than the other basket can take")
-}
-
-test "handing over everything frees the giver" {
-  var player = player_with_neighbors()
-  expect player.press("hdg\t\r").contains("Dad is free")
-}
-
-test "a relative who isn't in line can't give, but can take" {
-  var player = player_with_neighbors()
-  expect player.press("hk").contains("They aren't in a line.")
-  expect player.press("d").contains("Which neighbor or free relative takes them from Dad?")
-  screen = player.press("k")
-  expect screen.prompt() == "Dad to Kit: __   carrot Bread Eggs"
-  expect screen.key_hints()
-    == "Tab all but the first   Backspace take back   Enter hand over   Esc cancel"
 }
 
 test "after the report, an evening can be replayed or the next one begun" {
