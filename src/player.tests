@@ -32,6 +32,13 @@ pub fn Player.press(edit self, keys: Str) -> Screen {
   @look()
 }
 
+// Keys for a test to press at random. Most of them do something on some screen.
+pub const common_keys = [
+  "s\t1", "s\t2", "s\t\t3", "s\t\t4", "s", "mg", "md", "mk", "hgd", "hdg", "hkd", "hdk", "hgk",
+  "hkg", "\t", "\r", "\x7f", "\x1b ", "$", "1", "2", "3", "4", "5", "0", "a", "m", "E", "é", "w",
+  "wwww", "o", "?", "q", "n", "r", "\x1b[B",
+]
+
 pub fn screen_after(game: Game, keys: Str) -> Screen {
   var player = Player.of(App.new(game))
   player.press(keys)
@@ -43,6 +50,13 @@ pub fn game_after(game: Game, keys: Str) -> Game {
   var player = Player.of(App.new(game))
   _ = player.press(keys)
   player.app.game
+}
+
+// What a key leaves on the screen and behind it.
+pub fn outcome_of(app: App, size: (Int, Int), key: Str) -> (Screen, Text, Bool) {
+  var player = Player.of(app, size)
+  screen = player.press(key)
+  (screen, "{player.app.mode} {player.app.game.events}", player.session.has_quit())
 }
 
 // Gran and Dad stand side by side in the second and third lines, behind two price checks.
