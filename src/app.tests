@@ -1,6 +1,6 @@
 // What the keys do. Tab is in shopping.tests, and the keys of a handover are in handovers.tests.
 import random
-import ./helpers { gran, held_by }
+import ./helpers { gran, held_by, line_1, line_2 }
 import ./player { Player, common_keys, outcome_of, player_at_report, player_with_neighbors }
 
 // Sending and moving.
@@ -10,7 +10,7 @@ test "letters fill a basket, and a number sends it to that line" {
   screen = player.press("saMe\x7ft$")
   expect screen.contains("Gran takes aMt_$") and screen.contains("Shelves   aa  ccc")
   expect player.press("2").contains("▸Gran  aMt $")
-  expect player.app.game.store.find(gran)?.lane == 1
+  expect player.app.game.store.find(gran)?.lane == line_2
 }
 
 test "a refusal is shown only until the next key" {
@@ -53,7 +53,7 @@ test "m moves a relative to the back of another line" {
   player = Player.new()
   expect player.press("sa2mg").contains("stay: ~")
   _ = player.press("1")
-  expect player.app.game.store.lanes[0].line.last()?.person == gran
+  expect player.app.game.store.lanes[line_1].line.last()?.person == gran
 }
 
 // Looking at another family.

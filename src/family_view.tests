@@ -1,5 +1,5 @@
 import ./evenings { evening_until }
-import ./helpers { gran, monk, outlook_on, seconds_until_paid, words_of }
+import ./helpers { empty_store, gran, line_1, monk, outlook_on, seconds_until_paid, words_of }
 import ./player { Player, screen_after }
 import ./scenes { scene }
 
@@ -8,9 +8,9 @@ fn status(store: Store, seconds_left: Size, who: Relative) -> Text {
 }
 
 test "a relative won't make it only if they would pay after closing" {
-  var store = Store.new([:marge, :kevin, :dolly, :walt])
-  store.send(monk, [:eggs], false, 0)
-  store.send(gran, [:apple, :milk], true, 0)
+  var store = empty_store()
+  store.send(monk, [:eggs], false, line_1)
+  store.send(gran, [:apple, :milk], true, line_1)
   expect status(store, 54, :elder) == "Gran pays in ~0:54"
   expect status(store, 53, :elder) == "Gran won't make it"
   expect status(store, 53, :parent) == "Dad is free"
@@ -28,7 +28,7 @@ test "a relative's wait is what the register would take" (seed: u32, turn: u8) {
 }
 
 test "the news says who switched to which line, and who handed what to whom" {
-  expect describe(:parks, :switch(:child, 0)) == "Pip switched to line 1"
+  expect describe(:parks, :switch(:child, line_1)) == "Pip switched to line 1"
   expect describe(:yours, :hand(:elder, :parent, [:milk, :eggs])) == "Gran handed Dad 2 items"
 }
 

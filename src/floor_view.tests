@@ -3,7 +3,8 @@ import ./evenings { evening_until, first_seeds, for_each_turn }
 import ./game { Game }
 import ./goods { Good }
 import ./helpers {
-  gran, line_1, line_2, line_3, monk, obi, outlook_on, seconds_until_paid, words_of,
+  empty_store, gran, line_1, line_2, line_3, line_4, monk, obi, outlook_on, seconds_until_paid,
+  words_of,
 }
 import ./people { Person, Relative, Stranger }
 import ./player { Player, game_after, screen_after, screen_of }
@@ -17,9 +18,9 @@ fn footer(store: Store, seconds_left: Size, mode: Mode, lane: LaneIndex) -> Text
 
 // Gran stands behind a monk in the first line, with an apple, milk and a coupon.
 fn store_with_gran() -> Store {
-  var store = Store.new([:marge, :kevin, :dolly, :walt])
-  store.send(monk, [:eggs], false, 0)
-  store.send(gran, [:apple, :milk], true, 0)
+  var store = empty_store()
+  store.send(monk, [:eggs], false, line_1)
+  store.send(gran, [:apple, :milk], true, line_1)
   store
 }
 
@@ -29,16 +30,16 @@ test "the wait that's offered for a switch counts the mover's items and coupon" 
 }
 
 test "a switch is too late only if the basket would be paid for after closing" {
-  expect footer(store_with_gran(), 61, :choosing_line(:elder), 1) == "pay in ~1:01"
-  expect footer(store_with_gran(), 60, :choosing_line(:elder), 1) == "too late: ~1:01"
+  expect footer(store_with_gran(), 61, :choosing_line(:elder), line_2) == "pay in ~1:01"
+  expect footer(store_with_gran(), 60, :choosing_line(:elder), line_2) == "too late: ~1:01"
 }
 
 test "a full line says so, and offers no wait" {
-  var store = Store.new([:marge, :kevin, :dolly, :walt])
-  for stranger in Stranger.all { store.send(:stranger(stranger), [:milk], false, 1) }
-  store.send(gran, [:milk], false, 0)
-  expect footer(store, 600, :choosing_line(:elder), 1) == "full"
-  expect footer(store, 600, :filling(Errand { who: :parent, goods: [:eggs] }), 1) == "full"
+  var store = empty_store()
+  for stranger in Stranger.all { store.send(:stranger(stranger), [:milk], false, line_2) }
+  store.send(gran, [:milk], false, line_1)
+  expect footer(store, 600, :choosing_line(:elder), line_2) == "full"
+  expect footer(store, 600, :filling(Errand { who: :parent, goods: [:eggs] }), line_2) == "full"
 }
 
 fn is_leading(store: Store, seconds_left: Size) -> Bool {
@@ -122,31 +123,31 @@ test "a line's wait is the time until its last shopper has paid" (seed: u32, tur
 
 test "only the items that have been scanned are struck out" {
   var store = store_with_gran()
-  for _ in 0..18 + 8 { _ = store.work(0, _ => false) }
-  store.send(monk, [:eggs], false, 0)
-  expect words_of(shopper(store.lanes[0], 0).filter(each => each.style.strike)) == "a"
-  expect not shopper(store.lanes[0], 1).any(each => each.style.strike)
+  for _ in 0..18 + 8 { _ = store.work(line_1, _ => false) }
+  store.send(monk, [:eggs], false, line_1)
+  expect words_of(shopper(store.lanes[line_1], 0).filter(each => each.style.strike)) == "a"
+  expect not shopper(store.lanes[line_1], 1).any(each => each.style.strike)
 }
 
 test "an estimate that's too late has its star if another basket leads, and the longest fits" {
   var store = Store.new([:marge, :zed, :dolly, :walt])
-  store.send(gran, [:eggs, :flour, :milk, :onion], false, 0)
-  for stranger in Stranger.all[..5] { store.send(:stranger(stranger), Good.all[..8], true, 1) }
+  store.send(gran, [:eggs, :flour, :milk, :onion], false, line_1)
+  for stranger in Stranger.all[..5] { store.send(:stranger(stranger), Good.all[..8], true, line_2) }
   mode = Mode.filling(Errand { who: :parent, goods: [:eggs, :eggs, :apple] })
-  expect estimate(outlook_on(store, 42), mode, 1).text == "too late: ~10:10 ★"
-  expect estimate(outlook_on(store, 41), mode, 1).text == " too late: ~10:10 "
+  expect estimate(outlook_on(store, 42), mode, line_2).text == "too late: ~10:10 ★"
+  expect estimate(outlook_on(store, 41), mode, line_2).text == " too late: ~10:10 "
 }
 
 test "a switch that loses the lead looks like one that's too late, and the longest fits" {
   var store = Store.new([:marge, :zed, :dolly, :walt])
-  store.send(gran, [:eggs, :flour, :milk, :onion], false, 0)
-  store.send(obi, [:eggs, :flour, :milk, :onion], false, 0)
-  for stranger in Stranger.all[..5] { store.send(:stranger(stranger), Good.all[..8], true, 1) }
+  store.send(gran, [:eggs, :flour, :milk, :onion], false, line_1)
+  store.send(obi, [:eggs, :flour, :milk, :onion], false, line_1)
+  for stranger in Stranger.all[..5] { store.send(:stranger(stranger), Good.all[..8], true, line_2) }
   mode = Mode.choosing_line(:elder)
-  expect estimate(outlook_on(store, 614), mode, 1) == run("~10:14 loses lead", bad_news)
-  expect estimate(outlook_on(store, 613), mode, 1) == run(" too late: ~10:14 ", bad_news)
-  expect estimate(outlook_on(store, 614), mode, 2) == run(" ~0:50 loses lead ", bad_news)
-  expect estimate(outlook_on(store, 614), mode, 3) == run(" too many items ", bad_news)
+  expect estimate(outlook_on(store, 614), mode, line_2) == run("~10:14 loses lead", bad_news)
+  expect estimate(outlook_on(store, 613), mode, line_2) == run(" too late: ~10:14 ", bad_news)
+  expect estimate(outlook_on(store, 614), mode, line_3) == run(" ~0:50 loses lead ", bad_news)
+  expect estimate(outlook_on(store, 614), mode, line_4) == run(" too many items ", bad_news)
 }
 
 test "the screen shows each lane's cashier, line and estimate" {

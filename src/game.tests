@@ -73,6 +73,8 @@ test "a refused action doesn't use up the turn" {
   expect game.turn() == :yours
 }
 
+// Payment and cards.
+
 test "a basket reaches the pantry only when it's paid for" (seed: u32) {
   var game = Game.new(seed)
   recipe = game.kitchen(:yours).hand()[0]
@@ -144,6 +146,44 @@ test "a basket that's still in line at closing counts for nothing" {
   expect game.store.find(gran) is not none and game.kitchen(:yours).score() == 0
 }
 
+test "no family is left holding a card that its pantry completes" (seed: u32) {
+  _ = expect_cards_are_cooked(seed)
+}
+
+// Checks each turn of an evening that the computer plays, and returns its events.
+fn expect_cards_are_cooked(seed: u32) -> List<Event> {
+  var game = Game.new(seed)
+  while not game.is_closed() {
+    if game.turn() is some(family) {
+      for card in game.outlook(family).cards() {
+        expect card.ingredients.any(ingredient => ingredient.1 != :paid)
+      }
+    }
+
+    computer_step(edit game)
+  }
+
+  game.events
+}
+
+// Whether a special went to a family at another family's payment, and so from its pantry alone.
+fn has_special_from_pantry(events: [Event]) -> Bool {
+  var payer: Family? = none
+  for event in events {
+    if event is :paid(person) { payer = person.family() }
+    if event is :cooked(family, recipe) and recipe.is_special and payer != family { return true }
+  }
+
+  false
+}
+
+test "a new special goes at once to a family that has it in the pantry" {
+  evenings = first_seeds(100).map(seed => expect_cards_are_cooked(seed))
+  expect evenings.any(events => has_special_from_pantry(events))
+}
+
+// Bad tags.
+
 test "about one item in fifteen needs a price check" {
   bad = List
     .filled_by(15_000, serial => Item { good: :milk, serial })
@@ -161,6 +201,23 @@ test "the cashiers on duty don't give away the first items' tags" {
     }
   }
 }
+
+test "the news reports each price check as it's called, and no other" (seed: u32) {
+  for_each_step(seed, (before, after) => {
+    var called = List<Event>()
+    for index in 0..lane_count {
+      lane = after.store.lanes[index]
+      if lane.check_left <= before.store.lanes[index].check_left { continue }
+      item = lane.line[0].basket.items[lane.scanned_count() - 1]
+      expect has_bad_tag(seed, item)
+      called.push(:price_check(index, item.good))
+    }
+
+    expect after.events[before.events.size..].filter(event => event is :price_check(_, _)) == called
+  })
+}
+
+// Items, coupons, deliveries and strangers.
 
 test "nobody is in two places, and no item is in two baskets or comes back" (seed: u32) {
   var gone = Set<Int>()
@@ -215,55 +272,4 @@ test "a stranger comes in only as a minute begins, to the shortest line that tak
     choices = after.store.lanes.first_items(if stranger.basket.items.size > 3 { 3 } else { 4 })
     expect choices.all(lane => lane.line.size >= joined.size - 1)
   })
-}
-
-test "the news reports each price check as it's called, and no other" (seed: u32) {
-  for_each_step(seed, (before, after) => {
-    var called = List<Event>()
-    for index in 0..lane_count {
-      lane = after.store.lanes[index]
-      if lane.check_left <= before.store.lanes[index].check_left { continue }
-      item = lane.line[0].basket.items[lane.scanned_count() - 1]
-      expect has_bad_tag(seed, item)
-      called.push(:price_check(index, item.good))
-    }
-
-    expect after.events[before.events.size..].filter(event => event is :price_check(_, _)) == called
-  })
-}
-
-test "no family is left holding a card that its pantry completes" (seed: u32) {
-  _ = expect_cards_are_cooked(seed)
-}
-
-// Checks each turn of an evening that the computer plays, and returns its events.
-fn expect_cards_are_cooked(seed: u32) -> List<Event> {
-  var game = Game.new(seed)
-  while not game.is_closed() {
-    if game.turn() is some(family) {
-      for card in game.outlook(family).cards() {
-        expect card.ingredients.any(ingredient => ingredient.1 != :paid)
-      }
-    }
-
-    computer_step(edit game)
-  }
-
-  game.events
-}
-
-// Whether a special went to a family at another family's payment, and so from its pantry alone.
-fn has_special_from_pantry(events: [Event]) -> Bool {
-  var payer: Family? = none
-  for event in events {
-    if event is :paid(person) { payer = person.family() }
-    if event is :cooked(family, recipe) and recipe.is_special and payer != family { return true }
-  }
-
-  false
-}
-
-test "a new special goes at once to a family that has it in the pantry" {
-  evenings = first_seeds(100).map(seed => expect_cards_are_cooked(seed))
-  expect evenings.any(events => has_special_from_pantry(events))
 }

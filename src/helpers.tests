@@ -26,6 +26,8 @@ pub const line_2: LaneIndex = 1
 pub const line_3: LaneIndex = 2
 pub const line_4: LaneIndex = 3
 
+pub fn empty_store() -> Store { Store.new([:marge, :kevin, :dolly, :walt]) }
+
 pub fn basket_of(goods: [Good], has_coupon: Bool = false) -> Basket {
   var items = List<Item>()
   for serial, good in goods { items.push(Item { good, serial }) }

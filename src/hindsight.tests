@@ -6,7 +6,7 @@ import ./evenings {
   wait_for_turn,
 }
 import ./game { Game }
-import ./helpers { dad, gran, line_1, line_3, monk, seconds_until_paid }
+import ./helpers { dad, empty_store, gran, line_1, line_2, line_3, monk, seconds_until_paid }
 import ./people { Family, Relative }
 import ./player { Report, screen_after }
 import ./scenes { scene }
@@ -139,13 +139,13 @@ test "over sixty evenings, hundreds of rows are compared with and without such a
 }
 
 test "a place that was given up moves forward when those ahead of it leave" {
-  var before = Store.new([:marge, :kevin, :dolly, :walt])
-  before.send(:relative(:parks, :elder), [:milk], true, 0)
-  before.send(:relative(:yours, :elder), [:eggs], false, 0)
+  var before = empty_store()
+  before.send(:relative(:parks, :elder), [:milk], true, line_1)
+  before.send(:relative(:yours, :elder), [:eggs], false, line_1)
   var after = copy before
-  from = after.switch(:relative(:yours, :elder), 2)
+  from = after.switch(:relative(:yours, :elder), line_3)
   var change = LineChange.new(before, from, after, 60, took_lead_in: none)
-  _ = after.switch(:relative(:parks, :elder), 1)
+  _ = after.switch(:relative(:parks, :elder), line_2)
   change.follow(after, 60)
 
   review = change.review(after, 600, [], _ => false)
@@ -162,8 +162,8 @@ fn verdict_for(paid_if_stayed: Int?, paid_after_moving: Int?) -> Verdict {
   Review {
     person,
     time: 0,
-    from: 0,
-    to: 1,
+    from: line_1,
+    to: line_2,
     expected_saving: 0,
     paid_if_stayed,
     paid_after_moving,

@@ -2,7 +2,7 @@ import random
 import ./evenings { first_seeds, for_each_moment, wait_step }
 import ./game { Game }
 import ./goods { Good }
-import ./helpers { gran, obi, paul, pearl }
+import ./helpers { gran, line_1, line_2, line_3, obi, paul, pearl }
 import ./kitchens { FaceUp }
 import ./lanes { Lane }
 import ./store { Store }
@@ -28,16 +28,17 @@ test "with nobody in line, everyone needs it all and nobody leads" {
 
 test "times come first, and then the fewest items needed" {
   var store = even_store()
-  store.send(pearl, [:milk], false, 0)
+  store.send(pearl, [:milk], false, line_1)
   expect race_in(store).order() == [:parks, :yours, :okafors] and race_in(store).leader is none
-  store.send(obi, lasagna, false, 0)
+  store.send(obi, lasagna, false, line_1)
   expect race_in(store).order() == [:okafors, :parks, :yours]
-  store.send(gran, lasagna, false, 2)
+  store.send(gran, lasagna, false, line_3)
   expect race_in(store).order() == [:yours, :okafors, :parks] and race_in(store).leader == :yours
 }
 
 test "of two equal times, the lower lane leads" {
-  (grans_lane, obis_lane, leader) = each((0, 1, Family.yours), (2, 1, Family.okafors))
+  (grans_lane, obis_lane, leader) =
+    each((line_1, line_2, Family.yours), (line_3, line_2, Family.okafors))
   var store = even_store()
   store.send(gran, lasagna, false, grans_lane)
   store.send(obi, lasagna, false, obis_lane)
@@ -46,7 +47,7 @@ test "of two equal times, the lower lane leads" {
 
 test "a basket that's due after closing gives no time, and its items are still needed" {
   var store = even_store()
-  store.send(pearl, lasagna, false, 0)
+  store.send(pearl, lasagna, false, line_1)
   expect race_in(store, seconds_left: 42).leader == :parks
   expect race_in(store, seconds_left: 41).leader is none
   expect race_in(store, seconds_left: 41) == race_in(even_store())
@@ -54,16 +55,16 @@ test "a basket that's due after closing gives no time, and its items are still n
 
 test "a family's time is that of the basket that completes the special, and not of its last" {
   var store = even_store()
-  store.send(paul, [:milk], false, 0)
-  store.send(pearl, [:pasta, :tomato, :onion], false, 1)
-  store.send(:relative(:parks, :child), [:eggs], false, 1)
-  expect race_in(store).entrants[0] == Entrant { family: :parks, prospect: :due(34, 1) }
+  store.send(paul, [:milk], false, line_1)
+  store.send(pearl, [:pasta, :tomato, :onion], false, line_2)
+  store.send(:relative(:parks, :child), [:eggs], false, line_2)
+  expect race_in(store).entrants[0] == Entrant { family: :parks, prospect: :due(34, line_2) }
 }
 
 test "the special can't call on the items of a card that's fully marked" {
   var store = even_store()
-  store.send(pearl, [:pasta, :tomato, :onion], false, 0)
-  store.send(paul, [:milk], false, 0)
+  store.send(pearl, [:pasta, :tomato, :onion], false, line_1)
+  store.send(paul, [:milk], false, line_1)
   expect race_in(store).entrants[0]
     == Entrant { family: :parks, prospect: :needs([:pasta, :tomato, :onion]) }
 }

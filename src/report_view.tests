@@ -3,7 +3,7 @@ import ./evenings {
   first_seeds, for_each_moment, for_each_step, wait_for_closing, wait_for_turn, whole_evening,
 }
 import ./game { Event }
-import ./helpers { gran, line_1, line_2, line_3, makers_of, monk, shoppers_in, words_of }
+import ./helpers { gran, line_1, line_2, line_3, line_4, makers_of, monk, shoppers_in, words_of }
 import ./people { Person }
 import ./player { Player, Report, game_after, player_at_report, screen_after, screen_of }
 import ./race { Race }
@@ -20,8 +20,8 @@ fn words_for(expected_saving: Int, paid_if_stayed: Int?, paid_after_moving: Int?
   review = Review {
     person: :relative(:yours, :child),
     time: 120,
-    from: 3,
-    to: 0,
+    from: line_4,
+    to: line_1,
     expected_saving,
     paid_if_stayed,
     paid_after_moving,
@@ -140,9 +140,9 @@ fn evening_of(seed: u32, actions: [Action]) -> Game {
 
 // In evening 4, Gran is still waiting next to Dad on the turn after these.
 const gran_switches: List<Action> = [
-  :send(:elder, Trip { goods: [:apple], lane: 1 }),
-  :send(:parent, Trip { goods: [:bread], lane: 2 }),
-  :switch(:elder, 2),
+  :send(:elder, Trip { goods: [:apple], lane: line_2 }),
+  :send(:parent, Trip { goods: [:bread], lane: line_3 }),
+  :switch(:elder, line_3),
 ]
 
 test "the footnote explains the star, when the only change has one" {
@@ -212,8 +212,8 @@ test "the longest row keeps its ★, even beside a scroll bar" {
   review = Review {
     person: :relative(:parks, :elder),
     time: 1020,
-    from: 3,
-    to: 0,
+    from: line_4,
+    to: line_1,
     expected_saving: -600,
     paid_if_stayed: none,
     paid_after_moving: none,

@@ -3,8 +3,8 @@ import ./evenings { computer_step, evening_until, first_seeds, for_each_turn, wa
 import ./game { Game }
 import ./goods { Good }
 import ./helpers {
-  clown, goods_of, gran, line_1, line_2, line_3, line_4, monk, nurse, obi, oma, outlook_on, paul,
-  pearl, seconds_until_paid,
+  clown, empty_store, goods_of, gran, line_1, line_2, line_3, line_4, monk, nurse, obi, oma,
+  outlook_on, paul, pearl, seconds_until_paid,
 }
 import ./player { rivals_move, screen_of }
 import ./race { Race }
@@ -14,9 +14,9 @@ import ./store { Spot, Store }
 
 // Three of the family's relatives stand in the first line, behind a monk.
 fn crowded_store(family: Family) -> Store {
-  var store = Store.new([:marge, :kevin, :dolly, :walt])
-  store.send(monk, [:milk, :eggs, :flour, :bread], false, 0)
-  for who in Relative.all { store.send(:relative(family, who), [:pasta], false, 0) }
+  var store = empty_store()
+  store.send(monk, [:milk, :eggs, :flour, :bread], false, line_1)
+  for who in Relative.all { store.send(:relative(family, who), [:pasta], false, line_1) }
   store
 }
 
@@ -26,34 +26,34 @@ fn choice(family: Family, store: Store, seconds_left: Size = 900) -> Action {
 
 test "a free relative is sent for the special, to the quickest lane that will take it" {
   expect choice(:okafors, Store.new([:walt, :zed, :marge, :kevin]))
-    == :send(:elder, Trip { goods: [:eggs, :flour, :milk, :onion], lane: 1 })
+    == :send(:elder, Trip { goods: [:eggs, :flour, :milk, :onion], lane: line_2 })
 }
 
 test "nobody is sent who couldn't pay before closing" {
-  expect choice(:parks, Store.new([:marge, :kevin, :dolly, :walt]), seconds_left: 12) == :wait
+  expect choice(:parks, empty_store(), seconds_left: 12) == :wait
 }
 
 test "with nobody free, the relative who gains most switches to the quickest line" {
-  expect choice(:okafors, crowded_store(:okafors)) == :switch(:child, 1)
+  expect choice(:okafors, crowded_store(:okafors)) == :switch(:child, line_2)
 }
 
 test "a small saving gives way to a new trip, unless it beats closing time" {
-  var store = Store.new([:marge, :kevin, :dolly, :walt])
-  store.send(monk, [:milk], false, 0)
-  store.send(:relative(:parks, :parent), [:pasta], false, 0)
-  wait = store.wait_at(Spot { lane: 0, place: 1 })
+  var store = empty_store()
+  store.send(monk, [:milk], false, line_1)
+  store.send(:relative(:parks, :parent), [:pasta], false, line_1)
+  wait = store.wait_at(Spot { lane: line_1, place: 1 })
   expect choice(:parks, store, seconds_left: wait) is :send(:elder, _)
-  expect choice(:parks, store, seconds_left: wait - 1) == :switch(:parent, 1)
+  expect choice(:parks, store, seconds_left: wait - 1) == :switch(:parent, line_2)
 }
 
 test "a basket is handed to a neighbor who will get it through sooner" {
   var store = Store.new([:walt, :kevin, :dolly, :marge])
-  store.send(:relative(:parks, :elder), [:milk], false, 1)
-  store.send(:stranger(:clown), [:apple, :onion, :lemon], true, 1)
-  store.send(monk, [:apple, :onion, :lemon, :carrot], true, 2)
-  store.send(:stranger(:judge), [:apple, :onion, :lemon], true, 3)
-  store.send(:stranger(:coach), Good.all[..8], true, 0)
-  store.send(:relative(:parks, :child), [:pasta, :eggs], false, 0)
+  store.send(:relative(:parks, :elder), [:milk], false, line_2)
+  store.send(:stranger(:clown), [:apple, :onion, :lemon], true, line_2)
+  store.send(monk, [:apple, :onion, :lemon, :carrot], true, line_3)
+  store.send(:stranger(:judge), [:apple, :onion, :lemon], true, line_4)
+  store.send(:stranger(:coach), Good.all[..8], true, line_1)
+  store.send(:relative(:parks, :child), [:pasta, :eggs], false, line_1)
   expect choice(:parks, store) == :hand(:child, :elder, [:pasta, :eggs])
 }
 
@@ -75,9 +75,9 @@ test "a shortcut's waits are what the registers would take" (seed: u32, turn: u8
 }
 
 test "a basket that's handed back along the line is counted once" {
-  var store = Store.new([:marge, :kevin, :dolly, :walt])
-  store.send(:relative(:parks, :elder), [:milk], false, 0)
-  store.send(:relative(:parks, :child), [:eggs], false, 0)
+  var store = empty_store()
+  store.send(:relative(:parks, :elder), [:milk], false, line_1)
+  store.send(:relative(:parks, :child), [:eggs], false, line_1)
   found = shortcuts(outlook_on(store, 900, :parks))
   expect found.first_where(each => each.action is :hand(:elder, :child, _))?.wait_after
     == 8 + 8 + 10

@@ -1,5 +1,5 @@
 import ./app { App }
-import ./helpers { buy, dad, gran, line_1, line_2, monk, obi }
+import ./helpers { buy, dad, empty_store, gran, line_1, line_2, monk, obi }
 import ./kitchens { Kitchen }
 import ./player { Player, screen_after }
 import ./scenes { scene, unrelated_hands }
@@ -7,10 +7,7 @@ import ./scenes { scene, unrelated_hands }
 type Scene { store: Store, kitchen: Kitchen, special: Recipe = :quiche, seconds_left: Size = 600 }
 
 fn Scene.new() -> Scene {
-  Scene {
-    store: Store.new([:marge, :kevin, :dolly, :walt]),
-    kitchen: Kitchen.new([:custard, :slaw, :pizza, :juice]),
-  }
+  Scene { store: empty_store(), kitchen: Kitchen.new([:custard, :slaw, :pizza, :juice]) }
 }
 
 fn Scene.outlook(self) -> Outlook {
@@ -26,15 +23,15 @@ fn Scene.outlook(self) -> Outlook {
 test "the list leaves out what's paid for and what's in your own baskets" {
   var scene = Scene.new()
   buy(edit scene.kitchen, [:apple, :flour])
-  scene.store.send(gran, [:eggs, :milk], false, 0)
-  scene.store.send(:relative(:parks, :child), [:carrot], false, 0)
+  scene.store.send(gran, [:eggs, :milk], false, line_1)
+  scene.store.send(:relative(:parks, :child), [:carrot], false, line_1)
   expect scene.outlook().shopping_list() == [:eggs, :flour, :milk, :onion, :carrot, :tomato, :onion]
 }
 
 test "an item appears on one card only" {
   var scene = Scene.new()
   buy(edit scene.kitchen, [:eggs])
-  scene.store.send(gran, [:milk], false, 0)
+  scene.store.send(gran, [:milk], false, line_1)
   cards = scene.outlook().cards()
   expect cards[1] == Card { recipe: :custard, ingredients: [(:eggs, :paid), (:milk, :in_line)] }
   expect cards[0].missing() == Recipe.quiche.needs
@@ -45,7 +42,7 @@ test "the suggestion completes the best card that it can" {
   expect scene.outlook().suggestion(4) == Recipe.quiche.needs
   expect scene.outlook().suggestion(3) == Recipe.pizza.needs
 
-  scene.store.send(:relative(:parks, :child), [:flour, :flour, :flour], false, 0)
+  scene.store.send(:relative(:parks, :child), [:flour, :flour, :flour], false, line_1)
   expect scene.outlook().suggestion(4).sorted_by(good => Int(good))
     == [:apple, :carrot, :eggs, :milk]
 }
@@ -76,23 +73,24 @@ const spaghetti_marked = ".... ~~~ .~ ..."
 
 test "the marks follow the estimates, and change in the second that a price check is called" {
   var scene = lasagna_scene()
-  scene.store.send(gran, [:pasta, :tomato, :onion], false, 0)
-  scene.store.send(dad, [:milk], false, 1)
-  while scene.store.lanes[1].check_left == 0 {
+  scene.store.send(gran, [:pasta, :tomato, :onion], false, line_1)
+  scene.store.send(dad, [:milk], false, line_2)
+  while scene.store.lanes[line_2].check_left == 0 {
     expect scene.marks() == lasagna_marked
-    _ = scene.store.work(1, _ => true)
+    _ = scene.store.work(line_2, _ => true)
   }
 
   expect scene.marks() == spaghetti_marked
 }
 
 test "with equal estimates, the basket in the lower lane counts as first" {
-  (grans_lane, dads_lane, expected) = each((0, 1, spaghetti_marked), (1, 0, lasagna_marked))
+  (grans_lane, dads_lane, expected) =
+    each((line_1, line_2, spaghetti_marked), (line_2, line_1, lasagna_marked))
   var scene = lasagna_scene()
   scene.store.send(gran, [:pasta, :tomato, :onion], false, grans_lane)
   scene.store.send(dad, [:milk], false, dads_lane)
   for _ in 0..16 { _ = scene.store.work(grans_lane, _ => false) }
-  expect scene.store.lanes[0].wait_for(1) == scene.store.lanes[1].wait_for(1)
+  expect scene.store.lanes[line_1].wait_for(1) == scene.store.lanes[line_2].wait_for(1)
   expect scene.marks() == expected
 }
 
@@ -100,21 +98,21 @@ test "a basket that's being filled comes after one that's in time, and counts ho
   (seconds_left, expected) =
     each((34, spaghetti_marked), (33, ".... ... .~ ..."), (1, ".... ... .~ ..."))
   var scene = Scene { ..lasagna_scene(), seconds_left }
-  scene.store.send(gran, [:pasta, :tomato, :onion], false, 0)
+  scene.store.send(gran, [:pasta, :tomato, :onion], false, line_1)
   expect scene.marks(picked: [:milk]) == expected
 }
 
 test "the special comes first, and uses the pantry as well as the basket" {
   var scene = lasagna_scene()
   buy(edit scene.kitchen, [:tomato, :onion])
-  scene.store.send(gran, [:pasta, :milk], false, 0)
+  scene.store.send(gran, [:pasta, :milk], false, line_1)
   expect scene.marks() == "~✓~✓ ... .. ..."
 }
 
 test "the card that's completed first takes the paid items" {
   var scene = lasagna_scene()
   buy(edit scene.kitchen, [:milk])
-  scene.store.send(gran, [:milk, :eggs], false, 0)
+  scene.store.send(gran, [:milk, :eggs], false, line_1)
   expect scene.marks(picked: [:pasta, :tomato, :onion]) == "~~~~ ... ~✓ ..."
 }
 
@@ -136,7 +134,7 @@ test "what's left goes to the card that's nearest to complete, or the first in a
 test "a card that isn't turned up yet plays no part" {
   // The kitchen would turn up Slaw after the Custard, and make it with Gran's apple.
   var scene = lasagna_scene()
-  scene.store.send(gran, [:eggs, :milk, :apple, :carrot], false, 0)
+  scene.store.send(gran, [:eggs, :milk, :apple, :carrot], false, line_1)
   expect scene.marks(picked: [:apple, :flour]) == ".... ... ~~ ~~~"
 }
 

@@ -1,10 +1,11 @@
 import ./evenings { first_seeds, for_each_step }
-import ./helpers { dad, gran, held_by, items_in, kit, monk, seconds_until_paid, shoppers_in }
+import ./helpers {
+  dad, empty_store, gran, held_by, items_in, kit, line_1, line_2, line_3, monk, seconds_until_paid,
+  shoppers_in,
+}
 
 // This lets scenes.tests reach the shelves.
 pub fn sell_out(edit store: Store, good: Good) { store.shelves.retain(each => each != good) }
-
-fn empty_store() -> Store { Store.new([:marge, :kevin, :dolly, :walt]) }
 
 fn Store.people(self, lane: LaneIndex) -> List<Person> {
   @lanes[lane].line.map(shopper => shopper.person)
@@ -16,74 +17,74 @@ fn Store.run(edit self, lane: LaneIndex, seconds: Int) {
 
 test "a relative takes goods from the shelves, and a stranger doesn't" {
   var store = empty_store()
-  store.send(gran, [:milk, :milk, :apple], false, 0)
-  store.send(monk, [:milk, :milk], false, 0)
+  store.send(gran, [:milk, :milk, :apple], false, line_1)
+  store.send(monk, [:milk, :milk], false, line_1)
   expect store.stock(:milk) == 1 and store.stock(:apple) == 2
-  expect store.people(0) == [gran, monk]
-  expect store.send(dad, [:milk, :milk], false, 1) fails :sold_out
+  expect store.people(line_1) == [gran, monk]
+  expect store.send(dad, [:milk, :milk], false, line_2) fails :sold_out
 }
 
 test "a delivery fills a shelf only as far as it has room" {
   var store = empty_store()
-  store.send(gran, [:milk, :milk], false, 0)
+  store.send(gran, [:milk, :milk], false, line_1)
   store.restock([:milk, :eggs])
   expect store.stock(:milk) == 2 and store.stock(:eggs) == 3
 }
 
 test "a basket has to fit the relative and the lane" {
   var store = empty_store()
-  expect store.send(gran, [], false, 0) fails :no_items
-  expect store.send(gran, Good.all[..5], false, 0) fails :over_armful
+  expect store.send(gran, [], false, line_1) fails :no_items
+  expect store.send(gran, Good.all[..5], false, line_1) fails :over_armful
   expect store.send(gran, Good.all[..4], false, express_lane) fails :over_limit
   store.send(gran, Good.all[..3], false, express_lane)
-  store.send(dad, Good.all[..4], false, 0)
-  expect store.send(gran, [:milk], false, 0) fails :already_in_line
+  store.send(dad, Good.all[..4], false, line_1)
+  expect store.send(gran, [:milk], false, line_1) fails :already_in_line
   expect store.switch(dad, express_lane) fails :over_limit
 }
 
 test "a full line takes nobody else" {
   var store = empty_store()
-  for stranger in people.Stranger.all { store.send(:stranger(stranger), [:milk], false, 0) }
-  expect store.send(gran, [:milk], false, 0) fails :line_full
-  store.send(gran, [:milk], false, 1)
-  expect store.switch(gran, 0) fails :line_full
+  for stranger in people.Stranger.all { store.send(:stranger(stranger), [:milk], false, line_1) }
+  expect store.send(gran, [:milk], false, line_1) fails :line_full
+  store.send(gran, [:milk], false, line_2)
+  expect store.switch(gran, line_1) fails :line_full
 }
 
 test "each family has three coupons" {
   var store = empty_store()
-  for person in [gran, dad, kit] { store.send(person, [:milk], true, 0) }
-  store.run(0, 28)
-  expect store.send(gran, [:eggs], true, 0) fails :no_coupons
+  for person in [gran, dad, kit] { store.send(person, [:milk], true, line_1) }
+  store.run(line_1, 28)
+  expect store.send(gran, [:eggs], true, line_1) fails :no_coupons
   expect store.coupons_left(:yours) == 0 and store.coupons_left(:parks) == 3
 }
 
 test "anyone who switches joins the back, even on coming back" {
   var store = empty_store()
-  for person in [gran, dad, kit] { store.send(person, [:milk], false, 0) }
-  store.send(monk, [:eggs], false, 1)
-  expect store.switch(dad, 1) == Spot { lane: 0, place: 1 }
-  expect store.people(0) == [gran, kit] and store.people(1) == [monk, dad]
-  _ = store.switch(dad, 0)
-  expect store.people(0) == [gran, kit, dad]
+  for person in [gran, dad, kit] { store.send(person, [:milk], false, line_1) }
+  store.send(monk, [:eggs], false, line_2)
+  expect store.switch(dad, line_2) == Spot { lane: line_1, place: 1 }
+  expect store.people(line_1) == [gran, kit] and store.people(line_2) == [monk, dad]
+  _ = store.switch(dad, line_1)
+  expect store.people(line_1) == [gran, kit, dad]
 }
 
 test "a shopper can switch until the cashier starts" {
   var store = empty_store()
-  expect store.switch(gran, 1) fails :not_in_line
-  store.send(gran, [:milk], false, 0)
-  expect store.switch(gran, 0) fails :same_line
-  _ = store.switch(gran, 1)
-  store.run(1, 1)
-  expect store.switch(gran, 0) fails :being_served
+  expect store.switch(gran, line_2) fails :not_in_line
+  store.send(gran, [:milk], false, line_1)
+  expect store.switch(gran, line_1) fails :same_line
+  _ = store.switch(gran, line_2)
+  store.run(line_2, 1)
+  expect store.switch(gran, line_1) fails :being_served
 }
 
 test "a bad tag doesn't show in the estimate until it's scanned" {
   var store = empty_store()
-  store.send(gran, [:milk], false, 0)
-  spot = Spot { lane: 0, place: 0 }
+  store.send(gran, [:milk], false, line_1)
+  spot = Spot { lane: line_1, place: 0 }
   for second in 0..8 {
     expect store.wait_at(spot) == 18 - second
-    _ = store.work(0, _ => true)
+    _ = store.work(line_1, _ => true)
   }
 
   expect store.wait_at(spot) == 10 + 120
@@ -91,36 +92,36 @@ test "a bad tag doesn't show in the estimate until it's scanned" {
 
 test "handing over some items leaves both relatives in their places" {
   var store = empty_store()
-  store.send(gran, [:milk, :apple, :milk], false, 0)
-  store.send(dad, [:eggs], false, 1)
+  store.send(gran, [:milk, :apple, :milk], false, line_1)
+  store.send(dad, [:eggs], false, line_2)
   expect store.hand(:yours, :elder, :parent, []) fails :no_items
   expect store.hand(:yours, :elder, :parent, [:apple, :apple]) fails :not_in_basket
   store.hand(:yours, :elder, :parent, [:apple, :milk])
   expect held_by(store, gran).goods() == [:milk]
     and held_by(store, dad).goods() == [:eggs, :apple, :milk]
-  expect store.people(0) == [gran] and store.people(1) == [dad]
+  expect store.people(line_1) == [gran] and store.people(line_2) == [dad]
 }
 
 test "handing over everything frees the giver and their coupon" {
   var store = empty_store()
-  store.send(gran, [:milk], false, 0)
-  store.send(dad, [:eggs], true, 0)
-  store.send(monk, [:eggs], false, 0)
+  store.send(gran, [:milk], false, line_1)
+  store.send(dad, [:eggs], true, line_1)
+  store.send(monk, [:eggs], false, line_1)
   store.hand(:yours, :parent, :elder, [:eggs])
-  expect store.people(0) == [gran, monk] and store.coupons_left(:yours) == 3
+  expect store.people(line_1) == [gran, monk] and store.coupons_left(:yours) == 3
 }
 
 test "neighbors are at most one lane and one place apart" {
-  lane = each(0..3)
+  lane = each(line_1, line_2, line_3)
   place = each(0..3)
   var store = empty_store()
-  store.send(gran, [:milk], false, 0)
+  store.send(gran, [:milk], false, line_1)
   for stranger in people.Stranger.all[..place] {
     store.send(:stranger(stranger), [:milk], false, lane)
   }
 
   store.send(dad, [:eggs], false, lane)
-  if [(0, 0), (1, 0), (1, 1)].has((lane, place)) {
+  if [(line_1, 0), (line_2, 0), (line_2, 1)].has((lane, place)) {
     store.hand(:yours, :parent, :elder, [:eggs])
   } else {
     expect store.hand(:yours, :parent, :elder, [:eggs]) fails :not_neighbors
@@ -131,20 +132,20 @@ test "neighbors are at most one lane and one place apart" {
 
 test "a shopper at the register takes items until the last is scanned, and gives none" {
   var store = empty_store()
-  store.send(gran, [:milk], false, 0)
-  store.send(dad, [:eggs, :apple], false, 0)
-  store.run(0, 7)
+  store.send(gran, [:milk], false, line_1)
+  store.send(dad, [:eggs, :apple], false, line_1)
+  store.run(line_1, 7)
   expect store.hand(:yours, :elder, :parent, [:milk]) fails :being_served
   store.hand(:yours, :parent, :elder, [:eggs])
-  store.run(0, 9)
+  store.run(line_1, 9)
   expect store.hand(:yours, :parent, :elder, [:apple]) fails :already_paying
 }
 
 test "handing over can't get around the express limit or overfill a basket" {
   var store = empty_store()
   store.send(gran, Good.all[..2], false, express_lane)
-  store.send(dad, Good.all[..4], false, 2)
-  store.send(kit, Good.all[..4], false, 2)
+  store.send(dad, Good.all[..4], false, line_3)
+  store.send(kit, Good.all[..4], false, line_3)
   expect store.hand(:yours, :parent, :elder, Good.all[..2]) fails :basket_full
   store.hand(:yours, :child, :parent, Good.all[..4])
   expect store.hand(:yours, :elder, :parent, [:apple]) fails :basket_full
@@ -152,7 +153,7 @@ test "handing over can't get around the express limit or overfill a basket" {
 }
 
 test "a split gives a free relative the items in the order picked, and leaves the coupon" {
-  lane = each(0, express_lane)
+  lane = each(line_1, express_lane)
   var store = empty_store()
   store.send(gran, [:milk, :apple, :eggs], true, lane)
   items = held_by(store, gran).items
@@ -165,15 +166,15 @@ test "a split gives a free relative the items in the order picked, and leaves th
 
 test "a split doesn't let the taker cut in ahead of anyone" {
   var store = empty_store()
-  store.send(gran, [:milk, :eggs], false, 0)
-  store.send(monk, [:eggs], false, 0)
+  store.send(gran, [:milk, :eggs], false, line_1)
+  store.send(monk, [:eggs], false, line_1)
   store.split(:yours, :elder, :parent, [:eggs])
-  expect store.people(0) == [gran, monk, dad]
+  expect store.people(line_1) == [gran, monk, dad]
 }
 
 test "a split of all but the first item leaves that one, though another is like it" {
   var store = empty_store()
-  store.send(gran, [:apple, :milk, :apple], false, 0)
+  store.send(gran, [:apple, :milk, :apple], false, line_1)
   items = held_by(store, gran).items
   store.split(:yours, :elder, :parent, [:milk, :apple])
   expect held_by(store, gran).items == items[..1] and held_by(store, dad).items == items[1..]
@@ -181,7 +182,7 @@ test "a split of all but the first item leaves that one, though another is like 
 
 test "a split has to leave something in both baskets" {
   var store = empty_store()
-  store.send(gran, [:milk, :eggs], false, 0)
+  store.send(gran, [:milk, :eggs], false, line_1)
   expect store.split(:yours, :elder, :parent, []) fails :no_items
   expect store.split(:yours, :elder, :parent, [:apple]) fails :not_in_basket
   expect store.split(:yours, :elder, :parent, [:eggs, :milk]) fails :nothing_kept
@@ -192,16 +193,19 @@ test "a split has to leave something in both baskets" {
 test "a split needs a giver who is waiting, and a taker who is free" {
   var store = empty_store()
   expect store.split(:yours, :elder, :parent, [:milk]) fails :not_in_line
-  store.send(gran, [:milk, :eggs], false, 0)
+  store.send(gran, [:milk, :eggs], false, line_1)
   expect store.split(:yours, :elder, :elder, [:milk]) fails :already_in_line
-  store.run(0, 1)
+  store.run(line_1, 1)
   expect store.split(:yours, :elder, :parent, [:milk]) fails :being_served
 }
 
 test "a split can bring a sixth person into a line, but not a seventh" {
   var store = empty_store()
-  store.send(gran, [:milk, :eggs, :apple], false, 0)
-  for stranger in people.Stranger.all[..4] { store.send(:stranger(stranger), [:milk], false, 0) }
+  store.send(gran, [:milk, :eggs, :apple], false, line_1)
+  for stranger in people.Stranger.all[..4] {
+    store.send(:stranger(stranger), [:milk], false, line_1)
+  }
+
   store.split(:yours, :elder, :parent, [:milk])
   expect store.split(:yours, :elder, :child, [:eggs]) fails :line_full
 }
