@@ -13,6 +13,15 @@ test "letters fill a basket, and a number sends it to that line" {
   expect player.app.game.store.find(gran)?.lane == line_2
 }
 
+test "a second $ takes the coupon back, and no fourth relative can be sent" {
+  var player = Player.new()
+  expect player.press("sa$").footers()[line_2] == "pay in ~2:02"
+  expect player.press("$").footers()[line_2] == "pay in ~1:27"
+  screen = player.press("2sb3se3s")
+  expect screen.prompt() == "All three are in line. Move one, hand items over or wait."
+  expect screen.clock().text == "Closes in 15:00" and screen.contains("coupons left: 3")
+}
+
 test "a refusal is shown only until the next key" {
   var player = Player.new()
   expect player.press("saaaa").contains("no more of that on the shelf")

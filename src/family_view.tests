@@ -1,4 +1,5 @@
 import ./evenings { evening_until }
+import ./game { Game }
 import ./helpers { empty_store, gran, line_1, monk, outlook_on, seconds_until_paid, words_of }
 import ./player { Player, screen_after }
 import ./scenes { scene }
@@ -35,6 +36,12 @@ test "the news says who switched to which line, and who handed what to whom" {
 test "the news tells what the other families did" {
   var player = Player.new()
   expect player.press("w ").contains("Obi joined line")
+}
+
+test "the news from before your latest turn is faint" {
+  news = screen_after(Game.new(4), "s\t3sb3 ").news()
+  expect news[5] == run("Dad joined line 3", Style { color: :cyan, bold: true })
+  expect news[..5].all(line => line.style == Style { dim: true })
 }
 
 test "the screen shows your cards, the shelves and your list" {

@@ -160,6 +160,12 @@ test "the screen shows each lane's cashier, line and estimate" {
   }
 }
 
+test "the clock turns red for the last three minutes" {
+  var player = Player.new()
+  expect player.press("s\t3sb3 {"w".repeat(12)} ").clock() == run("Closes in 4:00")
+  expect player.press("w ").clock() == run("Closes in 3:00", Style { color: :red, bold: true })
+}
+
 test "the estimate that's offered is the one that the relative then has" {
   var player = Player.new()
   screen = player.press("sao$")

@@ -3,6 +3,7 @@ import ./evenings { first_seeds, for_each_turn, wait_seconds, wait_step }
 import ./game { Event, Game }
 import ./goods { Good }
 import ./helpers { dad, gran, held_by, line_1, line_2, line_3, line_4, monk, nurse, obi }
+import ./ink { minutes }
 import ./people { Person, Stranger }
 import ./player { Player, game_after, player_with_neighbors, screen_after, screen_of }
 import ./scenes { Arrival, scene, unrelated_hands }
@@ -150,6 +151,14 @@ test "Esc takes back what a split would give" {
   expect_no_change(game, "hgdbe\x1b")
 }
 
+test "the race under the rules shows what a split would give" {
+  expect screen_after(Game.new(4), "s\t3hgd?").prompt().starts_with("★ You ~4:15")
+
+  var player = Player.new()
+  expect player.press("s\t3hgdl?").prompt() == "★ You ~4:25  Okafors need 4  Parks need 4"
+  expect player.press(" ").prompt().starts_with("Gran to Dad: l__ ")
+}
+
 test "a split gets part of a basket through before closing" {
   game = scene([(monk, line_3, "B"), (gran, line_3, "EMaa")], minutes_left: 1)
   expect screen_of(game).relatives().starts_with("Gran won't make it")
@@ -193,6 +202,22 @@ test "a bad tag goes with its item in a split" {
   expect split.seconds_until(:paid(gran)) == 21
   expect split.seconds_until(:price_check(line_4, :milk)) == 32
   expect split.seconds_until(:paid(dad)) == 117
+}
+
+// How long Gran and Dad take to pay, if everyone waits after these keys.
+fn payments_after(game: Game, keys: Str) -> List<Text> {
+  after = game_after(game, keys)
+  [gran, dad].map(person => minutes(after.seconds_until(:paid(person))))
+}
+
+test "the first of two like items goes, except in a split of just what Tab picks" {
+  alone = scene([(gran, line_4, "a!Ma")])
+  expect payments_after(alone, "hgd\t\r") == ["1:39", "2:14"]
+  expect payments_after(alone, "hgdma\r") == ["1:39", "2:14"]
+  expect payments_after(alone, "hgdam\r") == ["0:24", "2:14"]
+
+  neighbors = scene([(gran, line_4, "a!Ma"), (dad, line_3, "B")])
+  expect payments_after(neighbors, "hgdma\r") == ["0:24", "3:54"]
 }
 
 test "a split can't push in ahead of a rival, and the preview allows for that" {

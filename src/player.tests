@@ -83,6 +83,7 @@ pub fn rivals_move(game: Game) -> Event? {
 // Each row is here with its styles, and as plain text.
 pub data Screen { runs: List<List<Run>>, rows: List<Text> }
 
+const header_row = 0
 const shoppers_row = 5
 const footer_row = 11
 const race_row = 12
@@ -96,6 +97,12 @@ const news_column = 51
 pub fn Screen.text(self) -> Text { @rows.join("\n") }
 
 pub fn Screen.contains(self, text: Str) -> Bool { @text().contains(text) }
+
+// The time that's left, with its style.
+pub fn Screen.clock(self) -> Run {
+  clock = @runs[header_row].first_where(run => run.text.contains("Close")) else panic("it's shown")
+  Run { text: clock.text.trim(), style: clock.style }
+}
 
 // Who stands in this lane, each with their basket.
 pub fn Screen.line(self, lane: LaneIndex) -> List<Text> {
@@ -135,6 +142,17 @@ pub fn Screen.pantry(self) -> Text { single_spaced(@left_of_news(pantry_row)) }
 
 // What each of the three relatives is doing.
 pub fn Screen.relatives(self) -> Text { single_spaced(@rows[relatives_row].cut_text("coupons").0) }
+
+// The lines of the news, oldest first, each with its style.
+pub fn Screen.news(self) -> List<Run> {
+  var news = List<Run>()
+  for row in race_row + 1..relatives_row {
+    if @rows[row].char_count() <= news_column { break }
+    news.push(@runs[row].last_where(run => not run.text.is_blank()) else panic("it has news"))
+  }
+
+  news
+}
 
 // All that's between the race and the prompt.
 pub fn Screen.family_panel(self) -> Text { @rows[race_row + 1..prompt_row].join("\n") }

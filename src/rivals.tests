@@ -155,7 +155,42 @@ test "a computer family chooses the rescue that leads while nobody leads, too" {
   expect screen_of(game).race().starts_with("★ Parks ~0:42")
 }
 
-// The same choices, over wild evenings.
+// Savings and coupons.
+
+test "a switch comes before a trip only if it saves more than a minute" {
+  saves_60 = scene([(monk, line_4, "acl"), (obi, line_4, "B")], turn: :okafors)
+  expect okafors_choice(saves_60) is :send(:parent, _)
+  saves_61 = scene([(monk, line_4, "ac$"), (obi, line_4, "B")], turn: :okafors)
+  expect okafors_choice(saves_61) == :switch(:elder, line_3)
+}
+
+// Line 1 would save the family's elder 20 seconds, less those that Walt has spent on the monk.
+fn choice_with_nobody_free(family: Family, seconds_spent: Size) -> Action {
+  shoppers: List<Arrival> = [
+    (:relative(family, :parent), line_1, "a"),
+    (:relative(family, :child), line_2, "B"),
+    (monk, line_4, "a"),
+    (:relative(family, :elder), line_4, "a"),
+  ]
+  game = scene(shoppers, turn: family, seconds_begun: [(line_4, seconds_spent)])
+  choose(game.outlook(family))
+}
+
+test "the Okafors switch to save 20 seconds, and the Parks to save even less" {
+  expect choice_with_nobody_free(:okafors, 0) == :switch(:elder, line_1)
+  expect choice_with_nobody_free(:okafors, 1) == :wait
+  expect choice_with_nobody_free(:parks, each(0, 1)) == :switch(:elder, line_1)
+}
+
+test "a coupon goes to a slow cashier only in the last six minutes" {
+  goods = goods_of("PtMo")
+  expect okafors_choice(scene([], turn: :okafors, minutes_left: 7))
+    == :send(:elder, Trip { goods, lane: line_1 })
+  expect okafors_choice(scene([], turn: :okafors, minutes_left: 6))
+    == :send(:elder, Trip { goods, has_coupon: true, lane: line_2 })
+}
+
+// Leads and rescues, over wild evenings.
 
 // The time with which the family leads, if it does.
 fn lead_in(outlook: Outlook) -> Int? {

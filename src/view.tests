@@ -86,6 +86,14 @@ test "a key skips the animation" {
 
 // The terminal's size.
 
+test "the game is centered on a larger terminal" {
+  (size, right, down) = each(((100, 30), 10, 3), ((81, 25), 0, 0))
+  keys = each("", "?")
+  var usual = Player.new(), larger = Player.new(size: size)
+  moved = usual.press(keys).rows.map(row => " ".repeat(right) + row)
+  expect larger.press(keys).text().trim_end() == "\n".repeat(down) + moved.join("\n")
+}
+
 test "a small terminal asks for more room" {
   var player = Player.new(size: (79, 24))
   expect player.look().contains("at least 80 by 24")
