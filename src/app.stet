@@ -5,6 +5,7 @@ import ./game { Game }
 import ./goods { Basket, Good }
 import ./people { Family, Person, Relative }
 import ./rivals
+import ./shopping { suggestion }
 import ./store { LaneIndex, Refusal, Store, armful }
 
 pub data Errand { who: Relative, goods: List<Good> = [], has_coupon: Bool = false }
@@ -187,9 +188,9 @@ fn App.fill(edit self, take errand: Errand, key: Key) {
 fn App.next_suggestion(self, current: [Good]) -> List<Good> {
   outlook = @game.outlook(:yours)
   was_suggested =
-    current == outlook.suggestion(armful) or current == outlook.suggestion(current.size)
+    current == suggestion(outlook, armful) or current == suggestion(outlook, current.size)
   goods =
-    outlook.suggestion(if was_suggested and current.size > 1 { current.size - 1 } else { armful })
+    suggestion(outlook, if was_suggested and current.size > 1 { current.size - 1 } else { armful })
   if goods.is_empty() { fail Refusal.nothing_listed }
   goods
 }

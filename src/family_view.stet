@@ -4,9 +4,11 @@ import ./actions { Action }
 import ./game { Event }
 import ./goods { Good }
 import ./ink { bad_news, bold, faint, good_news, minutes, run }
+import ./marks { Card, Supply, marked_cards }
+import ./outlook { Outlook }
 import ./people { Family, Person, Relative }
 import ./race_view
-import ./shopping { Card, Outlook, Supply }
+import ./shopping { shopping_list }
 import ./store { Store }
 
 const race_row = 12
@@ -31,9 +33,11 @@ pub fn draw(edit frame: Frame, outlook: Outlook, events: [Event], picked: [Good]
   }
 
   heading(edit frame, 1, cards_row, title, "✓ paid  ~ in line  ★ a race")
-  for at, card in outlook.cards(picked) { frame.put_row(0, cards_row + 1 + at, card_row(card)) }
+  for at, card in marked_cards(outlook, picked) {
+    frame.put_row(0, cards_row + 1 + at, card_row(card))
+  }
 
-  list = outlook.shopping_list(picked)
+  list = shopping_list(outlook, picked)
   frame.put_row(
     1,
     goods_row,

@@ -5,9 +5,9 @@ import ./actions { Action }
 import ./app { Mode }
 import ./ink { bad_news, bold, faint, minutes, run }
 import ./lanes { Lane, express_limit, line_capacity }
+import ./outlook { Outlook }
 import ./people { Family }
 import ./race
-import ./shopping { Outlook }
 import ./store { LaneIndex, lane_count }
 
 const lane_width = ink.columns / lane_count

@@ -10,6 +10,7 @@ import ./people { Person, Relative, Stranger }
 import ./player { Player, game_after, screen_after, screen_of }
 import ./race { Race }
 import ./scenes { gran_ahead_of_obi, scene, unrelated_hands }
+import ./shopping { suggestion }
 import ./store { Refusal, Store }
 
 fn footer(store: Store, seconds_left: Size, mode: Mode, lane: LaneIndex) -> Text {
@@ -102,7 +103,7 @@ test "each offer for a trip is what the register would then take" (
   who = game.outlook(:yours).free_relative() else return
   person = Person.relative(:yours, who)
   for count in 1..=4 {
-    goods = game.outlook(:yours).suggestion(count)
+    goods = suggestion(game.outlook(:yours), count)
     if goods.is_empty() { continue }
     for lane in 0..lane_count {
       mode = Mode.filling(Errand { who, goods, has_coupon })

@@ -6,10 +6,10 @@ import ./goods { Good, Item }
 import ./hindsight { LineChange, Review }
 import ./kitchens { Kitchen }
 import ./lanes { Lane, Receipt, Shopper }
+import ./outlook { Outlook }
 import ./people { Family, Person, Stranger, family_count }
 import ./race { Race }
 import ./recipes { Recipe }
-import ./shopping { Outlook }
 import ./store { LaneIndex, Store, armful, lane_count }
 
 // This is a multiple of `family_count`, so that each family goes first equally often.

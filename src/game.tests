@@ -3,6 +3,7 @@ import ./evenings {
   computer_step, first_seeds, for_each_step, wait_for_closing, wait_seconds, wait_step, wait_until,
 }
 import ./helpers { buy, gran, items_in, line_1, line_2, makers_of, shoppers_in }
+import ./marks { marked_cards }
 import ./scenes { scene }
 
 // These let other tests reach what's private to a game.
@@ -155,7 +156,7 @@ fn expect_cards_are_cooked(seed: u32) -> List<Event> {
   var game = Game.new(seed)
   while not game.is_closed() {
     if game.turn() is some(family) {
-      for card in game.outlook(family).cards() {
+      for card in marked_cards(game.outlook(family)) {
         expect card.ingredients.any(ingredient => ingredient.1 != :paid)
       }
     }

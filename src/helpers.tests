@@ -4,9 +4,9 @@ import ./game { Game }
 import ./goods { Basket, Good, Item }
 import ./kitchens { FaceUp, Kitchen }
 import ./lanes { Lane, Shopper }
+import ./outlook { Outlook }
 import ./people { Family, Person }
 import ./recipes { Recipe }
-import ./shopping { Outlook }
 import ./store { LaneIndex, Store }
 
 pub const gran: Person = :relative(:yours, :elder)

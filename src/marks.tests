@@ -118,7 +118,7 @@ fn expect_marks_come_true(seed: u32) -> Int {
   var foretold = 0
   for_each_turn(seed, (game, family) => {
     made = cards_made_by_waiting(game, family) else return
-    marked = game.outlook(family).cards().filter(card => card.missing().is_empty())
+    marked = marked_cards(game.outlook(family)).filter(card => card.missing().is_empty())
     expect Set.of(marked.map(card => card.recipe)) == made
     foretold += made.size
   })

@@ -3,10 +3,10 @@ import extra/tui { Run, Style }
 import ./app { App, Handover }
 import ./goods { Good }
 import ./ink { bad_news, bold, faint, key_hints, run }
+import ./outlook { Outlook }
 import ./people { Person, Relative }
 import ./race_view
 import ./report_view
-import ./shopping { Outlook }
 import ./store { Store, armful }
 
 pub fn show(app: App) {

@@ -1,8 +1,34 @@
 // The race for the special. It's worked out from an Outlook, and is the same for every family.
 import ./actions { Action, Trip }
-import ./people { Family }
-import ./shopping { Outlook, Prospect }
-import ./store { lane_count }
+import ./goods { Good }
+import ./marks { mark_cards }
+import ./outlook { Outlook }
+import ./people { Family, Relative }
+import ./store { LaneIndex, lane_count }
+
+// How near a family is to the special.
+pub type Prospect = due(wait: Int, lane: LaneIndex) | needs(List<Good>)
+
+pub fn prospect_of(outlook: Outlook) -> Prospect {
+  // A time is always the estimate of one of the family's own relatives, and never after closing.
+  claim if result is :due(wait, lane) {
+    wait <= outlook.seconds_left and any who: Relative {
+      outlook.store.find(:relative(outlook.family, who)) is some(spot)
+        and spot.lane == lane
+        and outlook.store.wait_at(spot) == wait
+    }
+  }
+
+  marking = mark_cards(
+    outlook.special,
+    outlook.kitchen().hand,
+    outlook.kitchen().pantry,
+    outlook.baskets_in_time(),
+  )
+  basket = marking.special_basket else return :needs(marking.special_needs)
+  spot = outlook.spots_in_time()[basket]
+  :due(outlook.store.wait_at(spot), spot.lane)
+}
 
 pub data Entrant { family: Family, prospect: Prospect }
 
@@ -13,17 +39,17 @@ pub fn Race.new(outlook: Outlook) -> Race {
   // Someone leads just if some family would complete the special by closing, and nobody would
   // complete it before the leader does.
   claim match result.leader {
-    some(leader) => outlook.of(leader).prospect() is :due(wait, lane)
+    some(leader) => prospect_of(outlook.of(leader)) is :due(wait, lane)
       and wait <= outlook.seconds_left
-      and every family: Family { not is_before(outlook.of(family).prospect(), wait, lane) }
+      and every family: Family { not is_before(prospect_of(outlook.of(family)), wait, lane) }
     none => every family: Family {
-      not is_before(outlook.of(family).prospect(), outlook.seconds_left, lane_count)
+      not is_before(prospect_of(outlook.of(family)), outlook.seconds_left, lane_count)
     }
   }
 
-  unsorted = Family.all.map(family => Entrant { family, prospect: outlook.of(family).prospect() })
+  unsorted = Family.all.map(family => Entrant { family, prospect: prospect_of(outlook.of(family)) })
   prove every family: Family {
-    unsorted[Int(family)].prospect == outlook.of(family).prospect()
+    unsorted[Int(family)].prospect == prospect_of(outlook.of(family))
   }
 
   spec by_family = unsorted
@@ -73,7 +99,7 @@ pub fn is_led_by_another(outlook: Outlook) -> Bool {
 // A trip to each lane with just what the family needs. The store may refuse any of them.
 pub fn trips_for_special(outlook: Outlook) -> List<Action> {
   who = outlook.free_relative() else return []
-  :needs(goods) = outlook.prospect() else return []
+  :needs(goods) = prospect_of(outlook) else return []
   List.filled_by(lane_count, lane => Action.send(who, Trip { goods, lane }))
 }
 

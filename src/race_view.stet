@@ -1,8 +1,8 @@
 // The line that shows the race for the special.
 import extra/tui { Run, Style }
 import ./ink { minutes, run }
+import ./outlook { Outlook }
 import ./race { Entrant, Race }
-import ./shopping { Outlook }
 
 // This is empty once the store has closed.
 pub fn row(outlook: Outlook) -> List<Run> {

@@ -1,8 +1,9 @@
 // How a computer family chooses its action. It sees only an Outlook, as the player does.
 import ./actions { Action, Trip }
+import ./outlook { Outlook }
 import ./people { Family, Relative }
 import ./race
-import ./shopping { Outlook }
+import ./shopping { suggestion }
 import ./store { LaneIndex, armful, lane_count }
 
 // The fewest seconds that a family has to expect to save before it will rearrange its relatives.
@@ -66,7 +67,7 @@ fn soonest_lead(outlook: Outlook, moves: [Action]) -> Action? {
 fn best_trip(outlook: Outlook) -> Trip? {
   var trips = List<Trip>()
   for count in 1..=armful {
-    goods = outlook.suggestion(count)
+    goods = suggestion(outlook, count)
     if goods.is_empty() { continue }
     for lane in 0..lane_count {
       if outlook.store.refusal_to_join(lane, goods.size) is not none { continue }

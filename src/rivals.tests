@@ -7,7 +7,7 @@ import ./helpers {
   outlook_on, paul, pearl, seconds_until_paid,
 }
 import ./player { rivals_move, screen_of }
-import ./race { Race }
+import ./race { Race, prospect_of }
 import ./recipes { Recipe }
 import ./scenes { Arrival, gran_ahead_of_obi, scene, unrelated_hands }
 import ./store { Spot, Store }
@@ -211,7 +211,7 @@ fn racing_moves(game: Game, family: Family) -> List<Action> {
   for who in Relative.all {
     for lane in 0..4 {
       moves.push(:switch(who, lane))
-      if game.outlook(family).prospect() is :needs(goods) {
+      if prospect_of(game.outlook(family)) is :needs(goods) {
         moves.push(:send(who, Trip { goods, lane }))
       }
     }

@@ -1,8 +1,11 @@
 import ./app { App }
 import ./helpers { buy, dad, empty_store, gran, line_1, line_2, monk, obi }
 import ./kitchens { Kitchen }
+import ./marks { Supply }
 import ./player { Player, screen_after }
+import ./recipes { Recipe }
 import ./scenes { scene, unrelated_hands }
+import ./store { Store }
 
 type Scene { store: Store, kitchen: Kitchen, special: Recipe = :quiche, seconds_left: Size = 600 }
 
@@ -25,25 +28,25 @@ test "the list leaves out what's paid for and what's in your own baskets" {
   buy(edit scene.kitchen, [:apple, :flour])
   scene.store.send(gran, [:eggs, :milk], false, line_1)
   scene.store.send(:relative(:parks, :child), [:carrot], false, line_1)
-  expect scene.outlook().shopping_list() == [:eggs, :flour, :milk, :onion, :carrot, :tomato, :onion]
+  expect shopping_list(scene.outlook()) == [:eggs, :flour, :milk, :onion, :carrot, :tomato, :onion]
 }
 
 test "an item appears on one card only" {
   var scene = Scene.new()
   buy(edit scene.kitchen, [:eggs])
   scene.store.send(gran, [:milk], false, line_1)
-  cards = scene.outlook().cards()
+  cards = marked_cards(scene.outlook())
   expect cards[1] == Card { recipe: :custard, ingredients: [(:eggs, :paid), (:milk, :in_line)] }
   expect cards[0].missing() == Recipe.quiche.needs
 }
 
 test "the suggestion completes the best card that it can" {
   var scene = Scene.new()
-  expect scene.outlook().suggestion(4) == Recipe.quiche.needs
-  expect scene.outlook().suggestion(3) == Recipe.pizza.needs
+  expect suggestion(scene.outlook(), 4) == Recipe.quiche.needs
+  expect suggestion(scene.outlook(), 3) == Recipe.pizza.needs
 
   scene.store.send(:relative(:parks, :child), [:flour, :flour, :flour], false, line_1)
-  expect scene.outlook().suggestion(4).sorted_by(good => Int(good))
+  expect suggestion(scene.outlook(), 4).sorted_by(good => Int(good))
     == [:apple, :carrot, :eggs, :milk]
 }
 
@@ -58,7 +61,7 @@ fn lasagna_scene() -> Scene {
 
 // Each card's marks, with a dot for an item that's missing.
 fn Scene.marks(self, picked: [Good] = []) -> Text {
-  cards = @outlook().cards(picked)
+  cards = marked_cards(@outlook(), picked)
   cards.map(card => card.ingredients.map(each => mark(each.1)).join("")).join(" ")
 }
 
@@ -119,7 +122,7 @@ test "the card that's completed first takes the paid items" {
 test "of two cards that are worth the same, the marks go to the one that the kitchen makes" {
   deck: List<Recipe> = each([:custard, :eggy_bread], [:eggy_bread, :custard])
   var scene = Scene { ..lasagna_scene(), kitchen: Kitchen.new(deck + [:slaw, :juice]) }
-  expect scene.outlook().cards([:bread, :eggs, :milk])[1].missing().is_empty()
+  expect marked_cards(scene.outlook(), [:bread, :eggs, :milk])[1].missing().is_empty()
   buy(edit scene.kitchen, [:bread, :eggs, :milk])
   expect scene.kitchen.cook_from_hand() == deck[0]
 }
