@@ -28,6 +28,9 @@ pub const line_4: LaneIndex = 3
 
 pub fn empty_store() -> Store { Store.new([:marge, :kevin, :dolly, :walt]) }
 
+// Every item takes 8 seconds, in any lane.
+pub fn even_store() -> Store { Store.new([:marge, :marge, :marge, :marge]) }
+
 pub fn basket_of(goods: [Good], has_coupon: Bool = false) -> Basket {
   var items = List<Item>()
   for serial, good in goods { items.push(Item { good, serial }) }
@@ -83,7 +86,14 @@ pub fn words_of(runs: [Run]) -> Text { single_spaced(runs.map(run => run.text).j
 
 const plain_kitchen = FaceUp { hand: [:custard, :slaw, :pizza], pantry: [] }
 
-// Quiche is the special, and every family has the same cards and an empty pantry.
-pub fn outlook_on(store: Store, seconds_left: Size, family: Family = :yours) -> Outlook {
-  Outlook { family, store, kitchens: [plain_kitchen; 3], special: :quiche, seconds_left }
+// Every family has the same cards and pantry. Unlike a scene, this can have any second on the
+// clock.
+pub fn outlook_on(
+  store: Store,
+  seconds_left: Size,
+  family: Family = :yours,
+  special: Recipe = :quiche,
+  kitchen: FaceUp = plain_kitchen,
+) -> Outlook {
+  Outlook { family, store, kitchens: [kitchen; 3], special, seconds_left }
 }

@@ -1,10 +1,114 @@
 import ./evenings { first_seeds, for_each_turn, wait_seconds, wait_until }
 import ./game { Game }
-import ./helpers { gran, line_1, line_2, line_3, monk, obi, seconds_until_paid, shoppers_in }
+import ./helpers {
+  buy, dad, even_store, goods_of, gran, line_1, line_2, line_3, monk, obi, outlook_on,
+  seconds_until_paid, shoppers_in,
+}
+import ./kitchens { FaceUp, Kitchen }
 import ./people { Family, Person }
 import ./player { Player, screen_after, screen_of }
-import ./recipes { Recipe }
 import ./scenes { scene }
+import ./store { Store }
+
+const usual_kitchen = FaceUp { hand: [:spaghetti, :custard, :apple_tart], pantry: [] }
+
+// The marks on the Lasagna and then on each card in hand, with a dot for an item that's missing.
+fn marks_in(
+  store: Store,
+  picked: Str = "",
+  seconds_left: Size = 600,
+  kitchen: FaceUp = usual_kitchen,
+) -> Text {
+  outlook = outlook_on(store, seconds_left, special: :lasagna, kitchen: kitchen)
+  cards = marked_cards(outlook, goods_of(picked))
+  cards.map(card => card.ingredients.map(each => mark(each.1)).join("")).join(" ")
+}
+
+table mark(supply: Supply) -> Str {
+  :paid    => "✓"
+  :in_line => "~"
+  :missing => "."
+}
+
+const lasagna_marked = "~~~~ ... .. ..."
+const spaghetti_marked = ".... ~~~ .~ ..."
+
+test "an item appears on one card only" {
+  game = scene([(gran, line_1, "M")], specials: [:quiche], pantries: [(:yours, "E")])
+  cards = marked_cards(game.outlook(:yours))
+  expect cards[2] == Card { recipe: :custard, ingredients: [(:eggs, :paid), (:milk, :in_line)] }
+  expect cards[0].missing() == Recipe.quiche.needs
+}
+
+test "the marks follow the estimates, and change in the second that a price check is called" {
+  var store = even_store()
+  store.send(gran, [:pasta, :tomato, :onion], false, line_1)
+  store.send(dad, [:milk], false, line_2)
+  while store.lanes[line_2].check_left == 0 {
+    expect marks_in(store) == lasagna_marked
+    _ = store.work(line_2, _ => true)
+  }
+
+  expect marks_in(store) == spaghetti_marked
+}
+
+test "with equal estimates, the basket in the lower lane counts as first" {
+  (grans_lane, dads_lane, expected) =
+    each((line_1, line_2, spaghetti_marked), (line_2, line_1, lasagna_marked))
+  var store = even_store()
+  store.send(gran, [:pasta, :tomato, :onion], false, grans_lane)
+  store.send(dad, [:milk], false, dads_lane)
+  for _ in 0..16 { _ = store.work(grans_lane, _ => false) }
+  expect store.lanes[line_1].wait_for(1) == store.lanes[line_2].wait_for(1)
+  expect marks_in(store) == expected
+}
+
+test "a basket that's being filled comes after one that's in time, and counts however late it is" {
+  (seconds_left, expected) =
+    each((34, spaghetti_marked), (33, ".... ... .~ ..."), (1, ".... ... .~ ..."))
+  var store = even_store()
+  store.send(gran, [:pasta, :tomato, :onion], false, line_1)
+  expect marks_in(store, picked: "M", seconds_left: seconds_left) == expected
+}
+
+test "the special comes first, and uses the pantry as well as the basket" {
+  var store = even_store()
+  kitchen = FaceUp { ..usual_kitchen, pantry: [:tomato, :onion] }
+  store.send(gran, [:pasta, :milk], false, line_1)
+  expect marks_in(store, kitchen: kitchen) == "~✓~✓ ... .. ..."
+}
+
+test "the card that's completed first takes the paid items" {
+  var store = even_store()
+  kitchen = FaceUp { ..usual_kitchen, pantry: [:milk] }
+  store.send(gran, [:milk, :eggs], false, line_1)
+  expect marks_in(store, picked: "Pto", kitchen: kitchen) == "~~~~ ... ~✓ ..."
+}
+
+test "of two cards that are worth the same, the marks go to the one that the kitchen makes" {
+  deck: List<Recipe> = each([:custard, :eggy_bread], [:eggy_bread, :custard])
+  var kitchen = Kitchen.new(deck + [:slaw, :juice])
+  expect marks_in(even_store(), picked: "BEM", kitchen: kitchen.face_up()).starts_with(".... ~~ ")
+  buy(edit kitchen, goods_of("BEM"))
+  expect kitchen.cook_from_hand() == deck[0]
+}
+
+test "what's left goes to the card that's nearest to complete, or the first in a tie" {
+  kitchen = FaceUp { hand: [:slaw, :juice, :pudding], pantry: [] }
+  (picked, expected) =
+    each(("a", ".... ~. ... ...."), ("al", ".... ~. ..~ ...."), ("M", "..~. .. ... ...."))
+  expect marks_in(even_store(), picked, kitchen: kitchen) == expected
+}
+
+test "a card that isn't turned up yet plays no part" {
+  // The kitchen would turn up Slaw after the Custard, and make it with Gran's apple.
+  kitchen = Kitchen.new([:spaghetti, :custard, :apple_tart, :slaw])
+  var store = even_store()
+  store.send(gran, [:eggs, :milk, :apple, :carrot], false, line_1)
+  expect marks_in(store, picked: "aF", kitchen: kitchen.face_up()) == ".... ... ~~ ~~~"
+}
+
+// The marks on the screen.
 
 test "the marks don't promise a card whose items an earlier basket gives to another" {
   var player = Player.new(144)

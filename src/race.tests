@@ -2,7 +2,7 @@ import random
 import ./evenings { first_seeds, for_each_moment, wait_step }
 import ./game { Game }
 import ./goods { Good }
-import ./helpers { gran, line_1, line_2, line_3, obi, paul, pearl }
+import ./helpers { even_store, gran, line_1, line_2, line_3, obi, outlook_on, paul, pearl }
 import ./kitchens { FaceUp }
 import ./lanes { Lane }
 import ./store { Store }
@@ -10,11 +10,8 @@ import ./store { Store }
 // Lasagna is the special. Everyone holds Spaghetti, Bruschetta and Juice.
 fn race_in(store: Store, pantry: [Good] = [], seconds_left: Size = 600) -> Race {
   kitchen = FaceUp { hand: [:spaghetti, :bruschetta, :juice], pantry }
-  Race(Outlook { family: :yours, store, kitchens: [kitchen; 3], special: :lasagna, seconds_left })
+  Race(outlook_on(store, seconds_left, special: :lasagna, kitchen: kitchen))
 }
-
-// Every item takes 8 seconds, in any lane.
-fn even_store() -> Store { Store.new([:marge, :marge, :marge, :marge]) }
 
 fn Race.order(self) -> List<Family> { @entrants.map(entrant => entrant.family) }
 

@@ -1,144 +1,33 @@
 import ./app { App }
-import ./helpers { buy, dad, empty_store, gran, line_1, line_2, monk, obi }
-import ./kitchens { Kitchen }
-import ./marks { Supply }
+import ./game { Game }
+import ./helpers { goods_of, gran, line_1, line_2, monk, obi, pearl }
 import ./player { Player, screen_after }
 import ./recipes { Recipe }
-import ./scenes { scene, unrelated_hands }
-import ./store { Store }
+import ./scenes { Arrival, scene, unrelated_hands }
 
-type Scene { store: Store, kitchen: Kitchen, special: Recipe = :quiche, seconds_left: Size = 600 }
-
-fn Scene.new() -> Scene {
-  Scene { store: empty_store(), kitchen: Kitchen.new([:custard, :slaw, :pizza, :juice]) }
-}
-
-fn Scene.outlook(self) -> Outlook {
-  Outlook {
-    family: :yours,
-    store: @store,
-    kitchens: [@kitchen.face_up(); 3],
-    special: @special,
-    seconds_left: @seconds_left,
-  }
+// Quiche is the special, and you hold Custard, Slaw and Pizza.
+fn quiche_scene(shoppers: [Arrival], pantry: Str = "", sold_out: Str = "") -> Game {
+  scene(
+    shoppers,
+    specials: [:quiche],
+    hands: [(:yours, [:custard, :slaw, :pizza])],
+    pantries: [(:yours, pantry)],
+    sold_out: sold_out,
+  )
 }
 
 test "the list leaves out what's paid for and what's in your own baskets" {
-  var scene = Scene.new()
-  buy(edit scene.kitchen, [:apple, :flour])
-  scene.store.send(gran, [:eggs, :milk], false, line_1)
-  scene.store.send(:relative(:parks, :child), [:carrot], false, line_1)
-  expect shopping_list(scene.outlook()) == [:eggs, :flour, :milk, :onion, :carrot, :tomato, :onion]
-}
-
-test "an item appears on one card only" {
-  var scene = Scene.new()
-  buy(edit scene.kitchen, [:eggs])
-  scene.store.send(gran, [:milk], false, line_1)
-  cards = marked_cards(scene.outlook())
-  expect cards[1] == Card { recipe: :custard, ingredients: [(:eggs, :paid), (:milk, :in_line)] }
-  expect cards[0].missing() == Recipe.quiche.needs
+  game = quiche_scene([(gran, line_1, "EM"), (pearl, line_1, "c")], pantry: "aF")
+  expect shopping_list(game.outlook(:yours)) == goods_of("EFMocto")
 }
 
 test "the suggestion completes the best card that it can" {
-  var scene = Scene.new()
-  expect suggestion(scene.outlook(), 4) == Recipe.quiche.needs
-  expect suggestion(scene.outlook(), 3) == Recipe.pizza.needs
+  game = quiche_scene([])
+  expect suggestion(game.outlook(:yours), 4) == Recipe.quiche.needs
+  expect suggestion(game.outlook(:yours), 3) == Recipe.pizza.needs
 
-  scene.store.send(:relative(:parks, :child), [:flour, :flour, :flour], false, line_1)
-  expect suggestion(scene.outlook(), 4).sorted_by(good => Int(good))
-    == [:apple, :carrot, :eggs, :milk]
-}
-
-// The cards of evening 144, and cashiers who all take 8 seconds an item.
-fn lasagna_scene() -> Scene {
-  Scene {
-    store: Store.new([:marge, :marge, :marge, :marge]),
-    kitchen: Kitchen.new([:spaghetti, :custard, :apple_tart, :slaw]),
-    special: :lasagna,
-  }
-}
-
-// Each card's marks, with a dot for an item that's missing.
-fn Scene.marks(self, picked: [Good] = []) -> Text {
-  cards = marked_cards(@outlook(), picked)
-  cards.map(card => card.ingredients.map(each => mark(each.1)).join("")).join(" ")
-}
-
-table mark(supply: Supply) -> Str {
-  :paid    => "✓"
-  :in_line => "~"
-  :missing => "."
-}
-
-const lasagna_marked = "~~~~ ... .. ..."
-const spaghetti_marked = ".... ~~~ .~ ..."
-
-test "the marks follow the estimates, and change in the second that a price check is called" {
-  var scene = lasagna_scene()
-  scene.store.send(gran, [:pasta, :tomato, :onion], false, line_1)
-  scene.store.send(dad, [:milk], false, line_2)
-  while scene.store.lanes[line_2].check_left == 0 {
-    expect scene.marks() == lasagna_marked
-    _ = scene.store.work(line_2, _ => true)
-  }
-
-  expect scene.marks() == spaghetti_marked
-}
-
-test "with equal estimates, the basket in the lower lane counts as first" {
-  (grans_lane, dads_lane, expected) =
-    each((line_1, line_2, spaghetti_marked), (line_2, line_1, lasagna_marked))
-  var scene = lasagna_scene()
-  scene.store.send(gran, [:pasta, :tomato, :onion], false, grans_lane)
-  scene.store.send(dad, [:milk], false, dads_lane)
-  for _ in 0..16 { _ = scene.store.work(grans_lane, _ => false) }
-  expect scene.store.lanes[line_1].wait_for(1) == scene.store.lanes[line_2].wait_for(1)
-  expect scene.marks() == expected
-}
-
-test "a basket that's being filled comes after one that's in time, and counts however late it is" {
-  (seconds_left, expected) =
-    each((34, spaghetti_marked), (33, ".... ... .~ ..."), (1, ".... ... .~ ..."))
-  var scene = Scene { ..lasagna_scene(), seconds_left }
-  scene.store.send(gran, [:pasta, :tomato, :onion], false, line_1)
-  expect scene.marks(picked: [:milk]) == expected
-}
-
-test "the special comes first, and uses the pantry as well as the basket" {
-  var scene = lasagna_scene()
-  buy(edit scene.kitchen, [:tomato, :onion])
-  scene.store.send(gran, [:pasta, :milk], false, line_1)
-  expect scene.marks() == "~✓~✓ ... .. ..."
-}
-
-test "the card that's completed first takes the paid items" {
-  var scene = lasagna_scene()
-  buy(edit scene.kitchen, [:milk])
-  scene.store.send(gran, [:milk, :eggs], false, line_1)
-  expect scene.marks(picked: [:pasta, :tomato, :onion]) == "~~~~ ... ~✓ ..."
-}
-
-test "of two cards that are worth the same, the marks go to the one that the kitchen makes" {
-  deck: List<Recipe> = each([:custard, :eggy_bread], [:eggy_bread, :custard])
-  var scene = Scene { ..lasagna_scene(), kitchen: Kitchen.new(deck + [:slaw, :juice]) }
-  expect marked_cards(scene.outlook(), [:bread, :eggs, :milk])[1].missing().is_empty()
-  buy(edit scene.kitchen, [:bread, :eggs, :milk])
-  expect scene.kitchen.cook_from_hand() == deck[0]
-}
-
-test "what's left goes to the card that's nearest to complete, or the first in a tie" {
-  var scene = Scene { ..lasagna_scene(), kitchen: Kitchen.new([:slaw, :juice, :pudding, :pizza]) }
-  expect scene.marks(picked: [:apple]) == ".... ~. ... ...."
-  expect scene.marks(picked: [:apple, :lemon]) == ".... ~. ..~ ...."
-  expect scene.marks(picked: [:milk]) == "..~. .. ... ...."
-}
-
-test "a card that isn't turned up yet plays no part" {
-  // The kitchen would turn up Slaw after the Custard, and make it with Gran's apple.
-  var scene = lasagna_scene()
-  scene.store.send(gran, [:eggs, :milk, :apple, :carrot], false, line_1)
-  expect scene.marks(picked: [:apple, :flour]) == ".... ... ~~ ~~~"
+  no_flour = quiche_scene([], sold_out: "F")
+  expect suggestion(no_flour.outlook(:yours), 4).sorted_by(good => Int(good)) == goods_of("acEM")
 }
 
 // Tab.
