@@ -22,7 +22,7 @@ const news_rows = relatives_row - race_row - 1
 // `picked` is the basket that the player is filling, which is shown as if it had been sent. The
 // race and the relatives' estimates are those of `planned`, which looks ahead to a handover.
 pub fn draw(edit frame: Frame, outlook: Outlook, events: [Event], picked: [Good], planned: Store) {
-  preview = Outlook { ..outlook, store: planned }
+  preview = outlook.with_store(planned)
   frame.put_row(0, race_row, race_view.row(preview))
 
   is_yours = outlook.family == :yours

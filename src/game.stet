@@ -148,7 +148,7 @@ pub fn Game.play(edit self, action: Action) {
   // Trying an action beforehand gives just what the family sees once it has been played.
   claim (old self).turn() is some(mover) and match action.outcome(old @store, mover) {
     some(store) =>
-      succeeds and identical(@outlook(mover), Outlook { ..(old self).outlook(mover), store })
+      succeeds and identical(@outlook(mover), (old self).outlook(mover).with_store(store))
     none => fails
   }
 
@@ -165,9 +165,7 @@ pub fn Game.play(edit self, action: Action) {
   @turns_taken += 1
 }
 
-fn Game.leader_in(self, store: Store) -> Family? {
-  Race(Outlook { ..@outlook(:yours), store }).leader
-}
+fn Game.leader_in(self, store: Store) -> Family? { Race(@outlook(:yours).with_store(store)).leader }
 
 // The family that made each special, in the order that they were made.
 pub fn Game.race_winners(self) -> List<Family> {

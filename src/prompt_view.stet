@@ -3,7 +3,6 @@ import extra/tui { Run, Style }
 import ./app { App, Handover }
 import ./goods { Good }
 import ./ink { bad_news, bold, faint, key_hints, run }
-import ./outlook { Outlook }
 import ./people { Person, Relative }
 import ./race_view
 import ./report_view
@@ -28,7 +27,7 @@ fn prompt(app: App) -> (List<Run>, List<Run>) {
 
   match app.mode {
     _ if app.interruption == :rules => (
-      race_view.row(Outlook { ..app.game.outlook(:yours), store: app.planned_store() }),
+      race_view.row(app.game.outlook(:yours).with_store(app.planned_store())),
       key_hints([("Space", "play"), ("q", "quit")]),
     )
     _ if app.interruption == :quit_question and app.game.is_closed() =>

@@ -79,7 +79,7 @@ fn rank(prospect: Prospect) -> (Int, Int, Int) {
 // lead, or if the action would be refused.
 pub fn lead_after(outlook: Outlook, action: Action) -> Int? {
   store = try action.outcome(outlook.store, outlook.family)
-  race = Race(Outlook { ..outlook, store })
+  race = Race(outlook.with_store(store))
   if race.leader == outlook.family and race.entrants[0].prospect is :due(wait, _) {
     wait
   } else {
