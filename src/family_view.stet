@@ -86,13 +86,13 @@ fn card_row(card: Card) -> List<Run> {
 
 table supply_mark(supply: Supply) -> Str {
   :paid    => "✓"
-  :in_line => "~"
+  :in_time => "~"
   :missing => " "
 }
 
 table supply_style(supply: Supply) -> Style {
   :paid    => good_news
-  :in_line => Style { color: :cyan }
+  :in_time => Style { color: :cyan }
   :missing => Style {}
 }
 

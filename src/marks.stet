@@ -4,13 +4,15 @@ import ./kitchens { amount, slots_by_value }
 import ./outlook { Outlook }
 import ./recipes { Recipe }
 
-pub type Supply = paid | in_line | missing
+// An item is in time if its basket should be paid for by closing, or is still being filled. One in
+// a basket that won't make it is missing.
+pub type Supply = paid | in_time | missing
 
 pub data Card { recipe: Recipe, ingredients: List<(Good, Supply)> }
 
 fn Card.unmarked(recipe: Recipe) -> Card {
   claim every good: Good {
-    result.marks(good, :paid) == 0 and result.marks(good, :in_line) == 0
+    result.marks(good, :paid) == 0 and result.marks(good, :in_time) == 0
   }
 
   Card { recipe, ingredients: recipe.needs.map(good => (good, :missing)) }
@@ -30,7 +32,7 @@ pub fn marked_cards(outlook: Outlook, picked: [Good] = []) -> List<Card> {
 
   // Nothing is marked from a basket that won't be paid for by closing.
   claim every good: Good {
-    marks(result, good, :in_line) <= outlook.amount_in_time(good) + amount(picked, good)
+    marks(result, good, :in_time) <= outlook.amount_in_time(good) + amount(picked, good)
   }
 
   mark_cards(
@@ -40,6 +42,10 @@ pub fn marked_cards(outlook: Outlook, picked: [Good] = []) -> List<Card> {
     outlook.baskets_in_time() + [picked],
   ).cards
 }
+
+// The special is the first card, and the hand follows it.
+const special_slot = 0
+const first_hand_slot = 1
 
 pub data Marking {
   cards: List<Card>,
@@ -59,25 +65,25 @@ pub fn mark_cards(
 ) -> Marking {
   claim every good: Good {
     marks(result.cards, good, :paid) <= amount(pantry, good)
-      and marks(result.cards, good, :in_line) <= baskets.sum(basket => amount(basket, good))
+      and marks(result.cards, good, :in_time) <= baskets.sum(basket => amount(basket, good))
   }
 
   var cards = ([special] + hand).map(recipe => Card.unmarked(recipe))
-  var spare = Spare { paid: pantry, in_line: [] }
+  var spare = Spare { paid: pantry, in_time: [] }
 
   // The cards that aren't complete, in the order that the kitchen tries them.
-  var open = [0] + slots_by_value(hand).map(slot => slot + 1)
+  var open = [special_slot] + slots_by_value(hand).map(slot => first_hand_slot + slot)
   var special_basket: Size? = none
   for done, basket in baskets {
     invariant is_within(cards, spare, pantry, baskets[..done])
 
-    spare.in_line.extend(basket)
+    spare.in_time.extend(basket)
     while open.find_where(at => spare.shortfall(cards[at].recipe).is_empty()) is some(next) {
       invariant is_within(cards, spare, pantry, baskets[..done + 1])
 
       at = open.remove(next)
       cards[at] = spare.set_aside(cards[at].recipe)
-      if at == 0 { special_basket = done }
+      if cards[at].recipe.is_special { special_basket = done }
     }
   }
 
@@ -103,13 +109,13 @@ spec fn Card.marks(self, good: Good, supply: Supply) -> Int {
 spec fn is_within(cards: [Card], spare: Spare, pantry: [Good], baskets: [List<Good>]) -> Bool {
   every good: Good {
     marks(cards, good, :paid) + amount(spare.paid, good) <= amount(pantry, good)
-      and marks(cards, good, :in_line) + amount(spare.in_line, good)
+      and marks(cards, good, :in_time) + amount(spare.in_time, good)
         <= baskets.sum(basket => amount(basket, good))
   }
 }
 
 // The goods that no card has been given yet.
-type Spare { paid: List<Good>, in_line: List<Good> }
+type Spare { paid: List<Good>, in_time: List<Good> }
 
 // What the recipe would still be missing, if it had first call.
 fn Spare.shortfall(self, recipe: Recipe) -> List<Good> {
@@ -120,7 +126,7 @@ fn Spare.shortfall(self, recipe: Recipe) -> List<Good> {
 fn Spare.set_aside(edit self, recipe: Recipe) -> Card {
   claim every good: Good {
     result.marks(good, :paid) + amount(@paid, good) == amount(old @paid, good)
-      and result.marks(good, :in_line) + amount(@in_line, good) == amount(old @in_line, good)
+      and result.marks(good, :in_time) + amount(@in_time, good) == amount(old @in_time, good)
   }
 
   Card { recipe, ingredients: recipe.needs.map(good => (good, @use_one(good))) }
@@ -130,9 +136,9 @@ fn Spare.use_one(edit self, good: Good) -> Supply {
   if @paid.find(good) is some(at) {
     _ = @paid.remove(at)
     :paid
-  } else if @in_line.find(good) is some(at) {
-    _ = @in_line.remove(at)
-    :in_line
+  } else if @in_time.find(good) is some(at) {
+    _ = @in_time.remove(at)
+    :in_time
   } else {
     :missing
   }

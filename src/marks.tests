@@ -26,7 +26,7 @@ fn marks_in(
 
 table mark(supply: Supply) -> Str {
   :paid    => "✓"
-  :in_line => "~"
+  :in_time => "~"
   :missing => "."
 }
 
@@ -36,7 +36,7 @@ const spaghetti_marked = ".... ~~~ .~ ..."
 test "an item appears on one card only" {
   game = scene([(gran, line_1, "M")], specials: [:quiche], pantries: [(:yours, "E")])
   cards = marked_cards(game.outlook(:yours))
-  expect cards[2] == Card { recipe: :custard, ingredients: [(:eggs, :paid), (:milk, :in_line)] }
+  expect cards[2] == Card { recipe: :custard, ingredients: [(:eggs, :paid), (:milk, :in_time)] }
   expect cards[0].missing() == Recipe.quiche.needs
 }
 
