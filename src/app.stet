@@ -202,15 +202,18 @@ fn App.choose_items(edit self, take handover: Handover, key: Key) {
   is_split = handover.is_split(@game.store)
   if good_for(key) is some(good) {
     handover.goods.push(good)
-    if basket.split(handover.goods) is none { fail Refusal.not_in_basket }
+    if basket.pick_out(handover.goods) is none { fail Refusal.not_in_basket }
     if handover.goods.size > room {
       fail if is_split { Refusal.nothing_kept } else { Refusal.basket_full }
     }
   } else if key is :backspace {
     _ = handover.goods.pop()
   } else if key is :tab {
-    goods = basket.goods()
-    handover.goods = if is_split { goods[1..] } else { goods.first_items(room) }
+    handover.goods = if is_split {
+      basket.all_but_first()
+    } else {
+      basket.goods().first_items(room)
+    }
   }
 
   @mode = :handing(handover)

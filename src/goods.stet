@@ -25,8 +25,9 @@ pub data Basket { items: Items, has_coupon: Bool = false }
 
 pub fn Basket.goods(self) -> List<Good> { @items.map(item => item.good) }
 
-// Splits the items into one for each of these goods, and the rest. Returns none if one is missing.
-pub fn Basket.split(self, goods: [Good]) -> (Items, Items)? {
+// Returns an item for each of these goods, and the rest, or none if one is missing. Of like items,
+// the first is picked first.
+pub fn Basket.pick_out(self, goods: [Good]) -> (Items, Items)? {
   claim if result is some((chosen, rest)) {
     chosen.size == goods.size and chosen.size + rest.size == @items.size and every item: Item {
       copies(chosen, item) + copies(rest, item) == copies(@items, item)
@@ -50,12 +51,20 @@ pub fn Basket.split(self, goods: [Good]) -> (Items, Items)? {
   (chosen, rest)
 }
 
-// Like `split`, but asking for all that follows the first item leaves that very item, and not a
-// later one of the same good.
-pub fn Basket.share(self, goods: [Good]) -> (Items, Items)? {
+// The most that a split can take, which is what Tab picks.
+pub fn Basket.all_but_first(self) -> List<Good> {
   require not @items.is_empty()
 
-  if goods == @goods()[1..] { (@items[1..], @items[..1]) } else { @split(goods) }
+  @goods()[1..]
+}
+
+// This is `pick_out`, with a special case for Tab. An action names goods and not items, so from
+// aMa, `pick_out` would take the first apple for Tab's Ma. The giver keeps that very apple instead,
+// with its tag, and so they do if the same goods are typed out in the same order.
+pub fn Basket.pick_out_for_split(self, goods: [Good]) -> (Items, Items)? {
+  require not @items.is_empty()
+
+  if goods == @all_but_first() { (@items[1..], @items[..1]) } else { @pick_out(goods) }
 }
 
 pub spec fn Basket.holds(self, goods: [Good]) -> Bool {

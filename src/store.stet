@@ -288,7 +288,7 @@ pub fn Store.hand(edit self, family: Family, giver: Relative, taker: Relative, g
 
   (from, to) = @hand_spots(family, giver, taker)
   if goods.is_empty() { fail Refusal.no_items }
-  (given, kept) = @shopper_at(from).basket.split(goods) else fail Refusal.not_in_basket
+  (given, kept) = @shopper_at(from).basket.pick_out(goods) else fail Refusal.not_in_basket
   if given.size > @room_at(to) { fail Refusal.basket_full }
 
   @lanes[to.lane].add_items(to.place, given)
@@ -327,7 +327,7 @@ pub spec fn Store.has_handed(
 ) -> Bool {
   from = before.find(:relative(family, giver)) else return false
   to = before.find(:relative(family, taker)) else return false
-  (given, kept) = before.shopper_at(from).basket.split(goods) else return false
+  (given, kept) = before.shopper_at(from).basket.pick_out(goods) else return false
   given.map(item => item.good) == goods and every lane in 0..lane_count {
     was = before.lanes[lane].line
     now = @lanes[lane].line
@@ -372,7 +372,7 @@ pub fn Store.split(edit self, family: Family, giver: Relative, taker: Relative, 
   if not @is_free(family, taker) { fail Refusal.already_in_line }
   from = @split_spot(family, giver)
   if goods.is_empty() { fail Refusal.no_items }
-  (given, kept) = @shopper_at(from).basket.share(goods) else fail Refusal.not_in_basket
+  (given, kept) = @shopper_at(from).basket.pick_out_for_split(goods) else fail Refusal.not_in_basket
   if kept.is_empty() { fail Refusal.nothing_kept }
 
   spec held = @shopper_at(from).basket.items
