@@ -2,7 +2,8 @@
 import extra/tui { Key }
 import ./actions { Action, Trip }
 import ./game { Game }
-import ./goods { Basket, Good }
+import ./goods { Good }
+import ./handovers { Handover }
 import ./people { Family, Person, Relative }
 import ./rivals
 import ./shopping { suggestion }
@@ -12,28 +13,6 @@ pub data Errand { who: Relative, goods: List<Good> = [], has_coupon: Bool = fals
 
 pub fn Errand.trip_to(self, lane: LaneIndex) -> Trip {
   Trip { goods: @goods, has_coupon: @has_coupon, lane }
-}
-
-pub data Handover { giver: Relative, taker: Relative, goods: List<Good> = [] }
-
-fn Handover.action(self) -> Action { :hand(@giver, @taker, @goods) }
-
-pub fn Handover.is_split(self, store: Store) -> Bool { store.is_free(:yours, @taker) }
-
-// Returns the giver's basket, and how many of its items the taker may have.
-pub fn Handover.limits(self, store: Store) -> (Basket, Int) {
-  @limits_or_refuse(store) catch _ { panic("nobody moves while the player chooses") }
-}
-
-fn Handover.limits_or_refuse(self, store: Store) -> (Basket, Int) {
-  if @is_split(store) {
-    basket = store.shopper_at(store.split_spot(:yours, @giver)).basket
-    return (basket, basket.items.size - 1)
-  }
-
-  (from, to) = store.hand_spots(:yours, @giver, @taker)
-  basket = store.shopper_at(from).basket
-  (basket, min(basket.items.size, store.room_at(to)))
 }
 
 // How far the player has got with choosing an action. Nothing is spent until the last key.
@@ -67,7 +46,7 @@ pub fn App.show_rules(edit self) { @interruption = :rules }
 
 // The store as it will be if the items that have been picked are handed over.
 pub fn App.planned_store(self) -> Store {
-  if @mode is :handing(handover) and not handover.goods.is_empty() {
+  if @mode is :handing(handover) and not handover.picked.is_empty() {
     handover.action().outcome(@game.store, :yours) else panic("each item was allowed")
   } else {
     @game.store
@@ -137,9 +116,7 @@ fn App.respond(edit self, key: Key) {
       @mode = :choosing_taker(giver)
     }
     :choosing_taker(giver) => if relative_for(key) is some(taker) {
-      handover = Handover { giver, taker }
-      _ = handover.limits_or_refuse(@game.store)
-      @mode = :handing(handover)
+      @mode = :handing(Handover.new(@game.store, giver, taker))
     }
     :handing(handover) => @choose_items(handover, key)
     :reading_report => match key {
@@ -198,22 +175,12 @@ fn App.next_suggestion(self, current: [Good]) -> List<Good> {
 fn App.choose_items(edit self, take handover: Handover, key: Key) {
   if key is :enter { return @play(handover.action()) }
 
-  (basket, room) = handover.limits(@game.store)
-  is_split = handover.is_split(@game.store)
   if good_for(key) is some(good) {
-    handover.goods.push(good)
-    if basket.pick_out(handover.goods) is none { fail Refusal.not_in_basket }
-    if handover.goods.size > room {
-      fail if is_split { Refusal.nothing_kept } else { Refusal.basket_full }
-    }
+    handover.pick(good)
   } else if key is :backspace {
-    _ = handover.goods.pop()
+    _ = handover.picked.pop()
   } else if key is :tab {
-    handover.goods = if is_split {
-      basket.all_but_first()
-    } else {
-      basket.goods().first_items(room)
-    }
+    handover.picked = handover.most
   }
 
   @mode = :handing(handover)

@@ -1,12 +1,13 @@
 // The last two rows of the screen: what the game is asking, and the keys that answer.
 import extra/tui { Run, Style }
-import ./app { App, Handover }
+import ./app { App }
 import ./goods { Good }
+import ./handovers { Handover }
 import ./ink { bad_news, bold, faint, key_hints, run }
 import ./people { Person, Relative }
 import ./race_view
 import ./report_view
-import ./store { Store, armful }
+import ./store { armful }
 
 pub fn show(app: App) {
   (question, keys) = prompt(app)
@@ -71,9 +72,9 @@ fn prompt(app: App) -> (List<Run>, List<Run>) {
       relative_keys(Relative.all.filter(who => who != giver)),
     )
     :handing(handover) => (
-      handover_question(handover, app.game.store),
+      handover_question(handover),
       key_hints([
-        ("Tab", if handover.is_split(app.game.store) { "all but the first" } else { "all" }),
+        ("Tab", handover.kind.tab_hint),
         ("Backspace", "take back"),
         ("Enter", "hand over"),
         cancel,
@@ -86,11 +87,11 @@ fn prompt(app: App) -> (List<Run>, List<Run>) {
   }
 }
 
-fn handover_question(handover: Handover, store: Store) -> List<Run> {
-  (held, room) = handover.limits(store)
+fn handover_question(handover: Handover) -> List<Run> {
+  held = handover.givers_basket.goods()
   ask("{name(handover.giver)} to {name(handover.taker)}:")
-    + basket(handover.goods, room, has_coupon: false)
-    + good_keys(Good.all.filter(good => held.goods().has(good)))
+    + basket(handover.picked, handover.item_limit(), has_coupon: false)
+    + good_keys(Good.all.filter(good => held.has(good)))
 }
 
 const cancel: (Str, Str) = ("Esc", "cancel")
