@@ -1,6 +1,6 @@
 // What the keys do. Tab is in shopping.tests, and the keys of a handover are in handovers.tests.
 import random
-import ./helpers { gran, held_by, line_1, line_2 }
+import ./helpers { gran, line_1, line_2 }
 import ./player { Player, common_keys, outcome_of, player_at_report, player_with_neighbors }
 
 // Sending and moving.
@@ -48,7 +48,7 @@ test "a refused key says why, and costs neither the turn nor the basket" {
   expect player.press("m4").contains("too many items for the express lane")
   expect player.app.game.turns_taken == 0
   _ = player.press("1")
-  expect held_by(player.app.game.store, gran).goods() == [:apple, :apple, :apple, :milk]
+  expect player.app.game.store.basket_held_by(gran).goods() == [:apple, :apple, :apple, :milk]
 }
 
 test "Esc takes back an action that isn't finished" {

@@ -22,8 +22,13 @@ pub fn Cashier.seconds_to_scan_all(self, goods: [Good]) -> Int {
   goods.sum(good => Int(@seconds_to_scan(good)))
 }
 
+// The time for any coupon, and then for the payment.
+pub fn Cashier.seconds_after_scanning(self, has_coupon: Bool) -> Int {
+  (if has_coupon { @coupon } else { 0 }) + seconds_to_pay
+}
+
 // The time from the first item to the receipt, if there's no price check.
 pub fn Cashier.seconds_for(self, basket: Basket) -> Int {
   scanning = basket.items.sum(item => Int(@seconds_to_scan(item.good)))
-  scanning + (if basket.has_coupon { @coupon } else { 0 }) + seconds_to_pay
+  scanning + @seconds_after_scanning(basket.has_coupon)
 }

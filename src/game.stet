@@ -160,7 +160,7 @@ pub fn Game.play(edit self, action: Action) {
     @line_changes.push(LineChange.new(before, from, @store, @time, took_lead_in))
   }
 
-  for edit change in @line_changes { change.follow_turn(before, @store) }
+  for edit change in @line_changes { change.follow_turn(family, action, before, @store) }
   @events.push(:acted(family, action))
   @turns_taken += 1
 }
@@ -195,7 +195,7 @@ pub fn Game.tick(edit self) {
     @store.lanes[lane].has_run_a_second((old @store).lanes[lane])
   }
 
-  for edit change in @line_changes { change.follow(@store, @time) }
+  for edit change in @line_changes { change.follow_second(@store, @time) }
 
   seed = @seed
   for lane in 0..lane_count {

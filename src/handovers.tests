@@ -2,7 +2,7 @@
 import ./evenings { first_seeds, for_each_turn, wait_seconds, wait_step }
 import ./game { Event, Game }
 import ./goods { Good }
-import ./helpers { dad, gran, held_by, line_1, line_2, line_3, line_4, monk, nurse, obi }
+import ./helpers { dad, gran, line_1, line_2, line_3, line_4, monk, nurse, obi }
 import ./ink { minutes }
 import ./people { Person, Stranger }
 import ./player { Player, game_after, player_with_neighbors, screen_after, screen_of }
@@ -31,8 +31,8 @@ test "h hands the chosen items to a neighbor" {
   expect player.press("hdgcb").contains("Dad to Gran: cB_   carrot Bread Eggs")
   expect player.press("c").contains("no more of that in the basket")
   _ = player.press("\r")
-  expect held_by(player.app.game.store, gran).goods() == [:apple, :carrot, :bread]
-  expect held_by(player.app.game.store, dad).goods() == [:eggs]
+  expect player.app.game.store.basket_held_by(gran).goods() == [:apple, :carrot, :bread]
+  expect player.app.game.store.basket_held_by(dad).goods() == [:eggs]
 }
 
 test "Backspace takes back an item, and Enter needs at least one" {

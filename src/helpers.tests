@@ -71,10 +71,6 @@ pub fn items_in(store: Store) -> List<Item> {
   shoppers_in(store).flat_map(shopper => shopper.basket.items)
 }
 
-pub fn held_by(store: Store, person: Person) -> Basket {
-  store.shopper_at(store.find(person) else panic("they're in line")).basket
-}
-
 pub fn makers_of(game: Game, recipe: Recipe) -> List<Family> {
   Family.all.filter(family => game.kitchen(family).cooked.has(recipe))
 }

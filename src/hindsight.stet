@@ -5,28 +5,30 @@
 // judged by itself, even if the relative moved again, and with the basket that they had then.
 // Someone ahead of a place is supposed to keep whatever the mover later takes from them, and to
 // stay and pay if that was all they had. No item counts twice in one line.
-import ./goods { Basket, Item }
+import ./actions { Action }
+import ./goods { Item }
 import ./lanes { Shopper }
 import ./people { Family, Person }
 import ./store { LaneIndex, Spot, Store }
 
-// An item, and the ticket of the shopper who is supposed to have kept it.
-data Kept { item: Item, ticket: Int }
-
+// A place in line, and the work that the cashier would have had for it beyond the baskets that are
+// really paid for ahead.
 type Place {
   lane: LaneIndex,
   ticket: Int,
-  // What the cashier would have had to scan, beyond the baskets that are really paid for ahead.
-  unscanned: List<Kept>,
-  // The seconds for the payments and coupons of those ahead whose last item the mover took.
-  supposed_payments: Int = 0,
+  // What the mover had at the switch.
+  own_items: Set<Item>,
+  // What those ahead gave to the mover and are supposed to have kept, by their tickets.
+  kept_ahead: Map<Int, Set<Item>> = Map(),
+  // The time for the coupons and payments of those ahead whose last item the mover took.
+  supposed_seconds: Int = 0,
   // The time at which the cashier was free to start on this place.
   reached_front: Size? = none,
 }
 
 fn Place.new(store: Store, spot: Spot) -> Place {
   Shopper { ticket, basket, .. } = store.shopper_at(spot)
-  Place { lane: spot.lane, ticket, unscanned: basket.items.map(item => Kept { item, ticket }) }
+  Place { lane: spot.lane, ticket, own_items: Set.of(basket.items) }
 }
 
 pub type LineChange {
@@ -79,55 +81,76 @@ pub fn LineChange.new(
   }
 }
 
+// Items that a relative passed to the mover.
+data Gift { giver: Person, items: List<Item>, is_whole_basket: Bool }
+
 // Call this for each turn, with the store just before and just after it.
-pub fn LineChange.follow_turn(edit self, before: Store, after: Store) {
+pub fn LineChange.follow_turn(
+  edit self,
+  family: Family,
+  action: Action,
+  before: Store,
+  after: Store,
+) {
   if @taken.holder(before) is some(mover) and @taken.holder(after) != mover { @is_supposed = true }
 
-  held: [Item] = if after.find(@person) is some(spot) {
-    after.shopper_at(spot).basket.items
+  if gift_to(@person, family, action, before, after) is some(gift) {
+    @given_up.suppose_kept(gift, before)
+    @taken.suppose_kept(gift, before)
   } else {
-    []
+    @given_up.forget_leavers(before, after)
+    @taken.forget_leavers(before, after)
   }
-
-  @given_up.follow_turn(before, after, held)
-  @taken.follow_turn(before, after, held)
 }
 
-// What the mover takes from someone ahead would still have held this place up, unless the giver
-// then leaves the line for some other reason. `held` is what the mover has after the turn.
-fn Place.follow_turn(edit self, before: Store, after: Store, held: [Item]) {
+// What the mover took in this action, if it was a handover or a split to them.
+fn gift_to(mover: Person, family: Family, action: Action, before: Store, after: Store) -> Gift? {
+  :hand(who, taker, _) = action else return none
+  if mover != :relative(family, taker) { return none }
+  giver = Person.relative(family, who)
+  had = before.basket_held_by(giver).items
+  items = had.filter(item => after.basket_held_by(mover).items.has(item))
+  is_whole_basket = items.size == had.size
+  Gift { giver, items, is_whole_basket }
+}
+
+// A giver who stood ahead would still have held this place up with those items. One who gave them
+// all has really stepped out, and would have stayed to pay.
+fn Place.suppose_kept(edit self, gift: Gift, before: Store) {
+  ahead = @ahead(before)
+  giver = ahead.first_where(shopper => shopper.person == gift.giver) else return
+  @kept_ahead.get_or_insert(giver.ticket, Set()).extend(gift.items)
+  if gift.is_whole_basket {
+    @supposed_seconds += before.lanes[@lane].cashier.seconds_after_scanning(giver.basket.has_coupon)
+  }
+}
+
+// Someone ahead who switches lines, or steps out after handing everything to anyone but
+// the mover, takes along whatever they're supposed to have kept.
+fn Place.forget_leavers(edit self, before: Store, after: Store) {
   for shopper in @ahead(before) {
-    ticket = shopper.ticket
-    given = shopper.basket.items.filter(item => held.has(item))
-    @unscanned.extend(given.map(item => Kept { item, ticket }))
-    if after.lanes[@lane].line.any(each => each.ticket == ticket) { continue }
-    if given.is_empty() {
-      @unscanned.retain(kept => kept.ticket != ticket)
-    } else {
-      @supposed_payments += @seconds_to_pay(before, shopper.basket.has_coupon)
-    }
+    has_left = not after.lanes[@lane].line.any(each => each.ticket == shopper.ticket)
+    if has_left { _ = @kept_ahead.swap_remove(shopper.ticket) }
   }
 }
 
 // Call this before each second that the registers run.
-pub fn LineChange.follow(edit self, store: Store, time: Size) {
-  @given_up.follow(store, time)
-  @taken.follow(store, time)
+pub fn LineChange.follow_second(edit self, store: Store, time: Size) {
+  @given_up.follow_second(store, time)
+  @taken.follow_second(store, time)
 }
 
-fn Place.follow(edit self, store: Store, time: Size) {
+fn Place.follow_second(edit self, store: Store, time: Size) {
   if @reached_front is not none { return }
   ahead = @ahead(store)
   if ahead.is_empty() {
     @reached_front = time
   } else if store.lanes[@lane].is_serving(0) {
     // Nothing can leave that basket now, so what the mover gave to it needn't be scanned again.
-    @unscanned.retain(kept => not ahead[0].basket.items.has(kept.item))
+    sold = ahead[0].basket.items
+    @own_items.retain(item => not sold.has(item))
+    for _, edit kept in @kept_ahead { kept.retain(item => not sold.has(item)) }
   }
-}
-
-fn Place.seconds_to_pay(self, store: Store, has_coupon: Bool) -> Int {
-  store.lanes[@lane].cashier.seconds_for(Basket { items: [], has_coupon })
 }
 
 fn Place.holder(self, store: Store) -> Shopper? {
@@ -168,12 +191,20 @@ fn Place.paid_at(
   has_bad_tag: fn(Item) -> Bool,
 ) -> Int? {
   cashier = store.lanes[@lane].cashier
-  items = Set.of(@unscanned.map(kept => kept.item)).keys()
+  items = @items_to_scan()
   scanning = cashier.seconds_to_scan_all(items.map(item => item.good))
   checks = items.count(item => has_bad_tag(item)) * cashier.check
-  paying = @supposed_payments + @seconds_to_pay(store, has_coupon)
+  paying = @supposed_seconds + cashier.seconds_after_scanning(has_coupon)
   time = (try @reached_front) + scanning + checks + paying
   if time <= closing_time { time } else { none }
+}
+
+// An item that was passed back and forth can be both the mover's own and kept by those ahead. The
+// cashier would still scan it only once.
+fn Place.items_to_scan(self) -> List<Item> {
+  var items = copy @own_items
+  for _, kept in @kept_ahead { items.add_all(kept) }
+  items.keys()
 }
 
 pub fn Review.verdict(self) -> Verdict {

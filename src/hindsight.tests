@@ -146,7 +146,7 @@ test "a place that was given up moves forward when those ahead of it leave" {
   from = after.switch(:relative(:yours, :elder), line_3)
   var change = LineChange.new(before, from, after, 60, took_lead_in: none)
   _ = after.switch(:relative(:parks, :elder), line_2)
-  change.follow(after, 60)
+  change.follow_second(after, 60)
 
   review = change.review(after, 600, [], _ => false)
   expect review.expected_saving == 24 and review.verdict() == :lost(4)

@@ -107,6 +107,11 @@ pub fn Store.is_free(self, family: Family, who: Relative) -> Bool {
 
 pub fn Store.shopper_at(self, spot: Spot) -> read Shopper { @lanes[spot.lane].line[spot.place] }
 
+// This person has to be in line.
+pub fn Store.basket_held_by(self, person: Person) -> read Basket {
+  @shopper_at(@find(person) else panic("they're in line")).basket
+}
+
 // Estimates the seconds until the shopper at this spot has paid.
 pub fn Store.wait_at(self, spot: Spot) -> Int { @lanes[spot.lane].wait_for(spot.place + 1) }
 

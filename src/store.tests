@@ -1,6 +1,6 @@
 import ./evenings { first_seeds, for_each_step }
 import ./helpers {
-  dad, empty_store, gran, held_by, items_in, kit, line_1, line_2, line_3, monk, seconds_until_paid,
+  dad, empty_store, gran, items_in, kit, line_1, line_2, line_3, monk, seconds_until_paid,
   shoppers_in,
 }
 
@@ -97,8 +97,8 @@ test "handing over some items leaves both relatives in their places" {
   expect store.hand(:yours, :elder, :parent, []) fails :no_items
   expect store.hand(:yours, :elder, :parent, [:apple, :apple]) fails :not_in_basket
   store.hand(:yours, :elder, :parent, [:apple, :milk])
-  expect held_by(store, gran).goods() == [:milk]
-    and held_by(store, dad).goods() == [:eggs, :apple, :milk]
+  expect store.basket_held_by(gran).goods() == [:milk]
+    and store.basket_held_by(dad).goods() == [:eggs, :apple, :milk]
   expect store.people(line_1) == [gran] and store.people(line_2) == [dad]
 }
 
@@ -156,11 +156,11 @@ test "a split gives a free relative the items in the order picked, and leaves th
   lane = each(line_1, express_lane)
   var store = empty_store()
   store.send(gran, [:milk, :apple, :eggs], true, lane)
-  items = held_by(store, gran).items
+  items = store.basket_held_by(gran).items
   store.split(:yours, :elder, :child, [:eggs, :milk])
   expect store.people(lane) == [gran, kit]
-  expect held_by(store, gran) == Basket { items: [items[1]], has_coupon: true }
-  expect held_by(store, kit) == Basket { items: [items[2], items[0]] }
+  expect store.basket_held_by(gran) == Basket { items: [items[1]], has_coupon: true }
+  expect store.basket_held_by(kit) == Basket { items: [items[2], items[0]] }
   expect store.stock(:milk) == 2 and store.coupons_left(:yours) == 2
 }
 
@@ -175,9 +175,10 @@ test "a split doesn't let the taker cut in ahead of anyone" {
 test "a split of all but the first item leaves that one, though another is like it" {
   var store = empty_store()
   store.send(gran, [:apple, :milk, :apple], false, line_1)
-  items = held_by(store, gran).items
+  items = store.basket_held_by(gran).items
   store.split(:yours, :elder, :parent, [:milk, :apple])
-  expect held_by(store, gran).items == items[..1] and held_by(store, dad).items == items[1..]
+  expect store.basket_held_by(gran).items == items[..1]
+    and store.basket_held_by(dad).items == items[1..]
 }
 
 test "a split has to leave something in both baskets" {
