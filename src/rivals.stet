@@ -16,37 +16,55 @@ table patience(family: Family) -> Int {
 const tolerable_coupon_delay = 30
 const last_call = 6 * 60
 
-// A way to get a basket that's already in line through a register at another time.
-data Shortcut { action: Action, wait_before: Int, wait_after: Int }
+// A family gets one turn in this many seconds.
+const seconds_per_turn = 60
 
-fn Shortcut.saving(self) -> Int { @wait_before - @wait_after }
+// A trip can be put off until the next turn, so it gives way to a saving of more than that.
+const urgent_saving = seconds_per_turn + 1
 
-// Rescuing a basket from closing time comes first, and then taking the lead. Sending a free
-// relative can be put off for a minute, so it also gives way to a shortcut that saves more than
-// that.
+// A switch or a handover of a whole basket, which may then be paid for sooner or later than before.
+data Rearrangement { action: Action, wait_before: Int, wait_after: Int }
+
+fn Rearrangement.saving(self) -> Int { @wait_before - @wait_after }
+
+// The family does the first of these that it can.
 pub fn choose(outlook: Outlook) -> Action {
-  allowed = shortcuts(outlook)
-  useful = allowed.filter(each => each.wait_after <= outlook.seconds_left)
-  rescues = useful.filter(each => each.wait_before > outlook.seconds_left).map(each => each.action)
-  if not rescues.is_empty() { return soonest_lead(outlook, rescues) else rescues[0] }
+  options = rearrangements(outlook)
+  rescue_basket(outlook, options)
+    else take_lead(outlook, options)
+    else save_time(outlook, options, least_saving: urgent_saving)
+    else send_relative(outlook)
+    else save_time(outlook, options, least_saving: patience(outlook.family))
+    else :wait
+}
 
-  if race.is_led_by_another(outlook) {
-    // Even a move that holds one basket up can bring the special forward.
-    moves = race.trips_for_special(outlook) + allowed.map(each => each.action)
-    if soonest_lead(outlook, moves) is some(action) { return action }
-  }
+// Gets a basket that won't make it through by closing, and leads with it if it can.
+fn rescue_basket(outlook: Outlook, options: [Rearrangement]) -> Action? {
+  rescues = options
+    .filter(each => each.wait_after <= outlook.seconds_left < each.wait_before)
+    .map(each => each.action)
+  if rescues.is_empty() { return none }
+  soonest_lead(outlook, rescues) else rescues[0]
+}
 
-  best = useful.max_by(each => each.saving())
-  if best is some(shortcut) and shortcut.saving() > 60 { return shortcut.action }
-  if outlook.free_relative() is some(who) and best_trip(outlook) is some(trip) {
-    return :send(who, trip)
-  }
+// Takes the lead from another family. Even a move that holds one basket up can bring the special
+// forward, so all are tried.
+fn take_lead(outlook: Outlook, options: [Rearrangement]) -> Action? {
+  if not race.is_led_by_another(outlook) { return none }
+  soonest_lead(outlook, race.trips_for_special(outlook) + options.map(each => each.action))
+}
 
-  if best is some(shortcut) and shortcut.saving() >= patience(outlook.family) {
-    return shortcut.action
-  }
+// Saves the most time on a basket that will then make it, if that's enough.
+fn save_time(outlook: Outlook, options: [Rearrangement], least_saving: Int) -> Action? {
+  worthwhile = options.filter(
+    each => each.wait_after <= outlook.seconds_left and each.saving() >= least_saving
+  )
+  worthwhile.max_by(each => each.saving())?.action
+}
 
-  :wait
+fn send_relative(outlook: Outlook) -> Action? {
+  who = try outlook.free_relative()
+  :send(who, try best_trip(outlook))
 }
 
 // Of the moves that would leave the family leading, finds one with the soonest time.
@@ -76,7 +94,9 @@ fn best_trip(outlook: Outlook) -> Trip? {
     }
   }
 
-  trips.max_by(trip => F64(trip.goods.size) / F64(trip.wait(outlook.store) + 60))
+  // A trip costs a turn as well as its wait, which keeps a family from spending turns on tiny
+  // baskets.
+  trips.max_by(trip => F64(trip.goods.size) / F64(trip.wait(outlook.store) + seconds_per_turn))
 }
 
 fn wants_coupon(outlook: Outlook, lane: LaneIndex) -> Bool {
@@ -85,9 +105,9 @@ fn wants_coupon(outlook: Outlook, lane: LaneIndex) -> Bool {
 }
 
 // Lists each switch that the store allows, and each way to hand over a whole basket.
-fn shortcuts(outlook: Outlook) -> List<Shortcut> {
+fn rearrangements(outlook: Outlook) -> List<Rearrangement> {
   store = outlook.store
-  var found = List<Shortcut>()
+  var found = List<Rearrangement>()
   for who in Relative.all {
     from = store.waiting_spot(:relative(outlook.family, who)) catch _ { continue }
     basket = store.shopper_at(from).basket
@@ -98,7 +118,7 @@ fn shortcuts(outlook: Outlook) -> List<Shortcut> {
       }
 
       wait_after = store.lanes[lane].wait_with(basket)
-      found.push(Shortcut { action: :switch(who, lane), wait_before, wait_after })
+      found.push(Rearrangement { action: :switch(who, lane), wait_before, wait_after })
     }
 
     for taker in Relative.all {
@@ -112,7 +132,11 @@ fn shortcuts(outlook: Outlook) -> List<Shortcut> {
         wait_after -= cashier.seconds_for(basket)
       }
 
-      found.push(Shortcut { action: :hand(who, taker, basket.goods()), wait_before, wait_after })
+      found.push(Rearrangement {
+        action: :hand(who, taker, basket.goods()),
+        wait_before,
+        wait_after,
+      })
     }
   }
 

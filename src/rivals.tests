@@ -57,20 +57,20 @@ test "a basket is handed to a neighbor who will get it through sooner" {
   expect choice(:parks, store) == :hand(:child, :elder, [:pasta, :eggs])
 }
 
-test "a shortcut's waits are what the registers would take" (seed: u32, turn: u8) {
+test "a rearrangement's waits are what the registers would take" (seed: u32, turn: u8) {
   game = evening_until(seed, turn % 54)
   family = game.turn() else panic("it stopped at a turn")
-  for shortcut in shortcuts(game.outlook(family)) {
-    (who, carrier) = match shortcut.action {
+  for rearrangement in rearrangements(game.outlook(family)) {
+    (who, carrier) = match rearrangement.action {
       :switch(mover, _) => (mover, mover)
       :hand(giver, taker, _) => (giver, taker)
-      else => panic("a shortcut is a switch or a handover")
+      else => panic("a rearrangement is a switch or a handover")
     }
 
     var after = copy game
-    after.play(shortcut.action)
-    expect shortcut.wait_before == seconds_until_paid(game.store, :relative(family, who))
-    expect shortcut.wait_after == seconds_until_paid(after.store, :relative(family, carrier))
+    after.play(rearrangement.action)
+    expect rearrangement.wait_before == seconds_until_paid(game.store, :relative(family, who))
+    expect rearrangement.wait_after == seconds_until_paid(after.store, :relative(family, carrier))
   }
 }
 
@@ -78,7 +78,7 @@ test "a basket that's handed back along the line is counted once" {
   var store = empty_store()
   store.send(:relative(:parks, :elder), [:milk], false, line_1)
   store.send(:relative(:parks, :child), [:eggs], false, line_1)
-  found = shortcuts(outlook_on(store, 900, :parks))
+  found = rearrangements(outlook_on(store, 900, :parks))
   expect found.first_where(each => each.action is :hand(:elder, :child, _))?.wait_after
     == 8 + 8 + 10
 }
