@@ -109,9 +109,9 @@ fn gift_to(mover: Person, family: Family, action: Action, before: Store, after: 
   if mover != :relative(family, taker) { return none }
   giver = Person.relative(family, who)
   had = before.basket_held_by(giver).items
-  items = had.filter(item => after.basket_held_by(mover).items.has(item))
-  is_whole_basket = items.size == had.size
-  Gift { giver, items, is_whole_basket }
+  movers_items = after.basket_held_by(mover).items
+  items = had.filter(item => movers_items.has(item))
+  Gift { giver, items, is_whole_basket: items.size == had.size }
 }
 
 // A giver who stood ahead would still have held this place up with those items. One who gave them
@@ -125,8 +125,8 @@ fn Place.suppose_kept(edit self, gift: Gift, before: Store) {
   }
 }
 
-// Someone ahead who switches lines, or steps out after handing everything to anyone but
-// the mover, takes along whatever they're supposed to have kept.
+// Someone ahead who switches lines, or steps out after handing everything to anyone but the mover,
+// takes along whatever they're supposed to have kept.
 fn Place.forget_leavers(edit self, before: Store, after: Store) {
   for shopper in @ahead(before) {
     has_left = not after.lanes[@lane].line.any(each => each.ticket == shopper.ticket)
