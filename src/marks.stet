@@ -19,7 +19,7 @@ fn Card.unmarked(recipe: Recipe) -> Card {
 }
 
 pub fn Card.missing(self) -> List<Good> {
-  @ingredients.filter(ingredient => ingredient.1 is :missing).map(ingredient => ingredient.0)
+  @ingredients.filter_map(((good, supply)) => if supply is :missing { good } else { none })
 }
 
 // The special and then the hand, marked as payment would complete them. `picked` is a basket that's
