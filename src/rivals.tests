@@ -164,6 +164,13 @@ test "a switch comes before a trip only if it saves more than a minute" {
   expect okafors_choice(saves_61) == :switch(:elder, line_3)
 }
 
+test "no saving is worth a switch if the basket still won't make it" {
+  // Obi would pay after 3:14, or at best after 1:19 in line 2.
+  game = scene([(monk, line_1, "BEFMa$"), (obi, line_1, "PtMo$")], turn: :okafors, minutes_left: 1)
+  expect rearrangements(game.outlook(:okafors)).any(each => each.saving() > 60)
+  expect okafors_choice(game) is :send(:parent, _)
+}
+
 // Line 1 would save the family's elder 20 seconds, less those that Walt has spent on the monk.
 fn choice_with_nobody_free(family: Family, seconds_spent: Size) -> Action {
   shoppers: List<Arrival> = [

@@ -95,6 +95,11 @@ test "Tab serves the special as usual while nobody leads" {
   expect screen_after(game, "s\t").basket() == "PtMo"
 }
 
+test "while nobody leads, Tab doesn't put off a special that no trip could complete" {
+  game = scene([], hands: unrelated_hands, sold_out: "MlE")
+  expect screen_after(game, "s\t").basket() == "Ptoa"
+}
+
 test "a special that's served last still fills the room that's left" {
   game =
     scene([(obi, line_1, "PtMo")], hands: [(:yours, [:slaw, :eggy_bread, :juice])], sold_out: "ac")
