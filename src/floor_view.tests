@@ -130,7 +130,7 @@ test "only the items that have been scanned are struck out" {
   expect not shopper(store.lanes[line_1], 1).any(each => each.style.strike)
 }
 
-test "an estimate that's too late has its star if another basket leads, and the longest fits" {
+test "an estimate that's too late has its ★ if another basket leads, and the longest fits" {
   var store = Store.new([:marge, :zed, :dolly, :walt])
   store.send(gran, [:eggs, :flour, :milk, :onion], false, line_1)
   for stranger in Stranger.all[..5] { store.send(:stranger(stranger), Good.all[..8], true, line_2) }
@@ -177,7 +177,7 @@ test "the estimate that's offered is the one that the relative then has" {
 
 // The ★ and the warning by an estimate.
 
-test "the star or the warning for a switch allows for the rival who would move up" {
+test "the ★ or the warning for a switch allows for the rival who would move up" {
   game = scene(gran_ahead_of_obi(), hands: each(unrelated_hands, []))
   expect screen_of(game).race().starts_with("★ You ~1:16  Okafors ~1:58")
   expect screen_after(game, "mg").footers()
@@ -185,7 +185,7 @@ test "the star or the warning for a switch allows for the rival who would move u
   expect screen_after(game, "mg3").race().starts_with("★ Okafors ~1:16  You ~1:20")
 }
 
-test "the stars for a trip allow for its coupon, and for a card that would take its items" {
+test "the ★ marks for a trip allow for its coupon, and for a card that would take its items" {
   var game = scene([(monk, line_1, "a"), (obi, line_1, "PtMo")])
   expect screen_after(game, "sptmo").footers()[line_2..=line_3]
     == ["pay in ~0:44 ★", "pay in ~0:52 ★"]
@@ -228,11 +228,11 @@ fn expect_true_footers_all_evening(seed: u32) -> List<Text> {
   footers
 }
 
-test "an estimate has a star just if you'd lead, and \"pay in\" never costs the lead" (seed: u32) {
+test "an estimate has a ★ just if you'd lead, and \"pay in\" never costs the lead" (seed: u32) {
   _ = expect_true_footers_all_evening(seed)
 }
 
-test "five evenings show many such stars, and some warnings" {
+test "five evenings show many such ★ marks, and some warnings" {
   seeds = first_seeds(5)
   footers = seeds.flat_map(seed => expect_true_footers_all_evening(seed))
   expect footers.count(footer => footer.ends_with("★")) > 50

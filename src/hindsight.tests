@@ -232,7 +232,7 @@ test "items that a mover took from a relative ahead count in that line only if s
   expect report_after(21, "sptmo2se2md3hgdtmo\rw").changes[0].ends_with("2:43* 6:06 ✓ saved 3:23")
 }
 
-test "items that a mover took in a split leave with the giver, though the row has no star" {
+test "items that a mover took in a split leave with the giver, though the row has no asterisk" {
   row = report_after(1239, "sptmo2se2md4whgd\t\rmg1").changes[0]
   expect row.starts_with("3 Dad 2 → 4") and row.ends_with("1:28 10:24 ✓ saved 8:56")
 }

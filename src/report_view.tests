@@ -104,9 +104,7 @@ fn involves(event: Event, person: Person) -> Bool {
   }
 }
 
-test "a row says when the mover really paid, or is starred if they moved or traded first" (
-  seed: u32,
-) {
+test "a row says when the mover really paid, or has a * if they moved or traded first" (seed: u32) {
   var times = List<Int>()  // The time of each event.
   for_each_moment(seed, now => times.grow_to(now.events.size, now.time))
 
@@ -145,19 +143,19 @@ const gran_switches: List<Action> = [
   :switch(:elder, line_3),
 ]
 
-test "the footnote explains the star, when the only change has one" {
+test "the footnote explains the asterisk, when the only change has one" {
   game = evening_of(4, gran_switches + [:hand(:elder, :parent, [:apple])])
   expect game.reviews().size == 1 and report_of(game).changes[0].contains("*")
   expect footnote(game).starts_with("* Moved again or traded before paying.")
 }
 
-test "the footnote explains the times, when the only change has no star" {
+test "the footnote explains the times, when the only change has no asterisk" {
   game = evening_of(4, gran_switches)
   expect game.reviews().size == 1 and not report_of(game).changes[0].contains("*")
   expect footnote(game).starts_with("Both times")
 }
 
-test "the footnote explains the star just when some row has one" (seed: u32) {
+test "the footnote explains the asterisk just when some row has one" (seed: u32) {
   game = whole_evening(seed)
   expect footnote(game).starts_with("*") == report_of(game).changes.any(row => row.contains("*"))
 }
@@ -255,7 +253,7 @@ test "a switch that took the lead has no ★ if a price check lets another famil
   expect report.legend is none and not report.changes.any(row => row.contains("★"))
 }
 
-test "a split stars the giver's switch in the report, and has no row of its own" {
+test "a split gives the giver's switch an asterisk, and has no row of its own" {
   var game = game_after(scene([(gran, line_1, "PtMo"), (monk, line_3, "aacc")]), "mg3")
   wait_for_turn(edit game, :yours)
   game = game_after(game, "hgdo\r")

@@ -40,6 +40,39 @@ test "the whole screen, in the middle of an evening" {
     """
 }
 
+test "the example in README.md" {
+  var player = Player.new(4)
+  player.app.show_rules()
+  expect player.press(" sac2mg").text() == """
+     THE OTHER LINE MOVES FASTER   Closes in 17:00        You 0  Okafors 0  Parks 0
+    ╭ 1 Kevin ─────────╮╭ 2 Inez ──────────╮╭ 3 Zed ───────────╮╭ 4 Marge ─ MAX 3 ─╮
+    │ item  3s  veg 18s││ item  6s  veg 11s││ item  4s  veg  7s││ item  8s  veg  8s│
+    │ $ 30s  check 200s││ $ 35s  check 180s││ $ 60s  check 240s││ $ 10s  check 120s│
+    │━━━━━━━━┄┄┄┄┄┄┄┄┄┄││ PRICE CHECK 2:56 ││ PRICE CHECK 3:22 ││ PRICE CHECK 1:42 │
+    │ coach FcBloM     ││ judge PotMlc     ││ nurse aMtEBl     ││ Pearl oFP $      │
+    │ pilot ctMEPF     ││▸Gran  ac         ││                  ││ Paul  tcl $      │
+    │ Obi   cFEl       ││                  ││                  ││                  │
+    │                  ││                  ││                  ││                  │
+    │                  ││                  ││                  ││                  │
+    │                  ││                  ││                  ││                  │
+    ╰ pay in ~3:17 ────╯╰ stay: ~3:38 ─────╯╰ pay in ~4:07 ────╯╰ pay in ~3:12 ────╯
+    ★ Okafors ~2:31  You need 4  Parks need 4           News
+     Recipe cards  ✓ paid  ~ in line  ★ a race          Gran joined line 2
+    ★Carrot cake 12   carrot  Flour   Eggs    lemon     Obi joined line 3
+     Slaw         3  ~apple  ~carrot                    Pearl joined line 4
+     Apple tart   5   apple   apple   Flour             Price check on 3: Eggs!
+     Bruschetta   3   Bread   tomato                    Price check on 4: Pasta!
+     Shelves   aa  ·   l   ooo tt  BBB EEE FF  MMM PPP  Price check on 2: carrot!
+     Your list aa  c   l   ·   t   B   E   FF  ·   ·    Obi switched to line 1
+     Pantry    ·   ·   ·   ·   ·   ·   ·   ·   ·   ·    Paul joined line 4
+     Gran pays in ~3:38   Dad is free          Kit is free          coupons left: 3
+     Gran goes to the back of which line?
+     1-4 line   Esc cancel
+    """
+  expect player.press("1{"w".repeat(16)}\r").report().changes[0]
+    == "2 Gran 2 → 1 0:21 faster 5:45 3:38 ✗ lost 2:07"
+}
+
 test "the rules fit on the screen, and leave a half-filled basket as it was" {
   var player = Player.new()
   filling = player.press("sa")
