@@ -1,7 +1,7 @@
 // Types keys at the game with no terminal, and reads the screen back. Only this file knows where
 // each part of the screen is.
 import extra/term_ui as ui
-import extra/tui { Run }
+import extra/tui { Frame, Run }
 import ./app { App }
 import ./game { Event, Game }
 import ./helpers { single_spaced, words_of }
@@ -18,17 +18,25 @@ pub fn Player.of(take app: App, size: (Int, Int) = (80, 24)) -> Player {
   Player { app, session: ui.Session.new(size) }
 }
 
-pub fn Player.look(edit self) -> Screen {
+fn Player.render(edit self) -> Frame {
   edit app = @app
-  frame = @session.render((edit provider) => with ui.View = edit provider { view.show(edit app) })
-  Screen { runs: frame.runs(), rows: frame.text().lines().map(row => Text(row)) }
+  @session.render((edit provider) => with ui.View = edit provider { view.show(edit app) })
 }
 
-// Types these keys. Tab is \t, Enter is \r, Backspace is \x7f and Esc is \x1b.
-pub fn Player.press(edit self, keys: Str) -> Screen {
+// Tab is \t, Enter is \r, Backspace is \x7f and Esc is \x1b. The keys act at the next render.
+fn Player.send_keys(edit self, keys: Str) {
   // A session would hold a last Esc back, since it may begin a longer code.
   @session.send_keys(keys.trim_suffix("\x1b"), uses_alt: false)
   if keys.ends_with("\x1b") { @session.send_event(:key(:escape, :plain)) }
+}
+
+pub fn Player.look(edit self) -> Screen {
+  frame = @render()
+  Screen { runs: frame.runs(), rows: frame.text().lines().map(row => Text(row)) }
+}
+
+pub fn Player.press(edit self, keys: Str) -> Screen {
+  @send_keys(keys)
   @look()
 }
 
@@ -48,7 +56,8 @@ pub fn screen_of(game: Game) -> Screen { screen_after(game, "") }
 
 pub fn game_after(game: Game, keys: Str) -> Game {
   var player = Player.of(App.new(game))
-  _ = player.press(keys)
+  player.send_keys(keys)
+  _ = player.render()
   player.app.game
 }
 
